@@ -15,8 +15,8 @@ fn Switchboard.draw_number(edit self) -> Int {
 
 pub fn Switchboard.call(edit self) -> Ticket {
   ticket = @draw_number()
-  @line.join(Caller { ticket })
+  _ = @line.join(Caller { ticket })
   ticket
 }
 
-pub fn Switchboard.hang_up(edit self, ticket: Ticket) { @line.remove_caller(ticket) }
+pub fn Switchboard.hang_up(edit self, ticket: Ticket) { _ = @line.remove_caller(ticket) }
