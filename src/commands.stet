@@ -1,13 +1,34 @@
 // Parses what clients send. README.md lists the commands.
 
-pub type Command = call | status | quit
+pub type Command =
+  | call
+  | staff(token: Text)
+  | say(message: Text)
+  | status
+  | next
+  | pause
+  | end
+  | quit
 
 // A command's first word may be in either case, since people type it.
 pub fn parse(line: [u8]) -> Command? {
-  (verb, rest) = (try line.utf8()).trim().cut(' ')
-  match (verb.upper_ascii()[..], (rest else "").words().list()[..]) {
+  text = (try line.utf8()).trim()
+
+  // With a control character, a message could pass for the server's own, or take over a terminal.
+  for char in text.chars {
+    if char.is_unsafe_to_print() { return none }
+  }
+
+  (verb, after_verb) = text.cut(' ')
+  rest = (after_verb else "").trim()
+  match (verb.upper_ascii()[..], rest.words().list()[..]) {
     ("CALL", []) => :call
+    ("STAFF", [token]) => :staff(token)
+    ("SAY", [_, ..]) => :say(rest)
     ("STATUS", []) => :status
+    ("NEXT", []) => :next
+    ("PAUSE", []) => :pause
+    ("END", []) => :end
     ("QUIT", []) => :quit
     else => none
   }
@@ -16,3 +37,6 @@ pub fn parse(line: [u8]) -> Command? {
 expect parse(" call ") == :call
 expect parse("CALL me") is none
 expect parse("") is none
+expect parse("say My  tooth hurts") == :say("My  tooth hurts")
+expect parse("SAY") is none
+expect parse("SAY hi\rBYE done") is none

@@ -34,6 +34,10 @@ pub fn Line.has_caller(self, ticket: Ticket) -> Bool {
     or @calls.any(call => call.caller.ticket == ticket)
 }
 
+pub fn Line.call_of_caller(self, ticket: Ticket) -> Call? {
+  @calls.first_where(call => call.caller.ticket == ticket)
+}
+
 // Returns the call, if a receptionist was ready for it.
 pub fn Line.join(edit self, caller: Caller) -> Call? {
   require not @has_caller(caller.ticket)
@@ -60,7 +64,7 @@ pub fn Line.remove_caller(edit self, ticket: Ticket) -> Call? {
   claim @waiting == (old @waiting).filter(caller => caller.ticket != ticket)
 
   @waiting.retain(caller => caller.ticket != ticket)
-  ended: Call? = @calls.first_where(call => call.caller.ticket == ticket)
+  ended = @call_of_caller(ticket)
   @calls.retain(call => call.caller.ticket != ticket)
   ended
 }
@@ -75,6 +79,10 @@ pub fn Line.position(self, ticket: Ticket) -> Int? {
 
 pub fn Line.has_receptionist(self, name: Str) -> Bool {
   @ready.any(each => each == name) or @calls.any(call => call.receptionist == name)
+}
+
+pub fn Line.call_of_receptionist(self, name: Str) -> Call? {
+  @calls.first_where(call => call.receptionist == name)
 }
 
 // Gives a receptionist the next caller, or has them wait for one.
@@ -105,7 +113,7 @@ pub fn Line.remove_receptionist(edit self, name: Str) -> Call? {
   claim @waiting == old @waiting
 
   @ready.retain(each => each != name)
-  ended: Call? = @calls.first_where(call => call.receptionist == name)
+  ended = @call_of_receptionist(name)
   @calls.retain(call => call.receptionist != name)
   ended
 }

@@ -4,8 +4,11 @@ import server/scenarios { close, send_sigterm, write_bytes }
 
 with scenarios
 
+fn token_of(name: Str) -> Text { "{name}-0123456789abcdef" }
+
 fn with_server(scenario: fn()) {
-  scenarios.run(main, settings: ["--listen", "127.0.0.1:8090"], scenario)
+  tokens = "TOKENS=ann:{token_of("ann")},bo:{token_of("bo")}"
+  scenarios.run(main, settings: ["--listen", "127.0.0.1:8090", tokens], scenario)
 }
 
 // Sends text on the named connection, and returns the lines that arrive, without their sentences.
@@ -16,6 +19,10 @@ fn exchange(who: Str, text: Str) -> List<Text> {
 
 fn send(who: Str, command: Str) -> List<Text> { exchange(who, "{command}\n") }
 fn hear(who: Str) -> List<Text> { exchange(who, "") }
+
+fn sign_in(name: Str) {
+  expect send(name, "STAFF {token_of(name)}") == ["HELLO", "WELCOME {name}"]
+}
 
 // ## Holding
 
@@ -39,9 +46,9 @@ test "callers who call at once each get a different place" {
 
 test "a bad first line closes the connection, but a later typo doesn't cost a caller their place" {
   with_server(() => {
-    expect send("stranger", "EHLO\nCALL") == ["HELLO", "ERR bad-command"]
+    expect send("stranger", "EHLO\nCALL") == ["HELLO", "ERR bad_command"]
     expect send("a", "CALL\nSTAUTS\nSTATUS")
-      == ["HELLO", "HOLDING 1", "ERR bad-command", "HOLDING 1"]
+      == ["HELLO", "HOLDING 1", "ERR bad_command", "HOLDING 1"]
   })
 }
 
@@ -50,5 +57,91 @@ test "a shutdown tells callers to call again" {
     _ = send("a", "CALL")
     send_sigterm()
     expect hear("a") == ["BYE restarting"]
+  })
+}
+
+// ## Conversations
+
+test "each conversation is between its own two people" {
+  with_server(() => {
+    for name in ["ann", "bo"] { sign_in(name) }
+    expect send("ann", "NEXT") == ["READY"]
+    expect send("a", "CALL") == ["HELLO", "CONNECTED ann"]
+    for who in ["b", "c"] { _ = send(who, "CALL") }
+    expect hear("ann") == ["CALLER 3"]
+    expect send("bo", "NEXT") == ["CALLER 5"]
+
+    expect send("a", "SAY My tooth hurts") == ["OK"]
+    expect send("bo", "SAY Good morning\nNEXT") == ["OK", "ERR talking"]
+    expect send("c", "SAY Anyone?") == ["ERR not_talking"]
+    expect hear("ann") == ["SAID My tooth hurts"]
+    expect hear("b") == ["CONNECTED bo", "SAID Good morning"]
+
+    expect send("ann", "END") == ["ENDED done"]
+    expect hear("a") == ["BYE done"]
+  })
+}
+
+test "a message for a caller who has hung up doesn't reach the next one" {
+  with_server(() => {
+    sign_in("ann")
+    for who in ["a", "b"] { _ = send(who, "CALL") }
+    _ = send("ann", "NEXT")
+    close("a")
+    expect hear("ann") == ["ENDED hung_up"]
+    expect send("ann", "SAY Your results are in") == ["ERR not_talking"]
+    expect hear("b") == []
+  })
+}
+
+test "only a receptionist can answer calls, and not while they're paused" {
+  with_server(() => {
+    expect send("thief", "STAFF guess\nNEXT") == ["HELLO", "ERR bad_token"]
+    sign_in("ann")
+    expect send("ann", "NEXT\nPAUSE") == ["READY", "OK"]
+    expect send("a", "CALL\nNEXT") == ["HELLO", "HOLDING 1", "ERR bad_command"]
+  })
+}
+
+test "a caller whose receptionist is cut off goes back to the front" {
+  with_server(() => {
+    for name in ["ann", "bo"] { sign_in(name) }
+    for who in ["a", "b"] { _ = send(who, "CALL") }
+    _ = send("ann", "NEXT")
+    close("ann")
+    _ = send("bo", "NEXT")
+    expect hear("a") == ["CONNECTED ann", "DROPPED", "CONNECTED bo"]
+  })
+}
+
+test "a receptionist who signs in again carries on their conversation" {
+  with_server(() => {
+    sign_in("ann")
+    _ = send("a", "CALL")
+    _ = send("ann", "NEXT")
+    expect send("laptop", "STAFF {token_of("ann")}") == ["HELLO", "WELCOME ann", "CALLER 2"]
+    expect hear("ann") == ["BYE replaced"]
+    expect send("a", "SAY Hello?") == ["CONNECTED ann", "OK"]
+    expect hear("laptop") == ["SAID Hello?"]
+  })
+}
+
+test "when two receptionists ask at once, only one gets the caller" {
+  with_server(() => {
+    for name in ["ann", "bo"] { sign_in(name) }
+    _ = send("a", "CALL")
+    replies = simulate(only: [], () => tasks.map(["ann", "bo"], name => send(name, "NEXT")))
+    expect replies.sorted() == [["CALLER 3"], ["READY"]]
+  })
+}
+
+test "a caller who floods a receptionist is refused, and the receptionist stays on" {
+  with_server(() => {
+    sign_in("ann")
+    _ = send("ann", "NEXT")
+    _ = send("a", "CALL")
+    expect send("a", "SAY {"x".repeat(5_000)}") == ["ERR too_long"]
+    expect exchange("a", "SAY {"x".repeat(4_000)}\n".repeat(100)).last() == "ERR too_fast"
+    expect send("ann", "END").last() == "ENDED done"
   })
 }

@@ -1,23 +1,61 @@
-// What the server says. Each line has a keyword and fields for a program, and then " -- " and a
-// sentence for a person.
+// What the server says. Each line has a keyword and fields for a program, and most then have " -- "
+// and a sentence for a person.
+import ./line { Ticket }
 
-pub table Refusal | word: Str     | advice: Str {
-  bad_command     | "bad-command" | "That isn't a command that you can use here."
+pub table Refusal | advice: Str {
+  bad_command     | "That isn't a command that you can use here."
+  too_long        | "That line is too long."
+  bad_token       | "That isn't a receptionist's token."
+  try_later       | "That can't be done just now. Please try again."
+  talking         | "You are in a conversation."
+  not_talking     | "You aren't in a conversation."
+  too_fast        | "That wasn't sent, since they haven't read your other messages yet."
 }
 
-pub table Goodbye | word: Str    | advice: Str {
-  quit            | "quit"       | "Goodbye."
-  full            | "full"       | "All our lines are busy. Please try again soon."
-  restarting      | "restarting" | "The line is restarting. Please call again in a moment."
+pub table Goodbye | advice: Str {
+  quit            | "Goodbye."
+  done            | "Thank you for calling."
+  replaced        | "You have connected again from somewhere else."
+  full            | "All our lines are busy. Please try again soon."
+  restarting      | "The line is restarting. Please call again in a moment."
 }
 
-pub type Notice = hello | holding(position: Int) | refused(Refusal) | goodbye(Goodbye)
+// Why a receptionist's conversation is over.
+pub table Ending | advice: Str {
+  done           | "You ended the call."
+  hung_up        | "The caller hung up."
+}
+
+pub type Notice =
+  // To anyone:
+  | hello
+  | ok
+  | said(message: Text)
+  | refused(Refusal)
+  | goodbye(Goodbye)
+  // To a caller:
+  | holding(position: Int)
+  | connected(receptionist: Text)
+  | dropped
+  // To a receptionist:
+  | welcome(name: Text)
+  | ready
+  | caller(Ticket)
+  | ended(Ending)
 
 pub fn Notice.line(self) -> Text {
   match self {
     :hello => "HELLO -- Say CALL to join the line."
+    :ok => "OK"
+    :said(message) => "SAID {message}"
+    :refused(refusal) => "ERR {refusal.name} -- {refusal.advice}"
+    :goodbye(reason) => "BYE {reason.name} -- {reason.advice}"
     :holding(position) => "HOLDING {position} -- You are number {position} in line."
-    :refused(refusal) => "ERR {refusal.word} -- {refusal.advice}"
-    :goodbye(reason) => "BYE {reason.word} -- {reason.advice}"
+    :connected(name) => "CONNECTED {name} -- You are through to {name}. Begin each line with SAY."
+    :dropped => "DROPPED -- Your receptionist was cut off. You are back at the front of the line."
+    :welcome(name) => "WELCOME {name} -- Say NEXT whenever you are ready for a caller."
+    :ready => "READY -- Nobody is waiting. The next caller is yours."
+    :caller(ticket) => "CALLER {ticket} -- Begin each line with SAY, and finish with END."
+    :ended(reason) => "ENDED {reason.name} -- {reason.advice} Say NEXT for another."
   }
 }

@@ -1,22 +1,152 @@
-// Everyone who is connected now, and what each has yet to be told. None of it is saved.
-import shared_state { SharedState }
-import ./line { Caller, Line, Ticket }
+// Everyone who is connected now, and what each has yet to be told. None of it is saved. Only a
+// connection's own task writes to its socket, so a slow reader delays nobody else.
+import shared_state { SharedState, Table, Tx, Visitor }
+import tasks
+import ./line { Call, Caller, Line, Ticket }
+import ./notices { Ending, Notice, Refusal }
+
+// A message is refused while its reader is this far behind, so nobody can be flooded off the line.
+const max_unread_notices = 32
+const notice_added = tasks.Notify.new()
+
+pub type Party = caller(Ticket) | receptionist(Text)
+
+// One connection of a party's. If they connect again, the new session takes over from the old.
+pub data Session { party: Party, id: Int }
+
+data Phone { session_id: Int, outbox: List<Notice> = [] }
 
 pub shared port Live = SharedState<Switchboard>
 
-pub type Switchboard { pub readonly line: Line = Line(), next_number: Int = 1 }
+pub type Switchboard {
+  pub readonly line: Line = Line(),
+  phones: Table<Party, Phone> = Table(),
+  next_number: Int = 1,
+}
 
-pub fn new() -> SharedState<Switchboard> { shared_state.new(Switchboard {}) }
+fn Switchboard.visit_tables(edit self, edit visitor: Visitor) { @phones.visit(edit visitor) }
 
+pub fn new() -> SharedState<Switchboard> {
+  shared_state.new(Switchboard {}, Switchboard.visit_tables)
+}
+
+// Tickets and sessions are numbered from the same sequence.
 fn Switchboard.draw_number(edit self) -> Int {
   @next_number += 1
   @next_number - 1
 }
 
-pub fn Switchboard.call(edit self) -> Ticket {
-  ticket = @draw_number()
-  _ = @line.join(Caller { ticket })
-  ticket
+// ## Sessions
+
+// This is woken when the session has something to collect.
+pub fn Session.bell(self) -> tasks.Notify { notice_added.derive(@id) }
+
+fn Switchboard.open_session(edit self, edit tx: Tx, party: Party) -> Session {
+  if @phones.get(party) is some(replaced) { tx.wake_all(notice_added.derive(replaced.session_id)) }
+  session = Session { party, id: @draw_number() }
+  @phones.put(party, Phone { session_id: session.id })
+  session
 }
 
-pub fn Switchboard.hang_up(edit self, ticket: Ticket) { _ = @line.remove_caller(ticket) }
+pub fn Switchboard.is_current(self, session: Session) -> Bool {
+  @phones.get(session.party)?.session_id == session.id
+}
+
+pub fn Switchboard.tell(edit self, edit tx: Tx, party: Party, notice: Notice) {
+  edit phone = @phones.get_to_edit(party) else return
+  phone.outbox.push(notice)
+  tx.wake_all(notice_added.derive(phone.session_id))
+}
+
+pub fn Switchboard.has_notices(self, session: Session) -> Bool {
+  not @is_current(session) or not @phones.at(session.party).outbox.is_empty()
+}
+
+pub fn Switchboard.collect_notices(edit self, session: Session) -> List<Notice> {
+  if not @is_current(session) { return [:goodbye(:replaced)] }
+  replace(edit @phones.at_to_edit(session.party).outbox, [])
+}
+
+pub fn Switchboard.hang_up(edit self, edit tx: Tx, session: Session) {
+  if not @is_current(session) { return }
+  @phones.remove(session.party)
+  match session.party {
+    :caller(ticket) => {
+      call = @line.remove_caller(ticket) else return
+      @tell(edit tx, :receptionist(call.receptionist), :ended(:hung_up))
+    }
+    :receptionist(name) => {
+      call = @line.remove_receptionist(name) else return
+      @tell(edit tx, :caller(call.caller.ticket), :dropped)
+      @join_line(edit tx, call.caller)
+    }
+  }
+}
+
+// ## Callers
+
+pub fn Switchboard.call(edit self, edit tx: Tx) -> Session {
+  ticket = @draw_number()
+  session = @open_session(edit tx, :caller(ticket))
+  @join_line(edit tx, Caller { ticket })
+  session
+}
+
+fn Switchboard.join_line(edit self, edit tx: Tx, caller: Caller) {
+  if @line.join(caller) is some(call) { @introduce(edit tx, call) }
+}
+
+fn Switchboard.introduce(edit self, edit tx: Tx, call: Call) {
+  @tell(edit tx, :caller(call.caller.ticket), :connected(call.receptionist))
+  @tell(edit tx, :receptionist(call.receptionist), :caller(call.caller.ticket))
+}
+
+// ## Receptionists
+
+pub fn Switchboard.sign_in(edit self, edit tx: Tx, name: Str) -> Session {
+  session = @open_session(edit tx, :receptionist(name))
+  @tell(edit tx, session.party, :welcome(name))
+  if @line.call_of_receptionist(name) is some(call) {
+    @tell(edit tx, session.party, :caller(call.caller.ticket))
+  } else {
+    @pause(name)
+  }
+
+  session
+}
+
+// A receptionist asks for each caller. If one were put through as soon as another hung up, they
+// could be sent a message that was meant for the one before.
+pub fn Switchboard.answer_next(edit self, edit tx: Tx, name: Str) {
+  @pause(name)
+  match @line.answer_next(name) {
+    some(call) => @introduce(edit tx, call)
+    none => @tell(edit tx, :receptionist(name), :ready)
+  }
+}
+
+pub fn Switchboard.pause(edit self, name: Str) {
+  if @line.call_of_receptionist(name) is not none { fail Refusal.talking }
+  _ = @line.remove_receptionist(name)
+}
+
+// ## Conversations
+
+pub fn Switchboard.say(edit self, edit tx: Tx, speaker: Party, message: Str) {
+  listener: Party = match speaker {
+    :caller(ticket) =>
+      :receptionist((@line.call_of_caller(ticket) else fail Refusal.not_talking).receptionist)
+    :receptionist(name) =>
+      :caller((@line.call_of_receptionist(name) else fail Refusal.not_talking).caller.ticket)
+  }
+
+  if @phones.at(listener).outbox.size >= max_unread_notices { fail Refusal.too_fast }
+  @tell(edit tx, listener, :said(message))
+}
+
+pub fn Switchboard.end_call(edit self, edit tx: Tx, name: Str) {
+  call = @line.call_of_receptionist(name) else fail Refusal.not_talking
+  _ = @line.remove_receptionist(name)
+  @tell(edit tx, :caller(call.caller.ticket), :goodbye(:done))
+  @tell(edit tx, :receptionist(name), :ended(:done))
+}

@@ -1,12 +1,13 @@
-// Handles one connection: it learns who is there, and then carries out their commands.
+// Handles one connection: it learns who is there, and then passes on their commands and notices.
 import net
 import shared_state
-import tasks
+import server/auth_throttle
+import server/config
 import server/listener
-import ./commands
-import ./line { Ticket }
-import ./notices { Notice }
-import ./switchboard { Live }
+import ./actions
+import ./commands { Command }
+import ./notices { Notice, Refusal }
+import ./switchboard { Live, Session }
 
 const max_line_size = 4_096
 
@@ -16,38 +17,63 @@ pub const options: listener.Options = listener.Options {
   files_per_connection: 0,
 }
 
-// However a connection ends, even in a panic, this takes its caller out of the line.
-unique type Presence { ticket: Ticket } cleanup hang_up(ticket)
+// However a connection ends, even in a panic, this takes its party out of the line.
+unique type Presence { session: Session } cleanup actions.hang_up(session)
 
-fn hang_up(ticket: Ticket) {
-  shared_state.change(Live, (board, _) => board.hang_up(ticket))
-}
-
-pub fn handle_connection(edit connection: listener.Connection) {
+pub fn handle_connection(edit connection: listener.Connection, tokens: config.Tokens) {
   send(edit connection, :hello)
   connection.mark_idle()
+  first = commands.parse(connection.read_line(max_line_size))
 
-  // A bad first line closes the connection, since the client may be speaking another protocol.
-  if commands.parse(connection.read_line(max_line_size)) != :call {
-    return send(edit connection, :refused(:bad_command))
+  // A refusal here closes the connection, since the client may be speaking another protocol.
+  session = open_session(connection, first, tokens) catch refusal {
+    return send(edit connection, :refused(refusal))
   }
 
-  presence = Presence { ticket: shared_state.change(Live, (board, _) => board.call()) }
+  presence = Presence { session }
   connection.idle_timeout = forever  // Someone on hold has nothing to say.
-  send(edit connection, status(presence.ticket))
-  loop {
-    connection.mark_idle()
-    match commands.parse(connection.read_line(max_line_size)) {
-      some(:status) => send(edit connection, status(presence.ticket))
-      some(:quit) => return send(edit connection, :goodbye(:quit))
-      else => send(edit connection, :refused(:bad_command))
+  if session.party is :caller(ticket) { actions.greet(ticket) }
+  converse(edit connection, presence.session)
+}
+
+fn open_session(
+  connection: listener.Connection,
+  first: Command?,
+  tokens: config.Tokens,
+) -> Session {
+  match first {
+    some(:call) => actions.call()
+    some(:staff(token)) => match auth_throttle.verify_token_text(connection.socket, token, tokens) {
+      :valid(name) => actions.sign_in(name)
+      :invalid => fail Refusal.bad_token
+      :try_later => fail Refusal.try_later
     }
+    else => fail Refusal.bad_command
   }
 }
 
-fn status(ticket: Ticket) -> Notice {
-  position = shared_state.read(Live, board => board.line.position(ticket))
-  :holding(position else panic("a caller is in line until they hang up"))
+fn converse(edit connection: listener.Connection, session: Session) {
+  loop {
+    for notice in shared_state.change(Live, (board, _) => board.collect_notices(session)) {
+      send(edit connection, notice)
+      if notice is :goodbye(_) { return }
+    }
+
+    connection.mark_idle()
+    arrival = connection.read_line_or(
+      max_line_size,
+      session.bell(),
+      () => shared_state.read(Live, board => board.has_notices(session)),
+    ) catch :too_long {
+      connection.skip_line()
+      send(edit connection, :refused(:too_long))
+      continue
+    }
+
+    line = arrival else continue
+    if not shared_state.read(Live, board => board.is_current(session)) { continue }
+    actions.run(session.party, commands.parse(line))
+  }
 }
 
 fn send(edit connection: listener.Connection, notice: Notice) {
@@ -58,7 +84,8 @@ pub fn send_goodbye(socket: net.Conn, reason: listener.EndReason) {
   notice: Notice = match reason {
     :full => :goodbye(:full)
     :draining => :goodbye(:restarting)
-    :idle | :too_long | :stopped(_) | :closed | :aborted => return
+    :too_long => :refused(:too_long)
+    :idle | :stopped(_) | :closed | :aborted => return
   }
 
   _ = Net.write(socket, "{notice.line()}\n")

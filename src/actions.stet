@@ -1,0 +1,57 @@
+// Carries out commands. A reply goes through the party's outbox, to keep its order among notices.
+import shared_state
+import ./commands { Command }
+import ./line { Ticket }
+import ./notices { Notice, Refusal }
+import ./switchboard { Live, Party, Session }
+
+pub fn call() -> Session {
+  shared_state.change(Live, (board, tx) => board.call(edit tx))
+}
+
+pub fn sign_in(name: Str) -> Session {
+  shared_state.change(Live, (board, tx) => board.sign_in(edit tx, name))
+}
+
+pub fn hang_up(session: Session) {
+  shared_state.change(Live, (board, tx) => board.hang_up(edit tx, session))
+}
+
+// Tells a caller where they stand, unless they were answered at once.
+pub fn greet(ticket: Ticket) {
+  if status_in_line(ticket) is some(status) { tell(:caller(ticket), status) }
+}
+
+// `command` is none for a line that isn't one.
+pub fn run(party: Party, command: Command?) {
+  dispatch(party, command) catch refusal { tell(party, :refused(refusal)) }
+}
+
+// This is the one place that says who may give each command.
+fn dispatch(party: Party, command: Command?) {
+  match (party, command else fail Refusal.bad_command) {
+    (_, :quit) => tell(party, :goodbye(:quit))
+    (_, :say(message)) => {
+      shared_state.change(Live, (board, tx) => board.say(edit tx, party, message))
+      tell(party, :ok)
+    }
+    (:caller(ticket), :status) => tell(party, status_in_line(ticket) else fail Refusal.talking)
+    (:receptionist(name), :next) =>
+      shared_state.change(Live, (board, tx) => board.answer_next(edit tx, name))
+    (:receptionist(name), :pause) => {
+      shared_state.change(Live, (board, _) => board.pause(name))
+      tell(party, :ok)
+    }
+    (:receptionist(name), :end) =>
+      shared_state.change(Live, (board, tx) => board.end_call(edit tx, name))
+    else => fail Refusal.bad_command
+  }
+}
+
+fn tell(party: Party, notice: Notice) {
+  shared_state.change(Live, (board, tx) => board.tell(edit tx, party, notice))
+}
+
+fn status_in_line(ticket: Ticket) -> Notice? {
+  :holding(try shared_state.read(Live, board => board.line.position(ticket)))
+}
