@@ -1,0 +1,148 @@
+// The staffing plan, which has weekly shifts and dated closures in the practice's local time:
+//
+//     mon-fri 08:00-12:30 ann bo
+//     closed 2027-01-18
+//     closed 2027-01-20 14:00-15:00
+import time
+import zone { Zone }
+import ./minutes { Minute, Span }
+import ./rota { Rota, Shift }
+
+const day_names: [Str] = ["mon", "tue", "wed", "thu", "fri", "sat", "sun"]
+const minutes_per_day = 24 * 60
+
+// Minutes on the wall clock since midnight.
+data Hours { from: Int, until: Int } where 0 <= from < until <= minutes_per_day
+
+data WeeklyShift { name: Text, weekday: Int, hours: Hours }  // Monday is 1.
+data Closure { date: time.Date, hours: Hours }
+
+pub type Plan {
+  pub readonly zone: Zone,
+  shifts: List<WeeklyShift> = [],
+  closures: List<Closure> = [],
+}
+
+pub table Mistake | advice: Literal {
+  form            | "write DAYS HOURS NAME…, or closed DATE, with or without HOURS"
+  days            | "write days as in mon, mon-fri or mon,wed-fri"
+  hours           | "write hours as in 08:00-12:30, within one day"
+  date            | "write a date as in 2027-01-18"
+  overlap         | "this gives someone two shifts at once"
+}
+
+pub data BadPlan { line_number: Int, mistake: Mistake }
+
+pub BadPlan is Shown {
+  fn text(self) -> LogLine { "line {@line_number} of the plan: {@mistake.advice}" }
+}
+
+// ## Reading
+
+pub fn parse(text: Str, take local_zone: Zone) -> Plan {
+  var plan = Plan { zone: local_zone }
+  for index, line in text.lines() {
+    plan.add(line.cut('#').0.words().list()) catch mistake {
+      fail BadPlan { line_number: index + 1, mistake }
+    }
+  }
+
+  plan
+}
+
+fn Plan.add(edit self, words: [Str]) {
+  match words {
+    [] => {}
+    ["closed", date] => @add_closure(date, Hours { from: 0, until: minutes_per_day })
+    ["closed", date, hours] => @add_closure(date, parse_hours(hours) else fail Mistake.hours)
+    [days, range, _, ..] => {
+      weekdays = parse_weekdays(days) else fail Mistake.days
+      hours = parse_hours(range) else fail Mistake.hours
+      for weekday in weekdays {
+        for name in words[2..] { @add_shift(WeeklyShift { name, weekday, hours }) }
+      }
+    }
+    else => fail Mistake.form
+  }
+}
+
+fn Plan.add_closure(edit self, date: Str, hours: Hours) {
+  @closures.push(Closure { date: time.Date.parse(date) else fail Mistake.date, hours })
+}
+
+// Someone with two shifts at once would be counted as two receptionists.
+fn Plan.add_shift(edit self, take shift: WeeklyShift) {
+  for other in @shifts {
+    is_same_day = other.name == shift.name and other.weekday == shift.weekday
+    if is_same_day and other.hours.overlaps(shift.hours) { fail Mistake.overlap }
+  }
+
+  @shifts.push(shift)
+}
+
+fn Hours.overlaps(self, other: Hours) -> Bool { @from < other.until and other.from < @until }
+
+fn parse_weekdays(text: Str) -> List<Int>? {
+  var weekdays = List<Int>()
+  for range in text.split(',') {
+    (first_name, last_name) = range.cut('-')
+    first = try day_names.find(first_name)
+    last = try day_names.find(last_name else first_name)
+    if last < first { return none }
+    for index in first..=last { weekdays.push(index + 1) }
+  }
+
+  weekdays
+}
+
+fn parse_hours(text: Str) -> Hours? {
+  (start, end) = text.cut('-')
+  from = try parse_time(start)
+  until = try parse_time(try end)
+  if from < until { Hours { from, until } } else { none }
+}
+
+fn parse_time(text: Str) -> Int? {
+  if text == "24:00" { return minutes_per_day }
+  if text.size != "HH:MM".size { return none }
+  clock = try time.TimeOfDay.parse(text)
+  clock.hour * 60 + clock.minute
+}
+
+// ## Laying it out in real time
+
+// The rota covers every minute from `now` to the horizon.
+pub fn Plan.rota(self, now: Minute) -> Rota {
+  today = @zone.to_local(minutes.start_of(now)).date
+  var shifts = List<Shift>(), closures = List<Span>()
+
+  // The extra day is for when the clocks go forward.
+  for days_ahead in 0..=rota.horizon_days + 1 {
+    date = today.plus_days(days_ahead) else panic("the year is before 10000")
+    for shift in @shifts {
+      if shift.weekday != date.weekday() { continue }
+      shifts.push(Shift { name: shift.name, span: @span_on(date, shift.hours) })
+    }
+
+    for closure in @closures {
+      if closure.date == date { closures.push(@span_on(date, closure.hours)) }
+    }
+  }
+
+  Rota { shifts, closures }
+}
+
+fn Plan.span_on(self, date: time.Date, hours: Hours) -> Span {
+  Span { from: @minute_on(date, hours.from), until: @minute_on(date, hours.until) }
+}
+
+// Returns the first minute at which the wall clock shows this time or a later one. So shifts that
+// are apart on the clock stay apart on the day that it changes.
+fn Plan.minute_on(self, date: time.Date, since_midnight: Int) -> Minute {
+  wall = date.start_of_day() + 1m * since_midnight
+  local = zone.LocalTime { date: time.date(wall), time: time.time_of_day(wall) }
+  minutes.of(match @zone.to_moment(local) {
+    :unique(moment) | :ambiguous(moment, _) => moment
+    :skipped(before, _) => @zone.next_change(before) else panic("the clocks jump after `before`")
+  })
+}
