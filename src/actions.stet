@@ -3,6 +3,8 @@ import shared_state
 import ./commands { Command }
 import ./line { Ticket }
 import ./notices { Notice, Refusal }
+import ./outlook { Outlook }
+import ./plan { Plan }
 import ./switchboard { Live, Party, Session }
 
 pub fn call() -> Session {
@@ -18,24 +20,25 @@ pub fn hang_up(session: Session) {
 }
 
 // Tells a caller where they stand, unless they were answered at once.
-pub fn greet(ticket: Ticket) {
-  if status_in_line(ticket) is some(status) { tell(:caller(ticket), status) }
+pub fn greet(staff_plan: Plan, ticket: Ticket) {
+  if status_in_line(staff_plan, ticket) is some(status) { tell(:caller(ticket), status) }
 }
 
 // `command` is none for a line that isn't one.
-pub fn run(party: Party, command: Command?) {
-  dispatch(party, command) catch refusal { tell(party, :refused(refusal)) }
+pub fn run(staff_plan: Plan, party: Party, command: Command?) {
+  dispatch(staff_plan, party, command) catch refusal { tell(party, :refused(refusal)) }
 }
 
 // This is the one place that says who may give each command.
-fn dispatch(party: Party, command: Command?) {
+fn dispatch(staff_plan: Plan, party: Party, command: Command?) {
   match (party, command else fail Refusal.bad_command) {
     (_, :quit) => tell(party, :goodbye(:quit))
     (_, :say(message)) => {
       shared_state.change(Live, (board, tx) => board.say(edit tx, party, message))
       tell(party, :ok)
     }
-    (:caller(ticket), :status) => tell(party, status_in_line(ticket) else fail Refusal.talking)
+    (:caller(ticket), :status) =>
+      tell(party, status_in_line(staff_plan, ticket) else fail Refusal.talking)
     (:receptionist(name), :next) =>
       shared_state.change(Live, (board, tx) => board.answer_next(edit tx, name))
     (:receptionist(name), :pause) => {
@@ -52,6 +55,7 @@ fn tell(party: Party, notice: Notice) {
   shared_state.change(Live, (board, tx) => board.tell(edit tx, party, notice))
 }
 
-fn status_in_line(ticket: Ticket) -> Notice? {
-  :holding(try shared_state.read(Live, board => board.line.position(ticket)))
+fn status_in_line(staff_plan: Plan, ticket: Ticket) -> Notice? {
+  line = shared_state.read(Live, board => board.line)
+  Outlook(staff_plan, line, Clock.now()).status_of(line, ticket)
 }

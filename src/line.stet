@@ -4,7 +4,7 @@
 pub type Ticket = Int
 
 pub data Caller { ticket: Ticket }
-pub data Call { caller: Caller, receptionist: Text }
+pub data Call { caller: Caller, receptionist: Text, began: Moment }
 
 // `ready` has the receptionists who have asked for a caller, with the longest wait first.
 pub type Line {
@@ -39,7 +39,7 @@ pub fn Line.call_of_caller(self, ticket: Ticket) -> Call? {
 }
 
 // Returns the call, if a receptionist was ready for it.
-pub fn Line.join(edit self, caller: Caller) -> Call? {
+pub fn Line.join(edit self, caller: Caller, now: Moment) -> Call? {
   require not @has_caller(caller.ticket)
   claim match result {
     some(call) =>
@@ -52,7 +52,7 @@ pub fn Line.join(edit self, caller: Caller) -> Call? {
     return none
   }
 
-  call = Call { caller, receptionist: @ready.remove(0) }
+  call = Call { caller, receptionist: @ready.remove(0), began: now }
   @calls.push(call)
   call
 }
@@ -86,7 +86,7 @@ pub fn Line.call_of_receptionist(self, name: Str) -> Call? {
 }
 
 // Gives a receptionist the next caller, or has them wait for one.
-pub fn Line.answer_next(edit self, name: Str) -> Call? {
+pub fn Line.answer_next(edit self, name: Str, now: Moment) -> Call? {
   require not @has_receptionist(name)
   claim (result is none) == old @waiting.is_empty()
   claim if result is some(call) {
@@ -102,7 +102,7 @@ pub fn Line.answer_next(edit self, name: Str) -> Call? {
     return none
   }
 
-  call = Call { caller: @waiting.remove(next), receptionist: name }
+  call = Call { caller: @waiting.remove(next), receptionist: name, began: now }
   @calls.push(call)
   call
 }

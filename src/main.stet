@@ -1,31 +1,43 @@
-// TOKENS=NAME:TOKEN,… frontdesk --listen HOST:PORT
+// TOKENS=NAME:TOKEN,… frontdesk --listen HOST:PORT --plan FILE
 //
 // A waiting line that lets callers hang up and keep their place. README.md has the protocol.
 import cli
+import io
 import net
 import system
 import tasks
+import zone
 import server/config
 import server/listener
+import ./plan { Plan }
 import ./switchboard { Live }
 import ./talk
 
 data Options is cli.Cli {
   listen: net.Address,  // where callers and receptionists connect
+  plan: cli.File,       // the staffing plan, in the time zone that TZ names
 }
 
-// The exit code is 2 for a bad option, and 1 for any other failure.
+fn read_plan(path: Path, tokens: config.Tokens) -> Plan {
+  local_zone = zone.local(system.time_zone())
+  plan.parse(io.read_text(path), tokens.names(), local_zone) catch plan.BadPlan(problem) {
+    fail config.exit_error(2, "{problem}")
+  }
+}
+
+// The exit code is 2 for a bad option or a mistake in the plan, and 1 for any other failure.
 fn main() {
   system.private_file_modes()  // so that this machine's other users can't read what it saves
   options = cli.read<Options>("frontdesk")
   tokens = config.tokens_from_env("TOKENS")
+  staff_plan = read_plan(options.plan.path(), tokens)
   with Live = switchboard.new() {
     has_listened = listener.serve(
       options.listen.host,
       options.listen.port,
       talk.options,
       port => Console.line("listening on {options.listen.line_with_port(port)}"),
-      connection => talk.handle_connection(edit connection, tokens),
+      connection => talk.handle_connection(edit connection, staff_plan, tokens),
       talk.send_goodbye,
     )
     if not has_listened { tasks.quit(1) }

@@ -1,14 +1,37 @@
 // These tests run the real main on a simulated network and clock.
 import tasks
-import server/scenarios { close, send_sigterm, write_bytes }
+import time
+import server/scenarios { checkpoint, close, move_clock, send_sigterm, wait, write_bytes }
 
 with scenarios
 
+const weekly_plan = """
+  mon-fri 08:00-12:00 ann bo
+  mon-fri 13:00-17:00 ann
+  closed 2030-01-08
+  """
+
 fn token_of(name: Str) -> Text { "{name}-0123456789abcdef" }
 
+// Each scene begins at 08:00 on Monday, 7 January 2030.
 fn with_server(scenario: fn()) {
   tokens = "TOKENS=ann:{token_of("ann")},bo:{token_of("bo")}"
-  scenarios.run(main, settings: ["--listen", "127.0.0.1:8090", tokens], scenario)
+  scenarios.run(
+    main,
+    settings: ["--listen", "127.0.0.1:8090", "--plan", "plan", "TZ=UTC", tokens],
+    files: [("plan", weekly_plan)],
+    () => {
+      set_clock("07T08:00")
+      scenario()
+    },
+  )
+}
+
+// Takes a day of that January and a time, and gives the server a moment to notice.
+fn set_clock(day_and_time: Str) {
+  moment = time.parse("2030-01-{day_and_time}:00Z") else panic("a bad time")
+  move_clock(moment - Moment.from_ms(checkpoint().at))
+  wait(2s)
 }
 
 // Sends text on the named connection, and returns the lines that arrive, without their sentences.
@@ -28,19 +51,19 @@ fn sign_in(name: Str) {
 
 test "callers hold in the order that they called, and move up when one leaves" {
   with_server(() => {
-    expect send("a", "CALL") == ["HELLO", "HOLDING 1"]
-    expect send("b", "CALL") == ["HELLO", "HOLDING 2"]
-    expect send("c", "CALL") == ["HELLO", "HOLDING 3"]
+    expect send("a", "CALL") == ["HELLO", "HOLDING 1 0"]
+    expect send("b", "CALL") == ["HELLO", "HOLDING 2 0"]
+    expect send("c", "CALL") == ["HELLO", "HOLDING 3 4"]
     close("a")
     expect send("b", "QUIT") == ["BYE quit"]
-    expect send("c", "STATUS") == ["HOLDING 1"]
+    expect send("c", "STATUS") == ["HOLDING 1 0"]
   })
 }
 
 test "callers who call at once each get a different place" {
   with_server(() => {
     replies = simulate(only: [], () => tasks.map_index(3, i => send("caller-{i}", "CALL")[1]))
-    expect replies.sorted() == ["HOLDING 1", "HOLDING 2", "HOLDING 3"]
+    expect replies.sorted() == ["HOLDING 1 0", "HOLDING 2 0", "HOLDING 3 4"]
   })
 }
 
@@ -48,8 +71,30 @@ test "a bad first line closes the connection, but a later typo doesn't cost a ca
   with_server(() => {
     expect send("stranger", "EHLO\nCALL") == ["HELLO", "ERR bad_command"]
     expect send("a", "CALL\nSTAUTS\nSTATUS")
-      == ["HELLO", "HOLDING 1", "ERR bad_command", "HOLDING 1"]
+      == ["HELLO", "HOLDING 1 0", "ERR bad_command", "HOLDING 1 0"]
   })
+}
+
+test "a caller who finds the desk closed is told how long it is until it opens" {
+  with_server(() => {
+    set_clock("07T12:20")
+    expect send("a", "CALL") == ["HELLO", "CLOSED 1 40"]
+    expect send("b", "CALL") == ["HELLO", "CLOSED 2 44"]
+  })
+}
+
+test "the server doesn't start with a mistake in its plan" {
+  scenarios.run(
+    main,
+    autostart: false,
+    settings: ["TOKENS=ann:{token_of("ann")}"],
+    files: [("plan", "mon 08:00-12:00 anne")],
+    () => {
+      outcome = scenarios.run_command("--listen 127.0.0.1:8090 --plan plan")
+      expect outcome.exit_code == 2
+      expect outcome.stderr.contains("line 1 of the plan")
+    },
+  )
 }
 
 test "a shutdown tells callers to call again" {
@@ -99,7 +144,7 @@ test "only a receptionist can answer calls, and not while they're paused" {
     expect send("thief", "STAFF guess\nNEXT") == ["HELLO", "ERR bad_token"]
     sign_in("ann")
     expect send("ann", "NEXT\nPAUSE") == ["READY", "OK"]
-    expect send("a", "CALL\nNEXT") == ["HELLO", "HOLDING 1", "ERR bad_command"]
+    expect send("a", "CALL\nNEXT") == ["HELLO", "HOLDING 1 0", "ERR bad_command"]
   })
 }
 

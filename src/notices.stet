@@ -34,7 +34,7 @@ pub type Notice =
   | refused(Refusal)
   | goodbye(Goodbye)
   // To a caller:
-  | holding(position: Int)
+  | holding(position: Int, wait_minutes: Int?, is_closed: Bool)
   | connected(receptionist: Text)
   | dropped
   // To a receptionist:
@@ -50,12 +50,30 @@ pub fn Notice.line(self) -> Text {
     :said(message) => "SAID {message}"
     :refused(refusal) => "ERR {refusal.name} -- {refusal.advice}"
     :goodbye(reason) => "BYE {reason.name} -- {reason.advice}"
-    :holding(position) => "HOLDING {position} -- You are number {position} in line."
+    :holding(position, wait_minutes, is_closed) => holding_line(position, wait_minutes, is_closed)
     :connected(name) => "CONNECTED {name} -- You are through to {name}. Begin each line with SAY."
     :dropped => "DROPPED -- Your receptionist was cut off. You are back at the front of the line."
     :welcome(name) => "WELCOME {name} -- Say NEXT whenever you are ready for a caller."
     :ready => "READY -- Nobody is waiting. The next caller is yours."
     :caller(ticket) => "CALLER {ticket} -- Begin each line with SAY, and finish with END."
     :ended(reason) => "ENDED {reason.name} -- {reason.advice} Say NEXT for another."
+  }
+}
+
+fn holding_line(position: Int, wait_minutes: Int?, is_closed: Bool) -> Text {
+  (keyword, preface) = if is_closed { ("CLOSED", "The desk is closed. ") } else { ("HOLDING", "") }
+  (field, wait) = match wait_minutes {
+    some(count) => ("{count}", describe_wait(count))
+    none => ("?", "unknown")
+  }
+
+  "{keyword} {position} {field} -- {preface}You are number {position} in line. The wait is {wait}."
+}
+
+fn describe_wait(wait_minutes: Int) -> Text {
+  match wait_minutes {
+    0..=1 => "a minute or less"
+    2..=119 => "about {wait_minutes} minutes"
+    else => "about {wait_minutes.ceil_div(60)} hours"
   }
 }

@@ -28,6 +28,7 @@ pub table Mistake | advice: Literal {
   days            | "write days as in mon, mon-fri or mon,wed-fri"
   hours           | "write hours as in 08:00-12:30, within one day"
   date            | "write a date as in 2027-01-18"
+  stranger        | "this names someone who has no token in TOKENS"
   overlap         | "this gives someone two shifts at once"
 }
 
@@ -39,10 +40,10 @@ pub BadPlan is Shown {
 
 // ## Reading
 
-pub fn parse(text: Str, take local_zone: Zone) -> Plan {
+pub fn parse(text: Str, receptionists: [Text], take local_zone: Zone) -> Plan {
   var plan = Plan { zone: local_zone }
   for index, line in text.lines() {
-    plan.add(line.cut('#').0.words().list()) catch mistake {
+    plan.add(line.cut('#').0.words().list(), receptionists) catch mistake {
       fail BadPlan { line_number: index + 1, mistake }
     }
   }
@@ -50,7 +51,7 @@ pub fn parse(text: Str, take local_zone: Zone) -> Plan {
   plan
 }
 
-fn Plan.add(edit self, words: [Str]) {
+fn Plan.add(edit self, words: [Str], receptionists: [Text]) {
   match words {
     [] => {}
     ["closed", date] => @add_closure(date, Hours { from: 0, until: minutes_per_day })
@@ -58,6 +59,7 @@ fn Plan.add(edit self, words: [Str]) {
     [days, range, _, ..] => {
       weekdays = parse_weekdays(days) else fail Mistake.days
       hours = parse_hours(range) else fail Mistake.hours
+      if not words[2..].all(name => receptionists.has(name)) { fail Mistake.stranger }
       for weekday in weekdays {
         for name in words[2..] { @add_shift(WeeklyShift { name, weekday, hours }) }
       }

@@ -1,3 +1,5 @@
+const names: List<Text> = ["ann", "bo", "cy"]
+
 fn berlin() -> Zone {
   zone.parse_posix("CET-1CEST,M3.5.0,M10.5.0/3") else panic("a bad zone")
 }
@@ -5,7 +7,7 @@ fn berlin() -> Zone {
 fn minute(text: Str) -> Minute { minutes.of(time.parse(text) else panic("a bad time")) }
 
 fn staff_at(text: Str, moment: Str) -> Int {
-  parse(text, berlin()).rota(minute(moment) - 24 * 60).staffing(minute(moment))[0]
+  parse(text, names, berlin()).rota(minute(moment) - 24 * 60).staffing(minute(moment))[0]
 }
 
 test "shifts repeat each week in local time, and closures override them" {
@@ -39,7 +41,7 @@ test "shifts repeat each week in local time, and closures override them" {
 test "back-to-back shifts neither overlap nor leave a gap when the clocks change" {
   text = "mon-sun 00:00-02:30 ann\nmon-sun 02:30-03:10 ann\nmon-sun 03:10-24:00 ann"
   now = minute(each("2027-03-20T23:59:00+01:00", "2027-10-24T00:00:00+02:00"))
-  expect parse(text, berlin()).rota(now).staffing(now).all(staff => staff == 1)
+  expect parse(text, names, berlin()).rota(now).staffing(now).all(staff => staff == 1)
 }
 
 test "a mistake is reported with its line" {
@@ -50,11 +52,12 @@ test "a mistake is reported with its line" {
     ("mon 12:00-08:00 bo", :hours),
     ("mon 08:00-24:01 bo", :hours),
     ("closed 2027-02-30", :date),
+    ("mon 08:00-12:00 bob", :stranger),
     ("mon-tue 11:59-13:00 ann", :overlap),
     ("wed 08:00-12:00 bo bo", :overlap),
   ]
   for (line, mistake) in cases {
-    _ = parse("tue 08:00-12:00 ann\n{line}", berlin()) catch e {
+    _ = parse("tue 08:00-12:00 ann\n{line}", names, berlin()) catch e {
       expect e == BadPlan { line_number: 2, mistake }
       continue
     }

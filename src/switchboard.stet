@@ -93,7 +93,7 @@ pub fn Switchboard.call(edit self, edit tx: Tx) -> Session {
 }
 
 fn Switchboard.join_line(edit self, edit tx: Tx, caller: Caller) {
-  if @line.join(caller) is some(call) { @introduce(edit tx, call) }
+  if @line.join(caller, Clock.now()) is some(call) { @introduce(edit tx, call) }
 }
 
 fn Switchboard.introduce(edit self, edit tx: Tx, call: Call) {
@@ -119,7 +119,7 @@ pub fn Switchboard.sign_in(edit self, edit tx: Tx, name: Str) -> Session {
 // could be sent a message that was meant for the one before.
 pub fn Switchboard.answer_next(edit self, edit tx: Tx, name: Str) {
   @pause(name)
-  match @line.answer_next(name) {
+  match @line.answer_next(name, Clock.now()) {
     some(call) => @introduce(edit tx, call)
     none => @tell(edit tx, :receptionist(name), :ready)
   }

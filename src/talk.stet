@@ -7,6 +7,7 @@ import server/listener
 import ./actions
 import ./commands { Command }
 import ./notices { Notice, Refusal }
+import ./plan { Plan }
 import ./switchboard { Live, Session }
 
 const max_line_size = 4_096
@@ -20,7 +21,11 @@ pub const options: listener.Options = listener.Options {
 // However a connection ends, even in a panic, this takes its party out of the line.
 unique type Presence { session: Session } cleanup actions.hang_up(session)
 
-pub fn handle_connection(edit connection: listener.Connection, tokens: config.Tokens) {
+pub fn handle_connection(
+  edit connection: listener.Connection,
+  staff_plan: Plan,
+  tokens: config.Tokens,
+) {
   send(edit connection, :hello)
   connection.mark_idle()
   first = commands.parse(connection.read_line(max_line_size))
@@ -32,8 +37,8 @@ pub fn handle_connection(edit connection: listener.Connection, tokens: config.To
 
   presence = Presence { session }
   connection.idle_timeout = forever  // Someone on hold has nothing to say.
-  if session.party is :caller(ticket) { actions.greet(ticket) }
-  converse(edit connection, presence.session)
+  if session.party is :caller(ticket) { actions.greet(staff_plan, ticket) }
+  converse(edit connection, staff_plan, presence.session)
 }
 
 fn open_session(
@@ -52,7 +57,7 @@ fn open_session(
   }
 }
 
-fn converse(edit connection: listener.Connection, session: Session) {
+fn converse(edit connection: listener.Connection, staff_plan: Plan, session: Session) {
   loop {
     for notice in shared_state.change(Live, (board, _) => board.collect_notices(session)) {
       send(edit connection, notice)
@@ -72,7 +77,7 @@ fn converse(edit connection: listener.Connection, session: Session) {
 
     line = arrival else continue
     if not shared_state.read(Live, board => board.is_current(session)) { continue }
-    actions.run(session.party, commands.parse(line))
+    actions.run(staff_plan, session.party, commands.parse(line))
   }
 }
 

@@ -1,0 +1,33 @@
+const start = Moment.epoch()
+
+fn arrival(ticket: Ticket, after: Duration) -> Arrival {
+  Arrival { ticket, rank: ticket, at: start + after }
+}
+
+// Returns the waits of the callers who are answered, in the order of their tickets.
+fn waits(staffing: [Int], arrivals: [Arrival], calls_so_far: [Duration] = []) -> List<Duration> {
+  calls_began = calls_so_far.map(length => start - length)
+  times = answer_times(Desk { now: start, staffing, call_length: 90s, calls_began }, arrivals)
+  times.keys().sorted().map(ticket => times[ticket] - start)
+}
+
+test "two receptionists share the line, after the calls that they're on" {
+  holders = List.filled_by(4, i => arrival(i, 0s))
+  expect waits([2; 10], holders) == [0s, 0s, 90s, 90s]
+  expect waits([2; 10], holders, calls_so_far: [30s, 10m]) == [22.5s, 60s, 112.5s, 150s]
+}
+
+test "nobody is answered while the desk is unstaffed, or past the horizon" {
+  holders = List.filled_by(3, i => arrival(i, 0s))
+  expect waits([1, 0, 0, 1], holders) == [0s, 3m]
+}
+
+test "a returner goes ahead once their window opens, and nobody waits for them before that" {
+  arrivals = [arrival(1, 1m), arrival(2, 0s), arrival(3, 0s)]
+  expect waits([1; 10], arrivals) == [90s, 0s, 3m]
+}
+
+test "an early returner is answered once, at whichever of their turns comes first" {
+  early = Arrival { ticket: 1, rank: 3, at: start }
+  expect waits([1; 10], [early, arrival(1, 2m), arrival(2, 0s), arrival(4, 0s)]) == [90s, 0s, 3m]
+}
