@@ -1,7 +1,12 @@
 // Carries out commands. A reply goes through the party's outbox, to keep its order among notices.
+import error
 import shared_state
+import server/rules
+import ./codes
 import ./commands { Command }
+import ./diary { database }
 import ./line { Ticket }
+import ./minutes
 import ./notices { Notice, Refusal }
 import ./outlook { Outlook }
 import ./plan { Plan }
@@ -26,7 +31,15 @@ pub fn greet(staff_plan: Plan, ticket: Ticket) {
 
 // `command` is none for a line that isn't one.
 pub fn run(staff_plan: Plan, party: Party, command: Command?) {
-  dispatch(staff_plan, party, command) catch refusal { tell(party, :refused(refusal)) }
+  dispatch(staff_plan, party, command) catch e {
+    match e {
+      Refusal(refusal) => tell(party, :refused(refusal))
+      error.Error(failure) => {
+        Log.line("can't save a change: {failure}")
+        tell(party, :refused(:try_later))
+      }
+    }
+  }
 }
 
 // This is the one place that says who may give each command.
@@ -39,6 +52,7 @@ fn dispatch(staff_plan: Plan, party: Party, command: Command?) {
     }
     (:caller(ticket), :status) =>
       tell(party, status_in_line(staff_plan, ticket) else fail Refusal.talking)
+    (:caller(ticket), :later) => give_window(staff_plan, ticket)
     (:receptionist(name), :next) =>
       shared_state.change(Live, (board, tx) => board.answer_next(edit tx, name))
     (:receptionist(name), :pause) => {
@@ -57,5 +71,21 @@ fn tell(party: Party, notice: Notice) {
 
 fn status_in_line(staff_plan: Plan, ticket: Ticket) -> Notice? {
   line = shared_state.read(Live, board => board.line)
-  Outlook(staff_plan, line, Clock.now()).status_of(line, ticket)
+  Outlook(staff_plan, database.state(), line, Clock.now()).status_of(line, ticket)
+}
+
+// The caller stays in line until they hang up, so they lose nothing by seeing the window first.
+// They only see it once it's on disk.
+fn give_window(staff_plan: Plan, ticket: Ticket) {
+  line = shared_state.read(Live, board => board.line)
+  if line.position(ticket) is none { fail Refusal.talking }
+  code = codes.draw()
+  booking = database.change(rules.no_caller(), (saved, tx) => {
+    now = minutes.of(tx.now)
+    if saved.current_booking(ticket, now) is some(current) { return current }
+    request = Outlook(staff_plan, saved, line, tx.now).request_for(ticket, code)
+    saved.book(request else fail Refusal.no_window, now)
+  })
+
+  tell(:caller(ticket), :window(booking.code, booking.slot.window))
 }

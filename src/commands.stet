@@ -5,6 +5,7 @@ pub type Command =
   | staff(token: Text)
   | say(message: Text)
   | status
+  | later
   | next
   | pause
   | end
@@ -26,6 +27,7 @@ pub fn parse(line: [u8]) -> Command? {
     ("STAFF", [token]) => :staff(token)
     ("SAY", [_, ..]) => :say(rest)
     ("STATUS", []) => :status
+    ("LATER", []) => :later
     ("NEXT", []) => :next
     ("PAUSE", []) => :pause
     ("END", []) => :end

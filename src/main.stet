@@ -1,4 +1,4 @@
-// TOKENS=NAME:TOKEN,… frontdesk --listen HOST:PORT --plan FILE
+// TOKENS=NAME:TOKEN,… frontdesk --listen HOST:PORT --plan FILE [--data DIR]
 //
 // A waiting line that lets callers hang up and keep their place. README.md has the protocol.
 import cli
@@ -9,6 +9,8 @@ import tasks
 import zone
 import server/config
 import server/listener
+import server/saved_state
+import ./diary { database }
 import ./plan { Plan }
 import ./switchboard { Live }
 import ./talk
@@ -16,6 +18,7 @@ import ./talk
 data Options is cli.Cli {
   listen: net.Address,  // where callers and receptionists connect
   plan: cli.File,       // the staffing plan, in the time zone that TZ names
+  data: cli.File?,      // the folder for what's saved (data by default)
 }
 
 fn read_plan(path: Path, tokens: config.Tokens) -> Plan {
@@ -25,21 +28,28 @@ fn read_plan(path: Path, tokens: config.Tokens) -> Plan {
   }
 }
 
-// The exit code is 2 for a bad option or a mistake in the plan, and 1 for any other failure.
+fn serve(address: net.Address, staff_plan: Plan, tokens: config.Tokens) {
+  has_listened = listener.serve(
+    address.host,
+    address.port,
+    talk.options,
+    port => Console.line("listening on {address.line_with_port(port)}"),
+    connection => talk.handle_connection(edit connection, staff_plan, tokens),
+    (socket, reason) => talk.send_goodbye(socket, staff_plan.zone, reason),
+  )
+  if not has_listened { tasks.quit(1) }
+}
+
+// The exit code is 2 for a bad option or a mistake in the plan, 3 if the data is in use, 4 if it's
+// damaged, and 1 for any other failure.
 fn main() {
   system.private_file_modes()  // so that this machine's other users can't read what it saves
   options = cli.read<Options>("frontdesk")
   tokens = config.tokens_from_env("TOKENS")
   staff_plan = read_plan(options.plan.path(), tokens)
-  with Live = switchboard.new() {
-    has_listened = listener.serve(
-      options.listen.host,
-      options.listen.port,
-      talk.options,
-      port => Console.line("listening on {options.listen.line_with_port(port)}"),
-      connection => talk.handle_connection(edit connection, staff_plan, tokens),
-      talk.send_goodbye,
-    )
-    if not has_listened { tasks.quit(1) }
+  with saved_state.Store = database.open_in(options.data?.path() else "data") {
+    with Live = switchboard.new(database.state().last_ticket()) {
+      database.upkeep().run(() => serve(options.listen, staff_plan, tokens))
+    }
   }
 }

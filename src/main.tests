@@ -1,7 +1,9 @@
 // These tests run the real main on a simulated network and clock.
 import tasks
 import time
-import server/scenarios { checkpoint, close, move_clock, send_sigterm, wait, write_bytes }
+import server/scenarios {
+  checkpoint, close, move_clock, power_loss, send_sigterm, set_disk_fault, start, wait, write_bytes,
+}
 
 with scenarios
 
@@ -188,5 +190,97 @@ test "a caller who floods a receptionist is refused, and the receptionist stays 
     expect send("a", "SAY {"x".repeat(5_000)}") == ["ERR too_long"]
     expect exchange("a", "SAY {"x".repeat(4_000)}\n".repeat(100)).last() == "ERR too_fast"
     expect send("ann", "END").last() == "ENDED done"
+  })
+}
+
+// ## Windows
+
+// `opens` has a day of the month and a time, as `set_clock` takes.
+data Offer { code: Text, opens: Text }
+
+fn offer_in(lines: [Text]) -> Offer? {
+  ["WINDOW", code, from, _] = (try lines.last()).words().list() else return none
+  Offer { code, opens: from.trim_prefix("2030-01-").trim_suffix("+00:00") }
+}
+
+// Calls, takes a window and hangs up.
+fn take_window(who: Str) -> Offer {
+  offer = offer_in(send(who, "CALL\nLATER")) else panic("no window was given")
+  close(who)
+  offer
+}
+
+fn open_desk() {
+  for name in ["ann", "bo"] { sign_in(name) }
+}
+
+test "a caller is given a code and ten minutes, and the same again if they ask twice" {
+  with_server(() => {
+    open_desk()
+    _ = send("a", "CALL")
+    reply = write_bytes("a", "LATER\n", 1s).bytes().utf8_lossy()
+    code = reply.words().list()[1]
+    expect reply
+      == "WINDOW {code} 2030-01-07T08:05+00:00 2030-01-07T08:15+00:00 -- You can hang up now. "
+        + "Call back on Monday 7 January between 08:05 and 08:15, and say RETURN {code}.\n"
+
+    set_clock("07T08:03")
+    expect offer_in(send("a", "LATER")) == Offer { code, opens: "07T08:05" }
+    expect send("a", "STATUS") == ["HOLDING 1 0"]
+  })
+}
+
+test "a window doesn't open before the people who are holding would be served" {
+  with_server(() => {
+    open_desk()
+    for i in 0..6 { _ = send("holder-{i}", "CALL") }
+    expect take_window("a").opens == "07T08:13"
+  })
+}
+
+test "windows skip lunch, the night and a closed day" {
+  with_server(() => {
+    set_clock("07T11:50")
+    open_desk()
+    expect take_window("a").opens == "07T13:00"
+    set_clock("07T16:50")
+    expect take_window("b").opens == "09T08:00"
+  })
+}
+
+test "callers who ask at once don't get more windows than there are receptionists" {
+  with_server(() => {
+    set_clock("07T12:30")
+    offers = simulate(only: [], () => tasks.map_index(3, i => take_window("caller-{i}")))
+    openings = offers.map(offer => offer.opens).sorted()
+    expect openings[0] >= "07T13:00"
+    for i in 1..3 {
+      expect minute_in(openings[i]) - minute_in(openings[i - 1]) >= 6
+    }
+  })
+}
+
+fn minute_in(day_and_time: Str) -> Int {
+  day_and_time.last_bytes(2).to_int() else panic("a bad time")
+}
+
+test "the windows that were given still count after a power failure" {
+  with_server(() => {
+    set_clock("07T12:30")
+    expect take_window("a").opens == "07T13:00"
+    power_loss()
+    start([])
+    expect take_window("b").opens == "07T13:06"
+  })
+}
+
+test "a caller whose window can't be saved is still in line" {
+  with_server(() => {
+    open_desk()
+    _ = send("a", "CALL")
+    set_disk_fault(:full)
+    expect send("a", "LATER") == ["ERR try_later"]
+    _ = send("ann", "NEXT")
+    expect hear("a") == ["CONNECTED ann"]
   })
 }

@@ -1,12 +1,16 @@
 // What the server says. Each line has a keyword and fields for a program, and most then have " -- "
 // and a sentence for a person.
+import zone { Zone }
+import ./codes { Code }
 import ./line { Ticket }
+import ./minutes { Span }
 
 pub table Refusal | advice: Str {
   bad_command     | "That isn't a command that you can use here."
   too_long        | "That line is too long."
   bad_token       | "That isn't a receptionist's token."
   try_later       | "That can't be done just now. Please try again."
+  no_window       | "There is no time to offer you. You can still hold."
   talking         | "You are in a conversation."
   not_talking     | "You aren't in a conversation."
   too_fast        | "That wasn't sent, since they haven't read your other messages yet."
@@ -35,6 +39,7 @@ pub type Notice =
   | goodbye(Goodbye)
   // To a caller:
   | holding(position: Int, wait_minutes: Int?, is_closed: Bool)
+  | window(Code, Span)
   | connected(receptionist: Text)
   | dropped
   // To a receptionist:
@@ -43,7 +48,7 @@ pub type Notice =
   | caller(Ticket)
   | ended(Ending)
 
-pub fn Notice.line(self) -> Text {
+pub fn Notice.line(self, local_zone: Zone) -> Text {
   match self {
     :hello => "HELLO -- Say CALL to join the line."
     :ok => "OK"
@@ -51,6 +56,7 @@ pub fn Notice.line(self) -> Text {
     :refused(refusal) => "ERR {refusal.name} -- {refusal.advice}"
     :goodbye(reason) => "BYE {reason.name} -- {reason.advice}"
     :holding(position, wait_minutes, is_closed) => holding_line(position, wait_minutes, is_closed)
+    :window(code, window) => window_line(code, window, local_zone)
     :connected(name) => "CONNECTED {name} -- You are through to {name}. Begin each line with SAY."
     :dropped => "DROPPED -- Your receptionist was cut off. You are back at the front of the line."
     :welcome(name) => "WELCOME {name} -- Say NEXT whenever you are ready for a caller."
@@ -67,7 +73,8 @@ fn holding_line(position: Int, wait_minutes: Int?, is_closed: Bool) -> Text {
     none => ("?", "unknown")
   }
 
-  "{keyword} {position} {field} -- {preface}You are number {position} in line. The wait is {wait}."
+  "{keyword} {position} {field} -- {preface}You are number {position} in line. "
+    + "The wait is {wait}. Say LATER for a time to call back."
 }
 
 fn describe_wait(wait_minutes: Int) -> Text {
@@ -76,4 +83,14 @@ fn describe_wait(wait_minutes: Int) -> Text {
     2..=119 => "about {wait_minutes} minutes"
     else => "about {wait_minutes.ceil_div(60)} hours"
   }
+}
+
+fn window_line(code: Code, window: Span, local_zone: Zone) -> Text {
+  shown = codes.with_dashes(code)
+  from = minutes.start_of(window.from)
+  until = minutes.start_of(window.until)
+  exact = [from, until].map(moment => local_zone.format("%Y-%m-%dT%H:%M%:z", moment)).join(" ")
+  spoken =
+    "{local_zone.format("%A %-d %B between %H:%M", from)} and {local_zone.format("%H:%M", until)}"
+  "WINDOW {shown} {exact} -- You can hang up now. Call back on {spoken}, and say RETURN {shown}."
 }

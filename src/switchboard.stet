@@ -21,13 +21,13 @@ pub shared port Live = SharedState<Switchboard>
 pub type Switchboard {
   pub readonly line: Line = Line(),
   phones: Table<Party, Phone> = Table(),
-  next_number: Int = 1,
+  next_number: Int,
 }
 
 fn Switchboard.visit_tables(edit self, edit visitor: Visitor) { @phones.visit(edit visitor) }
 
-pub fn new() -> SharedState<Switchboard> {
-  shared_state.new(Switchboard {}, Switchboard.visit_tables)
+pub fn new(last_ticket: Ticket) -> SharedState<Switchboard> {
+  shared_state.new(Switchboard { next_number: last_ticket + 1 }, Switchboard.visit_tables)
 }
 
 // Tickets and sessions are numbered from the same sequence.

@@ -1,6 +1,7 @@
 // Handles one connection: it learns who is there, and then passes on their commands and notices.
 import net
 import shared_state
+import zone { Zone }
 import server/auth_throttle
 import server/config
 import server/listener
@@ -26,13 +27,13 @@ pub fn handle_connection(
   staff_plan: Plan,
   tokens: config.Tokens,
 ) {
-  send(edit connection, :hello)
+  send(edit connection, staff_plan.zone, :hello)
   connection.mark_idle()
   first = commands.parse(connection.read_line(max_line_size))
 
   // A refusal here closes the connection, since the client may be speaking another protocol.
   session = open_session(connection, first, tokens) catch refusal {
-    return send(edit connection, :refused(refusal))
+    return send(edit connection, staff_plan.zone, :refused(refusal))
   }
 
   presence = Presence { session }
@@ -60,7 +61,7 @@ fn open_session(
 fn converse(edit connection: listener.Connection, staff_plan: Plan, session: Session) {
   loop {
     for notice in shared_state.change(Live, (board, _) => board.collect_notices(session)) {
-      send(edit connection, notice)
+      send(edit connection, staff_plan.zone, notice)
       if notice is :goodbye(_) { return }
     }
 
@@ -71,7 +72,7 @@ fn converse(edit connection: listener.Connection, staff_plan: Plan, session: Ses
       () => shared_state.read(Live, board => board.has_notices(session)),
     ) catch :too_long {
       connection.skip_line()
-      send(edit connection, :refused(:too_long))
+      send(edit connection, staff_plan.zone, :refused(:too_long))
       continue
     }
 
@@ -81,11 +82,11 @@ fn converse(edit connection: listener.Connection, staff_plan: Plan, session: Ses
   }
 }
 
-fn send(edit connection: listener.Connection, notice: Notice) {
-  connection.send("{notice.line()}\n")
+fn send(edit connection: listener.Connection, local_zone: Zone, notice: Notice) {
+  connection.send("{notice.line(local_zone)}\n")
 }
 
-pub fn send_goodbye(socket: net.Conn, reason: listener.EndReason) {
+pub fn send_goodbye(socket: net.Conn, local_zone: Zone, reason: listener.EndReason) {
   notice: Notice = match reason {
     :full => :goodbye(:full)
     :draining => :goodbye(:restarting)
@@ -93,5 +94,5 @@ pub fn send_goodbye(socket: net.Conn, reason: listener.EndReason) {
     :idle | :stopped(_) | :closed | :aborted => return
   }
 
-  _ = Net.write(socket, "{notice.line()}\n")
+  _ = Net.write(socket, "{notice.line(local_zone)}\n")
 }
