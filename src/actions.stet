@@ -5,7 +5,7 @@ import server/rules
 import ./codes
 import ./commands { Command }
 import ./diary { database }
-import ./line { Ticket }
+import ./line { Ticket, timing_of }
 import ./minutes
 import ./notices { Notice, Refusal }
 import ./outlook { Outlook }
@@ -14,6 +14,14 @@ import ./switchboard { Live, Party, Session }
 
 pub fn call() -> Session {
   shared_state.change(Live, (board, tx) => board.call(edit tx))
+}
+
+pub fn come_back(typed_code: Str) -> Session {
+  code = codes.parse(typed_code) else fail Refusal.bad_code
+  (ticket, booking) = database.state().find_code(code) else fail Refusal.bad_code
+  window = booking.slot.window
+  timing = timing_of(window, minutes.of(Clock.now()))
+  shared_state.change(Live, (board, tx) => board.come_back(edit tx, ticket, timing, window))
 }
 
 pub fn sign_in(name: Str) -> Session {
@@ -78,7 +86,7 @@ fn status_in_line(staff_plan: Plan, ticket: Ticket) -> Notice? {
 // They only see it once it's on disk.
 fn give_window(staff_plan: Plan, ticket: Ticket) {
   line = shared_state.read(Live, board => board.line)
-  if line.position(ticket) is none { fail Refusal.talking }
+  if not line.waiting.any(caller => caller.ticket == ticket) { fail Refusal.talking }
   code = codes.draw()
   booking = database.change(rules.no_caller(), (saved, tx) => {
     now = minutes.of(tx.now)
@@ -87,5 +95,8 @@ fn give_window(staff_plan: Plan, ticket: Ticket) {
     saved.book(request else fail Refusal.no_window, now)
   })
 
-  tell(:caller(ticket), :window(booking.code, booking.slot.window))
+  shared_state.change(
+    Live,
+    (board, tx) => board.give_window(edit tx, ticket, booking.code, booking.slot.window),
+  )
 }

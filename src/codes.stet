@@ -13,8 +13,13 @@ pub fn draw() -> Code {
   code
 }
 
+// Case and dashes don't matter.
+pub fn parse(text: Str) -> Code? { Code.of(text.replace("-", "").upper_ascii()) }
+
 pub fn with_dashes(code: Code) -> Text {
   code.bytes.chunks(group_size).map(group => group.utf8_lossy()).join("-")
 }
 
 expect with_dashes("7KQM2XPD9FHT") == "7KQM-2XPD-9FHT"
+expect parse("7kqm-2XPD9fht") == "7KQM2XPD9FHT"
+expect parse("7KQM") is none

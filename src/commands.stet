@@ -2,6 +2,7 @@
 
 pub type Command =
   | call
+  | come_back(code: Text)
   | staff(token: Text)
   | say(message: Text)
   | status
@@ -24,6 +25,7 @@ pub fn parse(line: [u8]) -> Command? {
   rest = (after_verb else "").trim()
   match (verb.upper_ascii()[..], rest.words().list()[..]) {
     ("CALL", []) => :call
+    ("RETURN", [_, ..]) => :come_back(rest.replace(" ", ""))
     ("STAFF", [token]) => :staff(token)
     ("SAY", [_, ..]) => :say(rest)
     ("STATUS", []) => :status

@@ -50,6 +50,10 @@ pub fn Diary.last_ticket(self) -> Ticket {
   @bookings.all().reversed().limit(1).keys().first() else 0
 }
 
+pub fn Diary.find_code(self, code: Code) -> (Ticket, Booking)? {
+  @bookings.find(it => it.code, code)
+}
+
 pub fn Diary.reserved_time(self) -> List<Span> {
   @bookings.all().values().map(booking => booking.slot.reserved)
 }

@@ -1,9 +1,50 @@
 // The waiting line: who is on the phone, and who is answered next.
+import ./minutes { Minute, Span }
 
 // Tickets are numbered in the order of first calls, and a caller is known by theirs.
 pub type Ticket = Int
 
-pub data Caller { ticket: Ticket }
+// `place` is the caller's ticket, unless they came back outside their window, when it's the ticket
+// that a new caller would have had. `due` is when their window opens, if that's still to come.
+pub data Caller { ticket: Ticket, place: Int, due: Minute? = none } where ticket <= place
+
+pub type Timing = early | on_time | late
+
+pub fn timing_of(window: Span, now: Minute) -> Timing {
+  claim (result is :on_time) == (window.from <= now < window.until)
+  claim (result is :early) == (now < window.from)
+
+  if now < window.from { :early } else if now < window.until { :on_time } else { :late }
+}
+
+// The lowest rank is answered first. An early returner's improves as soon as their window opens.
+pub fn Caller.rank(self, now: Minute) -> Int {
+  claim result == if @is_owed_their_place(now) { @ticket } else { @place }
+
+  if @is_due(now) { @ticket } else { @place }
+}
+
+fn Caller.is_due(self, now: Minute) -> Bool { @due is some(opens) and opens <= now }
+
+spec fn Caller.is_owed_their_place(self, now: Minute) -> Bool {
+  @place == @ticket or (@due is some(opens) and opens <= now)
+}
+
+pub fn Caller.returning(ticket: Ticket, timing: Timing, window: Span, back_of_line: Int) -> Caller {
+  require ticket < back_of_line
+  claim result.ticket == ticket
+  claim every now: Minute {
+    result.is_owed_their_place(now)
+      == (timing is :on_time or (timing is :early and now >= window.from))
+  }
+
+  match timing {
+    :early => Caller { ticket, place: back_of_line, due: window.from }
+    :on_time => Caller { ticket, place: ticket }
+    :late => Caller { ticket, place: back_of_line }
+  }
+}
+
 pub data Call { caller: Caller, receptionist: Text, began: Moment }
 
 // `ready` has the receptionists who have asked for a caller, with the longest wait first.
@@ -70,9 +111,35 @@ pub fn Line.remove_caller(edit self, ticket: Ticket) -> Call? {
 }
 
 // Returns 1 for the caller who would be answered next.
-pub fn Line.position(self, ticket: Ticket) -> Int? {
+pub fn Line.position(self, ticket: Ticket, now: Minute) -> Int? {
   caller = try @waiting.first_where(each => each.ticket == ticket)
-  1 + @waiting.count(other => other.ticket < caller.ticket)
+  1 + @waiting.count(other => other.rank(now) < caller.rank(now))
+}
+
+// Records a window that a caller was given while on the line.
+pub fn Line.expect_at(edit self, ticket: Ticket, opens: Minute) {
+  if @waiting.find_where(caller => caller.ticket == ticket) is some(at) { @waiting[at].due = opens }
+  if @calls.find_where(call => call.caller.ticket == ticket) is some(at) {
+    @calls[at].caller.due = opens
+  }
+}
+
+// Returns the waiting callers whose windows have opened since the last call, so that they can be
+// told.
+pub fn Line.open_windows(edit self, now: Minute) -> List<Ticket> {
+  claim @waiting.size == old @waiting.size
+  claim every at, caller in @waiting {
+    caller.ticket == old @waiting[at].ticket and caller.rank(now) == old @waiting[at].rank(now)
+  }
+
+  opened = @waiting.filter(caller => caller.is_due(now)).map(caller => caller.ticket)
+  @waiting = @waiting.map(caller => if caller.is_due(now) {
+    Caller { ticket: caller.ticket, place: caller.ticket }
+  } else {
+    caller
+  })
+
+  opened
 }
 
 // ## Receptionists
@@ -94,10 +161,21 @@ pub fn Line.answer_next(edit self, name: Str, now: Moment) -> Call? {
   }
 
   claim if result is some(call) {
-    every other in old @waiting { call.caller.ticket <= other.ticket }
+    every other in old @waiting {
+      call.caller.rank(minutes.of(now)) <= other.rank(minutes.of(now))
+    }
   }
 
-  next = @waiting.find_min_by(caller => caller.ticket) else {
+  // **Keeping your place.** Nobody is answered ahead of someone who first called before them, and
+  // has either held or returned within their window.
+  claim if result is some(call) {
+    every other in old @waiting {
+      if other.is_owed_their_place(minutes.of(now)) { call.caller.ticket <= other.ticket }
+    }
+  }
+
+  minute = minutes.of(now)
+  next = @waiting.find_min_by(caller => caller.rank(minute)) else {
     @ready.push(name)
     return none
   }

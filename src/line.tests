@@ -1,6 +1,6 @@
 const now = Moment.epoch()
 
-fn holder(ticket: Ticket) -> Caller { Caller { ticket } }
+fn holder(ticket: Ticket) -> Caller { Caller { ticket, place: ticket } }
 
 fn Line.with_waiting(callers: [Caller]) -> Line {
   var line = Line()
@@ -9,9 +9,9 @@ fn Line.with_waiting(callers: [Caller]) -> Line {
 }
 
 // Answers everyone, and returns their tickets in that order.
-fn Line.answer_all(edit self) -> List<Ticket> {
+fn Line.answer_all(edit self, minute: Minute = 0) -> List<Ticket> {
   var tickets = List<Ticket>()
-  while @answer_next("ann", now) is some(call) {
+  while @answer_next("ann", minutes.start_of(minute)) is some(call) {
     tickets.push(call.caller.ticket)
     expect @remove_caller(call.caller.ticket) == call
   }
@@ -33,4 +33,24 @@ test "a caller goes to the receptionist who has been ready longest" {
   expect line.join(holder(2), now)?.receptionist == "ann"
   expect line.join(holder(3), now) is none
   expect line.remove_receptionist("ann")?.caller == holder(2)
+}
+
+test "a window includes its first minute, and ends as its last one does" {
+  window = Span { from: 10, until: 20 }
+  expect [9, 10, 19, 20].map(minute => timing_of(window, minute))
+    == [:early, :on_time, :on_time, :late]
+}
+
+test "a returner's place depends on when they come back" {
+  window = Span { from: 10, until: 20 }
+  line = Line.with_waiting([
+    holder(4),
+    Caller.returning(1, :late, window, 5),
+    Caller.returning(2, :early, window, 6),
+    Caller.returning(3, :on_time, window, 7),
+    holder(8),
+  ])
+  var before_window = copy line, in_window = copy line
+  expect before_window.answer_all(minute: 9) == [3, 4, 1, 2, 8]
+  expect in_window.answer_all(minute: 10) == [2, 3, 4, 1, 8]
 }

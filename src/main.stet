@@ -10,6 +10,7 @@ import zone
 import server/config
 import server/listener
 import server/saved_state
+import ./chores
 import ./diary { database }
 import ./plan { Plan }
 import ./switchboard { Live }
@@ -36,6 +37,7 @@ fn serve(address: net.Address, staff_plan: Plan, tokens: config.Tokens) {
     port => Console.line("listening on {address.line_with_port(port)}"),
     connection => talk.handle_connection(edit connection, staff_plan, tokens),
     (socket, reason) => talk.send_goodbye(socket, staff_plan.zone, reason),
+    background: chores.run,
   )
   if not has_listened { tasks.quit(1) }
 }

@@ -284,3 +284,124 @@ test "a caller whose window can't be saved is still in line" {
     expect hear("a") == ["CONNECTED ann"]
   })
 }
+
+// ## Returning
+
+// Has Ann take the next caller, and checks who that is.
+fn expect_next(who: Str) {
+  _ = send("ann", "NEXT")
+  expect hear(who).last() == "CONNECTED ann"
+  expect send("ann", "END").last() == "ENDED done"
+}
+
+test "someone who returns in their window goes ahead of later callers, but not of earlier ones" {
+  with_server(() => {
+    open_desk()
+    _ = send("before", "CALL")
+    offer = take_window("a")
+    _ = send("after", "CALL")
+    set_clock(each("07T08:05", "07T08:14"))
+    expect send("a", "return {offer.code.lower_ascii()}") == ["HELLO", "ON_TIME", "HOLDING 2 0"]
+    for who in ["before", "a", "after"] { expect_next(who) }
+  })
+}
+
+test "a receptionist doesn't wait for someone whose window is open" {
+  with_server(() => {
+    open_desk()
+    set_clock(take_window("a").opens)
+    expect send("ann", "NEXT") == ["READY"]
+    expect send("b", "CALL") == ["HELLO", "CONNECTED ann"]
+  })
+}
+
+test "an early returner holds at the back, and moves up when their window opens" {
+  with_server(() => {
+    open_desk()
+    offer = take_window("a")
+    for who in ["b", "c"] { _ = send(who, "CALL") }
+    expect send("a", "RETURN {offer.code}") == ["HELLO", "EARLY", "HOLDING 3 4"]
+    expect_next("b")
+    set_clock(offer.opens)
+    expect hear("a") == ["ON_TIME"]
+    for who in ["a", "c"] { expect_next(who) }
+  })
+}
+
+test "an early returner who hangs up again still has their window" {
+  with_server(() => {
+    open_desk()
+    offer = take_window("a")
+    _ = send("a", "RETURN {offer.code}")
+    close("a")
+    _ = send("b", "CALL")
+    set_clock(offer.opens)
+    expect send("a", "RETURN {offer.code}") == ["HELLO", "ON_TIME", "HOLDING 1 0"]
+  })
+}
+
+test "a late returner goes to the back, and can take a new window in place of the old" {
+  with_server(() => {
+    open_desk()
+    missed = take_window("a")
+    _ = send("b", "CALL")
+    set_clock("07T08:15")
+    expect send("a", "RETURN {missed.code}") == ["HELLO", "LATE", "HOLDING 2 0"]
+    offer = offer_in(send("a", "LATER")) else panic("no window was given")
+    expect offer.opens == "07T08:20"
+    expect send("old", "RETURN {missed.code}") == ["HELLO", "ERR bad_code"]
+    set_clock(offer.opens)
+    for who in ["a", "b"] { expect_next(who) }
+  })
+}
+
+test "the forecast expects a returner until their window is over" {
+  with_server(() => {
+    set_clock("07T12:30")
+    open_desk()
+    expect take_window("a").opens == "07T13:00"
+    set_clock("07T13:09")
+    expect send("b", "CALL") == ["HELLO", "HOLDING 1 4"]
+    set_clock("07T13:10")
+    expect send("b", "STATUS") == ["HOLDING 1 0"]
+  })
+}
+
+test "a code that's used from two connections at once holds one place" {
+  with_server(() => {
+    open_desk()
+    offer = take_window("a")
+    phones = ["phone", "laptop"]
+    _ = simulate(only: [], () => tasks.map(phones, who => send(who, "RETURN {offer.code}")))
+    expect send("b", "CALL") == ["HELLO", "HOLDING 2 0"]
+    expect phones.count(who => send(who, "STATUS") == ["HOLDING 1 0"]) == 1
+  })
+}
+
+test "a caller whose connection died unnoticed can carry on their conversation" {
+  with_server(() => {
+    open_desk()
+    offer = take_window("a")
+    _ = send("ann", "NEXT")
+    _ = send("dead", "RETURN {offer.code}")
+    expect send("a", "RETURN {offer.code}") == ["HELLO", "RESUMED", "CONNECTED ann"]
+    _ = send("ann", "SAY Are you there?")
+    expect hear("a") == ["SAID Are you there?"]
+    expect hear("dead") == ["BYE replaced"]
+  })
+}
+
+// This runs many times, with a crash, a power loss or a bad disk at each write in turn.
+test "whatever fails, a window that was given is honored" {
+  with_server(() => {
+    set_clock("07T12:30")
+    reply = simulate(() => send("a", "CALL\nLATER"))
+    offer = offer_in(reply) else return
+    close("a")
+    _ = send("b", "CALL")
+    set_clock(offer.opens)
+    expect send("back", "RETURN {offer.code}")[1] == "ON_TIME"
+    sign_in("ann")
+    expect_next("back")
+  })
+}

@@ -2,13 +2,14 @@
 // and a sentence for a person.
 import zone { Zone }
 import ./codes { Code }
-import ./line { Ticket }
+import ./line { Ticket, Timing }
 import ./minutes { Span }
 
 pub table Refusal | advice: Str {
   bad_command     | "That isn't a command that you can use here."
   too_long        | "That line is too long."
   bad_token       | "That isn't a receptionist's token."
+  bad_code        | "That code is unknown, or has been used. Please check it and call again."
   try_later       | "That can't be done just now. Please try again."
   no_window       | "There is no time to offer you. You can still hold."
   talking         | "You are in a conversation."
@@ -40,6 +41,8 @@ pub type Notice =
   // To a caller:
   | holding(position: Int, wait_minutes: Int?, is_closed: Bool)
   | window(Code, Span)
+  | returned(Timing)
+  | resumed
   | connected(receptionist: Text)
   | dropped
   // To a receptionist:
@@ -50,13 +53,18 @@ pub type Notice =
 
 pub fn Notice.line(self, local_zone: Zone) -> Text {
   match self {
-    :hello => "HELLO -- Say CALL to join the line."
+    :hello => "HELLO -- Say CALL to join the line, or RETURN and your code."
     :ok => "OK"
     :said(message) => "SAID {message}"
     :refused(refusal) => "ERR {refusal.name} -- {refusal.advice}"
     :goodbye(reason) => "BYE {reason.name} -- {reason.advice}"
     :holding(position, wait_minutes, is_closed) => holding_line(position, wait_minutes, is_closed)
     :window(code, window) => window_line(code, window, local_zone)
+    :returned(:early) =>
+      "EARLY -- You can hold, and will move up to your place when your window opens."
+    :returned(:on_time) => "ON_TIME -- You are within your window, and your place has been kept."
+    :returned(:late) => "LATE -- Your window is over, so you are at the back of the line."
+    :resumed => "RESUMED -- You were still connected, and are carrying on from there."
     :connected(name) => "CONNECTED {name} -- You are through to {name}. Begin each line with SAY."
     :dropped => "DROPPED -- Your receptionist was cut off. You are back at the front of the line."
     :welcome(name) => "WELCOME {name} -- Say NEXT whenever you are ready for a caller."

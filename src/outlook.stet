@@ -42,8 +42,12 @@ pub fn Outlook.new(staff_plan: Plan, saved: Diary, line: Line, now: Moment) -> O
 
 // Someone with a window is expected as it opens, and then at any moment until it's over.
 fn expected_arrivals(saved: Diary, line: Line, now: Moment) -> List<Arrival> {
-  var arrivals =
-    line.waiting.map(caller => Arrival { ticket: caller.ticket, rank: caller.ticket, at: now })
+  var arrivals = line.waiting.map(caller => Arrival {
+    ticket: caller.ticket,
+    rank: caller.rank(minutes.of(now)),
+    at: now,
+  })
+
   for row in saved.bookings.all() {
     ticket = row.key()
     window = row.value().slot.window
@@ -56,7 +60,7 @@ fn expected_arrivals(saved: Diary, line: Line, now: Moment) -> List<Arrival> {
 
 // Returns none unless the caller is waiting.
 pub fn Outlook.status_of(self, line: Line, ticket: Ticket) -> Notice? {
-  position = try line.position(ticket)
+  position = try line.position(ticket, minutes.of(@now))
   wait_minutes = @answer_times.get(ticket).map(at => (at - @now).round_up(1m) / 1m)
   :holding(position, wait_minutes, @is_closed)
 }

@@ -2,7 +2,9 @@
 // connection's own task writes to its socket, so a slow reader delays nobody else.
 import shared_state { SharedState, Table, Tx, Visitor }
 import tasks
-import ./line { Call, Caller, Line, Ticket }
+import ./codes { Code }
+import ./line { Call, Caller, Line, Ticket, Timing }
+import ./minutes { Minute, Span }
 import ./notices { Ending, Notice, Refusal }
 
 // A message is refused while its reader is this far behind, so nobody can be flooded off the line.
@@ -88,8 +90,41 @@ pub fn Switchboard.hang_up(edit self, edit tx: Tx, session: Session) {
 pub fn Switchboard.call(edit self, edit tx: Tx) -> Session {
   ticket = @draw_number()
   session = @open_session(edit tx, :caller(ticket))
-  @join_line(edit tx, Caller { ticket })
+  @join_line(edit tx, Caller { ticket, place: ticket })
   session
+}
+
+// A connection can die without the server's knowing. So if this caller seems to be on the line
+// still, the new connection takes their place there.
+pub fn Switchboard.come_back(
+  edit self,
+  edit tx: Tx,
+  ticket: Ticket,
+  timing: Timing,
+  window: Span,
+) -> Session {
+  session = @open_session(edit tx, :caller(ticket))
+  if not @line.has_caller(ticket) {
+    @tell(edit tx, session.party, :returned(timing))
+    @join_line(edit tx, Caller.returning(ticket, timing, window, back_of_line: @draw_number()))
+    return session
+  }
+
+  @tell(edit tx, session.party, :resumed)
+  if @line.call_of_caller(ticket) is some(call) {
+    @tell(edit tx, session.party, :connected(call.receptionist))
+  }
+
+  session
+}
+
+pub fn Switchboard.give_window(edit self, edit tx: Tx, ticket: Ticket, code: Code, window: Span) {
+  @line.expect_at(ticket, window.from)
+  @tell(edit tx, :caller(ticket), :window(code, window))
+}
+
+pub fn Switchboard.open_windows(edit self, edit tx: Tx, now: Minute) {
+  for ticket in @line.open_windows(now) { @tell(edit tx, :caller(ticket), :returned(:on_time)) }
 }
 
 fn Switchboard.join_line(edit self, edit tx: Tx, caller: Caller) {

@@ -49,6 +49,7 @@ fn open_session(
 ) -> Session {
   match first {
     some(:call) => actions.call()
+    some(:come_back(code)) => actions.come_back(code)
     some(:staff(token)) => match auth_throttle.verify_token_text(connection.socket, token, tokens) {
       :valid(name) => actions.sign_in(name)
       :invalid => fail Refusal.bad_token
