@@ -1,11 +1,12 @@
 // Carries out commands. A reply goes through the party's outbox, to keep its order among notices.
 import error
 import shared_state
+import server/listener
 import server/rules
 import ./codes
 import ./commands { Command }
 import ./diary { database }
-import ./line { Ticket, timing_of }
+import ./line { Ticket }
 import ./minutes
 import ./notices { Notice, Refusal }
 import ./outlook { Outlook }
@@ -19,9 +20,8 @@ pub fn call() -> Session {
 pub fn come_back(typed_code: Str) -> Session {
   code = codes.parse(typed_code) else fail Refusal.bad_code
   (ticket, booking) = database.state().find_code(code) else fail Refusal.bad_code
-  window = booking.slot.window
-  timing = timing_of(window, minutes.of(Clock.now()))
-  shared_state.change(Live, (board, tx) => board.come_back(edit tx, ticket, timing, window))
+  now = minutes.of(Clock.now())
+  shared_state.change(Live, (board, tx) => board.come_back(edit tx, ticket, booking, now))
 }
 
 pub fn sign_in(name: Str) -> Session {
@@ -29,7 +29,8 @@ pub fn sign_in(name: Str) -> Session {
 }
 
 pub fn hang_up(session: Session) {
-  shared_state.change(Live, (board, tx) => board.hang_up(edit tx, session))
+  is_shutdown = listener.is_stopping()
+  shared_state.change(Live, (board, tx) => board.hang_up(edit tx, session, is_shutdown))
 }
 
 // Tells a caller where they stand, unless they were answered at once.

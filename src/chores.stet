@@ -1,12 +1,43 @@
 // The work that time brings about, and not a command.
 import shared_state
 import tasks
+import server/rules
+import ./diary { database }
 import ./minutes
 import ./switchboard { Live }
 
+// Each chore has its own task, so that a slow disk doesn't hold up the line.
 pub fn run() {
-  while tasks.sleep(1s) is :woke {
-    now = Clock.now()
-    shared_state.change(Live, (board, tx) => board.open_windows(edit tx, minutes.of(now)))
+  _ = tasks.all(
+    () => repeat(1s, watch_clock),
+    () => repeat(1s, save_entries),
+    () => repeat(1m, remove_expired_codes),
+  )
+}
+
+// A chore that fails is tried again at its next turn.
+fn repeat<E: Copy + Shown>(interval: Duration, chore: concurrent fn() fails E) {
+  while tasks.sleep(interval) is :woke {
+    tasks.isolated(chore) catch e { Log.line("a chore failed: {e}") }
   }
+}
+
+fn watch_clock() {
+  now = Clock.now()
+  shared_state.change(Live, (board, tx) => board.open_windows(edit tx, minutes.of(now)))
+}
+
+pub fn save_entries() {
+  entries = shared_state.read(Live, board => board.unsaved_entries())
+  if entries.is_empty() { return }
+  database.change(rules.no_caller(), (saved, tx) => {
+    for (ticket, entry) in entries { saved.record(ticket, entry, minutes.of(tx.now)) }
+  })
+
+  shared_state.change(Live, (board, _) => board.mark_saved(entries))
+}
+
+fn remove_expired_codes() {
+  if database.state().expired_tickets(minutes.of(Clock.now())).is_empty() { return }
+  database.change(rules.no_caller(), (saved, tx) => saved.remove_expired(minutes.of(tx.now)))
 }

@@ -9,8 +9,21 @@ import ./rota { Rota }
 import ./windows { Slot }
 
 const max_bookings = 10_000
+const minutes_to_keep_code = 24 * 60  // after its window ends
 
-pub data Booking { code: Code, slot: Slot }
+const recent_call_count = 20
+const first_guess_at_call_length = 4m
+
+// A call that's left open over lunch counts as this long, so it can't use up the afternoon's
+// windows.
+const longest_call_counted = 1h
+
+// `was_kept` is set once the caller has been on the line during their window. They then have their
+// place until they're served, even if they're cut off after the window has ended.
+pub data Booking { code: Code, slot: Slot, was_kept: Bool = false }
+
+// Something that has happened to a caller on the line.
+pub type Entry = kept_window | served(length: Duration)
 
 pub data BookingIndexes { code: store.Index<Text> }
 
@@ -21,6 +34,7 @@ pub BookingIndexes is store.Indexes<Ticket, Booking> {
 pub type Diary {
   pub readonly bookings: store.Table<Ticket, Booking, store.InMemory, BookingIndexes> =
     store.Table(),
+  recent_calls: List<Duration> = [],
 }
 
 pub Diary is store.Tables
@@ -44,6 +58,8 @@ pub Diary is saved_state.Stored {
     proved require kept_windows_stay
   }
 }
+
+// ## Windows
 
 // Anyone who calls after a restart has to get a later ticket than this.
 pub fn Diary.last_ticket(self) -> Ticket {
@@ -83,4 +99,38 @@ pub fn Diary.book(edit self, request: Request, now: Minute) -> Booking {
   booking = Booking { code: request.code, slot }
   @bookings.put(request.ticket, booking)
   booking
+}
+
+pub fn Diary.expired_tickets(self, now: Minute) -> List<Ticket> {
+  @bookings.all().to_list().filter_map(((ticket, booking)) => {
+    if now >= booking.slot.window.until + minutes_to_keep_code { ticket } else { none }
+  })
+}
+
+pub fn Diary.remove_expired(edit self, now: Minute) {
+  for ticket in @expired_tickets(now) { @bookings.remove(ticket) }
+}
+
+// ## Calls
+
+pub fn Diary.record(edit self, ticket: Ticket, entry: Entry, now: Minute) {
+  match entry {
+    // The entry may be about a window that has since been replaced by one that's still to come.
+    :kept_window => _ = @bookings.update(ticket, booking => {
+      if now >= booking.slot.window.from { booking.was_kept = true }
+    })
+    :served(length) => {
+      @bookings.remove(ticket)
+      if length < 0s { return }  // The clock was set back.
+      @recent_calls.push(min(length, longest_call_counted))
+      if @recent_calls.size > recent_call_count { _ = @recent_calls.remove(0) }
+    }
+  }
+}
+
+// The average of the recent calls. A guess stands in for those that a new desk has yet to take.
+pub fn Diary.call_length(self) -> Duration {
+  var total = first_guess_at_call_length * (recent_call_count - @recent_calls.size)
+  for length in @recent_calls { total += length }
+  total / recent_call_count
 }

@@ -30,3 +30,13 @@ test "a caller who asks again gets the same window, until they have missed it" {
   expect diary.book(request(1, 20), 15).slot.window == Span { from: 20, until: 30 }
   expect diary.book(request(2, 45), 15) fails :no_window
 }
+
+test "the call length is the average of the last twenty, none counting for more than an hour" {
+  var diary = Diary {}
+  expect diary.call_length() == 4m
+  diary.record(1, :served(9h), 0)
+  diary.record(2, :served(-1s), 0)
+  expect diary.call_length() == (4m * 19 + 1h) / 20
+  for ticket in 3..23 { diary.record(ticket, :served(1m), 0) }
+  expect diary.call_length() == 1m
+}

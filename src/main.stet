@@ -40,6 +40,7 @@ fn serve(address: net.Address, staff_plan: Plan, tokens: config.Tokens) {
     background: chores.run,
   )
   if not has_listened { tasks.quit(1) }
+  chores.save_entries() catch e { Log.line("can't save the last calls: {e}") }
 }
 
 // The exit code is 2 for a bad option or a mistake in the plan, 3 if the data is in use, 4 if it's

@@ -405,3 +405,80 @@ test "whatever fails, a window that was given is honored" {
     expect_next("back")
   })
 }
+
+// ## After a call
+
+test "a code is good for one conversation, whether or not the disk is working" {
+  with_server(() => {
+    open_desk()
+    offer = take_window("a")
+    _ = send("a", "RETURN {offer.code}")
+    set_disk_fault(:full)
+    expect_next("a")
+    wait(3s)
+    expect send("again", "RETURN {offer.code}") == ["HELLO", "ERR bad_code"]
+
+    set_disk_fault(:ok)
+    wait(3s)
+    power_loss()
+    start([])
+    expect send("once more", "RETURN {offer.code}") == ["HELLO", "ERR bad_code"]
+  })
+}
+
+test "a shutdown uses up the code of a finished call, but not of one that it cuts off" {
+  with_server(() => {
+    open_desk()
+    offers = ["a", "b"].map(who => take_window(who))
+    set_clock("07T08:10")
+    for i, who in ["a", "b"] { _ = send(who, "RETURN {offers[i].code}") }
+    expect_next("a")
+    _ = send("ann", "NEXT")
+    send_sigterm()
+    start([])
+    expect send("a again", "RETURN {offers[0].code}") == ["HELLO", "ERR bad_code"]
+    expect send("b again", "RETURN {offers[1].code}")[1] == "ON_TIME"
+  })
+}
+
+test "someone who kept their window isn't late if they're cut off after it" {
+  with_server(() => {
+    open_desk()
+    offer = take_window("a")
+    set_clock(each("07T08:01", "07T08:06"))
+    _ = send("a", "RETURN {offer.code}")
+    set_clock("07T08:20")
+    wait(2s)
+    power_loss()
+    start([])
+    close("ann")  // Her old connection went down with the server.
+    sign_in("ann")
+    _ = send("b", "CALL")
+    expect send("back", "RETURN {offer.code}")[1] == "ON_TIME"
+    expect_next("back")
+  })
+}
+
+test "long calls push windows further apart" {
+  with_server(() => {
+    open_desk()
+    _ = send("ann", "NEXT")
+    _ = send("talker", "CALL\nSAY It's a long story")
+    set_clock("07T08:43")
+    close("talker")
+    set_clock("07T12:30")
+    expect ["a", "b"].map(who => take_window(who).opens) == ["07T13:00", "07T13:09"]
+  })
+}
+
+test "an unused code is forgotten a day after its window" {
+  with_server(() => {
+    open_desk()
+    offer = take_window("a")
+    set_clock("08T08:13")
+    wait(1m)
+    expect send("a", "RETURN {offer.code}")[1] == "LATE"
+    wait(2m)
+    expect send("again", "RETURN {offer.code}") == ["HELLO", "ERR bad_code"]
+  })
+}

@@ -10,7 +10,6 @@ import ./plan { Plan }
 import ./rota { Rota }
 import ./windows
 
-const usual_call_length = 4m
 const min_notice_minutes = 5  // It isn't worth hanging up for less.
 
 pub type Outlook {
@@ -27,7 +26,7 @@ pub fn Outlook.new(staff_plan: Plan, saved: Diary, line: Line, now: Moment) -> O
   desk = forecast.Desk {
     now,
     staffing: staff.staffing(minute),
-    call_length: usual_call_length,
+    call_length: saved.call_length(),
     calls_began: line.calls.map(call => call.began),
   }
 

@@ -1,9 +1,11 @@
-// Everyone who is connected now, and what each has yet to be told. None of it is saved. Only a
-// connection's own task writes to its socket, so a slow reader delays nobody else.
+// Everyone who is connected now, and what each has yet to be told. It's kept in memory, so calls go
+// on even if the disk fails. Only a connection's own task writes to its socket, so a slow reader
+// delays nobody else.
 import shared_state { SharedState, Table, Tx, Visitor }
 import tasks
 import ./codes { Code }
-import ./line { Call, Caller, Line, Ticket, Timing }
+import ./diary { Booking, Entry }
+import ./line { Call, Caller, Line, Ticket, Timing, timing_of }
 import ./minutes { Minute, Span }
 import ./notices { Ending, Notice, Refusal }
 
@@ -23,10 +25,14 @@ pub shared port Live = SharedState<Switchboard>
 pub type Switchboard {
   pub readonly line: Line = Line(),
   phones: Table<Party, Phone> = Table(),
+  unsaved: Table<Ticket, Entry> = Table(),  // what has yet to be written in the diary
   next_number: Int,
 }
 
-fn Switchboard.visit_tables(edit self, edit visitor: Visitor) { @phones.visit(edit visitor) }
+fn Switchboard.visit_tables(edit self, edit visitor: Visitor) {
+  @phones.visit(edit visitor)
+  @unsaved.visit(edit visitor)
+}
 
 pub fn new(last_ticket: Ticket) -> SharedState<Switchboard> {
   shared_state.new(Switchboard { next_number: last_ticket + 1 }, Switchboard.visit_tables)
@@ -69,16 +75,19 @@ pub fn Switchboard.collect_notices(edit self, session: Session) -> List<Notice> 
   replace(edit @phones.at_to_edit(session.party).outbox, [])
 }
 
-pub fn Switchboard.hang_up(edit self, edit tx: Tx, session: Session) {
+// A caller who is cut off by a shutdown hasn't been served, so their code is still good.
+pub fn Switchboard.hang_up(edit self, edit tx: Tx, session: Session, is_shutdown: Bool) {
   if not @is_current(session) { return }
   @phones.remove(session.party)
   match session.party {
     :caller(ticket) => {
       call = @line.remove_caller(ticket) else return
-      @tell(edit tx, :receptionist(call.receptionist), :ended(:hung_up))
+      if is_shutdown { return }
+      @finish(edit tx, call, :hung_up)
     }
     :receptionist(name) => {
       call = @line.remove_receptionist(name) else return
+      if is_shutdown { return }
       @tell(edit tx, :caller(call.caller.ticket), :dropped)
       @join_line(edit tx, call.caller)
     }
@@ -100,9 +109,20 @@ pub fn Switchboard.come_back(
   edit self,
   edit tx: Tx,
   ticket: Ticket,
-  timing: Timing,
-  window: Span,
+  booking: Booking,
+  now: Minute,
 ) -> Session {
+  entry: Entry? = @unsaved.get(ticket)
+  if entry is some(:served(_)) { fail Refusal.bad_code }
+  window = booking.slot.window
+  timing: Timing = if booking.was_kept or entry == :kept_window {
+    :on_time
+  } else {
+    timing_of(window, now)
+  }
+
+  if timing is :on_time { @unsaved.put(ticket, :kept_window) }
+
   session = @open_session(edit tx, :caller(ticket))
   if not @line.has_caller(ticket) {
     @tell(edit tx, session.party, :returned(timing))
@@ -124,7 +144,10 @@ pub fn Switchboard.give_window(edit self, edit tx: Tx, ticket: Ticket, code: Cod
 }
 
 pub fn Switchboard.open_windows(edit self, edit tx: Tx, now: Minute) {
-  for ticket in @line.open_windows(now) { @tell(edit tx, :caller(ticket), :returned(:on_time)) }
+  for ticket in @line.open_windows(now) {
+    @unsaved.put(ticket, :kept_window)
+    @tell(edit tx, :caller(ticket), :returned(:on_time))
+  }
 }
 
 fn Switchboard.join_line(edit self, edit tx: Tx, caller: Caller) {
@@ -183,5 +206,23 @@ pub fn Switchboard.end_call(edit self, edit tx: Tx, name: Str) {
   call = @line.call_of_receptionist(name) else fail Refusal.not_talking
   _ = @line.remove_receptionist(name)
   @tell(edit tx, :caller(call.caller.ticket), :goodbye(:done))
-  @tell(edit tx, :receptionist(name), :ended(:done))
+  @finish(edit tx, call, :done)
+}
+
+fn Switchboard.finish(edit self, edit tx: Tx, call: Call, ending: Ending) {
+  @unsaved.put(call.caller.ticket, :served(Clock.now() - call.began))
+  @tell(edit tx, :receptionist(call.receptionist), :ended(ending))
+}
+
+// ## The diary
+
+pub fn Switchboard.unsaved_entries(self) -> List<(Ticket, Entry)> {
+  @unsaved.keys().map(ticket => (ticket, @unsaved.at(ticket)))
+}
+
+// A caller may have a newer entry by the time that these are on disk.
+pub fn Switchboard.mark_saved(edit self, entries: [(Ticket, Entry)]) {
+  for (ticket, entry) in entries {
+    if @unsaved.get(ticket) == entry { @unsaved.remove(ticket) }
+  }
 }
