@@ -4,14 +4,14 @@ import shared_state
 import server/listener
 import server/rules
 import ./codes
-import ./commands { Command }
+import ./commands { AbsenceMinutes, Command }
 import ./diary { database }
 import ./line { Ticket }
 import ./minutes
 import ./notices { Notice, Refusal }
 import ./outlook { Outlook }
 import ./plan { Plan }
-import ./switchboard { Live, Party, Session }
+import ./switchboard { Live, Party, Session, Snapshot }
 
 pub fn call() -> Session {
   shared_state.change(Live, (board, tx) => board.call(edit tx))
@@ -35,7 +35,7 @@ pub fn hang_up(session: Session) {
 
 // Tells a caller where they stand, unless they were answered at once.
 pub fn greet(staff_plan: Plan, ticket: Ticket) {
-  if status_in_line(staff_plan, ticket) is some(status) { tell(:caller(ticket), status) }
+  if current_outlook(staff_plan).status_of(ticket) is some(status) { tell(:caller(ticket), status) }
 }
 
 // `command` is none for a line that isn't one.
@@ -60,7 +60,7 @@ fn dispatch(staff_plan: Plan, party: Party, command: Command?) {
       tell(party, :ok)
     }
     (:caller(ticket), :status) =>
-      tell(party, status_in_line(staff_plan, ticket) else fail Refusal.talking)
+      tell(party, current_outlook(staff_plan).status_of(ticket) else fail Refusal.talking)
     (:caller(ticket), :later) => give_window(staff_plan, ticket)
     (:receptionist(name), :next) =>
       shared_state.change(Live, (board, tx) => board.answer_next(edit tx, name))
@@ -70,6 +70,12 @@ fn dispatch(staff_plan: Plan, party: Party, command: Command?) {
     }
     (:receptionist(name), :end) =>
       shared_state.change(Live, (board, tx) => board.end_call(edit tx, name))
+    (:receptionist(_), :status) =>
+      tell(party, current_outlook(staff_plan).summary(database.state()))
+    (:receptionist(_), :absent(name, length)) => {
+      report_absence(staff_plan, name, length)
+      tell(party, :ok)
+    }
     else => fail Refusal.bad_command
   }
 }
@@ -78,21 +84,33 @@ fn tell(party: Party, notice: Notice) {
   shared_state.change(Live, (board, tx) => board.tell(edit tx, party, notice))
 }
 
-fn status_in_line(staff_plan: Plan, ticket: Ticket) -> Notice? {
-  line = shared_state.read(Live, board => board.line)
-  Outlook(staff_plan, database.state(), line, Clock.now()).status_of(line, ticket)
+fn snapshot(staff_plan: Plan) -> Snapshot {
+  now = Clock.now()
+  shared_state.read(Live, board => board.snapshot(staff_plan.receptionists, now))
+}
+
+fn current_outlook(staff_plan: Plan) -> Outlook {
+  Outlook(staff_plan, database.state(), snapshot(staff_plan), Clock.now())
+}
+
+// A new report replaces the last, so a length of 0 says that they're back.
+fn report_absence(staff_plan: Plan, name: Str, length: AbsenceMinutes) {
+  if not staff_plan.receptionists.has(name) { fail Refusal.no_such_name }
+  database.change(rules.no_caller(), (saved, tx) => {
+    saved.absences.put(name, diary.Absence { back: minutes.of(tx.now) + length })
+  })
 }
 
 // The caller stays in line until they hang up, so they lose nothing by seeing the window first.
 // They only see it once it's on disk.
 fn give_window(staff_plan: Plan, ticket: Ticket) {
-  line = shared_state.read(Live, board => board.line)
-  if not line.waiting.any(caller => caller.ticket == ticket) { fail Refusal.talking }
+  live = snapshot(staff_plan)
+  if not live.line.waiting.any(caller => caller.ticket == ticket) { fail Refusal.talking }
   code = codes.draw()
   booking = database.change(rules.no_caller(), (saved, tx) => {
     now = minutes.of(tx.now)
     if saved.current_booking(ticket, now) is some(current) { return current }
-    request = Outlook(staff_plan, saved, line, tx.now).request_for(ticket, code)
+    request = Outlook(staff_plan, saved, live, tx.now).request_for(ticket, code)
     saved.book(request else fail Refusal.no_window, now)
   })
 

@@ -1,5 +1,8 @@
 // Parses what clients send. README.md lists the commands.
 
+// Anything longer than a year belongs in the plan.
+pub type AbsenceMinutes = Int where 0 <= it <= 366 * 24 * 60
+
 pub type Command =
   | call
   | come_back(code: Text)
@@ -10,6 +13,7 @@ pub type Command =
   | next
   | pause
   | end
+  | absent(name: Text, length: AbsenceMinutes)
   | quit
 
 // A command's first word may be in either case, since people type it.
@@ -33,6 +37,7 @@ pub fn parse(line: [u8]) -> Command? {
     ("NEXT", []) => :next
     ("PAUSE", []) => :pause
     ("END", []) => :end
+    ("ABSENT", [name, length]) => :absent(name, try AbsenceMinutes.of(try length.parse_digits(10)))
     ("QUIT", []) => :quit
     else => none
   }
@@ -44,3 +49,5 @@ expect parse("") is none
 expect parse("say My  tooth hurts") == :say("My  tooth hurts")
 expect parse("SAY") is none
 expect parse("SAY hi\rBYE done") is none
+expect parse("ABSENT bo 90") == :absent("bo", 90)
+expect parse("ABSENT bo 99999999999999999999") is none

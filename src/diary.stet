@@ -22,6 +22,8 @@ const longest_call_counted = 1h
 // place until they're served, even if they're cut off after the window has ended.
 pub data Booking { code: Code, slot: Slot, was_kept: Bool = false }
 
+pub data Absence { back: Minute }
+
 // Something that has happened to a caller on the line.
 pub type Entry = kept_window | served(length: Duration)
 
@@ -34,6 +36,7 @@ pub BookingIndexes is store.Indexes<Ticket, Booking> {
 pub type Diary {
   pub readonly bookings: store.Table<Ticket, Booking, store.InMemory, BookingIndexes> =
     store.Table(),
+  pub absences: store.Table<Text, Absence> = store.Table(),  // by the receptionist's name
   recent_calls: List<Duration> = [],
 }
 

@@ -49,10 +49,21 @@ fn sign_in(name: Str) {
   expect send(name, "STAFF {token_of(name)}") == ["HELLO", "WELCOME {name}"]
 }
 
+fn open_desk() {
+  for name in ["ann", "bo"] { sign_in(name) }
+}
+
+// Moves the clock, and has the receptionists show that they haven't stepped away meanwhile.
+fn work_until(day_and_time: Str) {
+  set_clock(day_and_time)
+  for name in ["ann", "bo"] { expect send(name, "PAUSE") == ["OK"] }
+}
+
 // ## Holding
 
 test "callers hold in the order that they called, and move up when one leaves" {
   with_server(() => {
+    open_desk()
     expect send("a", "CALL") == ["HELLO", "HOLDING 1 0"]
     expect send("b", "CALL") == ["HELLO", "HOLDING 2 0"]
     expect send("c", "CALL") == ["HELLO", "HOLDING 3 4"]
@@ -64,6 +75,7 @@ test "callers hold in the order that they called, and move up when one leaves" {
 
 test "callers who call at once each get a different place" {
   with_server(() => {
+    open_desk()
     replies = simulate(only: [], () => tasks.map_index(3, i => send("caller-{i}", "CALL")[1]))
     expect replies.sorted() == ["HOLDING 1 0", "HOLDING 2 0", "HOLDING 3 4"]
   })
@@ -71,6 +83,7 @@ test "callers who call at once each get a different place" {
 
 test "a bad first line closes the connection, but a later typo doesn't cost a caller their place" {
   with_server(() => {
+    open_desk()
     expect send("stranger", "EHLO\nCALL") == ["HELLO", "ERR bad_command"]
     expect send("a", "CALL\nSTAUTS\nSTATUS")
       == ["HELLO", "HOLDING 1 0", "ERR bad_command", "HOLDING 1 0"]
@@ -111,7 +124,7 @@ test "a shutdown tells callers to call again" {
 
 test "each conversation is between its own two people" {
   with_server(() => {
-    for name in ["ann", "bo"] { sign_in(name) }
+    open_desk()
     expect send("ann", "NEXT") == ["READY"]
     expect send("a", "CALL") == ["HELLO", "CONNECTED ann"]
     for who in ["b", "c"] { _ = send(who, "CALL") }
@@ -146,13 +159,14 @@ test "only a receptionist can answer calls, and not while they're paused" {
     expect send("thief", "STAFF guess\nNEXT") == ["HELLO", "ERR bad_token"]
     sign_in("ann")
     expect send("ann", "NEXT\nPAUSE") == ["READY", "OK"]
-    expect send("a", "CALL\nNEXT") == ["HELLO", "HOLDING 1 0", "ERR bad_command"]
+    expect send("a", "CALL\nNEXT\nABSENT ann 60")
+      == ["HELLO", "HOLDING 1 0", "ERR bad_command", "ERR bad_command"]
   })
 }
 
 test "a caller whose receptionist is cut off goes back to the front" {
   with_server(() => {
-    for name in ["ann", "bo"] { sign_in(name) }
+    open_desk()
     for who in ["a", "b"] { _ = send(who, "CALL") }
     _ = send("ann", "NEXT")
     close("ann")
@@ -175,7 +189,7 @@ test "a receptionist who signs in again carries on their conversation" {
 
 test "when two receptionists ask at once, only one gets the caller" {
   with_server(() => {
-    for name in ["ann", "bo"] { sign_in(name) }
+    open_desk()
     _ = send("a", "CALL")
     replies = simulate(only: [], () => tasks.map(["ann", "bo"], name => send(name, "NEXT")))
     expect replies.sorted() == [["CALLER 3"], ["READY"]]
@@ -208,10 +222,6 @@ fn take_window(who: Str) -> Offer {
   offer = offer_in(send(who, "CALL\nLATER")) else panic("no window was given")
   close(who)
   offer
-}
-
-fn open_desk() {
-  for name in ["ann", "bo"] { sign_in(name) }
 }
 
 test "a caller is given a code and ten minutes, and the same again if they ask twice" {
@@ -300,7 +310,7 @@ test "someone who returns in their window goes ahead of later callers, but not o
     _ = send("before", "CALL")
     offer = take_window("a")
     _ = send("after", "CALL")
-    set_clock(each("07T08:05", "07T08:14"))
+    work_until(each("07T08:05", "07T08:14"))
     expect send("a", "return {offer.code.lower_ascii()}") == ["HELLO", "ON_TIME", "HOLDING 2 0"]
     for who in ["before", "a", "after"] { expect_next(who) }
   })
@@ -345,7 +355,7 @@ test "a late returner goes to the back, and can take a new window in place of th
     open_desk()
     missed = take_window("a")
     _ = send("b", "CALL")
-    set_clock("07T08:15")
+    work_until("07T08:15")
     expect send("a", "RETURN {missed.code}") == ["HELLO", "LATE", "HOLDING 2 0"]
     offer = offer_in(send("a", "LATER")) else panic("no window was given")
     expect offer.opens == "07T08:20"
@@ -360,7 +370,7 @@ test "the forecast expects a returner until their window is over" {
     set_clock("07T12:30")
     open_desk()
     expect take_window("a").opens == "07T13:00"
-    set_clock("07T13:09")
+    work_until("07T13:09")
     expect send("b", "CALL") == ["HELLO", "HOLDING 1 4"]
     set_clock("07T13:10")
     expect send("b", "STATUS") == ["HOLDING 1 0"]
@@ -480,5 +490,48 @@ test "an unused code is forgotten a day after its window" {
     expect send("a", "RETURN {offer.code}")[1] == "LATE"
     wait(2m)
     expect send("again", "RETURN {offer.code}") == ["HELLO", "ERR bad_code"]
+  })
+}
+
+// ## Absences
+
+test "a reported absence lengthens the wait and thins out new windows, but moves none" {
+  with_server(() => {
+    open_desk()
+    offers = ["a", "b"].map(who => take_window(who))
+    expect offers.map(offer => offer.opens) == ["07T08:05", "07T08:05"]
+    expect send("ann", "ABSENT bob 60\nABSENT bo 60\nSTATUS")
+      == ["ERR no_such_name", "OK", "DESK 0 2 1 240"]
+    expect ["c", "d"].map(who => take_window(who).opens) == ["07T08:11", "07T08:17"]
+
+    work_until("07T08:05")
+    expect send("b", "RETURN {offers[1].code}") == ["HELLO", "ON_TIME", "HOLDING 1 4"]
+    expect offer_in(send("b", "LATER")) == offers[1]
+    expect send("bo", "ABSENT bo 0\nSTATUS") == ["OK", "DESK 1 4 2 240"]
+  })
+}
+
+test "a receptionist who drops off or steps away isn't counted on for the next half hour" {
+  with_server(() => {
+    open_desk()
+    for who in ["a", "b"] { _ = send(who, "CALL") }
+    close("bo")
+    expect send("b", "STATUS") == ["HOLDING 2 4"]
+    set_clock("07T08:06")
+    expect send("b", "STATUS") == ["HOLDING 2 30"]
+    expect offer_in(send("b", "LATER"))?.opens == "07T08:36"
+    expect_next("a")
+    expect send("b", "STATUS") == ["HOLDING 1 0"]
+  })
+}
+
+test "a reported absence outlasts a restart" {
+  with_server(() => {
+    set_clock("07T12:30")
+    sign_in("bo")
+    expect send("bo", "ABSENT ann 150") == ["OK"]
+    power_loss()
+    start([])
+    expect take_window("a").opens == "07T15:00"
   })
 }

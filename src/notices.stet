@@ -11,6 +11,7 @@ pub table Refusal | advice: Str {
   bad_token       | "That isn't a receptionist's token."
   bad_code        | "That code is unknown, or has been used. Please check it and call again."
   try_later       | "That can't be done just now. Please try again."
+  no_such_name    | "No receptionist has that name."
   no_window       | "There is no time to offer you. You can still hold."
   talking         | "You are in a conversation."
   not_talking     | "You aren't in a conversation."
@@ -31,6 +32,8 @@ pub table Ending | advice: Str {
   hung_up        | "The caller hung up."
 }
 
+pub data Summary { waiting: Int, windows: Int, staff: Int, call_seconds: Int }
+
 pub type Notice =
   // To anyone:
   | hello
@@ -48,6 +51,7 @@ pub type Notice =
   // To a receptionist:
   | welcome(name: Text)
   | ready
+  | desk(Summary)
   | caller(Ticket)
   | ended(Ending)
 
@@ -69,6 +73,8 @@ pub fn Notice.line(self, local_zone: Zone) -> Text {
     :dropped => "DROPPED -- Your receptionist was cut off. You are back at the front of the line."
     :welcome(name) => "WELCOME {name} -- Say NEXT whenever you are ready for a caller."
     :ready => "READY -- Nobody is waiting. The next caller is yours."
+    :desk(Summary { waiting, windows, staff, call_seconds }) => "DESK {waiting} {windows} {staff} {call_seconds} -- {waiting} waiting, {windows} with windows, "
+      + "{staff} on duty. Calls are taking {call_seconds} seconds."
     :caller(ticket) => "CALLER {ticket} -- Begin each line with SAY, and finish with END."
     :ended(reason) => "ENDED {reason.name} -- {reason.advice} Say NEXT for another."
   }

@@ -4,39 +4,66 @@ import ./codes { Code }
 import ./diary { Diary }
 import ./forecast { Arrival }
 import ./line { Line, Ticket }
-import ./minutes
+import ./minutes { Minute }
 import ./notices { Notice }
 import ./plan { Plan }
 import ./rota { Rota }
+import ./switchboard { Snapshot }
 import ./windows
 
 const min_notice_minutes = 5  // It isn't worth hanging up for less.
 
+// Someone who is missing from their shift, with no word of why, is expected in this long.
+const unexplained_absence_minutes = 30
+
 pub type Outlook {
   now: Moment,
+  line: Line,
   staff: Rota,
   call_length: Duration,
   is_closed: Bool,
   answer_times: Map<Ticket, Moment>,
 }
 
-pub fn Outlook.new(staff_plan: Plan, saved: Diary, line: Line, now: Moment) -> Outlook {
+pub fn Outlook.new(staff_plan: Plan, saved: Diary, live: Snapshot, now: Moment) -> Outlook {
   minute = minutes.of(now)
-  staff = staff_plan.rota(minute)
+  planned = staff_plan.rota(minute)
+  staff = expected_staff(planned, saved, live.at_desk, minute)
   desk = forecast.Desk {
     now,
     staffing: staff.staffing(minute),
     call_length: saved.call_length(),
-    calls_began: line.calls.map(call => call.began),
+    calls_began: live.line.calls.map(call => call.began),
   }
 
   Outlook {
     now,
+    line: live.line,
     staff,
     call_length: desk.call_length,
-    is_closed: desk.staffing[0] == 0,
-    answer_times: forecast.answer_times(desk, expected_arrivals(saved, line, now)),
+    is_closed: planned.names_on_duty(minute).is_empty(),
+    answer_times: forecast.answer_times(desk, expected_arrivals(saved, live.line, now)),
   }
+}
+
+// Someone who helps out beyond the plan isn't counted on.
+fn expected_staff(planned: Rota, saved: Diary, at_desk: [Text], now: Minute) -> Rota {
+  claim every minute: Int { result.staff_at(minute) <= planned.staff_at(minute) }
+
+  var staff = copy planned
+  for (name, absence) in saved.absences.all().to_list() {
+    invariant every minute: Int { staff.staff_at(minute) <= planned.staff_at(minute) }
+
+    staff.remove_absent(name, absence.back)
+  }
+
+  for name in staff.names_on_duty(now) {
+    invariant every minute: Int { staff.staff_at(minute) <= planned.staff_at(minute) }
+
+    if not at_desk.has(name) { staff.remove_absent(name, now + unexplained_absence_minutes) }
+  }
+
+  staff
 }
 
 // Someone with a window is expected as it opens, and then at any moment until it's over.
@@ -58,8 +85,8 @@ fn expected_arrivals(saved: Diary, line: Line, now: Moment) -> List<Arrival> {
 }
 
 // Returns none unless the caller is waiting.
-pub fn Outlook.status_of(self, line: Line, ticket: Ticket) -> Notice? {
-  position = try line.position(ticket, minutes.of(@now))
+pub fn Outlook.status_of(self, ticket: Ticket) -> Notice? {
+  position = try @line.position(ticket, minutes.of(@now))
   wait_minutes = @answer_times.get(ticket).map(at => (at - @now).round_up(1m) / 1m)
   :holding(position, wait_minutes, @is_closed)
 }
@@ -75,4 +102,15 @@ pub fn Outlook.request_for(self, ticket: Ticket, code: Code) -> diary.Request? {
     earliest: max(answered, minutes.of(@now) + min_notice_minutes),
     length: windows.minutes_to_reserve(@call_length),
   }
+}
+
+// What a receptionist is told about the desk.
+pub fn Outlook.summary(self, saved: Diary) -> Notice {
+  minute = minutes.of(@now)
+  :desk(notices.Summary {
+    waiting: @line.waiting.size,
+    windows: saved.bookings.all().values().count(booking => minute < booking.slot.window.until),
+    staff: @staff.names_on_duty(minute).size,
+    call_seconds: @call_length.seconds(),
+  })
 }

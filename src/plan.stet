@@ -19,6 +19,7 @@ data Closure { date: time.Date, hours: Hours }
 
 pub type Plan {
   pub readonly zone: Zone,
+  pub readonly receptionists: List<Text>,
   shifts: List<WeeklyShift> = [],
   closures: List<Closure> = [],
 }
@@ -41,9 +42,9 @@ pub BadPlan is Shown {
 // ## Reading
 
 pub fn parse(text: Str, receptionists: [Text], take local_zone: Zone) -> Plan {
-  var plan = Plan { zone: local_zone }
+  var plan = Plan { zone: local_zone, receptionists }
   for index, line in text.lines() {
-    plan.add(line.cut('#').0.words().list(), receptionists) catch mistake {
+    plan.add(line.cut('#').0.words().list()) catch mistake {
       fail BadPlan { line_number: index + 1, mistake }
     }
   }
@@ -51,7 +52,7 @@ pub fn parse(text: Str, receptionists: [Text], take local_zone: Zone) -> Plan {
   plan
 }
 
-fn Plan.add(edit self, words: [Str], receptionists: [Text]) {
+fn Plan.add(edit self, words: [Str]) {
   match words {
     [] => {}
     ["closed", date] => @add_closure(date, Hours { from: 0, until: minutes_per_day })
@@ -59,7 +60,7 @@ fn Plan.add(edit self, words: [Str], receptionists: [Text]) {
     [days, range, _, ..] => {
       weekdays = parse_weekdays(days) else fail Mistake.days
       hours = parse_hours(range) else fail Mistake.hours
-      if not words[2..].all(name => receptionists.has(name)) { fail Mistake.stranger }
+      if not words[2..].all(name => @receptionists.has(name)) { fail Mistake.stranger }
       for weekday in weekdays {
         for name in words[2..] { @add_shift(WeeklyShift { name, weekday, hours }) }
       }

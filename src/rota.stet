@@ -14,6 +14,22 @@ pub spec fn Rota.staff_at(self, minute: Int) -> Int {
   @shifts.count(shift => shift.span.from <= minute < shift.span.until)
 }
 
+// Takes someone off their shifts until they're expected back.
+pub fn Rota.remove_absent(edit self, name: Str, back: Minute) {
+  // An absence never makes room for a window that the plan doesn't.
+  claim every minute: Int { @staff_at(minute) <= (old self).staff_at(minute) }
+
+  @shifts = @shifts.map(shift => {
+    from = if shift.name == name { max(shift.span.from, back) } else { shift.span.from }
+    Shift { name: shift.name, span: Span { from, until: shift.span.until } }
+  })
+}
+
+pub fn Rota.names_on_duty(self, minute: Minute) -> List<Text> {
+  if @closures.any(span => span.has(minute)) { return [] }
+  @shifts.filter(shift => shift.span.has(minute)).map(shift => shift.name)
+}
+
 // Returns `staff_at` for each minute from `from` to the horizon.
 pub fn Rota.staffing(self, from: Minute) -> List<Int> {
   claim result.size == horizon_minutes

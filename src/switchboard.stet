@@ -11,6 +11,10 @@ import ./notices { Ending, Notice, Refusal }
 
 // A message is refused while its reader is this far behind, so nobody can be flooded off the line.
 const max_unread_notices = 32
+
+// A receptionist who goes this long without a caller, and without asking for one, has stepped away.
+const longest_break = 5m
+
 const notice_added = tasks.Notify.new()
 
 pub type Party = caller(Ticket) | receptionist(Text)
@@ -18,7 +22,8 @@ pub type Party = caller(Ticket) | receptionist(Text)
 // One connection of a party's. If they connect again, the new session takes over from the old.
 pub data Session { party: Party, id: Int }
 
-data Phone { session_id: Int, outbox: List<Notice> = [] }
+// `last_worked` is when the session began, or when a receptionist last finished a call or paused.
+data Phone { session_id: Int, last_worked: Moment, outbox: List<Notice> = [] }
 
 pub shared port Live = SharedState<Switchboard>
 
@@ -52,7 +57,7 @@ pub fn Session.bell(self) -> tasks.Notify { notice_added.derive(@id) }
 fn Switchboard.open_session(edit self, edit tx: Tx, party: Party) -> Session {
   if @phones.get(party) is some(replaced) { tx.wake_all(notice_added.derive(replaced.session_id)) }
   session = Session { party, id: @draw_number() }
-  @phones.put(party, Phone { session_id: session.id })
+  @phones.put(party, Phone { session_id: session.id, last_worked: Clock.now() })
   session
 }
 
@@ -186,6 +191,19 @@ pub fn Switchboard.answer_next(edit self, edit tx: Tx, name: Str) {
 pub fn Switchboard.pause(edit self, name: Str) {
   if @line.call_of_receptionist(name) is not none { fail Refusal.talking }
   _ = @line.remove_receptionist(name)
+  @phones.at_to_edit(:receptionist(name)).last_worked = Clock.now()
+}
+
+fn Switchboard.is_at_desk(self, name: Str, now: Moment) -> Bool {
+  phone = @phones.get(:receptionist(name)) else return false
+  @line.has_receptionist(name) or now - phone.last_worked < longest_break
+}
+
+// What a forecast needs to know about this moment.
+pub data Snapshot { line: Line, at_desk: List<Text> }
+
+pub fn Switchboard.snapshot(self, receptionists: [Text], now: Moment) -> Snapshot {
+  Snapshot { line: @line, at_desk: receptionists.filter(name => @is_at_desk(name, now)) }
 }
 
 // ## Conversations
@@ -211,6 +229,7 @@ pub fn Switchboard.end_call(edit self, edit tx: Tx, name: Str) {
 
 fn Switchboard.finish(edit self, edit tx: Tx, call: Call, ending: Ending) {
   @unsaved.put(call.caller.ticket, :served(Clock.now() - call.began))
+  @phones.at_to_edit(:receptionist(call.receptionist)).last_worked = Clock.now()
   @tell(edit tx, :receptionist(call.receptionist), :ended(ending))
 }
 
