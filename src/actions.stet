@@ -38,6 +38,16 @@ pub fn greet(staff_plan: Plan, ticket: Ticket) {
   if current_outlook(staff_plan).status_of(ticket) is some(status) { tell(:caller(ticket), status) }
 }
 
+pub fn update_holders(staff_plan: Plan) {
+  outlook = current_outlook(staff_plan)
+  shared_state.change(Live, (board, tx) => {
+    for caller in outlook.line.waiting {
+      status = outlook.status_of(caller.ticket) else panic("this caller is waiting")
+      board.tell(edit tx, :caller(caller.ticket), status)
+    }
+  })
+}
+
 // `command` is none for a line that isn't one.
 pub fn run(staff_plan: Plan, party: Party, command: Command?) {
   dispatch(staff_plan, party, command) catch e {

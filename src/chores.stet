@@ -2,15 +2,18 @@
 import shared_state
 import tasks
 import server/rules
+import ./actions
 import ./diary { database }
 import ./minutes
+import ./plan { Plan }
 import ./switchboard { Live }
 
 // Each chore has its own task, so that a slow disk doesn't hold up the line.
-pub fn run() {
+pub fn run(staff_plan: Plan) {
   _ = tasks.all(
     () => repeat(1s, watch_clock),
     () => repeat(1s, save_entries),
+    () => repeat(1m, () => actions.update_holders(staff_plan)),
     () => repeat(1m, remove_expired_codes),
   )
 }
@@ -24,7 +27,10 @@ fn repeat<E: Copy + Shown>(interval: Duration, chore: concurrent fn() fails E) {
 
 fn watch_clock() {
   now = Clock.now()
-  shared_state.change(Live, (board, tx) => board.open_windows(edit tx, minutes.of(now)))
+  shared_state.change(Live, (board, tx) => {
+    board.open_windows(edit tx, minutes.of(now))
+    board.end_silent_calls(edit tx, now)
+  })
 }
 
 pub fn save_entries() {

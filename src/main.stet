@@ -37,7 +37,7 @@ fn serve(address: net.Address, staff_plan: Plan, tokens: config.Tokens) {
     port => Console.line("listening on {address.line_with_port(port)}"),
     connection => talk.handle_connection(edit connection, staff_plan, tokens),
     (socket, reason) => talk.send_goodbye(socket, staff_plan.zone, reason),
-    background: chores.run,
+    background: () => chores.run(staff_plan),
   )
   if not has_listened { tasks.quit(1) }
   chores.save_entries() catch e { Log.line("can't save the last calls: {e}") }

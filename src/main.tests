@@ -535,3 +535,31 @@ test "a reported absence outlasts a restart" {
     expect take_window("a").opens == "07T15:00"
   })
 }
+
+// ## As time passes
+
+test "someone on hold is kept up to date, and isn't cut off for being quiet" {
+  with_server(() => {
+    set_clock("07T12:00")
+    _ = send("a", "CALL")
+    wait(3m)
+    expect hear("a") == ["CLOSED 1 60", "CLOSED 1 59", "CLOSED 1 58"]
+  })
+}
+
+test "a caller who never speaks doesn't tie up a receptionist, and their code is still good" {
+  with_server(() => {
+    open_desk()
+    offer = take_window("a")
+    for name in ["ann", "bo"] { _ = send(name, "NEXT") }
+    _ = send("a", "RETURN {offer.code}")
+    _ = send("b", "CALL\nSAY One moment")
+    wait(115s)
+    expect hear("ann").map(line => copy line.cut(' ').0) == ["CALLER"]
+    wait(10s)
+    expect hear("ann") == ["ENDED silent"]
+    expect hear("a") == ["BYE silent"]
+    expect send("b", "SAY Found it") == ["OK"]
+    expect send("again", "RETURN {offer.code}")[1] == "EARLY"
+  })
+}

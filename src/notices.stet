@@ -21,6 +21,7 @@ pub table Refusal | advice: Str {
 pub table Goodbye | advice: Str {
   quit            | "Goodbye."
   done            | "Thank you for calling."
+  silent          | "We couldn't hear you. Please call again."
   replaced        | "You have connected again from somewhere else."
   full            | "All our lines are busy. Please try again soon."
   restarting      | "The line is restarting. Please call again in a moment."
@@ -30,6 +31,7 @@ pub table Goodbye | advice: Str {
 pub table Ending | advice: Str {
   done           | "You ended the call."
   hung_up        | "The caller hung up."
+  silent         | "The caller never spoke."
 }
 
 pub data Summary { waiting: Int, windows: Int, staff: Int, call_seconds: Int }

@@ -18,7 +18,7 @@ const unexplained_absence_minutes = 30
 
 pub type Outlook {
   now: Moment,
-  line: Line,
+  pub readonly line: Line,
   staff: Rota,
   call_length: Duration,
   is_closed: Bool,

@@ -15,6 +15,9 @@ const max_unread_notices = 32
 // A receptionist who goes this long without a caller, and without asking for one, has stepped away.
 const longest_break = 5m
 
+// A caller who says nothing for this long after they're answered has walked away from the phone.
+const longest_silence = 2m
+
 const notice_added = tasks.Notify.new()
 
 pub type Party = caller(Ticket) | receptionist(Text)
@@ -22,8 +25,12 @@ pub type Party = caller(Ticket) | receptionist(Text)
 // One connection of a party's. If they connect again, the new session takes over from the old.
 pub data Session { party: Party, id: Int }
 
-// `last_worked` is when the session began, or when a receptionist last finished a call or paused.
-data Phone { session_id: Int, last_worked: Moment, outbox: List<Notice> = [] }
+data Phone {
+  session_id: Int,
+  outbox: List<Notice> = [],
+  last_worked: Moment,  // when the session began, or a receptionist last finished a call or paused
+  speak_by: Moment? = none,  // set while a caller who has been answered has yet to speak
+}
 
 pub shared port Live = SharedState<Switchboard>
 
@@ -136,9 +143,7 @@ pub fn Switchboard.come_back(
   }
 
   @tell(edit tx, session.party, :resumed)
-  if @line.call_of_caller(ticket) is some(call) {
-    @tell(edit tx, session.party, :connected(call.receptionist))
-  }
+  if @line.call_of_caller(ticket) is some(call) { @connect_caller(edit tx, call) }
 
   session
 }
@@ -160,8 +165,13 @@ fn Switchboard.join_line(edit self, edit tx: Tx, caller: Caller) {
 }
 
 fn Switchboard.introduce(edit self, edit tx: Tx, call: Call) {
-  @tell(edit tx, :caller(call.caller.ticket), :connected(call.receptionist))
+  @connect_caller(edit tx, call)
   @tell(edit tx, :receptionist(call.receptionist), :caller(call.caller.ticket))
+}
+
+fn Switchboard.connect_caller(edit self, edit tx: Tx, call: Call) {
+  @phones.at_to_edit(:caller(call.caller.ticket)).speak_by = Clock.now() + longest_silence
+  @tell(edit tx, :caller(call.caller.ticket), :connected(call.receptionist))
 }
 
 // ## Receptionists
@@ -217,6 +227,7 @@ pub fn Switchboard.say(edit self, edit tx: Tx, speaker: Party, message: Str) {
   }
 
   if @phones.at(listener).outbox.size >= max_unread_notices { fail Refusal.too_fast }
+  @phones.at_to_edit(speaker).speak_by = none
   @tell(edit tx, listener, :said(message))
 }
 
@@ -227,10 +238,25 @@ pub fn Switchboard.end_call(edit self, edit tx: Tx, name: Str) {
   @finish(edit tx, call, :done)
 }
 
+// These callers haven't been served, so their codes are still good.
+pub fn Switchboard.end_silent_calls(edit self, edit tx: Tx, now: Moment) {
+  for call in copy @line.calls {
+    speak_by = @phones.at(:caller(call.caller.ticket)).speak_by else continue
+    if now < speak_by { continue }
+    _ = @line.remove_caller(call.caller.ticket)
+    @tell(edit tx, :caller(call.caller.ticket), :goodbye(:silent))
+    @release(edit tx, call.receptionist, :silent)
+  }
+}
+
 fn Switchboard.finish(edit self, edit tx: Tx, call: Call, ending: Ending) {
   @unsaved.put(call.caller.ticket, :served(Clock.now() - call.began))
-  @phones.at_to_edit(:receptionist(call.receptionist)).last_worked = Clock.now()
-  @tell(edit tx, :receptionist(call.receptionist), :ended(ending))
+  @release(edit tx, call.receptionist, ending)
+}
+
+fn Switchboard.release(edit self, edit tx: Tx, name: Str, ending: Ending) {
+  @phones.at_to_edit(:receptionist(name)).last_worked = Clock.now()
+  @tell(edit tx, :receptionist(name), :ended(ending))
 }
 
 // ## The diary
