@@ -2,6 +2,7 @@
 import error
 import shared_state
 import server/listener
+import server/rate
 import server/rules
 import ./codes
 import ./commands { AbsenceMinutes, Command }
@@ -12,6 +13,15 @@ import ./notices { Notice, Refusal }
 import ./outlook { Outlook }
 import ./plan { Plan }
 import ./switchboard { Live, Party, Session, Snapshot }
+
+// How fast one address may ask for windows, so that it can't take them all at once.
+pub type WindowsPerHour = Int where 1 <= it <= 1_000_000
+pub data Quota { source: u64, windows_per_hour: WindowsPerHour }
+
+fn Quota.spend(self) {
+  pace = rate.Rate { name: "windows", n: @windows_per_hour, per: 1h }
+  if not rate.spend(pace, "{@source}", 1) { fail Refusal.too_many }
+}
 
 pub fn call() -> Session {
   shared_state.change(Live, (board, tx) => board.call(edit tx))
@@ -49,8 +59,8 @@ pub fn update_holders(staff_plan: Plan) {
 }
 
 // `command` is none for a line that isn't one.
-pub fn run(staff_plan: Plan, party: Party, command: Command?) {
-  dispatch(staff_plan, party, command) catch e {
+pub fn run(staff_plan: Plan, quota: Quota, party: Party, command: Command?) {
+  dispatch(staff_plan, quota, party, command) catch e {
     match e {
       Refusal(refusal) => tell(party, :refused(refusal))
       error.Error(failure) => {
@@ -62,7 +72,7 @@ pub fn run(staff_plan: Plan, party: Party, command: Command?) {
 }
 
 // This is the one place that says who may give each command.
-fn dispatch(staff_plan: Plan, party: Party, command: Command?) {
+fn dispatch(staff_plan: Plan, quota: Quota, party: Party, command: Command?) {
   match (party, command else fail Refusal.bad_command) {
     (_, :quit) => tell(party, :goodbye(:quit))
     (_, :say(message)) => {
@@ -71,7 +81,7 @@ fn dispatch(staff_plan: Plan, party: Party, command: Command?) {
     }
     (:caller(ticket), :status) =>
       tell(party, current_outlook(staff_plan).status_of(ticket) else fail Refusal.talking)
-    (:caller(ticket), :later) => give_window(staff_plan, ticket)
+    (:caller(ticket), :later) => give_window(staff_plan, quota, ticket)
     (:receptionist(name), :next) =>
       shared_state.change(Live, (board, tx) => board.answer_next(edit tx, name))
     (:receptionist(name), :pause) => {
@@ -113,9 +123,11 @@ fn report_absence(staff_plan: Plan, name: Str, length: AbsenceMinutes) {
 
 // The caller stays in line until they hang up, so they lose nothing by seeing the window first.
 // They only see it once it's on disk.
-fn give_window(staff_plan: Plan, ticket: Ticket) {
+fn give_window(staff_plan: Plan, quota: Quota, ticket: Ticket) {
   live = snapshot(staff_plan)
   if not live.line.waiting.any(caller => caller.ticket == ticket) { fail Refusal.talking }
+  if database.state().current_booking(ticket, minutes.of(Clock.now())) is none { quota.spend() }
+
   code = codes.draw()
   booking = database.change(rules.no_caller(), (saved, tx) => {
     now = minutes.of(tx.now)

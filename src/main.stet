@@ -1,4 +1,4 @@
-// TOKENS=NAME:TOKEN,… frontdesk --listen HOST:PORT --plan FILE [--data DIR]
+// TOKENS=NAME:TOKEN,… frontdesk --listen HOST:PORT --plan FILE [--data DIR] [--windows-per-hour N]
 //
 // A waiting line that lets callers hang up and keep their place. README.md has the protocol.
 import cli
@@ -10,6 +10,7 @@ import zone
 import server/config
 import server/listener
 import server/saved_state
+import ./actions
 import ./chores
 import ./diary { database }
 import ./plan { Plan }
@@ -18,8 +19,9 @@ import ./talk
 
 data Options is cli.Cli {
   listen: net.Address,  // where callers and receptionists connect
-  plan: cli.File,       // the staffing plan, in the time zone that TZ names
-  data: cli.File?,      // the folder for what's saved (data by default)
+  plan: cli.File,  // the staffing plan, in the time zone that TZ names
+  data: cli.File?,  // the folder for what's saved (data by default)
+  windows_per_hour: actions.WindowsPerHour = 30,  // how many one address may ask for
 }
 
 fn read_plan(path: Path, tokens: config.Tokens) -> Plan {
@@ -29,15 +31,15 @@ fn read_plan(path: Path, tokens: config.Tokens) -> Plan {
   }
 }
 
-fn serve(address: net.Address, staff_plan: Plan, tokens: config.Tokens) {
+fn serve(address: net.Address, setup: talk.Setup) {
   has_listened = listener.serve(
     address.host,
     address.port,
     talk.options,
     port => Console.line("listening on {address.line_with_port(port)}"),
-    connection => talk.handle_connection(edit connection, staff_plan, tokens),
-    (socket, reason) => talk.send_goodbye(socket, staff_plan.zone, reason),
-    background: () => chores.run(staff_plan),
+    connection => talk.handle_connection(edit connection, setup),
+    (socket, reason) => talk.send_goodbye(socket, setup.plan.zone, reason),
+    background: () => chores.run(setup.plan),
   )
   if not has_listened { tasks.quit(1) }
   chores.save_entries() catch e { Log.line("can't save the last calls: {e}") }
@@ -49,10 +51,15 @@ fn main() {
   system.private_file_modes()  // so that this machine's other users can't read what it saves
   options = cli.read<Options>("frontdesk")
   tokens = config.tokens_from_env("TOKENS")
-  staff_plan = read_plan(options.plan.path(), tokens)
+  setup = talk.Setup {
+    plan: read_plan(options.plan.path(), tokens),
+    tokens,
+    windows_per_hour: options.windows_per_hour,
+  }
+
   with saved_state.Store = database.open_in(options.data?.path() else "data") {
     with Live = switchboard.new(database.state().last_ticket()) {
-      database.upkeep().run(() => serve(options.listen, staff_plan, tokens))
+      database.upkeep().run(() => serve(options.listen, setup))
     }
   }
 }

@@ -563,3 +563,13 @@ test "a caller who never speaks doesn't tie up a receptionist, and their code is
     expect send("again", "RETURN {offer.code}")[1] == "EARLY"
   })
 }
+
+// ## Quotas
+
+test "one address can't take all the windows" {
+  with_server(() => {
+    offers = List.filled_by(30, i => take_window("caller-{i}"))
+    expect send("greedy", "CALL\nLATER").last() == "ERR too_many"
+    expect offer_in(send("a", "RETURN {offers[0].code}\nLATER")) == offers[0]
+  })
+}

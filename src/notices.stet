@@ -10,6 +10,8 @@ pub table Refusal | advice: Str {
   too_long        | "That line is too long."
   bad_token       | "That isn't a receptionist's token."
   bad_code        | "That code is unknown, or has been used. Please check it and call again."
+  full            | "The line is full. Please try again soon."
+  too_many        | "Too many windows have been asked for from your address. You can still hold."
   try_later       | "That can't be done just now. Please try again."
   no_such_name    | "No receptionist has that name."
   no_window       | "There is no time to offer you. You can still hold."

@@ -9,6 +9,9 @@ import ./line { Call, Caller, Line, Ticket, Timing, timing_of }
 import ./minutes { Minute, Span }
 import ./notices { Ending, Notice, Refusal }
 
+// This leaves the listener with room for receptionists and returners, who are always let in.
+const max_waiting = 1_000
+
 // A message is refused while its reader is this far behind, so nobody can be flooded off the line.
 const max_unread_notices = 32
 
@@ -109,6 +112,7 @@ pub fn Switchboard.hang_up(edit self, edit tx: Tx, session: Session, is_shutdown
 // ## Callers
 
 pub fn Switchboard.call(edit self, edit tx: Tx) -> Session {
+  if @line.waiting.size >= max_waiting { fail Refusal.full }
   ticket = @draw_number()
   session = @open_session(edit tx, :caller(ticket))
   @join_line(edit tx, Caller { ticket, place: ticket })

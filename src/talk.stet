@@ -19,27 +19,25 @@ pub const options: listener.Options = listener.Options {
   files_per_connection: 0,
 }
 
+pub data Setup { plan: Plan, tokens: config.Tokens, windows_per_hour: actions.WindowsPerHour }
+
 // However a connection ends, even in a panic, this takes its party out of the line.
 unique type Presence { session: Session } cleanup actions.hang_up(session)
 
-pub fn handle_connection(
-  edit connection: listener.Connection,
-  staff_plan: Plan,
-  tokens: config.Tokens,
-) {
-  send(edit connection, staff_plan.zone, :hello)
+pub fn handle_connection(edit connection: listener.Connection, setup: Setup) {
+  send(edit connection, setup.plan.zone, :hello)
   connection.mark_idle()
   first = commands.parse(connection.read_line(max_line_size))
 
   // A refusal here closes the connection, since the client may be speaking another protocol.
-  session = open_session(connection, first, tokens) catch refusal {
-    return send(edit connection, staff_plan.zone, :refused(refusal))
+  session = open_session(connection, first, setup.tokens) catch refusal {
+    return send(edit connection, setup.plan.zone, :refused(refusal))
   }
 
   presence = Presence { session }
   connection.idle_timeout = forever  // Someone on hold has nothing to say.
-  if session.party is :caller(ticket) { actions.greet(staff_plan, ticket) }
-  converse(edit connection, staff_plan, presence.session)
+  if session.party is :caller(ticket) { actions.greet(setup.plan, ticket) }
+  converse(edit connection, setup, presence.session)
 }
 
 fn open_session(
@@ -59,10 +57,11 @@ fn open_session(
   }
 }
 
-fn converse(edit connection: listener.Connection, staff_plan: Plan, session: Session) {
+fn converse(edit connection: listener.Connection, setup: Setup, session: Session) {
+  quota = actions.Quota { source: connection.source(), windows_per_hour: setup.windows_per_hour }
   loop {
     for notice in shared_state.change(Live, (board, _) => board.collect_notices(session)) {
-      send(edit connection, staff_plan.zone, notice)
+      send(edit connection, setup.plan.zone, notice)
       if notice is :goodbye(_) { return }
     }
 
@@ -73,13 +72,13 @@ fn converse(edit connection: listener.Connection, staff_plan: Plan, session: Ses
       () => shared_state.read(Live, board => board.has_notices(session)),
     ) catch :too_long {
       connection.skip_line()
-      send(edit connection, staff_plan.zone, :refused(:too_long))
+      send(edit connection, setup.plan.zone, :refused(:too_long))
       continue
     }
 
     line = arrival else continue
     if not shared_state.read(Live, board => board.is_current(session)) { continue }
-    actions.run(staff_plan, session.party, commands.parse(line))
+    actions.run(setup.plan, quota, session.party, commands.parse(line))
   }
 }
 
