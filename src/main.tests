@@ -297,10 +297,11 @@ test "a caller whose window can't be saved is still in line" {
 
 // ## Returning
 
-// Has Ann take the next caller, and checks who that is.
+// Has Ann serve the next caller, and checks who that is.
 fn expect_next(who: Str) {
   _ = send("ann", "NEXT")
   expect hear(who).last() == "CONNECTED ann"
+  expect send(who, "SAY Hello") == ["OK"]
   expect send("ann", "END").last() == "ENDED done"
 }
 
@@ -444,6 +445,7 @@ test "a shutdown uses up the code of a finished call, but not of one that it cut
     for i, who in ["a", "b"] { _ = send(who, "RETURN {offers[i].code}") }
     expect_next("a")
     _ = send("ann", "NEXT")
+    _ = send("b", "SAY Hello")
     send_sigterm()
     start([])
     expect send("a again", "RETURN {offers[0].code}") == ["HELLO", "ERR bad_code"]
@@ -561,6 +563,30 @@ test "a caller who never speaks doesn't tie up a receptionist, and their code is
     expect hear("a") == ["BYE silent"]
     expect send("b", "SAY Found it") == ["OK"]
     expect send("again", "RETURN {offer.code}")[1] == "EARLY"
+  })
+}
+
+test "a caller who is answered just as they leave with a window can still use it" {
+  with_server(() => {
+    open_desk()
+    offer = offer_in(send("a", "CALL\nLATER")) else panic("no window was given")
+    _ = send("ann", "NEXT")
+    if each(true, false) { _ = send("ann", "END") }
+    close("a")
+    set_clock(offer.opens)
+    expect send("back", "RETURN {offer.code}")[1] == "ON_TIME"
+  })
+}
+
+test "reconnecting during a conversation doesn't save a code for another" {
+  with_server(() => {
+    open_desk()
+    offer = take_window("a")
+    _ = send("ann", "NEXT")
+    _ = send("a", "RETURN {offer.code}\nSAY Hello")
+    _ = send("again", "RETURN {offer.code}")
+    _ = send("ann", "END")
+    expect send("once more", "RETURN {offer.code}") == ["HELLO", "ERR bad_code"]
   })
 }
 

@@ -93,12 +93,13 @@ pub fn Switchboard.collect_notices(edit self, session: Session) -> List<Notice> 
 // A caller who is cut off by a shutdown hasn't been served, so their code is still good.
 pub fn Switchboard.hang_up(edit self, edit tx: Tx, session: Session, is_shutdown: Bool) {
   if not @is_current(session) { return }
+  has_spoken = @has_spoken(session.party)
   @phones.remove(session.party)
   match session.party {
     :caller(ticket) => {
       call = @line.remove_caller(ticket) else return
       if is_shutdown { return }
-      @finish(edit tx, call, :hung_up)
+      @finish(edit tx, call, :hung_up, has_spoken)
     }
     :receptionist(name) => {
       call = @line.remove_receptionist(name) else return
@@ -139,6 +140,7 @@ pub fn Switchboard.come_back(
 
   if timing is :on_time { @unsaved.put(ticket, :kept_window) }
 
+  has_spoken = @has_spoken(:caller(ticket))
   session = @open_session(edit tx, :caller(ticket))
   if not @line.has_caller(ticket) {
     @tell(edit tx, session.party, :returned(timing))
@@ -147,8 +149,9 @@ pub fn Switchboard.come_back(
   }
 
   @tell(edit tx, session.party, :resumed)
-  if @line.call_of_caller(ticket) is some(call) { @connect_caller(edit tx, call) }
-
+  call = @line.call_of_caller(ticket) else return session
+  @connect_caller(edit tx, call)
+  if has_spoken { @phones.at_to_edit(session.party).speak_by = none }
   session
 }
 
@@ -165,6 +168,7 @@ pub fn Switchboard.open_windows(edit self, edit tx: Tx, now: Minute) {
 }
 
 fn Switchboard.join_line(edit self, edit tx: Tx, caller: Caller) {
+  // allow(slow-guard): one pass over the line is cheap beside a forecast
   if @line.join(caller, Clock.now()) is some(call) { @introduce(edit tx, call) }
 }
 
@@ -196,6 +200,8 @@ pub fn Switchboard.sign_in(edit self, edit tx: Tx, name: Str) -> Session {
 // could be sent a message that was meant for the one before.
 pub fn Switchboard.answer_next(edit self, edit tx: Tx, name: Str) {
   @pause(name)
+
+  // allow(slow-guard): there are only a few receptionists
   match @line.answer_next(name, Clock.now()) {
     some(call) => @introduce(edit tx, call)
     none => @tell(edit tx, :receptionist(name), :ready)
@@ -239,28 +245,33 @@ pub fn Switchboard.end_call(edit self, edit tx: Tx, name: Str) {
   call = @line.call_of_receptionist(name) else fail Refusal.not_talking
   _ = @line.remove_receptionist(name)
   @tell(edit tx, :caller(call.caller.ticket), :goodbye(:done))
-  @finish(edit tx, call, :done)
+  @finish(edit tx, call, :done, @has_spoken(:caller(call.caller.ticket)))
 }
 
-// These callers haven't been served, so their codes are still good.
 pub fn Switchboard.end_silent_calls(edit self, edit tx: Tx, now: Moment) {
   for call in copy @line.calls {
     speak_by = @phones.at(:caller(call.caller.ticket)).speak_by else continue
     if now < speak_by { continue }
     _ = @line.remove_caller(call.caller.ticket)
     @tell(edit tx, :caller(call.caller.ticket), :goodbye(:silent))
-    @release(edit tx, call.receptionist, :silent)
+    @finish(edit tx, call, :silent, has_spoken: false)
   }
 }
 
-fn Switchboard.finish(edit self, edit tx: Tx, call: Call, ending: Ending) {
-  @unsaved.put(call.caller.ticket, :served(Clock.now() - call.began))
-  @release(edit tx, call.receptionist, ending)
+// This is only meaningful for a caller who is in a call.
+fn Switchboard.has_spoken(self, party: Party) -> Bool {
+  @phones.get(party) is some(phone) and phone.speak_by is none
 }
 
-fn Switchboard.release(edit self, edit tx: Tx, name: Str, ending: Ending) {
-  @phones.at_to_edit(:receptionist(name)).last_worked = Clock.now()
-  @tell(edit tx, :receptionist(name), :ended(ending))
+// A caller who never spoke hasn't been served, so their code is still good. They may have been
+// answered just as they were leaving with it.
+fn Switchboard.finish(edit self, edit tx: Tx, call: Call, ending: Ending, has_spoken: Bool) {
+  if has_spoken {
+    @unsaved.put(call.caller.ticket, :served(Clock.now() - call.began))
+  }
+
+  @phones.at_to_edit(:receptionist(call.receptionist)).last_worked = Clock.now()
+  @tell(edit tx, :receptionist(call.receptionist), :ended(ending))
 }
 
 // ## The diary
