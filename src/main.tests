@@ -1,4 +1,5 @@
 // These tests run the real main on a simulated network and clock.
+import random
 import tasks
 import time
 import server/scenarios {
@@ -597,5 +598,107 @@ test "one address can't take all the windows" {
     offers = List.filled_by(30, i => take_window("caller-{i}"))
     expect send("greedy", "CALL\nLATER").last() == "ERR too_many"
     expect offer_in(send("a", "RETURN {offers[0].code}\nLATER")) == offers[0]
+  })
+}
+
+// ## A whole morning
+
+// What the test knows of a caller, from what they did and were told. It uses none of the server's
+// rules. Times are in minutes since 08:00.
+data Patient {
+  name: Text,
+  is_on_line: Bool = true,
+  is_owed_place: Bool = true,  // they have held throughout, or been on the line in their window
+  code: Text = "",
+  opens: Int? = none,
+  returns: Int? = none,
+}
+
+// `patients` is in the order of first calls, and `busy_until` has the calls in progress.
+data Morning { rng: random.Rng, patients: List<Patient> = [], busy_until: Map<Text, Int> = Map() }
+
+fn Morning.take_new_call(edit self) {
+  var patient = Patient { name: "patient-{@patients.size}" }
+  if @rng.below(2) == 0 {
+    _ = send(patient.name, "CALL")
+  } else {
+    offer = take_window(patient.name)
+    clock = time.TimeOfDay.parse(offer.opens.trim_prefix("07T")) else panic("it isn't today")
+    opens = (clock.hour - 8) * 60 + clock.minute
+    patient.is_on_line = false
+    patient.is_owed_place = false
+    patient.code = offer.code
+    patient.opens = opens
+    patient.returns = opens - 4 + @rng.below(18)
+  }
+
+  @patients.push(patient)
+}
+
+fn Morning.bring_back_returners(edit self, now: Int) {
+  for edit patient in @patients {
+    opens = patient.opens else continue
+    is_in_window = opens <= now < opens + 10
+    if patient.returns == now {
+      expected = if is_in_window { "ON_TIME" } else if now < opens { "EARLY" } else { "LATE" }
+      expect send(patient.name, "RETURN {patient.code}")[1] == expected
+      patient.is_on_line = true
+    }
+
+    if patient.is_on_line and is_in_window { patient.is_owed_place = true }
+  }
+}
+
+fn Morning.work(edit self, receptionist: Str, now: Int) {
+  if @busy_until.get(receptionist) is some(until) {
+    if now < until { return }
+    expect send(receptionist, "END") == ["ENDED done"]
+    @busy_until.swap_remove(receptionist)
+  }
+
+  reply = send(receptionist, "NEXT")
+  if not @patients.any(patient => patient.is_on_line) {
+    expect reply == ["READY"]
+    _ = send(receptionist, "PAUSE")
+    return
+  }
+
+  // Whoever was answered, nobody who called before them and is owed their place was passed over.
+  for edit patient in @patients {
+    if not patient.is_on_line { continue }
+    if hear(patient.name).has("CONNECTED {receptionist}") {
+      _ = send(patient.name, "SAY I'm {patient.name}")
+      expect hear(receptionist) == ["SAID I'm {patient.name}"]
+      patient.is_on_line = false
+      @busy_until[receptionist] = now + 2 + @rng.below(5)
+      return
+    }
+
+    expect not patient.is_owed_place
+  }
+
+  panic("a receptionist was left idle while someone was on the line")
+}
+
+test "through a rush, everyone is served and nobody who kept their place is passed over" {
+  set_time_limit(120s)
+  with_server(() => {
+    open_desk()
+    var morning = Morning { rng: random.new(each(1, 2, 3)) }
+    for now in 0..130 {
+      set_clock("07T{(8 + now / 60).zero_pad(2)}:{(now % 60).zero_pad(2)}")
+      morning.bring_back_returners(now)
+      if now < 30 {
+        for _ in 0..morning.rng.below(3) { morning.take_new_call() }
+      }
+
+      morning.work("ann", now)
+      if now == 20 { expect send("ann", "ABSENT bo 25") == ["OK"] }
+      if not (20 <= now < 45) { morning.work("bo", now) }
+    }
+
+    expect morning.patients.all(
+      patient => not patient.is_on_line and (patient.returns else 0) < 130
+    )
   })
 }
