@@ -74,6 +74,8 @@ pub fn Diary.find_code(self, code: Code) -> (Ticket, Booking)? {
 }
 
 pub fn Diary.reserved_time(self) -> List<Span> {
+  claim result == @bookings.entries().map(((_, booking)) => booking.slot.reserved)
+
   @bookings.all().values().map(booking => booking.slot.reserved)
 }
 
@@ -91,8 +93,14 @@ pub data Request { ticket: Ticket, code: Code, staff: Rota, earliest: Minute, le
 pub fn Diary.book(edit self, request: Request, now: Minute) -> Booking {
   claim if succeeds { @bookings.row(request.ticket) == result }
   claim @bookings.differs_only_at(old @bookings, request.ticket)
+  claim if old @current_booking(request.ticket, now) is some(current) {
+    succeeds and result == current
+  }
+
   claim if succeeds and old @current_booking(request.ticket, now) is none {
     windows.has_room(request.staff, old @reserved_time(), result.slot.window.from, request.length)
+      and result.slot.reserved.from == result.slot.window.from
+      and result.slot.reserved.until == result.slot.window.from + request.length
   }
 
   if @current_booking(request.ticket, now) is some(booking) { return booking }

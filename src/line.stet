@@ -166,6 +166,11 @@ pub fn Line.answer_next(edit self, name: Str, now: Moment) -> Call? {
     }
   }
 
+  // Everyone else stays in line as they were.
+  claim if result is some(call) {
+    every other in old @waiting { other == call.caller or @waiting.has(other) }
+  }
+
   // **Keeping your place.** Nobody is answered ahead of someone who first called before them, and
   // has either held or returned within their window.
   claim if result is some(call) {
