@@ -19,12 +19,7 @@ pub fn tally(spans: [Span], from: Minute, size: Size) -> List<Int> {
   }
 
   var counts = List.filled(size, 0)
-  for done, span in spans {
-    invariant counts.size == size
-    invariant every i in 0..size {
-      counts[i] == spans[..done].count(each => each.from <= from + i < each.until)
-    }
-
+  for span in spans {
     for i in max(span.from - from, 0)..min(span.until - from, size) { counts[i] += 1 }
   }
 

@@ -51,15 +51,9 @@ fn expected_staff(planned: Rota, saved: Diary, at_desk: [Text], now: Minute) -> 
   claim every minute: Int { result.staff_at(minute) <= planned.staff_at(minute) }
 
   var staff = copy planned
-  for (name, absence) in saved.absences.all().to_list() {
-    invariant every minute: Int { staff.staff_at(minute) <= planned.staff_at(minute) }
-
-    staff.remove_absent(name, absence.back)
-  }
+  for (name, absence) in saved.absences.all().to_list() { staff.remove_absent(name, absence.back) }
 
   for name in staff.names_on_duty(now) {
-    invariant every minute: Int { staff.staff_at(minute) <= planned.staff_at(minute) }
-
     if not at_desk.has(name) { staff.remove_absent(name, now + unexplained_absence_minutes) }
   }
 

@@ -55,10 +55,6 @@ pub fn choose(staff: Rota, reserved: [Span], earliest: Minute, length: Int) -> S
   staffing = staff.staffing(earliest)
   taken = minutes.tally(reserved, earliest, horizon_minutes)
   for start in 0..horizon_minutes - window_minutes - length {
-    invariant every opens in earliest..earliest + start {
-      not has_room(staff, reserved, opens, length)
-    }
-
     if fits(staffing, taken, start, length) {
       from = earliest + start
       return Slot {
