@@ -58,19 +58,21 @@ Both can `SAY text`, which gets `OK` and arrives as `SAID text`, and both can `Q
 the finer rules.
 
 ## What's proved
-- **Your place.** The line never answers someone ahead of an earlier first caller who has held
-  throughout, or is on the line after returning by the end of their window, once it has opened.
+- **Your place.** While you wait in line, nobody who first called after you is answered, if you held
+  or returned within your window. If you returned early, that's so from when your window opens.
 - **No idling.** The line never has both a ready receptionist and a waiting caller, and a caller who
   is taken out of it is neither waiting nor in a call.
 - **One conversation each.** Nobody is in two calls at once.
 - **Capacity.** A new window is clear of the closures in the rota that it's chosen from, and in each
   minute that it reserves, fewer saved windows have reserved that minute than the rota has staff.
-  It's the first such window in the time searched. Absences never add staff to a rota.
+  The search passes over no start that has room, with the desk staffed for long enough afterward.
+  Absences never add staff to a rota.
 - **Windows stay put.** No change to the saved data alters or replaces a window before it's over.
   That is also checked on every save.
 
 ## What's only tested
 Everything that feeds those rules: turning the plan into a rota, numbering callers in order, finding
-a code's window, and taking a caller out of the line when they hang up. So are the forecast, who
-receives a message, that a code is removed only once it's used or has expired, and that windows
-survive a crash or a bad disk. test/load.py runs the built server with a full line and a full diary.
+a code's window, putting its caller in line with it, and taking a caller out when they hang up. So
+are the forecast, who receives a message, that a code is removed only once it's used or has expired,
+and that windows survive a crash or a bad disk. test/load.py runs the built server with a full line
+and a full diary.
