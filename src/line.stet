@@ -33,6 +33,7 @@ spec fn Caller.is_owed_their_place(self, now: Minute) -> Bool {
 pub fn Caller.returning(ticket: Ticket, timing: Timing, window: Span, back_of_line: Int) -> Caller {
   require ticket < back_of_line
   claim result.ticket == ticket
+  claim result.place == if timing is :on_time { ticket } else { back_of_line }
   claim every now: Minute {
     result.is_owed_their_place(now)
       == (timing is :on_time or (timing is :early and now >= window.from))
@@ -66,26 +67,56 @@ pub type Line {
     @ready.count(each => each == name) + @calls.count(call => call.receptionist == name) <= 1
   }
 
-pub fn Line.new() -> Line { Line {} }
+  // Nobody drops out of the line, or out of their turn for a caller, because of someone else.
+  claim every method except [remove_receptionist] {
+    every name in old @ready { @has_receptionist(name) }
+  }
+  claim every method except [remove_caller] {
+    every caller in old @waiting { @has_caller(caller.ticket) }
+  }
+
+pub fn Line.new() -> Line {
+  claim result.waiting.is_empty() and result.ready.is_empty() and result.calls.is_empty()
+
+  Line {}
+}
 
 // ## Callers
 
 pub fn Line.has_caller(self, ticket: Ticket) -> Bool {
+  claim result
+    == ((any caller in @waiting { caller.ticket == ticket })
+      or (any call in @calls { call.caller.ticket == ticket }))
+
   @waiting.any(caller => caller.ticket == ticket)
     or @calls.any(call => call.caller.ticket == ticket)
 }
 
 pub fn Line.call_of_caller(self, ticket: Ticket) -> Call? {
+  claim match result {
+    some(call) => @calls.has(call) and call.caller.ticket == ticket
+    none => every call in @calls { call.caller.ticket != ticket }
+  }
+
   @calls.first_where(call => call.caller.ticket == ticket)
 }
 
 // Returns the call, if a receptionist was ready for it.
 pub fn Line.join(edit self, caller: Caller, now: Moment) -> Call? {
   require not @has_caller(caller.ticket)
-  claim match result {
-    some(call) =>
-      call.caller == caller and old @waiting.is_empty() and @calls == old @calls + [call]
-    none => @waiting == old @waiting + [caller]
+  claim (result is none) == old @ready.is_empty()
+  claim if result is none {
+    @waiting == old @waiting + [caller] and @ready == old @ready and @calls == old @calls
+  }
+
+  // They go to whoever has been ready longest, and the others are still ready.
+  claim if result is some(call) {
+    call.caller == caller
+      and call.began == now
+      and old @ready == [call.receptionist] + @ready
+      and @calls == old @calls + [call]
+      and old @waiting.is_empty()
+      and @waiting.is_empty()
   }
 
   if @ready.is_empty() {
@@ -103,6 +134,9 @@ pub fn Line.remove_caller(edit self, ticket: Ticket) -> Call? {
   // Someone who has hung up can't be given to a receptionist, and everyone else keeps their place.
   claim not @has_caller(ticket)
   claim @waiting == (old @waiting).filter(caller => caller.ticket != ticket)
+  claim @calls == (old @calls).filter(call => call.caller.ticket != ticket)
+  claim @ready == old @ready
+  claim result == old @call_of_caller(ticket)
 
   @waiting.retain(caller => caller.ticket != ticket)
   ended = @call_of_caller(ticket)
@@ -118,10 +152,24 @@ pub fn Line.position(self, ticket: Ticket, now: Minute) -> Int? {
 
 // Records a window that a caller was given while on the line.
 pub fn Line.expect_at(edit self, ticket: Ticket, opens: Minute) {
-  if @waiting.find_where(caller => caller.ticket == ticket) is some(at) { @waiting[at].due = opens }
-  if @calls.find_where(call => call.caller.ticket == ticket) is some(at) {
-    @calls[at].caller.due = opens
+  // The window goes to this caller, whether they're waiting or in a call, and to nobody else.
+  claim @waiting.size == old @waiting.size and @calls.size == old @calls.size
+  claim every at, was in old @waiting { @waiting[at] == was.expected_at(ticket, opens) }
+  claim every at, was in old @calls {
+    @calls[at] == Call { ..was, caller: was.caller.expected_at(ticket, opens) }
   }
+
+  claim @ready == old @ready
+
+  @waiting = @waiting.map(caller => caller.expected_at(ticket, opens))
+  @calls = @calls.map(call => Call { ..call, caller: call.caller.expected_at(ticket, opens) })
+}
+
+fn Caller.expected_at(self, ticket: Ticket, opens: Minute) -> Caller {
+  claim result.ticket == @ticket and result.place == @place
+  claim result.due == if @ticket == ticket { some(opens) } else { @due }
+
+  if @ticket == ticket { Caller { ..self, due: opens } } else { self }
 }
 
 // Returns the waiting callers whose windows have opened since the last call, so that they can be
@@ -130,6 +178,14 @@ pub fn Line.open_windows(edit self, now: Minute) -> List<Ticket> {
   claim @waiting.size == old @waiting.size
   claim every at, caller in @waiting {
     caller.ticket == old @waiting[at].ticket and caller.rank(now) == old @waiting[at].rank(now)
+  }
+
+  // A window that has yet to open is still expected.
+  claim every at, was in old @waiting { @waiting[at] == was.as_of(now) }
+  claim @ready == old @ready and @calls == old @calls
+  claim every ticket: Ticket {
+    result.has(ticket)
+      == any was in old @waiting { was.ticket == ticket and was.has_window_by(now) }
   }
 
   opened = @waiting.filter(caller => caller.is_due(now)).map(caller => caller.ticket)
@@ -142,13 +198,27 @@ pub fn Line.open_windows(edit self, now: Minute) -> List<Ticket> {
   opened
 }
 
+spec fn Caller.has_window_by(self, now: Minute) -> Bool { @due is some(opens) and opens <= now }
+
+spec fn Caller.as_of(self, now: Minute) -> Caller {
+  if @has_window_by(now) { Caller { ticket: @ticket, place: @ticket, due: none } } else { self }
+}
+
 // ## Receptionists
 
 pub fn Line.has_receptionist(self, name: Str) -> Bool {
+  claim result
+    == ((any each in @ready { each == name }) or (any call in @calls { call.receptionist == name }))
+
   @ready.any(each => each == name) or @calls.any(call => call.receptionist == name)
 }
 
 pub fn Line.call_of_receptionist(self, name: Str) -> Call? {
+  claim match result {
+    some(call) => @calls.has(call) and call.receptionist == name
+    none => every call in @calls { call.receptionist != name }
+  }
+
   @calls.first_where(call => call.receptionist == name)
 }
 
@@ -156,8 +226,16 @@ pub fn Line.call_of_receptionist(self, name: Str) -> Call? {
 pub fn Line.answer_next(edit self, name: Str, now: Moment) -> Call? {
   require not @has_receptionist(name)
   claim (result is none) == old @waiting.is_empty()
+  claim if result is none {
+    @ready == old @ready + [name] and @waiting.is_empty() and @calls == old @calls
+  }
+
   claim if result is some(call) {
-    (old @waiting).has(call.caller) and @calls == old @calls + [call]
+    (old @waiting).has(call.caller)
+      and call.receptionist == name
+      and call.began == now
+      and @calls == old @calls + [call]
+      and @ready == old @ready
   }
 
   claim if result is some(call) {
@@ -170,6 +248,8 @@ pub fn Line.answer_next(edit self, name: Str, now: Moment) -> Call? {
   claim if result is some(call) {
     every other in old @waiting { other == call.caller or @waiting.has(other) }
   }
+
+  claim every other in @waiting { (old @waiting).has(other) }
 
   // **Keeping your place.** Nobody is answered ahead of someone who first called before them, and
   // has either held or returned within their window.
@@ -194,6 +274,9 @@ pub fn Line.answer_next(edit self, name: Str, now: Moment) -> Call? {
 pub fn Line.remove_receptionist(edit self, name: Str) -> Call? {
   claim not @has_receptionist(name)
   claim @waiting == old @waiting
+  claim @ready == (old @ready).filter(each => each != name)
+  claim @calls == (old @calls).filter(call => call.receptionist != name)
+  claim result == old @call_of_receptionist(name)
 
   @ready.retain(each => each != name)
   ended = @call_of_receptionist(name)

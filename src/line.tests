@@ -54,3 +54,20 @@ test "a returner's place depends on when they come back" {
   expect before_window.answer_all(minute: 9) == [3, 4, 1, 2, 8]
   expect in_window.answer_all(minute: 10) == [2, 3, 4, 1, 8]
 }
+
+test "a ready receptionist is still ready after someone else's caller hangs up" {
+  var line = Line()
+  for name in ["ann", "bo"] { expect line.answer_next(name, now) is none }
+  expect line.join(holder(1), now)?.receptionist == "ann"
+  expect line.remove_caller(1)?.receptionist == "ann"
+  expect line.join(holder(2), now)?.receptionist == "bo"
+}
+
+test "a window goes to the caller who asked for it, even if they have just been answered" {
+  var line = Line.with_waiting([holder(1), holder(2), holder(3)])
+  _ = line.answer_next("ann", now)
+  line.expect_at(3, 30)
+  line.expect_at(1, 10)
+  expect line.waiting.map(caller => caller.due) == [none, 30]
+  expect line.call_of_caller(1)?.caller.due == 10
+}

@@ -6,7 +6,12 @@ pub type Minute = Int
 // A span includes `from`, but not `until`.
 pub data Span { from: Minute, until: Minute }
 
-pub fn of(moment: Moment) -> Minute { moment.seconds().floor_div(60) }
+pub fn of(moment: Moment) -> Minute {
+  claim 60 * result <= moment.seconds() < 60 * (result + 1)
+
+  moment.seconds().floor_div(60)
+}
+
 pub fn start_of(minute: Minute) -> Moment { Moment.from_seconds(minute * 60) }
 
 pub fn Span.has(self, minute: Minute) -> Bool { @from <= minute < @until }
