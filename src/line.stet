@@ -24,7 +24,11 @@ pub fn Caller.rank(self, now: Minute) -> Int {
   if @is_due(now) { @ticket } else { @place }
 }
 
-fn Caller.is_due(self, now: Minute) -> Bool { @due is some(opens) and opens <= now }
+fn Caller.is_due(self, now: Minute) -> Bool {
+  claim result == (@due is some(opens) and opens <= now)
+
+  @due is some(opens) and opens <= now
+}
 
 spec fn Caller.is_owed_their_place(self, now: Minute) -> Bool {
   @place == @ticket or (@due is some(opens) and opens <= now)
@@ -172,36 +176,37 @@ fn Caller.expected_at(self, ticket: Ticket, opens: Minute) -> Caller {
   if @ticket == ticket { Caller { ..self, due: opens } } else { self }
 }
 
-// Returns the waiting callers whose windows have opened since the last call, so that they can be
-// told.
+// Returns the callers whose windows have opened since the last call, whether they're waiting or in
+// a conversation. They have their place from then on.
 pub fn Line.open_windows(edit self, now: Minute) -> List<Ticket> {
-  claim @waiting.size == old @waiting.size
+  claim @waiting.size == old @waiting.size and @calls.size == old @calls.size
   claim every at, caller in @waiting {
     caller.ticket == old @waiting[at].ticket and caller.rank(now) == old @waiting[at].rank(now)
   }
 
-  // A window that has yet to open is still expected.
   claim every at, was in old @waiting { @waiting[at] == was.as_of(now) }
-  claim @ready == old @ready and @calls == old @calls
+  claim every at, was in old @calls { @calls[at] == Call { ..was, caller: was.caller.as_of(now) } }
+  claim @ready == old @ready
   claim every ticket: Ticket {
     result.has(ticket)
-      == any was in old @waiting { was.ticket == ticket and was.has_window_by(now) }
+      == ((any was in old @waiting { was.ticket == ticket and was.is_due(now) })
+        or (any was in old @calls { was.caller.ticket == ticket and was.caller.is_due(now) }))
   }
 
-  opened = @waiting.filter(caller => caller.is_due(now)).map(caller => caller.ticket)
-  @waiting = @waiting.map(caller => if caller.is_due(now) {
-    Caller { ticket: caller.ticket, place: caller.ticket }
-  } else {
-    caller
-  })
-
-  opened
+  waiting = @waiting.filter(caller => caller.is_due(now)).map(caller => caller.ticket)
+  talking = @calls.filter(call => call.caller.is_due(now)).map(call => call.caller.ticket)
+  @waiting = @waiting.map(caller => caller.as_of(now))
+  @calls = @calls.map(call => Call { ..call, caller: call.caller.as_of(now) })
+  waiting + talking
 }
 
-spec fn Caller.has_window_by(self, now: Minute) -> Bool { @due is some(opens) and opens <= now }
+fn Caller.as_of(self, now: Minute) -> Caller {
+  claim result.ticket == @ticket and result.rank(now) == @rank(now)
 
-spec fn Caller.as_of(self, now: Minute) -> Caller {
-  if @has_window_by(now) { Caller { ticket: @ticket, place: @ticket, due: none } } else { self }
+  // A window that has yet to open is still expected, and one that has opened isn't reported twice.
+  claim if @due is some(opens) and opens <= now { result.due is none } else { result == self }
+
+  if @is_due(now) { Caller { ticket: @ticket, place: @ticket } } else { self }
 }
 
 // ## Receptionists

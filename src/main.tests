@@ -472,6 +472,20 @@ test "someone who kept their window isn't late if they're cut off after it" {
   })
 }
 
+test "someone who was in a conversation throughout their window has kept it" {
+  with_server(() => {
+    open_desk()
+    offer = take_window("a")
+    _ = send("ann", "NEXT")
+    expect send("a", "RETURN {offer.code}\nSAY Hello") == ["HELLO", "EARLY", "CONNECTED ann", "OK"]
+    for moment in ["07T08:05", "07T08:20"] { set_clock(moment) }
+    expect hear("a") == []
+    send_sigterm()
+    start([])
+    expect send("back", "RETURN {offer.code}")[1] == "ON_TIME"
+  })
+}
+
 test "long calls push windows further apart" {
   with_server(() => {
     open_desk()

@@ -163,7 +163,7 @@ pub fn Switchboard.give_window(edit self, edit tx: Tx, ticket: Ticket, code: Cod
 pub fn Switchboard.open_windows(edit self, edit tx: Tx, now: Minute) {
   for ticket in @line.open_windows(now) {
     @unsaved.put(ticket, :kept_window)
-    @tell(edit tx, :caller(ticket), :returned(:on_time))
+    if @line.call_of_caller(ticket) is none { @tell(edit tx, :caller(ticket), :returned(:on_time)) }
   }
 }
 
