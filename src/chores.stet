@@ -36,10 +36,7 @@ fn watch_clock() {
 pub fn save_entries() {
   entries = shared_state.read(Live, board => board.unsaved_entries())
   if entries.is_empty() { return }
-  database.change(rules.no_caller(), (saved, tx) => {
-    for (ticket, entry) in entries { saved.record(ticket, entry, minutes.of(tx.now)) }
-  })
-
+  database.change(rules.no_caller(), (saved, tx) => saved.record_all(entries, minutes.of(tx.now)))
   shared_state.change(Live, (board, _) => board.mark_saved(entries))
 }
 

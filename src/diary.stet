@@ -38,6 +38,9 @@ pub type Diary {
     store.Table(),
   pub absences: store.Table<Text, Absence> = store.Table(),  // by the receptionist's name
   recent_calls: List<Duration> = [],
+
+  // The codes that the latest entries used up. The rules let no other code go before its time.
+  just_used: List<Code> = [],
 }
 
 pub Diary is store.Tables
@@ -59,6 +62,28 @@ pub Diary is saved_state.Stored {
     kept_windows_stay =
       tx.keeps_rule("a window can't be changed or replaced before it's over", windows_stay)
     proved require kept_windows_stay
+
+    codes_stay = after.bookings.all_changes(
+      before.bookings,
+      (_, old_row, new_row) => match (old_row, new_row) {
+        (some(was), none) => after.just_used.has(was.code) or now >= was.slot.window.until + 24 * 60
+        else => true
+      },
+    )
+    kept_codes_stay =
+      tx.keeps_rule("an unused code can't be removed until a day after its window", codes_stay)
+    proved require kept_codes_stay
+
+    none_kept_early = after.bookings.all_changes(
+      before.bookings,
+      (_, old_row, new_row) => match new_row {
+        some(booking) =>
+          not booking.was_kept or now >= booking.slot.window.from or old_row == new_row
+        none => true
+      },
+    )
+    kept_none_kept_early = tx.keeps_rule("a window can't be kept before it opens", none_kept_early)
+    proved require kept_none_kept_early
   }
 }
 
@@ -113,24 +138,80 @@ pub fn Diary.book(edit self, request: Request, now: Minute) -> Booking {
 }
 
 pub fn Diary.expired_tickets(self, now: Minute) -> List<Ticket> {
+  claim every ticket: Ticket {
+    result.has(ticket)
+      == (@bookings.row(ticket) is some(booking) and now >= booking.slot.window.until + 24 * 60)
+  }
+
   @bookings.all().to_list().filter_map(((ticket, booking)) => {
     if now >= booking.slot.window.until + minutes_to_keep_code { ticket } else { none }
   })
 }
 
 pub fn Diary.remove_expired(edit self, now: Minute) {
-  for ticket in @expired_tickets(now) { @bookings.remove(ticket) }
+  claim every ticket: Ticket {
+    @bookings.row(ticket) == match (old @bookings).row(ticket) {
+      some(was) => if now < was.slot.window.until + 24 * 60 { some(was) } else { none }
+      none => none
+    }
+  }
+
+  expired = @expired_tickets(now)
+  for done, ticket in expired {
+    invariant every other: Ticket {
+      @bookings.row(other)
+        == if expired[..done].has(other) { none } else { (old @bookings).row(other) }
+    }
+
+    @bookings.remove(ticket)
+  }
 }
 
 // ## Calls
 
-pub fn Diary.record(edit self, ticket: Ticket, entry: Entry, now: Minute) {
+pub fn Diary.record_all(edit self, entries: [(Ticket, Entry)], now: Minute) {
+  // Only a caller who has been served loses their code.
+  claim every ticket: Ticket {
+    (@bookings.row(ticket) is none)
+      == ((old @bookings).row(ticket) is none
+        or any each in entries { each.0 == ticket and each.1 is :served(_) })
+  }
+
+  claim every ticket: Ticket { @accounts_for((old @bookings).row(ticket), ticket, now) }
+
+  @just_used.clear()
+  for (ticket, entry) in entries {
+    invariant every other: Ticket { @accounts_for((old @bookings).row(other), other, now) }
+
+    @record(ticket, entry, now)
+  }
+}
+
+// A ticket's booking is as it was, unless its code has just been used or its window has been kept.
+spec fn Diary.accounts_for(self, old_row: Booking?, ticket: Ticket, now: Minute) -> Bool {
+  match (old_row, @bookings.row(ticket)) {
+    (some(was), some(booking)) => booking == was
+      or (booking == Booking { ..was, was_kept: true } and now >= was.slot.window.from)
+    (some(was), none) => @just_used.has(was.code)
+    (none, new_row) => new_row is none
+  }
+}
+
+fn Diary.record(edit self, ticket: Ticket, entry: Entry, now: Minute) {
+  claim @bookings.differs_only_at(old @bookings, ticket)
+  claim @bookings.row(ticket) == match ((old @bookings).row(ticket), entry) {
+    (some(was), :kept_window) =>
+      some(Booking { ..was, was_kept: was.was_kept or now >= was.slot.window.from })
+    else => none
+  }
+
   match entry {
     // The entry may be about a window that has since been replaced by one that's still to come.
     :kept_window => _ = @bookings.update(ticket, booking => {
       if now >= booking.slot.window.from { booking.was_kept = true }
     })
     :served(length) => {
+      if @bookings.get(ticket) is some(booking) { @just_used.push(booking.code) }
       @bookings.remove(ticket)
       if length < 0s { return }  // The clock was set back.
       @recent_calls.push(min(length, longest_call_counted))

@@ -5,22 +5,56 @@ fn request(ticket: Ticket, earliest: Minute) -> Request {
   Request { ticket, code, staff: Rota { shifts: [shift], closures: [] }, earliest, length: 6 }
 }
 
-// Returns whether the rules allow this edit, when ticket 1 has a window from minute 5 to minute 15.
-fn is_allowed(now: Minute, make_edit: fn(edit Booking)) -> Bool {
-  var before = Diary {}
-  var booking = before.book(request(1, 5), 0)
+// Ticket 1 has a window from minute 5 to minute 15.
+fn diary_with_window() -> Diary {
+  var diary = Diary {}
+  _ = diary.book(request(1, 5), 0)
+  diary
+}
+
+// Returns whether the rules allow this change to `diary_with_window`.
+fn is_change_allowed(now: Minute, make_change: fn(edit Diary)) -> Bool {
+  before = diary_with_window()
   var after = copy before, tx = saved_state.fake_tx("", minutes.start_of(now))
-  make_edit(edit booking)
-  after.bookings.put(1, booking)
+  make_change(edit after)
   tx.skip_proof()
   saved_state.run_rules(before, after, edit tx)
   tx.broken_rule is none
+}
+
+fn is_allowed(now: Minute, make_edit: fn(edit Booking)) -> Bool {
+  is_change_allowed(now, diary => {
+    _ = diary.bookings.update(1, booking => make_edit(edit booking))
+  })
 }
 
 test "a window can't be changed until it's over" {
   expect not is_allowed(14, booking => { booking.slot.window.from += 1 })
   expect not is_allowed(14, booking => { booking.code = "000000000000" })
   expect is_allowed(15, booking => { booking.slot.window.until += 20 })
+}
+
+test "a code can't be removed until it has been used, or a day has passed" {
+  for now in [0, 14, 15, 15 + 24 * 60 - 1] {
+    expect not is_change_allowed(now, diary => { diary.bookings.remove(1) })
+    expect is_change_allowed(now, diary => diary.record_all([(1, :served(3m))], now))
+  }
+
+  expect is_change_allowed(15 + 24 * 60, diary => { diary.bookings.remove(1) })
+}
+
+test "a window can't be marked as kept before it opens" {
+  expect not is_allowed(4, booking => { booking.was_kept = true })
+  expect is_allowed(5, booking => { booking.was_kept = true })
+}
+
+test "news of a window that was kept doesn't count toward the one that replaced it" {
+  var diary = diary_with_window()
+  _ = diary.book(request(1, 20), 15)
+  diary.record_all([(1, :kept_window)], 19)
+  expect diary.find_code(code)?.1.was_kept == false
+  diary.record_all([(1, :kept_window)], 20)
+  expect diary.find_code(code)?.1.was_kept == true
 }
 
 test "a caller who asks again gets the same window, until they have missed it" {
