@@ -91,10 +91,18 @@ pub Diary is saved_state.Stored {
 
 // Anyone who calls after a restart has to get a later ticket than this.
 pub fn Diary.last_ticket(self) -> Ticket {
+  claim every ticket: Ticket { @bookings.row(ticket) is none or ticket <= result }
+
   @bookings.all().reversed().limit(1).keys().first() else 0
 }
 
 pub fn Diary.find_code(self, code: Code) -> (Ticket, Booking)? {
+  // A code leads to the booking that has it, and to no other.
+  claim match result {
+    some((ticket, booking)) => @bookings.row(ticket) == booking and booking.code == code
+    none => every ticket: Ticket { @bookings.row(ticket)?.code != code }
+  }
+
   @bookings.find(it => it.code, code)
 }
 
@@ -106,6 +114,11 @@ pub fn Diary.reserved_time(self) -> List<Span> {
 
 // Returns a caller's booking, unless its window is over.
 pub fn Diary.current_booking(self, ticket: Ticket, now: Minute) -> Booking? {
+  claim result == match @bookings.row(ticket) {
+    some(booking) if now < booking.slot.window.until => some(booking)
+    else => none
+  }
+
   booking = try @bookings.get(ticket)
   if now < booking.slot.window.until { booking } else { none }
 }
@@ -126,6 +139,13 @@ pub fn Diary.book(edit self, request: Request, now: Minute) -> Booking {
     windows.has_room(request.staff, old @reserved_time(), result.slot.window.from, request.length)
       and result.slot.reserved.from == result.slot.window.from
       and result.slot.reserved.until == result.slot.window.from + request.length
+  }
+
+  claim if succeeds and old @current_booking(request.ticket, now) is none {
+    result.code == request.code
+      and not result.was_kept
+      and result.slot.window.from >= request.earliest
+      and result.slot.window.until == result.slot.window.from + 10
   }
 
   if @current_booking(request.ticket, now) is some(booking) { return booking }
