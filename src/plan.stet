@@ -116,23 +116,36 @@ fn parse_time(text: Str) -> Int? {
 
 // The rota covers every minute from `now` to the horizon.
 pub fn Plan.rota(self, now: Minute) -> Rota {
-  today = @zone.to_local(minutes.start_of(now)).date
-  var shifts = List<Shift>(), closures = List<Span>()
-
-  // The extra day is for when the clocks go forward.
-  for days_ahead in 0..=rota.horizon_days + 1 {
-    date = today.plus_days(days_ahead) else panic("the year is before 10000")
-    for shift in @shifts {
-      if shift.weekday != date.weekday() { continue }
-      shifts.push(Shift { name: shift.name, span: @span_on(date, shift.hours) })
-    }
-
-    for closure in @closures {
-      if closure.date == date { closures.push(@span_on(date, closure.hours)) }
+  // Every closure on those dates is in the rota, however many a day has.
+  claim every closure in @closures {
+    if @dates_from(now).has(closure.date) {
+      result.closures.has(@span_on(closure.date, closure.hours))
     }
   }
 
-  Rota { shifts, closures }
+  // Shifts are only laid out on the same dates, so none is on a day whose closures were left out.
+  claim result.shifts == @dates_from(now).flat_map(date => @shifts_on(date))
+
+  dates = @dates_from(now)
+  closures = @closures.filter(closure => dates.has(closure.date))
+  Rota {
+    shifts: dates.flat_map(date => @shifts_on(date)),
+    closures: closures.map(closure => @span_on(closure.date, closure.hours)),
+  }
+}
+
+// The dates from today's to the horizon's, and an extra one for when the clocks go forward.
+fn Plan.dates_from(self, now: Minute) -> List<time.Date> {
+  today = @zone.to_local(minutes.start_of(now)).date
+  List.filled_by(
+    rota.horizon_days + 2,
+    days_ahead => today.plus_days(days_ahead) else panic("the year is before 10000"),
+  )
+}
+
+fn Plan.shifts_on(self, date: time.Date) -> List<Shift> {
+  planned = @shifts.filter(shift => shift.weekday == date.weekday())
+  planned.map(shift => Shift { name: shift.name, span: @span_on(date, shift.hours) })
 }
 
 fn Plan.span_on(self, date: time.Date, hours: Hours) -> Span {

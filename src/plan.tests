@@ -44,6 +44,88 @@ test "back-to-back shifts neither overlap nor leave a gap when the clocks change
   expect parse(text, names, berlin()).rota(now).staffing(now).all(staff => staff == 1)
 }
 
+test "a day can have several closures, in any order, and they may overlap" {
+  text = """
+    mon 08:00-17:00 ann
+    closed 2027-01-11 15:00-16:00
+    closed 2027-01-11 09:00-10:00
+    closed 2027-01-11 09:30-11:00
+    """
+  for (clock, staff) in [("08:59", 1), ("09:00", 0), ("10:59", 0), ("11:00", 1), ("15:00", 0)] {
+    expect staff_at(text, "2027-01-11T{clock}:00+01:00") == staff
+  }
+}
+
+// ## Against a plain reading of the plan
+
+type Who = ann | bo
+type Weekday = Int where 0 <= it < 7  // Monday is 0.
+type Day = Int where 0 <= it < 24     // counted from Monday, 4 January 2027
+
+// Half hours since midnight, with the two ends in either order.
+type Mark = Int where 0 <= it <= 48
+type PlanLine = shift(Who, Weekday, Mark, Mark) | closed(Day, Mark, Mark) | closed_all_day(Day)
+type PlanLines = List<PlanLine> where it.size <= 12
+
+fn hours_text(one: Mark, other: Mark) -> Text {
+  [min(one, other), max(one, other)]
+    .map(mark => "{(mark / 2).zero_pad(2)}:{mark % 2 * 3}0")
+    .join("-")
+}
+
+fn PlanLine.written(self) -> Text {
+  match self {
+    :shift(who, weekday, one, other) => "{day_names[weekday]} {hours_text(one, other)} {who.name}"
+    :closed(day, one, other) => "closed 2027-01-{(4 + day).zero_pad(2)} {hours_text(one, other)}"
+    :closed_all_day(day) => "closed 2027-01-{(4 + day).zero_pad(2)}"
+  }
+}
+
+fn PlanLine.covers(self, day: Int, mark: Int) -> Bool {
+  match self {
+    :shift(_, weekday, one, other) => day % 7 == weekday and (one <= mark) != (other <= mark)
+    :closed(on, one, other) => day == on and (one <= mark) != (other <= mark)
+    :closed_all_day(on) => day == on
+  }
+}
+
+// Only an empty stretch, or a second shift for someone at the same time, is a mistake.
+fn PlanLine.can_follow(self, earlier: [PlanLine]) -> Bool {
+  if self is :shift(_, _, one, other) | :closed(_, one, other) and one == other { return false }
+  :shift(who, weekday, _, _) = self else return true
+  own_shifts = earlier.filter(line => line is :shift(owner, _, _, _) and owner == who)
+  every mark in 0..48 {
+    not (@covers(weekday, mark) and own_shifts.any(line => line.covers(weekday, mark)))
+  }
+}
+
+test "a rota has just the staff that the plan's lines give, up to the horizon" (
+  drawn: PlanLines,
+  start: Mark,
+) {
+  var text = "mon-sun 00:00-24:00 cy", lines = List<PlanLine>()
+  for line in drawn {
+    longer = "{text}\n{line.written()}"
+    if not line.can_follow(lines) {
+      expect parse(longer, names, berlin()) fails BadPlan { .. }
+      continue
+    }
+
+    text = longer
+    lines.push(line)
+  }
+
+  now = minute("2027-01-04T00:00:00+01:00") + 30 * start
+  staffing = parse(text, names, berlin()).rota(now).staffing(now)
+  for step in 0..21 * 48 {
+    covering = lines.filter(line => line.covers((start + step) / 48, (start + step) % 48))
+    staff = if covering.all(line => line is :shift(_, _, _, _)) { 1 + covering.size } else { 0 }
+    expect staffing[30 * step] == staff and staffing[30 * step + 29] == staff
+  }
+}
+
+// ## Mistakes
+
 test "a mistake is reported with its line" {
   cases: List<(Text, Mistake)> = [
     ("mon 08:00-12:00", :form),
