@@ -49,10 +49,10 @@ pub fn greet(staff_plan: Plan, ticket: Ticket) {
 }
 
 pub fn update_holders(staff_plan: Plan) {
-  outlook = current_outlook(staff_plan)
+  current = current_outlook(staff_plan)
   shared_state.change(Live, (board, tx) => {
-    for caller in outlook.line.waiting {
-      status = outlook.status_of(caller.ticket) else panic("this caller is waiting")
+    for caller in current.line.waiting {
+      status = current.status_of(caller.ticket) else panic("this caller is waiting")
       board.tell(edit tx, :caller(caller.ticket), status)
     }
   })
@@ -130,10 +130,7 @@ fn give_window(staff_plan: Plan, quota: Quota, ticket: Ticket) {
 
   code = codes.draw()
   booking = database.change(rules.no_caller(), (saved, tx) => {
-    now = minutes.of(tx.now)
-    if saved.current_booking(ticket, now) is some(current) { return current }
-    request = Outlook(staff_plan, saved, live, tx.now).request_for(ticket, code)
-    saved.book(request else fail Refusal.no_window, now)
+    outlook.book_window(staff_plan, edit saved, live, ticket, code, tx.now)
   })
 
   shared_state.change(

@@ -13,9 +13,13 @@ import server/saved_state
 import ./actions
 import ./chores
 import ./diary { database }
+import ./outlook
 import ./plan { Plan }
 import ./switchboard { Live }
 import ./talk
+
+// There's no other way to get a window than the one that's proved to keep to the plan.
+claim never uses diary.Diary.book except [outlook.book_window]
 
 data Options is cli.Cli {
   listen: net.Address,  // where callers and receptionists connect

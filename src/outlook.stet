@@ -1,11 +1,11 @@
 // Puts the plan, the diary and the line together into a picture of the time ahead. It's worked out
 // afresh for each use, so it always reflects the latest events.
 import ./codes { Code }
-import ./diary { Diary }
+import ./diary { Booking, Diary }
 import ./forecast { Arrival }
 import ./line { Line, Ticket }
 import ./minutes { Minute }
-import ./notices { Notice }
+import ./notices { Notice, Refusal }
 import ./plan { Plan }
 import ./rota { Rota }
 import ./switchboard { Snapshot }
@@ -26,6 +26,11 @@ pub type Outlook {
 }
 
 pub fn Outlook.new(staff_plan: Plan, saved: Diary, live: Snapshot, now: Moment) -> Outlook {
+  claim result.now == now
+  claim every minute: Int {
+    result.staff.staff_at(minute) <= staff_plan.rota(minutes.of(now)).staff_at(minute)
+  }
+
   minute = minutes.of(now)
   planned = staff_plan.rota(minute)
   staff = expected_staff(planned, saved, live.at_desk, minute)
@@ -85,9 +90,53 @@ pub fn Outlook.status_of(self, ticket: Ticket) -> Notice? {
   :holding(position, wait_minutes, @is_closed)
 }
 
+// Gives a caller a window, unless they still have one. The claims go by the plan itself, so they
+// hold whatever the forecast says.
+pub fn book_window(
+  staff_plan: Plan,
+  edit saved: Diary,
+  live: Snapshot,
+  ticket: Ticket,
+  code: Code,
+  now: Moment,
+) -> Booking {
+  spec planned = staff_plan.rota(minutes.of(now))
+  spec current = (old saved).current_booking(ticket, minutes.of(now))
+  spec taken = (old saved).reserved_time()
+  claim if succeeds { saved.bookings.row(ticket) == result }
+  claim saved.bookings.differs_only_at(old saved.bookings, ticket)
+  claim if current is some(booking) { succeeds and result == booking }
+
+  // **Capacity.** There's a planned receptionist to spare in each minute that the window reserves.
+  claim if succeeds and current is none {
+    result.slot.reserved.from == result.slot.window.from
+      and result.slot.reserved.from < result.slot.reserved.until
+      and every minute in result.slot.reserved.from..result.slot.reserved.until {
+        taken.count(span => span.from <= minute < span.until) < planned.staff_at(minute)
+      }
+  }
+
+  // **Closures.** Whenever in their window the caller rings, the desk is open and staffed.
+  claim if succeeds and current is none {
+    every minute in result.slot.window.from..result.slot.window.until {
+      planned.staff_at(minute) > 0
+    }
+  }
+
+  // They have ten minutes, beginning at least five from now.
+  claim if succeeds and current is none {
+    result.slot.window.from >= minutes.of(now) + 5
+      and result.slot.window.until == result.slot.window.from + 10
+  }
+
+  if saved.current_booking(ticket, minutes.of(now)) is some(booking) { return booking }
+  request = Outlook(staff_plan, saved, live, now).request_for(ticket, code)
+  saved.book(request else fail Refusal.no_window, minutes.of(now))
+}
+
 // A window opens no sooner than its caller would have been answered by holding, so that taking one
 // isn't a way to jump the line. Returns none if that's beyond the horizon.
-pub fn Outlook.request_for(self, ticket: Ticket, code: Code) -> diary.Request? {
+fn Outlook.request_for(self, ticket: Ticket, code: Code) -> diary.Request? {
   answered = minutes.of((try @answer_times.get(ticket)).round_up(1m))
   diary.Request {
     ticket,
