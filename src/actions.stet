@@ -101,6 +101,8 @@ fn dispatch(staff_plan: Plan, quota: Quota, party: Party, command: Command?) {
 }
 
 fn tell(party: Party, notice: Notice) {
+  proved require not notice.is_private()
+
   shared_state.change(Live, (board, tx) => board.tell(edit tx, party, notice))
 }
 

@@ -59,6 +59,9 @@ pub type Notice =
   | caller(Ticket)
   | ended(Ending)
 
+// These have something that only one person may see.
+pub spec fn Notice.is_private(self) -> Bool { self is :said(_) | :window(_, _) }
+
 pub fn Notice.line(self, local_zone: Zone) -> Text {
   match self {
     :hello => "HELLO -- Say CALL to join the line, or RETURN and your code."

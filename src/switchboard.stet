@@ -35,6 +35,11 @@ data Phone {
   speak_by: Moment? = none,  // set while a caller who has been answered has yet to speak
 }
 
+fn Phone.deliver(edit self, edit tx: Tx, notice: Notice) {
+  @outbox.push(notice)
+  tx.wake_all(notice_added.derive(@session_id))
+}
+
 pub shared port Live = SharedState<Switchboard>
 
 pub type Switchboard {
@@ -42,6 +47,19 @@ pub type Switchboard {
   phones: Table<Party, Phone> = Table(),
   unsaved: Table<Ticket, Entry> = Table(),  // what has yet to be written in the diary
   next_number: Int,
+}
+  // **Privacy.** Only these two hand anyone a message or a code, and each claims who gets it.
+  claim every method except [say, give_window] {
+    every party: Party {
+      every notice in @outbox_of(party) {
+        not notice.is_private() or (old self).outbox_of(party).has(notice)
+      }
+    }
+  }
+
+spec fn Switchboard.outbox_of(self, party: Party) -> [Notice] {
+  phone = @phones.get(party) else return []
+  phone.outbox
 }
 
 fn Switchboard.visit_tables(edit self, edit visitor: Visitor) {
@@ -76,9 +94,9 @@ pub fn Switchboard.is_current(self, session: Session) -> Bool {
 }
 
 pub fn Switchboard.tell(edit self, edit tx: Tx, party: Party, notice: Notice) {
-  edit phone = @phones.get_to_edit(party) else return
-  phone.outbox.push(notice)
-  tx.wake_all(notice_added.derive(phone.session_id))
+  proved require not notice.is_private()
+
+  if edit @phones.get_to_edit(party) is some(phone) { phone.deliver(edit tx, notice) }
 }
 
 pub fn Switchboard.has_notices(self, session: Session) -> Bool {
@@ -86,6 +104,17 @@ pub fn Switchboard.has_notices(self, session: Session) -> Bool {
 }
 
 pub fn Switchboard.collect_notices(edit self, session: Session) -> List<Notice> {
+  // A connection gets its own party's notices, once, and none after it has been replaced.
+  claim if old @is_current(session) {
+    result == (old self).outbox_of(session.party) and @outbox_of(session.party).is_empty()
+  } else {
+    result == [:goodbye(:replaced)] and identical(self, old self)
+  }
+
+  claim every party: Party {
+    party == session.party or @outbox_of(party) == (old self).outbox_of(party)
+  }
+
   if not @is_current(session) { return [:goodbye(:replaced)] }
   replace(edit @phones.at_to_edit(session.party).outbox, [])
 }
@@ -156,8 +185,18 @@ pub fn Switchboard.come_back(
 }
 
 pub fn Switchboard.give_window(edit self, edit tx: Tx, ticket: Ticket, code: Code, window: Span) {
+  // The code goes to this caller, if they're still connected, and to nobody else.
+  claim every party: Party {
+    if party == :caller(ticket) and old @phones.has(party) {
+      @outbox_of(party) == (old self).outbox_of(party) + [:window(code, window)]
+    } else {
+      @outbox_of(party) == (old self).outbox_of(party)
+    }
+  }
+
   @line.expect_at(ticket, window.from)
-  @tell(edit tx, :caller(ticket), :window(code, window))
+  edit phone = @phones.get_to_edit(:caller(ticket)) else return
+  phone.deliver(edit tx, :window(code, window))
 }
 
 pub fn Switchboard.open_windows(edit self, edit tx: Tx, now: Minute) {
@@ -229,6 +268,31 @@ pub fn Switchboard.snapshot(self, receptionists: [Text], now: Moment) -> Snapsho
 // ## Conversations
 
 pub fn Switchboard.say(edit self, edit tx: Tx, speaker: Party, message: Str) {
+  // A message reaches someone who is in a call with its speaker, as it was said, and nobody else.
+  claim if succeeds {
+    any listener: Party {
+      (old self).are_talking(speaker, listener)
+        and @outbox_of(listener) == (old self).outbox_of(listener) + [:said(message)]
+        and every other: Party {
+          other == listener or @outbox_of(other) == (old self).outbox_of(other)
+        }
+    }
+  }
+
+  claim @line == old @line
+  claim if fails { identical(self, old self) }
+
+  // It's only refused outside a call, or while its reader is far behind.
+  claim if fails :not_talking {
+    every other: Party { not @are_talking(speaker, other) }
+  }
+
+  claim if fails and not fails :not_talking {
+    any listener: Party {
+      @are_talking(speaker, listener) and @outbox_of(listener).size >= 32
+    }
+  }
+
   listener: Party = match speaker {
     :caller(ticket) =>
       :receptionist((@line.call_of_caller(ticket) else fail Refusal.not_talking).receptionist)
@@ -238,7 +302,14 @@ pub fn Switchboard.say(edit self, edit tx: Tx, speaker: Party, message: Str) {
 
   if @phones.at(listener).outbox.size >= max_unread_notices { fail Refusal.too_fast }
   @phones.at_to_edit(speaker).speak_by = none
-  @tell(edit tx, listener, :said(message))
+  @phones.at_to_edit(listener).deliver(edit tx, :said(message))
+}
+
+spec fn Switchboard.are_talking(self, one: Party, other: Party) -> Bool {
+  any call in @line.calls {
+    (one == :caller(call.caller.ticket) and other == :receptionist(call.receptionist))
+      or (other == :caller(call.caller.ticket) and one == :receptionist(call.receptionist))
+  }
 }
 
 pub fn Switchboard.end_call(edit self, edit tx: Tx, name: Str) {
