@@ -4,6 +4,7 @@ import shared_state
 import server/listener
 import server/rate
 import server/rules
+import server/saved_state
 import ./codes
 import ./commands { AbsenceMinutes, Command }
 import ./diary { database }
@@ -12,7 +13,7 @@ import ./minutes
 import ./notices { Notice, Refusal }
 import ./outlook { Outlook }
 import ./plan { Plan }
-import ./switchboard { Live, Party, Session, Snapshot }
+import ./switchboard { Live, Party, Session, Snapshot, Switchboard }
 
 // How fast one address may ask for windows, so that it can't take them all at once.
 pub type WindowsPerHour = Int where 1 <= it <= 1_000_000
@@ -28,6 +29,13 @@ pub fn call() -> Session {
 }
 
 pub fn come_back(typed_code: Str) -> Session {
+  // **Only my code claims my place.**
+  claim before Switchboard.come_back(_, _, ticket, booking, _) {
+    any diary.Diary.find_code(_, code) returned some(found) {
+      codes.parse(typed_code) == code and found == (ticket, booking)
+    }
+  }
+
   code = codes.parse(typed_code) else fail Refusal.bad_code
   (ticket, booking) = database.state().find_code(code) else fail Refusal.bad_code
   now = minutes.of(Clock.now())
@@ -36,6 +44,12 @@ pub fn come_back(typed_code: Str) -> Session {
 
 pub fn sign_in(name: Str) -> Session {
   shared_state.change(Live, (board, tx) => board.sign_in(edit tx, name))
+}
+
+pub fn is_current(session: Session) -> Bool {
+  claim Switchboard.is_current(session: session) returned result
+
+  shared_state.read(Live, board => board.is_current(session))
 }
 
 pub fn hang_up(session: Session) {
@@ -60,6 +74,17 @@ pub fn update_holders(staff_plan: Plan) {
 
 // `command` is none for a line that isn't one.
 pub fn run(staff_plan: Plan, quota: Quota, party: Party, command: Command?) {
+  // Nobody speaks or acts for anyone else, and only a receptionist works the desk.
+  claim before Switchboard.say(_, _, speaker, message) {
+    speaker == party and command == :say(message)
+  }
+
+  claim before Switchboard.give_window(_, _, ticket, _, _) { party == :caller(ticket) }
+  claim before Switchboard.answer_next(_, _, name) { party == :receptionist(name) }
+  claim before Switchboard.pause(_, name) { party == :receptionist(name) }
+  claim before Switchboard.end_call(_, _, name) { party == :receptionist(name) }
+  claim before report_absence(_, _, _) { party is :receptionist(_) }
+
   dispatch(staff_plan, quota, party, command) catch e {
     match e {
       Refusal(refusal) => tell(party, :refused(refusal))
@@ -126,6 +151,16 @@ fn report_absence(staff_plan: Plan, name: Str, length: AbsenceMinutes) {
 // The caller stays in line until they hang up, so they lose nothing by seeing the window first.
 // They only see it once it's on disk.
 fn give_window(staff_plan: Plan, quota: Quota, ticket: Ticket) {
+  claim before outlook.book_window(_, _, _, booked, drawn, _) {
+    booked == ticket and codes.draw returned drawn
+  }
+
+  claim before Switchboard.give_window(_, _, told, code, window) {
+    any saved_state.Database<diary.Diary>.change<diary.Booking>(_, _) returned saved {
+      told == ticket and code == saved.code and window == saved.slot.window
+    }
+  }
+
   live = snapshot(staff_plan)
   if not live.line.waiting.any(caller => caller.ticket == ticket) { fail Refusal.talking }
   if database.state().current_booking(ticket, minutes.of(Clock.now())) is none { quota.spend() }

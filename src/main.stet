@@ -15,11 +15,16 @@ import ./chores
 import ./diary { database }
 import ./outlook
 import ./plan { Plan }
-import ./switchboard { Live }
+import ./switchboard { Live, Switchboard }
 import ./talk
 
 // There's no other way to get a window than the one that's proved to keep to the plan.
 claim never uses diary.Diary.book except [outlook.book_window]
+
+// Nor is there another way to be taken for a returner or a receptionist, or to give a command.
+claim never uses Switchboard.come_back except [actions.come_back]
+claim never uses Switchboard.sign_in except [talk.open_session]
+claim never uses actions.run except [talk.converse]
 
 data Options is cli.Cli {
   listen: net.Address,  // where callers and receptionists connect

@@ -403,6 +403,21 @@ test "a caller whose connection died unnoticed can carry on their conversation" 
   })
 }
 
+test "a connection that has been replaced can't give a command that it had already sent" {
+  with_server(() => {
+    open_desk()
+    offer = take_window("a")
+    _ = send("old", "RETURN {offer.code}")
+
+    // The replies to these aren't read, so the server is stuck with commands still to carry out.
+    _ = write_bytes("old", "NEXT\n".repeat(3_000), 0s)
+    wait(1s)
+    expect send("new", "RETURN {offer.code}") == ["HELLO", "RESUMED", "HOLDING 1 0"]
+    expect hear("old").has("BYE replaced")
+    expect hear("new") == []
+  })
+}
+
 // This runs many times, with a crash, a power loss or a bad disk at each write in turn.
 test "whatever fails, a window that was given is honored" {
   with_server(() => {
@@ -613,6 +628,49 @@ test "one address can't take all the windows" {
     expect send("greedy", "CALL\nLATER").last() == "ERR too_many"
     expect offer_in(send("a", "RETURN {offers[0].code}\nLATER")) == offers[0]
   })
+}
+
+// ## Secrets
+
+data Overheard { code: Text, replies: List<Text> }
+
+// Has a caller take a window and tell Ann a secret. Returns every byte that the others are sent,
+// while they try each command and a code that's wrong in just one letter.
+fn overhear(secret: Str) -> Overheard {
+  var overheard = Overheard { code: "", replies: [] }
+  with_server(() => {
+    open_desk()
+    code = take_window("a").code
+    overheard.code = code
+    near_miss = "{if code.starts_with("0") { "1" } else { "0" }}{code[1..]}"
+    _ = send("ann", "NEXT")
+    _ = send("a", "RETURN {code}\nSAY {secret}")
+    _ = send("ann", "SAY So it's {secret}")
+    for (who, commands) in [
+      ("guesser", "RETURN {near_miss}"),
+      ("thief", "STAFF {token_of("bob")}"),
+      ("b", "CALL\nSTATUS\nSAY Hi\nNEXT\nPAUSE\nEND\nABSENT bo 5\nRETURN {near_miss}"),
+      ("bo", "STATUS\nSAY Hi\nEND\nLATER\nABSENT nobody 5\nNEXT\nNEXT\nPAUSE\nSAY Hi"),
+      ("b", "STATUS\nLATER\nSAY Hi\nQUIT"),
+      ("bo", "STATUS"),
+    ] {
+      overheard.replies.push(write_bytes(who, "{commands}\n", 1s).bytes().utf8_lossy())
+    }
+
+    // Whoever takes over from Ann isn't told what was said to her.
+    close("ann")
+    overheard.replies.push(write_bytes("bo", "NEXT\n", 1s).bytes().utf8_lossy())
+  })
+
+  overheard
+}
+
+test "nothing that anyone else is sent depends on my code, or on what I say" {
+  one = overhear("a cracked molar")
+  other = overhear("an unpaid bill, and a complaint")
+  expect one.code != other.code
+  expect one.replies == other.replies
+  expect one.replies.last() is some(reply) and reply.starts_with("CALLER 3")
 }
 
 // ## A whole morning

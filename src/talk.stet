@@ -9,7 +9,7 @@ import ./actions
 import ./commands { Command }
 import ./notices { Notice, Refusal }
 import ./plan { Plan }
-import ./switchboard { Live, Session }
+import ./switchboard { Live, Session, Switchboard }
 
 const max_line_size = 4_096
 
@@ -45,6 +45,10 @@ fn open_session(
   first: Command?,
   tokens: config.Tokens,
 ) -> Session {
+  claim before actions.sign_in(name) {
+    any auth_throttle.verify_token_text(_, _, _) returned :valid(owner) { name == owner }
+  }
+
   match first {
     some(:call) => actions.call()
     some(:come_back(code)) => actions.come_back(code)
@@ -58,6 +62,15 @@ fn open_session(
 }
 
 fn converse(edit connection: listener.Connection, setup: Setup, session: Session) {
+  // A command is only carried out if its connection was still the party's own once it had arrived.
+  claim before actions.run(_, _, party, _) {
+    party == session.party and after listener.Connection.read_line_or returned _ {
+      actions.is_current(session) returned true
+    }
+  }
+
+  claim before Switchboard.collect_notices(_, reader) { reader == session }
+
   quota = actions.Quota { source: connection.source(), windows_per_hour: setup.windows_per_hour }
   loop {
     for notice in shared_state.change(Live, (board, _) => board.collect_notices(session)) {
@@ -77,7 +90,7 @@ fn converse(edit connection: listener.Connection, setup: Setup, session: Session
     }
 
     line = arrival else continue
-    if not shared_state.read(Live, board => board.is_current(session)) { continue }
+    if not actions.is_current(session) { continue }
     actions.run(setup.plan, quota, session.party, commands.parse(line))
   }
 }
