@@ -96,6 +96,11 @@ pub fn Line.has_caller(self, ticket: Ticket) -> Bool {
     or @calls.any(call => call.caller.ticket == ticket)
 }
 
+// This caller is waiting or in a call, with just this place and window.
+pub spec fn Line.holds(self, caller: Caller) -> Bool {
+  @waiting.has(caller) or any call in @calls { call.caller == caller }
+}
+
 pub fn Line.call_of_caller(self, ticket: Ticket) -> Call? {
   claim match result {
     some(call) => @calls.has(call) and call.caller.ticket == ticket

@@ -367,6 +367,36 @@ test "a late returner goes to the back, and can take a new window in place of th
   })
 }
 
+test "an early returner whose receptionist is cut off still moves up when their window opens" {
+  with_server(() => {
+    open_desk()
+    offer = take_window("a")
+    second = take_window("b")
+    _ = send("bo", "NEXT")
+    expect send("a", "RETURN {offer.code}") == ["HELLO", "EARLY", "CONNECTED bo"]
+    close("bo")
+    set_clock(offer.opens)
+    expect hear("a") == ["DROPPED", "ON_TIME"]
+    expect send("b", "RETURN {second.code}")[1] == "ON_TIME"
+    for who in ["a", "b"] { expect_next(who) }
+  })
+}
+
+test "a late returner whose receptionist is cut off is still behind someone who is on time" {
+  with_server(() => {
+    open_desk()
+    missed = take_window("late")
+    work_until("07T08:05")
+    offer = take_window("punctual")
+    work_until("07T08:15")
+    _ = send("bo", "NEXT")
+    expect send("late", "RETURN {missed.code}") == ["HELLO", "LATE", "CONNECTED bo"]
+    expect send("punctual", "RETURN {offer.code}")[1] == "ON_TIME"
+    close("bo")
+    for who in ["punctual", "late"] { expect_next(who) }
+  })
+}
+
 test "the forecast expects a returner until their window is over" {
   with_server(() => {
     set_clock("07T12:30")

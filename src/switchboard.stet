@@ -48,6 +48,23 @@ pub type Switchboard {
   unsaved: Table<Ticket, Entry> = Table(),  // what has yet to be written in the diary
   next_number: Int,
 }
+  // **No idling.** Everyone in the line is connected, so nobody is put through to someone absent.
+  claim every caller in @line.waiting { @phones.has(:caller(caller.ticket)) }
+  claim every name in @line.ready { @phones.has(:receptionist(name)) }
+  claim every call in @line.calls {
+    @phones.has(:caller(call.caller.ticket)) and @phones.has(:receptionist(call.receptionist))
+  }
+
+  // **Keeping your place.** Numbers only go up, so a new one is behind everyone in the line.
+  claim every caller in @line.waiting { caller.place < @next_number }
+  claim every call in @line.calls { call.caller.place < @next_number }
+  claim every method { @next_number >= old @next_number }
+
+  // Nothing else costs a waiting caller their place, and each of these claims what it does to it.
+  claim every method except [hang_up, give_window, open_windows] {
+    every caller in old @line.waiting { @line.holds(caller) }
+  }
+
   // **Privacy.** Only these two hand anyone a message or a code, and each claims who gets it.
   claim every method except [say, give_window] {
     every party: Party {
@@ -83,6 +100,13 @@ fn Switchboard.draw_number(edit self) -> Int {
 pub fn Session.bell(self) -> tasks.Notify { notice_added.derive(@id) }
 
 fn Switchboard.open_session(edit self, edit tx: Tx, party: Party) -> Session {
+  claim result == Session { party, id: old @next_number } and @next_number == old @next_number + 1
+  claim every each: Party {
+    @session_of(each) == if each == party { some(result.id) } else { (old self).session_of(each) }
+  }
+
+  claim @line == old @line and identical(@unsaved, old @unsaved)
+
   if @phones.get(party) is some(replaced) { tx.wake_all(notice_added.derive(replaced.session_id)) }
   session = Session { party, id: @draw_number() }
   @phones.put(party, Phone { session_id: session.id, last_worked: Clock.now() })
@@ -90,11 +114,21 @@ fn Switchboard.open_session(edit self, edit tx: Tx, party: Party) -> Session {
 }
 
 pub fn Switchboard.is_current(self, session: Session) -> Bool {
+  claim result == (@session_of(session.party) == session.id)
+
   @phones.get(session.party)?.session_id == session.id
+}
+
+spec fn Switchboard.session_of(self, party: Party) -> Int? { @phones.get(party)?.session_id }
+
+spec fn Switchboard.has_same_sessions(self, before: Switchboard) -> Bool {
+  @next_number == before.next_number
+    and every party: Party { @session_of(party) == before.session_of(party) }
 }
 
 pub fn Switchboard.tell(edit self, edit tx: Tx, party: Party, notice: Notice) {
   proved require not notice.is_private()
+  claim @has_same_sessions(old self) and @line == old @line and identical(@unsaved, old @unsaved)
 
   if edit @phones.get_to_edit(party) is some(phone) { phone.deliver(edit tx, notice) }
 }
@@ -121,18 +155,38 @@ pub fn Switchboard.collect_notices(edit self, session: Session) -> List<Notice> 
 
 // A caller who is cut off by a shutdown hasn't been served, so their code is still good.
 pub fn Switchboard.hang_up(edit self, edit tx: Tx, session: Session, is_shutdown: Bool) {
+  claim if old @is_current(session) {
+    not @phones.has(session.party)
+  } else {
+    identical(self, old self)
+  }
+
+  claim every caller in old @line.waiting {
+    session.party == :caller(caller.ticket) or @line.holds(caller)
+  }
+
+  claim every name in old @line.ready {
+    session.party == :receptionist(name) or @line.has_receptionist(name)
+  }
+
+  // A caller whose receptionist is cut off is back in line with the place and window that they had.
+  claim if session.party is :receptionist(name) and not is_shutdown {
+    if old @line.call_of_receptionist(name) is some(call) { @line.holds(call.caller) }
+  }
+
   if not @is_current(session) { return }
   has_spoken = @has_spoken(session.party)
+  ended = match session.party {
+    :caller(ticket) => @line.remove_caller(ticket)
+    :receptionist(name) => @line.remove_receptionist(name)
+  }
+
   @phones.remove(session.party)
+  call = ended else return
+  if is_shutdown { return }
   match session.party {
-    :caller(ticket) => {
-      call = @line.remove_caller(ticket) else return
-      if is_shutdown { return }
-      @finish(edit tx, call, :hung_up, has_spoken)
-    }
-    :receptionist(name) => {
-      call = @line.remove_receptionist(name) else return
-      if is_shutdown { return }
+    :caller(_) => @finish(edit tx, call, :hung_up, has_spoken)
+    :receptionist(_) => {
       @tell(edit tx, :caller(call.caller.ticket), :dropped)
       @join_line(edit tx, call.caller)
     }
@@ -142,6 +196,13 @@ pub fn Switchboard.hang_up(edit self, edit tx: Tx, session: Session, is_shutdown
 // ## Callers
 
 pub fn Switchboard.call(edit self, edit tx: Tx) -> Session {
+  claim fails == (old @line.waiting.size >= 1_000)
+  claim if succeeds {
+    @is_current(result)
+      and result.party == :caller(old @next_number)
+      and @line.holds(Caller { ticket: old @next_number, place: old @next_number })
+  }
+
   if @line.waiting.size >= max_waiting { fail Refusal.full }
   ticket = @draw_number()
   session = @open_session(edit tx, :caller(ticket))
@@ -158,6 +219,29 @@ pub fn Switchboard.come_back(
   booking: Booking,
   now: Minute,
 ) -> Session {
+  claim if succeeds { @is_current(result) and result.party == :caller(ticket) }
+
+  // Someone who is in their window, or has kept it, has the place of their first call. Anyone else
+  // goes to the back, and if they're early, is due when it opens.
+  spec has_place = booking.slot.window.from <= now < booking.slot.window.until
+    or booking.was_kept
+    or (old self).entry_of(ticket) == :kept_window
+  claim if succeeds and not old @line.has_caller(ticket) {
+    any caller: Caller {
+      @line.holds(caller)
+        and caller.ticket == ticket
+        and if has_place {
+          caller.place == ticket
+        } else {
+          caller.place >= old @next_number
+            and caller.due
+              == if now < booking.slot.window.from { some(booking.slot.window.from) } else { none }
+        }
+    }
+  }
+
+  claim if old @line.has_caller(ticket) { @line == old @line }
+
   entry: Entry? = @unsaved.get(ticket)
   if entry is some(:served(_)) { fail Refusal.bad_code }
   window = booking.slot.window
@@ -194,12 +278,32 @@ pub fn Switchboard.give_window(edit self, edit tx: Tx, ticket: Ticket, code: Cod
     }
   }
 
+  claim every was in old @line.waiting {
+    @line.waiting.has(if was.ticket == ticket { Caller { ..was, due: window.from } } else { was })
+  }
+
+  claim every was in old @line.calls {
+    @line.holds(
+      if was.caller.ticket == ticket {
+        Caller { ..was.caller, due: window.from }
+      } else {
+        was.caller
+      }
+    )
+  }
+
   @line.expect_at(ticket, window.from)
   edit phone = @phones.get_to_edit(:caller(ticket)) else return
   phone.deliver(edit tx, :window(code, window))
 }
 
 pub fn Switchboard.open_windows(edit self, edit tx: Tx, now: Minute) {
+  claim every was in old @line.waiting {
+    any caller in @line.waiting {
+      caller.ticket == was.ticket and caller.rank(now) == was.rank(now)
+    }
+  }
+
   for ticket in @line.open_windows(now) {
     @unsaved.put(ticket, :kept_window)
     if @line.call_of_caller(ticket) is none { @tell(edit tx, :caller(ticket), :returned(:on_time)) }
@@ -207,16 +311,25 @@ pub fn Switchboard.open_windows(edit self, edit tx: Tx, now: Minute) {
 }
 
 fn Switchboard.join_line(edit self, edit tx: Tx, caller: Caller) {
+  proved require @phones.has(:caller(caller.ticket)) and caller.place < @next_number
+  claim @line.holds(caller)
+  claim every name in old @line.ready { @line.has_receptionist(name) }
+  claim @has_same_sessions(old self) and identical(@unsaved, old @unsaved)
+
   // allow(slow-guard): one pass over the line is cheap beside a forecast
   if @line.join(caller, Clock.now()) is some(call) { @introduce(edit tx, call) }
 }
 
 fn Switchboard.introduce(edit self, edit tx: Tx, call: Call) {
+  claim @has_same_sessions(old self) and @line == old @line and identical(@unsaved, old @unsaved)
+
   @connect_caller(edit tx, call)
   @tell(edit tx, :receptionist(call.receptionist), :caller(call.caller.ticket))
 }
 
 fn Switchboard.connect_caller(edit self, edit tx: Tx, call: Call) {
+  claim @has_same_sessions(old self) and @line == old @line and identical(@unsaved, old @unsaved)
+
   @phones.at_to_edit(:caller(call.caller.ticket)).speak_by = Clock.now() + longest_silence
   @tell(edit tx, :caller(call.caller.ticket), :connected(call.receptionist))
 }
@@ -238,6 +351,10 @@ pub fn Switchboard.sign_in(edit self, edit tx: Tx, name: Str) -> Session {
 // A receptionist asks for each caller. If one were put through as soon as another hung up, they
 // could be sent a message that was meant for the one before.
 pub fn Switchboard.answer_next(edit self, edit tx: Tx, name: Str) {
+  // They're only left waiting if no caller is.
+  claim fails == (old @line.call_of_receptionist(name) is not none)
+  claim if succeeds { @line.has_receptionist(name) }
+
   @pause(name)
 
   // allow(slow-guard): there are only a few receptionists
@@ -321,6 +438,10 @@ pub fn Switchboard.end_call(edit self, edit tx: Tx, name: Str) {
 
 pub fn Switchboard.end_silent_calls(edit self, edit tx: Tx, now: Moment) {
   for call in copy @line.calls {
+    invariant every caller in old @line.waiting { @line.waiting.has(caller) }
+
+    prove every caller in old @line.waiting { caller.ticket != call.caller.ticket }
+
     speak_by = @phones.at(:caller(call.caller.ticket)).speak_by else continue
     if now < speak_by { continue }
     _ = @line.remove_caller(call.caller.ticket)
@@ -337,6 +458,8 @@ fn Switchboard.has_spoken(self, party: Party) -> Bool {
 // A caller who never spoke hasn't been served, so their code is still good. They may have been
 // answered just as they were leaving with it.
 fn Switchboard.finish(edit self, edit tx: Tx, call: Call, ending: Ending, has_spoken: Bool) {
+  claim @has_same_sessions(old self) and @line == old @line
+
   if has_spoken {
     @unsaved.put(call.caller.ticket, :served(Clock.now() - call.began))
   }
@@ -346,6 +469,8 @@ fn Switchboard.finish(edit self, edit tx: Tx, call: Call, ending: Ending, has_sp
 }
 
 // ## The diary
+
+spec fn Switchboard.entry_of(self, ticket: Ticket) -> Entry? { @unsaved.get(ticket) }
 
 pub fn Switchboard.unsaved_entries(self) -> List<(Ticket, Entry)> {
   @unsaved.keys().map(ticket => (ticket, @unsaved.at(ticket)))
