@@ -2,11 +2,12 @@
 import shared_state
 import tasks
 import server/rules
+import server/saved_state
 import ./actions
-import ./diary { database }
+import ./diary { database, Diary }
 import ./minutes
 import ./plan { Plan }
-import ./switchboard { Live }
+import ./switchboard { Live, Switchboard }
 
 // Each chore has its own task, so that a slow disk doesn't hold up the line.
 pub fn run(staff_plan: Plan) {
@@ -34,6 +35,12 @@ fn watch_clock() {
 }
 
 pub fn save_entries() {
+  // The diary is told just what happened on the line, and that's only forgotten once it's on disk.
+  claim before Diary.record_all(_, recorded, _) { Switchboard.unsaved_entries returned recorded }
+  claim before Switchboard.mark_saved(_, forgotten) {
+    (Switchboard.unsaved_entries returned forgotten) and (saved_state.Database.change returned _)
+  }
+
   entries = shared_state.read(Live, board => board.unsaved_entries())
   if entries.is_empty() { return }
   database.change(rules.no_caller(), (saved, tx) => saved.record_all(entries, minutes.of(tx.now)))

@@ -287,9 +287,16 @@ pub fn Line.remove_receptionist(edit self, name: Str) -> Call? {
   claim @ready == (old @ready).filter(each => each != name)
   claim @calls == (old @calls).filter(call => call.receptionist != name)
   claim result == old @call_of_receptionist(name)
+  claim if result is some(call) { not @has_caller(call.caller.ticket) }
 
   @ready.retain(each => each != name)
   ended = @call_of_receptionist(name)
+  proof if ended is some(call) { in_one_call(@calls, call) }
   @calls.retain(call => call.receptionist != name)
   ended
+}
+
+proof fn in_one_call(calls: [Call], call: Call) {
+  require calls.has(call), calls.count(each => each.caller.ticket == call.caller.ticket) <= 1
+  claim every other in calls { other == call or other.caller.ticket != call.caller.ticket }
 }

@@ -26,6 +26,10 @@ claim never uses Switchboard.come_back except [actions.come_back]
 claim never uses Switchboard.sign_in except [talk.open_session]
 claim never uses actions.run except [talk.converse]
 
+// Only what has happened on the line can use up a code, or keep a window.
+claim never uses diary.Diary.record_all except [chores.save_entries]
+claim never uses Switchboard.mark_saved except [chores.save_entries]
+
 data Options is cli.Cli {
   listen: net.Address,  // where callers and receptionists connect
   plan: cli.File,  // the staffing plan, in the time zone that TZ names

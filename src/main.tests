@@ -483,6 +483,22 @@ test "a code is good for one conversation, whether or not the disk is working" {
   })
 }
 
+test "a code is used up even if the call ends while its return is still being saved" {
+  with_server(() => {
+    open_desk()
+    offer = take_window("a")
+    set_clock(offer.opens)
+    set_disk_fault(:slow(4s))
+    _ = send("a", "RETURN {offer.code}")
+    wait(1s)
+    expect_next("a")
+    for attempt in 0..12 {
+      expect send("again-{attempt}", "RETURN {offer.code}") == ["HELLO", "ERR bad_code"]
+      wait(1s)
+    }
+  })
+}
+
 test "a shutdown uses up the code of a finished call, but not of one that it cuts off" {
   with_server(() => {
     open_desk()

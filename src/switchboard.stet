@@ -65,6 +65,17 @@ pub type Switchboard {
     every caller in old @line.waiting { @line.holds(caller) }
   }
 
+  // **One conversation for a code.** A caller who has been served is out of the line, and that's
+  // remembered until it has been saved.
+  claim every ticket: Ticket {
+    if @unsaved.get(ticket) is some(:served(_)) {
+      ticket < @next_number and not @line.has_caller(ticket)
+    }
+  }
+  claim every method except [mark_saved, finish, end_call, hang_up] {
+    every ticket: Ticket { @is_served(ticket) == (old self).is_served(ticket) }
+  }
+
   // **Privacy.** Only these two hand anyone a message or a code, and each claims who gets it.
   claim every method except [say, give_window] {
     every party: Party {
@@ -174,6 +185,17 @@ pub fn Switchboard.hang_up(edit self, edit tx: Tx, session: Session, is_shutdown
     if old @line.call_of_receptionist(name) is some(call) { @line.holds(call.caller) }
   }
 
+  // Nobody's code is used up but that of a caller who spoke in the call that they're leaving.
+  claim every ticket: Ticket {
+    @is_served(ticket)
+      == ((old self).is_served(ticket)
+        or (session.party == :caller(ticket)
+          and old @is_current(session)
+          and not is_shutdown
+          and old @line.call_of_caller(ticket) is not none
+          and old @has_spoken(:caller(ticket))))
+  }
+
   if not @is_current(session) { return }
   has_spoken = @has_spoken(session.party)
   ended = match session.party {
@@ -219,6 +241,7 @@ pub fn Switchboard.come_back(
   booking: Booking,
   now: Minute,
 ) -> Session {
+  claim fails == (old self).is_served(ticket)
   claim if succeeds { @is_current(result) and result.party == :caller(ticket) }
 
   // Someone who is in their window, or has kept it, has the place of their first call. Anyone else
@@ -241,6 +264,7 @@ pub fn Switchboard.come_back(
   }
 
   claim if old @line.has_caller(ticket) { @line == old @line }
+  claim if succeeds { (@entry_of(ticket) == :kept_window) == has_place }
 
   entry: Entry? = @unsaved.get(ticket)
   if entry is some(:served(_)) { fail Refusal.bad_code }
@@ -312,6 +336,7 @@ pub fn Switchboard.open_windows(edit self, edit tx: Tx, now: Minute) {
 
 fn Switchboard.join_line(edit self, edit tx: Tx, caller: Caller) {
   proved require @phones.has(:caller(caller.ticket)) and caller.place < @next_number
+  proved require not @is_served(caller.ticket)
   claim @line.holds(caller)
   claim every name in old @line.ready { @line.has_receptionist(name) }
   claim @has_same_sessions(old self) and identical(@unsaved, old @unsaved)
@@ -430,10 +455,19 @@ spec fn Switchboard.are_talking(self, one: Party, other: Party) -> Bool {
 }
 
 pub fn Switchboard.end_call(edit self, edit tx: Tx, name: Str) {
+  claim fails == (old @line.call_of_receptionist(name) is none)
+  claim every ticket: Ticket {
+    @is_served(ticket)
+      == ((old self).is_served(ticket)
+        or (old @line.call_of_receptionist(name)?.caller.ticket == ticket
+          and old @has_spoken(:caller(ticket))))
+  }
+
   call = @line.call_of_receptionist(name) else fail Refusal.not_talking
+  has_spoken = @has_spoken(:caller(call.caller.ticket))
   _ = @line.remove_receptionist(name)
   @tell(edit tx, :caller(call.caller.ticket), :goodbye(:done))
-  @finish(edit tx, call, :done, @has_spoken(:caller(call.caller.ticket)))
+  @finish(edit tx, call, :done, has_spoken)
 }
 
 pub fn Switchboard.end_silent_calls(edit self, edit tx: Tx, now: Moment) {
@@ -458,7 +492,15 @@ fn Switchboard.has_spoken(self, party: Party) -> Bool {
 // A caller who never spoke hasn't been served, so their code is still good. They may have been
 // answered just as they were leaving with it.
 fn Switchboard.finish(edit self, edit tx: Tx, call: Call, ending: Ending, has_spoken: Bool) {
+  proved require call.caller.ticket < @next_number and not @line.has_caller(call.caller.ticket)
   claim @has_same_sessions(old self) and @line == old @line
+  claim every ticket: Ticket {
+    if has_spoken and ticket == call.caller.ticket {
+      @is_served(ticket)
+    } else {
+      @entry_of(ticket) == (old self).entry_of(ticket)
+    }
+  }
 
   if has_spoken {
     @unsaved.put(call.caller.ticket, :served(Clock.now() - call.began))
@@ -472,12 +514,23 @@ fn Switchboard.finish(edit self, edit tx: Tx, call: Call, ending: Ending, has_sp
 
 spec fn Switchboard.entry_of(self, ticket: Ticket) -> Entry? { @unsaved.get(ticket) }
 
+spec fn Switchboard.is_served(self, ticket: Ticket) -> Bool {
+  @entry_of(ticket) is some(:served(_))
+}
+
 pub fn Switchboard.unsaved_entries(self) -> List<(Ticket, Entry)> {
   @unsaved.keys().map(ticket => (ticket, @unsaved.at(ticket)))
 }
 
 // A caller may have a newer entry by the time that these are on disk.
 pub fn Switchboard.mark_saved(edit self, entries: [(Ticket, Entry)]) {
+  claim every ticket: Ticket {
+    @entry_of(ticket) == match (old self).entry_of(ticket) {
+      some(entry) if not entries.has((ticket, entry)) => some(entry)
+      else => none
+    }
+  }
+
   for (ticket, entry) in entries {
     if @unsaved.get(ticket) == entry { @unsaved.remove(ticket) }
   }
