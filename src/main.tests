@@ -17,11 +17,11 @@ const weekly_plan = """
 fn token_of(name: Str) -> Text { "{name}-0123456789abcdef" }
 
 // Each scene begins at 08:00 on Monday, 7 January 2030.
-fn with_server(scenario: fn()) {
+fn with_server(scenario: fn(), options: [Str] = []) {
   tokens = "TOKENS=ann:{token_of("ann")},bo:{token_of("bo")}"
   scenarios.run(
     main,
-    settings: ["--listen", "127.0.0.1:8090", "--plan", "plan", "TZ=UTC", tokens],
+    settings: ["--listen", "127.0.0.1:8090", "--plan", "plan", "TZ=UTC", tokens] + options,
     files: [("plan", weekly_plan)],
     () => {
       set_clock("07T08:00")
@@ -818,5 +818,259 @@ test "through a rush, everyone is served and nobody who kept their place is pass
     expect morning.patients.all(
       patient => not patient.is_on_line and (patient.returns else 0) < 130
     )
+  })
+}
+
+// ## Against a plain desk
+
+// Someone who rings, perhaps several times. Times are in minutes since 08:00.
+data Ringer {
+  phone: Text? = none,  // their connection, while they're on the line
+  first_call: Int = 0,
+  place: Int = 0,
+  code: Text? = none,
+  opens: Int = 0,
+  awaits_window: Bool = false,
+  has_kept_window: Bool = false,
+  talks_to: Text? = none,
+  has_spoken: Bool = false,
+}
+
+// A model that's written from README.md and NOTES.md, and shares no code with the server. It takes
+// the server's word for when a window opens, and doesn't follow the forecast.
+data PlainDesk {
+  now: Int = 0,
+  count: Int = 0,
+  ringers: List<Ringer> = [Ringer {}, Ringer {}, Ringer {}],
+  staff: Map<Text, Text> = Map(),  // the connection of each receptionist who is signed in
+  ready: List<Text> = [],
+  dead_codes: List<Text> = [],
+  owed: Map<Text, List<Text>> = Map(),  // what each connection should hear in this step
+  heard: Map<Text, List<Text>> = Map(),
+}
+
+fn eight_o_clock() -> Moment { time.parse("2030-01-07T08:00:00Z") else panic("a bad time") }
+
+fn PlainDesk.next_number(edit self) -> Int {
+  @count += 1
+  @count
+}
+
+fn PlainDesk.owe(edit self, phone: Text?, line: Str) {
+  @owed.get_or_insert(phone else panic("they aren't connected"), []).push(line)
+}
+
+fn PlainDesk.listen(edit self, phone: Str, text: Str = "") {
+  for line in exchange(phone, text) {
+    if line.starts_with("HOLDING") or line.starts_with("CLOSED") { continue }
+    @heard.get_or_insert(phone, []).push(if line.starts_with("CALLER") { "CALLER" } else { line })
+  }
+}
+
+fn PlainDesk.dial(edit self, first_line: Str) -> Text {
+  phone = "phone-{@next_number()}"
+  @owe(phone, "HELLO")
+  @listen(phone, "{first_line}\n")
+  phone
+}
+
+fn PlainDesk.end_call(edit self, who: Int, ending: Str) {
+  ringer = copy @ringers[who]
+  if ringer.talks_to is some(name) {
+    @owe(@staff[name], "ENDED {ending}")
+    if ringer.has_spoken and @ringers[who].code.take() is some(code) { @dead_codes.push(code) }
+  }
+
+  @ringers[who] = Ringer { ..@ringers[who], phone: none, talks_to: none, awaits_window: false }
+}
+
+fn PlainDesk.come_back(edit self, who: Int, code: Str) {
+  phone = @dial("RETURN {code}")
+  var ringer = copy @ringers[who]
+  if ringer.phone is some(replaced) {
+    @owe(replaced, "BYE replaced")
+    @owe(phone, "RESUMED")
+    if ringer.talks_to is some(name) { @owe(phone, "CONNECTED {name}") }
+  } else if ringer.has_kept_window or ringer.opens <= @now < ringer.opens + 10 {
+    @owe(phone, "ON_TIME")
+    ringer.has_kept_window = true
+    ringer.place = ringer.first_call
+  } else {
+    ringer.awaits_window = @now < ringer.opens
+    @owe(phone, if ringer.awaits_window { "EARLY" } else { "LATE" })
+    ringer.place = @next_number()
+  }
+
+  @ringers[who] = Ringer { ..ringer, phone }
+}
+
+fn PlainDesk.ask_for_window(edit self, who: Int, phone: Str) {
+  @listen(phone, "LATER\n")
+  var ringer = copy @ringers[who]
+  if ringer.talks_to is not none { return @owe(phone, "ERR talking") }
+  reply = copy @heard[phone][0]
+  ["WINDOW", code, from, _] = reply.words().list() else panic("no window was given")
+  opens = ((time.parse(from.replace("+", ":00+")) else panic("a bad time")) - eight_o_clock()) / 1m
+  if ringer.code is not none and @now < ringer.opens + 10 {
+    expect ringer.code == code and ringer.opens == opens
+  } else {
+    expect opens >= @now + 5
+    if ringer.code is some(missed) { @dead_codes.push(missed) }
+    ringer.has_kept_window = false
+  }
+
+  @owe(phone, reply)
+  @ringers[who] = Ringer { ..ringer, code: copy code, opens, awaits_window: true }
+}
+
+fn PlainDesk.ringer_acts(edit self, who: Int, choice: Int) {
+  ringer = copy @ringers[who]
+  match (ringer.phone, ringer.code, choice) {
+    (none, some(code), 1..=9) | (some(_), some(code), 0) => @come_back(who, code)
+    (none, _, _) => {
+      phone = @dial("CALL")
+      @ringers[who] = Ringer { phone, first_call: @count, place: @count }
+    }
+    (some(phone), _, 0..=4) => @ask_for_window(who, phone)
+    (some(phone), _, 5..=7) => {
+      close(phone)
+      @end_call(who, "hung_up")
+    }
+    (some(phone), _, _) => {
+      @listen(phone, "SAY I'm {who}\n")
+      name = ringer.talks_to else return @owe(phone, "ERR not_talking")
+      @owe(phone, "OK")
+      @owe(@staff[name], "SAID I'm {who}")
+      @ringers[who].has_spoken = true
+    }
+  }
+}
+
+fn PlainDesk.receptionist_acts(edit self, name: Str, choice: Int) {
+  partner = @ringers.find_where(ringer => ringer.talks_to == name)
+  if not @staff.has(name) or choice == 0 {
+    phone = @dial("STAFF {token_of(name)}")
+    if @staff.put(name, phone) is some(replaced) { @owe(replaced, "BYE replaced") }
+    @owe(phone, "WELCOME {name}")
+    if partner is not none { @owe(phone, "CALLER") }
+    @ready.retain(each => each != name)
+    return
+  }
+
+  phone = copy @staff[name]
+  match (partner, choice) {
+    (some(_), 1..=3) | (none, 1) => {
+      close(phone)
+      @staff.swap_remove(name)
+      @ready.retain(each => each != name)
+      who = partner else return
+      @owe(@ringers[who].phone, "DROPPED")
+      @ringers[who].talks_to = none
+    }
+    (some(who), 4..=5) => {
+      @listen(phone, "END\n")
+      @owe(@ringers[who].phone, "BYE done")
+      @end_call(who, "done")
+    }
+    (some(who), _) => {
+      @listen(phone, "SAY This is {name}\nNEXT\nPAUSE\n")
+      @owe(@ringers[who].phone, "SAID This is {name}")
+      for line in ["OK", "ERR talking", "ERR talking"] { @owe(phone, line) }
+    }
+    (none, 2..=4) => {
+      @listen(phone, "SAY Anyone?\nEND\nPAUSE\n")
+      for line in ["ERR not_talking", "ERR not_talking", "OK"] { @owe(phone, line) }
+      @ready.retain(each => each != name)
+    }
+    (none, _) => {
+      @listen(phone, "NEXT\n")
+      if @first_in_line() is none { @owe(phone, "READY") }
+      @ready.retain(each => each != name)
+      @ready.push(name)
+    }
+  }
+}
+
+fn PlainDesk.first_in_line(self) -> Int? {
+  waiting =
+    [0, 1, 2].filter(who => @ringers[who].phone is not none and @ringers[who].talks_to is none)
+  waiting.min_by(who => @ringers[who].place)
+}
+
+fn PlainDesk.open_windows(edit self) {
+  for who, ringer in copy @ringers {
+    if not (ringer.awaits_window and ringer.opens <= @now) { continue }
+    if ringer.talks_to is none { @owe(ringer.phone, "ON_TIME") }
+    @ringers[who] = Ringer {
+      ..ringer,
+      place: ringer.first_call,
+      awaits_window: false,
+      has_kept_window: true,
+    }
+  }
+}
+
+// Any step of time is longer than a caller may stay silent.
+fn PlainDesk.pass_time(edit self, length: Int) {
+  @now += length
+  @open_windows()
+  for who, ringer in copy @ringers {
+    if ringer.talks_to is none or ringer.has_spoken { continue }
+    @owe(ringer.phone, "BYE silent")
+    @end_call(who, "silent")
+  }
+}
+
+fn PlainDesk.restart(edit self, is_crash: Bool) {
+  if is_crash { power_loss() } else { send_sigterm() }
+  start([])
+  @staff.clear()
+  @ready.clear()
+  for edit ringer in @ringers {
+    ringer = Ringer { ..ringer, phone: none, talks_to: none, awaits_window: false }
+  }
+}
+
+// Gives the server time for its chores, and checks that each connection heard just what it should.
+fn PlainDesk.compare(edit self) {
+  @open_windows()
+  if @first_in_line() is some(who) and not @ready.is_empty() {
+    name = @ready.remove(0)
+    @owe(@ringers[who].phone, "CONNECTED {name}")
+    @owe(@staff[name], "CALLER")
+    @ringers[who] = Ringer { ..@ringers[who], talks_to: name, has_spoken: false }
+  }
+
+  move_clock(eight_o_clock() + 1m * @now - Moment.from_ms(checkpoint().at))
+  wait(2.5s)
+  phones = @owed.keys() + @staff.values() + @ringers.filter_map(ringer => ringer.phone)
+  for phone in Set.of(phones) {
+    is_closed = @heard.get(phone) is some(lines) and lines.has("ERR bad_code")
+    if not is_closed { @listen(phone) }
+  }
+
+  expect @heard == @owed
+  @heard.clear()
+  @owed.clear()
+}
+
+test "whatever people do, each hears just what a plain desk would tell them" (seed: u64) {
+  set_time_limit(120s)
+  with_server(options: ["--windows-per-hour", "100"], () => {
+    var desk = PlainDesk {}, rng = random.new(seed)
+    for _ in 0..100 {
+      match rng.below(32) {
+        0..=17 => desk.ringer_acts(rng.below(3), rng.below(10))
+        18..=24 => desk.receptionist_acts(["ann", "bo"][rng.below(2)], rng.below(10))
+        25..=29 => desk.pass_time(3 + rng.below(10))
+        30 => desk.restart(is_crash: rng.below(2) == 0)
+        else => if rng.choice(desk.dead_codes) is some(code) {
+          phone = desk.dial("RETURN {code}")
+          desk.owe(phone, "ERR bad_code")
+        }
+      }
+
+      desk.compare()
+    }
   })
 }
