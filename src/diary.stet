@@ -148,8 +148,20 @@ pub fn Diary.book(edit self, request: Request, now: Minute) -> Booking {
       and result.slot.window.until == result.slot.window.from + 10
   }
 
+  // Nobody is refused while there's room for their code, and a window for them within 20 days.
+  claim if fails
+      and (old @bookings.has(request.ticket) or old @bookings.size() < 10_000)
+      and request.length <= 90 {
+    every opens in request.earliest..request.earliest + 20 * 24 * 60 {
+      not windows.has_room(request.staff, old @reserved_time(), opens, request.length)
+    }
+  }
+
   if @current_booking(request.ticket, now) is some(booking) { return booking }
-  if @bookings.size() >= max_bookings { fail Refusal.no_window }
+  if @bookings.size() >= max_bookings and not @bookings.has(request.ticket) {
+    fail Refusal.no_window
+  }
+
   slot = windows.choose(request.staff, @reserved_time(), request.earliest, request.length)
     else fail Refusal.no_window
   booking = Booking { code: request.code, slot }

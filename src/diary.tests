@@ -65,6 +65,17 @@ test "a caller who asks again gets the same window, until they have missed it" {
   expect diary.book(request(2, 45), 15) fails :no_window
 }
 
+test "a full diary refuses a new caller, but still replaces a window that was missed" {
+  var diary = diary_with_window()
+  slot = Slot { window: Span { from: 100, until: 110 }, reserved: Span { from: 100, until: 106 } }
+  for ticket in 2..=10_000 {
+    diary.bookings.put(ticket, Booking { code: ticket.zero_pad(12), slot })
+  }
+
+  expect diary.book(request(10_001, 20), 15) fails :no_window
+  expect diary.book(request(1, 20), 15).slot.window == Span { from: 20, until: 30 }
+}
+
 test "the call length is the average of the last twenty, none counting for more than an hour" {
   var diary = Diary {}
   expect diary.call_length() == 4m

@@ -259,6 +259,15 @@ test "windows skip lunch, the night and a closed day" {
   })
 }
 
+test "a caller is refused a window when nobody is planned, and can still hold" {
+  with_server(() => {
+    sign_in("ann")
+    expect send("ann", "ABSENT ann 50000\nABSENT bo 50000") == ["OK", "OK"]
+    expect send("a", "CALL\nLATER") == ["HELLO", "HOLDING 1 ?", "ERR no_window"]
+    expect_next("a")
+  })
+}
+
 test "callers who ask at once don't get more windows than there are receptionists" {
   with_server(() => {
     set_clock("07T12:30")
