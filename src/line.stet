@@ -192,17 +192,18 @@ pub fn Line.open_windows(edit self, now: Minute) -> List<Ticket> {
   claim every at, was in old @waiting { @waiting[at] == was.as_of(now) }
   claim every at, was in old @calls { @calls[at] == Call { ..was, caller: was.caller.as_of(now) } }
   claim @ready == old @ready
-  claim every ticket: Ticket {
-    result.has(ticket)
-      == ((any was in old @waiting { was.ticket == ticket and was.is_due(now) })
-        or (any was in old @calls { was.caller.ticket == ticket and was.caller.is_due(now) }))
-  }
+  claim every ticket: Ticket { result.has(ticket) == (old self).has_due(ticket, now) }
 
   waiting = @waiting.filter(caller => caller.is_due(now)).map(caller => caller.ticket)
   talking = @calls.filter(call => call.caller.is_due(now)).map(call => call.caller.ticket)
   @waiting = @waiting.map(caller => caller.as_of(now))
   @calls = @calls.map(call => Call { ..call, caller: call.caller.as_of(now) })
   waiting + talking
+}
+
+pub spec fn Line.has_due(self, ticket: Ticket, now: Minute) -> Bool {
+  (any caller in @waiting { caller.ticket == ticket and caller.is_due(now) })
+    or (any call in @calls { call.caller.ticket == ticket and call.caller.is_due(now) })
 }
 
 fn Caller.as_of(self, now: Minute) -> Caller {

@@ -60,6 +60,13 @@ pub type Switchboard {
   claim every call in @line.calls { call.caller.place < @next_number }
   claim every method { @next_number >= old @next_number }
 
+  // Only these count a window as kept, and each claims when.
+  claim every method except [come_back, open_windows] {
+    every ticket: Ticket {
+      @entry_of(ticket) != :kept_window or (old self).entry_of(ticket) == :kept_window
+    }
+  }
+
   // Nothing else costs a waiting caller their place, and each of these claims what it does to it.
   claim every method except [hang_up, give_window, open_windows] {
     every caller in old @line.waiting { @line.holds(caller) }
@@ -328,7 +335,23 @@ pub fn Switchboard.open_windows(edit self, edit tx: Tx, now: Minute) {
     }
   }
 
-  for ticket in @line.open_windows(now) {
+  // A window is kept by being on the line once it has opened, whether waiting or talking.
+  claim every ticket: Ticket {
+    (@entry_of(ticket) == :kept_window)
+      == ((old self).entry_of(ticket) == :kept_window or (old @line).has_due(ticket, now))
+  }
+
+  opened = @line.open_windows(now)
+  for done, ticket in opened {
+    invariant every each: Ticket {
+      @entry_of(each)
+        == if opened[..done].has(each) {
+          some(Entry.kept_window)
+        } else {
+          (old self).entry_of(each)
+        }
+    }
+
     @unsaved.put(ticket, :kept_window)
     if @line.call_of_caller(ticket) is none { @tell(edit tx, :caller(ticket), :returned(:on_time)) }
   }
