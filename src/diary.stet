@@ -212,11 +212,7 @@ pub fn Diary.record_all(edit self, entries: [(Ticket, Entry)], now: Minute) {
   claim every ticket: Ticket { @accounts_for((old @bookings).row(ticket), ticket, now) }
 
   @just_used.clear()
-  for (ticket, entry) in entries {
-    invariant every other: Ticket { @accounts_for((old @bookings).row(other), other, now) }
-
-    @record(ticket, entry, now)
-  }
+  for (ticket, entry) in entries { @record(ticket, entry, now) }
 }
 
 // A ticket's booking is as it was, unless its code has just been used or its window has been kept.
