@@ -55,6 +55,11 @@ pub type Switchboard {
     @phones.has(:caller(call.caller.ticket)) and @phones.has(:receptionist(call.receptionist))
   }
 
+  // Someone who was told READY stays so until they get a caller, unless they themselves leave off.
+  claim every method except [hang_up, pause, sign_in] {
+    every name in old @line.ready { @line.has_receptionist(name) }
+  }
+
   // **Keeping your place.** Numbers only go up, so a new one is behind everyone in the line.
   claim every caller in @line.waiting { caller.place < @next_number }
   claim every call in @line.calls { call.caller.place < @next_number }
@@ -385,6 +390,8 @@ fn Switchboard.connect_caller(edit self, edit tx: Tx, call: Call) {
 // ## Receptionists
 
 pub fn Switchboard.sign_in(edit self, edit tx: Tx, name: Str) -> Session {
+  claim every other in old @line.ready { other == name or @line.ready.has(other) }
+
   session = @open_session(edit tx, :receptionist(name))
   @tell(edit tx, session.party, :welcome(name))
   if @line.call_of_receptionist(name) is some(call) {
@@ -399,7 +406,7 @@ pub fn Switchboard.sign_in(edit self, edit tx: Tx, name: Str) -> Session {
 // A receptionist asks for each caller. If one were put through as soon as another hung up, they
 // could be sent a message that was meant for the one before.
 pub fn Switchboard.answer_next(edit self, edit tx: Tx, name: Str) {
-  // They're only left waiting if no caller is.
+  // Unless they're still in a call, they get a caller or are ready for one.
   claim fails == (old @line.call_of_receptionist(name) is not none)
   claim if succeeds { @line.has_receptionist(name) }
 
@@ -413,6 +420,8 @@ pub fn Switchboard.answer_next(edit self, edit tx: Tx, name: Str) {
 }
 
 pub fn Switchboard.pause(edit self, name: Str) {
+  claim every other in old @line.ready { other == name or @line.ready.has(other) }
+
   if @line.call_of_receptionist(name) is not none { fail Refusal.talking }
   _ = @line.remove_receptionist(name)
   @phones.at_to_edit(:receptionist(name)).last_worked = Clock.now()
@@ -496,6 +505,7 @@ pub fn Switchboard.end_call(edit self, edit tx: Tx, name: Str) {
 pub fn Switchboard.end_silent_calls(edit self, edit tx: Tx, now: Moment) {
   for call in copy @line.calls {
     invariant every caller in old @line.waiting { @line.waiting.has(caller) }
+    invariant @line.ready == old @line.ready
 
     prove every caller in old @line.waiting { caller.ticket != call.caller.ticket }
 
@@ -542,6 +552,8 @@ spec fn Switchboard.is_served(self, ticket: Ticket) -> Bool {
 }
 
 pub fn Switchboard.unsaved_entries(self) -> List<(Ticket, Entry)> {
+  claim every each in result { @entry_of(each.0) == each.1 }
+
   @unsaved.keys().map(ticket => (ticket, @unsaved.at(ticket)))
 }
 
