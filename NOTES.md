@@ -23,8 +23,10 @@
   The desk looks about three weeks ahead.
 - A window ends as its end time begins, so 08:15:00 is late for 08:05 to 08:15.
 - Asking again gives the same window. Once it's over, asking gives a new window and a new code.
-- Someone who was on the line during their window keeps their place if they're cut off, even after
-  it ends. A crash can forget the last second's news of that, or of a code's being used.
+- Someone who was on the line during their window, holding or talking, keeps their place if they're
+  cut off, even after it ends. Taking a new window gives that up until the new one opens. A crash
+  can forget the last second's news of a window's being kept, or of a code's being used.
+- An early returner who is already talking when their window opens isn't told ON_TIME.
 - A code is used up when a conversation in which its caller spoke is ended by the caller's hanging up
   or by END. An unused one is forgotten a day after its window.
 - A caller who says nothing for two minutes after being answered is disconnected.
@@ -35,7 +37,9 @@
   a NEXT or PAUSE, is left out of the next 30 minutes of the forecast and of new windows.
 - Any receptionist may take calls at any time, even in a closure, but only planned shifts count
   toward the forecast and windows. Any of them may report anyone's absence.
+- When the clocks go back, a shift or a closure begins and ends the first time that they show its
+  hours.
 - A second connection with the same code or token takes over from the first.
-- There's room for 1,000 waiting callers, beyond which only returners are let in, and 10,000 codes.
-  A line may have 4,096 bytes, and no control characters. A message is refused while its reader has
-  32 notices waiting to be sent.
+- There's room for 1,000 waiting callers, beyond which only returners are let in, and 10,000 codes,
+  beyond which only a missed window can be replaced. A line may have 4,096 bytes, and no control
+  characters. A message is refused while its reader has 32 notices waiting to be sent.

@@ -58,21 +58,46 @@ Both can `SAY text`, which gets `OK` and arrives as `SAID text`, and both can `Q
 the finer rules.
 
 ## What's proved
-- **Your place.** While you wait in line, nobody who first called after you is answered, if you held
-  or returned within your window. If you returned early, that's so from when your window opens.
-- **No idling.** The line never has both a ready receptionist and a waiting caller, and a caller who
-  is taken out of it is neither waiting nor in a call.
-- **One conversation each.** Nobody is in two calls at once.
-- **Capacity.** A new window is clear of the closures in the rota that it's chosen from, and in each
-  minute that it reserves, fewer saved windows have reserved that minute than the rota has staff.
-  The search passes over no start that has room, with the desk staffed for long enough afterward.
-  Absences never add staff to a rota.
-- **Windows stay put.** No change to the saved data alters or replaces a window before it's over.
-  That is also checked on every save.
+The first six are the rules in NOTES.md. The proofs assume that the libraries work as their authors
+say, and they don't rule out a panic.
+
+1. **Your place.** While you wait in line, nobody who first called after you is answered, if you
+   held or returned within your window. If you returned early, that's so from when your window
+   opens, and if late, you're behind everyone who is already there. Nobody else's doings cost you
+   your place, and if your receptionist is cut off, you go back with the place and window that you
+   had. A window counts as kept only if you were on the line once it had opened. Passing the right
+   time to these rules, and carrying on the numbering of callers after a restart, are only tested.
+2. **No idling.** The line never has both a ready receptionist and a waiting caller. A receptionist
+   stays ready until they get a caller, pause, sign in again or hang up. Everyone in the line has a
+   session, and hanging up takes them out. Noticing that a connection has ended, or that a caller is
+   silent, is only tested.
+3. **Capacity and closures.** The plan's rota has the desk open and staffed throughout a new window.
+   In each minute that the window reserves, fewer saved windows have reserved that minute than the
+   rota has staff. The rota has every closure on the dates that it has shifts for. The search passes
+   over no start that has room, with the desk staffed for long enough afterward. Reading the plan,
+   laying its shifts and local times out in real time, and choosing where the search begins are only
+   tested.
+4. **Windows stay put.** You're shown a window only once it has been saved. No change to the saved
+   data alters or replaces a window before it's over, or marks it as kept before it opens. None
+   removes a code until a day after its window, unless it records the code as used. Those rules on
+   saved data are also checked on every save. Surviving a crash or a bad disk is only tested.
+5. **What you say.** Nobody is in two calls at once. A `SAID` notice is queued only for the person
+   who is in a call with its speaker, and only their current connection collects it. It's refused
+   only outside a call, or when they're 32 notices behind. A connection acts only for its own caller
+   or receptionist, and starts no command once it has been replaced. Parsing commands and wording
+   notices are only tested, as is that no other reply gives away a message.
+6. **Your code.** A code holds 60 random bits, and a `WINDOW` notice is queued only for its own
+   caller. A return takes the place of the booking that has the typed code. A code is used up just
+   when a call in which its caller spoke is ended by END or by their hanging up. It's then refused
+   until its removal has been saved. Keeping track of who has spoken is only tested, as are that the
+   removal does get saved, and that no other reply gives away a code.
+7. **The desk.** Signing in takes that receptionist's token, and only a receptionist can answer or
+   end a call, or report an absence.
 
 ## What's only tested
-Everything that feeds those rules: turning the plan into a rota, numbering callers in order, finding
-a code's window, putting its caller in line with it, and taking a caller out when they hang up. So
-are the forecast, who receives a message, that a code is removed only once it's used or has expired,
-and that windows survive a crash or a bad disk. test/load.py runs the built server with a full line
-and a full diary.
+Besides what's named above, the forecast, the quota of windows and the protocol's replies are only
+tested. src/main.tests runs the real server on a simulated network, disk and clock. It has races and
+faults, compares random mornings with a plain model of the desk, and plays one scene with different
+codes and messages to see that nobody else is sent anything different. src/plan.tests compares
+random plans with a plain reading of them. test/load.py runs the built server with a full line and a
+full diary.
