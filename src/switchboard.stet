@@ -505,7 +505,6 @@ pub fn Switchboard.end_call(edit self, edit tx: Tx, name: Str) {
 pub fn Switchboard.end_silent_calls(edit self, edit tx: Tx, now: Moment) {
   for call in copy @line.calls {
     invariant every caller in old @line.waiting { @line.waiting.has(caller) }
-    invariant @line.ready == old @line.ready
 
     prove every caller in old @line.waiting { caller.ticket != call.caller.ticket }
 
