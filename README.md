@@ -87,12 +87,12 @@ say, and they don't rule out a panic.
    or receptionist, and starts no command once it has been replaced. Parsing commands and wording
    notices are only tested, as is that no other reply gives away a message.
 6. **Your code.** A code holds 60 random bits, and a `WINDOW` notice is queued only for its own
-   caller. A return takes the place of the booking that has the typed code. A code is used up just
-   when a call in which its caller spoke is ended by END or by their hanging up. It's then refused
-   until its removal has been saved. Keeping track of who has spoken is only tested, as are that the
-   removal does get saved, and that no other reply gives away a code.
-7. **The desk.** Signing in takes that receptionist's token, and only a receptionist can answer or
-   end a call, or report an absence.
+   caller. A returner is only taken for the caller whose code they typed. A code is used up just
+   when a call in which its caller spoke is ended by END or by their hanging up. The running server
+   then refuses it until its removal has been saved. Keeping track of who has spoken is only tested,
+   as are that the removal does get saved, and that no other reply gives away a code.
+7. **The desk.** Signing in takes that receptionist's token, and a caller can't give NEXT, PAUSE,
+   END or ABSENT.
 
 ## What's only tested
 Besides what's named above, the forecast, the quota of windows and the protocol's replies are only
