@@ -556,6 +556,24 @@ test "someone who was in a conversation throughout their window has kept it" {
   })
 }
 
+test "a window that was kept doesn't count for its replacement, however soon its caller is back" {
+  with_server(() => {
+    open_desk()
+    first = take_window("a")
+    set_clock(first.opens)
+    _ = send("a", "RETURN {first.code}")
+    close("a")
+    work_until("07T08:20")
+    _ = send("b", "CALL")
+
+    // The server saves its news each second, so try each part of one.
+    wait(200ms * each(0..5))
+    second = offer_in(send("a", "RETURN {first.code}\nLATER")) else panic("no window was given")
+    close("a")
+    expect send("a", "RETURN {second.code}") == ["HELLO", "EARLY", "HOLDING 2 0"]
+  })
+}
+
 test "long calls push windows further apart" {
   with_server(() => {
     open_desk()
