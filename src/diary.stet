@@ -25,7 +25,7 @@ pub data Booking { code: Code, slot: Slot, was_kept: Bool = false }
 pub data Absence { back: Minute }
 
 // Something that has happened to a caller on the line.
-pub type Entry = kept_window | served(length: Duration)
+pub type Entry = kept_window(at: Minute) | served(length: Duration)
 
 pub data BookingIndexes { code: store.Index<Text> }
 
@@ -228,14 +228,14 @@ spec fn Diary.accounts_for(self, old_row: Booking?, ticket: Ticket, now: Minute)
 fn Diary.record(edit self, ticket: Ticket, entry: Entry, now: Minute) {
   claim @bookings.differs_only_at(old @bookings, ticket)
   claim @bookings.row(ticket) == match ((old @bookings).row(ticket), entry) {
-    (some(was), :kept_window) =>
-      some(Booking { ..was, was_kept: was.was_kept or now >= was.slot.window.from })
+    (some(was), :kept_window(at)) =>
+      some(Booking { ..was, was_kept: was.was_kept or min(at, now) >= was.slot.window.from })
     else => none
   }
 
   match entry {
     // The entry may be about a window that has since been replaced by one that's still to come.
-    :kept_window => _ = @bookings.update(ticket, booking => {
+    :kept_window(_) => _ = @bookings.update(ticket, booking => {
       if now >= booking.slot.window.from { booking.was_kept = true }
     })
     :served(length) => {

@@ -51,9 +51,9 @@ test "a window can't be marked as kept before it opens" {
 test "news of a window that was kept doesn't count toward the one that replaced it" {
   var diary = diary_with_window()
   _ = diary.book(request(1, 20), 15)
-  diary.record_all([(1, :kept_window)], 19)
+  diary.record_all([(1, :kept_window(14))], each(19, 20))
   expect diary.find_code(code)?.1.was_kept == false
-  diary.record_all([(1, :kept_window)], 20)
+  diary.record_all([(1, :kept_window(20))], 20)
   expect diary.find_code(code)?.1.was_kept == true
 }
 

@@ -68,7 +68,8 @@ pub type Switchboard {
   // Only these count a window as kept, and each claims when.
   claim every method except [come_back, open_windows] {
     every ticket: Ticket {
-      @entry_of(ticket) != :kept_window or (old self).entry_of(ticket) == :kept_window
+      @entry_of(ticket) is not some(:kept_window(_))
+        or @entry_of(ticket) == (old self).entry_of(ticket)
     }
   }
 
@@ -260,7 +261,7 @@ pub fn Switchboard.come_back(
   // goes to the back, and if they're early, is due when it opens.
   spec has_place = booking.slot.window.from <= now < booking.slot.window.until
     or booking.was_kept
-    or (old self).entry_of(ticket) == :kept_window
+    or ((old self).entry_of(ticket) is some(:kept_window(at)) and at >= booking.slot.window.from)
   claim if succeeds and not old @line.has_caller(ticket) {
     any caller: Caller {
       @line.holds(caller)
@@ -276,18 +277,21 @@ pub fn Switchboard.come_back(
   }
 
   claim if old @line.has_caller(ticket) { @line == old @line }
-  claim if succeeds { (@entry_of(ticket) == :kept_window) == has_place }
+  claim if succeeds {
+    @entry_of(ticket)
+      == if has_place { some(Entry.kept_window(now)) } else { (old self).entry_of(ticket) }
+  }
 
   entry: Entry? = @unsaved.get(ticket)
   if entry is some(:served(_)) { fail Refusal.bad_code }
   window = booking.slot.window
-  timing: Timing = if booking.was_kept or entry == :kept_window {
+  timing: Timing = if booking.was_kept or entry is some(:kept_window(_)) {
     :on_time
   } else {
     timing_of(window, now)
   }
 
-  if timing is :on_time { @unsaved.put(ticket, :kept_window) }
+  if timing is :on_time { @unsaved.put(ticket, :kept_window(now)) }
 
   has_spoken = @has_spoken(:caller(ticket))
   session = @open_session(edit tx, :caller(ticket))
@@ -342,8 +346,12 @@ pub fn Switchboard.open_windows(edit self, edit tx: Tx, now: Minute) {
 
   // A window is kept by being on the line once it has opened, whether waiting or talking.
   claim every ticket: Ticket {
-    (@entry_of(ticket) == :kept_window)
-      == ((old self).entry_of(ticket) == :kept_window or (old @line).has_due(ticket, now))
+    @entry_of(ticket)
+      == if (old @line).has_due(ticket, now) {
+        some(Entry.kept_window(now))
+      } else {
+        (old self).entry_of(ticket)
+      }
   }
 
   opened = @line.open_windows(now)
@@ -351,13 +359,13 @@ pub fn Switchboard.open_windows(edit self, edit tx: Tx, now: Minute) {
     invariant every each: Ticket {
       @entry_of(each)
         == if opened[..done].has(each) {
-          some(Entry.kept_window)
+          some(Entry.kept_window(now))
         } else {
           (old self).entry_of(each)
         }
     }
 
-    @unsaved.put(ticket, :kept_window)
+    @unsaved.put(ticket, :kept_window(now))
     if @line.call_of_caller(ticket) is none { @tell(edit tx, :caller(ticket), :returned(:on_time)) }
   }
 }
