@@ -234,9 +234,9 @@ fn Diary.record(edit self, ticket: Ticket, entry: Entry, now: Minute) {
   }
 
   match entry {
-    // The entry may be about a window that has since been replaced by one that's still to come.
-    :kept_window(_) => _ = @bookings.update(ticket, booking => {
-      if now >= booking.slot.window.from { booking.was_kept = true }
+    // Since the entry was made, its window may have been replaced, or the clock set back.
+    :kept_window(at) => _ = @bookings.update(ticket, booking => {
+      if min(at, now) >= booking.slot.window.from { booking.was_kept = true }
     })
     :served(length) => {
       if @bookings.get(ticket) is some(booking) { @just_used.push(booking.code) }

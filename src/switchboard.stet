@@ -285,12 +285,8 @@ pub fn Switchboard.come_back(
   entry: Entry? = @unsaved.get(ticket)
   if entry is some(:served(_)) { fail Refusal.bad_code }
   window = booking.slot.window
-  timing: Timing = if booking.was_kept or entry is some(:kept_window(_)) {
-    :on_time
-  } else {
-    timing_of(window, now)
-  }
-
+  was_kept = booking.was_kept or (entry is some(:kept_window(at)) and at >= window.from)
+  timing: Timing = if was_kept { :on_time } else { timing_of(window, now) }
   if timing is :on_time { @unsaved.put(ticket, :kept_window(now)) }
 
   has_spoken = @has_spoken(:caller(ticket))
