@@ -208,6 +208,20 @@ test "a caller who floods a receptionist is refused, and the receptionist stays 
   })
 }
 
+test "someone who is partway through a line still hears their notices, however long it is" {
+  with_server(() => {
+    sign_in("ann")
+    _ = send("a", "CALL")
+    size = each(5, 4_096, 4_097, 5_000, 8_192, 20_000)
+    expect exchange("a", "SAY ".pad_end(size, 'x')) == []
+    _ = send("ann", "NEXT\nSAY Good morning")
+    expect hear("a") == ["CONNECTED ann", "SAID Good morning"]
+
+    // The end of a line that's too long isn't taken for a command.
+    expect send("a", "QUIT\nSAY Sorry") == [if size == 5 { "OK" } else { "ERR too_long" }, "OK"]
+  })
+}
+
 // ## Windows
 
 // `opens` has a day of the month and a time, as `set_clock` takes.
