@@ -71,6 +71,13 @@ fn converse(edit connection: listener.Connection, setup: Setup, session: Session
 
   claim before Switchboard.collect_notices(_, reader) { reader == session }
 
+  // Any wait for input is one that a notice ends.
+  claim never uses network.io except [
+    listener.Connection.read_line_or,
+    listener.Connection.send,
+    listener.Connection.source,
+  ]
+
   quota = actions.Quota { source: connection.source(), windows_per_hour: setup.windows_per_hour }
   loop {
     for notice in shared_state.change(Live, (board, _) => board.collect_notices(session)) {
