@@ -79,6 +79,7 @@ fn converse(edit connection: listener.Connection, setup: Setup, session: Session
   ]
 
   quota = actions.Quota { source: connection.source(), windows_per_hour: setup.windows_per_hour }
+  var is_too_long = false  // set while the rest of such a line is still to come
   loop {
     for notice in shared_state.change(Live, (board, _) => board.collect_notices(session)) {
       send(edit connection, setup.plan.zone, notice)
@@ -91,12 +92,18 @@ fn converse(edit connection: listener.Connection, setup: Setup, session: Session
       session.bell(),
       () => shared_state.read(Live, board => board.has_notices(session)),
     ) catch :too_long {
-      connection.skip_line()
-      send(edit connection, setup.plan.zone, :refused(:too_long))
+      connection.skip(max_line_size)
+      is_too_long = true
       continue
     }
 
     line = arrival else continue
+    if is_too_long {
+      is_too_long = false
+      send(edit connection, setup.plan.zone, :refused(:too_long))
+      continue
+    }
+
     if not actions.is_current(session) { continue }
     actions.run(setup.plan, quota, session.party, commands.parse(line))
   }
