@@ -319,6 +319,18 @@ test "a caller whose window can't be saved is still in line" {
   })
 }
 
+test "a caller who hangs up while their window waits for the disk doesn't tie up a receptionist" {
+  with_server(() => {
+    open_desk()
+    for who in ["a", "b"] { _ = send(who, "CALL") }
+    set_disk_fault(:slow(30s))
+    _ = send("a", "LATER")
+    close("a")
+    wait(5s)
+    expect_next("b")
+  })
+}
+
 // ## Returning
 
 // Has Ann serve the next caller, and checks who that is.
