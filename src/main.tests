@@ -331,6 +331,40 @@ test "a caller who hangs up while their window waits for the disk doesn't tie up
   })
 }
 
+test "however slow the disk is, every command is answered within a few seconds" {
+  with_server(() => {
+    open_desk()
+    _ = send("a", "CALL")
+    set_disk_fault(:slow(30s))
+    for who in ["a", "ann"] {
+      for command in ["LATER", "ABSENT bo 5", "STATUS", "SAY Hi", "NEXT", "PAUSE", "END", "QUIT"] {
+        expect write_bytes(who, "{command}\n", 3.5s).bytes().utf8_lossy().lines().size == 1
+      }
+    }
+  })
+}
+
+test "a caller whose window was too slow to save gets it by asking again" {
+  with_server(() => {
+    open_desk()
+    missed = take_window("a")
+    _ = send("b", "CALL")
+    work_until("07T08:15")
+    _ = send("a", "RETURN {missed.code}")
+    set_disk_fault(:slow(10s))
+    _ = send("a", "LATER")
+    wait(4s)
+    expect hear("a") == ["ERR try_later"]
+
+    set_disk_fault(:ok)
+    wait(30s)
+    offer = offer_in(send("a", "LATER")) else panic("no window was given")
+    expect send("ann", "STATUS") == ["DESK 2 1 2 240"]
+    set_clock(offer.opens)
+    for who in ["a", "b"] { expect_next(who) }
+  })
+}
+
 // ## Returning
 
 // Has Ann serve the next caller, and checks who that is.
