@@ -85,6 +85,9 @@ pub fn run(staff_plan: Plan, quota: Quota, party: Party, command: Command?) {
   claim before Switchboard.end_call(_, _, name) { party == :receptionist(name) }
   claim before report_absence(_, _, _) { party is :receptionist(_) }
 
+  // Only an errand waits for the disk.
+  claim before saved_state.Database.change { command is some(given) and given.saves() }
+
   dispatch(staff_plan, quota, party, command) catch e {
     match e {
       Refusal(refusal) => tell(party, :refused(refusal))

@@ -16,6 +16,8 @@ pub type Command =
   | absent(name: Text, length: AbsenceMinutes)
   | quit
 
+pub fn Command.saves(self) -> Bool { self is :later | :absent(_, _) }
+
 // A command's first word may be in either case, since people type it.
 pub fn parse(line: [u8]) -> Command? {
   text = (try line.utf8()).trim()

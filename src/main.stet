@@ -24,7 +24,7 @@ claim never uses diary.Diary.book except [outlook.book_window]
 // Nor is there another way to be taken for a returner or a receptionist, or to give a command.
 claim never uses Switchboard.come_back except [actions.come_back]
 claim never uses Switchboard.sign_in except [talk.open_session]
-claim never uses actions.run except [talk.converse]
+claim never uses actions.run except [talk.obey]
 
 // Only what has happened on the line can use up a code, or keep a window.
 claim never uses diary.Diary.record_all except [chores.save_entries]

@@ -331,20 +331,40 @@ test "a caller who hangs up while their window waits for the disk doesn't tie up
   })
 }
 
-test "however slow the disk is, every command is answered within a few seconds" {
+test "however slow the disk is, no command holds up the next for more than a few seconds" {
+  command = each("LATER", "ABSENT bo 5", "STATUS", "SAY Hi", "NEXT", "PAUSE", "END")
+  with_server(() => {
+    open_desk()
+    _ = send("a", "CALL")
+    set_disk_fault(:slow(30s), optional: true)
+    for who in ["a", "ann"] {
+      heard = send(who, "{command}\nQUIT")
+      wait(3s)
+      expect heard.has("BYE quit") or hear(who) == ["BYE quit"]
+    }
+
+    set_disk_fault(:ok)
+    wait(30s)
+  })
+}
+
+test "a caller can talk while their window waits for the disk, and that uses up its code" {
   with_server(() => {
     open_desk()
     _ = send("a", "CALL")
     set_disk_fault(:slow(30s))
-    for who in ["a", "ann"] {
-      for command in ["LATER", "ABSENT bo 5", "STATUS", "SAY Hi", "NEXT", "PAUSE", "END", "QUIT"] {
-        expect write_bytes(who, "{command}\n", 3.5s).bytes().utf8_lossy().lines().size == 1
-      }
-    }
+    if each(false, true) { _ = send("bo", "ABSENT bo 0") }  // The window then waits its turn.
+    _ = send("a", "LATER")
+    wait(3s)
+    expect_next("a")
+
+    set_disk_fault(:ok)
+    wait(40s)
+    expect send("ann", "STATUS")[0].starts_with("DESK 0 0 ")
   })
 }
 
-test "a caller whose window was too slow to save gets it by asking again" {
+test "a caller whose window is slow to save gets it once it's saved" {
   with_server(() => {
     open_desk()
     missed = take_window("a")
@@ -352,13 +372,13 @@ test "a caller whose window was too slow to save gets it by asking again" {
     work_until("07T08:15")
     _ = send("a", "RETURN {missed.code}")
     set_disk_fault(:slow(10s))
-    _ = send("a", "LATER")
+    _ = send("a", "LATER\nLATER")
     wait(4s)
     expect hear("a") == ["ERR try_later"]
 
     set_disk_fault(:ok)
     wait(30s)
-    offer = offer_in(send("a", "LATER")) else panic("no window was given")
+    offer = offer_in(hear("a")) else panic("no window was given")
     expect send("ann", "STATUS") == ["DESK 2 1 2 240"]
     set_clock(offer.opens)
     for who in ["a", "b"] { expect_next(who) }

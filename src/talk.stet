@@ -1,12 +1,14 @@
 // Handles one connection: it learns who is there, and then passes on their commands and notices.
 import net
 import shared_state
+import tasks
 import zone { Zone }
 import server/auth_throttle
 import server/config
 import server/listener
 import ./actions
 import ./commands { Command }
+import ./errands { Errand }
 import ./notices { Notice, Refusal }
 import ./plan { Plan }
 import ./switchboard { Live, Session, Switchboard }
@@ -34,10 +36,17 @@ pub fn handle_connection(edit connection: listener.Connection, setup: Setup) {
     return send(edit connection, setup.plan.zone, :refused(refusal))
   }
 
-  presence = Presence { session }
+  var presence: Presence? = Presence { session }
   connection.idle_timeout = forever  // Someone on hold has nothing to say.
   if session.party is :caller(ticket) { actions.greet(setup.plan, ticket) }
-  converse(edit connection, setup, presence.session)
+  quota = actions.Quota { source: connection.source(), windows_per_hour: setup.windows_per_hour }
+  with Errand = errands.Tray {} {
+    // `converse` takes the presence, so the party leaves the line without waiting for an errand.
+    tasks.cancel_when(
+      () => converse(edit connection, setup, quota, presence.take() else panic("it's taken once")),
+      () => errands.run(session, command => obey(setup.plan, quota, session, command)),
+    )
+  }
 }
 
 fn open_session(
@@ -61,24 +70,19 @@ fn open_session(
   }
 }
 
-fn converse(edit connection: listener.Connection, setup: Setup, session: Session) {
-  // A command is only carried out if its connection was still the party's own once it had arrived.
-  claim before actions.run(_, _, party, _) {
-    party == session.party and after listener.Connection.read_line_or returned _ {
-      actions.is_current(session) returned true
-    }
-  }
-
-  claim before Switchboard.collect_notices(_, reader) { reader == session }
+fn converse(
+  edit connection: listener.Connection,
+  setup: Setup,
+  quota: actions.Quota,
+  take presence: Presence,
+) {
+  claim before obey(_, _, sender, _) { sender == presence.session }
+  claim before Switchboard.collect_notices(_, reader) { reader == presence.session }
 
   // Any wait for input is one that a notice ends.
-  claim never uses network.io except [
-    listener.Connection.read_line_or,
-    listener.Connection.send,
-    listener.Connection.source,
-  ]
+  claim never uses network.io except [listener.Connection.read_line_or, listener.Connection.send]
 
-  quota = actions.Quota { source: connection.source(), windows_per_hour: setup.windows_per_hour }
+  session = presence.session
   var is_too_long = false  // set while the rest of such a line is still to come
   loop {
     for notice in shared_state.change(Live, (board, _) => board.collect_notices(session)) {
@@ -104,9 +108,22 @@ fn converse(edit connection: listener.Connection, setup: Setup, session: Session
       continue
     }
 
-    if not actions.is_current(session) { continue }
-    actions.run(setup.plan, quota, session.party, commands.parse(line))
+    match commands.parse(line) {
+      some(command) if command.saves() => if not errands.hand_over(session, command) {
+        send(edit connection, setup.plan.zone, :refused(:try_later))
+      }
+      command => obey(setup.plan, quota, session, command)
+    }
   }
+}
+
+fn obey(staff_plan: Plan, quota: actions.Quota, session: Session, command: Command?) {
+  // A command is only carried out if its connection is still the party's own.
+  claim before actions.run(_, _, party, _) {
+    party == session.party and actions.is_current(session) returned true
+  }
+
+  if actions.is_current(session) { actions.run(staff_plan, quota, session.party, command) }
 }
 
 fn send(edit connection: listener.Connection, local_zone: Zone, notice: Notice) {
