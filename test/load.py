@@ -31,11 +31,12 @@ class Client:
         self.socket.close()
 
 
-def start():
+def start(files=None):
     server = subprocess.Popen(
         [os.environ["PROGRAM"], "--listen", f"127.0.0.1:{PORT}", "--plan", "plan",
          "--windows-per-hour", "1000000"],
         env={**os.environ, "TZ": "UTC", "TOKENS": ",".join(f"{n}:{n:x>20}" for n in NAMES)},
+        preexec_fn=files and (lambda: resource.setrlimit(resource.RLIMIT_NOFILE, (files, files))),
         stdout=subprocess.PIPE)
     assert server.stdout.readline().startswith(b"listening")
     return server
@@ -47,6 +48,19 @@ def take_windows(count):
     for caller in callers:
         caller.close()
     return replies
+
+
+# Once no more new callers are let in, a receptionist and some returners still are.
+def check_room_is_kept(codes):
+    clients = []
+    while (caller := Client("CALL")).hear()[0] == "HOLDING":
+        clients.append(caller)
+    holder_count = len(clients)
+    for code in codes:
+        clients.append(Client(f"RETURN {code}"))
+        assert clients[-1].hear() == ["EARLY"]
+    assert Client(f"STAFF {NAMES[0]:x>20}").hear() == ["WELCOME", NAMES[0]]
+    return holder_count
 
 
 def report(what):
@@ -96,5 +110,9 @@ try:
 
     server.terminate()
     assert server.wait(10) == 0
+
+    server = start(files=1_024)
+    check_room_is_kept([windows[-2][1]])
+    report("kept room on a small machine")
 finally:
     server.kill()
