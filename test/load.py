@@ -31,10 +31,10 @@ class Client:
         self.socket.close()
 
 
-def start(files=None):
+def start(data="data", files=None):
     server = subprocess.Popen(
         [os.environ["PROGRAM"], "--listen", f"127.0.0.1:{PORT}", "--plan", "plan",
-         "--windows-per-hour", "1000000"],
+         "--windows-per-hour", "1000000", "--data", data],
         env={**os.environ, "TZ": "UTC", "TOKENS": ",".join(f"{n}:{n:x>20}" for n in NAMES)},
         preexec_fn=files and (lambda: resource.setrlimit(resource.RLIMIT_NOFILE, (files, files))),
         stdout=subprocess.PIPE)
@@ -111,8 +111,12 @@ try:
     server.terminate()
     assert server.wait(10) == 0
 
-    server = start(files=1_024)
-    check_room_is_kept([windows[-2][1]])
-    report("kept room on a small machine")
+    for files in [256, 1_024, 1_400, 2_048]:
+        server = start(f"data-{files}", files)
+        holder_count = check_room_is_kept([code for _, code, _, _ in take_windows(files // 16)])
+        assert holder_count >= files // 4
+        server.kill()
+        server.wait()
+    report("kept room on small machines")
 finally:
     server.kill()
