@@ -24,8 +24,8 @@ fn Quota.spend(self) {
   if not rate.spend(pace, "{@source}", 1) { fail Refusal.too_many }
 }
 
-pub fn call() -> Session {
-  shared_state.change(Live, (board, tx) => board.call(edit tx))
+pub fn call(max_connections: Int) -> Session {
+  shared_state.change(Live, (board, tx) => board.call(edit tx, max_connections))
 }
 
 pub fn come_back(typed_code: Str) -> Session {

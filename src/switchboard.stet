@@ -9,7 +9,6 @@ import ./line { Call, Caller, Line, Ticket, Timing, timing_of }
 import ./minutes { Minute, Span }
 import ./notices { Ending, Notice, Refusal }
 
-// This leaves the listener with room for receptionists and returners, who are always let in.
 const max_waiting = 1_000
 
 // A message is refused while its reader is this far behind, so nobody can be flooded off the line.
@@ -230,15 +229,16 @@ pub fn Switchboard.hang_up(edit self, edit tx: Tx, session: Session, is_shutdown
 
 // ## Callers
 
-pub fn Switchboard.call(edit self, edit tx: Tx) -> Session {
-  claim fails == (old @line.waiting.size >= 1_000)
+// New callers leave a third of the listener's connections for receptionists and returners.
+pub fn Switchboard.call(edit self, edit tx: Tx, max_connections: Int) -> Session {
+  claim fails == (old @line.waiting.size >= min(1_000, max_connections / 3 * 2))
   claim if succeeds {
     @is_current(result)
       and result.party == :caller(old @next_number)
       and @line.holds(Caller { ticket: old @next_number, place: old @next_number })
   }
 
-  if @line.waiting.size >= max_waiting { fail Refusal.full }
+  if @line.waiting.size >= min(max_waiting, max_connections / 3 * 2) { fail Refusal.full }
   ticket = @draw_number()
   session = @open_session(edit tx, :caller(ticket))
   @join_line(edit tx, Caller { ticket, place: ticket })

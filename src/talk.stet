@@ -59,7 +59,7 @@ fn open_session(
   }
 
   match first {
-    some(:call) => actions.call()
+    some(:call) => actions.call(options.effective_max_connections())
     some(:come_back(code)) => actions.come_back(code)
     some(:staff(token)) => match auth_throttle.verify_token_text(connection.socket, token, tokens) {
       :valid(name) => actions.sign_in(name)
