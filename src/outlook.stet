@@ -26,7 +26,7 @@ pub type Outlook {
 }
 
 pub fn Outlook.new(staff_plan: Plan, saved: Diary, live: Snapshot, now: Moment) -> Outlook {
-  claim result.now == now
+  claim result.now == now and result.call_length == saved.call_length()
   claim every minute: Int {
     result.staff.staff_at(minute) <= staff_plan.rota(minutes.of(now)).staff_at(minute)
   }
@@ -114,6 +114,12 @@ pub fn book_window(
       and every minute in result.slot.reserved.from..result.slot.reserved.until {
         taken.count(span => span.from <= minute < span.until) < planned.staff_at(minute)
       }
+  }
+
+  // It reserves an average call and half as long again, which leaves room for people who hold.
+  spec call_length = (old saved).call_length()
+  claim if succeeds and current is none and 0s <= call_length <= 24h {
+    2 * (result.slot.reserved.until - result.slot.reserved.from) * 60_000 >= 3 * call_length.ms()
   }
 
   // **Closures.** Whenever in their window the caller rings, the desk is open and staffed.

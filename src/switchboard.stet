@@ -340,6 +340,11 @@ pub fn Switchboard.open_windows(edit self, edit tx: Tx, now: Minute) {
     }
   }
 
+  // A window that has yet to open is still expected.
+  claim every was in old @line.waiting {
+    if was.due is some(opens) and now < opens { @line.waiting.has(was) }
+  }
+
   // A window is kept by being on the line once it has opened, whether waiting or talking.
   claim every ticket: Ticket {
     @entry_of(ticket)
