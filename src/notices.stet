@@ -77,7 +77,7 @@ pub fn Notice.line(self, local_zone: Zone) -> Text {
     :returned(:late) => "LATE -- Your window is over, so you are at the back of the line."
     :resumed => "RESUMED -- You were still connected, and are carrying on from there."
     :connected(name) => "CONNECTED {name} -- You are through to {name}. Begin each line with SAY."
-    :dropped => "DROPPED -- Your receptionist was cut off. You are back at the front of the line."
+    :dropped => "DROPPED -- Your receptionist was cut off. You are back in your place in line."
     :welcome(name) => "WELCOME {name} -- Say NEXT whenever you are ready for a caller."
     :ready => "READY -- Nobody is waiting. The next caller is yours."
     :desk(Summary { waiting, windows, staff, call_seconds }) => "DESK {waiting} {windows} {staff} {call_seconds} -- {waiting} waiting, {windows} with windows, "
