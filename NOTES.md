@@ -7,6 +7,19 @@
   stands, even if a later plan closes the desk then. Its caller can return and hold in their place.
 - **How much room is left for people who hold?** The spec gives no figure. Windows take at most two
   thirds of the receptionists' time.
+- **Should a returner who is answered and never speaks lose their place?** They keep it, since they
+  may have had a bad line. But one code can then take every turn of a receptionist's, for two
+  minutes each. They could instead go to the back after a second silence.
+- **Should a connection that breaks in mid-conversation use up its code?** It does if its caller has
+  spoken, since a break can look just like a hang-up. The code could instead last a few minutes
+  more, which would let it be used for a second conversation.
+- **Is someone late if the server was down for their window?** They are. Every window that an outage
+  touches could instead count as kept, even for those who never rang.
+- **How much may one address take?** Callers may share a gateway, so one address can fill the line,
+  and its 30 windows an hour are more than two receptionists have to give. Nothing limits how often
+  it asks for STATUS, and a flood of that slows everyone. Tighter limits would refuse a busy gateway.
+- **Should a closure cover both passes of the hour that's repeated when the clocks go back?** One
+  that ends within that hour ends the first time, so a window can be given in the second pass.
 
 ## Rules that must always hold
 1. If I return within my window, nobody who first called after me is answered while I wait.
@@ -19,27 +32,34 @@
 ## Other rules
 - A window reserves one receptionist, from when it opens, for one and a half average calls, rounded
   up to a minute. The desk has to be staffed from then until that long after the window ends.
-- A window opens at least five minutes ahead, and no sooner than holding would have got an answer.
-  The desk looks about three weeks ahead.
+- A window opens at least five minutes after the current minute began, and no sooner than holding
+  would have got an answer. The desk looks about three weeks ahead.
 - A window ends as its end time begins, so 08:15:00 is late for 08:05 to 08:15.
 - Asking again gives the same window. Once it's over, asking gives a new window and a new code.
-- Someone who was on the line during their window, holding or talking, keeps their place if they're
-  cut off, even after it ends. Taking a new window gives that up until the new one opens. A crash
-  can forget the last second's news of a window's being kept, or of a code's being used.
+- Someone who was on the line during their window, holding or talking, keeps their place for as long
+  as their code is good, even after the window ends. Taking a new window gives that up until the new
+  one opens. A crash can forget that a window was kept or a code was used, if that was in the last
+  second or while the disk was failing.
 - An early returner who is already talking when their window opens isn't told ON_TIME.
 - A code is used up when a conversation in which its caller spoke is ended by the caller's hanging up
   or by END. An unused one is forgotten a day after its window.
-- A caller who says nothing for two minutes after being answered is disconnected.
+- A caller who says nothing for two minutes after being answered is disconnected. Reconnecting
+  starts the two minutes again. A connection is also closed if it's silent for a minute before its
+  first line, or for five in the middle of a line.
 - A restart ends all connections, and a holder who has no code loses their place.
 - The average call is that of the last 20, each counting for an hour at most. A new desk assumes four
   minutes for those that it hasn't had yet.
 - A receptionist who is on the plan but isn't signed in, or has gone five minutes without a caller or
   a NEXT or PAUSE, is left out of the next 30 minutes of the forecast and of new windows.
 - Any receptionist may take calls at any time, even in a closure, but only planned shifts count
-  toward the forecast and windows. Any of them may report anyone's absence.
+  toward the forecast and windows. The forecast counts every call in progress against those shifts,
+  whoever took it. Any receptionist may report anyone's absence.
 - When the clocks go back, a shift or a closure begins and ends the first time that they show its
   hours.
-- A second connection with the same code or token takes over from the first.
+- A second connection with the same code or token takes over from the first. Messages that the first
+  hadn't read are lost.
 - There's room for 1,000 waiting callers, beyond which only returners are let in, and 10,000 codes,
   beyond which only a missed window can be replaced. A line may have 4,096 bytes, and no control
   characters. A message is refused while its reader has 32 notices waiting to be sent.
+- On a machine that allows under 1,500 connections, new callers are refused once as many are waiting
+  as two thirds of that limit. Receptionists and returners share the rest.

@@ -57,6 +57,10 @@ reasons.
 Both can `SAY text`, which gets `OK` and arrives as `SAID text`, and both can `QUIT`. NOTES.md has
 the finer rules.
 
+Replies come in the order of their commands, unless `LATER` or `ABSENT` waits over three seconds for
+the disk. The connection then carries on, and that reply comes when the disk is done. Until then,
+another `LATER` or `ABSENT` gets `ERR try_later`.
+
 ## What's proved
 The first six are the rules in NOTES.md. The proofs assume that the libraries work as their authors
 say, and they don't rule out a panic.
@@ -73,10 +77,10 @@ say, and they don't rule out a panic.
    silent, is only tested.
 3. **Capacity and closures.** The plan's rota has the desk open and staffed throughout a new window.
    In each minute that the window reserves, fewer saved windows have reserved that minute than the
-   rota has staff. The rota has every closure on the dates that it has shifts for. The search passes
-   over no start that has room, with the desk staffed for long enough afterward. Reading the plan,
-   laying its shifts and local times out in real time, and choosing where the search begins are only
-   tested.
+   rota has staff. It reserves at least one and a half average calls. The rota has every closure on
+   the dates that it has shifts for. The search passes over no start that has room, with the desk
+   staffed for long enough afterward. Reading the plan, laying its shifts and local times out in real
+   time, averaging the calls, and choosing where the search begins are only tested.
 4. **Windows stay put.** You're shown a window only once it has been saved. No change to the saved
    data alters or replaces a window before it's over, or marks it as kept before it opens. None
    removes a code until a day after its window, unless it records the code as used. Those rules on
@@ -100,4 +104,4 @@ tested. src/main.tests runs the real server on a simulated network, disk and clo
 faults, compares random mornings with a plain model of the desk, and plays one scene with different
 codes and messages to see that nobody else is sent anything different. src/plan.tests compares
 random plans with a plain reading of them. test/load.py runs the built server with a full line and a
-full diary.
+full diary, and with few file descriptors.
