@@ -31,8 +31,12 @@ fn with_server(scenario: fn(), options: [Str] = []) {
 }
 
 // Takes a day of that January and a time, and gives the server a moment to notice.
-fn set_clock(day_and_time: Str) {
-  moment = time.parse("2030-01-{day_and_time}:00Z") else panic("a bad time")
+fn set_clock(day_and_time: Str, seconds: Int = 0) {
+  set_clock_to("2030-01-{day_and_time}:{seconds.zero_pad(2)}Z")
+}
+
+fn set_clock_to(timestamp: Str) {
+  moment = time.parse(timestamp) else panic("a bad time")
   move_clock(moment - Moment.from_ms(checkpoint().at))
   wait(2s)
 }
@@ -252,6 +256,14 @@ test "a caller is given a code and ten minutes, and the same again if they ask t
     set_clock("07T08:03")
     expect offer_in(send("a", "LATER")) == Offer { code, opens: "07T08:05" }
     expect send("a", "STATUS") == ["HOLDING 1 0"]
+  })
+}
+
+test "a window opens at least five full minutes after it's asked for" {
+  with_server(() => {
+    open_desk()
+    set_clock("07T08:00", seconds: each(0, 30, 57))
+    expect take_window("a").opens == "07T08:06"
   })
 }
 
