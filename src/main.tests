@@ -1038,7 +1038,7 @@ fn PlainDesk.ask_for_window(edit self, who: Int, phone: Str) {
   if ringer.code is not none and @now < ringer.opens + 10 {
     expect ringer.code == code and ringer.opens == opens
   } else {
-    expect opens >= @now + 5
+    expect opens > @now + 5  // Part of this minute has gone.
     if ringer.code is some(missed) { @dead_codes.push(missed) }
     ringer.has_kept_window = false
   }

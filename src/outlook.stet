@@ -129,9 +129,9 @@ pub fn book_window(
     }
   }
 
-  // They have ten minutes, beginning at least five from now.
+  // They have ten minutes, beginning at least five full minutes from now.
   claim if succeeds and current is none {
-    result.slot.window.from >= minutes.of(now) + 5
+    60_000_000 * result.slot.window.from >= now.micros() + 5 * 60_000_000
       and result.slot.window.until == result.slot.window.from + 10
   }
 
