@@ -32,7 +32,7 @@
 ## Other rules
 - A window reserves one receptionist, from when it opens, for one and a half average calls, rounded
   up to a minute. The desk has to be staffed from then until that long after the window ends.
-- A window opens at least five minutes after the current minute began, and no sooner than holding
+- A window opens at least five full minutes after it's asked for, and no sooner than holding
   would have got an answer. The desk looks about three weeks ahead.
 - A window ends as its end time begins, so 08:15:00 is late for 08:05 to 08:15.
 - Asking again gives the same window. Once it's over, asking gives a new window and a new code.

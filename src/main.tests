@@ -250,11 +250,11 @@ test "a caller is given a code and ten minutes, and the same again if they ask t
     reply = write_bytes("a", "LATER\n", 1s).bytes().utf8_lossy()
     code = reply.words().list()[1]
     expect reply
-      == "WINDOW {code} 2030-01-07T08:05+00:00 2030-01-07T08:15+00:00 -- You can hang up now. "
-        + "Call back on Monday 7 January between 08:05 and 08:15, and say RETURN {code}.\n"
+      == "WINDOW {code} 2030-01-07T08:06+00:00 2030-01-07T08:16+00:00 -- You can hang up now. "
+        + "Call back on Monday 7 January between 08:06 and 08:16, and say RETURN {code}.\n"
 
     set_clock("07T08:03")
-    expect offer_in(send("a", "LATER")) == Offer { code, opens: "07T08:05" }
+    expect offer_in(send("a", "LATER")) == Offer { code, opens: "07T08:06" }
     expect send("a", "STATUS") == ["HOLDING 1 0"]
   })
 }
@@ -381,7 +381,7 @@ test "a caller whose window is slow to save gets it once it's saved" {
     open_desk()
     missed = take_window("a")
     _ = send("b", "CALL")
-    work_until("07T08:15")
+    work_until("07T08:16")
     _ = send("a", "RETURN {missed.code}")
     set_disk_fault(:slow(10s))
     _ = send("a", "LATER\nLATER")
@@ -413,7 +413,7 @@ test "someone who returns in their window goes ahead of later callers, but not o
     _ = send("before", "CALL")
     offer = take_window("a")
     _ = send("after", "CALL")
-    work_until(each("07T08:05", "07T08:14"))
+    work_until(each("07T08:06", "07T08:15"))
     expect send("a", "return {offer.code.lower_ascii()}") == ["HELLO", "ON_TIME", "HOLDING 2 0"]
     for who in ["before", "a", "after"] { expect_next(who) }
   })
@@ -448,7 +448,7 @@ test "an early returner who hangs up again still has their window" {
     _ = send("a", "RETURN {offer.code}")
     close("a")
     _ = send("b", "CALL")
-    set_clock(offer.opens)
+    work_until(offer.opens)
     expect send("a", "RETURN {offer.code}") == ["HELLO", "ON_TIME", "HOLDING 1 0"]
   })
 }
@@ -458,10 +458,10 @@ test "a late returner goes to the back, and can take a new window in place of th
     open_desk()
     missed = take_window("a")
     _ = send("b", "CALL")
-    work_until("07T08:15")
+    work_until("07T08:16")
     expect send("a", "RETURN {missed.code}") == ["HELLO", "LATE", "HOLDING 2 0"]
     offer = offer_in(send("a", "LATER")) else panic("no window was given")
-    expect offer.opens == "07T08:20"
+    expect offer.opens == "07T08:22"
     expect send("old", "RETURN {missed.code}") == ["HELLO", "ERR bad_code"]
     set_clock(offer.opens)
     for who in ["a", "b"] { expect_next(who) }
@@ -487,9 +487,9 @@ test "a late returner whose receptionist is cut off is still behind someone who 
   with_server(() => {
     open_desk()
     missed = take_window("late")
-    work_until("07T08:05")
+    work_until("07T08:06")
     offer = take_window("punctual")
-    work_until("07T08:15")
+    work_until("07T08:16")
     _ = send("bo", "NEXT")
     expect send("late", "RETURN {missed.code}") == ["HELLO", "LATE", "CONNECTED bo"]
     expect send("punctual", "RETURN {offer.code}")[1] == "ON_TIME"
@@ -640,7 +640,7 @@ test "someone who was in a conversation throughout their window has kept it" {
     offer = take_window("a")
     _ = send("ann", "NEXT")
     expect send("a", "RETURN {offer.code}\nSAY Hello") == ["HELLO", "EARLY", "CONNECTED ann", "OK"]
-    for moment in ["07T08:05", "07T08:20"] { set_clock(moment) }
+    for moment in ["07T08:06", "07T08:21"] { set_clock(moment) }
     expect hear("a") == []
     send_sigterm()
     start([])
@@ -682,7 +682,7 @@ test "an unused code is forgotten a day after its window" {
   with_server(() => {
     open_desk()
     offer = take_window("a")
-    set_clock("08T08:13")
+    set_clock("08T08:14")
     wait(1m)
     expect send("a", "RETURN {offer.code}")[1] == "LATE"
     wait(2m)
@@ -696,12 +696,12 @@ test "a reported absence lengthens the wait and thins out new windows, but moves
   with_server(() => {
     open_desk()
     offers = ["a", "b"].map(who => take_window(who))
-    expect offers.map(offer => offer.opens) == ["07T08:05", "07T08:05"]
+    expect offers.map(offer => offer.opens) == ["07T08:06", "07T08:06"]
     expect send("ann", "ABSENT bob 60\nABSENT bo 60\nSTATUS")
       == ["ERR no_such_name", "OK", "DESK 0 2 1 240"]
-    expect ["c", "d"].map(who => take_window(who).opens) == ["07T08:11", "07T08:17"]
+    expect ["c", "d"].map(who => take_window(who).opens) == ["07T08:12", "07T08:18"]
 
-    work_until("07T08:05")
+    work_until("07T08:06")
     expect send("b", "RETURN {offers[1].code}") == ["HELLO", "ON_TIME", "HOLDING 1 4"]
     expect offer_in(send("b", "LATER")) == offers[1]
     expect send("bo", "ABSENT bo 0\nSTATUS") == ["OK", "DESK 1 4 2 240"]

@@ -12,6 +12,13 @@ pub fn of(moment: Moment) -> Minute {
   moment.seconds().floor_div(60)
 }
 
+// Returns the first minute that begins at this moment or later.
+pub fn at_or_after(moment: Moment) -> Minute {
+  claim 60_000_000 * (result - 1) < moment.micros() <= 60_000_000 * result
+
+  moment.micros().ceil_div(60_000_000)
+}
+
 pub fn start_of(minute: Minute) -> Moment { Moment.from_seconds(minute * 60) }
 
 pub fn Span.has(self, minute: Minute) -> Bool { @from <= minute < @until }

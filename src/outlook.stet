@@ -143,12 +143,12 @@ pub fn book_window(
 // A window opens no sooner than its caller would have been answered by holding, so that taking one
 // isn't a way to jump the line. Returns none if that's beyond the horizon.
 fn Outlook.request_for(self, ticket: Ticket, code: Code) -> diary.Request? {
-  answered = minutes.of((try @answer_times.get(ticket)).round_up(1m))
+  answered = minutes.at_or_after(try @answer_times.get(ticket))
   diary.Request {
     ticket,
     code,
     staff: @staff,
-    earliest: max(answered, minutes.of(@now) + min_notice_minutes),
+    earliest: max(answered, minutes.at_or_after(@now) + min_notice_minutes),
     length: windows.minutes_to_reserve(@call_length),
   }
 }
