@@ -17,12 +17,12 @@ const weekly_plan = """
 fn token_of(name: Str) -> Text { "{name}-0123456789abcdef" }
 
 // Each scene begins at 08:00 on Monday, 7 January 2030.
-fn with_server(scenario: fn(), options: [Str] = []) {
+fn with_server(scenario: fn(), options: [Str] = [], plan_text: Str = weekly_plan, tz: Str = "UTC") {
   tokens = "TOKENS=ann:{token_of("ann")},bo:{token_of("bo")}"
   scenarios.run(
     main,
-    settings: ["--listen", "127.0.0.1:8090", "--plan", "plan", "TZ=UTC", tokens] + options,
-    files: [("plan", weekly_plan)],
+    settings: ["--listen", "127.0.0.1:8090", "--plan", "plan", "TZ={tz}", tokens] + options,
+    files: [("plan", plan_text)],
     () => {
       set_clock("07T08:00")
       scenario()
@@ -282,6 +282,15 @@ test "windows skip lunch, the night and a closed day" {
     expect take_window("a").opens == "07T13:00"
     set_clock("07T16:50")
     expect take_window("b").opens == "09T08:00"
+  })
+}
+
+test "windows skip both passes of a closure on the night that the clocks go back" {
+  nightly_plan = "mon-sun 00:00-24:00 ann\nclosed 2030-10-27 00:00-01:30"
+  with_server(plan_text: nightly_plan, tz: "Europe/London", () => {
+    set_clock_to("2030-10-27T01:50:10+01:00")
+    sign_in("ann")
+    expect send("a", "CALL\nLATER")[2].ends_with(" 2030-10-27T01:30+00:00 2030-10-27T01:40+00:00")
   })
 }
 
