@@ -124,6 +124,58 @@ test "a rota has just the staff that the plan's lines give, up to the horizon" (
   }
 }
 
+// ## When the clocks change
+
+// Times here are in half hours from the midnight that begins 5 January. The clocks show UTC until
+// `change`, and then jump.
+data Night { change: Int, jump: Int }
+
+fn minute_at(step: Int) -> Minute { minute("2027-01-05T00:00:00Z") + 30 * step }
+
+fn Night.clock_at(self, step: Int) -> Int {
+  if step < @change { step } else { step + @jump }
+}
+
+fn Night.plan_with_closure(self, from: Int, until: Int) -> Plan {
+  after = zone.Offset { seconds: 1_800 * @jump, name: "NEW" }
+  local_zone = Zone.from_changes(zone.Offset { seconds: 0, name: "OLD" }, [
+    (minutes.start_of(minute_at(@change)), after),
+  ])
+
+  // A closure that runs past midnight takes two lines.
+  var text = "mon-sun 00:00-24:00 ann"
+  if from < 0 {
+    text.add("\n{PlanLine.closed(0, 48 + from, 48 + min(until, 0)).written()}")
+  }
+
+  if until > 0 {
+    text.add("\n{PlanLine.closed(1, max(from, 0), until).written()}")
+  }
+
+  parse(text, names, local_zone)
+}
+
+test "however the clocks change, the desk is closed whenever they show a time in a closure" {
+  night = Night { change: each(-1..=4), jump: each(-4, -2, -1, 1, 2) }
+  for from in -5..6 {
+    for until in from + 1..=6 {
+      plan = night.plan_with_closure(from, until)
+      var latest_shown = -8
+      for step in -8..12 {
+        // It doesn't reopen, either, until the clocks have shown the closure's end.
+        latest_shown = max(latest_shown, night.clock_at(step))
+        is_closed = from <= night.clock_at(step) < until or from <= latest_shown < until
+        for lead in [1, 48] {
+          laid_out = plan.rota(minute_at(step - lead))
+          for at in [0, 29] {
+            expect laid_out.names_on_duty(minute_at(step) + at).is_empty() == is_closed
+          }
+        }
+      }
+    }
+  }
+}
+
 // ## Mistakes
 
 test "a mistake is reported with its line" {
