@@ -18,13 +18,12 @@
 - **How much may one address take?** Callers may share a gateway, so one address can fill the line,
   and its 30 windows an hour are more than two receptionists have to give. Nothing limits how often
   it asks for STATUS, and a flood of that slows everyone. Tighter limits would refuse a busy gateway.
-- **Should a closure cover both passes of the hour that's repeated when the clocks go back?** One
-  that ends within that hour ends the first time, so a window can be given in the second pass.
 
 ## Rules that must always hold
 1. If I return within my window, nobody who first called after me is answered while I wait.
 2. A receptionist who is ready never waits while someone is on the line, whoever is due back.
-3. I'm never given a window when the desk is closed, or when its planned staff are all spoken for.
+3. I'm never given a window that touches a closure, on any night of the year, or when the desk's
+   planned staff are all spoken for.
 4. Once I've been given a window, it never moves, and a restart doesn't lose it.
 5. What I say reaches only the person that I'm talking to.
 6. Only my code claims my place, and it's good for one conversation.
@@ -55,7 +54,7 @@
   toward the forecast and windows. The forecast counts every call in progress against those shifts,
   whoever took it. Any receptionist may report anyone's absence.
 - When the clocks go back, a shift or a closure begins and ends the first time that they show its
-  hours.
+  hours. A closure also covers every minute of the second pass at which they show a time within it.
 - A second connection with the same code or token takes over from the first. Messages that the first
   hadn't read are lost.
 - There's room for 1,000 waiting callers, beyond which only returners are let in, and 10,000 codes,

@@ -120,6 +120,7 @@ pub fn Plan.rota(self, now: Minute) -> Rota {
   claim every closure in @closures {
     if @dates_from(now).has(closure.date) {
       result.closures.has(@span_on(closure.date, closure.hours))
+        and if @second_pass(closure) is some(span) { result.closures.has(span) }
     }
   }
 
@@ -130,16 +131,18 @@ pub fn Plan.rota(self, now: Minute) -> Rota {
   closures = @closures.filter(closure => dates.has(closure.date))
   Rota {
     shifts: dates.flat_map(date => @shifts_on(date)),
-    closures: closures.map(closure => @span_on(closure.date, closure.hours)),
+    closures: closures.map(closure => @span_on(closure.date, closure.hours))
+      + closures.filter_map(closure => @second_pass(closure)),
   }
 }
 
-// The dates from today's to the horizon's, and an extra one for when the clocks go forward.
+// The dates from today's to the horizon's, with yesterday's for when the clocks go back over
+// midnight, and an extra one for when they go forward.
 fn Plan.dates_from(self, now: Minute) -> List<time.Date> {
   today = @zone.to_local(minutes.start_of(now)).date
   List.filled_by(
-    rota.horizon_days + 2,
-    days_ahead => today.plus_days(days_ahead) else panic("the year is before 10000"),
+    rota.horizon_days + 3,
+    index => today.plus_days(index - 1) else panic("the year is between 0 and 10000"),
   )
 }
 
@@ -152,13 +155,25 @@ fn Plan.span_on(self, date: time.Date, hours: Hours) -> Span {
   Span { from: @minute_on(date, hours.from), until: @minute_on(date, hours.until) }
 }
 
+// A closure that ends in the hour that the clocks repeat has to close the desk a second time.
+fn Plan.second_pass(self, closure: Closure) -> Span? {
+  :ambiguous(first, second) = @moments_on(closure.date, closure.hours.until) else return none
+  went_back = @zone.next_change(first) else panic("the clocks go back after `first`")
+  until = minutes.of(second)
+  length = closure.hours.until - closure.hours.from
+  Span { from: max(minutes.of(went_back), until - length), until }
+}
+
 // Returns the first minute at which the wall clock shows this time or a later one. So shifts that
 // are apart on the clock stay apart on the day that it changes.
 fn Plan.minute_on(self, date: time.Date, since_midnight: Int) -> Minute {
-  wall = date.start_of_day() + 1m * since_midnight
-  local = zone.LocalTime { date: time.date(wall), time: time.time_of_day(wall) }
-  minutes.of(match @zone.to_moment(local) {
+  minutes.of(match @moments_on(date, since_midnight) {
     :unique(moment) | :ambiguous(moment, _) => moment
     :skipped(before, _) => @zone.next_change(before) else panic("the clocks jump after `before`")
   })
+}
+
+fn Plan.moments_on(self, date: time.Date, since_midnight: Int) -> zone.LocalResult {
+  wall = date.start_of_day() + 1m * since_midnight
+  @zone.to_moment(zone.LocalTime { date: time.date(wall), time: time.time_of_day(wall) })
 }
