@@ -699,6 +699,37 @@ test "an unused code is forgotten a day after its window" {
   })
 }
 
+// ## Second windows
+
+// A takes the window from 08:06 to 08:16, and the scenario is given their RETURN command. B calls
+// after them, and holds.
+fn with_returner(scenario: fn(Str), has_holder: Bool = true) {
+  with_server(plan_text: "mon-fri 08:00-12:00 ann bo", () => {
+    open_desk()
+    set_clock("07T08:00", seconds: 30)
+    offer = take_window("a")
+    expect offer.opens == "07T08:06"
+    set_clock("07T08:01", seconds: 10)
+    if has_holder { _ = send("b", "CALL") }
+    scenario("RETURN {offer.code}")
+  })
+}
+
+test "a late caller who leaves without reading their second window still has their code" {
+  with_returner(come_back => {
+    set_clock("07T08:17", seconds: 10)
+    expect send("a", come_back)[1] == "LATE"
+    _ = write_bytes("a", "LATER\n", 0s)
+    wait(10s)
+    close("a")
+
+    set_clock("07T08:18", seconds: 10)
+    expect send("a", come_back) == ["HELLO", "EARLY", "HOLDING 2 30"]
+    second = offer_in(send("a", "LATER")) else panic("no window was given")
+    expect "RETURN {second.code}" == come_back and second.opens == "07T08:47"
+  })
+}
+
 // ## Absences
 
 test "a reported absence lengthens the wait and thins out new windows, but moves none" {
