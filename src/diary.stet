@@ -54,8 +54,7 @@ pub Diary is saved_state.Stored {
     windows_stay = after.bookings.all_changes(
       before.bookings,
       (_, old_row, new_row) => match (old_row, new_row) {
-        (some(was), some(booking)) =>
-          (booking.code == was.code and booking.slot == was.slot) or now >= was.slot.window.until
+        (some(was), some(booking)) => booking.slot == was.slot or now >= was.slot.window.until
         else => true
       },
     )
@@ -66,12 +65,13 @@ pub Diary is saved_state.Stored {
     codes_stay = after.bookings.all_changes(
       before.bookings,
       (_, old_row, new_row) => match (old_row, new_row) {
+        (some(was), some(booking)) => booking.code == was.code
         (some(was), none) => after.just_used.has(was.code) or now >= was.slot.window.until + 24 * 60
         else => true
       },
     )
     kept_codes_stay =
-      tx.keeps_rule("an unused code can't be removed until a day after its window", codes_stay)
+      tx.keeps_rule("a code stays until it's used, or a day after its latest window", codes_stay)
     proved require kept_codes_stay
 
     none_kept_early = after.bookings.all_changes(
@@ -142,7 +142,7 @@ pub fn Diary.book(edit self, request: Request, now: Minute) -> Booking {
   }
 
   claim if succeeds and old @current_booking(request.ticket, now) is none {
-    result.code == request.code
+    result.code == ((old @bookings).row(request.ticket)?.code else request.code)
       and not result.was_kept
       and result.slot.window.from >= request.earliest
       and result.slot.window.until == result.slot.window.from + 10

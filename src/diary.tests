@@ -30,8 +30,11 @@ fn is_allowed(now: Minute, make_edit: fn(edit Booking)) -> Bool {
 
 test "a window can't be changed until it's over" {
   expect not is_allowed(14, booking => { booking.slot.window.from += 1 })
-  expect not is_allowed(14, booking => { booking.code = "000000000000" })
   expect is_allowed(15, booking => { booking.slot.window.until += 20 })
+}
+
+test "a caller's code can never be changed" {
+  expect not is_allowed(each(0, 14, 15, 15 + 24 * 60), booking => { booking.code = "000000000000" })
 }
 
 test "a code can't be removed until it has been used, or a day has passed" {

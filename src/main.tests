@@ -470,8 +470,7 @@ test "a late returner goes to the back, and can take a new window in place of th
     work_until("07T08:16")
     expect send("a", "RETURN {missed.code}") == ["HELLO", "LATE", "HOLDING 2 0"]
     offer = offer_in(send("a", "LATER")) else panic("no window was given")
-    expect offer.opens == "07T08:22"
-    expect send("old", "RETURN {missed.code}") == ["HELLO", "ERR bad_code"]
+    expect offer == Offer { code: missed.code, opens: "07T08:22" }
     set_clock(offer.opens)
     for who in ["a", "b"] { expect_next(who) }
   })
@@ -1079,7 +1078,7 @@ fn PlainDesk.ask_for_window(edit self, who: Int, phone: Str) {
     expect ringer.code == code and ringer.opens == opens
   } else {
     expect opens > @now + 5  // Part of this minute has gone.
-    if ringer.code is some(missed) { @dead_codes.push(missed) }
+    expect ringer.code is none or ringer.code == code
     ringer.has_kept_window = false
   }
 
