@@ -9,7 +9,7 @@ import ./rota { Rota }
 import ./windows { Slot }
 
 const max_bookings = 10_000
-const minutes_to_keep_code = 24 * 60  // after its window ends
+const minutes_to_keep_code = 24 * 60  // after its latest window ends
 
 const recent_call_count = 20
 const first_guess_at_call_length = 4m
@@ -123,7 +123,7 @@ pub fn Diary.current_booking(self, ticket: Ticket, now: Minute) -> Booking? {
   if now < booking.slot.window.until { booking } else { none }
 }
 
-// What it takes to give a caller a window.
+// What it takes to give a caller a window. `code` is for one who has none yet.
 pub data Request { ticket: Ticket, code: Code, staff: Rota, earliest: Minute, length: Int }
 
 // Gives the caller a window, in place of any that they've missed. If they still have one, it
@@ -164,7 +164,11 @@ pub fn Diary.book(edit self, request: Request, now: Minute) -> Booking {
 
   slot = windows.choose(request.staff, @reserved_time(), request.earliest, request.length)
     else fail Refusal.no_window
-  booking = Booking { code: request.code, slot }
+  booking = match @bookings.get(request.ticket) {
+    some(earlier) => Booking { code: earlier.code, slot }
+    none => Booking { code: request.code, slot }
+  }
+
   @bookings.put(request.ticket, booking)
   booking
 }

@@ -729,6 +729,19 @@ test "a late caller who leaves without reading their second window still has the
   })
 }
 
+test "a code is forgotten a day after its latest window" {
+  with_returner(come_back => {
+    set_clock("07T08:17", seconds: 10)
+    expect offer_in(send("a", "{come_back}\nLATER"))?.opens == "07T08:47"
+    close("a")
+    set_clock("08T08:55")
+    wait(1m)
+    expect send("a", come_back)[1] == "LATE"
+    wait(2m)
+    expect send("again", come_back) == ["HELLO", "ERR bad_code"]
+  })
+}
+
 // ## Absences
 
 test "a reported absence lengthens the wait and thins out new windows, but moves none" {
