@@ -742,6 +742,21 @@ test "a code is forgotten a day after its latest window" {
   })
 }
 
+test "someone who kept their window still has their place after taking another" {
+  with_returner(come_back => {
+    set_clock("07T08:07", seconds: 10)
+    expect send("a", come_back)[1] == "ON_TIME"
+    set_clock("07T08:17", seconds: 10)
+    second = offer_in(send("a", "LATER")) else panic("no window was given")
+    expect "RETURN {second.code}" == come_back and second.opens == "07T08:47"
+    close("a")
+
+    set_clock("07T08:18", seconds: 10)
+    expect send("a", come_back) == ["HELLO", "ON_TIME", "HOLDING 1 30"]
+    for who in ["a", "b"] { expect_next(who) }
+  })
+}
+
 // ## Absences
 
 test "a reported absence lengthens the wait and thins out new windows, but moves none" {
