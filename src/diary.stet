@@ -74,6 +74,16 @@ pub Diary is saved_state.Stored {
       tx.keeps_rule("a code stays until it's used, or a day after its latest window", codes_stay)
     proved require kept_codes_stay
 
+    places_stay = after.bookings.all_changes(
+      before.bookings,
+      (_, old_row, new_row) => match (old_row, new_row) {
+        (some(was), some(booking)) => booking.was_kept or not was.was_kept
+        else => true
+      },
+    )
+    kept_places_stay = tx.keeps_rule("a place that was kept lasts as long as its code", places_stay)
+    proved require kept_places_stay
+
     none_kept_early = after.bookings.all_changes(
       before.bookings,
       (_, old_row, new_row) => match new_row {
@@ -143,7 +153,7 @@ pub fn Diary.book(edit self, request: Request, now: Minute) -> Booking {
 
   claim if succeeds and old @current_booking(request.ticket, now) is none {
     result.code == ((old @bookings).row(request.ticket)?.code else request.code)
-      and not result.was_kept
+      and result.was_kept == ((old @bookings).row(request.ticket)?.was_kept else false)
       and result.slot.window.from >= request.earliest
       and result.slot.window.until == result.slot.window.from + 10
   }

@@ -14,11 +14,14 @@ fn diary_with_window() -> Diary {
 
 // Returns whether the rules allow this change to `diary_with_window`.
 fn is_change_allowed(now: Minute, make_change: fn(edit Diary)) -> Bool {
-  before = diary_with_window()
-  var after = copy before, tx = saved_state.fake_tx("", minutes.start_of(now))
+  diary_with_window().allows(now, make_change)
+}
+
+fn Diary.allows(self, now: Minute, make_change: fn(edit Diary)) -> Bool {
+  var after = copy self, tx = saved_state.fake_tx("", minutes.start_of(now))
   make_change(edit after)
   tx.skip_proof()
-  saved_state.run_rules(before, after, edit tx)
+  saved_state.run_rules(self, after, edit tx)
   tx.broken_rule is none
 }
 
@@ -51,12 +54,21 @@ test "a window can't be marked as kept before it opens" {
   expect is_allowed(5, booking => { booking.was_kept = true })
 }
 
-test "news of a window that was kept doesn't count toward the one that replaced it" {
+test "a place that was kept can't be taken away" {
+  var kept = diary_with_window()
+  kept.record_all([(1, :kept_window(5))], 5)
+  expect not kept.allows(each(5, 15, 99), diary => {
+    _ = diary.bookings.update(1, booking => { booking.was_kept = false })
+  })
+}
+
+test "news of a window that was kept still counts once that window has been replaced" {
   var diary = diary_with_window()
   _ = diary.book(request(1, 20), 15)
-  diary.record_all([(1, :kept_window(14))], each(19, 20))
+  now = each(19, 20)
+  diary.record_all([(1, :kept_window(4))], now)
   expect diary.find_code(code)?.1.was_kept == false
-  diary.record_all([(1, :kept_window(20))], 20)
+  diary.record_all([(1, :kept_window(each(5, 14)))], now)
   expect diary.find_code(code)?.1.was_kept == true
 }
 

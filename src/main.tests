@@ -656,7 +656,7 @@ test "someone who was in a conversation throughout their window has kept it" {
   })
 }
 
-test "a window that was kept doesn't count for its replacement, however soon its caller is back" {
+test "a place that was kept outlasts a new window, however soon its caller is back" {
   with_server(() => {
     open_desk()
     first = take_window("a")
@@ -670,7 +670,7 @@ test "a window that was kept doesn't count for its replacement, however soon its
     wait(200ms * each(0..5))
     second = offer_in(send("a", "RETURN {first.code}\nLATER")) else panic("no window was given")
     close("a")
-    expect send("a", "RETURN {second.code}") == ["HELLO", "EARLY", "HOLDING 2 0"]
+    expect send("a", "RETURN {second.code}") == ["HELLO", "ON_TIME", "HOLDING 1 0"]
   })
 }
 
@@ -1107,7 +1107,6 @@ fn PlainDesk.ask_for_window(edit self, who: Int, phone: Str) {
   } else {
     expect opens > @now + 5  // Part of this minute has gone.
     expect ringer.code is none or ringer.code == code
-    ringer.has_kept_window = false
   }
 
   @owe(phone, reply)
