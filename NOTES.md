@@ -27,7 +27,7 @@
 4. Once I've been given a window, it never moves, and a restart doesn't lose it.
 5. What I say reaches only the person that I'm talking to.
 6. Only my code claims my place, and it's good for one conversation.
-7. Taking another window never costs me my code.
+7. Taking another window never costs me my code, or a place that I have kept.
 
 ## Other rules
 - A window reserves one receptionist, from when it opens, for one and a half average calls, rounded
@@ -36,10 +36,11 @@
   would have got an answer. The desk looks about three weeks ahead.
 - A window ends as its end time begins, so 08:15:00 is late for 08:05 to 08:15.
 - Asking again gives the same window. Once it's over, asking gives a new window with the same code.
-- Someone who was on the line during their window, holding or talking, keeps their place for as long
-  as their code is good, even after the window ends. Taking a new window gives that up until the new
-  one opens. A crash can forget that a window was kept or a code was used, if that was in the last
-  second or while the disk was failing.
+- Someone who was on the line during a window of theirs, holding or talking, keeps their place for
+  as long as their code is good. They hear ON_TIME on any return, even before a new window opens.
+  Someone who is already on the line is noticed within a second of their window's opening.
+- A crash can forget that a window was kept or a code was used, if that was in the last second or
+  while the disk was failing.
 - An early returner who is already talking when their window opens isn't told ON_TIME.
 - A code is used up when a conversation in which its caller spoke is ended by the caller's hanging up
   or by END. An unused one is forgotten a day after its latest window.

@@ -18,9 +18,16 @@ const first_guess_at_call_length = 4m
 // windows.
 const longest_call_counted = 1h
 
-// `was_kept` is set once the caller has been on the line during their window. They then have their
-// place until they're served, even if they're cut off after the window has ended.
-pub data Booking { code: Code, slot: Slot, was_kept: Bool = false }
+// `was_kept` is set once the caller has been on the line during a window of theirs. They then have
+// their place for as long as their code is good.
+pub data Booking {
+  code: Code,
+  slot: Slot,  // their latest window
+  was_kept: Bool = false,
+  first_opened: Minute? = none,  // when their first window opened, if this is a later one
+}
+
+pub fn Booking.first_opens(self) -> Minute { @first_opened else @slot.window.from }
 
 pub data Absence { back: Minute }
 
@@ -77,7 +84,8 @@ pub Diary is saved_state.Stored {
     places_stay = after.bookings.all_changes(
       before.bookings,
       (_, old_row, new_row) => match (old_row, new_row) {
-        (some(was), some(booking)) => booking.was_kept or not was.was_kept
+        (some(was), some(booking)) =>
+          (booking.was_kept or not was.was_kept) and booking.first_opens() == was.first_opens()
         else => true
       },
     )
@@ -88,11 +96,12 @@ pub Diary is saved_state.Stored {
       before.bookings,
       (_, old_row, new_row) => match new_row {
         some(booking) =>
-          not booking.was_kept or now >= booking.slot.window.from or old_row == new_row
+          not booking.was_kept or now >= booking.first_opens() or old_row?.was_kept == true
         none => true
       },
     )
-    kept_none_kept_early = tx.keeps_rule("a window can't be kept before it opens", none_kept_early)
+    kept_none_kept_early =
+      tx.keeps_rule("a place can't be kept before its first window opens", none_kept_early)
     proved require kept_none_kept_early
   }
 }
@@ -136,7 +145,7 @@ pub fn Diary.current_booking(self, ticket: Ticket, now: Minute) -> Booking? {
 // What it takes to give a caller a window. `code` is for one who has none yet.
 pub data Request { ticket: Ticket, code: Code, staff: Rota, earliest: Minute, length: Int }
 
-// Gives the caller a window, in place of any that they've missed. If they still have one, it
+// Gives the caller a window, in place of any that's over. If they still have one, it
 // stands.
 pub fn Diary.book(edit self, request: Request, now: Minute) -> Booking {
   claim if succeeds { @bookings.row(request.ticket) == result }
@@ -152,10 +161,17 @@ pub fn Diary.book(edit self, request: Request, now: Minute) -> Booking {
   }
 
   claim if succeeds and old @current_booking(request.ticket, now) is none {
-    result.code == ((old @bookings).row(request.ticket)?.code else request.code)
-      and result.was_kept == ((old @bookings).row(request.ticket)?.was_kept else false)
-      and result.slot.window.from >= request.earliest
+    result.slot.window.from >= request.earliest
       and result.slot.window.until == result.slot.window.from + 10
+  }
+
+  // Taking another window changes nothing else about a caller.
+  claim if succeeds {
+    match (old @bookings).row(request.ticket) {
+      some(was) => result == Booking { ..was, slot: result.slot, first_opened: result.first_opened }
+        and result.first_opens() == was.first_opens()
+      none => result == Booking { code: request.code, slot: result.slot }
+    }
   }
 
   // Nobody is refused while there's room for their code, and a window for them within 20 days.
@@ -175,7 +191,7 @@ pub fn Diary.book(edit self, request: Request, now: Minute) -> Booking {
   slot = windows.choose(request.staff, @reserved_time(), request.earliest, request.length)
     else fail Refusal.no_window
   booking = match @bookings.get(request.ticket) {
-    some(earlier) => Booking { code: earlier.code, slot }
+    some(earlier) => Booking { ..earlier, slot, first_opened: earlier.first_opens() }
     none => Booking { code: request.code, slot }
   }
 
@@ -232,8 +248,8 @@ pub fn Diary.record_all(edit self, entries: [(Ticket, Entry)], now: Minute) {
 // A ticket's booking is as it was, unless its code has just been used or its window has been kept.
 spec fn Diary.accounts_for(self, old_row: Booking?, ticket: Ticket, now: Minute) -> Bool {
   match (old_row, @bookings.row(ticket)) {
-    (some(was), some(booking)) => booking == was
-      or (booking == Booking { ..was, was_kept: true } and now >= was.slot.window.from)
+    (some(was), some(booking)) =>
+      booking == was or (booking == Booking { ..was, was_kept: true } and now >= was.first_opens())
     (some(was), none) => @just_used.has(was.code)
     (none, new_row) => new_row is none
   }
@@ -243,14 +259,14 @@ fn Diary.record(edit self, ticket: Ticket, entry: Entry, now: Minute) {
   claim @bookings.differs_only_at(old @bookings, ticket)
   claim @bookings.row(ticket) == match ((old @bookings).row(ticket), entry) {
     (some(was), :kept_window(at)) =>
-      some(Booking { ..was, was_kept: was.was_kept or min(at, now) >= was.slot.window.from })
+      some(Booking { ..was, was_kept: was.was_kept or min(at, now) >= was.first_opens() })
     else => none
   }
 
   match entry {
-    // Since the entry was made, its window may have been replaced, or the clock set back.
+    // Since the entry was made, the clock may have been set back.
     :kept_window(at) => _ = @bookings.update(ticket, booking => {
-      if min(at, now) >= booking.slot.window.from { booking.was_kept = true }
+      if min(at, now) >= booking.first_opens() { booking.was_kept = true }
     })
     :served(length) => {
       if @bookings.get(ticket) is some(booking) { @just_used.push(booking.code) }

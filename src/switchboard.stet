@@ -257,11 +257,11 @@ pub fn Switchboard.come_back(
   claim fails == (old self).is_served(ticket)
   claim if succeeds { @is_current(result) and result.party == :caller(ticket) }
 
-  // Someone who is in their window, or has kept it, has the place of their first call. Anyone else
+  // Someone who is in their window, or has kept one, has the place of their first call. Anyone else
   // goes to the back, and if they're early, is due when it opens.
   spec has_place = booking.slot.window.from <= now < booking.slot.window.until
     or booking.was_kept
-    or ((old self).entry_of(ticket) is some(:kept_window(at)) and at >= booking.slot.window.from)
+    or ((old self).entry_of(ticket) is some(:kept_window(at)) and at >= booking.first_opens())
   claim if succeeds and not old @line.has_caller(ticket) {
     any caller: Caller {
       @line.holds(caller)
@@ -285,7 +285,7 @@ pub fn Switchboard.come_back(
   entry: Entry? = @unsaved.get(ticket)
   if entry is some(:served(_)) { fail Refusal.bad_code }
   window = booking.slot.window
-  was_kept = booking.was_kept or (entry is some(:kept_window(at)) and at >= window.from)
+  was_kept = booking.was_kept or (entry is some(:kept_window(at)) and at >= booking.first_opens())
   timing: Timing = if was_kept { :on_time } else { timing_of(window, now) }
   if timing is :on_time { @unsaved.put(ticket, :kept_window(now)) }
 
