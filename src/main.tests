@@ -757,6 +757,26 @@ test "someone who kept their window still has their place after taking another" 
   })
 }
 
+test "a caller who rings back while their second window waits for the disk is given it" {
+  with_returner(come_back => {
+    set_clock("07T08:17")
+    _ = send("a", come_back)
+    set_disk_fault(:slow(30s))
+    if each(false, true) { _ = send("bo", "ABSENT bo 0") }  // The window then waits its turn.
+    _ = send("a", "LATER")
+    hangs_up = each(true, false)
+    if hangs_up { close("a") }
+    wait(4s)
+    expect send("again", come_back)[1] == if hangs_up { "LATE" } else { "RESUMED" }
+
+    set_disk_fault(:ok)
+    wait(40s)
+    second = offer_in(hear("again").filter(line => line.starts_with("WINDOW")))
+    set_clock(second?.opens else panic("no window was given"))
+    for who in ["again", "b"] { expect_next(who) }
+  })
+}
+
 // ## Absences
 
 test "a reported absence lengthens the wait and thins out new windows, but moves none" {
