@@ -1,6 +1,7 @@
 // Carries out commands. A reply goes through the party's outbox, to keep its order among notices.
 import error
 import shared_state
+import tasks
 import server/listener
 import server/rate
 import server/rules
@@ -166,15 +167,25 @@ fn give_window(staff_plan: Plan, quota: Quota, ticket: Ticket) {
 
   live = snapshot(staff_plan)
   if not live.line.waiting.any(caller => caller.ticket == ticket) { fail Refusal.talking }
-  if database.state().current_booking(ticket, minutes.of(Clock.now())) is none { quota.spend() }
+  needs_window = database.state().current_booking(ticket, minutes.of(Clock.now())) is none
+  if needs_window { quota.spend() }
 
-  code = codes.draw()
-  booking = database.change(rules.no_caller(), (saved, tx) => {
-    outlook.book_window(staff_plan, edit saved, live, ticket, code, tx.now)
-  })
+  // Someone who has a code can be back on another connection before their next window is saved.
+  booking = if needs_window and database.state().bookings.has(ticket) {
+    tasks.uncanceled(forever, () => save_window(staff_plan, live, ticket))
+  } else {
+    save_window(staff_plan, live, ticket)
+  }
 
   shared_state.change(
     Live,
     (board, tx) => board.give_window(edit tx, ticket, booking.code, booking.slot.window),
   )
+}
+
+fn save_window(staff_plan: Plan, live: Snapshot, ticket: Ticket) -> diary.Booking {
+  code = codes.draw()
+  database.change(rules.no_caller(), (saved, tx) => {
+    outlook.book_window(staff_plan, edit saved, live, ticket, code, tx.now)
+  })
 }
