@@ -777,6 +777,30 @@ test "a caller who rings back while their second window waits for the disk is gi
   })
 }
 
+// ## Silent turns
+
+// Returns what A hears on coming back, before Ann answers them.
+fn return_and_be_answered(come_back: Str) -> Text {
+  greeting = copy send("a", come_back)[1]
+  expect send("ann", "NEXT").last() == "CALLER 3"
+  expect hear("a") == ["CONNECTED ann"]
+  greeting
+}
+
+test "reconnecting during a call doesn't start its two minutes again" {
+  with_returner(come_back => {
+    set_clock("07T08:06", seconds: 18)
+    expect return_and_be_answered(come_back) == "ON_TIME"
+    set_clock("07T08:07", seconds: 50)
+    expect send("again", come_back) == ["HELLO", "RESUMED", "CONNECTED ann"]
+    set_clock("07T08:08", seconds: 15)
+    expect hear("again") == []
+    wait(10s)
+    expect hear("again") == ["BYE silent"]
+    expect hear("ann") == ["ENDED silent"]
+  })
+}
+
 // ## Absences
 
 test "a reported absence lengthens the wait and thins out new windows, but moves none" {
