@@ -277,6 +277,10 @@ pub fn Switchboard.come_back(
   }
 
   claim if old @line.has_caller(ticket) { @line == old @line }
+  claim if old @line.call_of_caller(ticket) is not none {
+    @has_spoken(:caller(ticket)) == old @has_spoken(:caller(ticket))
+  }
+
   claim if succeeds {
     @entry_of(ticket)
       == if has_place { some(Entry.kept_window(now)) } else { (old self).entry_of(ticket) }
@@ -512,6 +516,11 @@ pub fn Switchboard.end_call(edit self, edit tx: Tx, name: Str) {
 }
 
 pub fn Switchboard.end_silent_calls(edit self, edit tx: Tx, now: Moment) {
+  // A call is ended just when it began two minutes ago, and its caller has yet to speak.
+  claim every call: Call {
+    @line.calls.has(call) == ((old @line.calls).has(call) and not (old self).is_overdue(call, now))
+  }
+
   for call in copy @line.calls {
     invariant every caller in old @line.waiting { @line.waiting.has(caller) }
 
@@ -523,6 +532,10 @@ pub fn Switchboard.end_silent_calls(edit self, edit tx: Tx, now: Moment) {
     @tell(edit tx, :caller(call.caller.ticket), :goodbye(:silent))
     @finish(edit tx, call, :silent, has_spoken: false)
   }
+}
+
+spec fn Switchboard.is_overdue(self, call: Call, now: Moment) -> Bool {
+  not @has_spoken(:caller(call.caller.ticket)) and now - call.began >= 2m
 }
 
 // This is only meaningful for a caller who is in a call.
