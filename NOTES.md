@@ -44,9 +44,9 @@
 - An early returner who is already talking when their window opens isn't told ON_TIME.
 - A code is used up when a conversation in which its caller spoke is ended by the caller's hanging up
   or by END. An unused one is forgotten a day after its latest window.
-- A caller who says nothing for two minutes after being answered is disconnected. Reconnecting
-  starts the two minutes again. A connection is also closed if it's silent for a minute before its
-  first line, or for five in the middle of a line.
+- A caller who says nothing for two minutes after being answered is disconnected, even if they
+  reconnect meanwhile. A connection is also closed if it's silent for a minute before its first
+  line, or for five in the middle of a line.
 - A restart ends all connections, and a holder who has no code loses their place.
 - The average call is that of the last 20, each counting for an hour at most. A new desk assumes four
   minutes for those that it hasn't had yet.

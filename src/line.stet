@@ -297,7 +297,7 @@ pub fn Line.remove_receptionist(edit self, name: Str) -> Call? {
   ended
 }
 
-proof fn in_one_call(calls: [Call], call: Call) {
+pub proof fn in_one_call(calls: [Call], call: Call) {
   require calls.has(call), calls.count(each => each.caller.ticket == call.caller.ticket) <= 1
   claim every other in calls { other == call or other.caller.ticket != call.caller.ticket }
 }

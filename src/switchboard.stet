@@ -31,7 +31,7 @@ data Phone {
   session_id: Int,
   outbox: List<Notice> = [],
   last_worked: Moment,  // when the session began, or a receptionist last finished a call or paused
-  speak_by: Moment? = none,  // set while a caller who has been answered has yet to speak
+  has_spoken: Bool = false,  // whether a caller has said anything since they were last answered
 }
 
 fn Phone.deliver(edit self, edit tx: Tx, notice: Notice) {
@@ -303,8 +303,8 @@ pub fn Switchboard.come_back(
 
   @tell(edit tx, session.party, :resumed)
   call = @line.call_of_caller(ticket) else return session
-  @connect_caller(edit tx, call)
-  if has_spoken { @phones.at_to_edit(session.party).speak_by = none }
+  @phones.at_to_edit(session.party).has_spoken = has_spoken
+  @tell(edit tx, session.party, :connected(call.receptionist))
   session
 }
 
@@ -389,15 +389,9 @@ fn Switchboard.join_line(edit self, edit tx: Tx, caller: Caller) {
 fn Switchboard.introduce(edit self, edit tx: Tx, call: Call) {
   claim @has_same_sessions(old self) and @line == old @line and identical(@unsaved, old @unsaved)
 
-  @connect_caller(edit tx, call)
-  @tell(edit tx, :receptionist(call.receptionist), :caller(call.caller.ticket))
-}
-
-fn Switchboard.connect_caller(edit self, edit tx: Tx, call: Call) {
-  claim @has_same_sessions(old self) and @line == old @line and identical(@unsaved, old @unsaved)
-
-  @phones.at_to_edit(:caller(call.caller.ticket)).speak_by = Clock.now() + longest_silence
+  @phones.at_to_edit(:caller(call.caller.ticket)).has_spoken = false
   @tell(edit tx, :caller(call.caller.ticket), :connected(call.receptionist))
+  @tell(edit tx, :receptionist(call.receptionist), :caller(call.caller.ticket))
 }
 
 // ## Receptionists
@@ -488,7 +482,7 @@ pub fn Switchboard.say(edit self, edit tx: Tx, speaker: Party, message: Str) {
   }
 
   if @phones.at(listener).outbox.size >= max_unread_notices { fail Refusal.too_fast }
-  @phones.at_to_edit(speaker).speak_by = none
+  @phones.at_to_edit(speaker).has_spoken = true
   @phones.at_to_edit(listener).deliver(edit tx, :said(message))
 }
 
@@ -521,17 +515,42 @@ pub fn Switchboard.end_silent_calls(edit self, edit tx: Tx, now: Moment) {
     @line.calls.has(call) == ((old @line.calls).has(call) and not (old self).is_overdue(call, now))
   }
 
-  for call in copy @line.calls {
+  while @find_silent_call(now) is some(call) {
     invariant every caller in old @line.waiting { @line.waiting.has(caller) }
+    invariant every party: Party { @has_spoken(party) == (old self).has_spoken(party) }
+    invariant every each in @line.calls { (old @line.calls).has(each) }
+    invariant every each in old @line.calls {
+      @line.calls.has(each) or (old self).is_overdue(each, now)
+    }
 
-    prove every caller in old @line.waiting { caller.ticket != call.caller.ticket }
-
-    speak_by = @phones.at(:caller(call.caller.ticket)).speak_by else continue
-    if now < speak_by { continue }
-    _ = @line.remove_caller(call.caller.ticket)
-    @tell(edit tx, :caller(call.caller.ticket), :goodbye(:silent))
-    @finish(edit tx, call, :silent, has_spoken: false)
+    @end_silent_call(edit tx, call)
   }
+}
+
+fn Switchboard.find_silent_call(self, now: Moment) -> Call? {
+  claim match result {
+    some(call) => @line.calls.has(call) and @is_overdue(call, now)
+    none => every call in @line.calls { not @is_overdue(call, now) }
+  }
+
+  @line.calls.first_where(
+    call => not @has_spoken(:caller(call.caller.ticket)) and now - call.began >= longest_silence
+  )
+}
+
+fn Switchboard.end_silent_call(edit self, edit tx: Tx, call: Call) {
+  proved require @line.calls.has(call)
+  claim every caller in old @line.waiting { @line.waiting.has(caller) }
+  claim every party: Party { @has_spoken(party) == (old self).has_spoken(party) }
+  claim every each: Call {
+    @line.calls.has(each) == ((old @line.calls).has(each) and each != call)
+  }
+
+  prove every caller in old @line.waiting { caller.ticket != call.caller.ticket }
+  proof line.in_one_call(@line.calls, call)
+  _ = @line.remove_caller(call.caller.ticket)
+  @tell(edit tx, :caller(call.caller.ticket), :goodbye(:silent))
+  @finish(edit tx, call, :silent, has_spoken: false)
 }
 
 spec fn Switchboard.is_overdue(self, call: Call, now: Moment) -> Bool {
@@ -540,7 +559,7 @@ spec fn Switchboard.is_overdue(self, call: Call, now: Moment) -> Bool {
 
 // This is only meaningful for a caller who is in a call.
 fn Switchboard.has_spoken(self, party: Party) -> Bool {
-  @phones.get(party) is some(phone) and phone.speak_by is none
+  @phones.get(party) is some(phone) and phone.has_spoken
 }
 
 // A caller who never spoke hasn't been served, so their code is still good. They may have been
