@@ -801,6 +801,70 @@ test "reconnecting during a call doesn't start its two minutes again" {
   })
 }
 
+test "a second silent turn uses up a code, and neither counts toward the average call" {
+  with_returner(come_back => {
+    for (answered, seconds) in [("07T08:06", 18), ("07T08:08", 40)] {
+      set_clock(answered, seconds)
+      expect return_and_be_answered(come_back) == "ON_TIME"
+      wait(122s)
+      expect hear("a") == ["BYE silent"]
+      close("a")
+    }
+
+    set_clock("07T08:11", seconds: 20)
+    expect send("late", come_back) == ["HELLO", "ERR bad_code"]
+    expect send("ann", "NEXT\nSTATUS") == ["ENDED silent", "CALLER 6", "DESK 0 0 1 240"]
+    expect hear("b").last() == "CONNECTED ann"
+    expect send("a", "CALL")[1].starts_with("HOLDING 1 ")
+  })
+}
+
+test "hanging up and END both make silent turns, and a restart doesn't lose count" {
+  with_returner(come_back => {
+    set_clock("07T08:06", seconds: 18)
+    _ = return_and_be_answered(come_back)
+    set_clock("07T08:08", seconds: 10)
+    close("a")
+    set_clock("07T08:08", seconds: 30)
+    if each(false, true) { power_loss() }
+    start([])
+    close("ann")
+    sign_in("ann")
+
+    expect return_and_be_answered(come_back) == "ON_TIME"
+    expect send("ann", "END") == ["ENDED done"]
+    expect send("again", come_back) == ["HELLO", "ERR bad_code"]
+  })
+}
+
+test "a call isn't a silent turn if its receptionist is cut off" {
+  with_returner(come_back => {
+    set_clock("07T08:06", seconds: 10)
+    _ = return_and_be_answered(come_back)
+    close("ann")
+    expect send("bo", "NEXT") == ["CALLER 3"]
+    close("a")
+    set_clock("07T08:07", seconds: 10)
+    expect send("a", come_back)[1] == "ON_TIME"
+  })
+}
+
+test "silent turns don't count if they begin before the first window opens" {
+  with_returner(has_holder: false, come_back => {
+    for moment in ["07T08:01", "07T08:02", "07T08:05"] {
+      set_clock(moment, seconds: 10)
+      expect return_and_be_answered(come_back) == "EARLY"
+      if moment == "07T08:05" { set_clock("07T08:06") }
+      close("a")
+    }
+
+    set_clock("07T08:07", seconds: 10)
+    expect return_and_be_answered(come_back) == "ON_TIME"
+    close("a")
+    expect send("a", come_back)[1] == "ON_TIME"
+  })
+}
+
 // ## Absences
 
 test "a reported absence lengthens the wait and thins out new windows, but moves none" {
