@@ -865,6 +865,58 @@ test "silent turns don't count if they begin before the first window opens" {
   })
 }
 
+type SilentEnding = time_runs_out | hang_up | quit | end
+type Interlude = nothing | full_disk | new_window | power_loss | shutdown_in_call
+
+fn take_silent_turn(come_back: Str, ending: SilentEnding) {
+  _ = return_and_be_answered(come_back)
+  match ending {
+    :time_runs_out => wait(122s)
+    :hang_up => {}
+    :quit => _ = send("a", "QUIT")
+    :end => _ = send("ann", "END")
+  }
+
+  close("a")
+}
+
+test "a code is good for just two silent turns, however they end and whatever comes between" {
+  set_time_limit(120s)
+  with_returner(has_holder: false, come_back => {
+    ending = each(SilentEnding.all)
+    set_clock(each("07T08:06", "07T08:16"))  // on time, or late
+    interlude = each(Interlude.all)
+    if interlude is :full_disk { set_disk_fault(:full) }
+    take_silent_turn(come_back, ending)
+    match interlude {
+      :nothing | :full_disk => {}
+      :new_window => {
+        set_clock("07T08:20")
+        expect offer_in(send("a", "{come_back}\nLATER")) is some(offer) and offer.opens > "07T08:20"
+        close("a")
+      }
+      :power_loss | :shutdown_in_call => {
+        if interlude is :power_loss {
+          wait(2s)
+          power_loss()
+        } else {
+          _ = return_and_be_answered(come_back)
+        }
+
+        start([])
+        for who in ["a", "ann"] { close(who) }
+        sign_in("ann")
+      }
+    }
+
+    take_silent_turn(come_back, ending)
+    expect send("at once", come_back) == ["HELLO", "ERR bad_code"]
+    set_disk_fault(:ok, optional: true)
+    start([])
+    expect send("after a restart", come_back) == ["HELLO", "ERR bad_code"]
+  })
+}
+
 // ## Absences
 
 test "a reported absence lengthens the wait and thins out new windows, but moves none" {
@@ -1128,11 +1180,14 @@ data Ringer {
   first_call: Int = 0,
   place: Int = 0,
   code: Text? = none,
+  first_opens: Int? = none,
   opens: Int = 0,
   awaits_window: Bool = false,
   has_kept_window: Bool = false,
   talks_to: Text? = none,
+  answered: Int = 0,
   has_spoken: Bool = false,
+  silent_turns: Int = 0,
 }
 
 // A model that's written from README.md and NOTES.md, and shares no code with the server. It takes
@@ -1177,7 +1232,12 @@ fn PlainDesk.end_call(edit self, who: Int, ending: Str) {
   ringer = copy @ringers[who]
   if ringer.talks_to is some(name) {
     @owe(@staff[name], "ENDED {ending}")
-    if ringer.has_spoken and @ringers[who].code.take() is some(code) { @dead_codes.push(code) }
+    if not ringer.has_spoken and ringer.first_opens is some(opens) and opens <= ringer.answered {
+      @ringers[who].silent_turns += 1
+    }
+
+    is_used_up = ringer.has_spoken or @ringers[who].silent_turns == 2
+    if is_used_up and @ringers[who].code.take() is some(code) { @dead_codes.push(code) }
   }
 
   @ringers[who] = Ringer { ..@ringers[who], phone: none, talks_to: none, awaits_window: false }
@@ -1218,6 +1278,7 @@ fn PlainDesk.ask_for_window(edit self, who: Int, phone: Str) {
   }
 
   @owe(phone, reply)
+  if ringer.first_opens is none { ringer.first_opens = opens }
   @ringers[who] = Ringer { ..ringer, code: copy code, opens, awaits_window: true }
 }
 
@@ -1336,7 +1397,7 @@ fn PlainDesk.compare(edit self) {
     name = @ready.remove(0)
     @owe(@ringers[who].phone, "CONNECTED {name}")
     @owe(@staff[name], "CALLER")
-    @ringers[who] = Ringer { ..@ringers[who], talks_to: name, has_spoken: false }
+    @ringers[who] = Ringer { ..@ringers[who], talks_to: name, answered: @now, has_spoken: false }
   }
 
   move_clock(eight_o_clock() + 1m * @now - Moment.from_ms(checkpoint().at))
