@@ -7,9 +7,6 @@
   stands, even if a later plan closes the desk then. Its caller can return and hold in their place.
 - **How much room is left for people who hold?** The spec gives no figure. Windows take at most two
   thirds of the receptionists' time.
-- **Should a returner who is answered and never speaks lose their place?** They keep it, since they
-  may have had a bad line. But one code can then take every turn of a receptionist's, for two
-  minutes each. They could instead go to the back after a second silence.
 - **Should a connection that breaks in mid-conversation use up its code?** It does if its caller has
   spoken, since a break can look just like a hang-up. The code could instead last a few minutes
   more, which would let it be used for a second conversation.
@@ -28,6 +25,8 @@
 5. What I say reaches only the person that I'm talking to.
 6. Only my code claims my place, and it's good for one conversation.
 7. Taking another window never costs me my code, or a place that I have kept.
+8. Once their first window has opened, a caller who never speaks gets two silent turns at most from
+   their code, of two minutes each.
 
 ## Other rules
 - A window reserves one receptionist, from when it opens, for one and a half average calls, rounded
@@ -39,11 +38,17 @@
 - Someone who was on the line during a window of theirs, holding or talking, keeps their place for
   as long as their code is good. They hear ON_TIME on any return, even before a new window opens.
   Someone who is already on the line is noticed within a second of their window's opening.
-- A crash can forget that a window was kept or a code was used, if that was in the last second or
-  while the disk was failing.
+- A crash can forget a kept window, a silent turn or that a code was used, if that was in the last
+  second or while the disk was failing.
 - An early returner who is already talking when their window opens isn't told ON_TIME.
 - A code is used up when a conversation in which its caller spoke is ended by the caller's hanging up
   or by END. An unused one is forgotten a day after its latest window.
+- A silent turn is a call that ends before its caller has said anything in it, whether by the two
+  minutes' silence, their hanging up or END. A SAY that's refused isn't speech. A call that ends by
+  a shutdown, or because the receptionist is cut off, isn't a silent turn.
+- Only silent turns that begin once the caller's first window has opened count. The first costs
+  nothing, and the second uses up the code. The count lasts through a new window and a restart, and
+  no silent turn counts toward the average call.
 - A caller who says nothing for two minutes after being answered is disconnected, even if they
   reconnect meanwhile. A connection is also closed if it's silent for a minute before its first
   line, or for five in the middle of a line.

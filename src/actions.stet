@@ -55,7 +55,8 @@ pub fn is_current(session: Session) -> Bool {
 
 pub fn hang_up(session: Session) {
   is_shutdown = listener.is_stopping()
-  shared_state.change(Live, (board, tx) => board.hang_up(edit tx, session, is_shutdown))
+  saved = database.state()
+  shared_state.change(Live, (board, tx) => board.hang_up(edit tx, session, is_shutdown, saved))
 }
 
 // Tells a caller where they stand, unless they were answered at once.
@@ -83,7 +84,7 @@ pub fn run(staff_plan: Plan, quota: Quota, party: Party, command: Command?) {
   claim before Switchboard.give_window(_, _, ticket, _, _) { party == :caller(ticket) }
   claim before Switchboard.answer_next(_, _, name) { party == :receptionist(name) }
   claim before Switchboard.pause(_, name) { party == :receptionist(name) }
-  claim before Switchboard.end_call(_, _, name) { party == :receptionist(name) }
+  claim before Switchboard.end_call(_, _, name, _) { party == :receptionist(name) }
   claim before report_absence(_, _, _) { party is :receptionist(_) }
 
   // Only an errand waits for the disk.
@@ -117,8 +118,10 @@ fn dispatch(staff_plan: Plan, quota: Quota, party: Party, command: Command?) {
       shared_state.change(Live, (board, _) => board.pause(name))
       tell(party, :ok)
     }
-    (:receptionist(name), :end) =>
-      shared_state.change(Live, (board, tx) => board.end_call(edit tx, name))
+    (:receptionist(name), :end) => {
+      saved = database.state()
+      shared_state.change(Live, (board, tx) => board.end_call(edit tx, name, saved))
+    }
     (:receptionist(_), :status) =>
       tell(party, current_outlook(staff_plan).summary(database.state()))
     (:receptionist(_), :absent(name, length)) => {

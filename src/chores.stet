@@ -28,9 +28,10 @@ fn repeat<E: Copy + Shown>(interval: Duration, chore: concurrent fn() fails E) {
 
 fn watch_clock() {
   now = Clock.now()
+  saved = database.state()
   shared_state.change(Live, (board, tx) => {
     board.open_windows(edit tx, minutes.of(now))
-    board.end_silent_calls(edit tx, now)
+    board.end_silent_calls(edit tx, now, saved)
   })
 }
 

@@ -11,6 +11,8 @@ import ./windows { Slot }
 const max_bookings = 10_000
 const minutes_to_keep_code = 24 * 60  // after its latest window ends
 
+const max_silent_turns = 2  // The first may have been a bad line.
+
 const recent_call_count = 20
 const first_guess_at_call_length = 4m
 
@@ -25,14 +27,26 @@ pub data Booking {
   slot: Slot,  // their latest window
   was_kept: Bool = false,
   first_opened: Minute? = none,  // when their first window opened, if this is a later one
+  silent_turns: Int = 0,         // calls in which they never spoke, since their first window opened
 }
 
 pub fn Booking.first_opens(self) -> Minute { @first_opened else @slot.window.from }
 
 pub data Absence { back: Minute }
 
-// Something that has happened to a caller on the line.
-pub type Entry = kept_window(at: Minute) | served(length: Duration)
+// What has happened to a caller on the line. `silent_turns` includes those that were saved before,
+// so none counts twice if a save is repeated.
+pub data Entry {
+  kept_window_at: Minute? = none,
+  silent_turns: Int = 0,
+  served_for: Duration? = none,
+}
+
+pub fn Entry.uses_up_code(self) -> Bool {
+  claim result == (@served_for is not none or @silent_turns >= 2)
+
+  @served_for is not none or @silent_turns >= max_silent_turns
+}
 
 pub data BookingIndexes { code: store.Index<Text> }
 
@@ -91,6 +105,16 @@ pub Diary is saved_state.Stored {
     )
     kept_places_stay = tx.keeps_rule("a place that was kept lasts as long as its code", places_stay)
     proved require kept_places_stay
+
+    counts_stay = after.bookings.all_changes(
+      before.bookings,
+      (_, old_row, new_row) => match (old_row, new_row) {
+        (some(was), some(booking)) => booking.silent_turns >= was.silent_turns
+        else => true
+      },
+    )
+    kept_counts_stay = tx.keeps_rule("a silent turn counts for as long as its code", counts_stay)
+    proved require kept_counts_stay
 
     none_kept_early = after.bookings.all_changes(
       before.bookings,
@@ -232,11 +256,11 @@ pub fn Diary.remove_expired(edit self, now: Minute) {
 // ## Calls
 
 pub fn Diary.record_all(edit self, entries: [(Ticket, Entry)], now: Minute) {
-  // Only a caller who has been served loses their code.
+  // Only a caller who has been served, or has had two silent turns, loses their code.
   claim every ticket: Ticket {
     (@bookings.row(ticket) is none)
       == ((old @bookings).row(ticket) is none
-        or any each in entries { each.0 == ticket and each.1 is :served(_) })
+        or any each in entries { each.0 == ticket and each.1.uses_up_code() })
   }
 
   claim every ticket: Ticket { @accounts_for((old @bookings).row(ticket), ticket, now) }
@@ -245,11 +269,14 @@ pub fn Diary.record_all(edit self, entries: [(Ticket, Entry)], now: Minute) {
   for (ticket, entry) in entries { @record(ticket, entry, now) }
 }
 
-// A ticket's booking is as it was, unless its code has just been used or its window has been kept.
+// A ticket's booking is as it was, unless its code has just been used, its window has been kept or
+// it has had a silent turn.
 spec fn Diary.accounts_for(self, old_row: Booking?, ticket: Ticket, now: Minute) -> Bool {
   match (old_row, @bookings.row(ticket)) {
-    (some(was), some(booking)) =>
-      booking == was or (booking == Booking { ..was, was_kept: true } and now >= was.first_opens())
+    (some(was), some(booking)) => booking
+        == Booking { ..was, was_kept: booking.was_kept, silent_turns: booking.silent_turns }
+      and (booking.was_kept == was.was_kept or (booking.was_kept and now >= was.first_opens()))
+      and booking.silent_turns >= was.silent_turns
     (some(was), none) => @just_used.has(was.code)
     (none, new_row) => new_row is none
   }
@@ -257,25 +284,38 @@ spec fn Diary.accounts_for(self, old_row: Booking?, ticket: Ticket, now: Minute)
 
 fn Diary.record(edit self, ticket: Ticket, entry: Entry, now: Minute) {
   claim @bookings.differs_only_at(old @bookings, ticket)
-  claim @bookings.row(ticket) == match ((old @bookings).row(ticket), entry) {
-    (some(was), :kept_window(at)) =>
-      some(Booking { ..was, was_kept: was.was_kept or min(at, now) >= was.first_opens() })
+  claim @bookings.row(ticket) == match (old @bookings).row(ticket) {
+    some(was) if not entry.uses_up_code() => some(Booking {
+      ..was,
+      was_kept: was.was_kept
+        or (entry.kept_window_at is some(at) and min(at, now) >= was.first_opens()),
+      silent_turns: max(was.silent_turns, entry.silent_turns),
+    })
     else => none
   }
 
-  match entry {
-    // Since the entry was made, the clock may have been set back.
-    :kept_window(at) => _ = @bookings.update(ticket, booking => {
-      if min(at, now) >= booking.first_opens() { booking.was_kept = true }
+  // Silent turns don't count toward the average call.
+  claim if entry.served_for is none { @recent_calls == old @recent_calls }
+
+  if not entry.uses_up_code() {
+    _ = @bookings.update(ticket, booking => {
+      booking.silent_turns = max(booking.silent_turns, entry.silent_turns)
+
+      // Since the entry was made, the clock may have been set back.
+      if entry.kept_window_at is some(at) and min(at, now) >= booking.first_opens() {
+        booking.was_kept = true
+      }
     })
-    :served(length) => {
-      if @bookings.get(ticket) is some(booking) { @just_used.push(booking.code) }
-      @bookings.remove(ticket)
-      if length < 0s { return }  // The clock was set back.
-      @recent_calls.push(min(length, longest_call_counted))
-      if @recent_calls.size > recent_call_count { _ = @recent_calls.remove(0) }
-    }
+
+    return
   }
+
+  if @bookings.get(ticket) is some(booking) { @just_used.push(booking.code) }
+  @bookings.remove(ticket)
+  length = entry.served_for else return
+  if length < 0s { return }  // The clock was set back.
+  @recent_calls.push(min(length, longest_call_counted))
+  if @recent_calls.size > recent_call_count { _ = @recent_calls.remove(0) }
 }
 
 // The average of the recent calls. A guess stands in for those that a new desk has yet to take.

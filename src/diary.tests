@@ -43,7 +43,7 @@ test "a caller's code can never be changed" {
 test "a code can't be removed until it has been used, or a day has passed" {
   for now in [0, 14, 15, 15 + 24 * 60 - 1] {
     expect not is_change_allowed(now, diary => { diary.bookings.remove(1) })
-    expect is_change_allowed(now, diary => diary.record_all([(1, :served(3m))], now))
+    expect is_change_allowed(now, diary => diary.record_all([(1, Entry { served_for: 3m })], now))
   }
 
   expect is_change_allowed(15 + 24 * 60, diary => { diary.bookings.remove(1) })
@@ -56,7 +56,7 @@ test "a window can't be marked as kept before it opens" {
 
 test "a place that was kept can't be taken away" {
   var kept = diary_with_window()
-  kept.record_all([(1, :kept_window(5))], 5)
+  kept.record_all([(1, Entry { kept_window_at: 5 })], 5)
   expect not kept.allows(each(5, 15, 99), diary => {
     _ = diary.bookings.update(1, booking => { booking.was_kept = false })
   })
@@ -66,10 +66,19 @@ test "news of a window that was kept still counts once that window has been repl
   var diary = diary_with_window()
   _ = diary.book(request(1, 20), 15)
   now = each(19, 20)
-  diary.record_all([(1, :kept_window(4))], now)
+  diary.record_all([(1, Entry { kept_window_at: 4 })], now)
   expect diary.find_code(code)?.1.was_kept == false
-  diary.record_all([(1, :kept_window(each(5, 14)))], now)
+  diary.record_all([(1, Entry { kept_window_at: each(5, 14) })], now)
   expect diary.find_code(code)?.1.was_kept == true
+}
+
+test "a silent turn counts once, however often it's saved, and can't be taken back" {
+  var diary = diary_with_window()
+  for silent_turns in [1, 1, 0] { diary.record_all([(1, Entry { silent_turns })], 5) }
+  expect diary.find_code(code)?.1.silent_turns == 1
+  expect not diary.allows(15, after => {
+    _ = after.bookings.update(1, booking => { booking.silent_turns = 0 })
+  })
 }
 
 test "a caller who asks again gets the same window, until they have missed it" {
@@ -94,9 +103,9 @@ test "a full diary refuses a new caller, but still replaces a window that was mi
 test "the call length is the average of the last twenty, none counting for more than an hour" {
   var diary = Diary {}
   expect diary.call_length() == 4m
-  diary.record(1, :served(9h), 0)
-  diary.record(2, :served(-1s), 0)
+  diary.record(1, Entry { served_for: 9h }, 0)
+  diary.record(2, Entry { served_for: -1s }, 0)
   expect diary.call_length() == (4m * 19 + 1h) / 20
-  for ticket in 3..23 { diary.record(ticket, :served(1m), 0) }
+  for ticket in 3..23 { diary.record(ticket, Entry { served_for: 1m }, 0) }
   expect diary.call_length() == 1m
 }

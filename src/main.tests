@@ -813,7 +813,7 @@ test "a second silent turn uses up a code, and neither counts toward the average
 
     set_clock("07T08:11", seconds: 20)
     expect send("late", come_back) == ["HELLO", "ERR bad_code"]
-    expect send("ann", "NEXT\nSTATUS") == ["ENDED silent", "CALLER 6", "DESK 0 0 1 240"]
+    expect send("ann", "NEXT\nSTATUS") == ["ENDED silent", "CALLER 5", "DESK 0 0 1 240"]
     expect hear("b").last() == "CONNECTED ann"
     expect send("a", "CALL")[1].starts_with("HOLDING 1 ")
   })
@@ -904,7 +904,8 @@ test "a code is good for just two silent turns, however they end and whatever co
         }
 
         start([])
-        for who in ["a", "ann"] { close(who) }
+        if interlude is :shutdown_in_call { close("a") }
+        close("ann")
         sign_in("ann")
       }
     }

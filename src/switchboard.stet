@@ -4,7 +4,7 @@
 import shared_state { SharedState, Table, Tx, Visitor }
 import tasks
 import ./codes { Code }
-import ./diary { Booking, Entry }
+import ./diary { Booking, Diary, Entry }
 import ./line { Call, Caller, Line, Ticket, Timing, timing_of }
 import ./minutes { Minute, Span }
 import ./notices { Ending, Notice, Refusal }
@@ -67,8 +67,8 @@ pub type Switchboard {
   // Only these count a window as kept, and each claims when.
   claim every method except [come_back, open_windows] {
     every ticket: Ticket {
-      @entry_of(ticket) is not some(:kept_window(_))
-        or @entry_of(ticket) == (old self).entry_of(ticket)
+      @entry_of(ticket).kept_window_at is none
+        or @entry_of(ticket).kept_window_at == (old self).entry_of(ticket).kept_window_at
     }
   }
 
@@ -77,15 +77,25 @@ pub type Switchboard {
     every caller in old @line.waiting { @line.holds(caller) }
   }
 
-  // **One conversation for a code.** A caller who has been served is out of the line, and that's
-  // remembered until it has been saved.
+  // **One conversation for a code.** A caller whose code is used up is out of the line. That's
+  // remembered until it has been saved, as are silent turns, and only a call's end changes either.
   claim every ticket: Ticket {
-    if @unsaved.get(ticket) is some(:served(_)) {
+    if @unsaved.get(ticket) is some(entry) and entry.uses_up_code() {
       ticket < @next_number and not @line.has_caller(ticket)
     }
   }
-  claim every method except [mark_saved, finish, end_call, hang_up] {
-    every ticket: Ticket { @is_served(ticket) == (old self).is_served(ticket) }
+  claim every method except [
+    mark_saved,
+    finish,
+    end_call,
+    end_silent_call,
+    end_silent_calls,
+    hang_up,
+  ] {
+    every ticket: Ticket {
+      @entry_of(ticket).served_for == (old self).entry_of(ticket).served_for
+        and @entry_of(ticket).silent_turns == (old self).entry_of(ticket).silent_turns
+    }
   }
 
   // **Privacy.** Only these two hand anyone a message or a code, and each claims who gets it.
@@ -176,8 +186,14 @@ pub fn Switchboard.collect_notices(edit self, session: Session) -> List<Notice> 
   replace(edit @phones.at_to_edit(session.party).outbox, [])
 }
 
-// A caller who is cut off by a shutdown hasn't been served, so their code is still good.
-pub fn Switchboard.hang_up(edit self, edit tx: Tx, session: Session, is_shutdown: Bool) {
+// A call that's cut off by a shutdown doesn't count against its caller's code.
+pub fn Switchboard.hang_up(
+  edit self,
+  edit tx: Tx,
+  session: Session,
+  is_shutdown: Bool,
+  saved: Diary,
+) {
   claim if old @is_current(session) {
     not @phones.has(session.party)
   } else {
@@ -197,15 +213,16 @@ pub fn Switchboard.hang_up(edit self, edit tx: Tx, session: Session, is_shutdown
     if old @line.call_of_receptionist(name) is some(call) { @line.holds(call.caller) }
   }
 
-  // Nobody's code is used up but that of a caller who spoke in the call that they're leaving.
+  // It only counts against the code of a caller who is leaving a call.
   claim every ticket: Ticket {
-    @is_served(ticket)
-      == ((old self).is_served(ticket)
-        or (session.party == :caller(ticket)
-          and old @is_current(session)
-          and not is_shutdown
-          and old @line.call_of_caller(ticket) is not none
-          and old @has_spoken(:caller(ticket))))
+    if session.party == :caller(ticket)
+        and old @is_current(session)
+        and not is_shutdown
+        and old @line.call_of_caller(ticket) is some(call) {
+      @has_counted(call, old self, saved)
+    } else {
+      @entry_of(ticket) == (old self).entry_of(ticket)
+    }
   }
 
   if not @is_current(session) { return }
@@ -219,7 +236,7 @@ pub fn Switchboard.hang_up(edit self, edit tx: Tx, session: Session, is_shutdown
   call = ended else return
   if is_shutdown { return }
   match session.party {
-    :caller(_) => @finish(edit tx, call, :hung_up, has_spoken)
+    :caller(_) => @finish(edit tx, call, :hung_up, has_spoken, saved)
     :receptionist(_) => {
       @tell(edit tx, :caller(call.caller.ticket), :dropped)
       @join_line(edit tx, call.caller)
@@ -254,14 +271,14 @@ pub fn Switchboard.come_back(
   booking: Booking,
   now: Minute,
 ) -> Session {
-  claim fails == (old self).is_served(ticket)
+  claim fails == (old self).entry_of(ticket).uses_up_code()
   claim if succeeds { @is_current(result) and result.party == :caller(ticket) }
 
   // Someone who is in their window, or has kept one, has the place of their first call. Anyone else
   // goes to the back, and if they're early, is due when it opens.
   spec has_place = booking.slot.window.from <= now < booking.slot.window.until
     or booking.was_kept
-    or ((old self).entry_of(ticket) is some(:kept_window(at)) and at >= booking.first_opens())
+    or ((old self).entry_of(ticket).kept_window_at is some(at) and at >= booking.first_opens())
   claim if succeeds and not old @line.has_caller(ticket) {
     any caller: Caller {
       @line.holds(caller)
@@ -282,16 +299,16 @@ pub fn Switchboard.come_back(
   }
 
   claim if succeeds {
-    @entry_of(ticket)
-      == if has_place { some(Entry.kept_window(now)) } else { (old self).entry_of(ticket) }
+    @entry_of(ticket).kept_window_at
+      == if has_place { some(now) } else { (old self).entry_of(ticket).kept_window_at }
   }
 
-  entry: Entry? = @unsaved.get(ticket)
-  if entry is some(:served(_)) { fail Refusal.bad_code }
+  entry = @unsaved.get(ticket) else Entry {}
+  if entry.uses_up_code() { fail Refusal.bad_code }
   window = booking.slot.window
-  was_kept = booking.was_kept or (entry is some(:kept_window(at)) and at >= booking.first_opens())
+  was_kept = booking.was_kept or (entry.kept_window_at is some(at) and at >= booking.first_opens())
   timing: Timing = if was_kept { :on_time } else { timing_of(window, now) }
-  if timing is :on_time { @unsaved.put(ticket, :kept_window(now)) }
+  if timing is :on_time { @unsaved.put(ticket, Entry { ..entry, kept_window_at: now }) }
 
   has_spoken = @has_spoken(:caller(ticket))
   session = @open_session(edit tx, :caller(ticket))
@@ -353,7 +370,7 @@ pub fn Switchboard.open_windows(edit self, edit tx: Tx, now: Minute) {
   claim every ticket: Ticket {
     @entry_of(ticket)
       == if (old @line).has_due(ticket, now) {
-        some(Entry.kept_window(now))
+        Entry { ..(old self).entry_of(ticket), kept_window_at: now }
       } else {
         (old self).entry_of(ticket)
       }
@@ -364,20 +381,21 @@ pub fn Switchboard.open_windows(edit self, edit tx: Tx, now: Minute) {
     invariant every each: Ticket {
       @entry_of(each)
         == if opened[..done].has(each) {
-          some(Entry.kept_window(now))
+          Entry { ..(old self).entry_of(each), kept_window_at: now }
         } else {
           (old self).entry_of(each)
         }
     }
 
-    @unsaved.put(ticket, :kept_window(now))
+    entry = @unsaved.get(ticket) else Entry {}
+    @unsaved.put(ticket, Entry { ..entry, kept_window_at: now })
     if @line.call_of_caller(ticket) is none { @tell(edit tx, :caller(ticket), :returned(:on_time)) }
   }
 }
 
 fn Switchboard.join_line(edit self, edit tx: Tx, caller: Caller) {
   proved require @phones.has(:caller(caller.ticket)) and caller.place < @next_number
-  proved require not @is_served(caller.ticket)
+  proved require not @entry_of(caller.ticket).uses_up_code()
   claim @line.holds(caller)
   claim every name in old @line.ready { @line.has_receptionist(name) }
   claim @has_same_sessions(old self) and identical(@unsaved, old @unsaved)
@@ -493,29 +511,34 @@ spec fn Switchboard.are_talking(self, one: Party, other: Party) -> Bool {
   }
 }
 
-pub fn Switchboard.end_call(edit self, edit tx: Tx, name: Str) {
+pub fn Switchboard.end_call(edit self, edit tx: Tx, name: Str, saved: Diary) {
   claim fails == (old @line.call_of_receptionist(name) is none)
   claim every ticket: Ticket {
-    @is_served(ticket)
-      == ((old self).is_served(ticket)
-        or (old @line.call_of_receptionist(name)?.caller.ticket == ticket
-          and old @has_spoken(:caller(ticket))))
+    if old @line.call_of_receptionist(name) is some(call) and call.caller.ticket == ticket {
+      @has_counted(call, old self, saved)
+    } else {
+      @entry_of(ticket) == (old self).entry_of(ticket)
+    }
   }
 
   call = @line.call_of_receptionist(name) else fail Refusal.not_talking
   has_spoken = @has_spoken(:caller(call.caller.ticket))
   _ = @line.remove_receptionist(name)
   @tell(edit tx, :caller(call.caller.ticket), :goodbye(:done))
-  @finish(edit tx, call, :done, has_spoken)
+  @finish(edit tx, call, :done, has_spoken, saved)
 }
 
-pub fn Switchboard.end_silent_calls(edit self, edit tx: Tx, now: Moment) {
+pub fn Switchboard.end_silent_calls(edit self, edit tx: Tx, now: Moment, saved: Diary) {
   // A call is ended just when it began two minutes ago, and its caller has yet to speak.
   claim every call: Call {
     @line.calls.has(call) == ((old @line.calls).has(call) and not (old self).is_overdue(call, now))
   }
 
+  // Each of those is a silent turn, and nobody else's code is touched.
+  claim @has_counted_ended_calls(old self, saved)
+
   while @find_silent_call(now) is some(call) {
+    invariant @has_counted_ended_calls(old self, saved)
     invariant every caller in old @line.waiting { @line.waiting.has(caller) }
     invariant every party: Party { @has_spoken(party) == (old self).has_spoken(party) }
     invariant every each in @line.calls { (old @line.calls).has(each) }
@@ -523,7 +546,7 @@ pub fn Switchboard.end_silent_calls(edit self, edit tx: Tx, now: Moment) {
       @line.calls.has(each) or (old self).is_overdue(each, now)
     }
 
-    @end_silent_call(edit tx, call)
+    @end_silent_call(edit tx, call, saved)
   }
 }
 
@@ -538,8 +561,17 @@ fn Switchboard.find_silent_call(self, now: Moment) -> Call? {
   )
 }
 
-fn Switchboard.end_silent_call(edit self, edit tx: Tx, call: Call) {
-  proved require @line.calls.has(call)
+fn Switchboard.end_silent_call(edit self, edit tx: Tx, call: Call, saved: Diary) {
+  proved require @line.calls.has(call) and not @has_spoken(:caller(call.caller.ticket))
+  claim @has_counted(call, old self, saved)
+  claim every ticket: Ticket {
+    @line.has_caller(ticket) == (old @line.has_caller(ticket) and ticket != call.caller.ticket)
+  }
+
+  claim every ticket: Ticket {
+    ticket == call.caller.ticket or @entry_of(ticket) == (old self).entry_of(ticket)
+  }
+
   claim every caller in old @line.waiting { @line.waiting.has(caller) }
   claim every party: Party { @has_spoken(party) == (old self).has_spoken(party) }
   claim every each: Call {
@@ -550,7 +582,7 @@ fn Switchboard.end_silent_call(edit self, edit tx: Tx, call: Call) {
   proof line.in_one_call(@line.calls, call)
   _ = @line.remove_caller(call.caller.ticket)
   @tell(edit tx, :caller(call.caller.ticket), :goodbye(:silent))
-  @finish(edit tx, call, :silent, has_spoken: false)
+  @finish(edit tx, call, :silent, has_spoken: false, saved)
 }
 
 spec fn Switchboard.is_overdue(self, call: Call, now: Moment) -> Bool {
@@ -562,21 +594,33 @@ fn Switchboard.has_spoken(self, party: Party) -> Bool {
   @phones.get(party) is some(phone) and phone.has_spoken
 }
 
-// A caller who never spoke hasn't been served, so their code is still good. They may have been
-// answered just as they were leaving with it.
-fn Switchboard.finish(edit self, edit tx: Tx, call: Call, ending: Ending, has_spoken: Bool) {
+// Until their first window opens, a caller's silence costs them nothing. They may have been
+// answered just as they were leaving with their code.
+fn Switchboard.finish(
+  edit self,
+  edit tx: Tx,
+  call: Call,
+  ending: Ending,
+  has_spoken: Bool,
+  saved: Diary,
+) {
   proved require call.caller.ticket < @next_number and not @line.has_caller(call.caller.ticket)
   claim @has_same_sessions(old self) and @line == old @line
   claim every ticket: Ticket {
-    if has_spoken and ticket == call.caller.ticket {
-      @is_served(ticket)
+    if ticket == call.caller.ticket {
+      is_entry_after(call, has_spoken, (old self).entry_of(ticket), @entry_of(ticket), saved)
     } else {
       @entry_of(ticket) == (old self).entry_of(ticket)
     }
   }
 
+  entry = @unsaved.get(call.caller.ticket) else Entry {}
   if has_spoken {
-    @unsaved.put(call.caller.ticket, :served(Clock.now() - call.began))
+    @unsaved.put(call.caller.ticket, Entry { ..entry, served_for: Clock.now() - call.began })
+  } else if saved.bookings.get(call.caller.ticket) is some(booking)
+      and minutes.of(call.began) >= booking.first_opens() {
+    silent_turns = max(entry.silent_turns, booking.silent_turns) + 1
+    @unsaved.put(call.caller.ticket, Entry { ..entry, silent_turns })
   }
 
   @phones.at_to_edit(:receptionist(call.receptionist)).last_worked = Clock.now()
@@ -585,10 +629,48 @@ fn Switchboard.finish(edit self, edit tx: Tx, call: Call, ending: Ending, has_sp
 
 // ## The diary
 
-spec fn Switchboard.entry_of(self, ticket: Ticket) -> Entry? { @unsaved.get(ticket) }
+spec fn Switchboard.entry_of(self, ticket: Ticket) -> Entry { @unsaved.get(ticket) else Entry {} }
 
-spec fn Switchboard.is_served(self, ticket: Ticket) -> Bool {
-  @entry_of(ticket) is some(:served(_))
+// **Silent turns.** A call in which its caller spoke uses up their code. Any other is one more
+// silent turn, if it began once their first window had opened.
+spec fn is_entry_after(
+  call: Call,
+  has_spoken: Bool,
+  was: Entry,
+  entry: Entry,
+  saved: Diary,
+) -> Bool {
+  if has_spoken {
+    return entry.served_for is not none and entry == Entry { ..was, served_for: entry.served_for }
+  }
+
+  match saved.bookings.row(call.caller.ticket) {
+    some(booking) if call.began.seconds() >= 60 * booking.first_opens() => entry
+      == Entry { ..was, silent_turns: max(was.silent_turns, booking.silent_turns) + 1 }
+    else => entry == was
+  }
+}
+
+spec fn Switchboard.has_counted(self, call: Call, before: Switchboard, saved: Diary) -> Bool {
+  ticket = call.caller.ticket
+  is_entry_after(
+    call,
+    before.has_spoken(:caller(ticket)),
+    before.entry_of(ticket),
+    @entry_of(ticket),
+    saved,
+  )
+}
+
+spec fn Switchboard.has_counted_ended_calls(self, before: Switchboard, saved: Diary) -> Bool {
+  (every call in before.line.calls {
+    @line.calls.has(call)
+      or (not @line.has_caller(call.caller.ticket) and @has_counted(call, before, saved))
+  })
+    and every ticket: Ticket {
+      @entry_of(ticket) == before.entry_of(ticket)
+        or (before.line.has_caller(ticket) and not @line.has_caller(ticket))
+    }
 }
 
 pub fn Switchboard.unsaved_entries(self) -> List<(Ticket, Entry)> {
@@ -600,7 +682,7 @@ pub fn Switchboard.unsaved_entries(self) -> List<(Ticket, Entry)> {
 // A caller may have a newer entry by the time that these are on disk.
 pub fn Switchboard.mark_saved(edit self, entries: [(Ticket, Entry)]) {
   claim every ticket: Ticket {
-    @entry_of(ticket) == match (old self).entry_of(ticket) {
+    @unsaved.get(ticket) == match (old @unsaved).get(ticket) {
       some(entry) if not entries.has((ticket, entry)) => some(entry)
       else => none
     }
