@@ -1,20 +1,7 @@
 # Notes
 
 ## Open questions
-- **Does a late caller who takes a second window keep their first call's place?** The spec says
-  "everyone who first called after them", so they do, if they return within the second window.
-- **What happens to a window when the plan changes under it?** An issued window never moves, so it
-  stands, even if a later plan closes the desk then. Its caller can return and hold in their place.
-- **How much room is left for people who hold?** The spec gives no figure. Windows take at most two
-  thirds of the receptionists' time.
-- **Should a connection that breaks in mid-conversation use up its code?** It does if its caller has
-  spoken, since a break can look just like a hang-up. The code could instead last a few minutes
-  more, which would let it be used for a second conversation.
-- **Is someone late if the server was down for their window?** They are. Every window that an outage
-  touches could instead count as kept, even for those who never rang.
-- **How much may one address take?** Callers may share a gateway, so one address can fill the line,
-  and its 30 windows an hour are more than two receptionists have to give. Nothing limits how often
-  it asks for STATUS, and a flood of that slows everyone. Tighter limits would refuse a busy gateway.
+None.
 
 ## Rules that must always hold
 1. If I return within my window, nobody who first called after me is answered while I wait.
@@ -30,11 +17,15 @@
 
 ## Other rules
 - A window reserves one receptionist, from when it opens, for one and a half average calls, rounded
-  up to a minute. The desk has to be staffed from then until that long after the window ends.
+  up to a minute, so windows take at most two thirds of the receptionists' time. The desk has to be
+  staffed from then until that long after the window ends.
+- A window stands when a later plan closes the desk. Its caller can return and hold in their place.
 - A window opens at least five full minutes after it's asked for, and no sooner than holding
   would have got an answer. The desk looks about three weeks ahead.
 - A window ends as its end time begins, so 08:15:00 is late for 08:05 to 08:15.
-- Asking again gives the same window. Once it's over, asking gives a new window with the same code.
+- Asking again gives the same window. Once it's over, asking gives a new window with the same code. A
+  late caller who keeps that window has their first call's place.
+- Someone whose window passed while the server was down is late.
 - Someone who was on the line during a window of theirs, holding or talking, keeps their place for
   as long as their code is good. They hear ON_TIME on any return, even before a new window opens.
   Someone who is already on the line is noticed within a second of their window's opening.
@@ -42,7 +33,8 @@
   second or while the disk was failing.
 - An early returner who is already talking when their window opens isn't told ON_TIME.
 - A code is used up when a conversation in which its caller spoke is ended by the caller's hanging up
-  or by END. An unused one is forgotten a day after its latest window.
+  or by END. A connection that breaks counts as hanging up. An unused code is forgotten a day after
+  its latest window.
 - A silent turn is a call that ends before its caller has said anything in it, whether by the two
   minutes' silence, their hanging up or END. A SAY that's refused isn't speech. A call that ends by
   a shutdown, or because the receptionist is cut off, isn't a silent turn.
@@ -67,5 +59,6 @@
 - There's room for 1,000 waiting callers, beyond which only returners are let in, and 10,000 codes,
   beyond which only a missed window can be replaced. A line may have 4,096 bytes, and no control
   characters. A message is refused while its reader has 32 notices waiting to be sent.
+- Callers may share a gateway, so the only limit on one address's callers is its windows an hour.
 - On a machine that allows under 1,500 connections, new callers are refused once as many are waiting
   as two thirds of that limit. Receptionists and returners share the rest.

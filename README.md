@@ -13,6 +13,11 @@ read at startup. Codes, windows, absences and call lengths are saved in `--data`
 One address may ask for `--windows-per-hour` windows (30 by default), so raise that if callers come
 through a gateway. Nothing is encrypted, so put a TLS proxy in front for use over a network.
 
+There are two limits to know about:
+- One address can fill the line, since callers may share a gateway.
+- A connection that breaks after its caller has spoken uses up their code, since that can't be told
+  from hanging up.
+
 ## The protocol
 Use any client that sends lines. The server's lines have a keyword and fields, and most go on with
 ` -- ` and a sentence for a person, which is left out here.
@@ -40,10 +45,11 @@ reasons.
 | A caller says | And hears |
 |-|-|
 | `CALL` | `HOLDING position minutes`, which is repeated each minute. It's `CLOSED …` while the desk is closed, and the minutes are `?` if nobody is planned. |
-| `LATER` | `WINDOW code opens ends`. They stay in line until they hang up. |
-| `RETURN code` | `ON_TIME`, `EARLY` or `LATE`, and then as for `CALL`. An early caller holds at the back until their window opens, and then hears `ON_TIME`. A late one holds at the back. It's `RESUMED` if their old connection was still open. |
+| `LATER` | `WINDOW code opens ends`. They stay in line until they hang up. A later window comes with the same code. |
+| `RETURN code` | `ON_TIME`, `EARLY` or `LATE`, and then as for `CALL`. An early caller holds at the back until their window opens, and then hears `ON_TIME`. A late one holds at the back. Someone who has been on the line during a window of theirs is `ON_TIME` from then on. It's `RESUMED` if their old connection was still open. |
 | `STATUS` | `HOLDING …` or `CLOSED …` |
 | | `CONNECTED name` when they're answered, and `DROPPED` if their receptionist is cut off, which puts them back in their place. |
+| | `BYE silent` if they say nothing for two minutes after they're answered. Once their first window has opened, the second call in which they never speak uses up their code. |
 
 | A receptionist says | And hears |
 |-|-|
@@ -62,7 +68,7 @@ the disk. The connection then carries on, and that reply comes when the disk is 
 another `LATER` or `ABSENT` gets `ERR try_later`.
 
 ## What's proved
-The first six are the rules in NOTES.md. The proofs assume that the libraries work as their authors
+The first eight are the rules in NOTES.md. The proofs assume that the libraries work as their authors
 say, and they don't rule out a panic.
 
 1. **Your place.** While you wait in line, nobody who first called after you is answered, if you
@@ -73,18 +79,19 @@ say, and they don't rule out a panic.
    time to these rules, and carrying on the numbering of callers after a restart, are only tested.
 2. **No idling.** The line never has both a ready receptionist and a waiting caller. A receptionist
    stays ready until they get a caller, pause, sign in again or hang up. Everyone in the line has a
-   session, and hanging up takes them out. Noticing that a connection has ended, or that a caller is
-   silent, is only tested.
+   session, and hanging up takes them out. Noticing that a connection has ended is only tested.
 3. **Capacity and closures.** The plan's rota has the desk open and staffed throughout a new window.
    In each minute that the window reserves, fewer saved windows have reserved that minute than the
-   rota has staff. It reserves at least one and a half average calls. The rota has every closure on
-   the dates that it has shifts for. The search passes over no start that has room, with the desk
-   staffed for long enough afterward. Reading the plan, laying its shifts and local times out in real
-   time, averaging the calls, and choosing where the search begins are only tested.
+   rota has staff. It reserves at least one and a half average calls, and opens at least five full
+   minutes after it's chosen. The rota has every closure on the dates that it has shifts for. The
+   search passes over no start that has room, with the desk staffed for long enough afterward.
+   Reading the plan, averaging the calls and choosing where the search begins are only tested. So is
+   laying shifts and closures out in real time, including on the nights when the clocks change.
 4. **Windows stay put.** You're shown a window only once it has been saved. No change to the saved
-   data alters or replaces a window before it's over, or marks it as kept before it opens. None
-   removes a code until a day after its window, unless it records the code as used. Those rules on
-   saved data are also checked on every save. Surviving a crash or a bad disk is only tested.
+   data alters or replaces a window before it's over, or marks a place as kept before its caller's
+   first window opens. None removes a code until a day after its latest window, unless it records
+   the code as used. The rules on saved data, here and below, are also checked on every save.
+   Surviving a crash or a bad disk is only tested.
 5. **What you say.** Nobody is in two calls at once. A `SAID` notice is queued only for the person
    who is in a call with its speaker, and only their current connection collects it. It's refused
    only outside a call, or when they're 32 notices behind. A connection acts only for its own caller
@@ -92,10 +99,20 @@ say, and they don't rule out a panic.
    notices are only tested, as is that no other reply gives away a message.
 6. **Your code.** A code holds 60 random bits, and a `WINDOW` notice is queued only for its own
    caller. A returner is only taken for the caller whose code they typed. A code is used up just
-   when a call in which its caller spoke is ended by END or by their hanging up. The running server
-   then refuses it until its removal has been saved. Keeping track of who has spoken is only tested,
-   as are that the removal does get saved, and that no other reply gives away a code.
-7. **The desk.** Signing in takes that receptionist's token, and a caller can't give NEXT, PAUSE,
+   when a call in which its caller spoke is ended by END or by their hanging up, or at its second
+   silent turn. The running server then refuses it until its removal has been saved. Keeping track of
+   who has spoken is only tested, as are that the removal does get saved, and that no other reply
+   gives away a code.
+7. **Another window.** No change to the saved data replaces your code, or takes away a place that
+   you have kept while that code lasts. If you have kept a window, you rejoin the line in your first
+   call's place, whenever you return.
+8. **Silent turns.** A look at the clock ends just the calls that began two minutes ago or more, and
+   whose callers haven't spoken. Reconnecting doesn't change when a call began. A call that ends
+   that way, or by END or a hang-up before its caller has spoken, adds one to their count, just if
+   it began once their first window had opened. Nothing else adds to it, and no change to the saved
+   data lowers it. That the server looks at the clock each second, and counts from the diary as it
+   stands, is only tested.
+9. **The desk.** Signing in takes that receptionist's token, and a caller can't give NEXT, PAUSE,
    END or ABSENT.
 
 ## What's only tested
@@ -103,5 +120,5 @@ Besides what's named above, the forecast, the quota of windows and the protocol'
 tested. src/main.tests runs the real server on a simulated network, disk and clock. It has races and
 faults, compares random mornings with a plain model of the desk, and plays one scene with different
 codes and messages to see that nobody else is sent anything different. src/plan.tests compares
-random plans with a plain reading of them. test/load.py runs the built server with a full line and a
-full diary, and with few file descriptors.
+random plans with a plain reading of them, and closures with what the clocks show as they change.
+test/load.py runs the built server with a full line and a full diary, and with few file descriptors.
