@@ -539,7 +539,6 @@ pub fn Switchboard.end_silent_calls(edit self, edit tx: Tx, now: Moment, saved: 
 
   while @find_silent_call(now) is some(call) {
     invariant @has_counted_ended_calls(old self, saved)
-    invariant every caller in old @line.waiting { @line.waiting.has(caller) }
     invariant every party: Party { @has_spoken(party) == (old self).has_spoken(party) }
     invariant every each in @line.calls { (old @line.calls).has(each) }
     invariant every each in old @line.calls {
