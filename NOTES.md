@@ -45,6 +45,8 @@ None.
   reconnect meanwhile. A connection is also closed if it's silent for a minute before its first
   line, or for five in the middle of a line.
 - A restart ends all connections, and a holder who has no code loses their place.
+- A later window is saved even if its caller leaves meanwhile, and they're given it if they're back
+  by then. A shutdown waits for that save, however slow the disk is.
 - The average call is that of the last 20, each counting for an hour at most. A new desk assumes four
   minutes for those that it hasn't had yet.
 - A receptionist who is on the plan but isn't signed in, or has gone five minutes without a caller or
