@@ -23,8 +23,8 @@ None.
 - A window opens at least five full minutes after it's asked for, and no sooner than holding
   would have got an answer. The desk looks about three weeks ahead.
 - A window ends as its end time begins, so 08:15:00 is late for 08:05 to 08:15.
-- Asking again gives the same window. Once it's over, asking gives a new window with the same code. A
-  late caller who keeps that window has their first call's place.
+- Asking again gives the same window. Once it's over, asking gives a new window with the same code.
+  A late caller who keeps that window has their first call's place.
 - Someone whose window passed while the server was down is late.
 - Someone who was on the line during a window of theirs, holding or talking, keeps their place for
   as long as their code is good. They hear ON_TIME on any return, even before a new window opens.
@@ -32,9 +32,9 @@ None.
 - A crash can forget a kept window, a silent turn or that a code was used, if that was in the last
   second or while the disk was failing.
 - An early returner who is already talking when their window opens isn't told ON_TIME.
-- A code is used up when a conversation in which its caller spoke is ended by the caller's hanging up
-  or by END. A connection that breaks counts as hanging up. An unused code is forgotten a day after
-  its latest window.
+- A code is used up when a conversation in which its caller spoke is ended by the caller's hanging
+  up or by END. A connection that breaks counts as hanging up. An unused code is forgotten a day
+  after its latest window.
 - A silent turn is a call that ends before its caller has said anything in it, whether by the two
   minutes' silence, their hanging up or END. A SAY that's refused isn't speech. A call that ends by
   a shutdown, or because the receptionist is cut off, isn't a silent turn.
@@ -59,8 +59,8 @@ None.
 - A second connection with the same code or token takes over from the first. Messages that the first
   hadn't read are lost.
 - There's room for 1,000 waiting callers, beyond which only returners are let in, and 10,000 codes,
-  beyond which only a missed window can be replaced. A line may have 4,096 bytes, and no control
-  characters. A message is refused while its reader has 32 notices waiting to be sent.
+  beyond which only a window that's over can be replaced. A line may have 4,096 bytes, and no
+  control characters. A message is refused while its reader has 32 notices waiting to be sent.
 - Callers may share a gateway, so the only limit on one address's callers is its windows an hour.
 - On a machine that allows under 1,500 connections, new callers are refused once as many are waiting
   as two thirds of that limit. Receptionists and returners share the rest.

@@ -100,8 +100,8 @@ say, and they don't rule out a panic.
 6. **Your code.** A code holds 60 random bits, and a `WINDOW` notice is queued only for its own
    caller. A returner is only taken for the caller whose code they typed. A code is used up just
    when a call in which its caller spoke is ended by END or by their hanging up, or at its second
-   silent turn. The running server then refuses it until its removal has been saved. Keeping track of
-   who has spoken is only tested, as are that the removal does get saved, and that no other reply
+   silent turn. The running server then refuses it until its removal has been saved. Keeping track
+   of who has spoken is only tested, as are that the removal does get saved, and that no other reply
    gives away a code.
 7. **Another window.** No change to the saved data replaces your code, or takes away a place that
    you have kept while that code lasts. If you have kept a window, you rejoin the line in your first
