@@ -8,12 +8,17 @@ None.
 2. A receptionist who is ready never waits while someone is on the line, whoever is due back.
 3. I'm never given a window that touches a closure, on any night of the year, or when the desk's
    planned staff are all spoken for.
-4. Once I've been given a window, it never moves, and a restart doesn't lose it.
+4. Once I've been given a window, it never moves, and a restart doesn't lose it. Only I can give it
+   up, by a trade or by canceling.
 5. What I say reaches only the person that I'm talking to.
 6. Only my code claims my place, and it's good for one conversation.
 7. Taking another window never costs me my code, or a place that I have kept.
 8. Once their first window has opened, a caller who never speaks gets two silent turns at most from
    their code, of two minutes each.
+9. A window that I ask for by hours lies wholly within them, and never breaks rule 3.
+10. Once I'm told that my window is canceled, no restart brings it back.
+11. A trade leaves me with exactly one window, the old or the new, and my code, even if the
+    connection or the server fails.
 
 ## Other rules
 - A window reserves one receptionist, from when it opens, for one and a half average calls, rounded
@@ -23,8 +28,23 @@ None.
 - A window opens at least five full minutes after it's asked for, and no sooner than holding
   would have got an answer. The desk looks about three weeks ahead.
 - A window ends as its end time begins, so 08:15:00 is late for 08:05 to 08:15.
-- Asking again gives the same window. Once it's over, asking gives a new window with the same code.
+- Plain LATER gives the same window again. Once it's over, it gives a new window with the same code.
   A late caller who keeps that window has their first call's place.
+- A caller's hours are read as a shift's are, so they may end at 24:00, and a day's name has three
+  letters. Hours that have passed today get `ERR not_free`, even with today's name.
+- A trader's old window takes up no room in the search. It does count toward when holding would get
+  them an answer, since it would move them up.
+- A trade happens when it's saved, and the old window stands until then. So if that opens during a
+  slow save while its caller is on the line, they have kept it.
+- A window that's traded before it opens never opens: it moves nobody up, keeps no place and starts
+  no count of silent turns. A trade changes nobody's position in line.
+- Every LATER that needs a new window counts toward the address's windows an hour, unless it gets
+  `ERR not_free`, which is also the answer when the address has none left. Canceling gives none back.
+- A caller whose CANCEL is slow to save can still be answered. Once it's saved, that call ends as if
+  they had hung up.
+- `CANCEL code` is only a first line, and CANCEL alone never is. Otherwise each is `ERR bad_command`,
+  or `ERR talking` in a conversation.
+- One caller's LATERs and CANCELs are carried out one at a time, whichever connections they come on.
 - Someone whose window passed while the server was down is late.
 - Someone who was on the line during a window of theirs, holding or talking, keeps their place for
   as long as their code is good. They hear ON_TIME on any return, even before a new window opens.
@@ -34,7 +54,7 @@ None.
 - An early returner who is already talking when their window opens isn't told ON_TIME.
 - A code is used up when a conversation in which its caller spoke is ended by the caller's hanging
   up or by END. A connection that breaks counts as hanging up. An unused code is forgotten a day
-  after its latest window.
+  after the window that it now has.
 - A silent turn is a call that ends before its caller has said anything in it, whether by the two
   minutes' silence, their hanging up or END. A SAY that's refused isn't speech. A call that ends by
   a shutdown, or because the receptionist is cut off, isn't a silent turn.
@@ -46,7 +66,7 @@ None.
   line, or for five in the middle of a line.
 - A restart ends all connections, and a holder who has no code loses their place.
 - A later window is saved even if its caller leaves meanwhile, and they're given it if they're back
-  by then. A shutdown waits for that save, however slow the disk is.
+  by then. So is a CANCEL. A shutdown waits for those saves, however slow the disk is.
 - The average call is that of the last 20, each counting for an hour at most. A new desk assumes four
   minutes for those that it hasn't had yet.
 - A receptionist who is on the plan but isn't signed in, or has gone five minutes without a caller or
@@ -59,7 +79,7 @@ None.
 - A second connection with the same code or token takes over from the first. Messages that the first
   hadn't read are lost.
 - There's room for 1,000 waiting callers, beyond which only returners are let in, and 10,000 codes,
-  beyond which only a window that's over can be replaced. A line may have 4,096 bytes, and no
+  beyond which only someone who has a code gets a window. A line may have 4,096 bytes, and no
   control characters. A message is refused while its reader has 32 notices waiting to be sent.
 - Callers may share a gateway, so the only limit on one address's callers is its windows an hour.
 - On a machine that allows under 1,500 connections, new callers are refused once as many are waiting
