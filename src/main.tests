@@ -642,6 +642,19 @@ test "someone who kept their window isn't late if they're cut off after it" {
   })
 }
 
+test "someone whose place was kept isn't told that they're within a window that's over" {
+  with_server(() => {
+    open_desk()
+    offer = take_window("a")
+    set_clock(offer.opens)
+    _ = send("a", "RETURN {offer.code}")
+    close("a")
+    set_clock("07T09:00")
+    reply = write_bytes("a", "RETURN {offer.code}\n", 1s).bytes().utf8_lossy()
+    expect reply.lines()[1] == "ON_TIME -- Your place has been kept."
+  })
+}
+
 test "someone who was in a conversation throughout their window has kept it" {
   with_server(() => {
     open_desk()

@@ -73,7 +73,7 @@ pub fn Notice.line(self, local_zone: Zone) -> Text {
     :window(code, window) => window_line(code, window, local_zone)
     :returned(:early) =>
       "EARLY -- You can hold, and will move up to your place when your window opens."
-    :returned(:on_time) => "ON_TIME -- You are within your window, and your place has been kept."
+    :returned(:on_time) => "ON_TIME -- Your place has been kept."
     :returned(:late) => "LATE -- Your window is over, so you are at the back of the line."
     :resumed => "RESUMED -- You were still connected, and are carrying on from there."
     :connected(name) => "CONNECTED {name} -- You are through to {name}. Begin each line with SAY."
