@@ -10,6 +10,7 @@ import ./rota { Rota, Shift }
 
 const day_names: [Str] = ["mon", "tue", "wed", "thu", "fri", "sat", "sun"]
 const minutes_per_day = 24 * 60
+const max_days_ahead = 14  // for the hours that a caller asks for
 
 // Minutes on the wall clock since midnight.
 data Hours { from: Int, until: Int } where 0 <= from < until <= minutes_per_day
@@ -110,6 +111,28 @@ fn parse_time(text: Str) -> Int? {
   if text.size != "HH:MM".size { return none }
   clock = try time.TimeOfDay.parse(text)
   clock.hour * 60 + clock.minute
+}
+
+// ## A caller's hours
+
+// Reads when a caller is free, as in 12:30-13:15, tue 12:30-13:15 or 2030-01-08 12:30-13:15.
+pub fn Plan.parse_free_time(self, text: Str, now: Moment) -> Span? {
+  today = @zone.to_local(now).date
+  match text.words().list() {
+    [hours] => @span_on(today, try parse_hours(hours))
+    [day, hours] => @span_on(try parse_day(day, today), try parse_hours(hours))
+    else => none
+  }
+}
+
+// A day's name means the next such day, counting today.
+fn parse_day(text: Str, today: time.Date) -> time.Date? {
+  if day_names.find(text.lower_ascii()) is some(index) {
+    return today.plus_days((index + 1 - today.weekday()).floor_mod(7))
+  }
+
+  date = try time.Date.parse(text)
+  if 0 <= date.day_number() - today.day_number() <= max_days_ahead { date } else { none }
 }
 
 // ## Laying it out in real time

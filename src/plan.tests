@@ -176,6 +176,64 @@ test "however the clocks change, the desk is closed whenever they show a time in
   }
 }
 
+// ## A caller's hours
+
+fn free_time(text: Str, now: Str) -> Span? {
+  parse("", names, berlin()).parse_free_time(text, minutes.start_of(minute(now)))
+}
+
+// It's a Wednesday in Berlin, but still Tuesday in UTC.
+const wednesday = "2030-01-09T00:30:00+01:00"
+
+test "a caller's hours are local, and are today's unless they name a day or a date" {
+  for (day, date) in [
+    ("", "09"),
+    ("wed", "09"),
+    ("THU", "10"),
+    ("Sun", "13"),
+    ("mon", "14"),
+    ("tue", "15"),
+    ("2030-01-09", "09"),
+    ("2030-01-23", "23"),
+  ] {
+    from = minute("2030-01-{date}T12:30:00+01:00")
+    expect free_time("{day}  12:30-13:15", wednesday) == Span { from, until: from + 45 }
+  }
+
+  expect free_time("00:00-24:00", wednesday)?.until == minute("2030-01-10T00:00:00+01:00")
+}
+
+test "anything else isn't a time, and nor is a date that's past or over 14 days off" {
+  for text in [
+    "",
+    "2pm",
+    "tue",
+    "12:30",
+    "9:00-10:00",
+    "14:00-14:00",
+    "15:00-14:00",
+    "23:00-24:01",
+    "12:30 - 13:15",
+    "12:30-13:15 tue",
+    "mon-fri 12:30-13:15",
+    "tuesday 12:30-13:15",
+    "tue 12:30-13:15 please",
+    "2030-01-08 12:30-13:15",
+    "2030-01-24 12:30-13:15",
+    "2030-02-30 12:30-13:15",
+    "9999-12-31 23:00-24:00",
+  ] {
+    expect free_time(text, wednesday) is none
+  }
+}
+
+test "when the clocks change, a caller's hours are laid out just as a shift's are" {
+  now = each("2027-03-27T12:00:00+01:00", "2027-10-30T12:00:00+02:00")
+  text = "sun {each("01:00-02:30", "02:10-02:50", "02:30-04:00", "00:00-24:00")}"
+  shifts = parse("{text} ann", names, berlin()).rota(minute(now)).shifts
+  expect free_time(text, now) == shifts[0].span
+}
+
 // ## Mistakes
 
 test "a mistake is reported with its line" {
