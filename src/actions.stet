@@ -10,7 +10,7 @@ import ./codes
 import ./commands { AbsenceMinutes, Command }
 import ./diary { database }
 import ./line { Ticket }
-import ./minutes
+import ./minutes { Span }
 import ./notices { Notice, Refusal }
 import ./outlook { Outlook }
 import ./plan { Plan }
@@ -93,6 +93,7 @@ pub fn run(staff_plan: Plan, quota: Quota, party: Party, command: Command?) {
   dispatch(staff_plan, quota, party, command) catch e {
     match e {
       Refusal(refusal) => tell(party, :refused(refusal))
+      diary.NotFree(refusal) => tell(party, :not_free(refusal.opens))
       error.Error(failure) => {
         Log.line("can't save a change: {failure}")
         tell(party, :refused(:try_later))
@@ -111,7 +112,7 @@ fn dispatch(staff_plan: Plan, quota: Quota, party: Party, command: Command?) {
     }
     (:caller(ticket), :status) =>
       tell(party, current_outlook(staff_plan).status_of(ticket) else fail Refusal.talking)
-    (:caller(ticket), :later) => give_window(staff_plan, quota, ticket)
+    (:caller(ticket), :later(hours)) => give_window(staff_plan, quota, ticket, hours)
     (:receptionist(name), :next) =>
       shared_state.change(Live, (board, tx) => board.answer_next(edit tx, name))
     (:receptionist(name), :pause) => {
@@ -157,8 +158,8 @@ fn report_absence(staff_plan: Plan, name: Str, length: AbsenceMinutes) {
 
 // The caller stays in line until they hang up, so they lose nothing by seeing the window first.
 // They only see it once it's on disk.
-fn give_window(staff_plan: Plan, quota: Quota, ticket: Ticket) {
-  claim before outlook.book_window(_, _, _, booked, drawn, _) {
+fn give_window(staff_plan: Plan, quota: Quota, ticket: Ticket, typed_hours: Text?) {
+  claim before outlook.book_window(_, _, _, booked, drawn, _, _) {
     booked == ticket and codes.draw returned drawn
   }
 
@@ -170,14 +171,16 @@ fn give_window(staff_plan: Plan, quota: Quota, ticket: Ticket) {
 
   live = snapshot(staff_plan)
   if not live.line.waiting.any(caller => caller.ticket == ticket) { fail Refusal.talking }
-  needs_window = database.state().current_booking(ticket, minutes.of(Clock.now())) is none
+  now = Clock.now()
+  hours = typed_hours.map(text => staff_plan.parse_free_time(text, now) else fail Refusal.bad_time)
+  needs_window = database.state().current_booking(ticket, hours, minutes.of(now)) is none
   if needs_window { quota.spend() }
 
   // Someone who has a code can be back on another connection before their next window is saved.
   booking = if needs_window and database.state().bookings.has(ticket) {
-    tasks.uncanceled(forever, () => save_window(staff_plan, live, ticket))
+    tasks.uncanceled(forever, () => save_window(staff_plan, live, ticket, hours))
   } else {
-    save_window(staff_plan, live, ticket)
+    save_window(staff_plan, live, ticket, hours)
   }
 
   shared_state.change(
@@ -186,9 +189,9 @@ fn give_window(staff_plan: Plan, quota: Quota, ticket: Ticket) {
   )
 }
 
-fn save_window(staff_plan: Plan, live: Snapshot, ticket: Ticket) -> diary.Booking {
+fn save_window(staff_plan: Plan, live: Snapshot, ticket: Ticket, hours: Span?) -> diary.Booking {
   code = codes.draw()
   database.change(rules.no_caller(), (saved, tx) => {
-    outlook.book_window(staff_plan, edit saved, live, ticket, code, tx.now)
+    outlook.book_window(staff_plan, edit saved, live, ticket, code, hours, tx.now)
   })
 }

@@ -9,14 +9,14 @@ pub type Command =
   | staff(token: Text)
   | say(message: Text)
   | status
-  | later
+  | later(hours: Text?)
   | next
   | pause
   | end
   | absent(name: Text, length: AbsenceMinutes)
   | quit
 
-pub fn Command.saves(self) -> Bool { self is :later | :absent(_, _) }
+pub fn Command.saves(self) -> Bool { self is :later(_) | :absent(_, _) }
 
 // A command's first word may be in either case, since people type it.
 pub fn parse(line: [u8]) -> Command? {
@@ -35,7 +35,8 @@ pub fn parse(line: [u8]) -> Command? {
     ("STAFF", [token]) => :staff(token)
     ("SAY", [_, ..]) => :say(rest)
     ("STATUS", []) => :status
-    ("LATER", []) => :later
+    ("LATER", []) => :later(none)
+    ("LATER", _) => :later(rest)
     ("NEXT", []) => :next
     ("PAUSE", []) => :pause
     ("END", []) => :end
@@ -51,5 +52,6 @@ expect parse("") is none
 expect parse("say My  tooth hurts") == :say("My  tooth hurts")
 expect parse("SAY") is none
 expect parse("SAY hi\rBYE done") is none
+expect parse("later  Tue 12:30-13:15") == :later("Tue 12:30-13:15")
 expect parse("ABSENT bo 90") == :absent("bo", 90)
 expect parse("ABSENT bo 99999999999999999999") is none

@@ -28,9 +28,22 @@ pub data Booking {
   was_kept: Bool = false,
   first_opened: Minute? = none,  // when their first window opened, if this is a later one
   silent_turns: Int = 0,         // calls in which they never spoke, since their first window opened
+  trades: Int = 0,               // windows that they gave up for another before they were over
 }
 
+// A window that was traded before it opened doesn't count as their first.
 pub fn Booking.first_opens(self) -> Minute { @first_opened else @slot.window.from }
+
+fn Booking.with_slot(self, slot: Slot, now: Minute) -> Booking {
+  is_trade = now < @slot.window.until
+  never_opened = is_trade and now < @first_opens() and not @was_kept
+  Booking {
+    ..self,
+    slot,
+    first_opened: if never_opened { none } else { @first_opens() },
+    trades: if is_trade { @trades + 1 } else { @trades },
+  }
+}
 
 pub data Absence { back: Minute }
 
@@ -75,12 +88,13 @@ pub Diary is saved_state.Stored {
     windows_stay = after.bookings.all_changes(
       before.bookings,
       (_, old_row, new_row) => match (old_row, new_row) {
-        (some(was), some(booking)) => booking.slot == was.slot or now >= was.slot.window.until
+        (some(was), some(booking)) =>
+          booking.slot == was.slot or now >= was.slot.window.until or booking.trades > was.trades
         else => true
       },
     )
     kept_windows_stay =
-      tx.keeps_rule("a window can't be changed or replaced before it's over", windows_stay)
+      tx.keeps_rule("only a trade changes a window before it's over", windows_stay)
     proved require kept_windows_stay
 
     codes_stay = after.bookings.all_changes(
@@ -98,13 +112,24 @@ pub Diary is saved_state.Stored {
     places_stay = after.bookings.all_changes(
       before.bookings,
       (_, old_row, new_row) => match (old_row, new_row) {
-        (some(was), some(booking)) =>
-          (booking.was_kept or not was.was_kept) and booking.first_opens() == was.first_opens()
+        (some(was), some(booking)) => booking.was_kept or not was.was_kept
         else => true
       },
     )
     kept_places_stay = tx.keeps_rule("a place that was kept lasts as long as its code", places_stay)
     proved require kept_places_stay
+
+    openings_stay = after.bookings.all_changes(
+      before.bookings,
+      (_, old_row, new_row) => match (old_row, new_row) {
+        (some(was), some(booking)) => booking.first_opens() == was.first_opens()
+          or (booking.trades > was.trades and now < was.first_opens() and not was.was_kept)
+        else => true
+      },
+    )
+    kept_openings_stay =
+      tx.keeps_rule("a first window opens, unless it's traded beforehand", openings_stay)
+    proved require kept_openings_stay
 
     counts_stay = after.bookings.all_changes(
       before.bookings,
@@ -149,51 +174,86 @@ pub fn Diary.find_code(self, code: Code) -> (Ticket, Booking)? {
   @bookings.find(it => it.code, code)
 }
 
-pub fn Diary.reserved_time(self) -> List<Span> {
-  claim result == @bookings.entries().map(((_, booking)) => booking.slot.reserved)
+// The time that's taken, for a caller who wants a window. If they give hours, their own is free.
+pub fn Diary.reserved_time(self, ticket: Ticket, hours: Span?) -> List<Span> {
+  claim result == @bookings.entries()
+    .filter(((owner, _)) => hours is none or owner != ticket)
+    .map(((_, booking)) => booking.slot.reserved)
 
-  @bookings.all().values().map(booking => booking.slot.reserved)
+  @bookings.all()
+    .to_list()
+    .filter(((owner, _)) => hours is none or owner != ticket)
+    .map(((_, booking)) => booking.slot.reserved)
 }
 
-// Returns a caller's booking, unless its window is over.
-pub fn Diary.current_booking(self, ticket: Ticket, now: Minute) -> Booking? {
-  claim result == match @bookings.row(ticket) {
-    some(booking) if now < booking.slot.window.until => some(booking)
+// Returns a caller's booking, unless its window is over or is outside the hours that they give.
+pub fn Diary.current_booking(self, ticket: Ticket, hours: Span?, now: Minute) -> Booking? {
+  claim result == match (@bookings.row(ticket), hours) {
+    (some(booking), none) if now < booking.slot.window.until => some(booking)
+    (some(booking), some(free))
+      if now < booking.slot.window.until <= free.until and free.from <= booking.slot.window.from =>
+        some(booking)
     else => none
   }
 
   booking = try @bookings.get(ticket)
+  if hours is some(free) and not booking.slot.window.is_within(free) { return none }
   if now < booking.slot.window.until { booking } else { none }
 }
 
 // What it takes to give a caller a window. `code` is for one who has none yet.
-pub data Request { ticket: Ticket, code: Code, staff: Rota, earliest: Minute, length: Int }
+pub data Request {
+  ticket: Ticket,
+  code: Code,
+  staff: Rota,
+  earliest: Minute,
+  length: Int,
+  hours: Span? = none,  // when the caller is free, if they said
+}
 
-// Gives the caller a window, in place of any that's over. If they still have one, it
-// stands.
+fn Request.first_start(self) -> Minute { max(@earliest, @hours?.from else @earliest) }
+
+// No window fits the caller's hours. `opens` is the first that could, from the start of them.
+pub data NotFree { opens: Minute }
+
+// Gives the caller a window, in place of any that's over or is outside their hours. If they have
+// any other, it stands.
 pub fn Diary.book(edit self, request: Request, now: Minute) -> Booking {
+  spec current = (old self).current_booking(request.ticket, request.hours, now)
+  spec taken = (old self).reserved_time(request.ticket, request.hours)
   claim if succeeds { @bookings.row(request.ticket) == result }
   claim @bookings.differs_only_at(old @bookings, request.ticket)
-  claim if old @current_booking(request.ticket, now) is some(current) {
-    succeeds and result == current
-  }
-
-  claim if succeeds and old @current_booking(request.ticket, now) is none {
-    windows.has_room(request.staff, old @reserved_time(), result.slot.window.from, request.length)
+  claim if fails { identical(self, old self) }
+  claim if current is some(booking) { succeeds and result == booking }
+  claim if succeeds and current is none {
+    windows.has_room(request.staff, taken, result.slot.window.from, request.length)
       and result.slot.reserved.from == result.slot.window.from
       and result.slot.reserved.until == result.slot.window.from + request.length
   }
 
-  claim if succeeds and old @current_booking(request.ticket, now) is none {
+  claim if succeeds and current is none {
     result.slot.window.from >= request.earliest
       and result.slot.window.until == result.slot.window.from + 10
   }
 
-  // Taking another window changes nothing else about a caller.
-  claim if succeeds {
+  claim if succeeds and request.hours is some(free) {
+    free.from <= result.slot.window.from and result.slot.window.until <= free.until
+  }
+
+  // Taking another window changes nothing else about a caller. It becomes their first just if they
+  // traded that one before it opened.
+  claim if succeeds and current is none {
     match (old @bookings).row(request.ticket) {
-      some(was) => result == Booking { ..was, slot: result.slot, first_opened: result.first_opened }
-        and result.first_opens() == was.first_opens()
+      some(was) => {
+        is_trade = now < was.slot.window.until
+        never_opened = is_trade and now < was.first_opens() and not was.was_kept
+        result.code == was.code
+          and result.was_kept == was.was_kept
+          and result.silent_turns == was.silent_turns
+          and result.trades == was.trades + (if is_trade { 1 } else { 0 })
+          and result.first_opens()
+            == if never_opened { result.slot.window.from } else { was.first_opens() }
+      }
       none => result == Booking { code: request.code, slot: result.slot }
     }
   }
@@ -202,20 +262,26 @@ pub fn Diary.book(edit self, request: Request, now: Minute) -> Booking {
   claim if fails
       and (old @bookings.has(request.ticket) or old @bookings.size() < 10_000)
       and request.length <= 90 {
-    every opens in request.earliest..request.earliest + 20 * 24 * 60 {
-      not windows.has_room(request.staff, old @reserved_time(), opens, request.length)
+    every opens in request.first_start()..request.first_start() + 20 * 24 * 60 {
+      (request.hours is some(free) and opens + 10 > free.until)
+        or not windows.has_room(request.staff, taken, opens, request.length)
     }
   }
 
-  if @current_booking(request.ticket, now) is some(booking) { return booking }
+  if @current_booking(request.ticket, request.hours, now) is some(booking) { return booking }
   if @bookings.size() >= max_bookings and not @bookings.has(request.ticket) {
     fail Refusal.no_window
   }
 
-  slot = windows.choose(request.staff, @reserved_time(), request.earliest, request.length)
+  reserved = @reserved_time(request.ticket, request.hours)
+  slot = windows.choose(request.staff, reserved, request.first_start(), request.length)
     else fail Refusal.no_window
+  if request.hours is some(free) and not slot.window.is_within(free) {
+    fail NotFree { opens: slot.window.from }
+  }
+
   booking = match @bookings.get(request.ticket) {
-    some(earlier) => Booking { ..earlier, slot, first_opened: earlier.first_opens() }
+    some(earlier) => earlier.with_slot(slot, now)
     none => Booking { code: request.code, slot }
   }
 

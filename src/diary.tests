@@ -12,6 +12,17 @@ fn diary_with_window() -> Diary {
   diary
 }
 
+fn request_within(from: Minute, until: Minute) -> Request {
+  Request { ..request(1, 5), hours: Span { from, until } }
+}
+
+// Ticket 1 has traded that window for one from minute 20 to minute 30.
+fn diary_after_trade(now: Minute) -> Diary {
+  var diary = diary_with_window()
+  _ = diary.book(request_within(20, 40), now)
+  diary
+}
+
 // Returns whether the rules allow this change to `diary_with_window`.
 fn is_change_allowed(now: Minute, make_change: fn(edit Diary)) -> Bool {
   diary_with_window().allows(now, make_change)
@@ -31,9 +42,26 @@ fn is_allowed(now: Minute, make_edit: fn(edit Booking)) -> Bool {
   })
 }
 
-test "a window can't be changed until it's over" {
+test "a window can't be changed until it's over, except by a trade" {
   expect not is_allowed(14, booking => { booking.slot.window.from += 1 })
   expect is_allowed(15, booking => { booking.slot.window.until += 20 })
+
+  now = each(4, 14)
+  expect is_change_allowed(now, diary => { _ = diary.book(request_within(20, 40), now) })
+
+  // One trade doesn't excuse a later change.
+  expect not diary_after_trade(now).allows(now, diary => {
+    _ = diary.bookings.update(1, booking => { booking.slot.window.until += 1 })
+  })
+}
+
+test "a trade only puts off a caller's first window if that has yet to open" {
+  expect diary_after_trade(4).bookings.get(1)?.first_opens() == 20
+  expect diary_after_trade(each(5, 14, 15)).bookings.get(1)?.first_opens() == 5
+  expect not is_allowed(5, booking => {
+    booking.trades += 1
+    booking.slot.window = Span { from: 20, until: 30 }
+  })
 }
 
 test "a caller's code can never be changed" {
@@ -89,7 +117,7 @@ test "a caller who asks again gets the same window, until they have missed it" {
   expect diary.book(request(2, 45), 15) fails :no_window
 }
 
-test "a full diary refuses a new caller, but still replaces a window that was missed" {
+test "a full diary refuses a new caller, but still replaces a window that's missed or traded" {
   var diary = diary_with_window()
   slot = Slot { window: Span { from: 100, until: 110 }, reserved: Span { from: 100, until: 106 } }
   for ticket in 2..=10_000 {
@@ -98,6 +126,7 @@ test "a full diary refuses a new caller, but still replaces a window that was mi
 
   expect diary.book(request(10_001, 20), 15) fails :no_window
   expect diary.book(request(1, 20), 15).slot.window == Span { from: 20, until: 30 }
+  expect diary.book(request_within(35, 50), 15).slot.window == Span { from: 35, until: 45 }
 }
 
 test "the call length is the average of the last twenty, none counting for more than an hour" {

@@ -251,7 +251,8 @@ test "a caller is given a code and ten minutes, and the same again if they ask t
     code = reply.words().list()[1]
     expect reply
       == "WINDOW {code} 2030-01-07T08:06+00:00 2030-01-07T08:16+00:00 -- You can hang up now. "
-        + "Call back on Monday 7 January between 08:06 and 08:16, and say RETURN {code}.\n"
+        + "Call back on Monday 7 January between 08:06 and 08:16, and say RETURN {code}. "
+        + "For another time, say LATER and when you are free, as in LATER tue 12:30-13:15.\n"
 
     set_clock("07T08:03")
     expect offer_in(send("a", "LATER")) == Offer { code, opens: "07T08:06" }
@@ -787,6 +788,105 @@ test "a caller who rings back while their second window waits for the disk is gi
     second = offer_in(hear("again").filter(line => line.starts_with("WINDOW")))
     set_clock(second?.opens else panic("no window was given"))
     for who in ["again", "b"] { expect_next(who) }
+  })
+}
+
+// ## Choosing a time
+
+const plan_with_meeting = """
+  mon-fri 08:00-12:00 ann bo
+  mon-fri 13:00-17:00 ann
+  closed 2030-01-08 09:00-10:00
+  """
+
+fn with_open_desk(scenario: fn(), options: [Str] = []) {
+  with_server(options: options, plan_text: plan_with_meeting, () => {
+    open_desk()
+    scenario()
+  })
+}
+
+// Asks for a window within some hours, and checks when it opens.
+fn choose(who: Str, hours: Str, opens: Str) -> Offer {
+  offer = offer_in(send(who, "LATER {hours}")) else panic("no window was given")
+  expect offer.opens == opens
+  offer
+}
+
+fn not_free(opens: Str) -> List<Text> { ["ERR not_free 2030-01-{opens}+00:00"] }
+
+test "callers get the earliest window that's wholly within their hours, or hear when one is free" {
+  with_open_desk(() => {
+    for who in ["a", "b", "c"] { _ = send(who, "CALL") }
+    expect send("a", "LATER 14:00-15:00")[0]
+      .ends_with(" 2030-01-07T14:00+00:00 2030-01-07T14:10+00:00")
+    _ = choose("b", "14:00-14:20", "07T14:06")
+    expect send("c", "LATER 14:00-14:21") == not_free("07T14:12")
+    expect send("c", "STATUS") == ["HOLDING 3 4"]
+    _ = choose("c", "14:00-14:22", "07T14:12")
+  })
+}
+
+test "a caller can choose a day up to two weeks ahead, but not lunch or a closure" {
+  with_open_desk(() => {
+    set_clock("07T08:00", seconds: 20)
+    _ = send("a", "CALL")
+    for hours in ["2pm", "15:00-14:00", "2030-01-22 08:00-09:00", "2030-01-06 08:00-09:00"] {
+      expect send("a", "LATER {hours}") == ["ERR bad_time"]
+    }
+
+    expect send("a", "LATER 11:50-12:30") == not_free("07T13:00")
+    expect send("a", "LATER mon 07:00-08:00") == not_free("07T08:06")
+    offer = choose("a", "Tue 08:50-10:30", "08T10:00")
+    expect choose("a", "2030-01-21 08:00-09:00", "21T08:00").code == offer.code
+  })
+}
+
+test "a window that's chosen is no sooner than holding would get an answer" {
+  with_open_desk(() => {
+    for i in 0..6 { _ = send("holder-{i}", "CALL") }
+    set_clock("07T08:01", seconds: 10)
+    expect send("a", "CALL") == ["HELLO", "HOLDING 7 12"]
+    set_clock("07T08:01", seconds: 20)
+    expect send("a", "LATER 08:00-08:20") == not_free("07T08:14")
+    set_clock("07T08:01", seconds: 30)
+    _ = choose("a", "08:00-08:30", "07T08:14")
+  })
+}
+
+test "a caller's hours are in local time, and so is the time that they're offered instead" {
+  with_server(tz: "America/New_York", () => {
+    expect send("a", "CALL\nLATER 12:00-12:30")[2] == "ERR not_free 2030-01-07T13:00-05:00"
+    expect send("a", "LATER 14:00-15:00")[0].ends_with(" 2030-01-07T14:10-05:00")
+  })
+}
+
+test "hours get no window when nobody is planned, in a conversation, or from a receptionist" {
+  with_open_desk(() => {
+    expect send("ann", "ABSENT ann 50000\nABSENT bo 50000") == ["OK", "OK"]
+    expect send("a", "CALL\nLATER 14:00-15:00")[2] == "ERR no_window"
+    _ = send("ann", "NEXT")
+    commands = "LATER 14:00-15:00\nLATER 2pm"
+    expect send("a", commands) == ["CONNECTED ann", "ERR talking", "ERR talking"]
+    expect send("bo", commands) == ["ERR bad_command", "ERR bad_command"]
+  })
+}
+
+test "a window within the hours is repeated, and any other is traded for good" {
+  with_open_desk(() => {
+    _ = send("a", "CALL")
+    offer = choose("a", "14:00-15:00", "07T14:00")
+    expect choose("a", "13:30-15:00", "07T14:00") == offer
+    expect send("a", "LATER 12:00-13:00") == not_free("07T13:00")
+    expect offer_in(send("a", "LATER")) == offer
+    traded = choose("a", "14:02-14:15", "07T14:02")
+    expect traded.code == offer.code
+
+    set_clock("07T08:01", seconds: 20)
+    scenarios.kill()
+    start([])
+    expect send("back", "RETURN {offer.code}")[1] == "EARLY"
+    expect offer_in(send("back", "LATER")) == traded
   })
 }
 

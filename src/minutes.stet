@@ -23,6 +23,8 @@ pub fn start_of(minute: Minute) -> Moment { Moment.from_seconds(minute * 60) }
 
 pub fn Span.has(self, minute: Minute) -> Bool { @from <= minute < @until }
 
+pub fn Span.is_within(self, outer: Span) -> Bool { outer.from <= @from and @until <= outer.until }
+
 // Counts the spans that cover each of the `size` minutes that begin at `from`.
 pub fn tally(spans: [Span], from: Minute, size: Size) -> List<Int> {
   claim result.size == size

@@ -3,13 +3,16 @@
 import zone { Zone }
 import ./codes { Code }
 import ./line { Ticket, Timing }
-import ./minutes { Span }
+import ./minutes { Minute, Span }
+
+const exact_time = "%Y-%m-%dT%H:%M%:z"
 
 pub table Refusal | advice: Str {
   bad_command     | "That isn't a command that you can use here."
   too_long        | "That line is too long."
   bad_token       | "That isn't a receptionist's token."
   bad_code        | "That code is unknown, or has been used. Please check it and call again."
+  bad_time        | "Say LATER 12:30-13:15, LATER tue 12:30-13:15 or LATER 2030-01-08 12:30-13:15, for a day up to 14 days ahead."
   full            | "The line is full. Please try again soon."
   too_many        | "Too many windows have been asked for from your address. You can still hold."
   try_later       | "That can't be done just now. Please try again."
@@ -48,6 +51,7 @@ pub type Notice =
   // To a caller:
   | holding(position: Int, wait_minutes: Int?, is_closed: Bool)
   | window(Code, Span)
+  | not_free(opens: Minute)
   | returned(Timing)
   | resumed
   | connected(receptionist: Text)
@@ -71,6 +75,7 @@ pub fn Notice.line(self, local_zone: Zone) -> Text {
     :goodbye(reason) => "BYE {reason.name} -- {reason.advice}"
     :holding(position, wait_minutes, is_closed) => holding_line(position, wait_minutes, is_closed)
     :window(code, window) => window_line(code, window, local_zone)
+    :not_free(opens) => not_free_line(opens, local_zone)
     :returned(:early) =>
       "EARLY -- You can hold, and will move up to your place when your window opens."
     :returned(:on_time) => "ON_TIME -- Your place has been kept."
@@ -110,8 +115,15 @@ fn window_line(code: Code, window: Span, local_zone: Zone) -> Text {
   shown = codes.with_dashes(code)
   from = minutes.start_of(window.from)
   until = minutes.start_of(window.until)
-  exact = [from, until].map(moment => local_zone.format("%Y-%m-%dT%H:%M%:z", moment)).join(" ")
+  exact = [from, until].map(moment => local_zone.format(exact_time, moment)).join(" ")
   spoken =
     "{local_zone.format("%A %-d %B between %H:%M", from)} and {local_zone.format("%H:%M", until)}"
-  "WINDOW {shown} {exact} -- You can hang up now. Call back on {spoken}, and say RETURN {shown}."
+  "WINDOW {shown} {exact} -- You can hang up now. Call back on {spoken}, and say RETURN {shown}. "
+    + "For another time, say LATER and when you are free, as in LATER tue 12:30-13:15."
+}
+
+fn not_free_line(opens: Minute, local_zone: Zone) -> Text {
+  from = minutes.start_of(opens)
+  "ERR not_free {local_zone.format(exact_time, from)} -- No window fits those hours. "
+    + "The next could open on {local_zone.format("%A %-d %B at %H:%M", from)}."
 }

@@ -4,7 +4,7 @@ import ./codes { Code }
 import ./diary { Booking, Diary }
 import ./forecast { Arrival }
 import ./line { Line, Ticket }
-import ./minutes { Minute }
+import ./minutes { Minute, Span }
 import ./notices { Notice, Refusal }
 import ./plan { Plan }
 import ./rota { Rota }
@@ -90,19 +90,20 @@ pub fn Outlook.status_of(self, ticket: Ticket) -> Notice? {
   :holding(position, wait_minutes, @is_closed)
 }
 
-// Gives a caller a window, unless they still have one. The claims go by the plan itself, so they
-// hold whatever the forecast says.
+// Gives a caller a window, unless they still have one that suits them. `hours` is when they're
+// free, if they said. The claims go by the plan itself, so they hold whatever the forecast says.
 pub fn book_window(
   staff_plan: Plan,
   edit saved: Diary,
   live: Snapshot,
   ticket: Ticket,
   code: Code,
+  hours: Span?,
   now: Moment,
 ) -> Booking {
   spec planned = staff_plan.rota(minutes.of(now))
-  spec current = (old saved).current_booking(ticket, minutes.of(now))
-  spec taken = (old saved).reserved_time()
+  spec current = (old saved).current_booking(ticket, hours, minutes.of(now))
+  spec taken = (old saved).reserved_time(ticket, hours)
   claim if succeeds { saved.bookings.row(ticket) == result }
   claim saved.bookings.differs_only_at(old saved.bookings, ticket)
   claim if current is some(booking) { succeeds and result == booking }
@@ -135,14 +136,27 @@ pub fn book_window(
       and result.slot.window.until == result.slot.window.from + 10
   }
 
-  if saved.current_booking(ticket, minutes.of(now)) is some(booking) { return booking }
-  request = Outlook(staff_plan, saved, live, now).request_for(ticket, code)
+  // **Your hours.** A window lies wholly within the hours that were asked for.
+  claim if succeeds and hours is some(free) {
+    free.from <= result.slot.window.from and result.slot.window.until <= free.until
+  }
+
+  // **Trading.** It takes hours to give up a window that isn't over, and a refusal changes nothing.
+  claim if fails { identical(saved, old saved) }
+  claim if (old saved).bookings.row(ticket) is some(was)
+      and minutes.of(now) < was.slot.window.until
+      and hours is none {
+    saved.bookings.row(ticket) == was
+  }
+
+  if saved.current_booking(ticket, hours, minutes.of(now)) is some(booking) { return booking }
+  request = Outlook(staff_plan, saved, live, now).request_for(ticket, code, hours)
   saved.book(request else fail Refusal.no_window, minutes.of(now))
 }
 
 // A window opens no sooner than its caller would have been answered by holding, so that taking one
 // isn't a way to jump the line. Returns none if that's beyond the horizon.
-fn Outlook.request_for(self, ticket: Ticket, code: Code) -> diary.Request? {
+fn Outlook.request_for(self, ticket: Ticket, code: Code, hours: Span?) -> diary.Request? {
   answered = minutes.at_or_after(try @answer_times.get(ticket))
   diary.Request {
     ticket,
@@ -150,6 +164,7 @@ fn Outlook.request_for(self, ticket: Ticket, code: Code) -> diary.Request? {
     staff: @staff,
     earliest: max(answered, minutes.at_or_after(@now) + min_notice_minutes),
     length: windows.minutes_to_reserve(@call_length),
+    hours,
   }
 }
 
