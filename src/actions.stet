@@ -3,7 +3,6 @@ import error
 import shared_state
 import tasks
 import server/listener
-import server/rate
 import server/rules
 import server/saved_state
 import ./codes
@@ -14,16 +13,8 @@ import ./minutes { Span }
 import ./notices { Notice, Refusal }
 import ./outlook { Outlook }
 import ./plan { Plan }
+import ./quotas { Quota }
 import ./switchboard { Live, Party, Session, Snapshot, Switchboard }
-
-// How fast one address may ask for windows, so that it can't take them all at once.
-pub type WindowsPerHour = Int where 1 <= it <= 1_000_000
-pub data Quota { source: u64, windows_per_hour: WindowsPerHour }
-
-fn Quota.spend(self) {
-  pace = rate.Rate { name: "windows", n: @windows_per_hour, per: 1h }
-  if not rate.spend(pace, "{@source}", 1) { fail Refusal.too_many }
-}
 
 pub fn call(max_connections: Int) -> Session {
   shared_state.change(Live, (board, tx) => board.call(edit tx, max_connections))
@@ -174,13 +165,20 @@ fn give_window(staff_plan: Plan, quota: Quota, ticket: Ticket, typed_hours: Text
   now = Clock.now()
   hours = typed_hours.map(text => staff_plan.parse_free_time(text, now) else fail Refusal.bad_time)
   needs_window = database.state().current_booking(ticket, hours, minutes.of(now)) is none
-  if needs_window { quota.spend() }
+  var share = if needs_window { quota.take_share() } else { none }
+
+  // It takes no quota to hear that some hours aren't free, so those are searched anyway.
+  is_over_quota = needs_window and share is none
+  if is_over_quota and hours is none { fail Refusal.too_many }
 
   // Someone who has a code can be back on another connection before their next window is saved.
-  booking = if needs_window and database.state().bookings.has(ticket) {
-    tasks.uncanceled(forever, () => save_window(staff_plan, live, ticket, hours))
+  booking = (if needs_window and database.state().bookings.has(ticket) {
+    tasks.uncanceled(forever, () => save_window(staff_plan, live, ticket, hours, is_over_quota))
   } else {
-    save_window(staff_plan, live, ticket, hours)
+    save_window(staff_plan, live, ticket, hours, is_over_quota)
+  }) catch diary.NotFree(refusal) {
+    if share.take() is some(unused) { unused.give_back() }
+    fail refusal
   }
 
   shared_state.change(
@@ -189,9 +187,17 @@ fn give_window(staff_plan: Plan, quota: Quota, ticket: Ticket, typed_hours: Text
   )
 }
 
-fn save_window(staff_plan: Plan, live: Snapshot, ticket: Ticket, hours: Span?) -> diary.Booking {
+fn save_window(
+  staff_plan: Plan,
+  live: Snapshot,
+  ticket: Ticket,
+  hours: Span?,
+  is_over_quota: Bool,
+) -> diary.Booking {
   code = codes.draw()
   database.change(rules.no_caller(), (saved, tx) => {
-    outlook.book_window(staff_plan, edit saved, live, ticket, code, hours, tx.now)
+    booking = outlook.book_window(staff_plan, edit saved, live, ticket, code, hours, tx.now)
+    if is_over_quota { fail Refusal.too_many }
+    booking
   })
 }

@@ -15,6 +15,7 @@ import ./chores
 import ./diary { database }
 import ./outlook
 import ./plan { Plan }
+import ./quotas
 import ./switchboard { Live, Switchboard }
 import ./talk
 
@@ -34,7 +35,7 @@ data Options is cli.Cli {
   listen: net.Address,  // where callers and receptionists connect
   plan: cli.File,  // the staffing plan, in the time zone that TZ names
   data: cli.File?,  // the folder for what's saved (data by default)
-  windows_per_hour: actions.WindowsPerHour = 30,  // how many one address may ask for
+  windows_per_hour: quotas.WindowsPerHour = 30,  // how many one address may ask for
 }
 
 fn read_plan(path: Path, tokens: config.Tokens) -> Plan {

@@ -11,6 +11,7 @@ import ./commands { Command }
 import ./errands { Errand }
 import ./notices { Notice, Refusal }
 import ./plan { Plan }
+import ./quotas
 import ./switchboard { Live, Session, Switchboard }
 
 const max_line_size = 4_096
@@ -21,7 +22,7 @@ pub const options: listener.Options = listener.Options {
   files_per_connection: 0,
 }
 
-pub data Setup { plan: Plan, tokens: config.Tokens, windows_per_hour: actions.WindowsPerHour }
+pub data Setup { plan: Plan, tokens: config.Tokens, windows_per_hour: quotas.WindowsPerHour }
 
 // However a connection ends, even in a panic, this takes its party out of the line.
 unique type Presence { session: Session } cleanup actions.hang_up(session)
@@ -39,7 +40,7 @@ pub fn handle_connection(edit connection: listener.Connection, setup: Setup) {
   var presence: Presence? = Presence { session }
   connection.idle_timeout = forever  // Someone on hold has nothing to say.
   if session.party is :caller(ticket) { actions.greet(setup.plan, ticket) }
-  quota = actions.Quota { source: connection.source(), windows_per_hour: setup.windows_per_hour }
+  quota = quotas.Quota { source: connection.source(), windows_per_hour: setup.windows_per_hour }
   with Errand = errands.Tray {} {
     // `converse` takes the presence, so the party leaves the line without waiting for an errand.
     tasks.cancel_when(
@@ -73,7 +74,7 @@ fn open_session(
 fn converse(
   edit connection: listener.Connection,
   setup: Setup,
-  quota: actions.Quota,
+  quota: quotas.Quota,
   take presence: Presence,
 ) {
   claim before obey(_, _, sender, _) { sender == presence.session }
@@ -117,7 +118,7 @@ fn converse(
   }
 }
 
-fn obey(staff_plan: Plan, quota: actions.Quota, session: Session, command: Command?) {
+fn obey(staff_plan: Plan, quota: quotas.Quota, session: Session, command: Command?) {
   // A command is only carried out if its connection is still the party's own.
   claim before actions.run(_, _, party, _) {
     party == session.party and actions.is_current(session) returned true
