@@ -181,10 +181,11 @@ fn give_window(staff_plan: Plan, quota: Quota, ticket: Ticket, typed_hours: Text
     fail refusal
   }
 
-  shared_state.change(
-    Live,
-    (board, tx) => board.give_window(edit tx, ticket, booking.code, booking.slot.window),
-  )
+  shared_state.change(Live, (board, tx) => {
+    // Their old window may have opened since the last look at the clock.
+    board.open_windows(edit tx, minutes.of(Clock.now()))
+    board.give_window(edit tx, ticket, booking.code, booking.slot.window)
+  })
 }
 
 fn save_window(

@@ -27,12 +27,19 @@ pub data Booking {
   slot: Slot,  // their latest window
   was_kept: Bool = false,
   first_opened: Minute? = none,  // when their first window opened, if this is a later one
-  silent_turns: Int = 0,         // calls in which they never spoke, since their first window opened
-  trades: Int = 0,               // windows that they gave up for another before they were over
+  silent_turns: Int = 0,  // calls in which they never spoke, since their first window opened
+  trades: Int = 0,  // windows that they gave up for another before they were over
+  soonest_traded: Minute? = none,  // the soonest opening of those that had yet to open
 }
 
 // A window that was traded before it opened doesn't count as their first.
 pub fn Booking.first_opens(self) -> Minute { @first_opened else @slot.window.from }
+
+// A window stands until its trade is on disk. So it can open, and be kept, after the diary has
+// taken it for one that never will.
+pub fn Booking.can_be_kept_from(self) -> Minute {
+  min(@first_opens(), @soonest_traded else @first_opens())
+}
 
 fn Booking.with_slot(self, slot: Slot, now: Minute) -> Booking {
   is_trade = now < @slot.window.until
@@ -42,6 +49,7 @@ fn Booking.with_slot(self, slot: Slot, now: Minute) -> Booking {
     slot,
     first_opened: if never_opened { none } else { @first_opens() },
     trades: if is_trade { @trades + 1 } else { @trades },
+    soonest_traded: if never_opened { @can_be_kept_from() } else { @soonest_traded },
   }
 }
 
@@ -124,6 +132,8 @@ pub Diary is saved_state.Stored {
       (_, old_row, new_row) => match (old_row, new_row) {
         (some(was), some(booking)) => booking.first_opens() == was.first_opens()
           or (booking.trades > was.trades and now < was.first_opens() and not was.was_kept)
+          or (booking.was_kept
+            and was.can_be_kept_from() <= booking.first_opens() < was.first_opens())
         else => true
       },
     )
@@ -250,6 +260,7 @@ pub fn Diary.book(edit self, request: Request, now: Minute) -> Booking {
         result.code == was.code
           and result.was_kept == was.was_kept
           and result.silent_turns == was.silent_turns
+          and result.can_be_kept_from() == min(was.can_be_kept_from(), result.first_opens())
           and result.trades == was.trades + (if is_trade { 1 } else { 0 })
           and result.first_opens()
             == if never_opened { result.slot.window.from } else { was.first_opens() }
@@ -339,9 +350,15 @@ pub fn Diary.record_all(edit self, entries: [(Ticket, Entry)], now: Minute) {
 // it has had a silent turn.
 spec fn Diary.accounts_for(self, old_row: Booking?, ticket: Ticket, now: Minute) -> Bool {
   match (old_row, @bookings.row(ticket)) {
-    (some(was), some(booking)) => booking
-        == Booking { ..was, was_kept: booking.was_kept, silent_turns: booking.silent_turns }
-      and (booking.was_kept == was.was_kept or (booking.was_kept and now >= was.first_opens()))
+    (some(was), some(booking)) => booking == Booking {
+      ..was,
+      was_kept: booking.was_kept,
+      first_opened: booking.first_opened,
+      silent_turns: booking.silent_turns,
+    }
+      and ((booking.was_kept == was.was_kept and booking.first_opened == was.first_opened)
+        or (booking.was_kept
+          and was.can_be_kept_from() <= booking.first_opens() <= min(now, was.first_opens())))
       and booking.silent_turns >= was.silent_turns
     (some(was), none) => @just_used.has(was.code)
     (none, new_row) => new_row is none
@@ -354,7 +371,11 @@ fn Diary.record(edit self, ticket: Ticket, entry: Entry, now: Minute) {
     some(was) if not entry.uses_up_code() => some(Booking {
       ..was,
       was_kept: was.was_kept
-        or (entry.kept_window_at is some(at) and min(at, now) >= was.first_opens()),
+        or (entry.kept_window_at is some(at) and min(at, now) >= was.can_be_kept_from()),
+      first_opened: match entry.kept_window_at {
+        some(at) if was.can_be_kept_from() <= min(at, now) < was.first_opens() => some(min(at, now))
+        else => was.first_opened
+      },
       silent_turns: max(was.silent_turns, entry.silent_turns),
     })
     else => none
@@ -368,8 +389,9 @@ fn Diary.record(edit self, ticket: Ticket, entry: Entry, now: Minute) {
       booking.silent_turns = max(booking.silent_turns, entry.silent_turns)
 
       // Since the entry was made, the clock may have been set back.
-      if entry.kept_window_at is some(at) and min(at, now) >= booking.first_opens() {
+      if entry.kept_window_at is some(at) and min(at, now) >= booking.can_be_kept_from() {
         booking.was_kept = true
+        if min(at, now) < booking.first_opens() { booking.first_opened = min(at, now) }
       }
     })
 

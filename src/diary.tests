@@ -100,6 +100,18 @@ test "news of a window that was kept still counts once that window has been repl
   expect diary.find_code(code)?.1.was_kept == true
 }
 
+test "news that a window was kept while its trade was being saved counts, even after another" {
+  var diary = diary_after_trade(4)
+  if each(false, true) { _ = diary.book(request_within(35, 50), 6) }
+  diary.record_all([(1, Entry { kept_window_at: 4 })], 7)
+  expect diary.find_code(code)?.1.was_kept == false
+
+  news = [(1, Entry { kept_window_at: 5 })]
+  expect diary.allows(7, after => after.record_all(news, 7))
+  diary.record_all(news, 7)
+  expect diary.bookings.get(1) is some(booking) and booking.was_kept and booking.first_opens() == 5
+}
+
 test "a silent turn counts once, however often it's saved, and can't be taken back" {
   var diary = diary_with_window()
   for silent_turns in [1, 1, 0] { diary.record_all([(1, Entry { silent_turns })], 5) }

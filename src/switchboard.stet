@@ -278,7 +278,7 @@ pub fn Switchboard.come_back(
   // goes to the back, and if they're early, is due when it opens.
   spec has_place = booking.slot.window.from <= now < booking.slot.window.until
     or booking.was_kept
-    or ((old self).entry_of(ticket).kept_window_at is some(at) and at >= booking.first_opens())
+    or ((old self).entry_of(ticket).kept_window_at is some(at) and at >= booking.can_be_kept_from())
   claim if succeeds and not old @line.has_caller(ticket) {
     any caller: Caller {
       @line.holds(caller)
@@ -306,7 +306,8 @@ pub fn Switchboard.come_back(
   entry = @unsaved.get(ticket) else Entry {}
   if entry.uses_up_code() { fail Refusal.bad_code }
   window = booking.slot.window
-  was_kept = booking.was_kept or (entry.kept_window_at is some(at) and at >= booking.first_opens())
+  was_kept =
+    booking.was_kept or (entry.kept_window_at is some(at) and at >= booking.can_be_kept_from())
   timing: Timing = if was_kept { :on_time } else { timing_of(window, now) }
   if timing is :on_time { @unsaved.put(ticket, Entry { ..entry, kept_window_at: now }) }
 
@@ -617,13 +618,19 @@ fn Switchboard.finish(
   if has_spoken {
     @unsaved.put(call.caller.ticket, Entry { ..entry, served_for: Clock.now() - call.began })
   } else if saved.bookings.get(call.caller.ticket) is some(booking)
-      and minutes.of(call.began) >= booking.first_opens() {
+      and has_opened(booking, entry, minutes.of(call.began)) {
     silent_turns = max(entry.silent_turns, booking.silent_turns) + 1
     @unsaved.put(call.caller.ticket, Entry { ..entry, silent_turns })
   }
 
   @phones.at_to_edit(:receptionist(call.receptionist)).last_worked = Clock.now()
   @tell(edit tx, :receptionist(call.receptionist), :ended(ending))
+}
+
+// If a window opened while its trade was being saved, the entry knows before the diary does.
+fn has_opened(booking: Booking, entry: Entry, minute: Minute) -> Bool {
+  minute >= booking.first_opens()
+    or (entry.kept_window_at is some(at) and booking.can_be_kept_from() <= at <= minute)
 }
 
 // ## The diary
@@ -644,8 +651,12 @@ spec fn is_entry_after(
   }
 
   match saved.bookings.row(call.caller.ticket) {
-    some(booking) if call.began.seconds() >= 60 * booking.first_opens() => entry
-      == Entry { ..was, silent_turns: max(was.silent_turns, booking.silent_turns) + 1 }
+    some(booking)
+      if call.began.seconds() >= 60 * booking.first_opens()
+        or (was.kept_window_at is some(at)
+          and at >= booking.can_be_kept_from()
+          and call.began.seconds() >= 60 * at) => entry
+            == Entry { ..was, silent_turns: max(was.silent_turns, booking.silent_turns) + 1 }
     else => entry == was
   }
 }
