@@ -5,7 +5,7 @@ import tasks
 import server/listener
 import server/rules
 import server/saved_state
-import ./codes
+import ./codes { Code }
 import ./commands { AbsenceMinutes, Command }
 import ./diary { database }
 import ./line { Ticket }
@@ -32,6 +32,30 @@ pub fn come_back(typed_code: Str) -> Session {
   (ticket, booking) = database.state().find_code(code) else fail Refusal.bad_code
   now = minutes.of(Clock.now())
   shared_state.change(Live, (board, tx) => board.come_back(edit tx, ticket, booking, now))
+}
+
+// Returns the only reply to a first line of CANCEL, whose sender never joins the line.
+pub fn cancel_by_code(typed_code: Str) -> Notice {
+  // **Only I can give up my window,** and I'm only told that it's canceled once it is.
+  claim before cancel(ticket, canceled) {
+    codes.parse(typed_code) == canceled
+      and any diary.Diary.find_code(_, code) returned some(found) {
+        code == canceled and found.0 == ticket
+      }
+  }
+
+  claim if result is not :refused(_) { cancel returned _ }
+
+  code = codes.parse(typed_code) else return :refused(:bad_code)
+  (ticket, _) = database.state().find_code(code) else return :refused(:bad_code)
+  cancel(ticket, code) catch e {
+    return :refused(match e {
+      Refusal(refusal) => refusal
+      error.Error(failure) => report_failed_save(failure)
+    })
+  }
+
+  :goodbye(:canceled)
 }
 
 pub fn sign_in(name: Str) -> Session {
@@ -73,6 +97,8 @@ pub fn run(staff_plan: Plan, quota: Quota, party: Party, command: Command?) {
   }
 
   claim before Switchboard.give_window(_, _, ticket, _, _) { party == :caller(ticket) }
+  claim before cancel_own(ticket) { party == :caller(ticket) and command == :cancel }
+  claim never uses cancel except [cancel_own]
   claim before Switchboard.answer_next(_, _, name) { party == :receptionist(name) }
   claim before Switchboard.pause(_, name) { party == :receptionist(name) }
   claim before Switchboard.end_call(_, _, name, _) { party == :receptionist(name) }
@@ -85,12 +111,14 @@ pub fn run(staff_plan: Plan, quota: Quota, party: Party, command: Command?) {
     match e {
       Refusal(refusal) => tell(party, :refused(refusal))
       diary.NotFree(refusal) => tell(party, :not_free(refusal.opens))
-      error.Error(failure) => {
-        Log.line("can't save a change: {failure}")
-        tell(party, :refused(:try_later))
-      }
+      error.Error(failure) => tell(party, :refused(report_failed_save(failure)))
     }
   }
+}
+
+fn report_failed_save(failure: error.Error) -> Refusal {
+  Log.line("can't save a change: {failure}")
+  :try_later
 }
 
 // This is the one place that says who may give each command.
@@ -104,6 +132,8 @@ fn dispatch(staff_plan: Plan, quota: Quota, party: Party, command: Command?) {
     (:caller(ticket), :status) =>
       tell(party, current_outlook(staff_plan).status_of(ticket) else fail Refusal.talking)
     (:caller(ticket), :later(hours)) => give_window(staff_plan, quota, ticket, hours)
+    (:caller(ticket), :cancel) => cancel_own(ticket)
+    (:caller(ticket), :cancel_code(_)) if is_talking(ticket) => fail Refusal.talking
     (:receptionist(name), :next) =>
       shared_state.change(Live, (board, tx) => board.answer_next(edit tx, name))
     (:receptionist(name), :pause) => {
@@ -128,6 +158,10 @@ fn tell(party: Party, notice: Notice) {
   proved require not notice.is_private()
 
   shared_state.change(Live, (board, tx) => board.tell(edit tx, party, notice))
+}
+
+fn is_talking(ticket: Ticket) -> Bool {
+  shared_state.read(Live, board => board.line.call_of_caller(ticket) is not none)
 }
 
 fn snapshot(staff_plan: Plan) -> Snapshot {
@@ -201,4 +235,40 @@ fn save_window(
     if is_over_quota { fail Refusal.too_many }
     booking
   })
+}
+
+fn cancel_own(ticket: Ticket) {
+  claim before cancel(canceled, code) {
+    canceled == ticket
+      and any diary.Diary.code_of(_, owner) returned some(own) { owner == ticket and own == code }
+  }
+
+  if is_talking(ticket) { fail Refusal.talking }
+  cancel(ticket, database.state().code_of(ticket) else fail Refusal.bad_code)
+}
+
+// The caller stays in line until it's on disk, so they lose nothing if it can't be saved.
+fn cancel(ticket: Ticket, code: Code) {
+  claim before diary.Diary.cancel(_, canceled) { canceled == code }
+  claim before Switchboard.dismiss_canceler(_, _, dismissed, _) {
+    dismissed == ticket
+      and (diary.Diary.cancel returned _)
+      and (saved_state.Database.change returned _)
+  }
+
+  claim if succeeds {
+    (diary.Diary.cancel returned _) and (saved_state.Database.change returned _)
+  }
+
+  if shared_state.read(Live, board => board.cancel_refusal(ticket)) is some(refusal) {
+    fail refusal
+  }
+
+  // Even if this connection goes, another may be waiting with the same code.
+  tasks.uncanceled(forever, () => {
+    database.change(rules.no_caller(), (saved, _) => saved.cancel(code))
+  })
+
+  saved = database.state()
+  shared_state.change(Live, (board, tx) => board.dismiss_canceler(edit tx, ticket, saved))
 }

@@ -10,13 +10,15 @@ pub type Command =
   | say(message: Text)
   | status
   | later(hours: Text?)
+  | cancel
+  | cancel_code(code: Text)
   | next
   | pause
   | end
   | absent(name: Text, length: AbsenceMinutes)
   | quit
 
-pub fn Command.saves(self) -> Bool { self is :later(_) | :absent(_, _) }
+pub fn Command.saves(self) -> Bool { self is :later(_) | :cancel | :absent(_, _) }
 
 // A command's first word may be in either case, since people type it.
 pub fn parse(line: [u8]) -> Command? {
@@ -37,6 +39,8 @@ pub fn parse(line: [u8]) -> Command? {
     ("STATUS", []) => :status
     ("LATER", []) => :later(none)
     ("LATER", _) => :later(rest)
+    ("CANCEL", []) => :cancel
+    ("CANCEL", _) => :cancel_code(rest.replace(" ", ""))
     ("NEXT", []) => :next
     ("PAUSE", []) => :pause
     ("END", []) => :end

@@ -81,7 +81,8 @@ pub type Diary {
   pub absences: store.Table<Text, Absence> = store.Table(),  // by the receptionist's name
   recent_calls: List<Duration> = [],
 
-  // The codes that the latest entries used up. The rules let no other code go before its time.
+  // The codes that the latest entries or CANCEL used up. The rules let no other code go before its
+  // time.
   just_used: List<Code> = [],
 }
 
@@ -182,6 +183,12 @@ pub fn Diary.find_code(self, code: Code) -> (Ticket, Booking)? {
   }
 
   @bookings.find(it => it.code, code)
+}
+
+pub fn Diary.code_of(self, ticket: Ticket) -> Code? {
+  claim result == @bookings.row(ticket)?.code
+
+  @bookings.get(ticket)?.code
 }
 
 // The time that's taken, for a caller who wants a window. If they give hours, their own is free.
@@ -298,6 +305,21 @@ pub fn Diary.book(edit self, request: Request, now: Minute) -> Booking {
 
   @bookings.put(request.ticket, booking)
   booking
+}
+
+// Uses up a code at its caller's request, which frees its window's time.
+pub fn Diary.cancel(edit self, code: Code) {
+  claim fails == ((old self).find_code(code) is none)
+  claim every ticket: Ticket {
+    @bookings.row(ticket) == match (old @bookings).row(ticket) {
+      some(was) if was.code != code => some(was)
+      else => none
+    }
+  }
+
+  (ticket, _) = @find_code(code) else fail Refusal.bad_code
+  @just_used = [code]
+  @bookings.remove(ticket)
 }
 
 pub fn Diary.expired_tickets(self, now: Minute) -> List<Ticket> {

@@ -27,7 +27,10 @@ claim never uses Switchboard.come_back except [actions.come_back]
 claim never uses Switchboard.sign_in except [talk.open_session]
 claim never uses actions.run except [talk.obey]
 
-// Only what has happened on the line can use up a code, or keep a window.
+// Only a CANCEL, or what has happened on the line, can use up a code or keep a window.
+claim never uses diary.Diary.cancel except [actions.cancel]
+claim never uses Switchboard.dismiss_canceler except [actions.cancel]
+claim never uses actions.cancel except [actions.cancel_by_code, actions.run]
 claim never uses diary.Diary.record_all except [chores.save_entries]
 claim never uses Switchboard.mark_saved except [chores.save_entries]
 

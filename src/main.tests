@@ -252,7 +252,8 @@ test "a caller is given a code and ten minutes, and the same again if they ask t
     expect reply
       == "WINDOW {code} 2030-01-07T08:06+00:00 2030-01-07T08:16+00:00 -- You can hang up now. "
         + "Call back on Monday 7 January between 08:06 and 08:16, and say RETURN {code}. "
-        + "For another time, say LATER and when you are free, as in LATER tue 12:30-13:15.\n"
+        + "For another time, say LATER and when you are free, as in LATER tue 12:30-13:15. "
+        + "To cancel, say CANCEL now, or call back and say CANCEL {code}.\n"
 
     set_clock("07T08:03")
     expect offer_in(send("a", "LATER")) == Offer { code, opens: "07T08:06" }
@@ -354,7 +355,7 @@ test "a caller who hangs up while their window waits for the disk doesn't tie up
 }
 
 test "however slow the disk is, no command holds up the next for more than a few seconds" {
-  command = each("LATER", "ABSENT bo 5", "STATUS", "SAY Hi", "NEXT", "PAUSE", "END")
+  command = each("LATER", "CANCEL", "ABSENT bo 5", "STATUS", "SAY Hi", "NEXT", "PAUSE", "END")
   with_server(() => {
     open_desk()
     _ = send("a", "CALL")
@@ -1000,6 +1001,118 @@ test "whatever fails, a trade leaves a caller with their code and just one windo
   })
 }
 
+// ## Canceling
+
+// A holds with the window from 14:00 to 14:10, and the scenario is given their code.
+fn with_afternoon_window(scenario: fn(Str)) {
+  with_open_desk(() => {
+    _ = send("a", "CALL")
+    scenario(choose("a", "14:00-15:00", "07T14:00").code)
+  })
+}
+
+test "someone who has hung up can cancel without joining the line, and it outlasts a crash" {
+  with_afternoon_window(code => {
+    close("a")
+    expect send("ann", "NEXT") == ["READY"]
+    typed = each(copy code, code.replace("-", " ").lower_ascii())
+    expect send("canceler", "CANCEL {typed}\nCALL") == ["HELLO", "BYE canceled"]
+    expect send("ann", "STATUS") == ["DESK 0 0 2 240"]
+
+    scenarios.kill()
+    start([])
+    for verb in ["RETURN", "CANCEL"] {
+      expect send(verb, "{verb} {code}") == ["HELLO", "ERR bad_code"]
+    }
+
+    _ = send("b", "CALL")
+    _ = choose("b", "14:00-15:00", "07T14:00")
+  })
+}
+
+test "a waiting caller can cancel, but not without a code or in a conversation" {
+  with_afternoon_window(code => {
+    expect send("b", "CALL\nCANCEL")[2] == "ERR bad_code"
+    set_clock("07T08:01", seconds: 10)
+    expect send("ann", "NEXT") == ["CALLER 3"]
+    expect send("a", "CANCEL\nCANCEL {code}") == ["CONNECTED ann", "ERR talking", "ERR talking"]
+    expect send("canceler", "CANCEL {code}") == ["HELLO", "ERR talking"]
+    expect offer_in(send("b", "LATER")) is not none
+    expect send("b", "CANCEL") == ["BYE canceled"]
+    set_clock("07T08:02", seconds: 10)
+    expect send("bo", "STATUS") == ["DESK 0 1 2 240"]
+  })
+}
+
+test "CANCEL is refused from a receptionist, and wherever its form doesn't belong" {
+  with_afternoon_window(code => {
+    expect send("ann", "CANCEL\nCANCEL {code}") == ["ERR bad_command", "ERR bad_command"]
+    expect send("b", "CALL\nCANCEL {code}")[2] == "ERR bad_command"
+    expect send("c", "CANCEL") == ["HELLO", "ERR bad_command"]
+    expect send("d", "CANCEL it") == ["HELLO", "ERR bad_code"]
+    expect offer_in(send("a", "LATER"))?.code == code
+  })
+}
+
+test "canceling ends the connection that's waiting with that code, even if its window is over" {
+  with_afternoon_window(code => {
+    _ = send("b", "CALL")
+    set_clock(each("07T08:01", "07T14:05", "07T15:00"))
+    _ = hear("a")
+    expect send("canceler", "CANCEL {code}") == ["HELLO", "BYE canceled"]
+    expect hear("a") == ["BYE canceled"]
+    expect send("b", "STATUS")[0].starts_with("HOLDING 1 ")
+  })
+}
+
+test "a code that has been used can't be canceled, even before its removal is saved" {
+  with_afternoon_window(code => {
+    set_disk_fault(:full)
+    expect_next("a")
+    wait(3s)
+    expect send("canceler", "CANCEL {code}") == ["HELLO", "ERR bad_code"]
+  })
+}
+
+test "a CANCEL that can't be saved leaves a caller their window and their place" {
+  with_afternoon_window(code => {
+    set_disk_fault(:full)
+    expect send("a", "CANCEL") == ["ERR try_later"]
+    expect send("canceler", "CANCEL {code}") == ["HELLO", "ERR try_later"]
+    set_disk_fault(:ok)
+    wait(5s)
+    expect send("a", "STATUS") == ["HOLDING 1 0"]
+    expect offer_in(send("a", "LATER")) == Offer { code, opens: "07T14:00" }
+  })
+}
+
+test "a CANCEL that's slow to save keeps no receptionist idle, and then ends the call" {
+  with_afternoon_window(code => {
+    set_disk_fault(:slow(10s))
+    if each(false, true) { _ = send("bo", "ABSENT bo 0") }  // The CANCEL then waits its turn.
+    expect send("a", "CANCEL") == []
+    close("a")
+    wait(4s)
+    expect send("again", "RETURN {code}")[1] == "EARLY"
+    expect send("ann", "NEXT") == ["CALLER 3"]
+    set_disk_fault(:ok)
+    wait(20s)
+    expect hear("again") == ["CONNECTED ann", "BYE canceled"]
+    expect send("ann", "STATUS") == ["ENDED hung_up", "DESK 0 0 2 240"]
+  })
+}
+
+test "whatever fails, a window doesn't come back once its caller is told that it's canceled" {
+  with_afternoon_window(code => {
+    (who, command) = each(("a", "CANCEL"), ("canceler", "CANCEL {code}"))
+    reply = simulate(() => send(who, command))
+    if not reply.has("BYE canceled") { return }
+    power_loss()
+    start([])
+    expect send("back", "RETURN {code}") == ["HELLO", "ERR bad_code"]
+  })
+}
+
 // ## Silent turns
 
 // Returns what A hears on coming back, before Ann answers them.
@@ -1311,6 +1424,7 @@ fn overhear(secret: Str, guess: Str?) -> Overheard {
     for (who, commands) in [
       ("guesser", "RETURN {near_misses[0]}"),
       ("another guesser", "RETURN {near_misses[1]}"),
+      ("canceler", "CANCEL {near_misses[1]}"),
       ("thief", "STAFF {token_of("bob")}"),
       ("b", "CALL\nSTATUS\nSAY Hi\nNEXT\nPAUSE\nEND\nABSENT bo 5\nRETURN {near_misses[0]}"),
       ("bo", "STATUS\nSAY Hi\nEND\nLATER\nABSENT nobody 5\nNEXT\nNEXT\nPAUSE\nSAY Hi"),

@@ -26,6 +26,7 @@ pub table Refusal | advice: Str {
 pub table Goodbye | advice: Str {
   quit            | "Goodbye."
   done            | "Thank you for calling."
+  canceled        | "Your window is canceled, and its code can't be used again."
   silent          | "We couldn't hear you. Please call again."
   replaced        | "You have connected again from somewhere else."
   full            | "All our lines are busy. Please try again soon."
@@ -119,7 +120,8 @@ fn window_line(code: Code, window: Span, local_zone: Zone) -> Text {
   spoken =
     "{local_zone.format("%A %-d %B between %H:%M", from)} and {local_zone.format("%H:%M", until)}"
   "WINDOW {shown} {exact} -- You can hang up now. Call back on {spoken}, and say RETURN {shown}. "
-    + "For another time, say LATER and when you are free, as in LATER tue 12:30-13:15."
+    + "For another time, say LATER and when you are free, as in LATER tue 12:30-13:15. "
+    + "To cancel, say CANCEL now, or call back and say CANCEL {shown}."
 }
 
 fn not_free_line(opens: Minute, local_zone: Zone) -> Text {

@@ -73,7 +73,7 @@ pub type Switchboard {
   }
 
   // Nothing else costs a waiting caller their place, and each of these claims what it does to it.
-  claim every method except [hang_up, give_window, open_windows] {
+  claim every method except [hang_up, give_window, open_windows, dismiss_canceler] {
     every caller in old @line.waiting { @line.holds(caller) }
   }
 
@@ -91,6 +91,7 @@ pub type Switchboard {
     end_silent_call,
     end_silent_calls,
     hang_up,
+    dismiss_canceler,
   ] {
     every ticket: Ticket {
       @entry_of(ticket).served_for == (old self).entry_of(ticket).served_for
@@ -392,6 +393,34 @@ pub fn Switchboard.open_windows(edit self, edit tx: Tx, now: Minute) {
     @unsaved.put(ticket, Entry { ..entry, kept_window_at: now })
     if @line.call_of_caller(ticket) is none { @tell(edit tx, :caller(ticket), :returned(:on_time)) }
   }
+}
+
+// A code that's used up may still be in the diary, so only the switchboard knows to refuse it.
+pub fn Switchboard.cancel_refusal(self, ticket: Ticket) -> Refusal? {
+  claim (result is none)
+    == (@line.call_of_caller(ticket) is none and not @entry_of(ticket).uses_up_code())
+
+  if @line.call_of_caller(ticket) is not none { return :talking }
+  if @unsaved.get(ticket) is some(entry) and entry.uses_up_code() { :bad_code } else { none }
+}
+
+// Says goodbye to a caller whose CANCEL has been saved, if they're connected. They may have been
+// answered while it waited for the disk.
+pub fn Switchboard.dismiss_canceler(edit self, edit tx: Tx, ticket: Ticket, saved: Diary) {
+  claim not @line.has_caller(ticket)
+  claim every caller in old @line.waiting { caller.ticket == ticket or @line.holds(caller) }
+  claim every each: Ticket {
+    if each == ticket and old @line.call_of_caller(ticket) is some(call) {
+      @has_counted(call, old self, saved)
+    } else {
+      @entry_of(each) == (old self).entry_of(each)
+    }
+  }
+
+  has_spoken = @has_spoken(:caller(ticket))
+  ended = @line.remove_caller(ticket)
+  @tell(edit tx, :caller(ticket), :goodbye(:canceled))
+  if ended is some(call) { @finish(edit tx, call, :hung_up, has_spoken, saved) }
 }
 
 fn Switchboard.join_line(edit self, edit tx: Tx, caller: Caller) {

@@ -32,6 +32,10 @@ pub fn handle_connection(edit connection: listener.Connection, setup: Setup) {
   connection.mark_idle()
   first = commands.parse(connection.read_line(max_line_size))
 
+  if first is some(:cancel_code(code)) {
+    return send(edit connection, setup.plan.zone, actions.cancel_by_code(code))
+  }
+
   // A refusal here closes the connection, since the client may be speaking another protocol.
   session = open_session(connection, first, setup.tokens) catch refusal {
     return send(edit connection, setup.plan.zone, :refused(refusal))
