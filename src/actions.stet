@@ -15,6 +15,7 @@ import ./outlook { Outlook }
 import ./plan { Plan }
 import ./quotas { Quota }
 import ./switchboard { Live, Party, Session, Snapshot, Switchboard }
+import ./turns
 
 pub fn call(max_connections: Int) -> Session {
   shared_state.change(Live, (board, tx) => board.call(edit tx, max_connections))
@@ -194,11 +195,14 @@ fn give_window(staff_plan: Plan, quota: Quota, ticket: Ticket, typed_hours: Text
     }
   }
 
-  live = snapshot(staff_plan)
-  if not live.line.waiting.any(caller => caller.ticket == ticket) { fail Refusal.talking }
+  if is_talking(ticket) { fail Refusal.talking }
   now = Clock.now()
   hours = typed_hours.map(text => staff_plan.parse_free_time(text, now) else fail Refusal.bad_time)
-  needs_window = database.state().current_booking(ticket, hours, minutes.of(now)) is none
+
+  _turn = turns.wait_for(ticket)
+  live = snapshot(staff_plan)
+  if not live.line.waiting.any(caller => caller.ticket == ticket) { fail Refusal.talking }
+  needs_window = database.state().current_booking(ticket, hours, minutes.of(Clock.now())) is none
   var share = if needs_window { quota.take_share() } else { none }
 
   // It takes no quota to hear that some hours aren't free, so those are searched anyway.
@@ -260,6 +264,8 @@ fn cancel(ticket: Ticket, code: Code) {
     (diary.Diary.cancel returned _) and (saved_state.Database.change returned _)
   }
 
+  if is_talking(ticket) { fail Refusal.talking }
+  _turn = turns.wait_for(ticket)
   if shared_state.read(Live, board => board.cancel_refusal(ticket)) is some(refusal) {
     fail refusal
   }

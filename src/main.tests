@@ -1102,6 +1102,46 @@ test "a CANCEL that's slow to save keeps no receptionist idle, and then ends the
   })
 }
 
+test "a LATER that crosses a CANCEL from another connection leaves no window behind" {
+  with_afternoon_window(code => {
+    commands = [("canceler", "CANCEL {code}"), ("a", each("LATER", "LATER 15:00-16:00"))]
+    if each(false, true) {
+      set_disk_fault(:slow(1s))
+      for (who, command) in commands { _ = send(who, command) }
+      set_disk_fault(:ok)
+    } else {
+      _ = simulate(only: [], () => tasks.map(commands, ((who, command)) => send(who, command)))
+    }
+
+    wait(5s)
+    expect send("ann", "STATUS") == ["DESK 0 0 2 240"]
+  })
+}
+
+test "of two CANCELs at once, just one uses up the code" {
+  with_afternoon_window(code => {
+    replies = simulate(only: [], () => tasks.map(["b", "c"], who => send(who, "CANCEL {code}")[1]))
+    expect replies.sorted() == ["BYE canceled", "ERR bad_code"]
+  })
+}
+
+test "after trades from two connections, the last window that a caller is shown is theirs" {
+  with_afternoon_window(code => {
+    set_disk_fault(:slow(10s))
+    _ = send("bo", "ABSENT bo 0")  // Both trades then wait for the same save.
+    _ = send("a", "LATER 15:00-16:00")
+    wait(4s)
+    _ = send("again", "RETURN {code}\nLATER 16:00-17:00")
+    set_disk_fault(:ok)
+    wait(20s)
+    expect hear("again").filter_map(line => offer_in([line])?.opens) == ["07T15:00", "07T16:00"]
+    set_clock("07T15:00")
+    expect hear("again") == []
+    set_clock("07T16:00")
+    expect hear("again") == ["ON_TIME"]
+  })
+}
+
 test "whatever fails, a window doesn't come back once its caller is told that it's canceled" {
   with_afternoon_window(code => {
     (who, command) = each(("a", "CANCEL"), ("canceler", "CANCEL {code}"))
