@@ -117,6 +117,15 @@ pub fn run(staff_plan: Plan, quota: Quota, party: Party, command: Command?) {
   }
 }
 
+// The reply to an errand whose connection's last one is still waiting for the disk.
+pub fn refusal_while_saving(party: Party, command: Command) -> Refusal {
+  match (party, command) {
+    (:caller(ticket), :later(_) | :cancel) if is_talking(ticket) => :talking
+    (:receptionist(_), :later(_) | :cancel) => :bad_command
+    else => :try_later
+  }
+}
+
 fn report_failed_save(failure: error.Error) -> Refusal {
   Log.line("can't save a change: {failure}")
   :try_later

@@ -1118,6 +1118,22 @@ test "a LATER that crosses a CANCEL from another connection leaves no window beh
   })
 }
 
+test "a save that has stalled doesn't change the answer to a talker or a receptionist" {
+  with_afternoon_window(code => {
+    set_disk_fault(:slow(10s))
+    _ = send("a", "LATER 15:00-16:00")
+    _ = send("bo", "ABSENT bo 0")
+    wait(4s)
+    expect send("a", "CANCEL") == ["ERR try_later"]
+    _ = send("ann", "NEXT")
+    expect send("a", "LATER\nCANCEL") == ["CONNECTED ann", "ERR talking", "ERR talking"]
+    expect send("canceler", "CANCEL {code}") == ["HELLO", "ERR talking"]
+    expect send("bo", "LATER\nCANCEL") == ["ERR bad_command", "ERR bad_command"]
+    set_disk_fault(:ok)
+    wait(20s)
+  })
+}
+
 test "of two CANCELs at once, just one uses up the code" {
   with_afternoon_window(code => {
     replies = simulate(only: [], () => tasks.map(["b", "c"], who => send(who, "CANCEL {code}")[1]))

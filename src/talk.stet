@@ -115,7 +115,8 @@ fn converse(
 
     match commands.parse(line) {
       some(command) if command.saves() => if not errands.hand_over(session, command) {
-        send(edit connection, setup.plan.zone, :refused(:try_later))
+        refusal = actions.refusal_while_saving(session.party, command)
+        send(edit connection, setup.plan.zone, :refused(refusal))
       }
       command => obey(setup.plan, quota, session, command)
     }
