@@ -1591,7 +1591,7 @@ test "through a rush, everyone is served and nobody who kept their place is pass
     open_desk()
     var morning = Morning { rng: random.new(each(1, 2, 3)) }
     for now in 0..130 {
-      set_clock("07T{(8 + now / 60).zero_pad(2)}:{(now % 60).zero_pad(2)}")
+      set_clock("07T{time_of_day(now)}")
       morning.bring_back_returners(now)
       if now < 30 {
         for _ in 0..morning.rng.below(3) { morning.take_new_call() }
@@ -1699,14 +1699,31 @@ fn PlainDesk.come_back(edit self, who: Int, code: Str) {
   @ringers[who] = Ringer { ..ringer, phone }
 }
 
-fn PlainDesk.ask_for_window(edit self, who: Int, phone: Str) {
-  @listen(phone, "LATER\n")
+fn time_of_day(minute: Int) -> Text {
+  "{(8 + minute / 60).zero_pad(2)}:{(minute % 60).zero_pad(2)}"
+}
+
+fn minutes_since_eight(timestamp: Str) -> Int {
+  ((time.parse(timestamp.replace("+", ":00+")) else panic("a bad time")) - eight_o_clock()) / 1m
+}
+
+// `hours` has the first and last minutes at which the caller would have a window open.
+fn PlainDesk.ask_for_window(edit self, who: Int, phone: Str, hours: (Int, Int)? = none) {
+  typed = hours.map(((first, last)) => " {time_of_day(first)}-{time_of_day(last + 10)}") else ""
+  @listen(phone, "LATER{typed}\n")
   var ringer = copy @ringers[who]
   if ringer.talks_to is not none { return @owe(phone, "ERR talking") }
   reply = copy @heard[phone][0]
+  is_repeat = ringer.code is not none and @now < ringer.opens + 10 and suits(hours, ringer.opens)
+  if reply.strip_prefix("ERR not_free ") is some(from) {
+    expect not is_repeat and hours is some((_, last)) and minutes_since_eight(from) > last
+    return @owe(phone, reply)
+  }
+
   ["WINDOW", code, from, _] = reply.words().list() else panic("no window was given")
-  opens = ((time.parse(from.replace("+", ":00+")) else panic("a bad time")) - eight_o_clock()) / 1m
-  if ringer.code is not none and @now < ringer.opens + 10 {
+  opens = minutes_since_eight(from)
+  expect suits(hours, opens)
+  if is_repeat {
     expect ringer.code == code and ringer.opens == opens
   } else {
     expect opens > @now + 5  // Part of this minute has gone.
@@ -1714,8 +1731,32 @@ fn PlainDesk.ask_for_window(edit self, who: Int, phone: Str) {
   }
 
   @owe(phone, reply)
-  if ringer.first_opens is none { ringer.first_opens = opens }
+  has_opened = ringer.first_opens is some(first) and first <= @now
+  if not has_opened { ringer.first_opens = opens }
   @ringers[who] = Ringer { ..ringer, code: copy code, opens, awaits_window: true }
+}
+
+fn suits(hours: (Int, Int)?, opens: Int) -> Bool {
+  (first, last) = hours else return true
+  first <= opens <= last
+}
+
+fn PlainDesk.cancel(edit self, who: Int, uses_own_line: Bool) {
+  ringer = copy @ringers[who]
+  phone = match (ringer.phone, ringer.code) {
+    (some(own), _) if uses_own_line => {
+      @listen(own, "CANCEL\n")
+      copy own
+    }
+    (_, some(code)) => @dial("CANCEL {code}")
+    else => return
+  }
+
+  if ringer.talks_to is not none { return @owe(phone, "ERR talking") }
+  @dead_codes.push(ringer.code else return @owe(phone, "ERR bad_code"))
+  @owe(phone, "BYE canceled")
+  if ringer.phone is some(own) and own != phone { @owe(own, "BYE canceled") }
+  @ringers[who] = Ringer {}
 }
 
 fn PlainDesk.ringer_acts(edit self, who: Int, choice: Int) {
@@ -1840,7 +1881,8 @@ fn PlainDesk.compare(edit self) {
   wait(2.5s)
   phones = @owed.keys() + @staff.values() + @ringers.filter_map(ringer => ringer.phone)
   for phone in Set.of(phones) {
-    is_closed = @heard.get(phone) is some(lines) and lines.has("ERR bad_code")
+    is_closed = @heard.get(phone) is some(lines)
+      and lines is ["HELLO", "ERR bad_code" | "ERR talking"] | [.., "BYE canceled"]
     if not is_closed { @listen(phone) }
   }
 
@@ -1851,14 +1893,26 @@ fn PlainDesk.compare(edit self) {
 
 test "whatever people do, each hears just what a plain desk would tell them" (seed: u64) {
   set_time_limit(120s)
-  with_server(options: ["--windows-per-hour", "100"], () => {
+  with_server(options: ["--windows-per-hour", "125"], () => {
     var desk = PlainDesk {}, rng = random.new(seed)
-    for _ in 0..100 {
-      match rng.below(32) {
+    for _ in 0..125 {
+      match rng.below(40) {
         0..=17 => desk.ringer_acts(rng.below(3), rng.below(10))
         18..=24 => desk.receptionist_acts(["ann", "bo"][rng.below(2)], rng.below(10))
         25..=29 => desk.pass_time(3 + rng.below(10))
         30 => desk.restart(is_crash: rng.below(2) == 0)
+        31..=36 => {
+          who = rng.below(3)
+          first = desk.now + rng.below(20)
+          if copy desk.ringers[who].phone is some(phone) {
+            desk.ask_for_window(who, phone, (first, first + rng.below(20)))
+          }
+        }
+        37 => desk.cancel(rng.below(3), uses_own_line: rng.below(2) == 0)
+        38 => if rng.choice(desk.dead_codes) is some(code) {
+          phone = desk.dial("CANCEL {code}")
+          desk.owe(phone, "ERR bad_code")
+        }
         else => if rng.choice(desk.dead_codes) is some(code) {
           phone = desk.dial("RETURN {code}")
           desk.owe(phone, "ERR bad_code")
