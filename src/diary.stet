@@ -228,7 +228,11 @@ pub data Request {
   hours: Span? = none,  // when the caller is free, if they said
 }
 
-fn Request.first_start(self) -> Minute { max(@earliest, @hours?.from else @earliest) }
+fn Request.first_start(self) -> Minute {
+  claim result == if @hours is some(free) and free.from > @earliest { free.from } else { @earliest }
+
+  max(@earliest, @hours?.from else @earliest)
+}
 
 // No window fits the caller's hours. `opens` is the first that could, from the start of them.
 pub data NotFree { opens: Minute }
@@ -255,6 +259,23 @@ pub fn Diary.book(edit self, request: Request, now: Minute) -> Booking {
 
   claim if succeeds and request.hours is some(free) {
     free.from <= result.slot.window.from and result.slot.window.until <= free.until
+  }
+
+  // It's the earliest that has room, and so is the one that's named when none fits their hours.
+  claim if succeeds and current is none {
+    every opens in request.first_start()..result.slot.window.from {
+      not windows.has_room(request.staff, taken, opens, request.length)
+    }
+  }
+
+  claim if fails NotFree { opens: next } {
+    request.hours is some(free)
+      and next >= max(request.earliest, free.from)
+      and next + 10 > free.until
+      and windows.has_room(request.staff, taken, next, request.length)
+      and every opens in request.first_start()..next {
+        not windows.has_room(request.staff, taken, opens, request.length)
+      }
   }
 
   // Taking another window changes nothing else about a caller. It becomes their first just if they
