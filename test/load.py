@@ -1,6 +1,6 @@
 #!/usr/bin/env python3
 # Runs the built server at its largest sizes: a full diary, a full line and the longest message.
-import os, resource, socket, subprocess, time
+import datetime, os, resource, socket, subprocess, time
 
 MAX_BOOKINGS, MAX_WAITING, MAX_LINE = 10_000, 1_000, 4_096
 NAMES = [f"desk{i}" for i in range(8)]
@@ -97,6 +97,20 @@ try:
 
     returner = Client(f"RETURN {windows[-1][1]}")
     assert returner.hear() == ["EARLY"]
+    day = datetime.datetime.now(datetime.timezone.utc).date() + datetime.timedelta(14)
+    for hour in range(23):
+        returner.send(f"LATER {day} {hour:02}:00-{hour:02}:10")
+        assert returner.hear_news()[:3] == ["WINDOW", windows[-1][1], f"{day}T{hour:02}:00+00:00"]
+    returner.send(f"LATER {day} 23:00-23:09")
+    assert returner.hear_news() == ["ERR", "not_free", f"{day}T23:00+00:00"]
+    returner.send("LATER ".ljust(MAX_LINE, "9"))
+    assert returner.hear_news() == ["ERR", "bad_time"]
+    cancelers = [Client(f"CANCEL {code}") for _, code, _, _ in windows[:100]]
+    for canceler in cancelers:
+        assert canceler.hear() == ["BYE", "canceled"]
+        canceler.close()
+    report("traded and canceled, with both full")
+
     desk = Client(f"STAFF {NAMES[0]:x>20}")
     assert desk.hear() == ["WELCOME", NAMES[0]]
     message = "x" * (MAX_LINE - len("SAY "))
