@@ -1,7 +1,8 @@
 # Hang Up, Keep Your Place
 A front desk's waiting line, served over TCP in lines of text. Callers can hold, or take a code and
 a ten-minute window in which to dial back. Windows are chosen from the staffing plan and recent call
-lengths, and each caller is put through to a receptionist for a text conversation.
+lengths, and a caller can say when they're free, trade their window or give it back. Each caller is
+put through to a receptionist for a text conversation.
 
 ## Running it
     stet build
@@ -38,14 +39,16 @@ Use any client that sends lines. The server's lines have a keyword and fields, a
     < SAID Can you come in at three?
     < BYE done
 
-The first line is `CALL`, `RETURN` or `STAFF`, and if it's refused the connection is closed. Any
-refusal is `ERR reason`, and `BYE reason` is a connection's last line. src/notices.stet lists the
-reasons.
+The first line is `CALL`, `RETURN`, `CANCEL code` or `STAFF`, and if it's refused the connection is
+closed. Any refusal is `ERR reason`, and `BYE reason` is a connection's last line. src/notices.stet
+lists the reasons.
 
 | A caller says | And hears |
 |-|-|
 | `CALL` | `HOLDING position minutes`, which is repeated each minute. It's `CLOSED …` while the desk is closed, and the minutes are `?` if nobody is planned. |
 | `LATER` | `WINDOW code opens ends`. They stay in line until they hang up. A later window comes with the same code. |
+| `LATER 12:30-13:15`, `LATER tue 12:30-13:15` or `LATER 2030-01-08 12:30-13:15` | `WINDOW …`, for the earliest that's wholly within those local hours, up to 14 days ahead. A window that they have is repeated if it's within them and isn't over, and is otherwise traded. It's `ERR not_free opens` if none fits, with the first time from then on at which one could open, and `ERR bad_time` for any other form. A refusal changes nothing. |
+| `CANCEL`, or `CANCEL code` as a first line | `BYE canceled`, once it's saved, as does any other connection that's waiting with that code. The code is used up, and its time is free for others. Like `LATER`, it gets `ERR talking` during a conversation. |
 | `RETURN code` | `ON_TIME`, `EARLY` or `LATE`, and then as for `CALL`. An early caller holds at the back until their window opens, and then hears `ON_TIME`. A late one holds at the back. Someone who has been on the line during a window of theirs is `ON_TIME` from then on. It's `RESUMED` if their old connection was still open. |
 | `STATUS` | `HOLDING …` or `CLOSED …` |
 | | `CONNECTED name` when they're answered, and `DROPPED` if their receptionist is cut off, which puts them back in their place. |
@@ -63,13 +66,13 @@ reasons.
 Both can `SAY text`, which gets `OK` and arrives as `SAID text`, and both can `QUIT`. NOTES.md has
 the finer rules.
 
-Replies come in the order of their commands, unless `LATER` or `ABSENT` waits over three seconds for
-the disk. The connection then carries on, and that reply comes when the disk is done. Until then,
-another `LATER` or `ABSENT` gets `ERR try_later`.
+Replies come in the order of their commands, unless `LATER`, `CANCEL` or `ABSENT` waits over three
+seconds for the disk. The connection then carries on, and that reply comes when the disk is done.
+Until then, another of those gets `ERR try_later`, unless it isn't allowed anyway.
 
 ## What's proved
-The first eight are the rules in NOTES.md. The proofs assume that the libraries work as their authors
-say, and they don't rule out a panic.
+The first eleven are the rules in NOTES.md. The proofs assume that the libraries work as their
+authors say, and they don't rule out a panic.
 
 1. **Your place.** While you wait in line, nobody who first called after you is answered, if you
    held or returned within your window. If you returned early, that's so from when your window
@@ -81,17 +84,18 @@ say, and they don't rule out a panic.
    stays ready until they get a caller, pause, sign in again or hang up. Everyone in the line has a
    session, and hanging up takes them out. Noticing that a connection has ended is only tested.
 3. **Capacity and closures.** The plan's rota has the desk open and staffed throughout a new window.
-   In each minute that the window reserves, fewer saved windows have reserved that minute than the
-   rota has staff. It reserves at least one and a half average calls, and opens at least five full
-   minutes after it's chosen. The rota has every closure on the dates that it has shifts for. The
-   search passes over no start that has room, with the desk staffed for long enough afterward.
+   In each minute that the window reserves, fewer other saved windows have reserved that minute than
+   the rota has staff. It reserves at least one and a half average calls, and opens at least five
+   full minutes after it's chosen. The rota has every closure on the dates that it has shifts for.
+   The search passes over no start that has room, with the desk staffed for long enough afterward.
    Reading the plan, averaging the calls and choosing where the search begins are only tested. So is
    laying shifts and closures out in real time, including on the nights when the clocks change.
 4. **Windows stay put.** You're shown a window only once it has been saved. No change to the saved
-   data alters or replaces a window before it's over, or marks a place as kept before its caller's
-   first window opens. None removes a code until a day after its latest window, unless it records
-   the code as used. The rules on saved data, here and below, are also checked on every save.
-   Surviving a crash or a bad disk is only tested.
+   data alters or replaces a window before it's over, unless it records a trade, and booking a
+   window only does that for the caller who asked, and only if they gave hours. None marks a place
+   as kept before a window that its caller was given was due to open. None removes a code until a
+   day after the window that it has, unless it records the code as used. The rules on saved data,
+   here and below, are also checked on every save. Surviving a crash or a bad disk is only tested.
 5. **What you say.** Nobody is in two calls at once. A `SAID` notice is queued only for the person
    who is in a call with its speaker, and only their current connection collects it. It's refused
    only outside a call, or when they're 32 notices behind. A connection acts only for its own caller
@@ -99,21 +103,32 @@ say, and they don't rule out a panic.
    notices are only tested, as is that no other reply gives away a message.
 6. **Your code.** A code holds 60 random bits, and a `WINDOW` notice is queued only for its own
    caller. A returner is only taken for the caller whose code they typed. A code is used up just
-   when a call in which its caller spoke is ended by END or by their hanging up, or at its second
-   silent turn. The running server then refuses it until its removal has been saved. Keeping track
-   of who has spoken is only tested, as are that the removal does get saved, and that no other reply
-   gives away a code.
+   when a call in which its caller spoke is ended by END or by their hanging up, at its second
+   silent turn, or by CANCEL. After such a call, the running server refuses it until its removal has
+   been saved. Keeping track of who has spoken is only tested, as are that the removal does get
+   saved, and that no other reply gives away a code.
 7. **Another window.** No change to the saved data replaces your code, or takes away a place that
    you have kept while that code lasts. If you have kept a window, you rejoin the line in your first
    call's place, whenever you return.
 8. **Silent turns.** A look at the clock ends just the calls that began two minutes ago or more, and
    whose callers haven't spoken. Reconnecting doesn't change when a call began. A call that ends
-   that way, or by END or a hang-up before its caller has spoken, adds one to their count, just if
-   it began once their first window had opened. Nothing else adds to it, and no change to the saved
-   data lowers it. That the server looks at the clock each second, and counts from the diary as it
-   stands, is only tested.
-9. **The desk.** Signing in takes that receptionist's token, and a caller can't give NEXT, PAUSE,
-   END or ABSENT.
+   that way, or by END, a CANCEL or a hang-up before its caller has spoken, adds one to their count,
+   just if it began once their first window had opened. Nothing else adds to it, and no change to
+   the saved data lowers it. That the server looks at the clock each second, and counts from the
+   diary as it stands, is only tested.
+9. **Your hours.** A window that you ask for by hours lies wholly within them, and 3 holds of a new
+   one. It's the earliest with room from where the search begins, and so is the time in `not_free`.
+   Reading the hours, and passing them on to the search, are only tested.
+10. **Canceling.** A code is only canceled by a CANCEL from its own caller, or by one that gives the
+    code. That removes its booking and no other, and you're only taken out of the line for it once
+    that has been saved. Nor is a first line of CANCEL accepted any sooner. That no restart or
+    crossing LATER brings a window back is only tested.
+11. **Trading.** A trade replaces your one booking in a single change, which leaves everyone else's
+    alone, and keeps your code, your kept place and your silent turns. A refusal changes no booking.
+    The new window counts as your first just if none had opened, and you had kept no place. Crashes
+    and lost connections are only tested, as is a window that opens while its trade is being saved.
+12. **The desk.** Signing in takes that receptionist's token, and a caller can't give NEXT, PAUSE,
+    END or ABSENT.
 
 ## What's only tested
 Besides what's named above, the forecast, the quota of windows and the protocol's replies are only
