@@ -39,11 +39,12 @@ None.
 - A window that's traded before it opens never opens: it moves nobody up, keeps no place and starts
   no count of silent turns. A trade changes nobody's position in line.
 - Every LATER that needs a new window counts toward the address's windows an hour, unless it gets
-  `ERR not_free`, which is also the answer when the address has none left. Canceling gives none back.
+  `ERR not_free`, which is also the answer when the address has none left. Canceling gives none
+  back.
 - A caller whose CANCEL is slow to save can still be answered. Once it's saved, that call ends as if
   they had hung up.
-- `CANCEL code` is only a first line, and CANCEL alone never is. Otherwise each is `ERR bad_command`,
-  or `ERR talking` in a conversation.
+- `CANCEL code` is only a first line, and CANCEL alone never is. Otherwise each is
+  `ERR bad_command`, or `ERR talking` in a conversation.
 - One caller's LATERs and CANCELs are carried out one at a time, whichever connections they come on.
 - Someone whose window passed while the server was down is late.
 - Someone who was on the line during a window of theirs, holding or talking, keeps their place for
@@ -67,10 +68,10 @@ None.
 - A restart ends all connections, and a holder who has no code loses their place.
 - A later window is saved even if its caller leaves meanwhile, and they're given it if they're back
   by then. So is a CANCEL. A shutdown waits for those saves, however slow the disk is.
-- The average call is that of the last 20, each counting for an hour at most. A new desk assumes four
-  minutes for those that it hasn't had yet.
-- A receptionist who is on the plan but isn't signed in, or has gone five minutes without a caller or
-  a NEXT or PAUSE, is left out of the next 30 minutes of the forecast and of new windows.
+- The average call is that of the last 20, each counting for an hour at most. A new desk assumes
+  four minutes for those that it hasn't had yet.
+- A receptionist who is on the plan but isn't signed in, or has gone five minutes without a caller
+  or a NEXT or PAUSE, is left out of the next 30 minutes of the forecast and of new windows.
 - Any receptionist may take calls at any time, even in a closure, but only planned shifts count
   toward the forecast and windows. The forecast counts every call in progress against those shifts,
   whoever took it. Any receptionist may report anyone's absence.
