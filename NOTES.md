@@ -1,7 +1,10 @@
 # Notes
 
 ## Open questions
-None.
+- Should URGENT pass someone who first called earlier and has returned within their window? SPEC.md
+  and rule 1 promise that nobody does, so it doesn't. That returner moves up just ahead of the
+  urgent caller, even past holders who called before them both, so that the urgent caller still
+  passes every ordinary holder. To let URGENT go first of all, SPEC.md and rule 1 have to change.
 
 ## Rules that must always hold
 1. If I return within my window, nobody who first called after me is answered while I wait.
@@ -19,6 +22,8 @@ None.
 10. Once I'm told that my window is canceled, no restart brings it back.
 11. A trade leaves me with exactly one window, the old or the new, and my code, even if the
     connection or the server fails.
+12. Saying URGENT never puts me further back in line, and never ends anyone's conversation.
+13. The position that I'm told is the order in which I'd be answered, if nothing else changed.
 
 ## Other rules
 - A window reserves one receptionist, from when it opens, for one and a half average calls, rounded
@@ -50,6 +55,14 @@ None.
 - Someone who was on the line during a window of theirs, holding or talking, keeps their place for
   as long as their code is good. They hear ON_TIME on any return, even before a new window opens.
   Someone who is already on the line is noticed within a second of their window's opening.
+- Rule 1 holds against URGENT for everyone who has kept a window in that way, including an early
+  returner from when their window opens. Until then, they're an ordinary holder, as is a late one.
+- An urgent caller does pass an ON_TIME caller who first called after them, unless they have to wait
+  for another urgent caller who can't.
+- A window is chosen as if its caller hadn't said URGENT, but allows for others who have. It's never
+  earlier than if nobody had, even for a returner who has moved up ahead of an urgent caller.
+- A refused URGENT doesn't count, even if its caller is then DROPPED. With anything after it, it's
+  `ERR bad_command` in a conversation too.
 - A crash can forget a kept window, a silent turn or that a code was used, if that was in the last
   second or while the disk was failing.
 - An early returner who is already talking when their window opens isn't told ON_TIME.
