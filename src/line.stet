@@ -6,7 +6,13 @@ pub type Ticket = Int
 
 // `place` is the caller's ticket, unless they came back outside their window, when it's the ticket
 // that a new caller would have had. `due` is when their window opens, if that's still to come.
-pub data Caller { ticket: Ticket, place: Int, due: Minute? = none } where ticket <= place
+pub data Caller {
+  ticket: Ticket,
+  place: Int,
+  due: Minute? = none,
+  has_kept_window: Bool = false,
+  is_urgent: Bool = false,
+} where ticket <= place and (place == ticket or not has_kept_window)
 
 pub type Timing = early | on_time | late
 
@@ -17,7 +23,8 @@ pub fn timing_of(window: Span, now: Minute) -> Timing {
   if now < window.from { :early } else if now < window.until { :on_time } else { :late }
 }
 
-// The lowest rank is answered first. An early returner's improves as soon as their window opens.
+// Unless someone is urgent, the lowest rank is answered first. An early returner's improves as soon
+// as their window opens.
 pub fn Caller.rank(self, now: Minute) -> Int {
   claim result == if @is_owed_their_place(now) { @ticket } else { @place }
 
@@ -30,13 +37,47 @@ fn Caller.is_due(self, now: Minute) -> Bool {
   @due is some(opens) and opens <= now
 }
 
+pub fn Caller.is_on_time(self, now: Minute) -> Bool {
+  claim result == (@has_kept_window or (@due is some(opens) and opens <= now))
+
+  @has_kept_window or @is_due(now)
+}
+
+// The lowest turn is answered first. Turns are compared field by field.
+pub data Turn { is_ordinary: Bool, rank: Int, ticket: Ticket }
+
+Turn is Ordered
+
+// Urgent callers go first, but they can't pass someone who is on time and first called before them.
+// That caller goes just ahead of the first of them who would.
+fn Caller.turn(self, urgent: [Caller], now: Minute) -> Turn {
+  if @is_urgent {
+    return Turn { is_ordinary: false, rank: @rank(now), ticket: @ticket }
+  }
+
+  if @is_on_time(now)
+      and urgent.filter(other => @ticket < other.ticket).map(other => other.rank(now)).min()
+        is some(rank) {
+    return Turn { is_ordinary: false, rank, ticket: @ticket }
+  }
+
+  Turn { is_ordinary: true, rank: @rank(now), ticket: @ticket }
+}
+
+// Returns 1 for the caller who would be answered next.
+pub fn position(turns: [Turn], ticket: Ticket) -> Int? {
+  turn = try turns.first_where(each => each.ticket == ticket)
+  1 + turns.count(other => other < turn)
+}
+
 spec fn Caller.is_owed_their_place(self, now: Minute) -> Bool {
   @place == @ticket or (@due is some(opens) and opens <= now)
 }
 
 pub fn Caller.returning(ticket: Ticket, timing: Timing, window: Span, back_of_line: Int) -> Caller {
   require ticket < back_of_line
-  claim result.ticket == ticket
+  claim result.ticket == ticket and not result.is_urgent
+  claim result.has_kept_window == (timing is :on_time)
   claim result.place == if timing is :on_time { ticket } else { back_of_line }
   claim every now: Minute {
     result.is_owed_their_place(now)
@@ -45,7 +86,7 @@ pub fn Caller.returning(ticket: Ticket, timing: Timing, window: Span, back_of_li
 
   match timing {
     :early => Caller { ticket, place: back_of_line, due: window.from }
-    :on_time => Caller { ticket, place: ticket }
+    :on_time => Caller { ticket, place: ticket, has_kept_window: true }
     :late => Caller { ticket, place: back_of_line }
   }
 }
@@ -153,10 +194,16 @@ pub fn Line.remove_caller(edit self, ticket: Ticket) -> Call? {
   ended
 }
 
-// Returns 1 for the caller who would be answered next.
-pub fn Line.position(self, ticket: Ticket, now: Minute) -> Int? {
-  caller = try @waiting.first_where(each => each.ticket == ticket)
-  1 + @waiting.count(other => other.rank(now) < caller.rank(now))
+// Returns the turn of each caller in `waiting`.
+pub fn Line.turns(self, now: Minute) -> List<Turn> {
+  urgent = @waiting.filter(caller => caller.is_urgent)
+  @waiting.map(caller => caller.turn(urgent, now))
+}
+
+// Does nothing unless the caller is waiting.
+pub fn Line.mark_urgent(edit self, ticket: Ticket) {
+  at = @waiting.find_where(caller => caller.ticket == ticket) else return
+  @waiting[at].is_urgent = true
 }
 
 // Records a window that a caller was given while on the line.
@@ -212,7 +259,11 @@ fn Caller.as_of(self, now: Minute) -> Caller {
   // A window that has yet to open is still expected, and one that has opened isn't reported twice.
   claim if @due is some(opens) and opens <= now { result.due is none } else { result == self }
 
-  if @is_due(now) { Caller { ticket: @ticket, place: @ticket } } else { self }
+  if @is_due(now) {
+    Caller { ..self, place: @ticket, due: none, has_kept_window: true }
+  } else {
+    self
+  }
 }
 
 // ## Receptionists
@@ -249,10 +300,20 @@ pub fn Line.answer_next(edit self, name: Str, now: Moment) -> Call? {
       and @ready == old @ready
   }
 
+  // The lowest rank goes first, among urgent callers and among the rest. Only an urgent caller, or
+  // someone whom they can't pass, goes out of that order.
+  spec minute = minutes.of(now)
   claim if result is some(call) {
     every other in old @waiting {
-      call.caller.rank(minutes.of(now)) <= other.rank(minutes.of(now))
+      call.caller.rank(minute) <= other.rank(minute)
+        or (call.caller.is_urgent and not other.is_urgent)
+        or (not call.caller.is_urgent and (old self).holds_up_urgent(call.caller, minute))
     }
+  }
+
+  // **Urgent callers.** They only wait for each other, and for those whom they can't pass.
+  claim if result is some(call) and any other in old @waiting { other.is_urgent } {
+    call.caller.is_urgent or (old self).holds_up_urgent(call.caller, minute)
   }
 
   // Everyone else stays in line as they were.
@@ -263,15 +324,25 @@ pub fn Line.answer_next(edit self, name: Str, now: Moment) -> Call? {
   claim every other in @waiting { (old @waiting).has(other) }
 
   // **Keeping your place.** Nobody is answered ahead of someone who first called before them, and
-  // has either held or returned within their window.
+  // has returned within their window. The same goes for a holder, unless someone else is urgent.
   claim if result is some(call) {
     every other in old @waiting {
-      if other.is_owed_their_place(minutes.of(now)) { call.caller.ticket <= other.ticket }
+      if other.is_on_time(minute) { call.caller.ticket <= other.ticket }
     }
   }
 
-  minute = minutes.of(now)
-  next = @waiting.find_min_by(caller => caller.rank(minute)) else {
+  claim if result is some(call) {
+    every other in old @waiting {
+      if other.is_owed_their_place(minute) {
+        call.caller.ticket <= other.ticket
+          or (not other.is_urgent
+            and (call.caller.is_urgent or (old self).holds_up_urgent(call.caller, minute)))
+      }
+    }
+  }
+
+  turns = @turns(minutes.of(now))
+  next = turns.find_min_by(turn => turn) else {
     @ready.push(name)
     return none
   }
@@ -279,6 +350,15 @@ pub fn Line.answer_next(edit self, name: Str, now: Moment) -> Call? {
   call = Call { caller: @waiting.remove(next), receptionist: name, began: now }
   @calls.push(call)
   call
+}
+
+// This caller is on time, and first called before the first of the urgent callers did.
+spec fn Line.holds_up_urgent(self, caller: Caller, now: Minute) -> Bool {
+  caller.is_on_time(now) and any first in @waiting {
+    first.is_urgent
+      and caller.ticket < first.ticket
+      and every other in @waiting { not other.is_urgent or first.rank(now) <= other.rank(now) }
+  }
 }
 
 // Returns the call that this ended, if they were in one.

@@ -71,3 +71,80 @@ test "a window goes to the caller who asked for it, even if they have just been 
   expect line.waiting.map(caller => caller.due) == [none, 30]
   expect line.call_of_caller(1)?.caller.due == 10
 }
+
+// ## Urgent callers
+
+fn returner(ticket: Ticket, timing: Timing, back_of_line: Int = 99) -> Caller {
+  Caller.returning(ticket, timing, Span { from: 10, until: 20 }, back_of_line)
+}
+
+fn Line.with_urgent(callers: [Caller], urgent: [Ticket]) -> Line {
+  var line = Line.with_waiting(callers)
+  for ticket in urgent { line.mark_urgent(ticket) }
+  line
+}
+
+fn order_with_urgent(callers: [Caller], urgent: [Ticket], minute: Minute = 0) -> List<Ticket> {
+  var line = Line.with_urgent(callers, urgent)
+  line.answer_all(minute)
+}
+
+test "urgent callers go ahead of holders, in the order that they would have had" {
+  callers = [holder(2), holder(3), holder(4), returner(1, :late)]
+  expect order_with_urgent(callers, [1, 4, 3, 4]) == [3, 4, 1, 2]
+}
+
+test "an on-time returner moves up with a later caller who is urgent, but not an earlier one" {
+  callers = [holder(1), holder(2), returner(3, :on_time), holder(4), returner(5, :on_time)]
+  expect order_with_urgent(callers, [4]) == [3, 4, 1, 2, 5]
+  expect order_with_urgent(callers, [2]) == [2, 1, 3, 4, 5]
+  expect order_with_urgent(callers, [2, 5]) == [2, 3, 5, 1, 4]
+}
+
+test "an early returner can be passed until their window opens" {
+  callers = [holder(1), holder(3), returner(2, :early)]
+  expect order_with_urgent(callers, [3], minute: 9) == [3, 1, 2]
+  expect order_with_urgent(callers, [3], minute: 10) == [2, 3, 1]
+}
+
+test "a late returner who is urgent passes an on-time one who first called after them" {
+  callers = [returner(2, :on_time), holder(3), returner(1, :late, back_of_line: 4), holder(5)]
+  expect order_with_urgent(callers, [1]) == [1, 2, 3, 5]
+  expect order_with_urgent(callers, [1, 5]) == [1, 2, 5, 3]
+  expect order_with_urgent(callers, [1, 3]) == [2, 3, 1, 5]
+}
+
+test "a window's opening leaves its caller urgent, and makes them on time" {
+  var line =
+    Line.with_urgent([holder(1), returner(2, :early), holder(3), returner(4, :early, 98)], [4])
+  expect line.open_windows(10) == [2, 4]
+  expect line.answer_all(minute: 30) == [2, 4, 1, 3]
+}
+
+data Sketch { timing: Timing?, is_urgent: Bool, rejoined_after: u8 }
+
+// Each caller has a different ticket and place, as on the switchboard.
+fn Line.from_sketches(sketches: [Sketch]) -> Line {
+  Line.with_waiting(List.filled_by(sketches.size, i => {
+    sketch = sketches[i]
+    ticket = i * sketches.size * 2
+    back_of_line = ticket + Int(sketch.rejoined_after % 8) * sketches.size * 2 + i + 1
+    caller = sketch.timing.map(timing => returner(ticket, timing, back_of_line)) else holder(ticket)
+    Caller { ..caller, is_urgent: sketch.is_urgent }
+  }))
+}
+
+test "positions are the order of answering, and URGENT never makes its caller's worse" (
+  sketches: List<Sketch>,
+  has_opened: Bool,
+) {
+  minute: Minute = if has_opened { 10 } else { 9 }
+  line = Line.from_sketches(sketches.first_items(12))
+  var emptied = copy line
+  for at, ticket in emptied.answer_all(minute) {
+    expect position(line.turns(minute), ticket) == at + 1
+    var marked = copy line
+    marked.mark_urgent(ticket)
+    expect position(marked.turns(minute), ticket) is some(now_at) and now_at <= at + 1
+  }
+}

@@ -3,7 +3,7 @@
 import ./codes { Code }
 import ./diary { Booking, Diary }
 import ./forecast { Arrival }
-import ./line { Line, Ticket }
+import ./line { Line, Ticket, Turn }
 import ./minutes { Minute, Span }
 import ./notices { Notice, Refusal }
 import ./plan { Plan }
@@ -19,6 +19,7 @@ const unexplained_absence_minutes = 30
 pub type Outlook {
   now: Moment,
   pub readonly line: Line,
+  turns: List<Turn>,
   staff: Rota,
   call_length: Duration,
   is_closed: Bool,
@@ -44,6 +45,7 @@ pub fn Outlook.new(staff_plan: Plan, saved: Diary, live: Snapshot, now: Moment) 
   Outlook {
     now,
     line: live.line,
+    turns: live.line.turns(minute),
     staff,
     call_length: desk.call_length,
     is_closed: planned.names_on_duty(minute).is_empty(),
@@ -85,7 +87,7 @@ fn expected_arrivals(saved: Diary, line: Line, now: Moment) -> List<Arrival> {
 
 // Returns none unless the caller is waiting.
 pub fn Outlook.status_of(self, ticket: Ticket) -> Notice? {
-  position = try @line.position(ticket, minutes.of(@now))
+  position = try line.position(@turns, ticket)
   wait_minutes = @answer_times.get(ticket).map(at => (at - @now).round_up(1m) / 1m)
   :holding(position, wait_minutes, @is_closed)
 }
