@@ -31,3 +31,20 @@ test "an early returner is answered once, at whichever of their turns comes firs
   early = Arrival { ticket: 1, rank: 3, at: start }
   expect waits([1; 10], [early, arrival(1, 2m), arrival(2, 0s), arrival(4, 0s)]) == [90s, 0s, 3m]
 }
+
+fn urgent(ticket: Ticket) -> Arrival { Arrival { ..arrival(ticket, 0s), is_urgent: true } }
+
+fn on_time(ticket: Ticket, after: Duration) -> Arrival {
+  Arrival { ..arrival(ticket, after), is_on_time: true }
+}
+
+test "urgent callers are answered first, but for earlier callers whose windows have opened" {
+  arrivals = [arrival(1, 0s), on_time(2, 1m), urgent(3), urgent(4), on_time(5, 0s)]
+  expect waits([1; 10], arrivals) == [4.5m, 90s, 0s, 3m, 6m]
+}
+
+test "an urgent caller who has been answered moves nobody up when their window opens" {
+  early = Arrival { ..urgent(3), rank: 4 }
+  again = Arrival { ..on_time(3, 1m), is_urgent: true }
+  expect waits([1; 10], [arrival(1, 0s), on_time(2, 1m), early, again]) == [90s, 3m, 0s]
+}

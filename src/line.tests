@@ -1,3 +1,5 @@
+import ./forecast
+
 const now = Moment.epoch()
 
 fn holder(ticket: Ticket) -> Caller { Caller { ticket, place: ticket } }
@@ -146,5 +148,31 @@ test "positions are the order of answering, and URGENT never makes its caller's 
     var marked = copy line
     marked.mark_urgent(ticket)
     expect position(marked.turns(minute), ticket) is some(now_at) and now_at <= at + 1
+  }
+}
+
+test "the forecast answers callers in the line's order, even as their windows open" (
+  sketches: List<Sketch>,
+) {
+  var line = Line.from_sketches(sketches.first_items(12)), arrivals = List<forecast.Arrival>()
+  for caller in line.waiting {
+    for minute in [7, 10] {
+      arrivals.push(forecast.Arrival {
+        ticket: caller.ticket,
+        rank: caller.rank(minute),
+        at: minutes.start_of(minute),
+        is_on_time: caller.is_on_time(minute),
+        is_urgent: caller.is_urgent,
+      })
+    }
+  }
+
+  var clock = minutes.start_of(7)
+  desk = forecast.Desk { now: clock, staffing: [1; 12], call_length: 1m, calls_began: [] }
+  times = forecast.answer_times(desk, arrivals)
+  while line.answer_next("ann", clock) is some(call) {
+    expect times.get(call.caller.ticket) == clock
+    _ = line.remove_receptionist("ann")
+    clock += 1m
   }
 }

@@ -73,13 +73,22 @@ fn expected_arrivals(saved: Diary, line: Line, now: Moment) -> List<Arrival> {
     ticket: caller.ticket,
     rank: caller.rank(minutes.of(now)),
     at: now,
+    is_on_time: caller.is_on_time(minutes.of(now)),
+    is_urgent: caller.is_urgent,
   })
 
+  urgent = Set.of(line.waiting.filter(caller => caller.is_urgent).map(caller => caller.ticket))
   for row in saved.bookings.all() {
     ticket = row.key()
     window = row.value().slot.window
     if minutes.of(now) >= window.until or line.call_of_caller(ticket) is not none { continue }
-    arrivals.push(Arrival { ticket, rank: ticket, at: minutes.start_of(window.from) })
+    arrivals.push(Arrival {
+      ticket,
+      rank: ticket,
+      at: minutes.start_of(window.from),
+      is_on_time: true,
+      is_urgent: urgent.has(ticket),
+    })
   }
 
   arrivals
