@@ -98,6 +98,10 @@ pub fn run(staff_plan: Plan, quota: Quota, party: Party, command: Command?) {
   }
 
   claim before Switchboard.give_window(_, _, ticket, _, _) { party == :caller(ticket) }
+  claim before Switchboard.mark_urgent(_, ticket) {
+    party == :caller(ticket) and command == :urgent
+  }
+
   claim before cancel_own(ticket) { party == :caller(ticket) and command == :cancel }
   claim never uses cancel except [cancel_own]
   claim before Switchboard.answer_next(_, _, name) { party == :receptionist(name) }
@@ -139,8 +143,11 @@ fn dispatch(staff_plan: Plan, quota: Quota, party: Party, command: Command?) {
       shared_state.change(Live, (board, tx) => board.say(edit tx, party, message))
       tell(party, :ok)
     }
-    (:caller(ticket), :status) =>
-      tell(party, current_outlook(staff_plan).status_of(ticket) else fail Refusal.talking)
+    (:caller(ticket), :status) => tell_status(staff_plan, ticket)
+    (:caller(ticket), :urgent) => {
+      shared_state.change(Live, (board, _) => board.mark_urgent(ticket))
+      tell_status(staff_plan, ticket)
+    }
     (:caller(ticket), :later(hours)) => give_window(staff_plan, quota, ticket, hours)
     (:caller(ticket), :cancel) => cancel_own(ticket)
     (:caller(ticket), :cancel_code(_)) if is_talking(ticket) => fail Refusal.talking
@@ -168,6 +175,10 @@ fn tell(party: Party, notice: Notice) {
   proved require not notice.is_private()
 
   shared_state.change(Live, (board, tx) => board.tell(edit tx, party, notice))
+}
+
+fn tell_status(staff_plan: Plan, ticket: Ticket) {
+  tell(:caller(ticket), current_outlook(staff_plan).status_of(ticket) else fail Refusal.talking)
 }
 
 fn is_talking(ticket: Ticket) -> Bool {

@@ -9,6 +9,7 @@ pub type Command =
   | staff(token: Text)
   | say(message: Text)
   | status
+  | urgent
   | later(hours: Text?)
   | cancel
   | cancel_code(code: Text)
@@ -37,6 +38,7 @@ pub fn parse(line: [u8]) -> Command? {
     ("STAFF", [token]) => :staff(token)
     ("SAY", [_, ..]) => :say(rest)
     ("STATUS", []) => :status
+    ("URGENT", []) => :urgent
     ("LATER", []) => :later(none)
     ("LATER", _) => :later(rest)
     ("CANCEL", []) => :cancel

@@ -355,7 +355,8 @@ test "a caller who hangs up while their window waits for the disk doesn't tie up
 }
 
 test "however slow the disk is, no command holds up the next for more than a few seconds" {
-  command = each("LATER", "CANCEL", "ABSENT bo 5", "STATUS", "SAY Hi", "NEXT", "PAUSE", "END")
+  command =
+    each("LATER", "CANCEL", "ABSENT bo 5", "STATUS", "URGENT", "SAY Hi", "NEXT", "PAUSE", "END")
   with_server(() => {
     open_desk()
     _ = send("a", "CALL")
@@ -1166,6 +1167,181 @@ test "whatever fails, a window doesn't come back once its caller is told that it
     power_loss()
     start([])
     expect send("back", "RETURN {code}") == ["HELLO", "ERR bad_code"]
+  })
+}
+
+// ## Urgent callers
+
+// A, B and C are holding, and their numbers are 3, 5 and 7.
+fn with_three_holders(scenario: fn()) {
+  with_open_desk(() => {
+    for who in ["a", "b", "c"] { _ = send(who, "CALL") }
+    scenario()
+  })
+}
+
+test "an urgent caller goes first, and only their receptionist is told that it's urgent" {
+  with_three_holders(() => {
+    expect send("c", "URGENT") == ["HOLDING 1 0"]
+    expect send("a", "STATUS") == ["HOLDING 2 0"]
+    expect send("b", "STATUS") == ["HOLDING 3 4"]
+    expect write_bytes("ann", "NEXT\n", 1s).bytes().utf8_lossy()
+      == "CALLER 7 urgent -- This caller says that it's urgent. "
+        + "Begin each line with SAY, and finish with END.\n"
+    expect write_bytes("bo", "NEXT\n", 1s).bytes().utf8_lossy()
+      == "CALLER 3 -- Begin each line with SAY, and finish with END.\n"
+    expect hear("c") == ["CONNECTED ann"]
+    expect hear("a") == ["CONNECTED bo"]
+  })
+}
+
+test "urgent callers keep the order that they had, and saying it again changes nothing" {
+  with_three_holders(() => {
+    _ = send("d", "CALL")
+    expect send("d", "URGENT") == ["HOLDING 1 0"]
+    expect send("c", "urgent") == ["HOLDING 1 0"]
+    expect send("d", "URGENT") == ["HOLDING 2 0"]
+    expect send("a", "STATUS") == ["HOLDING 3 4"]
+    expect send("b", "STATUS") == ["HOLDING 4 4"]
+  })
+}
+
+test "callers who say URGENT at once keep their order too" {
+  with_three_holders(() => {
+    _ = simulate(only: [], () => tasks.map(["c", "b"], who => send(who, "URGENT")))
+    for who in ["b", "c", "a"] { expect_next(who) }
+  })
+}
+
+test "an URGENT that crosses a NEXT either counts or is refused" {
+  with_three_holders(() => {
+    commands = [("a", "URGENT"), ("ann", "NEXT")]
+    replies = simulate(only: [], () => tasks.map(commands, ((who, command)) => send(who, command)))
+    expect replies == [["HOLDING 1 0", "CONNECTED ann"], ["CALLER 3 urgent"]]
+      or replies == [["CONNECTED ann", "ERR talking"], ["CALLER 3"]]
+  })
+}
+
+test "URGENT is refused wherever it doesn't belong, and ends no conversation" {
+  with_three_holders(() => {
+    expect send("ann", "NEXT") == ["CALLER 3"]
+    expect send("a", "SAY Hello") == ["CONNECTED ann", "OK"]
+    expect send("c", "URGENT now\nSTATUS") == ["ERR bad_command", "HOLDING 2 4"]
+    expect send("c", "URGENT") == ["HOLDING 1 0"]
+    expect send("a", "URGENT\nURGENT now\nSAY Still here")
+      == ["ERR talking", "ERR bad_command", "OK"]
+    expect send("ann", "URGENT") == ["SAID Hello", "SAID Still here", "ERR bad_command"]
+    expect send("bo", "URGENT") == ["ERR bad_command"]
+    expect send("stranger", "URGENT\nCALL") == ["HELLO", "ERR bad_command"]
+
+    close("ann")
+    expect send("a", "STATUS") == ["DROPPED", "HOLDING 2 4"]
+  })
+}
+
+test "a caller is still urgent if their receptionist signs in again, or is cut off" {
+  with_three_holders(() => {
+    _ = send("c", "URGENT")
+    expect send("ann", "NEXT") == ["CALLER 7 urgent"]
+    phone = each("ann", "laptop")
+    if phone == "laptop" {
+      expect send(phone, "STAFF {token_of("ann")}")[2] == "CALLER 7 urgent"
+    }
+
+    close(phone)
+    expect send("c", "STATUS") == ["CONNECTED ann", "DROPPED", "HOLDING 1 0"]
+    expect send("bo", "NEXT") == ["CALLER 7 urgent"]
+  })
+}
+
+test "URGENT ends with a restart, and can be said again" {
+  with_three_holders(() => {
+    offer = offer_in(send("c", "URGENT\nLATER")) else panic("no window was given")
+    if each(false, true) { power_loss() }
+    start([])
+    set_clock("07T12:30")
+    _ = send("d", "CALL")
+    expect send("back", "RETURN {offer.code}\nURGENT")
+      == ["HELLO", "LATE", "CLOSED 2 34", "CLOSED 1 30"]
+  })
+}
+
+test "URGENT counts while the desk is closed" {
+  with_open_desk(() => {
+    for (who, seconds) in [("a", 10), ("b", 20)] {
+      set_clock("07T12:30", seconds)
+      _ = send(who, "CALL")
+    }
+
+    set_clock("07T12:30", seconds: 30)
+    expect send("b", "URGENT") == ["CLOSED 1 30"]
+    set_clock("07T12:30", seconds: 40)
+    expect send("a", "STATUS") == ["CLOSED 2 34"]
+  })
+}
+
+test "a holder is told about URGENT, whether the desk is open or closed" {
+  with_open_desk(() => {
+    set_clock(each("07T08:01", "07T12:30"))
+    reply = write_bytes("a", "CALL\n", 1s).bytes().utf8_lossy()
+    expect reply.ends_with("Say LATER for a time to call back, or URGENT if it can't wait.\n")
+  })
+}
+
+// How someone comes to be on the line with a window that they have kept.
+type Keeping = returns | returns_early | never_leaves | resumes | returns_again | is_dropped
+
+test "an urgent caller passes every holder, but nobody who called first and kept their window" {
+  keeping = each(Keeping.all)
+  with_open_desk(() => {
+    for who in ["before", "a", "after", "c"] { _ = send(who, "CALL") }
+    come_back = "RETURN {choose("a", "08:10-08:20", "07T08:10").code}"
+    if keeping is not :never_leaves | :resumes { close("a") }
+    if keeping is :returns_early { _ = send("a", come_back) }
+    expect send("c", "URGENT") == ["HOLDING 1 0"]
+
+    work_until("07T08:10")
+    phone = if keeping is :resumes { "laptop" } else { "a" }
+    if keeping is not :returns_early | :never_leaves { _ = send(phone, come_back) }
+    if keeping is :returns_again {
+      close("a")
+      work_until("07T08:30")
+      _ = send("a", come_back)
+    }
+
+    if keeping is :is_dropped {
+      expect send("bo", "NEXT") == ["CALLER 5"]
+      close("bo")
+      sign_in("bo")
+    }
+
+    order = [phone, "c", "before", "after"]
+    expect order.map(who => send(who, "STATUS").last() else "")
+      == ["HOLDING 1 0", "HOLDING 2 0", "HOLDING 3 4", "HOLDING 4 4"]
+    for who in order { expect_next(who) }
+  })
+}
+
+test "an urgent caller's wait allows for an earlier caller who is due, but nobody waits for them" {
+  with_open_desk(() => {
+    set_clock("07T12:30")
+    expect take_window("a").opens == "07T13:00"
+    for who in ["b", "c"] { _ = send(who, "CALL") }
+    expect send("c", "URGENT") == ["CLOSED 1 34"]
+    work_until("07T13:00")
+    expect_next("c")
+  })
+}
+
+test "an urgent early returner is still urgent once their window opens" {
+  with_open_desk(() => {
+    _ = send("before", "CALL")
+    offer = take_window("a")
+    _ = send("after", "CALL\nURGENT")
+    expect send("a", "RETURN {offer.code}\nURGENT")[2..] == ["HOLDING 3 4", "HOLDING 2 0"]
+    work_until(offer.opens)
+    expect send("a", "STATUS") == ["ON_TIME", "HOLDING 1 0"]
+    expect send("ann", "NEXT") == ["CALLER 5 urgent"]
   })
 }
 

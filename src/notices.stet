@@ -61,7 +61,7 @@ pub type Notice =
   | welcome(name: Text)
   | ready
   | desk(Summary)
-  | caller(Ticket)
+  | caller(ticket: Ticket, is_urgent: Bool)
   | ended(Ending)
 
 // These have something that only one person may see.
@@ -88,7 +88,9 @@ pub fn Notice.line(self, local_zone: Zone) -> Text {
     :ready => "READY -- Nobody is waiting. The next caller is yours."
     :desk(Summary { waiting, windows, staff, call_seconds }) => "DESK {waiting} {windows} {staff} {call_seconds} -- {waiting} waiting, {windows} with windows, "
       + "{staff} on duty. Calls are taking {call_seconds} seconds."
-    :caller(ticket) => "CALLER {ticket} -- Begin each line with SAY, and finish with END."
+    :caller(ticket, false) => "CALLER {ticket} -- Begin each line with SAY, and finish with END."
+    :caller(ticket, true) => "CALLER {ticket} urgent -- This caller says that it's urgent. "
+      + "Begin each line with SAY, and finish with END."
     :ended(reason) => "ENDED {reason.name} -- {reason.advice} Say NEXT for another."
   }
 }
@@ -101,7 +103,7 @@ fn holding_line(position: Int, wait_minutes: Int?, is_closed: Bool) -> Text {
   }
 
   "{keyword} {position} {field} -- {preface}You are number {position} in line. "
-    + "The wait is {wait}. Say LATER for a time to call back."
+    + "The wait is {wait}. Say LATER for a time to call back, or URGENT if it can't wait."
 }
 
 fn describe_wait(wait_minutes: Int) -> Text {

@@ -73,7 +73,7 @@ pub type Switchboard {
   }
 
   // Nothing else costs a waiting caller their place, and each of these claims what it does to it.
-  claim every method except [hang_up, give_window, open_windows, dismiss_canceler] {
+  claim every method except [hang_up, mark_urgent, give_window, open_windows, dismiss_canceler] {
     every caller in old @line.waiting { @line.holds(caller) }
   }
 
@@ -327,6 +327,16 @@ pub fn Switchboard.come_back(
   session
 }
 
+pub fn Switchboard.mark_urgent(edit self, ticket: Ticket) {
+  // This marks one caller, if they're waiting. It ends no conversation, and costs nobody a place.
+  claim @line.calls == old @line.calls
+  claim every was in old @line.waiting {
+    @line.waiting.has(if was.ticket == ticket { Caller { ..was, is_urgent: true } } else { was })
+  }
+
+  @line.mark_urgent(ticket)
+}
+
 pub fn Switchboard.give_window(edit self, edit tx: Tx, ticket: Ticket, code: Code, window: Span) {
   // The code goes to this caller, if they're still connected, and to nobody else.
   claim every party: Party {
@@ -439,7 +449,11 @@ fn Switchboard.introduce(edit self, edit tx: Tx, call: Call) {
 
   @phones.at_to_edit(:caller(call.caller.ticket)).has_spoken = false
   @tell(edit tx, :caller(call.caller.ticket), :connected(call.receptionist))
-  @tell(edit tx, :receptionist(call.receptionist), :caller(call.caller.ticket))
+  @tell(
+    edit tx,
+    :receptionist(call.receptionist),
+    :caller(call.caller.ticket, call.caller.is_urgent),
+  )
 }
 
 // ## Receptionists
@@ -450,7 +464,7 @@ pub fn Switchboard.sign_in(edit self, edit tx: Tx, name: Str) -> Session {
   session = @open_session(edit tx, :receptionist(name))
   @tell(edit tx, session.party, :welcome(name))
   if @line.call_of_receptionist(name) is some(call) {
-    @tell(edit tx, session.party, :caller(call.caller.ticket))
+    @tell(edit tx, session.party, :caller(call.caller.ticket, call.caller.is_urgent))
   } else {
     @pause(name)
   }
