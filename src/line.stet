@@ -206,6 +206,26 @@ pub fn Line.mark_urgent(edit self, ticket: Ticket) {
   @waiting[at].is_urgent = true
 }
 
+// Returns the line as if this caller hadn't said URGENT or, given none, as if nobody had.
+pub fn Line.without_urgency(self, ticket: Ticket?) -> Line {
+  claim result.waiting.size == @waiting.size and result.calls == @calls
+  claim every at, was in @waiting {
+    result.waiting[at]
+      == if ticket is none or ticket == was.ticket {
+        Caller { ..was, is_urgent: false }
+      } else {
+        was
+      }
+  }
+
+  waiting = @waiting.map(caller => Caller {
+    ..caller,
+    is_urgent: caller.is_urgent and ticket is some(ordinary) and ordinary != caller.ticket,
+  })
+
+  Line { ..self, waiting }
+}
+
 // Records a window that a caller was given while on the line.
 pub fn Line.expect_at(edit self, ticket: Ticket, opens: Minute) {
   // The window goes to this caller, whether they're waiting or in a call, and to nobody else.

@@ -1288,6 +1288,44 @@ test "a holder is told about URGENT, whether the desk is open or closed" {
   })
 }
 
+test "URGENT gets no earlier window, and lasts through RESUMED but not through hanging up" {
+  with_open_desk(() => {
+    for i in 0..6 { _ = send("holder-{i}", "CALL") }
+    set_clock("07T08:01", seconds: 10)
+    expect send("a", "CALL") == ["HELLO", "HOLDING 7 12"]
+    expect send("a", "URGENT") == ["HOLDING 1 0"]
+    set_clock("07T08:01", seconds: 30)
+    expect send("a", "LATER 08:00-08:20") == not_free("07T08:14")
+    reply = send("a", "LATER")
+    expect reply[0].ends_with(" 2030-01-07T08:14+00:00 2030-01-07T08:24+00:00")
+    come_back = "RETURN {offer_in(reply)?.code else panic("no window was given")}"
+    expect send("again", come_back) == ["HELLO", "RESUMED", "HOLDING 1 0"]
+    close("again")
+    set_clock("07T08:02", seconds: 10)
+    expect send("back", come_back) == ["HELLO", "EARLY", "HOLDING 7 12"]
+    expect send("back", "URGENT") == ["HOLDING 1 0"]
+  })
+}
+
+test "a window allows for other urgent callers, whether or not its own caller is one" {
+  with_open_desk(() => {
+    _ = send("a", each("CALL", "CALL\nURGENT"))
+    for i in 0..6 { _ = send("urgent-{i}", "CALL\nURGENT") }
+    expect offer_in(send("a", "LATER"))?.opens == "07T08:13"
+  })
+}
+
+test "a returner who has moved up ahead of an urgent caller gets no earlier window for it" {
+  with_open_desk(() => {
+    for i in 0..6 { _ = send("holder-{i}", "CALL") }
+    offer = take_window("a")
+    _ = send("b", "CALL\nURGENT")
+    work_until("07T08:22")
+    expect send("a", "RETURN {offer.code}") == ["HELLO", "ON_TIME", "HOLDING 1 0"]
+    _ = choose("a", "08:23-09:00", "07T08:35")
+  })
+}
+
 // How someone comes to be on the line with a window that they have kept.
 type Keeping = returns | returns_early | never_leaves | resumes | returns_again | is_dropped
 

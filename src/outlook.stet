@@ -161,8 +161,20 @@ pub fn book_window(
   }
 
   if saved.current_booking(ticket, hours, minutes.of(now)) is some(booking) { return booking }
-  request = Outlook(staff_plan, saved, live, now).request_for(ticket, code, hours)
-  saved.book(request else fail Refusal.no_window, minutes.of(now))
+
+  // Other people's urgency can put a window off. It can't bring one forward, though it can move a
+  // returner up the line.
+  nobody_urgent = Snapshot { ..live, line: live.line.without_urgency(none) }
+  var request = Outlook(staff_plan, saved, nobody_urgent, now).request_for(ticket, code, hours)
+    else fail Refusal.no_window
+  if live.line.waiting.any(caller => caller.is_urgent and caller.ticket != ticket) {
+    others_urgent = Snapshot { ..live, line: live.line.without_urgency(ticket) }
+    delayed = Outlook(staff_plan, saved, others_urgent, now).request_for(ticket, code, hours)
+      else fail Refusal.no_window
+    request.earliest = max(request.earliest, delayed.earliest)
+  }
+
+  saved.book(request, minutes.of(now))
 }
 
 // A window opens no sooner than its caller would have been answered by holding, so that taking one
