@@ -1728,6 +1728,8 @@ data Patient {
   name: Text,
   is_on_line: Bool = true,
   is_owed_place: Bool = true,  // they have held throughout, or been on the line in their window
+  has_kept_window: Bool = false,
+  is_urgent: Bool = false,
   code: Text = "",
   opens: Int? = none,
   returns: Int? = none,
@@ -1764,8 +1766,28 @@ fn Morning.bring_back_returners(edit self, now: Int) {
       patient.is_on_line = true
     }
 
-    if patient.is_on_line and is_in_window { patient.is_owed_place = true }
+    if patient.is_on_line and is_in_window {
+      patient.is_owed_place = true
+      patient.has_kept_window = true
+    }
   }
+}
+
+fn position_of(who: Str) -> Int {
+  ["HOLDING" | "CLOSED", position, _] =
+    (send(who, "STATUS").last() else "").words().list() else panic("they aren't waiting")
+  position.to_int() else panic("a bad position")
+}
+
+fn Morning.have_someone_say_urgent(edit self) {
+  if @patients.is_empty() { return }
+  at = @rng.below(@patients.size)
+  edit patient = @patients[at]
+  if not patient.is_on_line { return }
+  position = position_of(patient.name)
+  _ = send(patient.name, "URGENT")
+  patient.is_urgent = true
+  expect position_of(patient.name) <= position
 }
 
 fn Morning.work(edit self, receptionist: Str, now: Int) {
@@ -1775,6 +1797,8 @@ fn Morning.work(edit self, receptionist: Str, now: Int) {
     @busy_until.swap_remove(receptionist)
   }
 
+  first = @patients.find_where(patient => patient.is_on_line and position_of(patient.name) == 1)
+  last_urgent = @patients.find_last_where(patient => patient.is_on_line and patient.is_urgent)
   reply = send(receptionist, "NEXT")
   if not @patients.any(patient => patient.is_on_line) {
     expect reply == ["READY"]
@@ -1782,10 +1806,16 @@ fn Morning.work(edit self, receptionist: Str, now: Int) {
     return
   }
 
-  // Whoever was answered, nobody who called before them and is owed their place was passed over.
-  for edit patient in @patients {
+  // Whoever was answered, nobody who called before them and is owed their place was passed over,
+  // except for an ordinary holder while someone was urgent.
+  for at, edit patient in @patients {
     if not patient.is_on_line { continue }
     if hear(patient.name).has("CONNECTED {receptionist}") {
+      expect at == first
+      if last_urgent is some(last) {
+        expect patient.is_urgent or (patient.has_kept_window and at < last)
+      }
+
       _ = send(patient.name, "SAY I'm {patient.name}")
       expect hear(receptionist) == ["SAID I'm {patient.name}"]
       patient.is_on_line = false
@@ -1794,6 +1824,7 @@ fn Morning.work(edit self, receptionist: Str, now: Int) {
     }
 
     expect not patient.is_owed_place
+      or (last_urgent is not none and not patient.is_urgent and not patient.has_kept_window)
   }
 
   panic("a receptionist was left idle while someone was on the line")
@@ -1804,6 +1835,7 @@ test "through a rush, everyone is served and nobody who kept their place is pass
   with_server(() => {
     open_desk()
     var morning = Morning { rng: random.new(each(1, 2, 3)) }
+    has_urgent_callers = each(false, true)
     for now in 0..130 {
       set_clock("07T{time_of_day(now)}")
       morning.bring_back_returners(now)
@@ -1811,6 +1843,7 @@ test "through a rush, everyone is served and nobody who kept their place is pass
         for _ in 0..morning.rng.below(3) { morning.take_new_call() }
       }
 
+      if has_urgent_callers { morning.have_someone_say_urgent() }
       morning.work("ann", now)
       if now == 20 { expect send("ann", "ABSENT bo 25") == ["OK"] }
       if not (20 <= now < 45) { morning.work("bo", now) }
@@ -1834,10 +1867,15 @@ data Ringer {
   opens: Int = 0,
   awaits_window: Bool = false,
   has_kept_window: Bool = false,
+  is_urgent: Bool = false,
   talks_to: Text? = none,
   answered: Int = 0,
   has_spoken: Bool = false,
   silent_turns: Int = 0,
+}
+
+fn Ringer.off_the_line(self) -> Ringer {
+  Ringer { ..self, phone: none, talks_to: none, awaits_window: false, is_urgent: false }
 }
 
 // A model that's written from README.md and NOTES.md, and shares no code with the server. It takes
@@ -1867,8 +1905,16 @@ fn PlainDesk.owe(edit self, phone: Text?, line: Str) {
 fn PlainDesk.listen(edit self, phone: Str, text: Str = "") {
   for line in exchange(phone, text) {
     if line.starts_with("HOLDING") or line.starts_with("CLOSED") { continue }
-    @heard.get_or_insert(phone, []).push(if line.starts_with("CALLER") { "CALLER" } else { line })
+    @heard.get_or_insert(phone, []).push(match line.words().list() {
+      ["CALLER", _] => "CALLER"
+      ["CALLER", _, "urgent"] => "CALLER urgent"
+      else => line
+    })
   }
+}
+
+fn PlainDesk.introduce(edit self, phone: Str, who: Int) {
+  @owe(phone, if @ringers[who].is_urgent { "CALLER urgent" } else { "CALLER" })
 }
 
 fn PlainDesk.dial(edit self, first_line: Str) -> Text {
@@ -1890,7 +1936,7 @@ fn PlainDesk.end_call(edit self, who: Int, ending: Str) {
     if is_used_up and @ringers[who].code.take() is some(code) { @dead_codes.push(code) }
   }
 
-  @ringers[who] = Ringer { ..@ringers[who], phone: none, talks_to: none, awaits_window: false }
+  @ringers[who] = @ringers[who].off_the_line()
 }
 
 fn PlainDesk.come_back(edit self, who: Int, code: Str) {
@@ -1973,6 +2019,15 @@ fn PlainDesk.cancel(edit self, who: Int, uses_own_line: Bool) {
   @ringers[who] = Ringer {}
 }
 
+fn PlainDesk.say_urgent(edit self, who: Int) {
+  phone = copy @ringers[who].phone else return
+  @listen(phone, "URGENT\n")
+  if @ringers[who].talks_to is not none { return @owe(phone, "ERR talking") }
+  position = @order().find(who) else panic("they're waiting")
+  @ringers[who].is_urgent = true
+  expect @order().find(who) is some(moved) and moved <= position
+}
+
 fn PlainDesk.ringer_acts(edit self, who: Int, choice: Int) {
   ringer = copy @ringers[who]
   match (ringer.phone, ringer.code, choice) {
@@ -2002,7 +2057,7 @@ fn PlainDesk.receptionist_acts(edit self, name: Str, choice: Int) {
     phone = @dial("STAFF {token_of(name)}")
     if @staff.put(name, phone) is some(replaced) { @owe(replaced, "BYE replaced") }
     @owe(phone, "WELCOME {name}")
-    if partner is not none { @owe(phone, "CALLER") }
+    if partner is some(who) { @introduce(phone, who) }
     @ready.retain(each => each != name)
     return
   }
@@ -2041,10 +2096,26 @@ fn PlainDesk.receptionist_acts(edit self, name: Str, choice: Int) {
   }
 }
 
-fn PlainDesk.first_in_line(self) -> Int? {
-  waiting =
-    [0, 1, 2].filter(who => @ringers[who].phone is not none and @ringers[who].talks_to is none)
-  waiting.min_by(who => @ringers[who].place)
+fn PlainDesk.first_in_line(self) -> Int? { @order().first() }
+
+// Each urgent caller in turn goes next, after any earlier callers who have kept a window.
+fn PlainDesk.order(self) -> List<Int> {
+  waiting = [0, 1, 2]
+    .filter(who => @ringers[who].phone is not none and @ringers[who].talks_to is none)
+    .sorted_by(who => @ringers[who].place)
+  var order = List<Int>()
+  for urgent in waiting.filter(who => @ringers[who].is_urgent) {
+    for who in waiting {
+      if @ringers[who].has_kept_window and @ringers[who].first_call < @ringers[urgent].first_call {
+        _ = order.push_unique(who)
+      }
+    }
+
+    _ = order.push_unique(urgent)
+  }
+
+  for who in waiting { _ = order.push_unique(who) }
+  order
 }
 
 fn PlainDesk.open_windows(edit self) {
@@ -2076,9 +2147,7 @@ fn PlainDesk.restart(edit self, is_crash: Bool) {
   start([])
   @staff.clear()
   @ready.clear()
-  for edit ringer in @ringers {
-    ringer = Ringer { ..ringer, phone: none, talks_to: none, awaits_window: false }
-  }
+  for edit ringer in @ringers { ringer = ringer.off_the_line() }
 }
 
 // Gives the server time for its chores, and checks that each connection heard just what it should.
@@ -2087,7 +2156,7 @@ fn PlainDesk.compare(edit self) {
   if @first_in_line() is some(who) and not @ready.is_empty() {
     name = @ready.remove(0)
     @owe(@ringers[who].phone, "CONNECTED {name}")
-    @owe(@staff[name], "CALLER")
+    @introduce(@staff[name], who)
     @ringers[who] = Ringer { ..@ringers[who], talks_to: name, answered: @now, has_spoken: false }
   }
 
@@ -2103,6 +2172,9 @@ fn PlainDesk.compare(edit self) {
   expect @heard == @owed
   @heard.clear()
   @owed.clear()
+  for at, who in @order() {
+    expect position_of(@ringers[who].phone else panic("they're waiting")) == at + 1
+  }
 }
 
 test "whatever people do, each hears just what a plain desk would tell them" (seed: u64) {
@@ -2134,6 +2206,10 @@ test "whatever people do, each hears just what a plain desk would tell them" (se
       }
 
       desk.compare()
+      if rng.below(8) == 0 {
+        desk.say_urgent(rng.below(3))
+        desk.compare()
+      }
     }
   })
 }
