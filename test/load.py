@@ -111,10 +111,20 @@ try:
         canceler.close()
     report("traded and canceled, with both full")
 
+    for position, caller in enumerate(holders[1::2], 1):
+        caller.send("URGENT\nURGENT now")  # The refusal marks the end of any earlier updates.
+        statuses = []
+        while (words := caller.hear())[0] == "HOLDING":
+            statuses.append(words)
+        assert statuses[-1][1] == str(position) and words == ["ERR", "bad_command"]
+    holders[1].send("LATER")
+    assert holders[1].hear_news()[0] == "WINDOW"
+    report("moved up half of the line")
+
     desk = Client(f"STAFF {NAMES[0]:x>20}")
     assert desk.hear() == ["WELCOME", NAMES[0]]
     message = "x" * (MAX_LINE - len("SAY "))
-    for caller in holders + [returner]:
+    for caller in holders[1::2] + holders[::2] + [returner]:
         desk.send(f"NEXT\nSAY {message}\nEND")
         assert [desk.hear()[0] for _ in range(3)] == ["CALLER", "OK", "ENDED"]
         assert caller.hear_news() == ["CONNECTED", NAMES[0]]
