@@ -51,6 +51,9 @@ Turn is Ordered
 // Urgent callers go first, but they can't pass someone who is on time and first called before them.
 // That caller goes just ahead of the first of them who would.
 fn Caller.turn(self, urgent: [Caller], now: Minute) -> Turn {
+  proved require every other in urgent { other.is_urgent }
+  claim @has_turn(result, urgent, now)
+
   if @is_urgent {
     return Turn { is_ordinary: false, rank: @rank(now), ticket: @ticket }
   }
@@ -62,6 +65,23 @@ fn Caller.turn(self, urgent: [Caller], now: Minute) -> Turn {
   }
 
   Turn { is_ordinary: true, rank: @rank(now), ticket: @ticket }
+}
+
+// This caller can't be passed by `other`, who would like to.
+spec fn Caller.blocks(self, other: Caller, now: Minute) -> Bool {
+  other.is_urgent and not @is_urgent and @is_on_time(now) and @ticket < other.ticket
+}
+
+spec fn Caller.has_turn(self, turn: Turn, callers: [Caller], now: Minute) -> Bool {
+  turn.ticket == @ticket
+    and (every other in callers {
+      if @blocks(other, now) { not turn.is_ordinary and turn.rank <= other.rank(now) }
+    })
+    and if @is_urgent or turn.is_ordinary {
+      turn.is_ordinary != @is_urgent and turn.rank == @rank(now)
+    } else {
+      any other in callers { @blocks(other, now) and turn.rank == other.rank(now) }
+    }
 }
 
 // Returns 1 for the caller who would be answered next.
@@ -196,14 +216,24 @@ pub fn Line.remove_caller(edit self, ticket: Ticket) -> Call? {
 
 // Returns the turn of each caller in `waiting`.
 pub fn Line.turns(self, now: Minute) -> List<Turn> {
+  claim result.size == @waiting.size
+  claim every at, caller in @waiting { caller.has_turn(result[at], @waiting, now) }
+
   urgent = @waiting.filter(caller => caller.is_urgent)
   @waiting.map(caller => caller.turn(urgent, now))
 }
 
 // Does nothing unless the caller is waiting.
 pub fn Line.mark_urgent(edit self, ticket: Ticket) {
-  at = @waiting.find_where(caller => caller.ticket == ticket) else return
-  @waiting[at].is_urgent = true
+  claim @waiting.size == old @waiting.size and @calls == old @calls and @ready == old @ready
+  claim every at, was in old @waiting {
+    @waiting[at] == if was.ticket == ticket { Caller { ..was, is_urgent: true } } else { was }
+  }
+
+  @waiting = @waiting.map(caller => Caller {
+    ..caller,
+    is_urgent: caller.is_urgent or caller.ticket == ticket,
+  })
 }
 
 // Returns the line as if this caller hadn't said URGENT or, given none, as if nobody had.
@@ -242,7 +272,7 @@ pub fn Line.expect_at(edit self, ticket: Ticket, opens: Minute) {
 }
 
 fn Caller.expected_at(self, ticket: Ticket, opens: Minute) -> Caller {
-  claim result.ticket == @ticket and result.place == @place
+  claim result == Caller { ..self, due: result.due }
   claim result.due == if @ticket == ticket { some(opens) } else { @due }
 
   if @ticket == ticket { Caller { ..self, due: opens } } else { self }
@@ -278,6 +308,7 @@ fn Caller.as_of(self, now: Minute) -> Caller {
 
   // A window that has yet to open is still expected, and one that has opened isn't reported twice.
   claim if @due is some(opens) and opens <= now { result.due is none } else { result == self }
+  claim result.is_on_time(now) == @is_on_time(now) and result.is_urgent == @is_urgent
 
   if @is_due(now) {
     Caller { ..self, place: @ticket, due: none, has_kept_window: true }
@@ -367,6 +398,7 @@ pub fn Line.answer_next(edit self, name: Str, now: Moment) -> Call? {
     return none
   }
 
+  proof lowest_turn(@waiting, turns, next, minute)
   call = Call { caller: @waiting.remove(next), receptionist: name, began: now }
   @calls.push(call)
   call
@@ -395,6 +427,30 @@ pub fn Line.remove_receptionist(edit self, name: Str) -> Call? {
   proof if ended is some(call) { in_one_call(@calls, call) }
   @calls.retain(call => call.receptionist != name)
   ended
+}
+
+spec fn are_turns(turns: [Turn], callers: [Caller], now: Minute) -> Bool {
+  turns.size == callers.size
+    and every at, caller in callers { caller.has_turn(turns[at], callers, now) }
+}
+
+proof fn lowest_turn(callers: [Caller], turns: [Turn], next: Int, now: Minute) {
+  require are_turns(turns, callers, now), 0 <= next < turns.size
+  require every at in 0..turns.size { not (turns[at] < turns[next]) }
+
+  spec first = callers[next]
+  claim every other in callers {
+    if other.is_on_time(now) { first.ticket <= other.ticket }
+  }
+
+  claim if any other in callers { other.is_urgent } { not turns[next].is_ordinary }
+  claim every other in callers {
+    if other.is_urgent { turns[next].rank <= other.rank(now) }
+  }
+
+  claim every other in callers {
+    if turns[next].is_ordinary { first.rank(now) <= other.rank(now) }
+  }
 }
 
 pub proof fn in_one_call(calls: [Call], call: Call) {

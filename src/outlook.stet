@@ -147,6 +147,11 @@ pub fn book_window(
       and result.slot.window.until == result.slot.window.from + 10
   }
 
+  // **Urgent callers.** No forecast that a window goes by knows that its caller said URGENT.
+  claim before Outlook.new(_, _, seen, _) {
+    every caller in seen.line.waiting { caller.ticket != ticket or not caller.is_urgent }
+  }
+
   // **Your hours.** A window lies wholly within the hours that were asked for.
   claim if succeeds and hours is some(free) {
     free.from <= result.slot.window.from and result.slot.window.until <= free.until

@@ -284,6 +284,8 @@ pub fn Switchboard.come_back(
     any caller: Caller {
       @line.holds(caller)
         and caller.ticket == ticket
+        and caller.has_kept_window == has_place
+        and not caller.is_urgent
         and if has_place {
           caller.place == ticket
         } else {
@@ -369,7 +371,10 @@ pub fn Switchboard.give_window(edit self, edit tx: Tx, ticket: Ticket, code: Cod
 pub fn Switchboard.open_windows(edit self, edit tx: Tx, now: Minute) {
   claim every was in old @line.waiting {
     any caller in @line.waiting {
-      caller.ticket == was.ticket and caller.rank(now) == was.rank(now)
+      caller.ticket == was.ticket
+        and caller.rank(now) == was.rank(now)
+        and caller.is_on_time(now) == was.is_on_time(now)
+        and caller.is_urgent == was.is_urgent
     }
   }
 
