@@ -86,9 +86,18 @@ spec fn Caller.has_turn(self, turn: Turn, callers: [Caller], now: Minute) -> Boo
 
 // Returns 1 for the caller who would be answered next.
 pub fn position(turns: [Turn], ticket: Ticket) -> Int? {
+  claim match result {
+    some(number) => any turn in turns {
+      turn.ticket == ticket and number == 1 + ahead_of(turn, turns)
+    }
+    none => every turn in turns { turn.ticket != ticket }
+  }
+
   turn = try turns.first_where(each => each.ticket == ticket)
   1 + turns.count(other => other < turn)
 }
+
+spec fn ahead_of(turn: Turn, turns: [Turn]) -> Int { turns.count(other => other < turn) }
 
 spec fn Caller.is_owed_their_place(self, now: Minute) -> Bool {
   @place == @ticket or (@due is some(opens) and opens <= now)
@@ -374,6 +383,16 @@ pub fn Line.answer_next(edit self, name: Str, now: Moment) -> Call? {
 
   claim every other in @waiting { (old @waiting).has(other) }
 
+  // It's the caller with the lowest turn who leaves the line.
+  claim if result is some(call) {
+    before = (old self).turns(minute)
+    any next, caller in old @waiting {
+      caller == call.caller
+        and @waiting == (old @waiting)[..next] + (old @waiting)[next + 1..]
+        and every at in 0..before.size { not (before[at] < before[next]) }
+    }
+  }
+
   // **Keeping your place.** Nobody is answered ahead of someone who first called before them, and
   // has returned within their window. The same goes for a holder, unless someone else is urgent.
   claim if result is some(call) {
@@ -429,6 +448,8 @@ pub fn Line.remove_receptionist(edit self, name: Str) -> Call? {
   ended
 }
 
+// ## Proofs
+
 spec fn are_turns(turns: [Turn], callers: [Caller], now: Minute) -> Bool {
   turns.size == callers.size
     and every at, caller in callers { caller.has_turn(turns[at], callers, now) }
@@ -451,6 +472,101 @@ proof fn lowest_turn(callers: [Caller], turns: [Turn], next: Int, now: Minute) {
   claim every other in callers {
     if turns[next].is_ordinary { first.rank(now) <= other.rank(now) }
   }
+}
+
+// **Saying URGENT** never puts a caller further back.
+pub fn urgent_is_no_worse(line: Line, ticket: Ticket, now: Minute) -> Bool {
+  claim result
+
+  var marked = copy line
+  marked.mark_urgent(ticket)
+  before = line.turns(now)
+  after = marked.turns(now)
+  at = line.waiting.find_where(caller => caller.ticket == ticket) else return true
+  proof tickets_differ(line.waiting)
+  proof nobody_overtakes(line.waiting, marked.waiting, before, after, at, now)
+  proof fewer_ahead(before, after, before[at], after[at])
+  position(before, ticket) is some(was) and position(after, ticket) is some(moved) and moved <= was
+}
+
+// **Positions.** Number 1 is answered next, and everyone else then moves up by one.
+pub fn position_is_order(line: Line, ticket: Ticket, name: Str, now: Moment) -> Bool {
+  require not line.has_receptionist(name)
+  claim result
+
+  minute = minutes.of(now)
+  var rest = copy line
+  answered = rest.answer_next(name, now)?.caller.ticket
+  before = line.turns(minute)
+  after = rest.turns(minute)
+  proof tickets_differ(line.waiting)
+  at = line.waiting.find_where(caller => caller.ticket == ticket) else return true
+  next = line.waiting.find_where(caller => caller.ticket == answered) else return false
+  proof rest_keep_turns(line.waiting, before, after, next, minute)
+  proof one_fewer_ahead(before, next, at)
+  was = position(before, ticket) else return false
+  if answered == ticket { was == 1 } else { was > 1 and position(after, ticket) == was - 1 }
+}
+
+spec fn have_different_tickets(callers: [Caller]) -> Bool {
+  every i, one in callers {
+    every j, other in callers { i == j or one.ticket != other.ticket }
+  }
+}
+
+proof fn tickets_differ(callers: [Caller]) {
+  require every ticket: Ticket { callers.count(caller => caller.ticket == ticket) <= 1 }
+  claim have_different_tickets(callers)
+
+  prove every i in 0..callers.size {
+    every j in i + 1..callers.size { callers[i].ticket != callers[j].ticket }
+  } by {
+    spec ticket = callers[i].ticket
+    count_join(callers[..j], callers[j..], caller => caller.ticket == ticket)
+    prove callers[..j] + callers[j..] == callers
+    prove callers[..j][i] == callers[i] and callers[j..][0] == callers[j]
+  }
+}
+
+proof fn nobody_overtakes(
+  callers: [Caller],
+  marked: [Caller],
+  before: [Turn],
+  after: [Turn],
+  at: Int,
+  now: Minute,
+) {
+  require 0 <= at < callers.size, have_different_tickets(callers), marked.size == callers.size
+  require every i, was in callers {
+    marked[i] == if i == at { Caller { ..was, is_urgent: true } } else { was }
+  }
+
+  require are_turns(before, callers, now), are_turns(after, marked, now)
+  claim every i in 0..callers.size {
+    if after[i] < after[at] { before[i] < before[at] }
+  }
+}
+
+proof fn fewer_ahead(before: [Turn], after: [Turn], was: Turn, turn: Turn) {
+  require before.size == after.size,
+    every i in 0..before.size {
+      if after[i] < turn { before[i] < was }
+    }
+
+  claim ahead_of(turn, after) <= ahead_of(was, before)
+}
+
+proof fn rest_keep_turns(callers: [Caller], before: [Turn], after: [Turn], next: Int, now: Minute) {
+  require 0 <= next < callers.size, are_turns(before, callers, now)
+  require are_turns(after, callers[..next] + callers[next + 1..], now)
+  require every at in 0..before.size { not (before[at] < before[next]) }
+  claim after == before[..next] + before[next + 1..]
+}
+
+proof fn one_fewer_ahead(turns: [Turn], next: Int, at: Int) {
+  require 0 <= next < turns.size, 0 <= at < turns.size
+  claim ahead_of(turns[at], turns)
+    == ahead_of(turns[at], turns[..next] + turns[next + 1..]) + Int(turns[next] < turns[at])
 }
 
 pub proof fn in_one_call(calls: [Call], call: Call) {

@@ -152,6 +152,13 @@ pub fn book_window(
     every caller in seen.line.waiting { caller.ticket != ticket or not caller.is_urgent }
   }
 
+  // Nor does it open before they'd have been answered if nobody had said it.
+  claim if succeeds and current is none {
+    nobody_urgent = Snapshot { ..live, line: live.line.without_urgency(none) }
+    Outlook(staff_plan, old saved, nobody_urgent, now).answer_times.get(ticket) is some(answered)
+      and 60_000_000 * result.slot.window.from >= answered.micros()
+  }
+
   // **Your hours.** A window lies wholly within the hours that were asked for.
   claim if succeeds and hours is some(free) {
     free.from <= result.slot.window.from and result.slot.window.until <= free.until
