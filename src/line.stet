@@ -485,7 +485,6 @@ pub fn urgent_is_no_worse(line: Line, ticket: Ticket, now: Minute) -> Bool {
   at = line.waiting.find_where(caller => caller.ticket == ticket) else return true
   proof tickets_differ(line.waiting)
   proof nobody_overtakes(line.waiting, marked.waiting, before, after, at, now)
-  proof fewer_ahead(before, after, before[at], after[at])
   position(before, ticket) is some(was) and position(after, ticket) is some(moved) and moved <= was
 }
 
@@ -523,8 +522,6 @@ proof fn tickets_differ(callers: [Caller]) {
   } by {
     spec ticket = callers[i].ticket
     count_join(callers[..j], callers[j..], caller => caller.ticket == ticket)
-    prove callers[..j] + callers[j..] == callers
-    prove callers[..j][i] == callers[i] and callers[j..][0] == callers[j]
   }
 }
 
@@ -545,15 +542,6 @@ proof fn nobody_overtakes(
   claim every i in 0..callers.size {
     if after[i] < after[at] { before[i] < before[at] }
   }
-}
-
-proof fn fewer_ahead(before: [Turn], after: [Turn], was: Turn, turn: Turn) {
-  require before.size == after.size,
-    every i in 0..before.size {
-      if after[i] < turn { before[i] < was }
-    }
-
-  claim ahead_of(turn, after) <= ahead_of(was, before)
 }
 
 proof fn rest_keep_turns(callers: [Caller], before: [Turn], after: [Turn], next: Int, now: Minute) {
