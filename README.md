@@ -1,8 +1,8 @@
 # Hang Up, Keep Your Place
 A front desk's waiting line, served over TCP in lines of text. Callers can hold, or take a code and
 a ten-minute window in which to dial back. Windows are chosen from the staffing plan and recent call
-lengths, and a caller can say when they're free, trade their window or give it back. Each caller is
-put through to a receptionist for a text conversation.
+lengths, and a caller can say when they're free, trade their window or give it back. Someone who can't
+wait can go first. Each caller is put through to a receptionist for a text conversation.
 
 ## Running it
     stet build
@@ -14,7 +14,8 @@ read at startup. Codes, windows, absences and call lengths are saved in `--data`
 One address may ask for `--windows-per-hour` windows (30 by default), so raise that if callers come
 through a gateway. Nothing is encrypted, so put a TLS proxy in front for use over a network.
 
-There are two limits to know about:
+There are three limits to know about:
+- The desk takes a caller's word for it when they say URGENT, so anyone can.
 - One address can fill the line, since callers may share a gateway.
 - A connection that breaks after its caller has spoken uses up their code, since that can't be told
   from hanging up.
@@ -51,13 +52,14 @@ lists the reasons.
 | `CANCEL`, or `CANCEL code` as a first line | `BYE canceled`, once it's saved, as does any other connection that's waiting with that code. The code is used up, and its time is free for others. Like `LATER`, it gets `ERR talking` during a conversation. |
 | `RETURN code` | `ON_TIME`, `EARLY` or `LATE`, and then as for `CALL`. An early caller holds at the back until their window opens, and then hears `ON_TIME`. A late one holds at the back. Someone who has been on the line during a window of theirs is `ON_TIME` from then on. It's `RESUMED` if their old connection was still open. |
 | `STATUS` | `HOLDING …` or `CLOSED …` |
+| `URGENT` | Their new `HOLDING …` or `CLOSED …`, or `ERR talking` during a conversation. They go ahead of ordinary holders, but not of anyone who is `ON_TIME` and first called before them, who moves up too. Urgent callers keep their order among themselves. It lasts through `RESUMED` and `DROPPED`, until they leave the line or the server restarts. It never gets anyone an earlier window. |
 | | `CONNECTED name` when they're answered, and `DROPPED` if their receptionist is cut off, which puts them back in their place. |
 | | `BYE silent` if they say nothing for two minutes after they're answered. Once their first window has opened, the second call in which they never speak uses up their code. |
 
 | A receptionist says | And hears |
 |-|-|
 | `STAFF token` | `WELCOME name` |
-| `NEXT`, for each caller | `CALLER number`, or `READY` and then that when someone calls |
+| `NEXT`, for each caller | `CALLER number`, or `READY` and then that when someone calls. It's `CALLER number urgent` for a caller who has said URGENT. |
 | `PAUSE` | `OK`, and they're no longer ready |
 | `END` | `ENDED done`. They hear `ENDED hung_up` or `ENDED silent` if the caller goes first. |
 | `ABSENT name minutes` | `OK`. That person is out of the forecast for so long, and 0 brings them back. |
@@ -71,15 +73,17 @@ seconds for the disk. The connection then carries on, and that reply comes when 
 Until then, another of those gets `ERR try_later`, unless it isn't allowed anyway.
 
 ## What's proved
-The first eleven are the rules in NOTES.md. The proofs assume that the libraries work as their
+The first thirteen are the rules in NOTES.md. The proofs assume that the libraries work as their
 authors say, and they don't rule out a panic.
 
 1. **Your place.** While you wait in line, nobody who first called after you is answered, if you
-   held or returned within your window. If you returned early, that's so from when your window
-   opens, and if late, you're behind everyone who is already there. Nobody else's doings cost you
-   your place, and if your receptionist is cut off, you go back with the place and window that you
-   had. A window counts as kept only if you were on the line once it had opened. Passing the right
-   time to these rules, and carrying on the numbering of callers after a restart, are only tested.
+   returned within your window, even if they're urgent. If you returned early, that's so from when
+   your window opens, and if late, you join behind everyone who is already there. If you held, only
+   an urgent caller can pass you, or an on-time returner whom that caller can't pass. Nobody else's
+   doings cost you your place, and if your receptionist is cut off, you go back with the place,
+   window and urgency that you had. A window counts as kept only if you were on the line once it had
+   opened. Passing the right time to these rules, and carrying on the numbering of callers after a
+   restart, are only tested.
 2. **No idling.** The line never has both a ready receptionist and a waiting caller. A receptionist
    stays ready until they get a caller, pause, sign in again or hang up. Everyone in the line has a
    session, and hanging up takes them out. Noticing that a connection has ended is only tested.
@@ -127,7 +131,15 @@ authors say, and they don't rule out a panic.
     alone, and keeps your code, your kept place and your silent turns. A refusal changes no booking.
     The new window counts as your first just if none had opened, and you had kept no place. Crashes
     and lost connections are only tested, as is a window that opens while its trade is being saved.
-12. **The desk.** Signing in takes that receptionist's token, and a caller can't give NEXT, PAUSE,
+12. **URGENT.** Saying it never makes your position worse, marks nobody else, and leaves every call
+    as it is. While an urgent caller waits, the next to be answered is the first of them in their
+    usual order, or someone on time who first called before that one. You come back to the line as
+    not urgent. No forecast that your window goes by knows that you said it, and a new window never
+    opens before the forecast would have had you answered with nobody urgent. The forecast itself,
+    allowing for other urgent callers in your window, and the `CALLER` line are only tested.
+13. **Your position.** If you're number 1, you're answered next. Otherwise you aren't, and you move
+    up by one when someone is. Putting that number in your `HOLDING` line is only tested.
+14. **The desk.** Signing in takes that receptionist's token, and a caller can't give NEXT, PAUSE,
     END or ABSENT.
 
 ## What's only tested
