@@ -1,8 +1,8 @@
 # Hang Up, Keep Your Place
 A front desk's waiting line, served over TCP in lines of text. Callers can hold, or take a code and
 a ten-minute window in which to dial back. Windows are chosen from the staffing plan and recent call
-lengths, and a caller can say when they're free, trade their window or give it back. Someone who can't
-wait can go first. Each caller is put through to a receptionist for a text conversation.
+lengths, and a caller can say when they're free, trade their window or give it back. Someone who
+can't wait can go first. Each caller is put through to a receptionist for a text conversation.
 
 ## Running it
     stet build
