@@ -318,7 +318,11 @@ pub fn Switchboard.come_back(
   session = @open_session(edit tx, :caller(ticket))
   if not @line.has_caller(ticket) {
     @tell(edit tx, session.party, :returned(timing))
-    @join_line(edit tx, Caller.returning(ticket, timing, window, back_of_line: @draw_number()))
+    returner = Caller.returning(ticket, timing, window, back_of_line: @draw_number())
+    @join_line(edit tx, returner)
+
+    // This is the caller that the claim speaks of.
+    prove @line.holds(returner) and returner.has_kept_window == has_place
     return session
   }
 
