@@ -73,72 +73,74 @@ seconds for the disk. The connection then carries on, and that reply comes when 
 Until then, another of those gets `ERR try_later`, unless it isn't allowed anyway.
 
 ## What's proved
-The first thirteen are the rules in NOTES.md. The proofs assume that the libraries work as their
-authors say, and they don't rule out a panic.
+The first thirteen go with the rules in NOTES.md, and each says which part of its rule is proved.
+The proofs assume that the libraries work as their authors say, and they don't rule out a panic.
 
-1. **Your place.** While you wait in line, nobody who first called after you is answered, if you
-   returned within your window, even if they're urgent. If you returned early, that's so from when
-   your window opens, and if late, you join behind everyone who is already there. If you held, only
-   an urgent caller can pass you, or an on-time returner whom that caller can't pass. Nobody else's
-   doings cost you your place, and if your receptionist is cut off, you go back with the place,
-   window and urgency that you had. A window counts as kept only if you were on the line once it had
-   opened. Passing the right time to these rules, and carrying on the numbering of callers after a
-   restart, are only tested.
+They cover what each step does to the line and to the saved data. These are only tested, for all of
+the rules:
+- Reading a command, carrying out the right steps for it at the right time, and wording the reply.
+- Noticing that a caller has spoken, or that a connection has ended.
+- Saving that a window was kept, that a turn was silent or that a code was used. A crash can forget
+  these, if they happened in the last second or while the disk was failing.
+- Surviving a restart, a crash or a bad disk.
+
+1. **Your place.** If you return within your window, nobody who first called after you is answered
+   while you wait, even if they're urgent. If you return early, that's so once your window opens. If
+   you're late, you join at the back. If you hold, a later caller passes you only if they're urgent,
+   or have kept a window and moved up ahead of someone urgent. Nobody else's leaving takes you out
+   of the line. If your receptionist is cut off, you go back with the place, window and urgency that
+   you had. You have *kept* a window only if you were on the line once it had opened.
 2. **No idling.** The line never has both a ready receptionist and a waiting caller. A receptionist
-   stays ready until they get a caller, pause, sign in again or hang up. Everyone in the line has a
-   session, and hanging up takes them out. Noticing that a connection has ended is only tested.
-3. **Capacity and closures.** The plan's rota has the desk open and staffed throughout a new window.
-   In each minute that the window reserves, fewer other saved windows have reserved that minute than
-   the rota has staff. It reserves at least one and a half average calls, and opens at least five
-   full minutes after it's chosen. The rota has every closure on the dates that it has shifts for.
-   The search passes over no start that has room, with the desk staffed for long enough afterward.
-   Reading the plan, averaging the calls and choosing where the search begins are only tested. So is
-   laying shifts and closures out in real time, including on the nights when the clocks change.
-4. **Windows stay put.** You're shown a window only once it has been saved. No change to the saved
-   data alters or replaces a window before it's over, unless it records a trade, and booking a
-   window only does that for the caller who asked, and only if they gave hours. None marks a place
-   as kept before a window that its caller was given was due to open. None removes a code until a
-   day after the window that it has, unless it records the code as used. The rules on saved data,
-   here and below, are also checked on every save. Surviving a crash or a bad disk is only tested.
-5. **What you say.** Nobody is in two calls at once. A `SAID` notice is queued only for the person
-   who is in a call with its speaker, and only their current connection collects it. It's refused
-   only outside a call, or when they're 32 notices behind. A connection acts only for its own caller
-   or receptionist, and starts no command once it has been replaced. Parsing commands and wording
-   notices are only tested, as is that no other reply gives away a message.
-6. **Your code.** A code holds 60 random bits, and a `WINDOW` notice is queued only for its own
-   caller. A returner is only taken for the caller whose code they typed. A code is used up just
-   when a call in which its caller spoke is ended by END or by their hanging up, at its second
-   silent turn, or by CANCEL. After such a call, the running server refuses it until its removal has
-   been saved. Keeping track of who has spoken is only tested, as are that the removal does get
-   saved, and that no other reply gives away a code.
+   stays ready until they get a caller, pause, sign in again or hang up. Anyone who hangs up is
+   taken out of the line.
+3. **Capacity and closures.** The plan has the desk open and staffed throughout a new window, which
+   opens at least five full minutes after it's chosen. It reserves at least one and a half average
+   calls, and the plan has a receptionist to spare for all of that time, after counting the other
+   windows. No closure in the plan is left out. Reading the plan, turning its hours into real times
+   (even when the clocks change), averaging the calls and allowing for absences are only tested.
+4. **Windows stay put.** You're shown a window only once it has been saved. Until it's over, only a
+   trade changes it, and only your own LATER with hours makes a trade. Your code stays until it's
+   used up, or until a day after your latest window. Every save is also checked for a window that
+   has moved without a trade, or a code that has gone too soon.
+5. **What you say.** Nobody is in two calls at once. What you say is queued only for the person that
+   you're talking to, and only their current connection collects it. A message that's short enough,
+   and has no control characters or direction marks, is refused only outside a call, or when its
+   reader is 32 lines behind. A connection acts only for its own caller or receptionist, and starts
+   no command once another has taken over. That no other reply gives away a message is only tested.
+6. **Your code.** A code holds 60 random bits, and a `WINDOW` line is queued only for its own
+   caller. A returner is only taken for the caller whose code they typed. Three things use up a
+   code, and nothing else does: a call in which you spoke and that ends by END or your hanging up,
+   your second silent turn, and CANCEL. After such a call, the code is refused even before that has
+   been saved. That no other reply gives away a code is only tested.
 7. **Another window.** No change to the saved data replaces your code, or takes away a place that
-   you have kept while that code lasts. If you have kept a window, you rejoin the line in your first
-   call's place, whenever you return.
-8. **Silent turns.** A look at the clock ends just the calls that began two minutes ago or more, and
-   whose callers haven't spoken. Reconnecting doesn't change when a call began. A call that ends
-   that way, or by END, a CANCEL or a hang-up before its caller has spoken, adds one to their count,
-   just if it began once their first window had opened. Nothing else adds to it, and no change to
-   the saved data lowers it. That the server looks at the clock each second, and counts from the
-   diary as it stands, is only tested.
-9. **Your hours.** A window that you ask for by hours lies wholly within them, and 3 holds of a new
-   one. It's the earliest with room from where the search begins, and so is the time in `not_free`.
-   Reading the hours, and passing them on to the search, are only tested.
-10. **Canceling.** A code is only canceled by a CANCEL from its own caller, or by one that gives the
-    code. That removes its booking and no other, and you're only taken out of the line for it once
-    that has been saved. Nor is a first line of CANCEL accepted any sooner. That no restart or
-    crossing LATER brings a window back is only tested.
-11. **Trading.** A trade replaces your one booking in a single change, which leaves everyone else's
-    alone, and keeps your code, your kept place and your silent turns. A refusal changes no booking.
-    The new window counts as your first just if none had opened, and you had kept no place. Crashes
-    and lost connections are only tested, as is a window that opens while its trade is being saved.
-12. **URGENT.** Saying it never makes your position worse, marks nobody else, and leaves every call
-    as it is. While an urgent caller waits, the next to be answered is the first of them in their
-    usual order, or someone on time who first called before that one. You come back to the line as
-    not urgent. No forecast that your window goes by knows that you said it, and a new window never
-    opens before the forecast would have had you answered with nobody urgent. The forecast itself,
-    allowing for other urgent callers in your window, and the `CALLER` line are only tested.
-13. **Your position.** If you're number 1, you're answered next. Otherwise you aren't, and you move
-    up by one when someone is. Putting that number in your `HOLDING` line is only tested.
+   you have kept while that code lasts. If you have kept a window, you get your first call's place
+   whenever you return, for as long as your code is good.
+8. **Silent turns.** Each time that the server checks, it ends just the calls that began two minutes
+   ago or more, and whose callers haven't spoken. Reconnecting doesn't start the two minutes again.
+   A call that ends that way, or by END, CANCEL or your hanging up before you have spoken, is a
+   silent turn. It's counted just if it began once your first window had opened, and a saved count
+   never goes down. That the server checks each second, and counts on from the saved count, is only
+   tested.
+9. **Your hours.** A window that you ask for by hours lies wholly within them, and a new one keeps
+   rule 3. The search for any window takes the earliest time with room, and so does the time in
+   `not_free`. Where the search begins, and which receptionists it counts on, are only tested.
+10. **Canceling.** A code is only canceled by its own caller's CANCEL, or by one that gives the
+    code. That removes its window and no other. Only once that's saved are you taken out of the
+    line, or is `CANCEL code` accepted. That no restart, and no LATER at the same moment, brings the
+    window back is only tested.
+11. **Trading.** A trade replaces your window in a single change, which leaves everyone else's
+    alone, and keeps your code, your kept place and your silent turns. A refusal changes no window.
+    If no window of yours had opened, silent turns count from the new one. What happens when a
+    connection is lost, or the old window opens, while the trade is being saved is only tested.
+12. **URGENT.** Being marked urgent never makes your position worse, marks nobody else, and leaves
+    every call as it is. While urgent callers wait, the next to be answered is the first of them, or
+    someone who has kept a window and first called before that one. If you leave the line, you
+    aren't urgent when you return. Your window goes by a forecast in which you didn't say it, and
+    opens no sooner than the forecast would have you answered with nobody urgent. The forecast
+    itself, and allowing for other urgent callers in your window, are only tested.
+13. **Your position.** If nothing else changes, number 1 is answered next, and everyone else then
+    moves up by one. A returner, a window's opening or someone else's URGENT can still put you
+    further back. That your `HOLDING` line shows this number is only tested.
 14. **The desk.** Signing in takes that receptionist's token, and a caller can't give NEXT, PAUSE,
     END or ABSENT.
 
