@@ -1567,6 +1567,44 @@ test "a reported absence outlasts a restart" {
   })
 }
 
+// ## An overbooked morning
+
+const usual_week = "mon-fri 08:00-12:00 ann bo\nmon-fri 13:00-17:00 ann"
+
+// The scenario is given the 68 windows that have been taken, which need both receptionists.
+fn with_booked_morning(scenario: fn([Offer])) {
+  with_server(options: ["--windows-per-hour", "1000"], plan_text: usual_week, () => {
+    open_desk()
+    set_clock("07T08:00", seconds: 13)
+    offers = List.filled_by(68, i => take_window("caller-{i}"))
+    expect offers.last()?.opens == "07T11:24"
+    scenario(offers)
+  })
+}
+
+test "once a receptionist is lost, a new window waits for those that were given before it" {
+  with_booked_morning(offers => {
+    if each(true, false) {
+      expect send("ann", "ABSENT bo 240") == ["OK"]
+    } else {
+      scenarios.write_file("plan", usual_week.replace(" bo", ""))
+      start([])
+      close("ann")
+      sign_in("ann")
+    }
+
+    expect send("n", "CALL\nLATER 11:00-12:00")[2..] == not_free("07T13:27")
+    expect send("n", "LATER")[0].ends_with(" 2030-01-07T13:27+00:00 2030-01-07T13:37+00:00")
+    close("n")
+    expect take_window("m").opens == "07T13:33"
+    expect offer_in(send("last", "RETURN {offers[67].code}\nLATER")) == offers[67]
+  })
+}
+
+test "a booked morning that has both its receptionists still has windows" {
+  with_booked_morning(_ => { expect take_window("n").opens == "07T11:30" })
+}
+
 // ## As time passes
 
 test "someone on hold is kept up to date, and isn't cut off for being quiet" {
