@@ -1,5 +1,7 @@
 const code: Code = "7KQM2XPD9FHT"
 
+pub fn empty() -> Diary { Diary {} }
+
 fn request(ticket: Ticket, earliest: Minute) -> Request {
   shift = rota.Shift { name: "ann", span: Span { from: 0, until: 60 } }
   Request { ticket, code, staff: Rota { shifts: [shift], closures: [] }, earliest, length: 6 }
