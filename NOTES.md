@@ -24,6 +24,7 @@
     connection or the server fails.
 12. Saying URGENT never puts me further back in line, and never ends anyone's conversation.
 13. The position that I'm told is the order in which I'd be answered, if nothing else changed.
+14. I'm never given a new window in which the desk already expects that it couldn't answer me.
 
 ## Other rules
 - A window reserves one receptionist, from when it opens, for one and a half average calls, rounded
@@ -32,6 +33,9 @@
 - A window stands when a later plan closes the desk. Its caller can return and hold in their place.
 - A window opens at least five full minutes after it's asked for, and no sooner than holding
   would have got an answer. The desk looks about three weeks ahead.
+- The desk expects to answer someone in a window if, were they to hang up now and return as it
+  opened, the forecast would answer them before it ended. A new window, and the time in
+  `ERR not_free`, is the earliest for which that and all the other rules hold.
 - A window ends as its end time begins, so 08:15:00 is late for 08:05 to 08:15.
 - Plain LATER gives the same window again. Once it's over, it gives a new window with the same code.
   A late caller who keeps that window has their first call's place.

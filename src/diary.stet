@@ -2,6 +2,7 @@
 import server/saved_state
 import server/store
 import ./codes { Code }
+import ./forecast { Chances }
 import ./line { Ticket }
 import ./minutes { Minute, Span }
 import ./notices { Refusal }
@@ -223,6 +224,7 @@ pub data Request {
   ticket: Ticket,
   code: Code,
   staff: Rota,
+  chances: Chances,
   earliest: Minute,
   length: Int,
   hours: Span? = none,  // when the caller is free, if they said
@@ -232,6 +234,16 @@ fn Request.first_start(self) -> Minute {
   claim result == if @hours is some(free) and free.from > @earliest { free.from } else { @earliest }
 
   max(@earliest, @hours?.from else @earliest)
+}
+
+spec fn Request.can_open(self, taken: [Span], opens: Int) -> Bool {
+  windows.has_room(@staff, taken, opens, @length) and windows.is_answered(@chances, opens)
+}
+
+// This may end after the caller's hours do.
+pub fn Diary.first_slot(self, request: Request) -> Slot? {
+  reserved = @reserved_time(request.ticket, request.hours)
+  windows.choose(request.staff, reserved, request.chances, request.first_start(), request.length)
 }
 
 // No window fits the caller's hours. `opens` is the first that could, from the start of them.
@@ -247,7 +259,7 @@ pub fn Diary.book(edit self, request: Request, now: Minute) -> Booking {
   claim if fails { identical(self, old self) }
   claim if current is some(booking) { succeeds and result == booking }
   claim if succeeds and current is none {
-    windows.has_room(request.staff, taken, result.slot.window.from, request.length)
+    request.can_open(taken, result.slot.window.from)
       and result.slot.reserved.from == result.slot.window.from
       and result.slot.reserved.until == result.slot.window.from + request.length
   }
@@ -261,10 +273,10 @@ pub fn Diary.book(edit self, request: Request, now: Minute) -> Booking {
     free.from <= result.slot.window.from and result.slot.window.until <= free.until
   }
 
-  // It's the earliest that has room, and so is the one that's named when none fits their hours.
+  // It's the earliest that can open, and so is the one that's named when none fits their hours.
   claim if succeeds and current is none {
     every opens in request.first_start()..result.slot.window.from {
-      not windows.has_room(request.staff, taken, opens, request.length)
+      not request.can_open(taken, opens)
     }
   }
 
@@ -272,10 +284,8 @@ pub fn Diary.book(edit self, request: Request, now: Minute) -> Booking {
     request.hours is some(free)
       and next >= max(request.earliest, free.from)
       and next + 10 > free.until
-      and windows.has_room(request.staff, taken, next, request.length)
-      and every opens in request.first_start()..next {
-        not windows.has_room(request.staff, taken, opens, request.length)
-      }
+      and request.can_open(taken, next)
+      and every opens in request.first_start()..next { not request.can_open(taken, opens) }
   }
 
   // Taking another window changes nothing else about a caller. It becomes their first just if they
@@ -303,7 +313,7 @@ pub fn Diary.book(edit self, request: Request, now: Minute) -> Booking {
       and request.length <= 90 {
     every opens in request.first_start()..request.first_start() + 20 * 24 * 60 {
       (request.hours is some(free) and opens + 10 > free.until)
-        or not windows.has_room(request.staff, taken, opens, request.length)
+        or not request.can_open(taken, opens)
     }
   }
 
@@ -312,9 +322,7 @@ pub fn Diary.book(edit self, request: Request, now: Minute) -> Booking {
     fail Refusal.no_window
   }
 
-  reserved = @reserved_time(request.ticket, request.hours)
-  slot = windows.choose(request.staff, reserved, request.first_start(), request.length)
-    else fail Refusal.no_window
+  slot = @first_slot(request) else fail Refusal.no_window
   if request.hours is some(free) and not slot.window.is_within(free) {
     fail NotFree { opens: slot.window.from }
   }

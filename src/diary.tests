@@ -4,7 +4,9 @@ pub fn empty() -> Diary { Diary {} }
 
 fn request(ticket: Ticket, earliest: Minute) -> Request {
   shift = rota.Shift { name: "ann", span: Span { from: 0, until: 60 } }
-  Request { ticket, code, staff: Rota { shifts: [shift], closures: [] }, earliest, length: 6 }
+  staff = Rota { shifts: [shift], closures: [] }
+  chances = Chances { from: 0, by_minute: List.filled(60, true) }
+  Request { ticket, code, staff, chances, earliest, length: 6 }
 }
 
 // Ticket 1 has a window from minute 5 to minute 15.

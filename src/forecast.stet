@@ -1,7 +1,7 @@
 // Estimates when each caller will be answered, by playing the line forward with calls of the usual
 // length.
 import ./line { Ticket }
-import ./minutes
+import ./minutes { Minute }
 
 // From `at` on, this caller is expected to be waiting. Someone whose window is going to open has an
 // arrival for before then, and another for after.
@@ -22,6 +22,41 @@ pub data Desk {
 
 // A caller is left out if they won't be answered before `staffing` ends.
 pub fn answer_times(desk: Desk, arrivals: [Arrival]) -> Map<Ticket, Moment> {
+  play(desk, arrivals, (_, _) => {}).answered
+}
+
+// The minutes in which one caller would be answered, if they were back on time and still waiting.
+pub data Chances { from: Minute, by_minute: List<Bool> }
+
+pub fn Chances.has(self, minute: Int) -> Bool {
+  @from <= minute < @from + @by_minute.size and @by_minute[minute - @from]
+}
+
+// Finds the chances of a caller who hangs up now, and gives up any window that they have. They
+// change nothing for anyone else until they're answered, so one run does for every time of return.
+pub fn chances(desk: Desk, arrivals: [Arrival], ticket: Ticket) -> Chances {
+  from = minutes.of(desk.now)
+  var by_minute = List.filled(desk.staffing.size, false)
+  run = play(desk, arrivals.filter(arrival => arrival.ticket != ticket), (minute, next) => {
+    if next is none or (next is some(other) and other.gives_way_to(ticket)) {
+      by_minute[minute - from] = true
+    }
+  })
+
+  for i in run.ended - from..by_minute.size { by_minute[i] = desk.staffing[i] > 0 }
+  Chances { from, by_minute }
+}
+
+// Whether an on-time returner would be answered in place of this caller, who is next.
+fn Arrival.gives_way_to(self, returner: Ticket) -> Bool {
+  returner < if @is_urgent { @ticket } else { @rank }
+}
+
+// A run ends when every call is over, or when `staffing` does.
+data Run { answered: Map<Ticket, Moment>, ended: Minute }
+
+// `on_free` is told whenever a receptionist is free, and whom they answer if anyone is waiting.
+fn play(desk: Desk, arrivals: [Arrival], on_free: fn(Minute, Arrival?)) -> Run {
   var coming = Heap.of(copy arrivals, comes_sooner), waiting = Waiting {}
   var answered = Map<Ticket, Moment>(), clock = desk.now
 
@@ -29,7 +64,7 @@ pub fn answer_times(desk: Desk, arrivals: [Arrival]) -> Map<Ticket, Moment> {
   var call_ends =
     desk.calls_began.map(began => max(began + desk.call_length, desk.now + desk.call_length / 4))
 
-  while not (coming.is_empty() and waiting.all.is_empty()) {
+  while not (coming.is_empty() and waiting.all.is_empty() and call_ends.is_empty()) {
     minute = minutes.of(clock)
     staff = desk.staffing.get(minute - minutes.of(desk.now)) else break
     while coming.peek() is some(arrival) and arrival.at <= clock {
@@ -40,16 +75,19 @@ pub fn answer_times(desk: Desk, arrivals: [Arrival]) -> Map<Ticket, Moment> {
     call_ends.retain(end => end > clock)
     while call_ends.size < staff and waiting.pop(answered) is some(next) {
       if answered.has(next.ticket) { continue }
+      on_free(minute, next)
       answered[next.ticket] = clock
       call_ends.push(clock + desk.call_length)
     }
+
+    if call_ends.size < staff { on_free(minute, none) }
 
     // Windows open and shifts change only on the minute, so nothing happens before this.
     clock = minutes.start_of(minute + 1)
     if call_ends.min() is some(end) { clock = min(clock, end) }
   }
 
-  answered
+  Run { answered, ended: minutes.of(clock) }
 }
 
 // An arrival can be in several of these, and is only popped from one at a time.

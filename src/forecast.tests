@@ -1,3 +1,5 @@
+import random
+
 const start = Moment.epoch()
 
 fn arrival(ticket: Ticket, after: Duration) -> Arrival {
@@ -47,4 +49,38 @@ test "an urgent caller who has been answered moves nobody up when their window o
   early = Arrival { ..urgent(3), rank: 4 }
   again = Arrival { ..on_time(3, 1m), is_urgent: true }
   expect waits([1; 10], [arrival(1, 0s), on_time(2, 1m), early, again]) == [90s, 3m, 0s]
+}
+
+data Sketch { minute: u8, rejoined_after: u8, is_on_time: Bool, is_urgent: Bool }
+
+test "a returner is answered at the first of their chances, whenever they come back" (
+  sketches: List<Sketch>,
+  seed: u64,
+) {
+  var rng = random.new(seed)
+  count = sketches.size
+  arrivals = List.filled_by(count, i => {
+    sketch = sketches[i]
+    ticket = i * count * 2
+    back_of_line = ticket + Int(sketch.rejoined_after % 8) * count * 2 + i + 1
+    Arrival {
+      ticket,
+      rank: if sketch.is_on_time { ticket } else { back_of_line },
+      at: start + 1m * Int(sketch.minute % 20),
+      is_on_time: sketch.is_on_time,
+      is_urgent: sketch.is_urgent,
+    }
+  })
+
+  staffing = List.filled_by(40, _ => rng.below(3))
+  calls_began = List.filled_by(rng.below(3), _ => start - 1s * rng.below(300))
+  desk = Desk { now: start, staffing, call_length: 10s * rng.below(40), calls_began }
+  returner = rng.below(count + 1) * count * 2
+  found = chances(desk, arrivals, returner)
+  others = arrivals.filter(arrival => arrival.ticket != returner)
+  for back in 0..40 {
+    answered = answer_times(desk, others + [on_time(returner, 1m * back)]).get(returner)
+    first_chance = List.filled_by(50, i => back + i).first_where(minute => found.has(minute))
+    expect answered.map(at => minutes.of(at)) == first_chance
+  }
 }

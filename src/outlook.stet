@@ -2,7 +2,7 @@
 // afresh for each use, so it always reflects the latest events.
 import ./codes { Code }
 import ./diary { Booking, Diary }
-import ./forecast { Arrival }
+import ./forecast { Arrival, Chances }
 import ./line { Line, Ticket, Turn }
 import ./minutes { Minute, Span }
 import ./notices { Notice, Refusal }
@@ -21,13 +21,14 @@ pub type Outlook {
   pub readonly line: Line,
   turns: List<Turn>,
   staff: Rota,
-  call_length: Duration,
   is_closed: Bool,
   answer_times: Map<Ticket, Moment>,
+  desk: forecast.Desk,
+  arrivals: List<Arrival>,
 }
 
 pub fn Outlook.new(staff_plan: Plan, saved: Diary, live: Snapshot, now: Moment) -> Outlook {
-  claim result.now == now and result.call_length == saved.call_length()
+  claim result.now == now and result.desk.call_length == saved.call_length()
   claim every minute: Int {
     result.staff.staff_at(minute) <= staff_plan.rota(minutes.of(now)).staff_at(minute)
   }
@@ -42,14 +43,16 @@ pub fn Outlook.new(staff_plan: Plan, saved: Diary, live: Snapshot, now: Moment) 
     calls_began: live.line.calls.map(call => call.began),
   }
 
+  arrivals = expected_arrivals(saved, live.line, now)
   Outlook {
     now,
     line: live.line,
     turns: live.line.turns(minute),
     staff,
-    call_length: desk.call_length,
     is_closed: planned.names_on_duty(minute).is_empty(),
-    answer_times: forecast.answer_times(desk, expected_arrivals(saved, live.line, now)),
+    answer_times: forecast.answer_times(desk, arrivals),
+    desk,
+    arrivals,
   }
 }
 
@@ -102,7 +105,7 @@ pub fn Outlook.status_of(self, ticket: Ticket) -> Notice? {
 }
 
 // Gives a caller a window, unless they still have one that suits them. `hours` is when they're
-// free, if they said. The claims go by the plan itself, so they hold whatever the forecast says.
+// free, if they said. The first claims go by the plan itself, whatever the forecast says.
 pub fn book_window(
   staff_plan: Plan,
   edit saved: Diary,
@@ -147,6 +150,14 @@ pub fn book_window(
       and result.slot.window.until == result.slot.window.from + 10
   }
 
+  // **An answer.** If they hung up now and returned as it opened, the forecast would answer them.
+  claim if succeeds and current is none {
+    has_urgent = live.line.waiting.any(caller => caller.is_urgent and caller.ticket != ticket)
+    line = live.line.without_urgency(if has_urgent { some(ticket) } else { none })
+    chances = Outlook(staff_plan, old saved, Snapshot { ..live, line }, now).chances_of(ticket)
+    windows.is_answered(chances, result.slot.window.from)
+  }
+
   // **Urgent callers.** No forecast that a window goes by knows that its caller said URGENT.
   claim before Outlook.new(_, _, seen, _) {
     every caller in seen.line.waiting { caller.ticket != ticket or not caller.is_urgent }
@@ -180,10 +191,11 @@ pub fn book_window(
   var request = Outlook(staff_plan, saved, nobody_urgent, now).request_for(ticket, code, hours)
     else fail Refusal.no_window
   if live.line.waiting.any(caller => caller.is_urgent and caller.ticket != ticket) {
+    soonest = saved.first_slot(request) else fail Refusal.no_window
     others_urgent = Snapshot { ..live, line: live.line.without_urgency(ticket) }
-    delayed = Outlook(staff_plan, saved, others_urgent, now).request_for(ticket, code, hours)
+    request = Outlook(staff_plan, saved, others_urgent, now).request_for(ticket, code, hours)
       else fail Refusal.no_window
-    request.earliest = max(request.earliest, delayed.earliest)
+    request.earliest = max(request.earliest, soonest.window.from)
   }
 
   saved.book(request, minutes.of(now))
@@ -197,10 +209,15 @@ fn Outlook.request_for(self, ticket: Ticket, code: Code, hours: Span?) -> diary.
     ticket,
     code,
     staff: @staff,
+    chances: @chances_of(ticket),
     earliest: max(answered, minutes.at_or_after(@now) + min_notice_minutes),
-    length: windows.minutes_to_reserve(@call_length),
+    length: windows.minutes_to_reserve(@desk.call_length),
     hours,
   }
+}
+
+fn Outlook.chances_of(self, ticket: Ticket) -> Chances {
+  forecast.chances(@desk, @arrivals, ticket)
 }
 
 // What a receptionist is told about the desk.
@@ -210,6 +227,6 @@ pub fn Outlook.summary(self, saved: Diary) -> Notice {
     waiting: @line.waiting.size,
     windows: saved.bookings.all().values().count(booking => minute < booking.slot.window.until),
     staff: @staff.names_on_duty(minute).size,
-    call_seconds: @call_length.seconds(),
+    call_seconds: @desk.call_length.seconds(),
   })
 }

@@ -2,6 +2,7 @@
 //
 // A window reserves one receptionist, from the minute that it opens, for a usual call and half as
 // long again. The extra half is the room that's left for people who hold.
+import ./forecast { Chances }
 import ./minutes { Minute, Span }
 import ./rota { horizon_minutes, Rota }
 
@@ -25,9 +26,20 @@ pub spec fn has_room(staff: Rota, reserved: [Span], opens: Int, length: Int) -> 
   }) and (every minute in opens..opens + window_minutes + length { staff.staff_at(minute) > 0 })
 }
 
-// Returns the first slot with room that opens at `earliest` or later, if there's one before the
-// horizon. `reserved` has the time that other windows have taken.
-pub fn choose(staff: Rota, reserved: [Span], earliest: Minute, length: Int) -> Slot? {
+// Room isn't enough, since the windows before it may have been given when there were more staff.
+pub spec fn is_answered(chances: Chances, opens: Int) -> Bool {
+  any minute in opens..opens + 10 { chances.has(minute) }
+}
+
+// Returns the first slot that has room, would be answered and opens at `earliest` or later, if
+// there's one before the horizon. `reserved` has the time that other windows have taken.
+pub fn choose(
+  staff: Rota,
+  reserved: [Span],
+  chances: Chances,
+  earliest: Minute,
+  length: Int,
+) -> Slot? {
   require length >= 1
   claim if result is some(slot) {
     slot.window.from >= earliest
@@ -35,6 +47,7 @@ pub fn choose(staff: Rota, reserved: [Span], earliest: Minute, length: Int) -> S
       and slot.reserved.from == slot.window.from
       and slot.reserved.until == slot.reserved.from + length
       and has_room(staff, reserved, slot.window.from, length)
+      and is_answered(chances, slot.window.from)
   }
 
   // Nobody is put off for longer than they have to be, or refused while there's room.
@@ -43,7 +56,9 @@ pub fn choose(staff: Rota, reserved: [Span], earliest: Minute, length: Int) -> S
     none => earliest + horizon_minutes - window_minutes - length
   }
 
-  claim every opens in earliest..searched_until { not has_room(staff, reserved, opens, length) }
+  claim every opens in earliest..searched_until {
+    not (has_room(staff, reserved, opens, length) and is_answered(chances, opens))
+  }
 
   // Nobody is told to call a desk that's closed.
   claim if result is some(slot) {
@@ -55,8 +70,9 @@ pub fn choose(staff: Rota, reserved: [Span], earliest: Minute, length: Int) -> S
   staffing = staff.staffing(earliest)
   taken = minutes.tally(reserved, earliest, horizon_minutes)
   for start in 0..horizon_minutes - window_minutes - length {
-    if fits(staffing, taken, start, length) {
-      from = earliest + start
+    from = earliest + start
+    if fits(staffing, taken, start, length)
+        and any minute in from..from + window_minutes { chances.has(minute) } {
       return Slot {
         window: Span { from, until: from + window_minutes },
         reserved: Span { from, until: from + length },
