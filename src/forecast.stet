@@ -57,19 +57,20 @@ data Run { answered: Map<Ticket, Moment>, ended: Minute }
 
 // `on_free` is told whenever a receptionist is free, and whom they answer if anyone is waiting.
 fn play(desk: Desk, arrivals: [Arrival], on_free: fn(Minute, Arrival?)) -> Run {
-  var coming = Heap.of(copy arrivals, comes_sooner), waiting = Waiting {}
+  coming = arrivals.sorted_by(arrival => arrival.at)
+  var arrived = 0, waiting = Waiting {}
   var answered = Map<Ticket, Moment>(), clock = desk.now
 
   // A call that has overrun is still expected to take a little longer.
   var call_ends =
     desk.calls_began.map(began => max(began + desk.call_length, desk.now + desk.call_length / 4))
 
-  while not (coming.is_empty() and waiting.all.is_empty() and call_ends.is_empty()) {
+  while arrived < coming.size or not waiting.all.is_empty() or not call_ends.is_empty() {
     minute = minutes.of(clock)
     staff = desk.staffing.get(minute - minutes.of(desk.now)) else break
-    while coming.peek() is some(arrival) and arrival.at <= clock {
+    while coming.get(arrived) is some(arrival) and arrival.at <= clock {
       waiting.add(arrival)
-      coming.pop(comes_sooner)
+      arrived += 1
     }
 
     call_ends.retain(end => end > clock)
@@ -114,5 +115,4 @@ fn Waiting.pop(edit self, answered: Map<Ticket, Moment>) -> Arrival? {
   @urgent.pop(ranks_higher)
 }
 
-fn comes_sooner(a: Arrival, b: Arrival) -> Bool { a.at < b.at }
 fn ranks_higher(a: Arrival, b: Arrival) -> Bool { a.rank < b.rank }
