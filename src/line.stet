@@ -120,7 +120,7 @@ pub fn Caller.returning(ticket: Ticket, timing: Timing, window: Span, back_of_li
   }
 }
 
-pub data Call { caller: Caller, receptionist: Text, began: Moment }
+pub data Call { caller: Caller, receptionist: Text, began: Moment, has_caller_spoken: Bool = false }
 
 // `ready` has the receptionists who have asked for a caller, with the longest wait first.
 pub type Line {
@@ -190,8 +190,7 @@ pub fn Line.join(edit self, caller: Caller, now: Moment) -> Call? {
 
   // They go to whoever has been ready longest, and the others are still ready.
   claim if result is some(call) {
-    call.caller == caller
-      and call.began == now
+    call == Call { caller, receptionist: call.receptionist, began: now }
       and old @ready == [call.receptionist] + @ready
       and @calls == old @calls + [call]
       and old @waiting.is_empty()
@@ -354,8 +353,7 @@ pub fn Line.answer_next(edit self, name: Str, now: Moment) -> Call? {
 
   claim if result is some(call) {
     (old @waiting).has(call.caller)
-      and call.receptionist == name
-      and call.began == now
+      and call == Call { caller: call.caller, receptionist: name, began: now }
       and @calls == old @calls + [call]
       and @ready == old @ready
   }
@@ -446,6 +444,21 @@ pub fn Line.remove_receptionist(edit self, name: Str) -> Call? {
   proof if ended is some(call) { in_one_call(@calls, call) }
   @calls.retain(call => call.receptionist != name)
   ended
+}
+
+// ## Conversations
+
+pub fn Line.hear_caller(edit self, ticket: Ticket) {
+  claim @waiting == old @waiting and @ready == old @ready and @calls.size == old @calls.size
+  claim every at, was in old @calls {
+    @calls[at]
+      == if was.caller.ticket == ticket { Call { ..was, has_caller_spoken: true } } else { was }
+  }
+
+  @calls = @calls.map(call => Call {
+    ..call,
+    has_caller_spoken: call.has_caller_spoken or call.caller.ticket == ticket,
+  })
 }
 
 // ## Proofs

@@ -31,7 +31,6 @@ data Phone {
   session_id: Int,
   outbox: List<Notice> = [],
   last_worked: Moment,  // when the session began, or a receptionist last finished a call or paused
-  has_spoken: Bool = false,  // whether a caller has said anything since they were last answered
 }
 
 fn Phone.deliver(edit self, edit tx: Tx, notice: Notice) {
@@ -227,7 +226,6 @@ pub fn Switchboard.hang_up(
   }
 
   if not @is_current(session) { return }
-  has_spoken = @has_spoken(session.party)
   ended = match session.party {
     :caller(ticket) => @line.remove_caller(ticket)
     :receptionist(name) => @line.remove_receptionist(name)
@@ -237,7 +235,7 @@ pub fn Switchboard.hang_up(
   call = ended else return
   if is_shutdown { return }
   match session.party {
-    :caller(_) => @finish(edit tx, call, :hung_up, has_spoken, saved)
+    :caller(_) => @finish(edit tx, call, :hung_up, saved)
     :receptionist(_) => {
       @tell(edit tx, :caller(call.caller.ticket), :dropped)
       @join_line(edit tx, call.caller)
@@ -297,10 +295,6 @@ pub fn Switchboard.come_back(
   }
 
   claim if old @line.has_caller(ticket) { @line == old @line }
-  claim if old @line.call_of_caller(ticket) is not none {
-    @has_spoken(:caller(ticket)) == old @has_spoken(:caller(ticket))
-  }
-
   claim if succeeds {
     @entry_of(ticket).kept_window_at
       == if has_place { some(now) } else { (old self).entry_of(ticket).kept_window_at }
@@ -314,7 +308,6 @@ pub fn Switchboard.come_back(
   timing: Timing = if was_kept { :on_time } else { timing_of(window, now) }
   if timing is :on_time { @unsaved.put(ticket, Entry { ..entry, kept_window_at: now }) }
 
-  has_spoken = @has_spoken(:caller(ticket))
   session = @open_session(edit tx, :caller(ticket))
   if not @line.has_caller(ticket) {
     @tell(edit tx, session.party, :returned(timing))
@@ -328,7 +321,6 @@ pub fn Switchboard.come_back(
 
   @tell(edit tx, session.party, :resumed)
   call = @line.call_of_caller(ticket) else return session
-  @phones.at_to_edit(session.party).has_spoken = has_spoken
   @tell(edit tx, session.party, :connected(call.receptionist))
   session
 }
@@ -436,10 +428,9 @@ pub fn Switchboard.dismiss_canceler(edit self, edit tx: Tx, ticket: Ticket, save
     }
   }
 
-  has_spoken = @has_spoken(:caller(ticket))
   ended = @line.remove_caller(ticket)
   @tell(edit tx, :caller(ticket), :goodbye(:canceled))
-  if ended is some(call) { @finish(edit tx, call, :hung_up, has_spoken, saved) }
+  if ended is some(call) { @finish(edit tx, call, :hung_up, saved) }
 }
 
 fn Switchboard.join_line(edit self, edit tx: Tx, caller: Caller) {
@@ -456,7 +447,6 @@ fn Switchboard.join_line(edit self, edit tx: Tx, caller: Caller) {
 fn Switchboard.introduce(edit self, edit tx: Tx, call: Call) {
   claim @has_same_sessions(old self) and @line == old @line and identical(@unsaved, old @unsaved)
 
-  @phones.at_to_edit(:caller(call.caller.ticket)).has_spoken = false
   @tell(edit tx, :caller(call.caller.ticket), :connected(call.receptionist))
   @tell(
     edit tx,
@@ -531,7 +521,20 @@ pub fn Switchboard.say(edit self, edit tx: Tx, speaker: Party, message: Str) {
     }
   }
 
-  claim @line == old @line
+  // It changes nothing in the line but who has spoken.
+  claim @line.waiting == old @line.waiting and @line.ready == old @line.ready
+  claim @line.calls.size == old @line.calls.size
+  claim if succeeds {
+    every at, was in old @line.calls {
+      @line.calls[at]
+        == if speaker == :caller(was.caller.ticket) {
+          Call { ..was, has_caller_spoken: true }
+        } else {
+          was
+        }
+    }
+  }
+
   claim if fails { identical(self, old self) }
 
   // It's only refused outside a call, or while its reader is far behind.
@@ -553,7 +556,7 @@ pub fn Switchboard.say(edit self, edit tx: Tx, speaker: Party, message: Str) {
   }
 
   if @phones.at(listener).outbox.size >= max_unread_notices { fail Refusal.too_fast }
-  @phones.at_to_edit(speaker).has_spoken = true
+  if speaker is :caller(ticket) { @line.hear_caller(ticket) }
   @phones.at_to_edit(listener).deliver(edit tx, :said(message))
 }
 
@@ -575,16 +578,15 @@ pub fn Switchboard.end_call(edit self, edit tx: Tx, name: Str, saved: Diary) {
   }
 
   call = @line.call_of_receptionist(name) else fail Refusal.not_talking
-  has_spoken = @has_spoken(:caller(call.caller.ticket))
   _ = @line.remove_receptionist(name)
   @tell(edit tx, :caller(call.caller.ticket), :goodbye(:done))
-  @finish(edit tx, call, :done, has_spoken, saved)
+  @finish(edit tx, call, :done, saved)
 }
 
 pub fn Switchboard.end_silent_calls(edit self, edit tx: Tx, now: Moment, saved: Diary) {
   // A call is ended just when it began two minutes ago, and its caller has yet to speak.
   claim every call: Call {
-    @line.calls.has(call) == ((old @line.calls).has(call) and not (old self).is_overdue(call, now))
+    @line.calls.has(call) == ((old @line.calls).has(call) and not is_overdue(call, now))
   }
 
   // Each of those is a silent turn, and nobody else's code is touched.
@@ -592,11 +594,8 @@ pub fn Switchboard.end_silent_calls(edit self, edit tx: Tx, now: Moment, saved: 
 
   while @find_silent_call(now) is some(call) {
     invariant @has_counted_ended_calls(old self, saved)
-    invariant every party: Party { @has_spoken(party) == (old self).has_spoken(party) }
     invariant every each in @line.calls { (old @line.calls).has(each) }
-    invariant every each in old @line.calls {
-      @line.calls.has(each) or (old self).is_overdue(each, now)
-    }
+    invariant every each in old @line.calls { @line.calls.has(each) or is_overdue(each, now) }
 
     @end_silent_call(edit tx, call, saved)
   }
@@ -604,17 +603,17 @@ pub fn Switchboard.end_silent_calls(edit self, edit tx: Tx, now: Moment, saved: 
 
 fn Switchboard.find_silent_call(self, now: Moment) -> Call? {
   claim match result {
-    some(call) => @line.calls.has(call) and @is_overdue(call, now)
-    none => every call in @line.calls { not @is_overdue(call, now) }
+    some(call) => @line.calls.has(call) and is_overdue(call, now)
+    none => every call in @line.calls { not is_overdue(call, now) }
   }
 
   @line.calls.first_where(
-    call => not @has_spoken(:caller(call.caller.ticket)) and now - call.began >= longest_silence
+    call => not call.has_caller_spoken and now - call.began >= longest_silence
   )
 }
 
 fn Switchboard.end_silent_call(edit self, edit tx: Tx, call: Call, saved: Diary) {
-  proved require @line.calls.has(call) and not @has_spoken(:caller(call.caller.ticket))
+  proved require @line.calls.has(call) and not call.has_caller_spoken
   claim @has_counted(call, old self, saved)
   claim every ticket: Ticket {
     @line.has_caller(ticket) == (old @line.has_caller(ticket) and ticket != call.caller.ticket)
@@ -625,7 +624,6 @@ fn Switchboard.end_silent_call(edit self, edit tx: Tx, call: Call, saved: Diary)
   }
 
   claim every caller in old @line.waiting { @line.waiting.has(caller) }
-  claim every party: Party { @has_spoken(party) == (old self).has_spoken(party) }
   claim every each: Call {
     @line.calls.has(each) == ((old @line.calls).has(each) and each != call)
   }
@@ -634,40 +632,28 @@ fn Switchboard.end_silent_call(edit self, edit tx: Tx, call: Call, saved: Diary)
   proof line.in_one_call(@line.calls, call)
   _ = @line.remove_caller(call.caller.ticket)
   @tell(edit tx, :caller(call.caller.ticket), :goodbye(:silent))
-  @finish(edit tx, call, :silent, has_spoken: false, saved)
+  @finish(edit tx, call, :silent, saved)
 }
 
-spec fn Switchboard.is_overdue(self, call: Call, now: Moment) -> Bool {
-  not @has_spoken(:caller(call.caller.ticket)) and now - call.began >= 2m
-}
-
-// This is only meaningful for a caller who is in a call.
-fn Switchboard.has_spoken(self, party: Party) -> Bool {
-  @phones.get(party) is some(phone) and phone.has_spoken
+spec fn is_overdue(call: Call, now: Moment) -> Bool {
+  not call.has_caller_spoken and now - call.began >= 2m
 }
 
 // Until their first window opens, a caller's silence costs them nothing. They may have been
 // answered just as they were leaving with their code.
-fn Switchboard.finish(
-  edit self,
-  edit tx: Tx,
-  call: Call,
-  ending: Ending,
-  has_spoken: Bool,
-  saved: Diary,
-) {
+fn Switchboard.finish(edit self, edit tx: Tx, call: Call, ending: Ending, saved: Diary) {
   proved require call.caller.ticket < @next_number and not @line.has_caller(call.caller.ticket)
   claim @has_same_sessions(old self) and @line == old @line
   claim every ticket: Ticket {
     if ticket == call.caller.ticket {
-      is_entry_after(call, has_spoken, (old self).entry_of(ticket), @entry_of(ticket), saved)
+      is_entry_after(call, (old self).entry_of(ticket), @entry_of(ticket), saved)
     } else {
       @entry_of(ticket) == (old self).entry_of(ticket)
     }
   }
 
   entry = @unsaved.get(call.caller.ticket) else Entry {}
-  if has_spoken {
+  if call.has_caller_spoken {
     @unsaved.put(call.caller.ticket, Entry { ..entry, served_for: Clock.now() - call.began })
   } else if saved.bookings.get(call.caller.ticket) is some(booking)
       and has_opened(booking, entry, minutes.of(call.began)) {
@@ -691,14 +677,8 @@ spec fn Switchboard.entry_of(self, ticket: Ticket) -> Entry { @unsaved.get(ticke
 
 // **Silent turns.** A call in which its caller spoke uses up their code. Any other is one more
 // silent turn, if it began once their first window had opened.
-spec fn is_entry_after(
-  call: Call,
-  has_spoken: Bool,
-  was: Entry,
-  entry: Entry,
-  saved: Diary,
-) -> Bool {
-  if has_spoken {
+spec fn is_entry_after(call: Call, was: Entry, entry: Entry, saved: Diary) -> Bool {
+  if call.has_caller_spoken {
     return entry.served_for is not none and entry == Entry { ..was, served_for: entry.served_for }
   }
 
@@ -715,13 +695,7 @@ spec fn is_entry_after(
 
 spec fn Switchboard.has_counted(self, call: Call, before: Switchboard, saved: Diary) -> Bool {
   ticket = call.caller.ticket
-  is_entry_after(
-    call,
-    before.has_spoken(:caller(ticket)),
-    before.entry_of(ticket),
-    @entry_of(ticket),
-    saved,
-  )
+  is_entry_after(call, before.entry_of(ticket), @entry_of(ticket), saved)
 }
 
 spec fn Switchboard.has_counted_ended_calls(self, before: Switchboard, saved: Diary) -> Bool {
