@@ -1524,6 +1524,65 @@ test "a code is good for just two silent turns, however they end and whatever co
   })
 }
 
+// ## Receptionists who don't reply
+
+// A is put through to Ann at 08:06:20 and says hello at 08:06:30, while B holds.
+fn with_greeting(scenario: fn(Str)) {
+  with_returner(come_back => {
+    set_clock("07T08:06", seconds: 18)
+    expect return_and_be_answered(come_back) == "ON_TIME"
+    set_clock("07T08:06", seconds: 28)
+    expect send("a", "SAY Hello") == ["OK"]
+    scenario(come_back)
+  })
+}
+
+// Leaves out the updates that a holder gets each minute.
+fn hear_news(who: Str) -> List<Text> { hear(who).filter(line => not line.starts_with("HOLDING")) }
+
+test "a caller who gets no reply for two minutes goes back in line, with their code" {
+  with_greeting(come_back => {
+    wait(1m)
+    expect send("a", "SAY Hello") == ["OK"]
+    wait(58s)
+    expect hear("a") == []
+    expect hear("ann") == ["SAID Hello", "SAID Hello"]
+    wait(3s)
+    expect write_bytes("a", "", 200ms).bytes().utf8_lossy().lines()[0]
+      == "DROPPED -- Your receptionist is no longer on the call. You are back in your place in line."
+    expect hear("ann") == ["ENDED unanswered"]
+    expect ["a", "b"].map(who => position_of(who)) == [1, 2]
+    expect send("ann", "SAY Sorry\nSTATUS") == ["ERR not_talking", "DESK 2 1 1 240"]
+
+    close("a")
+    expect send("a", come_back)[1] == "ON_TIME"
+    expect send("bo", "NEXT") == ["CALLER 3"]
+    expect hear("bo") == []
+    expect send("ann", "NEXT") == ["CALLER 5"]
+  })
+}
+
+test "there's no limit once a receptionist has spoken" {
+  with_greeting(_ => {
+    wait(110s)
+    expect send("ann", "SAY One moment") == ["SAID Hello", "OK"]
+    wait(22m)
+    expect send("a", "SAY Still here") == ["SAID One moment", "OK"]
+    expect hear("ann") == ["SAID Still here"]
+  })
+}
+
+test "an urgent caller who gets no reply goes straight to a receptionist who is ready" {
+  with_open_desk(() => {
+    _ = send("a", "CALL\nURGENT")
+    for name in ["ann", "bo"] { _ = send(name, "NEXT") }
+    _ = send("a", "SAY Hello")
+    wait(122s)
+    expect hear("a") == ["DROPPED", "CONNECTED bo"]
+    expect hear("bo") == ["CALLER 3 urgent"]
+  })
+}
+
 // ## Absences
 
 test "a reported absence lengthens the wait and thins out new windows, but moves none" {
