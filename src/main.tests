@@ -1583,6 +1583,57 @@ test "an urgent caller who gets no reply goes straight to a receptionist who is 
   })
 }
 
+type Distraction =
+  | caller_speaks
+  | caller_reconnects
+  | receptionist_reconnects
+  | receptionist_is_refused
+  | receptionist_does_other_work
+  | clock_is_set_back
+
+test "whatever else happens, a receptionist who never speaks holds a caller for just two minutes" (
+  distractions: List<Distraction>,
+) {
+  with_greeting(come_back => {
+    var caller = "a", receptionist = "ann"
+    for turn in 0..4 {
+      wait(29s)
+      match distractions.get(turn) else :caller_speaks {
+        :caller_speaks => _ = send(caller, "SAY Hello?")
+        :caller_reconnects => {
+          caller = "phone-{turn}"
+          _ = send(caller, come_back)
+        }
+        :receptionist_reconnects => {
+          receptionist = "laptop-{turn}"
+          _ = send(receptionist, "STAFF {token_of("ann")}")
+        }
+        :receptionist_is_refused => _ = send(receptionist, "One moment\nSAY\nSAY \u{1b}[2J")
+        :receptionist_does_other_work => _ = send(receptionist, "STATUS\nNEXT\nPAUSE\nABSENT bo 5")
+        :clock_is_set_back => {
+          move_clock(-1m)
+          wait(200ms)
+        }
+      }
+    }
+
+    wait(2s)
+    expect hear(caller) == []
+    wait(2s)
+    expect hear_news(caller) == ["DROPPED"]
+    expect hear(receptionist).last() == "ENDED unanswered"
+
+    // It used up nothing, so they still have both of their silent turns.
+    close(caller)
+    set_clock("07T08:10")
+    for _ in 0..2 {
+      expect send("back", come_back)[1] == "ON_TIME"
+      expect send("bo", "NEXT").last() == "CALLER 3"
+      close("back")
+    }
+  })
+}
+
 // ## Absences
 
 test "a reported absence lengthens the wait and thins out new windows, but moves none" {
@@ -1968,11 +2019,16 @@ data Ringer {
   talks_to: Text? = none,
   answered: Int = 0,
   has_spoken: Bool = false,
+  was_spoken_to: Bool = false,
   silent_turns: Int = 0,
 }
 
 fn Ringer.off_the_line(self) -> Ringer {
   Ringer { ..self, phone: none, talks_to: none, awaits_window: false, is_urgent: false }
+}
+
+fn Ringer.awaits_reply(self) -> Bool {
+  @talks_to is not none and @has_spoken and not @was_spoken_to
 }
 
 // A model that's written from README.md and NOTES.md, and shares no code with the server. It takes
@@ -2177,6 +2233,7 @@ fn PlainDesk.receptionist_acts(edit self, name: Str, choice: Int) {
     (some(who), _) => {
       @listen(phone, "SAY This is {name}\nNEXT\nPAUSE\n")
       @owe(@ringers[who].phone, "SAID This is {name}")
+      @ringers[who].was_spoken_to = true
       for line in ["OK", "ERR talking", "ERR talking"] { @owe(phone, line) }
     }
     (none, 2..=4) => {
@@ -2228,14 +2285,20 @@ fn PlainDesk.open_windows(edit self) {
   }
 }
 
-// Any step of time is longer than a caller may stay silent.
+// Any step of time is longer than a caller may stay silent, or go without a reply.
 fn PlainDesk.pass_time(edit self, length: Int) {
   @now += length
   @open_windows()
   for who, ringer in copy @ringers {
-    if ringer.talks_to is none or ringer.has_spoken { continue }
-    @owe(ringer.phone, "BYE silent")
-    @end_call(who, "silent")
+    name = ringer.talks_to else continue
+    if not ringer.has_spoken {
+      @owe(ringer.phone, "BYE silent")
+      @end_call(who, "silent")
+    } else if ringer.awaits_reply() {
+      @owe(ringer.phone, "DROPPED")
+      @owe(@staff[name], "ENDED unanswered")
+      @ringers[who].talks_to = none
+    }
   }
 }
 
@@ -2254,7 +2317,13 @@ fn PlainDesk.compare(edit self) {
     name = @ready.remove(0)
     @owe(@ringers[who].phone, "CONNECTED {name}")
     @introduce(@staff[name], who)
-    @ringers[who] = Ringer { ..@ringers[who], talks_to: name, answered: @now, has_spoken: false }
+    @ringers[who] = Ringer {
+      ..@ringers[who],
+      talks_to: name,
+      answered: @now,
+      has_spoken: false,
+      was_spoken_to: false,
+    }
   }
 
   move_clock(eight_o_clock() + 1m * @now - Moment.from_ms(checkpoint().at))
@@ -2278,7 +2347,7 @@ test "whatever people do, each hears just what a plain desk would tell them" (se
   set_time_limit(120s)
   with_server(options: ["--windows-per-hour", "125"], () => {
     var desk = PlainDesk {}, rng = random.new(seed)
-    for _ in 0..125 {
+    for step in 0..125 {
       match rng.below(40) {
         0..=17 => desk.ringer_acts(rng.below(3), rng.below(10))
         18..=24 => desk.receptionist_acts(["ann", "bo"][rng.below(2)], rng.below(10))
@@ -2305,6 +2374,12 @@ test "whatever people do, each hears just what a plain desk would tell them" (se
       desk.compare()
       if rng.below(8) == 0 {
         desk.say_urgent(rng.below(3))
+        desk.compare()
+      }
+
+      // A step takes a few seconds that the model doesn't count, so they mustn't add up to a limit.
+      if step % 12 == 0 and desk.ringers.any(ringer => ringer.awaits_reply()) {
+        desk.pass_time(3)
         desk.compare()
       }
     }
