@@ -25,6 +25,8 @@
 12. Saying URGENT never puts me further back in line, and never ends anyone's conversation.
 13. The position that I'm told is the order in which I'd be answered, if nothing else changed.
 14. I'm never given a new window in which the desk already expects that it couldn't answer me.
+15. A receptionist who never speaks holds me for two minutes after my first message at most, and I
+    keep my place and my code.
 
 ## Other rules
 - A window reserves one receptionist, from when it opens, for one and a half average calls, rounded
@@ -75,13 +77,18 @@
   after the window that it now has.
 - A silent turn is a call that ends before its caller has said anything in it, whether by the two
   minutes' silence, their hanging up or END. A SAY that's refused isn't speech. A call that ends by
-  a shutdown, or because the receptionist is cut off, isn't a silent turn.
+  a shutdown, or because the receptionist is cut off or doesn't reply, isn't a silent turn.
 - Only silent turns that begin once the caller's first window has opened count. The first costs
   nothing, and the second uses up the code. The count lasts through a new window and a restart, and
   no silent turn counts toward the average call.
 - A caller who says nothing for two minutes after being answered is disconnected, even if they
   reconnect meanwhile. A connection is also closed if it's silent for a minute before its first
   line, or for five in the middle of a line.
+- A receptionist's two minutes to reply run from the caller's first message, and only a SAY of
+  theirs that gets OK stops them. More messages, reconnecting and setting the clock back don't
+  stretch them, though setting it forward cuts them short. They're checked each second.
+- A call that ends for lack of a reply doesn't count toward the average call, and its messages aren't
+  passed on. The caller's next call begins afresh, so they have two minutes to speak again.
 - A restart ends all connections, and a holder who has no code loses their place.
 - A later window is saved even if its caller leaves meanwhile, and they're given it if they're back
   by then. So is a CANCEL. A shutdown waits for those saves, however slow the disk is.

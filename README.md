@@ -14,11 +14,13 @@ read at startup. Codes, windows, absences and call lengths are saved in `--data`
 One address may ask for `--windows-per-hour` windows (30 by default), so raise that if callers come
 through a gateway. Nothing is encrypted, so put a TLS proxy in front for use over a network.
 
-There are three limits to know about:
+There are four limits to know about:
 - The desk takes a caller's word for it when they say URGENT, so anyone can.
 - One address can fill the line, since callers may share a gateway.
 - A connection that breaks after its caller has spoken uses up their code, since that can't be told
   from hanging up.
+- Once a receptionist has spoken, the call has no time limit, even if they then walk away. Its caller
+  only has to speak within the first two minutes.
 
 ## The protocol
 Use any client that sends lines. The server's lines have a keyword and fields, and most go on with
@@ -53,7 +55,7 @@ lists the reasons.
 | `RETURN code` | `ON_TIME`, `EARLY` or `LATE`, and then as for `CALL`. An early caller holds at the back until their window opens, and then hears `ON_TIME`. A late one holds at the back. Someone who has been on the line during a window of theirs is `ON_TIME` from then on. It's `RESUMED` if their old connection was still open. |
 | `STATUS` | `HOLDING …` or `CLOSED …` |
 | `URGENT` | Their new `HOLDING …` or `CLOSED …`, or `ERR talking` during a conversation. They go ahead of ordinary holders, but not of anyone who is `ON_TIME` and first called before them, who moves up too. Urgent callers keep their order among themselves. It lasts through `RESUMED` and `DROPPED`, until they leave the line or the server restarts. It never gets anyone an earlier window. |
-| | `CONNECTED name` when they're answered, and `DROPPED` if their receptionist is cut off, which puts them back in their place. |
+| | `CONNECTED name` when they're answered, and `DROPPED` if their receptionist is cut off, or has said nothing by two minutes after the caller's first message. That puts them back in their place, with their code. |
 | | `BYE silent` if they say nothing for two minutes after they're answered. Once their first window has opened, the second call in which they never speak uses up their code. |
 
 | A receptionist says | And hears |
@@ -62,6 +64,7 @@ lists the reasons.
 | `NEXT`, for each caller | `CALLER number`, or `READY` and then that when someone calls. It's `CALLER number urgent` for a caller who has said URGENT. |
 | `PAUSE` | `OK`, and they're no longer ready |
 | `END` | `ENDED done`. They hear `ENDED hung_up` or `ENDED silent` if the caller goes first. |
+| | `ENDED unanswered` if they have said nothing by two minutes after the caller's first message. They get nobody else until they say `NEXT`. |
 | `ABSENT name minutes` | `OK`. That person is out of the forecast for so long, and 0 brings them back. |
 | `STATUS` | `DESK waiting windows on-duty seconds-per-call` |
 

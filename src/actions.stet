@@ -14,6 +14,7 @@ import ./notices { Notice, Refusal }
 import ./outlook { Outlook }
 import ./plan { Plan }
 import ./quotas { Quota }
+import ./stopwatch
 import ./switchboard { Live, Party, Session, Snapshot, Switchboard }
 import ./turns
 
@@ -93,7 +94,7 @@ pub fn update_holders(staff_plan: Plan) {
 // `command` is none for a line that isn't one.
 pub fn run(staff_plan: Plan, quota: Quota, party: Party, command: Command?) {
   // Nobody speaks or acts for anyone else, and only a receptionist works the desk.
-  claim before Switchboard.say(_, _, speaker, message) {
+  claim before Switchboard.say(_, _, speaker, message, _) {
     speaker == party and command == :say(message)
   }
 
@@ -140,7 +141,8 @@ fn dispatch(staff_plan: Plan, quota: Quota, party: Party, command: Command?) {
   match (party, command else fail Refusal.bad_command) {
     (_, :quit) => tell(party, :goodbye(:quit))
     (_, :say(message)) => {
-      shared_state.change(Live, (board, tx) => board.say(edit tx, party, message))
+      now = stopwatch.now()
+      shared_state.change(Live, (board, tx) => board.say(edit tx, party, message, now))
       tell(party, :ok)
     }
     (:caller(ticket), :status) => tell_status(staff_plan, ticket)

@@ -7,6 +7,7 @@ import ./actions
 import ./diary { database, Diary }
 import ./minutes
 import ./plan { Plan }
+import ./stopwatch
 import ./switchboard { Live, Switchboard }
 
 // Each chore has its own task, so that a slow disk doesn't hold up the line.
@@ -27,11 +28,12 @@ fn repeat<E: Copy + Shown>(interval: Duration, chore: concurrent fn() fails E) {
 }
 
 fn watch_clock() {
-  now = Clock.now()
+  now = stopwatch.now()
   saved = database.state()
   shared_state.change(Live, (board, tx) => {
-    board.open_windows(edit tx, minutes.of(now))
-    board.end_silent_calls(edit tx, now, saved)
+    board.open_windows(edit tx, minutes.of(now.date))
+    board.end_silent_calls(edit tx, now.date, saved)
+    while board.end_unanswered_call(edit tx, now) {}
   })
 }
 

@@ -1,5 +1,9 @@
 // The waiting line: who is on the phone, and who is answered next.
 import ./minutes { Minute, Span }
+import ./stopwatch { Reading }
+
+// A receptionist who has said nothing this long after a caller's first message has walked away.
+const longest_wait_for_reply = 2m
 
 // Tickets are numbered in the order of first calls, and a caller is known by theirs.
 pub type Ticket = Int
@@ -120,7 +124,26 @@ pub fn Caller.returning(ticket: Ticket, timing: Timing, window: Span, back_of_li
   }
 }
 
-pub data Call { caller: Caller, receptionist: Text, began: Moment, has_caller_spoken: Bool = false }
+pub data Call {
+  caller: Caller,
+  receptionist: Text,
+  began: Moment,
+  first_message: Reading? = none,  // the caller's
+  has_receptionist_spoken: Bool = false,
+}
+
+pub fn Call.has_caller_spoken(self) -> Bool { @first_message is not none }
+
+pub fn Call.is_unanswered(self, now: Reading) -> Bool {
+  claim result
+    == (not @has_receptionist_spoken
+      and @first_message is some(sent)
+      and (now.date - sent.date >= 2m or now.ticks - sent.ticks >= 2m))
+
+  not @has_receptionist_spoken
+    and @first_message is some(sent)
+    and now.since(sent) >= longest_wait_for_reply
+}
 
 // `ready` has the receptionists who have asked for a caller, with the longest wait first.
 pub type Line {
@@ -448,17 +471,50 @@ pub fn Line.remove_receptionist(edit self, name: Str) -> Call? {
 
 // ## Conversations
 
-pub fn Line.hear_caller(edit self, ticket: Ticket) {
+pub fn Line.hear_caller(edit self, ticket: Ticket, now: Reading) {
   claim @waiting == old @waiting and @ready == old @ready and @calls.size == old @calls.size
   claim every at, was in old @calls {
     @calls[at]
-      == if was.caller.ticket == ticket { Call { ..was, has_caller_spoken: true } } else { was }
+      == if was.caller.ticket == ticket and was.first_message is none {
+        Call { ..was, first_message: now }
+      } else {
+        was
+      }
   }
 
   @calls = @calls.map(call => Call {
     ..call,
-    has_caller_spoken: call.has_caller_spoken or call.caller.ticket == ticket,
+    first_message: if call.caller.ticket == ticket {
+      some(call.first_message else now)
+    } else {
+      call.first_message
+    },
   })
+}
+
+pub fn Line.hear_receptionist(edit self, name: Str) {
+  claim @waiting == old @waiting and @ready == old @ready and @calls.size == old @calls.size
+  claim every at, was in old @calls {
+    @calls[at]
+      == if was.receptionist == name { Call { ..was, has_receptionist_spoken: true } } else { was }
+  }
+
+  @calls = @calls.map(call => Call {
+    ..call,
+    has_receptionist_spoken: call.has_receptionist_spoken or call.receptionist == name,
+  })
+}
+
+// If there are several, this is the one whose caller should have the next receptionist.
+pub fn Line.find_unanswered_call(self, now: Reading) -> Call? {
+  claim match result {
+    some(call) => @calls.has(call) and call.is_unanswered(now)
+    none => every call in @calls { not call.is_unanswered(now) }
+  }
+
+  unanswered = @calls.filter(call => call.is_unanswered(now))
+  urgent = unanswered.map(call => call.caller).filter(caller => caller.is_urgent)
+  unanswered.min_by(call => call.caller.turn(urgent, minutes.of(now.date)))
 }
 
 // ## Proofs

@@ -123,6 +123,27 @@ test "a window's opening leaves its caller urgent, and makes them on time" {
   expect line.answer_all(minute: 30) == [2, 4, 1, 3]
 }
 
+test "of callers who have all had no reply, the first in line is put back first" {
+  var line = Line()
+  sent = Reading { date: now, ticks: Clock.monotonic() }
+  for caller in [
+    holder(1),
+    holder(4),
+    Caller { ..holder(3), is_urgent: true },
+    returner(2, :on_time),
+  ] {
+    _ = line.answer_next("desk-{caller.ticket}", now)
+    _ = line.join(caller, now)
+    line.hear_caller(caller.ticket, sent)
+  }
+
+  expect line.find_unanswered_call(Reading { ..sent, date: now + 119s }) is none
+  for ticket in [2, 3, 1, 4] {
+    expect line.find_unanswered_call(Reading { ..sent, date: now + 2m })?.caller.ticket == ticket
+    _ = line.remove_caller(ticket)
+  }
+}
+
 data Sketch { timing: Timing?, is_urgent: Bool, rejoined_after: u8 }
 
 // Each caller has a different ticket and place, as on the switchboard.

@@ -664,8 +664,9 @@ test "someone who was in a conversation throughout their window has kept it" {
     offer = take_window("a")
     _ = send("ann", "NEXT")
     expect send("a", "RETURN {offer.code}\nSAY Hello") == ["HELLO", "EARLY", "CONNECTED ann", "OK"]
+    _ = send("ann", "SAY Good morning")
     for moment in ["07T08:06", "07T08:21"] { set_clock(moment) }
-    expect hear("a") == []
+    expect hear("a") == ["SAID Good morning"]
     send_sigterm()
     start([])
     expect send("back", "RETURN {offer.code}")[1] == "ON_TIME"
@@ -695,6 +696,7 @@ test "long calls push windows further apart" {
     open_desk()
     _ = send("ann", "NEXT")
     _ = send("talker", "CALL\nSAY It's a long story")
+    _ = send("ann", "SAY Go on")
     set_clock("07T08:43")
     close("talker")
     set_clock("07T12:30")
@@ -1733,12 +1735,13 @@ test "a caller who never speaks doesn't tie up a receptionist, and their code is
     for name in ["ann", "bo"] { _ = send(name, "NEXT") }
     _ = send("a", "RETURN {offer.code}")
     _ = send("b", "CALL\nSAY One moment")
+    _ = send("bo", "SAY Of course")
     wait(115s)
     expect hear("ann").map(line => copy line.cut(' ').0) == ["CALLER"]
     wait(10s)
     expect hear("ann") == ["ENDED silent"]
     expect hear("a") == ["BYE silent"]
-    expect send("b", "SAY Found it") == ["OK"]
+    expect send("b", "SAY Found it") == ["SAID Of course", "OK"]
     expect send("again", "RETURN {offer.code}")[1] == "EARLY"
   })
 }
@@ -1965,7 +1968,7 @@ fn Morning.work(edit self, receptionist: Str, now: Int) {
       }
 
       _ = send(patient.name, "SAY I'm {patient.name}")
-      expect hear(receptionist) == ["SAID I'm {patient.name}"]
+      expect send(receptionist, "SAY Hello") == ["SAID I'm {patient.name}", "OK"]
       patient.is_on_line = false
       @busy_until[receptionist] = now + 2 + @rng.below(5)
       return

@@ -38,6 +38,7 @@ pub table Ending | advice: Str {
   done           | "You ended the call."
   hung_up        | "The caller hung up."
   silent         | "The caller never spoke."
+  unanswered     | "You didn't reply for two minutes, so the caller is back in line."
 }
 
 pub data Summary { waiting: Int, windows: Int, staff: Int, call_seconds: Int }
@@ -83,7 +84,8 @@ pub fn Notice.line(self, local_zone: Zone) -> Text {
     :returned(:late) => "LATE -- Your window is over, so you are at the back of the line."
     :resumed => "RESUMED -- You were still connected, and are carrying on from there."
     :connected(name) => "CONNECTED {name} -- You are through to {name}. Begin each line with SAY."
-    :dropped => "DROPPED -- Your receptionist was cut off. You are back in your place in line."
+    :dropped =>
+      "DROPPED -- Your receptionist is no longer on the call. You are back in your place in line."
     :welcome(name) => "WELCOME {name} -- Say NEXT whenever you are ready for a caller."
     :ready => "READY -- Nobody is waiting. The next caller is yours."
     :desk(Summary { waiting, windows, staff, call_seconds }) => "DESK {waiting} {windows} {staff} {call_seconds} -- {waiting} waiting, {windows} with windows, "

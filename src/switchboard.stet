@@ -8,6 +8,7 @@ import ./diary { Booking, Diary, Entry }
 import ./line { Call, Caller, Line, Ticket, Timing, timing_of }
 import ./minutes { Minute, Span }
 import ./notices { Ending, Notice, Refusal }
+import ./stopwatch { Reading }
 
 const max_waiting = 1_000
 
@@ -459,6 +460,7 @@ fn Switchboard.introduce(edit self, edit tx: Tx, call: Call) {
 
 pub fn Switchboard.sign_in(edit self, edit tx: Tx, name: Str) -> Session {
   claim every other in old @line.ready { other == name or @line.ready.has(other) }
+  claim @line.calls == old @line.calls
 
   session = @open_session(edit tx, :receptionist(name))
   @tell(edit tx, session.party, :welcome(name))
@@ -509,7 +511,7 @@ pub fn Switchboard.snapshot(self, receptionists: [Text], now: Moment) -> Snapsho
 
 // ## Conversations
 
-pub fn Switchboard.say(edit self, edit tx: Tx, speaker: Party, message: Str) {
+pub fn Switchboard.say(edit self, edit tx: Tx, speaker: Party, message: Str, now: Reading) {
   // A message reaches someone who is in a call with its speaker, as it was said, and nobody else.
   claim if succeeds {
     any listener: Party {
@@ -521,14 +523,16 @@ pub fn Switchboard.say(edit self, edit tx: Tx, speaker: Party, message: Str) {
     }
   }
 
-  // It changes nothing in the line but who has spoken.
+  // It changes nothing in the line but who has spoken, and only a caller's first message is timed.
   claim @line.waiting == old @line.waiting and @line.ready == old @line.ready
   claim @line.calls.size == old @line.calls.size
   claim if succeeds {
     every at, was in old @line.calls {
       @line.calls[at]
-        == if speaker == :caller(was.caller.ticket) {
-          Call { ..was, has_caller_spoken: true }
+        == if speaker == :caller(was.caller.ticket) and was.first_message is none {
+          Call { ..was, first_message: now }
+        } else if speaker == :receptionist(was.receptionist) {
+          Call { ..was, has_receptionist_spoken: true }
         } else {
           was
         }
@@ -556,7 +560,11 @@ pub fn Switchboard.say(edit self, edit tx: Tx, speaker: Party, message: Str) {
   }
 
   if @phones.at(listener).outbox.size >= max_unread_notices { fail Refusal.too_fast }
-  if speaker is :caller(ticket) { @line.hear_caller(ticket) }
+  match speaker {
+    :caller(ticket) => @line.hear_caller(ticket, now)
+    :receptionist(name) => @line.hear_receptionist(name)
+  }
+
   @phones.at_to_edit(listener).deliver(edit tx, :said(message))
 }
 
@@ -581,6 +589,32 @@ pub fn Switchboard.end_call(edit self, edit tx: Tx, name: Str, saved: Diary) {
   _ = @line.remove_receptionist(name)
   @tell(edit tx, :caller(call.caller.ticket), :goodbye(:done))
   @finish(edit tx, call, :done, saved)
+}
+
+// Returns false if there's no such call.
+pub fn Switchboard.end_unanswered_call(edit self, edit tx: Tx, now: Reading) -> Bool {
+  // **No reply.** The caller is back in line with the place, window and urgency that they had.
+  // Their receptionist isn't ready for another, and every other call goes on.
+  claim if result {
+    any call in old @line.calls {
+      call.is_unanswered(now)
+        and @line.holds(call.caller)
+        and not @line.has_receptionist(call.receptionist)
+        and every other in old @line.calls { other == call or @line.calls.has(other) }
+    }
+  } else {
+    identical(self, old self) and every call in @line.calls { not call.is_unanswered(now) }
+  }
+
+  // It costs nobody their code or a silent turn, and doesn't count toward the average call.
+  claim identical(@unsaved, old @unsaved)
+
+  call = @line.find_unanswered_call(now) else return false
+  _ = @line.remove_receptionist(call.receptionist)
+  @release_receptionist(edit tx, call, :unanswered)
+  @tell(edit tx, :caller(call.caller.ticket), :dropped)
+  @join_line(edit tx, call.caller)
+  true
 }
 
 pub fn Switchboard.end_silent_calls(edit self, edit tx: Tx, now: Moment, saved: Diary) {
@@ -608,12 +642,12 @@ fn Switchboard.find_silent_call(self, now: Moment) -> Call? {
   }
 
   @line.calls.first_where(
-    call => not call.has_caller_spoken and now - call.began >= longest_silence
+    call => not call.has_caller_spoken() and now - call.began >= longest_silence
   )
 }
 
 fn Switchboard.end_silent_call(edit self, edit tx: Tx, call: Call, saved: Diary) {
-  proved require @line.calls.has(call) and not call.has_caller_spoken
+  proved require @line.calls.has(call) and not call.has_caller_spoken()
   claim @has_counted(call, old self, saved)
   claim every ticket: Ticket {
     @line.has_caller(ticket) == (old @line.has_caller(ticket) and ticket != call.caller.ticket)
@@ -636,7 +670,7 @@ fn Switchboard.end_silent_call(edit self, edit tx: Tx, call: Call, saved: Diary)
 }
 
 spec fn is_overdue(call: Call, now: Moment) -> Bool {
-  not call.has_caller_spoken and now - call.began >= 2m
+  not call.has_caller_spoken() and now - call.began >= 2m
 }
 
 // Until their first window opens, a caller's silence costs them nothing. They may have been
@@ -653,13 +687,19 @@ fn Switchboard.finish(edit self, edit tx: Tx, call: Call, ending: Ending, saved:
   }
 
   entry = @unsaved.get(call.caller.ticket) else Entry {}
-  if call.has_caller_spoken {
+  if call.has_caller_spoken() {
     @unsaved.put(call.caller.ticket, Entry { ..entry, served_for: Clock.now() - call.began })
   } else if saved.bookings.get(call.caller.ticket) is some(booking)
       and has_opened(booking, entry, minutes.of(call.began)) {
     silent_turns = max(entry.silent_turns, booking.silent_turns) + 1
     @unsaved.put(call.caller.ticket, Entry { ..entry, silent_turns })
   }
+
+  @release_receptionist(edit tx, call, ending)
+}
+
+fn Switchboard.release_receptionist(edit self, edit tx: Tx, call: Call, ending: Ending) {
+  claim @has_same_sessions(old self) and @line == old @line and identical(@unsaved, old @unsaved)
 
   @phones.at_to_edit(:receptionist(call.receptionist)).last_worked = Clock.now()
   @tell(edit tx, :receptionist(call.receptionist), :ended(ending))
@@ -678,7 +718,7 @@ spec fn Switchboard.entry_of(self, ticket: Ticket) -> Entry { @unsaved.get(ticke
 // **Silent turns.** A call in which its caller spoke uses up their code. Any other is one more
 // silent turn, if it began once their first window had opened.
 spec fn is_entry_after(call: Call, was: Entry, entry: Entry, saved: Diary) -> Bool {
-  if call.has_caller_spoken {
+  if call.has_caller_spoken() {
     return entry.served_for is not none and entry == Entry { ..was, served_for: entry.served_for }
   }
 
