@@ -226,6 +226,46 @@ test "someone who is partway through a line still hears their notices, however l
   })
 }
 
+// ## What people type
+
+fn with_conversation(scenario: fn()) {
+  with_server(() => {
+    open_desk()
+    _ = send("ann", "NEXT")
+    expect send("a", "CALL") == ["HELLO", "CONNECTED ann"]
+    expect hear("ann") == ["CALLER 3"]
+    scenario()
+  })
+}
+
+// Returns the whole reply, with its sentences.
+fn send_and_read(who: Str, command: Str) -> Text {
+  write_bytes(who, "{command}\n", 200ms).bytes().utf8_lossy()
+}
+
+const not_sent = "ERR bad_command -- That line wasn't sent. "
+  + "A message begins with SAY, and has no control characters.\n"
+
+test "a message arrives with spaces for its tabs, and without its direction marks" {
+  with_conversation(() => {
+    expect send("a", "SAY Ring\t\u{202a}020 7946 0000\u{202c}") == ["OK"]
+    expect send("ann", "SAY \u{200f}שלום") == ["SAID Ring 020 7946 0000", "OK"]
+    expect hear("a") == ["SAID שלום"]
+    expect send("a", "SAY \u{200f}\nSAY \u{1b}[2J") == ["ERR bad_command", "ERR bad_command"]
+    expect hear("ann") == []
+  })
+}
+
+test "a caller who forgets SAY is told so, and hasn't spoken" {
+  with_conversation(() => {
+    expect send_and_read("a", "My tooth hurts") == not_sent
+    wait(118s)
+    expect hear("a") == [] and hear("ann") == []
+    wait(3s)
+    expect hear("a") == ["BYE silent"]
+  })
+}
+
 // ## Windows
 
 // `opens` has a day of the month and a time, as `set_clock` takes.
