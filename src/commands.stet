@@ -1,4 +1,5 @@
 // Parses what clients send. README.md lists the commands.
+import ./notices { Message }
 
 // Anything longer than a year belongs in the plan.
 pub type AbsenceMinutes = Int where 0 <= it <= 366 * 24 * 60
@@ -7,7 +8,7 @@ pub type Command =
   | call
   | come_back(code: Text)
   | staff(token: Text)
-  | say(message: Text)
+  | say(Message)
   | status
   | urgent
   | later(hours: Text?)
@@ -36,7 +37,7 @@ pub fn parse(line: [u8]) -> Command? {
     ("CALL", []) => :call
     ("RETURN", [_, ..]) => :come_back(rest.replace(" ", ""))
     ("STAFF", [token]) => :staff(token)
-    ("SAY", [_, ..]) => :say(rest)
+    ("SAY", [_, ..]) => :say(try Message.of(rest))
     ("STATUS", []) => :status
     ("URGENT", []) => :urgent
     ("LATER", []) => :later(none)

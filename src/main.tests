@@ -266,6 +266,28 @@ test "a caller who forgets SAY is told so, and hasn't spoken" {
   })
 }
 
+test "whatever makes a line a bad command, just those in a conversation hear how to send one" {
+  with_conversation(() => {
+    _ = send("b", "CALL")
+    if each(false, true) {
+      set_disk_fault(:slow(10s))
+      for name in ["ann", "bo"] { _ = send(name, "ABSENT bo 0") }
+      wait(4s)
+    }
+
+    for (talker, bystander, out_of_place) in [("a", "b", "NEXT"), ("ann", "bo", "LATER")] {
+      for line in ["Hello", "", "SAY", "SAY \u{7}", "CALL", "End of my tether", out_of_place] {
+        expect send_and_read(talker, line) == not_sent
+        expect send_and_read(bystander, line)
+          == "ERR bad_command -- That isn't a command that you can use here.\n"
+      }
+    }
+
+    set_disk_fault(:ok, optional: true)
+    wait(30s)
+  })
+}
+
 // ## Windows
 
 // `opens` has a day of the month and a time, as `set_clock` takes.

@@ -41,13 +41,16 @@ pub table Ending | advice: Str {
   unanswered     | "You didn't reply for two minutes, so the caller is back in line."
 }
 
+// Whatever lets a line in, no message brings a control character or a direction mark to a screen.
+pub type Message = Text where not it.chars.any(char => char.is_unsafe_to_print())
+
 pub data Summary { waiting: Int, windows: Int, staff: Int, call_seconds: Int }
 
 pub type Notice =
   // To anyone:
   | hello
   | ok
-  | said(message: Text)
+  | said(Message)
   | refused(Refusal)
   | goodbye(Goodbye)
   // To a caller:

@@ -7,7 +7,7 @@ import ./codes { Code }
 import ./diary { Booking, Diary, Entry }
 import ./line { Call, Caller, Line, Ticket, Timing, timing_of }
 import ./minutes { Minute, Span }
-import ./notices { Ending, Notice, Refusal }
+import ./notices { Ending, Message, Notice, Refusal }
 import ./stopwatch { Reading }
 
 const max_waiting = 1_000
@@ -511,7 +511,7 @@ pub fn Switchboard.snapshot(self, receptionists: [Text], now: Moment) -> Snapsho
 
 // ## Conversations
 
-pub fn Switchboard.say(edit self, edit tx: Tx, speaker: Party, message: Str, now: Reading) {
+pub fn Switchboard.say(edit self, edit tx: Tx, speaker: Party, message: Message, now: Reading) {
   // A message reaches someone who is in a call with its speaker, as it was said, and nobody else.
   claim if succeeds {
     any listener: Party {
