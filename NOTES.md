@@ -27,6 +27,7 @@
 14. I'm never given a new window in which the desk already expects that it couldn't answer me.
 15. A receptionist who never speaks holds me for two minutes after my first message at most, and I
     keep my place and my code.
+16. No message brings a control character or a direction mark to my screen.
 
 ## Other rules
 - A window reserves one receptionist, from when it opens, for one and a half average calls, rounded
@@ -76,7 +77,7 @@
   up or by END. A connection that breaks counts as hanging up. An unused code is forgotten a day
   after the window that it now has.
 - A silent turn is a call that ends before its caller has said anything in it, whether by the two
-  minutes' silence, their hanging up or END. A SAY that's refused isn't speech. A call that ends by
+  minutes' silence, their hanging up or END. A line that's refused isn't speech. A call that ends by
   a shutdown, or because the receptionist is cut off or doesn't reply, isn't a silent turn.
 - Only silent turns that begin once the caller's first window has opened count. The first costs
   nothing, and the second uses up the code. The count lasts through a new window and a restart, and
@@ -104,8 +105,10 @@
 - A second connection with the same code or token takes over from the first. Messages that the first
   hadn't read are lost.
 - There's room for 1,000 waiting callers, beyond which only returners are let in, and 10,000 codes,
-  beyond which only someone who has a code gets a window. A line may have 4,096 bytes, and no
-  control characters. A message is refused while its reader has 32 notices waiting to be sent.
+  beyond which only someone who has a code gets a window. A line may have 4,096 bytes, counting
+  any direction marks. A message is refused while its reader has 32 notices waiting to be sent.
+- Direction marks are the twelve that Unicode calls Bidi_Control. Its line and paragraph separators
+  are refused as control characters are, and so is a SAY of nothing but marks and spaces.
 - Callers may share a gateway, so the only limit on one address's callers is its windows an hour.
 - On a machine that allows under 1,500 connections, new callers are refused once as many are waiting
   as two thirds of that limit. Receptionists and returners share the rest.

@@ -68,8 +68,10 @@ lists the reasons.
 | `ABSENT name minutes` | `OK`. That person is out of the forecast for so long, and 0 brings them back. |
 | `STATUS` | `DESK waiting windows on-duty seconds-per-call` |
 
-Both can `SAY text`, which gets `OK` and arrives as `SAID text`, and both can `QUIT`. NOTES.md has
-the finer rules.
+Both can `SAY text`, which gets `OK` and arrives as `SAID text`, and both can `QUIT`. In any line, a
+tab counts as a space and direction marks are left out. Other control characters get
+`ERR bad_command`. In a conversation, that reply's sentence says that the line wasn't sent, and how
+to send a message. NOTES.md has the finer rules.
 
 Replies come in the order of their commands, unless `LATER`, `CANCEL` or `ABSENT` waits over three
 seconds for the disk. The connection then carries on, and that reply comes when the disk is done.

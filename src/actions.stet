@@ -115,7 +115,7 @@ pub fn run(staff_plan: Plan, quota: Quota, party: Party, command: Command?) {
 
   dispatch(staff_plan, quota, party, command) catch e {
     match e {
-      Refusal(refusal) => tell(party, :refused(refusal))
+      Refusal(refusal) => tell(party, explain(party, refusal))
       diary.NotFree(refusal) => tell(party, :not_free(refusal.opens))
       error.Error(failure) => tell(party, :refused(report_failed_save(failure)))
     }
@@ -123,12 +123,21 @@ pub fn run(staff_plan: Plan, quota: Quota, party: Party, command: Command?) {
 }
 
 // The reply to an errand whose connection's last one is still waiting for the disk.
-pub fn refusal_while_saving(party: Party, command: Command) -> Refusal {
-  match (party, command) {
+pub fn refusal_while_saving(party: Party, command: Command) -> Notice {
+  refusal: Refusal = match (party, command) {
     (:caller(ticket), :later(_) | :cancel) if is_talking(ticket) => :talking
     (:receptionist(_), :later(_) | :cancel) => :bad_command
     else => :try_later
   }
+
+  explain(party, refusal)
+}
+
+// In a conversation, a line that isn't a command was probably meant as a message.
+fn explain(party: Party, refusal: Refusal) -> Notice {
+  claim not result.is_private()
+
+  if refusal is :bad_command and is_in_call(party) { :not_sent } else { :refused(refusal) }
 }
 
 fn report_failed_save(failure: error.Error) -> Refusal {
@@ -185,6 +194,14 @@ fn tell_status(staff_plan: Plan, ticket: Ticket) {
 
 fn is_talking(ticket: Ticket) -> Bool {
   shared_state.read(Live, board => board.line.call_of_caller(ticket) is not none)
+}
+
+fn is_in_call(party: Party) -> Bool {
+  match party {
+    :caller(ticket) => is_talking(ticket)
+    :receptionist(name) =>
+      shared_state.read(Live, board => board.line.call_of_receptionist(name) is not none)
+  }
 }
 
 fn snapshot(staff_plan: Plan) -> Snapshot {

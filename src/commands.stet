@@ -24,7 +24,8 @@ pub fn Command.saves(self) -> Bool { self is :later(_) | :cancel | :absent(_, _)
 
 // A command's first word may be in either case, since people type it.
 pub fn parse(line: [u8]) -> Command? {
-  text = (try line.utf8()).trim()
+  typed = tidy(try line.utf8())
+  text = typed.trim()
 
   // With a control character, a message could pass for the server's own, or take over a terminal.
   for char in text.chars {
@@ -51,6 +52,20 @@ pub fn parse(line: [u8]) -> Command? {
     ("QUIT", []) => :quit
     else => none
   }
+}
+
+// Tabs and direction marks come unseen with pasted text, and with languages such as Hebrew.
+fn tidy(line: Str) -> Text {
+  var tidied = ""
+  for char in line.chars {
+    match char {
+      '\t' => tidied.push(' ')
+      '\u{61c}' | '\u{200e}' | '\u{200f}' | '\u{202a}'..='\u{202e}' | '\u{2066}'..='\u{2069}' => {}
+      else => tidied.push_char(char)
+    }
+  }
+
+  tidied
 }
 
 expect parse(" call ") == :call

@@ -52,6 +52,7 @@ pub type Notice =
   | ok
   | said(Message)
   | refused(Refusal)
+  | not_sent  // a bad command in a conversation
   | goodbye(Goodbye)
   // To a caller:
   | holding(position: Int, wait_minutes: Int?, is_closed: Bool)
@@ -77,6 +78,8 @@ pub fn Notice.line(self, local_zone: Zone) -> Text {
     :ok => "OK"
     :said(message) => "SAID {message}"
     :refused(refusal) => "ERR {refusal.name} -- {refusal.advice}"
+    :not_sent => "ERR bad_command -- That line wasn't sent. "
+      + "A message begins with SAY, and has no control characters."
     :goodbye(reason) => "BYE {reason.name} -- {reason.advice}"
     :holding(position, wait_minutes, is_closed) => holding_line(position, wait_minutes, is_closed)
     :window(code, window) => window_line(code, window, local_zone)

@@ -115,8 +115,7 @@ fn converse(
 
     match commands.parse(line) {
       some(command) if command.saves() => if not errands.hand_over(session, command) {
-        refusal = actions.refusal_while_saving(session.party, command)
-        send(edit connection, setup.plan.zone, :refused(refusal))
+        send(edit connection, setup.plan.zone, actions.refusal_while_saving(session.party, command))
       }
       command => obey(setup.plan, quota, session, command)
     }
