@@ -778,6 +778,35 @@ test "an unused code is forgotten a day after its window" {
   })
 }
 
+test "a code from Friday lasts the weekend and a restart, whether or not its window was kept" {
+  with_server(plan_text: usual_week, () => {
+    open_desk()
+    set_clock("07T08:01")
+    for who in ["a", "b"] { _ = send(who, "CALL") }
+    kept = "RETURN {choose("a", "fri 16:40-16:50", "11T16:40").code}"
+    missed = "RETURN {choose("b", "fri 15:00-15:10", "11T15:00").code}"
+    for who in ["a", "b"] { close(who) }
+    set_clock("11T16:41")
+    expect send("a", kept)[1] == "ON_TIME"
+    set_clock("11T17:00")
+    close("a")
+    set_clock("13T12:00")
+    start([])
+
+    for (moment, come_back, greeting) in [
+      ("14T08:04", kept, "ON_TIME"),
+      ("14T08:04", missed, "LATE"),
+      ("18T15:04", missed, "LATE"),
+      ("18T15:14", missed, "ERR bad_code"),
+    ] {
+      set_clock(moment)
+      wait(1m)
+      expect send(moment + come_back, come_back)[1] == greeting
+      close(moment + come_back)
+    }
+  })
+}
+
 // ## Second windows
 
 // A takes the window from 08:06 to 08:16, and the scenario is given their RETURN command. B calls
