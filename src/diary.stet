@@ -111,12 +111,13 @@ pub Diary is saved_state.Stored {
       before.bookings,
       (_, old_row, new_row) => match (old_row, new_row) {
         (some(was), some(booking)) => booking.code == was.code
-        (some(was), none) => after.just_used.has(was.code) or now >= was.slot.window.until + 24 * 60
+        (some(was), none) =>
+          after.just_used.has(was.code) or now >= was.slot.window.until + 7 * 24 * 60
         else => true
       },
     )
     kept_codes_stay =
-      tx.keeps_rule("a code stays until it's used, or a day after its latest window", codes_stay)
+      tx.keeps_rule("a code stays until it's used, or a week after its latest window", codes_stay)
     proved require kept_codes_stay
 
     places_stay = after.bookings.all_changes(
@@ -354,7 +355,7 @@ pub fn Diary.cancel(edit self, code: Code) {
 pub fn Diary.expired_tickets(self, now: Minute) -> List<Ticket> {
   claim every ticket: Ticket {
     result.has(ticket)
-      == (@bookings.row(ticket) is some(booking) and now >= booking.slot.window.until + 24 * 60)
+      == (@bookings.row(ticket) is some(booking) and now >= booking.slot.window.until + 7 * 24 * 60)
   }
 
   @bookings.all().to_list().filter_map(((ticket, booking)) => {
@@ -365,7 +366,7 @@ pub fn Diary.expired_tickets(self, now: Minute) -> List<Ticket> {
 pub fn Diary.remove_expired(edit self, now: Minute) {
   claim every ticket: Ticket {
     @bookings.row(ticket) == match (old @bookings).row(ticket) {
-      some(was) => if now < was.slot.window.until + 24 * 60 { some(was) } else { none }
+      some(was) => if now < was.slot.window.until + 7 * 24 * 60 { some(was) } else { none }
       none => none
     }
   }

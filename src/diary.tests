@@ -69,16 +69,18 @@ test "a trade only puts off a caller's first window if that has yet to open" {
 }
 
 test "a caller's code can never be changed" {
-  expect not is_allowed(each(0, 14, 15, 15 + 24 * 60), booking => { booking.code = "000000000000" })
+  expect not is_allowed(each(0, 14, 15, 15 + 7 * 24 * 60), booking => {
+    booking.code = "000000000000"
+  })
 }
 
-test "a code can't be removed until it has been used, or a day has passed" {
-  for now in [0, 14, 15, 15 + 24 * 60 - 1] {
+test "a code can't be removed until it has been used, or a week has passed" {
+  for now in [0, 14, 15, 15 + 7 * 24 * 60 - 1] {
     expect not is_change_allowed(now, diary => { diary.bookings.remove(1) })
     expect is_change_allowed(now, diary => diary.record_all([(1, Entry { served_for: 3m })], now))
   }
 
-  expect is_change_allowed(15 + 24 * 60, diary => { diary.bookings.remove(1) })
+  expect is_change_allowed(15 + 7 * 24 * 60, diary => { diary.bookings.remove(1) })
 }
 
 test "a window can't be marked as kept before it opens" {

@@ -766,11 +766,11 @@ test "long calls push windows further apart" {
   })
 }
 
-test "an unused code is forgotten a day after its window" {
+test "an unused code is forgotten a week after its window" {
   with_server(() => {
     open_desk()
     offer = take_window("a")
-    set_clock("08T08:14")
+    set_clock("14T08:14")
     wait(1m)
     expect send("a", "RETURN {offer.code}")[1] == "LATE"
     wait(2m)
@@ -838,12 +838,12 @@ test "a late caller who leaves without reading their second window still has the
   })
 }
 
-test "a code is forgotten a day after its latest window" {
+test "a code is forgotten a week after its latest window" {
   with_returner(come_back => {
     set_clock("07T08:17", seconds: 10)
     expect offer_in(send("a", "{come_back}\nLATER"))?.opens == "07T08:47"
     close("a")
-    set_clock("08T08:55")
+    set_clock("14T08:55")
     wait(1m)
     expect send("a", come_back)[1] == "LATE"
     wait(2m)
@@ -1062,7 +1062,7 @@ test "a window that opens while its trade waits for the disk is kept" {
   })
 }
 
-test "a trade frees the old time at once, and a code is forgotten a day after its new window" {
+test "a trade frees the old time at once, and a code is forgotten a week after its new window" {
   with_open_desk(() => {
     for who in ["a", "b"] { _ = send(who, "CALL") }
     offer = choose("a", "fri 14:00-14:10", "11T14:00")
@@ -1072,7 +1072,7 @@ test "a trade frees the old time at once, and a code is forgotten a day after it
     expect send("ann", "STATUS") == ["DESK 2 2 2 240"]
     close("a")
 
-    set_clock("08T14:08")
+    set_clock("14T14:08")
     wait(1m)
     expect send("a", "RETURN {offer.code}")[1] == "LATE"
     wait(2m)
