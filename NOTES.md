@@ -74,8 +74,8 @@
   second or while the disk was failing.
 - An early returner who is already talking when their window opens isn't told ON_TIME.
 - A code is used up when a conversation in which its caller spoke is ended by the caller's hanging
-  up or by END. A connection that breaks counts as hanging up. An unused code is forgotten a day
-  after the window that it now has.
+  up or by END. A connection that breaks counts as hanging up. An unused code lasts for seven days
+  after the end of the window that it now has, and is forgotten within about a minute of that.
 - A silent turn is a call that ends before its caller has said anything in it, whether by the two
   minutes' silence, their hanging up or END. A line that's refused isn't speech. A call that ends by
   a shutdown, or because the receptionist is cut off or doesn't reply, isn't a silent turn.

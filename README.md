@@ -14,7 +14,8 @@ read at startup. Codes, windows, absences and call lengths are saved in `--data`
 One address may ask for `--windows-per-hour` windows (30 by default), so raise that if callers come
 through a gateway. Nothing is encrypted, so put a TLS proxy in front for use over a network.
 
-There are four limits to know about:
+There are five limits to know about:
+- An unused code lasts for seven days after its latest window ends, and so does a kept place.
 - The desk takes a caller's word for it when they say URGENT, so anyone can.
 - One address can fill the line, since callers may share a gateway.
 - A connection that breaks after its caller has spoken uses up their code, since that can't be told
@@ -105,8 +106,8 @@ the rules:
    (even when the clocks change), averaging the calls and allowing for absences are only tested.
 4. **Windows stay put.** You're shown a window only once it has been saved. Until it's over, only a
    trade changes it, and only your own LATER with hours makes a trade. Your code stays until it's
-   used up, or until a day after your latest window. Every save is also checked for a window that
-   has moved without a trade, or a code that has gone too soon.
+   used up, or until seven days after your latest window. Every save is also checked for a window
+   that has moved without a trade, or a code that has gone too soon.
 5. **What you say.** Nobody is in two calls at once. What you say is queued only for the person that
    you're talking to, and only their current connection collects it. A message that's short enough,
    and has no control characters or direction marks, is refused only outside a call, or when its

@@ -10,7 +10,7 @@ import ./rota { Rota }
 import ./windows { Slot }
 
 const max_bookings = 10_000
-const minutes_to_keep_code = 24 * 60  // after its latest window ends
+const minutes_to_keep_code = 7 * 24 * 60  // after its latest window ends
 
 const max_silent_turns = 2  // The first may have been a bad line.
 
