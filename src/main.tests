@@ -1138,6 +1138,17 @@ test "a waiting caller can cancel, but not without a code or in a conversation" 
   })
 }
 
+test "a holder who is given a window hears that they can hold on, and what CANCEL would cost" {
+  with_open_desk(() => {
+    for who in ["a", "b"] { _ = send(who, "CALL") }
+    reply = send_and_read("a", each("LATER", "LATER 14:00-15:00"))
+    expect reply.contains("you can simply go on holding")
+    expect reply.contains("CANCEL ends the call and gives up your place")
+    expect send("a", "STATUS") == ["HOLDING 1 0"]
+    expect send("a", "CANCEL") == ["BYE canceled"]
+  })
+}
+
 test "CANCEL is refused from a receptionist, and wherever its form doesn't belong" {
   with_afternoon_window(code => {
     expect send("ann", "CANCEL\nCANCEL {code}") == ["ERR bad_command", "ERR bad_command"]
