@@ -50,7 +50,7 @@ lists the reasons.
 | A caller says | And hears |
 |-|-|
 | `CALL` | `HOLDING position minutes`, which is repeated each minute. It's `CLOSED …` while the desk is closed, and the minutes are `?` if nobody is planned. |
-| `LATER` | `WINDOW code opens ends`. They stay in line until they hang up. A later window comes with the same code. |
+| `LATER` | `WINDOW code opens ends`. They stay in line until they hang up, and the sentence says that they can go on holding, and that `CANCEL` would end the call and give up their place. A later window comes with the same code. |
 | `LATER 12:30-13:15`, `LATER tue 12:30-13:15` or `LATER 2030-01-08 12:30-13:15` | `WINDOW …`, for the earliest that's wholly within those local hours, up to 14 days ahead. A window that they have is repeated if it's within them and isn't over, and is otherwise traded. It's `ERR not_free opens` if none fits, with the first time from then on at which one could open, and `ERR bad_time` for any other form. A refusal changes nothing. |
 | `CANCEL`, or `CANCEL code` as a first line | `BYE canceled`, once it's saved, as does any other connection that's waiting with that code. The code is used up, and its time is free for others. Like `LATER`, it gets `ERR talking` during a conversation. |
 | `RETURN code` | `ON_TIME`, `EARLY` or `LATE`, and then as for `CALL`. An early caller holds at the back until their window opens, and then hears `ON_TIME`. A late one holds at the back. Someone who has been on the line during a window of theirs is `ON_TIME` from then on. It's `RESUMED` if their old connection was still open. |

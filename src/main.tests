@@ -314,7 +314,9 @@ test "a caller is given a code and ten minutes, and the same again if they ask t
     expect reply
       == "WINDOW {code} 2030-01-07T08:06+00:00 2030-01-07T08:16+00:00 -- You can hang up now. "
         + "Call back on Monday 7 January between 08:06 and 08:16, and say RETURN {code}. "
+        + "Or you can simply go on holding. "
         + "For another time, say LATER and when you are free, as in LATER tue 12:30-13:15. "
+        + "Be aware that CANCEL ends the call and gives up your place. "
         + "To cancel, say CANCEL now, or call back and say CANCEL {code}.\n"
 
     set_clock("07T08:03")

@@ -130,7 +130,9 @@ fn window_line(code: Code, window: Span, local_zone: Zone) -> Text {
   spoken =
     "{local_zone.format("%A %-d %B between %H:%M", from)} and {local_zone.format("%H:%M", until)}"
   "WINDOW {shown} {exact} -- You can hang up now. Call back on {spoken}, and say RETURN {shown}. "
+    + "Or you can simply go on holding. "
     + "For another time, say LATER and when you are free, as in LATER tue 12:30-13:15. "
+    + "Be aware that CANCEL ends the call and gives up your place. "
     + "To cancel, say CANCEL now, or call back and say CANCEL {shown}."
 }
 
