@@ -630,3 +630,8 @@ pub proof fn in_one_call(calls: [Call], call: Call) {
   require calls.has(call), calls.count(each => each.caller.ticket == call.caller.ticket) <= 1
   claim every other in calls { other == call or other.caller.ticket != call.caller.ticket }
 }
+
+pub proof fn takes_one_call(calls: [Call], call: Call) {
+  require calls.has(call), calls.count(each => each.receptionist == call.receptionist) <= 1
+  claim every other in calls { other == call or other.receptionist != call.receptionist }
+}

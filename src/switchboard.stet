@@ -439,6 +439,11 @@ fn Switchboard.join_line(edit self, edit tx: Tx, caller: Caller) {
   proved require not @entry_of(caller.ticket).uses_up_code()
   claim @line.holds(caller)
   claim every name in old @line.ready { @line.has_receptionist(name) }
+  claim every name: Text {
+    @line.has_receptionist(name) == old @line.has_receptionist(name)
+  }
+
+  claim every call in old @line.calls { @line.calls.has(call) }
   claim @has_same_sessions(old self) and identical(@unsaved, old @unsaved)
 
   // allow(slow-guard): one pass over the line is cheap beside a forecast
@@ -610,10 +615,14 @@ pub fn Switchboard.end_unanswered_call(edit self, edit tx: Tx, now: Reading) -> 
   claim identical(@unsaved, old @unsaved)
 
   call = @line.find_unanswered_call(now) else return false
+  proof line.takes_one_call(@line.calls, call)
   _ = @line.remove_receptionist(call.receptionist)
+  prove every name in old @line.ready { @line.ready.has(name) }
   @release_receptionist(edit tx, call, :unanswered)
   @tell(edit tx, :caller(call.caller.ticket), :dropped)
   @join_line(edit tx, call.caller)
+  prove every name in old @line.ready { @line.has_receptionist(name) }
+  prove every caller in old @line.waiting { @line.holds(caller) }
   true
 }
 
