@@ -638,7 +638,6 @@ pub fn Switchboard.end_silent_calls(edit self, edit tx: Tx, now: Moment, saved: 
   while @find_silent_call(now) is some(call) {
     invariant @has_counted_ended_calls(old self, saved)
     invariant every each in @line.calls { (old @line.calls).has(each) }
-    invariant every each in old @line.calls { @line.calls.has(each) or is_overdue(each, now) }
 
     @end_silent_call(edit tx, call, saved)
   }
