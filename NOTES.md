@@ -1,10 +1,9 @@
 # Notes
 
 ## Open questions
-- Should URGENT pass someone who first called earlier and has returned within their window? SPEC.md
-  and rule 1 promise that nobody does, so it doesn't. That returner moves up just ahead of the
-  urgent caller, even past holders who called before them both, so that the urgent caller still
-  passes every ordinary holder. To let URGENT go first of all, SPEC.md and rule 1 have to change.
+- Should a caller who gives up on a receptionist who hasn't spoken, before the two minutes are over,
+  keep their code? They have spoken and hung up, so today it's used up, as it is by that
+  receptionist's END. Rule 15 only helps a caller who waits.
 
 ## Rules that must always hold
 1. If I return within my window, nobody who first called after me is answered while I wait.
@@ -64,6 +63,8 @@
   Someone who is already on the line is noticed within a second of their window's opening.
 - Rule 1 holds against URGENT for everyone who has kept a window in that way, including an early
   returner from when their window opens. Until then, they're an ordinary holder, as is a late one.
+- Someone who has kept a window moves up just ahead of a later caller who is urgent, even past
+  holders who called before them both.
 - An urgent caller does pass an ON_TIME caller who first called after them, unless they have to wait
   for another urgent caller who can't.
 - A window is chosen as if its caller hadn't said URGENT, but allows for others who have. It's never
@@ -88,8 +89,8 @@
 - A receptionist's two minutes to reply run from the caller's first message, and only a SAY of
   theirs that gets OK stops them. More messages, reconnecting and setting the clock back don't
   stretch them, though setting it forward cuts them short. They're checked each second.
-- A call that ends for lack of a reply doesn't count toward the average call, and its messages aren't
-  passed on. The caller's next call begins afresh, so they have two minutes to speak again.
+- A call that ends for lack of a reply doesn't count toward the average call, and its messages don't
+  go to the next receptionist. The caller has to speak again, within two minutes of being answered.
 - A restart ends all connections, and a holder who has no code loses their place.
 - A later window is saved even if its caller leaves meanwhile, and they're given it if they're back
   by then. So is a CANCEL. A shutdown waits for those saves, however slow the disk is.

@@ -20,8 +20,8 @@ There are five limits to know about:
 - One address can fill the line, since callers may share a gateway.
 - A connection that breaks after its caller has spoken uses up their code, since that can't be told
   from hanging up.
-- Once a receptionist has spoken, the call has no time limit, even if they then walk away. Its caller
-  only has to speak within the first two minutes.
+- Once a receptionist has spoken, there's no limit on how long they can keep a caller waiting, even
+  if they have walked away.
 
 ## The protocol
 Use any client that sends lines. The server's lines have a keyword and fields, and most go on with
@@ -50,7 +50,7 @@ lists the reasons.
 | A caller says | And hears |
 |-|-|
 | `CALL` | `HOLDING position minutes`, which is repeated each minute. It's `CLOSED …` while the desk is closed, and the minutes are `?` if nobody is planned. |
-| `LATER` | `WINDOW code opens ends`. They stay in line until they hang up, and the sentence says that they can go on holding, and that `CANCEL` would end the call and give up their place. A later window comes with the same code. |
+| `LATER` | `WINDOW code opens ends`, for the earliest that has room and in which the desk expects to answer them. They stay in line until they hang up, and the sentence says that they can go on holding, and that `CANCEL` would end the call and give up their place. A later window comes with the same code. |
 | `LATER 12:30-13:15`, `LATER tue 12:30-13:15` or `LATER 2030-01-08 12:30-13:15` | `WINDOW …`, for the earliest that's wholly within those local hours, up to 14 days ahead. A window that they have is repeated if it's within them and isn't over, and is otherwise traded. It's `ERR not_free opens` if none fits, with the first time from then on at which one could open, and `ERR bad_time` for any other form. A refusal changes nothing. |
 | `CANCEL`, or `CANCEL code` as a first line | `BYE canceled`, once it's saved, as does any other connection that's waiting with that code. The code is used up, and its time is free for others. Like `LATER`, it gets `ERR talking` during a conversation. |
 | `RETURN code` | `ON_TIME`, `EARLY` or `LATE`, and then as for `CALL`. An early caller holds at the back until their window opens, and then hears `ON_TIME`. A late one holds at the back. Someone who has been on the line during a window of theirs is `ON_TIME` from then on. It's `RESUMED` if their old connection was still open. |
@@ -79,7 +79,7 @@ seconds for the disk. The connection then carries on, and that reply comes when 
 Until then, another of those gets `ERR try_later`, unless it isn't allowed anyway.
 
 ## What's proved
-The first thirteen go with the rules in NOTES.md, and each says which part of its rule is proved.
+The first sixteen go with the rules in NOTES.md, and each says which part of its rule is proved.
 The proofs assume that the libraries work as their authors say, and they don't rule out a panic.
 
 They cover what each step does to the line and to the saved data. These are only tested, for all of
@@ -128,8 +128,9 @@ the rules:
    never goes down. That the server checks each second, and counts on from the saved count, is only
    tested.
 9. **Your hours.** A window that you ask for by hours lies wholly within them, and a new one keeps
-   rule 3. The search for any window takes the earliest time with room, and so does the time in
-   `not_free`. Where the search begins, and which receptionists it counts on, are only tested.
+   rule 3. The search for any window takes the earliest time that has room and keeps rule 14, and so
+   does the time in `not_free`. Where the search begins, and which receptionists it counts on, are
+   only tested.
 10. **Canceling.** A code is only canceled by its own caller's CANCEL, or by one that gives the
     code. That removes its window and no other. Only once that's saved are you taken out of the
     line, or is `CANCEL code` accepted. That no restart, and no LATER at the same moment, brings the
@@ -147,7 +148,17 @@ the rules:
 13. **Your position.** If nothing else changes, number 1 is answered next, and everyone else then
     moves up by one. A returner, a window's opening or someone else's URGENT can still put you
     further back. That your `HOLDING` line shows this number is only tested.
-14. **The desk.** Signing in takes that receptionist's token, and a caller can't give NEXT, PAUSE,
+14. **An answer in your window.** A new window includes one of the minutes in which the forecast
+    says that you could be answered. That it works those minutes out rightly is only tested.
+15. **No reply.** A call is overdue just when its receptionist has said nothing, two minutes after
+    your first message. Further messages, reconnecting and setting the clock back don't put that
+    off. A check ends one overdue call if there are any, and no other. You go back with the place,
+    window and urgency that you had, nothing is counted against your code or toward the average
+    call, and that receptionist isn't left ready. That the server checks each second, until no call
+    is overdue, is only tested.
+16. **Your screen.** Every message is checked for control characters and direction marks, and can't
+    be passed on with any. Leaving out the marks, and turning tabs into spaces, are only tested.
+17. **The desk.** Signing in takes that receptionist's token, and a caller can't give NEXT, PAUSE,
     END or ABSENT.
 
 ## What's only tested
@@ -156,4 +167,5 @@ tested. src/main.tests runs the real server on a simulated network, disk and clo
 faults, compares random mornings with a plain model of the desk, and plays one scene with different
 codes and messages to see that nobody else is sent anything different. src/plan.tests compares
 random plans with a plain reading of them, and closures with what the clocks show as they change.
+src/outlook.tests compares the windows of random desks with a search that tries each minute in turn.
 test/load.py runs the built server with a full line and a full diary, and with few file descriptors.
