@@ -199,10 +199,9 @@ pub fn Diary.reserved_time(self, ticket: Ticket, hours: Span?) -> List<Span> {
     .filter(((owner, _)) => hours is none or owner != ticket)
     .map(((_, booking)) => booking.slot.reserved)
 
-  @bookings.all()
-    .to_list()
-    .filter(((owner, _)) => hours is none or owner != ticket)
-    .map(((_, booking)) => booking.slot.reserved)
+  @bookings.all().to_list().filter_map(((owner, booking)) => {
+    if hours is none or owner != ticket { booking.slot.reserved } else { none }
+  })
 }
 
 // Returns a caller's booking, unless its window is over or is outside the hours that they give.
