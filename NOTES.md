@@ -1,9 +1,7 @@
 # Notes
 
 ## Open questions
-- Should a caller who gives up on a receptionist who hasn't spoken, before the two minutes are over,
-  keep their code? They have spoken and hung up, so today it's used up, as it is by that
-  receptionist's END. Rule 15 only helps a caller who waits.
+None.
 
 ## Rules that must always hold
 1. If I return within my window, nobody who first called after me is answered while I wait.
@@ -29,73 +27,51 @@
 16. No message brings a control character or a direction mark to my screen.
 
 ## Other rules
+These are the rules that neither SPEC.md nor README.md gives.
+
+### Windows
 - A window reserves one receptionist, from when it opens, for one and a half average calls, rounded
-  up to a minute, so windows take at most two thirds of the receptionists' time. The desk has to be
-  staffed from then until that long after the window ends.
-- A window stands when a later plan closes the desk. Its caller can return and hold in their place.
-- A window opens at least five full minutes after it's asked for, and no sooner than holding
-  would have got an answer. The desk looks about three weeks ahead.
+  up to a minute. The desk has to be staffed from then until that long after the window ends.
+- A window opens no sooner than holding would have got an answer, and the desk looks about three
+  weeks ahead for one.
 - The desk expects to answer someone in a window if, were they to hang up now and return as it
-  opened, the forecast would answer them before it ended. A new window, and the time in
-  `ERR not_free`, is the earliest for which that and all the other rules hold.
+  opened, the forecast would answer them before it ended. That forecast allows for other urgent
+  callers.
 - A window ends as its end time begins, so 08:15:00 is late for 08:05 to 08:15.
-- Plain LATER gives the same window again. Once it's over, it gives a new window with the same code.
-  A late caller who keeps that window has their first call's place.
+- A window stands when a later plan closes the desk. Its caller can return and hold in their place.
+- Plain LATER repeats a window until it's over, and then gives a new one.
 - A caller's hours are read as a shift's are, so they may end at 24:00, and a day's name has three
   letters. Hours that have passed today get `ERR not_free`, even with today's name.
 - A trader's old window takes up no room in the search. It does count toward when holding would get
   them an answer, since it would move them up.
-- A trade happens when it's saved, and the old window stands until then. So if that opens during a
-  slow save while its caller is on the line, they have kept it.
-- A window that's traded before it opens never opens: it moves nobody up, keeps no place and starts
-  no count of silent turns. A trade changes nobody's position in line.
-- Every LATER that needs a new window counts toward the address's windows an hour, unless it gets
-  `ERR not_free`, which is also the answer when the address has none left. Canceling gives none
-  back.
+- An address with no windows left gets `ERR too_many` for a new window, unless it asks for hours
+  that aren't free, which get `ERR not_free` as usual. Every LATER that needs a new window counts
+  toward the address's windows, unless it gets one of those two. Canceling gives none back.
+
+### Keeping a place
+- Someone who is on the line when their window opens, holding or talking, is noticed within a
+  second. If they're talking, they aren't told ON_TIME.
+- Someone whose window passed while the server was down is late. A late caller who takes a new
+  window and keeps it has their first call's place.
+- A trade happens when it's saved, and the old window stands until then. If that opens during a slow
+  save while its caller is on the line, they have kept it. Otherwise a window that's traded before
+  it opens moves nobody up, keeps no place and starts no count of silent turns.
+- An urgent caller passes an ON_TIME caller who first called after them, unless they have to wait
+  for another urgent caller who can't.
+- A refused URGENT doesn't count, even if its caller is then DROPPED.
+
+### Calls
+- Only a SAY that gets OK counts as speaking, for a caller or a receptionist.
+- A call isn't a silent turn if it ends by a shutdown, or because its receptionist is cut off. No
+  silent turn counts toward the average call.
+- After DROPPED, a caller's messages don't go to the next receptionist. They have to speak again,
+  within two minutes of being answered.
 - A caller whose CANCEL is slow to save can still be answered. Once it's saved, that call ends as if
   they had hung up.
-- `CANCEL code` is only a first line, and CANCEL alone never is. Otherwise each is
-  `ERR bad_command`, or `ERR talking` in a conversation.
-- One caller's LATERs and CANCELs are carried out one at a time, whichever connections they come on.
-- Someone whose window passed while the server was down is late.
-- Someone who was on the line during a window of theirs, holding or talking, keeps their place for
-  as long as their code is good. They hear ON_TIME on any return, even before a new window opens.
-  Someone who is already on the line is noticed within a second of their window's opening.
-- Rule 1 holds against URGENT for everyone who has kept a window in that way, including an early
-  returner from when their window opens. Until then, they're an ordinary holder, as is a late one.
-- Someone who has kept a window moves up just ahead of a later caller who is urgent, even past
-  holders who called before them both.
-- An urgent caller does pass an ON_TIME caller who first called after them, unless they have to wait
-  for another urgent caller who can't.
-- A window is chosen as if its caller hadn't said URGENT, but allows for others who have. It's never
-  earlier than if nobody had, even for a returner who has moved up ahead of an urgent caller.
-- A refused URGENT doesn't count, even if its caller is then DROPPED. With anything after it, it's
-  `ERR bad_command` in a conversation too.
-- A crash can forget a kept window, a silent turn or that a code was used, if that was in the last
-  second or while the disk was failing.
-- An early returner who is already talking when their window opens isn't told ON_TIME.
-- A code is used up when a conversation in which its caller spoke is ended by the caller's hanging
-  up or by END. A connection that breaks counts as hanging up. An unused code lasts for seven days
-  after the end of the window that it now has, and is forgotten within about a minute of that.
-- A silent turn is a call that ends before its caller has said anything in it, whether by the two
-  minutes' silence, their hanging up or END. A line that's refused isn't speech. A call that ends by
-  a shutdown, or because the receptionist is cut off or doesn't reply, isn't a silent turn.
-- Only silent turns that begin once the caller's first window has opened count. The first costs
-  nothing, and the second uses up the code. The count lasts through a new window and a restart, and
-  no silent turn counts toward the average call.
-- A caller who says nothing for two minutes after being answered is disconnected, even if they
-  reconnect meanwhile. A connection is also closed if it's silent for a minute before its first
-  line, or for five in the middle of a line.
-- A receptionist's two minutes to reply run from the caller's first message, and only a SAY of
-  theirs that gets OK stops them. More messages, reconnecting and setting the clock back don't
-  stretch them, though setting it forward cuts them short. They're checked each second.
-- A call that ends for lack of a reply doesn't count toward the average call, and its messages don't
-  go to the next receptionist. The caller has to speak again, within two minutes of being answered.
-- A restart ends all connections, and a holder who has no code loses their place.
-- A later window is saved even if its caller leaves meanwhile, and they're given it if they're back
-  by then. So is a CANCEL. A shutdown waits for those saves, however slow the disk is.
 - The average call is that of the last 20, each counting for an hour at most. A new desk assumes
   four minutes for those that it hasn't had yet.
+
+### Staff
 - A receptionist who is on the plan but isn't signed in, or has gone five minutes without a caller
   or a NEXT or PAUSE, is left out of the next 30 minutes of the forecast and of new windows.
 - Any receptionist may take calls at any time, even in a closure, but only planned shifts count
@@ -103,13 +79,26 @@
   whoever took it. Any receptionist may report anyone's absence.
 - When the clocks go back, a shift or a closure begins and ends the first time that they show its
   hours. A closure also covers every minute of the second pass at which they show a time within it.
+
+### Connections
+- A command in the wrong place, such as `CANCEL code` after the first line or CANCEL alone as the
+  first, gets `ERR bad_command`. So does URGENT with anything after it. A caller's `CANCEL code` in
+  a conversation gets `ERR talking`.
+- One caller's LATERs and CANCELs are carried out one at a time, whichever connections they come on.
+  A CANCEL, or a later window, is saved even if its caller leaves meanwhile, and they're told if
+  they're back by then. A shutdown waits for those saves, however slow the disk is.
 - A second connection with the same code or token takes over from the first. Messages that the first
   hadn't read are lost.
-- There's room for 1,000 waiting callers, beyond which only returners are let in, and 10,000 codes,
-  beyond which only someone who has a code gets a window. A line may have 4,096 bytes, counting
-  any direction marks. A message is refused while its reader has 32 notices waiting to be sent.
+- A restart ends all connections, and a holder who has no code loses their place.
+- A connection is closed if it's silent for a minute before its first line, or for five in the
+  middle of a line.
 - Direction marks are the twelve that Unicode calls Bidi_Control. Its line and paragraph separators
   are refused as control characters are, and so is a SAY of nothing but marks and spaces.
-- Callers may share a gateway, so the only limit on one address's callers is its windows an hour.
-- On a machine that allows under 1,500 connections, new callers are refused once as many are waiting
-  as two thirds of that limit. Receptionists and returners share the rest.
+
+### Sizes
+- There's room for 1,000 waiting callers, beyond which only returners are let in. On a machine that
+  allows under 1,500 connections, that's two thirds of its limit, and receptionists and returners
+  share the rest.
+- There's room for 10,000 codes, beyond which only someone who has a code gets a window. A code is
+  forgotten within about a minute of the end of its seven days.
+- A line may have 4,096 bytes, counting any direction marks.

@@ -14,14 +14,16 @@ read at startup. Codes, windows, absences and call lengths are saved in `--data`
 One address may ask for `--windows-per-hour` windows (30 by default), so raise that if callers come
 through a gateway. Nothing is encrypted, so put a TLS proxy in front for use over a network.
 
-There are five limits to know about:
+## Limits
 - An unused code lasts for seven days after its latest window ends, and so does a kept place.
-- The desk takes a caller's word for it when they say URGENT, so anyone can.
+- The desk takes a caller's word for it when they say URGENT, so anyone can say it.
 - One address can fill the line, since callers may share a gateway.
-- A connection that breaks after its caller has spoken uses up their code, since that can't be told
-  from hanging up.
+- A caller who has spoken and hangs up uses up their code, even if the receptionist hasn't replied
+  yet. So does a connection that breaks then, since that can't be told from hanging up.
 - Once a receptionist has spoken, there's no limit on how long they can keep a caller waiting, even
   if they have walked away.
+- Setting the machine's clock back stretches a silent caller's two minutes, and setting it forward
+  cuts them short. A receptionist's two minutes to reply can be cut short too, but not stretched.
 
 ## The protocol
 Use any client that sends lines. The server's lines have a keyword and fields, and most go on with
@@ -55,7 +57,7 @@ lists the reasons.
 | `CANCEL`, or `CANCEL code` as a first line | `BYE canceled`, once it's saved, as does any other connection that's waiting with that code. The code is used up, and its time is free for others. Like `LATER`, it gets `ERR talking` during a conversation. |
 | `RETURN code` | `ON_TIME`, `EARLY` or `LATE`, and then as for `CALL`. An early caller holds at the back until their window opens, and then hears `ON_TIME`. A late one holds at the back. Someone who has been on the line during a window of theirs is `ON_TIME` from then on. It's `RESUMED` if their old connection was still open. |
 | `STATUS` | `HOLDING …` or `CLOSED …` |
-| `URGENT` | Their new `HOLDING …` or `CLOSED …`, or `ERR talking` during a conversation. They go ahead of ordinary holders, but not of anyone who is `ON_TIME` and first called before them, who moves up too. Urgent callers keep their order among themselves. It lasts through `RESUMED` and `DROPPED`, until they leave the line or the server restarts. It never gets anyone an earlier window. |
+| `URGENT` | Their new `HOLDING …` or `CLOSED …`, or `ERR talking` during a conversation. They go ahead of ordinary holders, but not of anyone who is `ON_TIME` and first called before them. That caller moves up just ahead of them, even past earlier holders. Urgent callers keep their order among themselves. It lasts through `RESUMED` and `DROPPED`, until they leave the line or the server restarts. A window is never earlier than if nobody had said URGENT. |
 | | `CONNECTED name` when they're answered, and `DROPPED` if their receptionist is cut off, or has said nothing by two minutes after the caller's first message. That puts them back in their place, with their code. |
 | | `BYE silent` if they say nothing for two minutes after they're answered. Once their first window has opened, the second call in which they never speak uses up their code. |
 
