@@ -3,66 +3,16 @@ import random
 import tasks
 import time
 import server/scenarios {
-  checkpoint, close, move_clock, power_loss, send_sigterm, set_disk_fault, start, wait, write_bytes,
+  close, move_clock, power_loss, send_sigterm, set_disk_fault, start, wait, write_bytes,
+}
+import ./scenes/helpers {
+  choose, eight_o_clock, exchange, expect_next, expect_offer, hear, hear_news, jump_to, not_free,
+  Offer, offer_in, open_desk, position_of, read_in_full, return_and_be_answered, send,
+  send_and_read, set_clock, set_clock_to, sign_in, take_window, time_of_day, token_of, usual_week,
+  with_open_desk, with_returner, with_server, work_until,
 }
 
 with scenarios
-
-const weekly_plan = """
-  mon-fri 08:00-12:00 ann bo
-  mon-fri 13:00-17:00 ann
-  closed 2030-01-08
-  """
-
-fn token_of(name: Str) -> Text { "{name}-0123456789abcdef" }
-
-// Each scene begins at 08:00 on Monday, 7 January 2030.
-fn with_server(scenario: fn(), options: [Str] = [], plan_text: Str = weekly_plan, tz: Str = "UTC") {
-  tokens = "TOKENS=ann:{token_of("ann")},bo:{token_of("bo")}"
-  scenarios.run(
-    main,
-    settings: ["--listen", "127.0.0.1:8090", "--plan", "plan", "TZ={tz}", tokens] + options,
-    files: [("plan", plan_text)],
-    () => {
-      set_clock("07T08:00")
-      scenario()
-    },
-  )
-}
-
-// Takes a day of that January and a time, and gives the server a moment to notice.
-fn set_clock(day_and_time: Str, seconds: Int = 0) {
-  set_clock_to("2030-01-{day_and_time}:{seconds.zero_pad(2)}Z")
-}
-
-fn set_clock_to(timestamp: Str) {
-  moment = time.parse(timestamp) else panic("a bad time")
-  move_clock(moment - Moment.from_ms(checkpoint().at))
-  wait(2s)
-}
-
-// Sends text on the named connection, and returns the lines that arrive, without their sentences.
-fn exchange(who: Str, text: Str) -> List<Text> {
-  reply = write_bytes(who, text, 200ms).bytes().utf8_lossy()
-  reply.lines().map(line => copy line.cut_text(" -- ").0)
-}
-
-fn send(who: Str, command: Str) -> List<Text> { exchange(who, "{command}\n") }
-fn hear(who: Str) -> List<Text> { exchange(who, "") }
-
-fn sign_in(name: Str) {
-  expect send(name, "STAFF {token_of(name)}") == ["HELLO", "WELCOME {name}"]
-}
-
-fn open_desk() {
-  for name in ["ann", "bo"] { sign_in(name) }
-}
-
-// Moves the clock, and has the receptionists show that they haven't stepped away meanwhile.
-fn work_until(day_and_time: Str) {
-  set_clock(day_and_time)
-  for name in ["ann", "bo"] { expect send(name, "PAUSE") == ["OK"] }
-}
 
 // ## Holding
 
@@ -238,11 +188,6 @@ fn with_conversation(scenario: fn()) {
   })
 }
 
-// Returns the whole reply, with its sentences.
-fn send_and_read(who: Str, command: Str) -> Text {
-  write_bytes(who, "{command}\n", 200ms).bytes().utf8_lossy()
-}
-
 const not_sent = "ERR bad_command -- That line wasn't sent. "
   + "A message begins with SAY, and has no control characters.\n"
 
@@ -290,26 +235,11 @@ test "whatever makes a line a bad command, just those in a conversation hear how
 
 // ## Windows
 
-// `opens` has a day of the month and a time, as `set_clock` takes.
-data Offer { code: Text, opens: Text }
-
-fn offer_in(lines: [Text]) -> Offer? {
-  ["WINDOW", code, from, _] = (try lines.last()).words().list() else return none
-  Offer { code, opens: from.trim_prefix("2030-01-").trim_suffix("+00:00") }
-}
-
-// Calls, takes a window and hangs up.
-fn take_window(who: Str) -> Offer {
-  offer = offer_in(send(who, "CALL\nLATER")) else panic("no window was given")
-  close(who)
-  offer
-}
-
 test "a caller is given a code and ten minutes, and the same again if they ask twice" {
   with_server(() => {
     open_desk()
     _ = send("a", "CALL")
-    reply = write_bytes("a", "LATER\n", 1s).bytes().utf8_lossy()
+    reply = send_and_read("a", "LATER")
     code = reply.words().list()[1]
     expect reply
       == "WINDOW {code} 2030-01-07T08:06+00:00 2030-01-07T08:16+00:00 -- You can hang up now. "
@@ -466,7 +396,7 @@ test "a caller whose window is slow to save gets it once it's saved" {
 
     set_disk_fault(:ok)
     wait(30s)
-    offer = offer_in(hear("a")) else panic("no window was given")
+    offer = expect_offer(hear("a"))
     expect send("ann", "STATUS") == ["DESK 2 1 2 240"]
     set_clock(offer.opens)
     for who in ["a", "b"] { expect_next(who) }
@@ -474,14 +404,6 @@ test "a caller whose window is slow to save gets it once it's saved" {
 }
 
 // ## Returning
-
-// Has Ann serve the next caller, and checks who that is.
-fn expect_next(who: Str) {
-  _ = send("ann", "NEXT")
-  expect hear(who).last() == "CONNECTED ann"
-  expect send(who, "SAY Hello") == ["OK"]
-  expect send("ann", "END").last() == "ENDED done"
-}
 
 test "someone who returns in their window goes ahead of later callers, but not of earlier ones" {
   with_server(() => {
@@ -536,7 +458,7 @@ test "a late returner goes to the back, and can take a new window in place of th
     _ = send("b", "CALL")
     work_until("07T08:16")
     expect send("a", "RETURN {missed.code}") == ["HELLO", "LATE", "HOLDING 2 0"]
-    offer = offer_in(send("a", "LATER")) else panic("no window was given")
+    offer = expect_offer(send("a", "LATER"))
     expect offer == Offer { code: missed.code, opens: "07T08:22" }
     set_clock(offer.opens)
     for who in ["a", "b"] { expect_next(who) }
@@ -717,7 +639,7 @@ test "someone whose place was kept isn't told that they're within a window that'
     _ = send("a", "RETURN {offer.code}")
     close("a")
     set_clock("07T09:00")
-    reply = write_bytes("a", "RETURN {offer.code}\n", 1s).bytes().utf8_lossy()
+    reply = send_and_read("a", "RETURN {offer.code}")
     expect reply.lines()[1] == "ON_TIME -- Your place has been kept."
   })
 }
@@ -749,7 +671,7 @@ test "a place that was kept outlasts a new window, however soon its caller is ba
 
     // The server saves its news each second, so try each part of one.
     wait(200ms * each(0..5))
-    second = offer_in(send("a", "RETURN {first.code}\nLATER")) else panic("no window was given")
+    second = expect_offer(send("a", "RETURN {first.code}\nLATER"))
     close("a")
     expect send("a", "RETURN {second.code}") == ["HELLO", "ON_TIME", "HOLDING 1 0"]
   })
@@ -811,20 +733,6 @@ test "a code from Friday lasts the weekend and a restart, whether or not its win
 
 // ## Second windows
 
-// A takes the window from 08:06 to 08:16, and the scenario is given their RETURN command. B calls
-// after them, and holds.
-fn with_returner(scenario: fn(Str), has_holder: Bool = true) {
-  with_server(plan_text: plan_with_meeting, () => {
-    open_desk()
-    set_clock("07T08:00", seconds: 30)
-    offer = take_window("a")
-    expect offer.opens == "07T08:06"
-    set_clock("07T08:01", seconds: 10)
-    if has_holder { _ = send("b", "CALL") }
-    scenario("RETURN {offer.code}")
-  })
-}
-
 test "a late caller who leaves without reading their second window still has their code" {
   with_returner(come_back => {
     set_clock("07T08:17", seconds: 10)
@@ -835,7 +743,7 @@ test "a late caller who leaves without reading their second window still has the
 
     set_clock("07T08:18", seconds: 10)
     expect send("a", come_back) == ["HELLO", "EARLY", "HOLDING 2 30"]
-    second = offer_in(send("a", "LATER")) else panic("no window was given")
+    second = expect_offer(send("a", "LATER"))
     expect "RETURN {second.code}" == come_back and second.opens == "07T08:47"
   })
 }
@@ -858,7 +766,7 @@ test "someone who kept their window still has their place after taking another" 
     set_clock("07T08:07", seconds: 10)
     expect send("a", come_back)[1] == "ON_TIME"
     set_clock("07T08:17", seconds: 10)
-    second = offer_in(send("a", "LATER")) else panic("no window was given")
+    second = expect_offer(send("a", "LATER"))
     expect "RETURN {second.code}" == come_back and second.opens == "07T08:47"
     close("a")
 
@@ -882,35 +790,12 @@ test "a caller who rings back while their second window waits for the disk is gi
 
     set_disk_fault(:ok)
     wait(40s)
-    second = offer_in(hear("again").filter(line => line.starts_with("WINDOW")))
-    set_clock(second?.opens else panic("no window was given"))
+    set_clock(expect_offer(hear("again").filter(line => line.starts_with("WINDOW"))).opens)
     for who in ["again", "b"] { expect_next(who) }
   })
 }
 
 // ## Choosing a time
-
-const plan_with_meeting = """
-  mon-fri 08:00-12:00 ann bo
-  mon-fri 13:00-17:00 ann
-  closed 2030-01-08 09:00-10:00
-  """
-
-fn with_open_desk(scenario: fn(), options: [Str] = []) {
-  with_server(options: options, plan_text: plan_with_meeting, () => {
-    open_desk()
-    scenario()
-  })
-}
-
-// Asks for a window within some hours, and checks when it opens.
-fn choose(who: Str, hours: Str, opens: Str) -> Offer {
-  offer = offer_in(send(who, "LATER {hours}")) else panic("no window was given")
-  expect offer.opens == opens
-  offer
-}
-
-fn not_free(opens: Str) -> List<Text> { ["ERR not_free 2030-01-{opens}+00:00"] }
 
 test "callers get the earliest window that's wholly within their hours, or hear when one is free" {
   with_open_desk(() => {
@@ -1032,7 +917,7 @@ test "a caller who trades just as their window opens has kept it, before the ser
   with_returner(come_back => {
     _ = send("a", come_back)
     wait(200ms * each(0..5))  // The server looks at the clock each second, so try each part of one.
-    move_clock(eight_o_clock() + 6m - Moment.from_ms(checkpoint().at))
+    jump_to(eight_o_clock() + 6m)
     replies = send("a", "LATER 10:00-11:00\nSTATUS")
     expect replies[0] == "ON_TIME" and replies.last() == "HOLDING 1 30"
     close("a")
@@ -1291,10 +1176,10 @@ test "an urgent caller goes first, and only their receptionist is told that it's
     expect send("c", "URGENT") == ["HOLDING 1 0"]
     expect send("a", "STATUS") == ["HOLDING 2 0"]
     expect send("b", "STATUS") == ["HOLDING 3 4"]
-    expect write_bytes("ann", "NEXT\n", 1s).bytes().utf8_lossy()
+    expect send_and_read("ann", "NEXT")
       == "CALLER 7 urgent -- This caller says that it's urgent. "
         + "Begin each line with SAY, and finish with END.\n"
-    expect write_bytes("bo", "NEXT\n", 1s).bytes().utf8_lossy()
+    expect send_and_read("bo", "NEXT")
       == "CALLER 3 -- Begin each line with SAY, and finish with END.\n"
     expect hear("c") == ["CONNECTED ann"]
     expect hear("a") == ["CONNECTED bo"]
@@ -1362,7 +1247,7 @@ test "a caller is still urgent if their receptionist signs in again, or is cut o
 
 test "URGENT ends with a restart, and can be said again" {
   with_three_holders(() => {
-    offer = offer_in(send("c", "URGENT\nLATER")) else panic("no window was given")
+    offer = expect_offer(send("c", "URGENT\nLATER"))
     if each(false, true) { power_loss() }
     start([])
     set_clock("07T12:30")
@@ -1389,7 +1274,7 @@ test "URGENT counts while the desk is closed" {
 test "a holder is told about URGENT, whether the desk is open or closed" {
   with_open_desk(() => {
     set_clock(each("07T08:01", "07T12:30"))
-    reply = write_bytes("a", "CALL\n", 1s).bytes().utf8_lossy()
+    reply = send_and_read("a", "CALL")
     expect reply.ends_with("Say LATER for a time to call back, or URGENT if it can't wait.\n")
   })
 }
@@ -1404,7 +1289,7 @@ test "URGENT gets no earlier window, and lasts through RESUMED but not through h
     expect send("a", "LATER 08:00-08:20") == not_free("07T08:14")
     reply = send("a", "LATER")
     expect reply[0].ends_with(" 2030-01-07T08:14+00:00 2030-01-07T08:24+00:00")
-    come_back = "RETURN {offer_in(reply)?.code else panic("no window was given")}"
+    come_back = "RETURN {expect_offer(reply).code}"
     expect send("again", come_back) == ["HELLO", "RESUMED", "HOLDING 1 0"]
     close("again")
     set_clock("07T08:02", seconds: 10)
@@ -1490,14 +1375,6 @@ test "an urgent early returner is still urgent once their window opens" {
 }
 
 // ## Silent turns
-
-// Returns what A hears on coming back, before Ann answers them.
-fn return_and_be_answered(come_back: Str) -> Text {
-  greeting = copy send("a", come_back)[1]
-  expect send("ann", "NEXT").last() == "CALLER 3"
-  expect hear("a") == ["CONNECTED ann"]
-  greeting
-}
 
 test "reconnecting during a call doesn't start its two minutes again" {
   with_returner(come_back => {
@@ -1643,9 +1520,6 @@ fn with_greeting(scenario: fn(Str)) {
   })
 }
 
-// Leaves out the updates that a holder gets each minute.
-fn hear_news(who: Str) -> List<Text> { hear(who).filter(line => not line.starts_with("HOLDING")) }
-
 test "a caller who gets no reply for two minutes goes back in line, with their code" {
   with_greeting(come_back => {
     wait(1m)
@@ -1654,7 +1528,7 @@ test "a caller who gets no reply for two minutes goes back in line, with their c
     expect hear("a") == []
     expect hear("ann") == ["SAID Hello", "SAID Hello"]
     wait(3s)
-    expect write_bytes("a", "", 200ms).bytes().utf8_lossy().lines()[0]
+    expect read_in_full("a").lines()[0]
       == "DROPPED -- Your receptionist is no longer on the call. You are back in your place in line."
     expect hear("ann") == ["ENDED unanswered"]
     expect ["a", "b"].map(who => position_of(who)) == [1, 2]
@@ -1785,8 +1659,6 @@ test "a reported absence outlasts a restart" {
 
 // ## An overbooked morning
 
-const usual_week = "mon-fri 08:00-12:00 ann bo\nmon-fri 13:00-17:00 ann"
-
 // The scenario is given the 68 windows that have been taken, which need both receptionists.
 fn with_booked_morning(scenario: fn([Offer])) {
   with_server(options: ["--windows-per-hour", "1000"], plan_text: usual_week, () => {
@@ -1853,7 +1725,7 @@ test "a caller who never speaks doesn't tie up a receptionist, and their code is
 test "a caller who is answered just as they leave with a window can still use it" {
   with_server(() => {
     open_desk()
-    offer = offer_in(send("a", "CALL\nLATER")) else panic("no window was given")
+    offer = expect_offer(send("a", "CALL\nLATER"))
     _ = send("ann", "NEXT")
     if each(true, false) { _ = send("ann", "END") }
     close("a")
@@ -1956,12 +1828,12 @@ fn overhear(secret: Str, guess: Str?) -> Overheard {
       ("b", "STATUS\nLATER\nSAY Hi\nQUIT"),
       ("bo", "STATUS"),
     ] {
-      overheard.replies.push(write_bytes(who, "{commands}\n", 1s).bytes().utf8_lossy())
+      overheard.replies.push(send_and_read(who, commands))
     }
 
     // Whoever takes over from Ann isn't told what was said to her.
     close("ann")
-    overheard.replies.push(write_bytes("bo", "NEXT\n", 1s).bytes().utf8_lossy())
+    overheard.replies.push(send_and_read("bo", "NEXT"))
   })
 
   overheard
@@ -2026,12 +1898,6 @@ fn Morning.bring_back_returners(edit self, now: Int) {
       patient.has_kept_window = true
     }
   }
-}
-
-fn position_of(who: Str) -> Int {
-  ["HOLDING" | "CLOSED", position, _] =
-    (send(who, "STATUS").last() else "").words().list() else panic("they aren't waiting")
-  position.to_int() else panic("a bad position")
 }
 
 fn Morning.have_someone_say_urgent(edit self) {
@@ -2151,8 +2017,6 @@ data PlainDesk {
   heard: Map<Text, List<Text>> = Map(),
 }
 
-fn eight_o_clock() -> Moment { time.parse("2030-01-07T08:00:00Z") else panic("a bad time") }
-
 fn PlainDesk.next_number(edit self) -> Int {
   @count += 1
   @count
@@ -2217,10 +2081,6 @@ fn PlainDesk.come_back(edit self, who: Int, code: Str) {
   }
 
   @ringers[who] = Ringer { ..ringer, phone }
-}
-
-fn time_of_day(minute: Int) -> Text {
-  "{(8 + minute / 60).zero_pad(2)}:{(minute % 60).zero_pad(2)}"
 }
 
 fn minutes_since_eight(timestamp: Str) -> Int {
@@ -2433,7 +2293,7 @@ fn PlainDesk.compare(edit self) {
     }
   }
 
-  move_clock(eight_o_clock() + 1m * @now - Moment.from_ms(checkpoint().at))
+  jump_to(eight_o_clock() + 1m * @now)
   wait(2.5s)
   phones = @owed.keys() + @staff.values() + @ringers.filter_map(ringer => ringer.phone)
   for phone in Set.of(phones) {
