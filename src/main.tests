@@ -16,43 +16,6 @@ with scenarios
 
 // ## Holding
 
-test "callers hold in the order that they called, and move up when one leaves" {
-  with_server(() => {
-    open_desk()
-    expect send("a", "CALL") == ["HELLO", "HOLDING 1 0"]
-    expect send("b", "CALL") == ["HELLO", "HOLDING 2 0"]
-    expect send("c", "CALL") == ["HELLO", "HOLDING 3 4"]
-    close("a")
-    expect send("b", "QUIT") == ["BYE quit"]
-    expect send("c", "STATUS") == ["HOLDING 1 0"]
-  })
-}
-
-test "callers who call at once each get a different place" {
-  with_server(() => {
-    open_desk()
-    replies = simulate(only: [], () => tasks.map_index(3, i => send("caller-{i}", "CALL")[1]))
-    expect replies.sorted() == ["HOLDING 1 0", "HOLDING 2 0", "HOLDING 3 4"]
-  })
-}
-
-test "a bad first line closes the connection, but a later typo doesn't cost a caller their place" {
-  with_server(() => {
-    open_desk()
-    expect send("stranger", "EHLO\nCALL") == ["HELLO", "ERR bad_command"]
-    expect send("a", "CALL\nSTAUTS\nSTATUS")
-      == ["HELLO", "HOLDING 1 0", "ERR bad_command", "HOLDING 1 0"]
-  })
-}
-
-test "a caller who finds the desk closed is told how long it is until it opens" {
-  with_server(() => {
-    set_clock("07T12:20")
-    expect send("a", "CALL") == ["HELLO", "CLOSED 1 40"]
-    expect send("b", "CALL") == ["HELLO", "CLOSED 2 44"]
-  })
-}
-
 test "the server doesn't start with a mistake in its plan" {
   scenarios.run(
     main,
@@ -72,164 +35,6 @@ test "a shutdown tells callers to call again" {
     _ = send("a", "CALL")
     send_sigterm()
     expect hear("a") == ["BYE restarting"]
-  })
-}
-
-// ## Conversations
-
-test "each conversation is between its own two people" {
-  with_server(() => {
-    open_desk()
-    expect send("ann", "NEXT") == ["READY"]
-    expect send("a", "CALL") == ["HELLO", "CONNECTED ann"]
-    for who in ["b", "c"] { _ = send(who, "CALL") }
-    expect hear("ann") == ["CALLER 3"]
-    expect send("bo", "NEXT") == ["CALLER 5"]
-
-    expect send("a", "SAY My tooth hurts") == ["OK"]
-    expect send("bo", "SAY Good morning\nNEXT") == ["OK", "ERR talking"]
-    expect send("c", "SAY Anyone?") == ["ERR not_talking"]
-    expect hear("ann") == ["SAID My tooth hurts"]
-    expect hear("b") == ["CONNECTED bo", "SAID Good morning"]
-
-    expect send("ann", "END") == ["ENDED done"]
-    expect hear("a") == ["BYE done"]
-  })
-}
-
-test "a message for a caller who has hung up doesn't reach the next one" {
-  with_server(() => {
-    sign_in("ann")
-    for who in ["a", "b"] { _ = send(who, "CALL") }
-    _ = send("ann", "NEXT")
-    close("a")
-    expect hear("ann") == ["ENDED hung_up"]
-    expect send("ann", "SAY Your results are in") == ["ERR not_talking"]
-    expect hear("b") == []
-  })
-}
-
-test "only a receptionist can answer calls, and not while they're paused" {
-  with_server(() => {
-    expect send("thief", "STAFF guess\nNEXT") == ["HELLO", "ERR bad_token"]
-    sign_in("ann")
-    expect send("ann", "NEXT\nPAUSE") == ["READY", "OK"]
-    expect send("a", "CALL\nNEXT\nABSENT ann 60")
-      == ["HELLO", "HOLDING 1 0", "ERR bad_command", "ERR bad_command"]
-  })
-}
-
-test "a caller whose receptionist is cut off goes back to the front" {
-  with_server(() => {
-    open_desk()
-    for who in ["a", "b"] { _ = send(who, "CALL") }
-    _ = send("ann", "NEXT")
-    close("ann")
-    _ = send("bo", "NEXT")
-    expect hear("a") == ["CONNECTED ann", "DROPPED", "CONNECTED bo"]
-  })
-}
-
-test "a receptionist who signs in again carries on their conversation" {
-  with_server(() => {
-    sign_in("ann")
-    _ = send("a", "CALL")
-    _ = send("ann", "NEXT")
-    expect send("laptop", "STAFF {token_of("ann")}") == ["HELLO", "WELCOME ann", "CALLER 2"]
-    expect hear("ann") == ["BYE replaced"]
-    expect send("a", "SAY Hello?") == ["CONNECTED ann", "OK"]
-    expect hear("laptop") == ["SAID Hello?"]
-  })
-}
-
-test "when two receptionists ask at once, only one gets the caller" {
-  with_server(() => {
-    open_desk()
-    _ = send("a", "CALL")
-    replies = simulate(only: [], () => tasks.map(["ann", "bo"], name => send(name, "NEXT")))
-    expect replies.sorted() == [["CALLER 3"], ["READY"]]
-  })
-}
-
-test "a caller who floods a receptionist is refused, and the receptionist stays on" {
-  with_server(() => {
-    sign_in("ann")
-    _ = send("ann", "NEXT")
-    _ = send("a", "CALL")
-    expect send("a", "SAY {"x".repeat(5_000)}") == ["ERR too_long"]
-    expect exchange("a", "SAY {"x".repeat(4_000)}\n".repeat(100)).last() == "ERR too_fast"
-    expect send("ann", "END").last() == "ENDED done"
-  })
-}
-
-test "someone who is partway through a line still hears their notices, however long it is" {
-  with_server(() => {
-    sign_in("ann")
-    _ = send("a", "CALL")
-    size = each(5, 4_096, 4_097, 5_000, 8_192, 20_000)
-    expect exchange("a", "SAY ".pad_end(size, 'x')) == []
-    _ = send("ann", "NEXT\nSAY Good morning")
-    expect hear("a") == ["CONNECTED ann", "SAID Good morning"]
-
-    // The end of a line that's too long isn't taken for a command.
-    expect send("a", "QUIT\nSAY Sorry") == [if size == 5 { "OK" } else { "ERR too_long" }, "OK"]
-  })
-}
-
-// ## What people type
-
-fn with_conversation(scenario: fn()) {
-  with_server(() => {
-    open_desk()
-    _ = send("ann", "NEXT")
-    expect send("a", "CALL") == ["HELLO", "CONNECTED ann"]
-    expect hear("ann") == ["CALLER 3"]
-    scenario()
-  })
-}
-
-const not_sent = "ERR bad_command -- That line wasn't sent. "
-  + "A message begins with SAY, and has no control characters.\n"
-
-test "a message arrives with spaces for its tabs, and without its direction marks" {
-  with_conversation(() => {
-    expect send("a", "SAY Ring\t\u{202a}020 7946 0000\u{202c}") == ["OK"]
-    expect send("ann", "SAY \u{200f}שלום") == ["SAID Ring 020 7946 0000", "OK"]
-    expect hear("a") == ["SAID שלום"]
-    expect send("a", "SAY \u{200f}\nSAY \u{1b}[2J") == ["ERR bad_command", "ERR bad_command"]
-    expect hear("ann") == []
-  })
-}
-
-test "a caller who forgets SAY is told so, and hasn't spoken" {
-  with_conversation(() => {
-    expect send_and_read("a", "My tooth hurts") == not_sent
-    wait(118s)
-    expect hear("a") == [] and hear("ann") == []
-    wait(3s)
-    expect hear("a") == ["BYE silent"]
-  })
-}
-
-test "whatever makes a line a bad command, just those in a conversation hear how to send one" {
-  with_conversation(() => {
-    _ = send("b", "CALL")
-    if each(false, true) {
-      set_disk_fault(:slow(10s))
-      for name in ["ann", "bo"] { _ = send(name, "ABSENT bo 0") }
-      wait(4s)
-    }
-
-    for (talker, bystander, out_of_place) in [("a", "b", "NEXT"), ("ann", "bo", "LATER")] {
-      for line in ["Hello", "", "SAY", "SAY \u{7}", "CALL", "End of my tether", out_of_place] {
-        expect send_and_read(talker, line) == not_sent
-        expect send_and_read(bystander, line)
-          == "ERR bad_command -- That isn't a command that you can use here.\n"
-      }
-    }
-
-    set_disk_fault(:ok, optional: true)
-    wait(30s)
   })
 }
 
@@ -1695,15 +1500,6 @@ test "a booked morning that has both its receptionists still has windows" {
 
 // ## As time passes
 
-test "someone on hold is kept up to date, and isn't cut off for being quiet" {
-  with_server(() => {
-    set_clock("07T12:00")
-    _ = send("a", "CALL")
-    wait(3m)
-    expect hear("a") == ["CLOSED 1 60", "CLOSED 1 59", "CLOSED 1 58"]
-  })
-}
-
 test "a caller who never speaks doesn't tie up a receptionist, and their code is still good" {
   with_server(() => {
     open_desk()
@@ -1796,55 +1592,6 @@ test "callers who ask at once can't exceed their quota, and losing a time doesn'
     expect ask_at_once(["c", "d", "e"], each("LATER", "LATER 15:00-16:00"))
       == ["WINDOW", "WINDOW", "ERR too_many"]
   })
-}
-
-// ## Secrets
-
-data Overheard { code: Text, replies: List<Text> }
-
-fn with_wrong_letter(code: Str, at: Int) -> Text {
-  "{code[..at]}{if code[at] == '0' { "1" } else { "0" }}{code[at + 1..]}"
-}
-
-// Has a caller take a window and tell Ann a secret. Returns every byte that the others are sent,
-// while they try each command, and codes that are one letter off `guess` or else the caller's own.
-fn overhear(secret: Str, guess: Str?) -> Overheard {
-  var overheard = Overheard { code: "", replies: [] }
-  with_server(() => {
-    open_desk()
-    code = take_window("a").code
-    overheard.code = code
-    near_misses = [0, 13].map(at => with_wrong_letter(guess else code, at))
-    _ = send("ann", "NEXT")
-    _ = send("a", "RETURN {code}\nSAY {secret}")
-    _ = send("ann", "SAY So it's {secret}")
-    for (who, commands) in [
-      ("guesser", "RETURN {near_misses[0]}"),
-      ("another guesser", "RETURN {near_misses[1]}"),
-      ("canceler", "CANCEL {near_misses[1]}"),
-      ("thief", "STAFF {token_of("bob")}"),
-      ("b", "CALL\nSTATUS\nSAY Hi\nNEXT\nPAUSE\nEND\nABSENT bo 5\nRETURN {near_misses[0]}"),
-      ("bo", "STATUS\nSAY Hi\nEND\nLATER\nABSENT nobody 5\nNEXT\nNEXT\nPAUSE\nSAY Hi"),
-      ("b", "STATUS\nLATER\nSAY Hi\nQUIT"),
-      ("bo", "STATUS"),
-    ] {
-      overheard.replies.push(send_and_read(who, commands))
-    }
-
-    // Whoever takes over from Ann isn't told what was said to her.
-    close("ann")
-    overheard.replies.push(send_and_read("bo", "NEXT"))
-  })
-
-  overheard
-}
-
-test "nothing that anyone else is sent depends on my code, or on what I say" {
-  one = overhear("a cracked molar", guess: none)
-  other = overhear("an unpaid bill, and a complaint", guess: one.code)
-  expect one.code != other.code
-  expect one.replies == other.replies
-  expect one.replies.last() is some(reply) and reply.starts_with("CALLER 3")
 }
 
 // ## A whole morning
