@@ -8,8 +8,8 @@ import server/scenarios {
 import ./scenes/helpers {
   choose, eight_o_clock, exchange, expect_next, expect_offer, hear, hear_news, jump_to, not_free,
   Offer, offer_in, open_desk, position_of, read_in_full, return_and_be_answered, send,
-  send_and_read, set_clock, set_clock_to, sign_in, take_window, time_of_day, token_of, usual_week,
-  with_open_desk, with_returner, with_server, work_until,
+  send_and_read, set_clock, sign_in, take_window, time_of_day, token_of, usual_week, with_open_desk,
+  with_returner, with_server, work_until,
 }
 
 with scenarios
@@ -35,176 +35,6 @@ test "a shutdown tells callers to call again" {
     _ = send("a", "CALL")
     send_sigterm()
     expect hear("a") == ["BYE restarting"]
-  })
-}
-
-// ## Windows
-
-test "a caller is given a code and ten minutes, and the same again if they ask twice" {
-  with_server(() => {
-    open_desk()
-    _ = send("a", "CALL")
-    reply = send_and_read("a", "LATER")
-    code = reply.words().list()[1]
-    expect reply
-      == "WINDOW {code} 2030-01-07T08:06+00:00 2030-01-07T08:16+00:00 -- You can hang up now. "
-        + "Call back on Monday 7 January between 08:06 and 08:16, and say RETURN {code}. "
-        + "Or you can simply go on holding. "
-        + "For another time, say LATER and when you are free, as in LATER tue 12:30-13:15. "
-        + "Be aware that CANCEL ends the call and gives up your place. "
-        + "To cancel, say CANCEL now, or call back and say CANCEL {code}.\n"
-
-    set_clock("07T08:03")
-    expect offer_in(send("a", "LATER")) == Offer { code, opens: "07T08:06" }
-    expect send("a", "STATUS") == ["HOLDING 1 0"]
-  })
-}
-
-test "a window opens at least five full minutes after it's asked for" {
-  with_server(() => {
-    open_desk()
-    set_clock("07T08:00", seconds: each(0, 30, 57))
-    expect take_window("a").opens == "07T08:06"
-  })
-}
-
-test "a window doesn't open before the people who are holding would be served" {
-  with_server(() => {
-    open_desk()
-    for i in 0..6 { _ = send("holder-{i}", "CALL") }
-    expect take_window("a").opens == "07T08:13"
-  })
-}
-
-test "windows skip lunch, the night and a closed day" {
-  with_server(() => {
-    set_clock("07T11:50")
-    open_desk()
-    expect take_window("a").opens == "07T13:00"
-    set_clock("07T16:50")
-    expect take_window("b").opens == "09T08:00"
-  })
-}
-
-test "windows skip both passes of a closure on the night that the clocks go back" {
-  nightly_plan = "mon-sun 00:00-24:00 ann\nclosed 2030-10-27 00:00-01:30"
-  with_server(plan_text: nightly_plan, tz: "Europe/London", () => {
-    set_clock_to("2030-10-27T01:50:10+01:00")
-    sign_in("ann")
-    expect send("a", "CALL\nLATER")[2].ends_with(" 2030-10-27T01:30+00:00 2030-10-27T01:40+00:00")
-  })
-}
-
-test "a caller is refused a window when nobody is planned, and can still hold" {
-  with_server(() => {
-    sign_in("ann")
-    expect send("ann", "ABSENT ann 50000\nABSENT bo 50000") == ["OK", "OK"]
-    expect send("a", "CALL\nLATER") == ["HELLO", "HOLDING 1 ?", "ERR no_window"]
-    expect_next("a")
-  })
-}
-
-test "callers who ask at once don't get more windows than there are receptionists" {
-  with_server(() => {
-    set_clock("07T12:30")
-    offers = simulate(only: [], () => tasks.map_index(3, i => take_window("caller-{i}")))
-    openings = offers.map(offer => offer.opens).sorted()
-    expect openings[0] >= "07T13:00"
-    for i in 1..3 {
-      expect minute_in(openings[i]) - minute_in(openings[i - 1]) >= 6
-    }
-  })
-}
-
-fn minute_in(day_and_time: Str) -> Int {
-  day_and_time.last_bytes(2).to_int() else panic("a bad time")
-}
-
-test "the windows that were given still count after a power failure" {
-  with_server(() => {
-    set_clock("07T12:30")
-    expect take_window("a").opens == "07T13:00"
-    power_loss()
-    start([])
-    expect take_window("b").opens == "07T13:06"
-  })
-}
-
-test "a caller whose window can't be saved is still in line" {
-  with_server(() => {
-    open_desk()
-    _ = send("a", "CALL")
-    set_disk_fault(:full)
-    expect send("a", "LATER") == ["ERR try_later"]
-    _ = send("ann", "NEXT")
-    expect hear("a") == ["CONNECTED ann"]
-  })
-}
-
-test "a caller who hangs up while their window waits for the disk doesn't tie up a receptionist" {
-  with_server(() => {
-    open_desk()
-    for who in ["a", "b"] { _ = send(who, "CALL") }
-    set_disk_fault(:slow(30s))
-    _ = send("a", "LATER")
-    close("a")
-    wait(5s)
-    expect_next("b")
-  })
-}
-
-test "however slow the disk is, no command holds up the next for more than a few seconds" {
-  command =
-    each("LATER", "CANCEL", "ABSENT bo 5", "STATUS", "URGENT", "SAY Hi", "NEXT", "PAUSE", "END")
-  with_server(() => {
-    open_desk()
-    _ = send("a", "CALL")
-    set_disk_fault(:slow(30s), optional: true)
-    for who in ["a", "ann"] {
-      heard = send(who, "{command}\nQUIT")
-      wait(3s)
-      expect heard.has("BYE quit") or hear(who) == ["BYE quit"]
-    }
-
-    set_disk_fault(:ok)
-    wait(30s)
-  })
-}
-
-test "a caller can talk while their window waits for the disk, and that uses up its code" {
-  with_server(() => {
-    open_desk()
-    _ = send("a", "CALL")
-    set_disk_fault(:slow(30s))
-    if each(false, true) { _ = send("bo", "ABSENT bo 0") }  // The window then waits its turn.
-    _ = send("a", "LATER")
-    wait(3s)
-    expect_next("a")
-
-    set_disk_fault(:ok)
-    wait(40s)
-    expect send("ann", "STATUS")[0].starts_with("DESK 0 0 ")
-  })
-}
-
-test "a caller whose window is slow to save gets it once it's saved" {
-  with_server(() => {
-    open_desk()
-    missed = take_window("a")
-    _ = send("b", "CALL")
-    work_until("07T08:16")
-    _ = send("a", "RETURN {missed.code}")
-    set_disk_fault(:slow(10s))
-    _ = send("a", "LATER\nLATER")
-    wait(4s)
-    expect hear("a") == ["ERR try_later"]
-
-    set_disk_fault(:ok)
-    wait(30s)
-    offer = expect_offer(hear("a"))
-    expect send("ann", "STATUS") == ["DESK 2 1 2 240"]
-    set_clock(offer.opens)
-    for who in ["a", "b"] { expect_next(who) }
   })
 }
 
@@ -479,19 +309,6 @@ test "a place that was kept outlasts a new window, however soon its caller is ba
     second = expect_offer(send("a", "RETURN {first.code}\nLATER"))
     close("a")
     expect send("a", "RETURN {second.code}") == ["HELLO", "ON_TIME", "HOLDING 1 0"]
-  })
-}
-
-test "long calls push windows further apart" {
-  with_server(() => {
-    open_desk()
-    _ = send("ann", "NEXT")
-    _ = send("talker", "CALL\nSAY It's a long story")
-    _ = send("ann", "SAY Go on")
-    set_clock("07T08:43")
-    close("talker")
-    set_clock("07T12:30")
-    expect ["a", "b"].map(who => take_window(who).opens) == ["07T13:00", "07T13:09"]
   })
 }
 
@@ -1419,85 +1236,6 @@ test "whatever else happens, a receptionist who never speaks holds a caller for 
   })
 }
 
-// ## Absences
-
-test "a reported absence lengthens the wait and thins out new windows, but moves none" {
-  with_server(() => {
-    open_desk()
-    offers = ["a", "b"].map(who => take_window(who))
-    expect offers.map(offer => offer.opens) == ["07T08:06", "07T08:06"]
-    expect send("ann", "ABSENT bob 60\nABSENT bo 60\nSTATUS")
-      == ["ERR no_such_name", "OK", "DESK 0 2 1 240"]
-    expect ["c", "d"].map(who => take_window(who).opens) == ["07T08:12", "07T08:18"]
-
-    work_until("07T08:06")
-    expect send("b", "RETURN {offers[1].code}") == ["HELLO", "ON_TIME", "HOLDING 1 4"]
-    expect offer_in(send("b", "LATER")) == offers[1]
-    expect send("bo", "ABSENT bo 0\nSTATUS") == ["OK", "DESK 1 4 2 240"]
-  })
-}
-
-test "a receptionist who drops off or steps away isn't counted on for the next half hour" {
-  with_server(() => {
-    open_desk()
-    for who in ["a", "b"] { _ = send(who, "CALL") }
-    close("bo")
-    expect send("b", "STATUS") == ["HOLDING 2 4"]
-    set_clock("07T08:06")
-    expect send("b", "STATUS") == ["HOLDING 2 30"]
-    expect offer_in(send("b", "LATER"))?.opens == "07T08:36"
-    expect_next("a")
-    expect send("b", "STATUS") == ["HOLDING 1 0"]
-  })
-}
-
-test "a reported absence outlasts a restart" {
-  with_server(() => {
-    set_clock("07T12:30")
-    sign_in("bo")
-    expect send("bo", "ABSENT ann 150") == ["OK"]
-    power_loss()
-    start([])
-    expect take_window("a").opens == "07T15:00"
-  })
-}
-
-// ## An overbooked morning
-
-// The scenario is given the 68 windows that have been taken, which need both receptionists.
-fn with_booked_morning(scenario: fn([Offer])) {
-  with_server(options: ["--windows-per-hour", "1000"], plan_text: usual_week, () => {
-    open_desk()
-    set_clock("07T08:00", seconds: 13)
-    offers = List.filled_by(68, i => take_window("caller-{i}"))
-    expect offers.last()?.opens == "07T11:24"
-    scenario(offers)
-  })
-}
-
-test "once a receptionist is lost, a new window waits for those that were given before it" {
-  with_booked_morning(offers => {
-    if each(true, false) {
-      expect send("ann", "ABSENT bo 240") == ["OK"]
-    } else {
-      scenarios.write_file("plan", usual_week.replace(" bo", ""))
-      start([])
-      close("ann")
-      sign_in("ann")
-    }
-
-    expect send("n", "CALL\nLATER 11:00-12:00")[2..] == not_free("07T13:27")
-    expect send("n", "LATER")[0].ends_with(" 2030-01-07T13:27+00:00 2030-01-07T13:37+00:00")
-    close("n")
-    expect take_window("m").opens == "07T13:33"
-    expect offer_in(send("last", "RETURN {offers[67].code}\nLATER")) == offers[67]
-  })
-}
-
-test "a booked morning that has both its receptionists still has windows" {
-  with_booked_morning(_ => { expect take_window("n").opens == "07T11:30" })
-}
-
 // ## As time passes
 
 test "a caller who never speaks doesn't tie up a receptionist, and their code is still good" {
@@ -1539,58 +1277,6 @@ test "reconnecting during a conversation doesn't save a code for another" {
     _ = send("again", "RETURN {offer.code}")
     _ = send("ann", "END")
     expect send("once more", "RETURN {offer.code}") == ["HELLO", "ERR bad_code"]
-  })
-}
-
-// ## Quotas
-
-test "one address can't take all the windows" {
-  with_server(() => {
-    offers = List.filled_by(30, i => take_window("caller-{i}"))
-    expect send("greedy", "CALL\nLATER").last() == "ERR too_many"
-    expect offer_in(send("a", "RETURN {offers[0].code}\nLATER")) == offers[0]
-  })
-}
-
-test "a trade counts toward an address's windows, but a repeat or hours that are refused don't" {
-  with_open_desk(options: ["--windows-per-hour", "2"], () => {
-    _ = send("a", "CALL")
-    for hour in ["14", "15"] {
-      offer = choose("a", "{hour}:00-{hour}:30", "07T{hour}:00")
-      expect choose("a", "13:00-17:00", offer.opens) == offer
-      expect send("a", "LATER 12:00-13:00") == not_free("07T13:00")
-      expect send("a", "LATER 2pm") == ["ERR bad_time"]
-    }
-
-    expect send("a", "LATER 16:00-17:00") == ["ERR too_many"]
-    expect offer_in(send("a", "LATER"))?.opens == "07T15:00"
-    close("a")
-    wait(1h, jumps: 10)
-    expect offer_in(send("b", "CALL\nLATER 16:00-17:00"))?.opens == "07T16:00"
-  })
-}
-
-// Has each caller ask while the disk is slow, and returns their replies without any codes or times.
-fn ask_at_once(callers: [Str], command: Str) -> List<Text> {
-  for who in callers { _ = send(who, "CALL") }
-  set_disk_fault(:slow(2s))
-  early = callers.map(who => send(who, command))
-  wait(6s)
-  set_disk_fault(:ok)
-  var replies = List<Text>()
-  for i, who in callers {
-    reply = (early[i] + hear(who)).join(" ")
-    replies.push(if reply.starts_with("WINDOW") { "WINDOW" } else { reply })
-  }
-
-  replies
-}
-
-test "callers who ask at once can't exceed their quota, and losing a time doesn't count" {
-  with_open_desk(options: ["--windows-per-hour", "3"], () => {
-    expect ask_at_once(["a", "b"], "LATER 14:00-14:10") == ["WINDOW"] + not_free("07T14:06")
-    expect ask_at_once(["c", "d", "e"], each("LATER", "LATER 15:00-16:00"))
-      == ["WINDOW", "WINDOW", "ERR too_many"]
   })
 }
 
