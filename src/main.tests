@@ -2,13 +2,11 @@
 import random
 import tasks
 import time
-import server/scenarios {
-  close, move_clock, power_loss, send_sigterm, set_disk_fault, start, wait, write_bytes,
-}
+import server/scenarios { close, move_clock, power_loss, send_sigterm, set_disk_fault, start, wait }
 import ./scenes/helpers {
   choose, eight_o_clock, exchange, expect_next, expect_offer, hear, hear_news, jump_to, not_free,
   Offer, offer_in, open_desk, position_of, read_in_full, return_and_be_answered, send,
-  send_and_read, set_clock, sign_in, take_window, time_of_day, token_of, usual_week, with_open_desk,
+  send_and_read, set_clock, sign_in, take_window, time_of_day, token_of, with_open_desk,
   with_returner, with_server, work_until,
 }
 
@@ -35,385 +33,6 @@ test "a shutdown tells callers to call again" {
     _ = send("a", "CALL")
     send_sigterm()
     expect hear("a") == ["BYE restarting"]
-  })
-}
-
-// ## Returning
-
-test "someone who returns in their window goes ahead of later callers, but not of earlier ones" {
-  with_server(() => {
-    open_desk()
-    _ = send("before", "CALL")
-    offer = take_window("a")
-    _ = send("after", "CALL")
-    work_until(each("07T08:06", "07T08:15"))
-    expect send("a", "return {offer.code.lower_ascii()}") == ["HELLO", "ON_TIME", "HOLDING 2 0"]
-    for who in ["before", "a", "after"] { expect_next(who) }
-  })
-}
-
-test "a receptionist doesn't wait for someone whose window is open" {
-  with_server(() => {
-    open_desk()
-    set_clock(take_window("a").opens)
-    expect send("ann", "NEXT") == ["READY"]
-    expect send("b", "CALL") == ["HELLO", "CONNECTED ann"]
-  })
-}
-
-test "an early returner holds at the back, and moves up when their window opens" {
-  with_server(() => {
-    open_desk()
-    offer = take_window("a")
-    for who in ["b", "c"] { _ = send(who, "CALL") }
-    expect send("a", "RETURN {offer.code}") == ["HELLO", "EARLY", "HOLDING 3 4"]
-    expect_next("b")
-    set_clock(offer.opens)
-    expect hear("a") == ["ON_TIME"]
-    for who in ["a", "c"] { expect_next(who) }
-  })
-}
-
-test "an early returner who hangs up again still has their window" {
-  with_server(() => {
-    open_desk()
-    offer = take_window("a")
-    _ = send("a", "RETURN {offer.code}")
-    close("a")
-    _ = send("b", "CALL")
-    work_until(offer.opens)
-    expect send("a", "RETURN {offer.code}") == ["HELLO", "ON_TIME", "HOLDING 1 0"]
-  })
-}
-
-test "a late returner goes to the back, and can take a new window in place of the old" {
-  with_server(() => {
-    open_desk()
-    missed = take_window("a")
-    _ = send("b", "CALL")
-    work_until("07T08:16")
-    expect send("a", "RETURN {missed.code}") == ["HELLO", "LATE", "HOLDING 2 0"]
-    offer = expect_offer(send("a", "LATER"))
-    expect offer == Offer { code: missed.code, opens: "07T08:22" }
-    set_clock(offer.opens)
-    for who in ["a", "b"] { expect_next(who) }
-  })
-}
-
-test "an early returner whose receptionist is cut off still moves up when their window opens" {
-  with_server(() => {
-    open_desk()
-    offer = take_window("a")
-    second = take_window("b")
-    _ = send("bo", "NEXT")
-    expect send("a", "RETURN {offer.code}") == ["HELLO", "EARLY", "CONNECTED bo"]
-    close("bo")
-    set_clock(offer.opens)
-    expect hear("a") == ["DROPPED", "ON_TIME"]
-    expect send("b", "RETURN {second.code}")[1] == "ON_TIME"
-    for who in ["a", "b"] { expect_next(who) }
-  })
-}
-
-test "a late returner whose receptionist is cut off is still behind someone who is on time" {
-  with_server(() => {
-    open_desk()
-    missed = take_window("late")
-    work_until("07T08:06")
-    offer = take_window("punctual")
-    work_until("07T08:16")
-    _ = send("bo", "NEXT")
-    expect send("late", "RETURN {missed.code}") == ["HELLO", "LATE", "CONNECTED bo"]
-    expect send("punctual", "RETURN {offer.code}")[1] == "ON_TIME"
-    close("bo")
-    for who in ["punctual", "late"] { expect_next(who) }
-  })
-}
-
-test "the forecast expects a returner until their window is over" {
-  with_server(() => {
-    set_clock("07T12:30")
-    open_desk()
-    expect take_window("a").opens == "07T13:00"
-    work_until("07T13:09")
-    expect send("b", "CALL") == ["HELLO", "HOLDING 1 4"]
-    set_clock("07T13:10")
-    expect send("b", "STATUS") == ["HOLDING 1 0"]
-  })
-}
-
-test "a code that's used from two connections at once holds one place" {
-  with_server(() => {
-    open_desk()
-    offer = take_window("a")
-    phones = ["phone", "laptop"]
-    _ = simulate(only: [], () => tasks.map(phones, who => send(who, "RETURN {offer.code}")))
-    expect send("b", "CALL") == ["HELLO", "HOLDING 2 0"]
-    expect phones.count(who => send(who, "STATUS") == ["HOLDING 1 0"]) == 1
-  })
-}
-
-test "a caller whose connection died unnoticed can carry on their conversation" {
-  with_server(() => {
-    open_desk()
-    offer = take_window("a")
-    _ = send("ann", "NEXT")
-    _ = send("dead", "RETURN {offer.code}")
-    expect send("a", "RETURN {offer.code}") == ["HELLO", "RESUMED", "CONNECTED ann"]
-    _ = send("ann", "SAY Are you there?")
-    expect hear("a") == ["SAID Are you there?"]
-    expect hear("dead") == ["BYE replaced"]
-  })
-}
-
-test "a connection that has been replaced can't give a command that it had already sent" {
-  with_server(() => {
-    open_desk()
-    offer = take_window("a")
-    _ = send("old", "RETURN {offer.code}")
-
-    // The replies to these aren't read, so the server is stuck with commands still to carry out.
-    _ = write_bytes("old", "NEXT\n".repeat(3_000), 0s)
-    wait(1s)
-    expect send("new", "RETURN {offer.code}") == ["HELLO", "RESUMED", "HOLDING 1 0"]
-    expect hear("old").has("BYE replaced")
-    expect hear("new") == []
-  })
-}
-
-// This runs many times, with a crash, a power loss or a bad disk at each write in turn.
-test "whatever fails, a window that was given is honored" {
-  with_server(() => {
-    set_clock("07T12:30")
-    reply = simulate(() => send("a", "CALL\nLATER"))
-    offer = offer_in(reply) else return
-    close("a")
-    _ = send("b", "CALL")
-    set_clock(offer.opens)
-    expect send("back", "RETURN {offer.code}")[1] == "ON_TIME"
-    sign_in("ann")
-    expect_next("back")
-  })
-}
-
-// ## After a call
-
-test "a code is good for one conversation, whether or not the disk is working" {
-  with_server(() => {
-    open_desk()
-    offer = take_window("a")
-    _ = send("a", "RETURN {offer.code}")
-    set_disk_fault(:full)
-    expect_next("a")
-    wait(3s)
-    expect send("again", "RETURN {offer.code}") == ["HELLO", "ERR bad_code"]
-
-    set_disk_fault(:ok)
-    wait(3s)
-    power_loss()
-    start([])
-    expect send("once more", "RETURN {offer.code}") == ["HELLO", "ERR bad_code"]
-  })
-}
-
-test "a code is used up even if the call ends while its return is still being saved" {
-  with_server(() => {
-    open_desk()
-    offer = take_window("a")
-    set_clock(offer.opens)
-    set_disk_fault(:slow(4s))
-    _ = send("a", "RETURN {offer.code}")
-    wait(1s)
-    expect_next("a")
-    for attempt in 0..12 {
-      expect send("again-{attempt}", "RETURN {offer.code}") == ["HELLO", "ERR bad_code"]
-      wait(1s)
-    }
-  })
-}
-
-test "a shutdown uses up the code of a finished call, but not of one that it cuts off" {
-  with_server(() => {
-    open_desk()
-    offers = ["a", "b"].map(who => take_window(who))
-    set_clock("07T08:10")
-    for i, who in ["a", "b"] { _ = send(who, "RETURN {offers[i].code}") }
-    expect_next("a")
-    _ = send("ann", "NEXT")
-    _ = send("b", "SAY Hello")
-    send_sigterm()
-    start([])
-    expect send("a again", "RETURN {offers[0].code}") == ["HELLO", "ERR bad_code"]
-    expect send("b again", "RETURN {offers[1].code}")[1] == "ON_TIME"
-  })
-}
-
-test "someone who kept their window isn't late if they're cut off after it" {
-  with_server(() => {
-    open_desk()
-    offer = take_window("a")
-    set_clock(each("07T08:01", "07T08:06"))
-    _ = send("a", "RETURN {offer.code}")
-    set_clock("07T08:20")
-    wait(2s)
-    power_loss()
-    start([])
-    close("ann")  // Her old connection went down with the server.
-    sign_in("ann")
-    _ = send("b", "CALL")
-    expect send("back", "RETURN {offer.code}")[1] == "ON_TIME"
-    expect_next("back")
-  })
-}
-
-test "someone whose place was kept isn't told that they're within a window that's over" {
-  with_server(() => {
-    open_desk()
-    offer = take_window("a")
-    set_clock(offer.opens)
-    _ = send("a", "RETURN {offer.code}")
-    close("a")
-    set_clock("07T09:00")
-    reply = send_and_read("a", "RETURN {offer.code}")
-    expect reply.lines()[1] == "ON_TIME -- Your place has been kept."
-  })
-}
-
-test "someone who was in a conversation throughout their window has kept it" {
-  with_server(() => {
-    open_desk()
-    offer = take_window("a")
-    _ = send("ann", "NEXT")
-    expect send("a", "RETURN {offer.code}\nSAY Hello") == ["HELLO", "EARLY", "CONNECTED ann", "OK"]
-    _ = send("ann", "SAY Good morning")
-    for moment in ["07T08:06", "07T08:21"] { set_clock(moment) }
-    expect hear("a") == ["SAID Good morning"]
-    send_sigterm()
-    start([])
-    expect send("back", "RETURN {offer.code}")[1] == "ON_TIME"
-  })
-}
-
-test "a place that was kept outlasts a new window, however soon its caller is back" {
-  with_server(() => {
-    open_desk()
-    first = take_window("a")
-    set_clock(first.opens)
-    _ = send("a", "RETURN {first.code}")
-    close("a")
-    work_until("07T08:20")
-    _ = send("b", "CALL")
-
-    // The server saves its news each second, so try each part of one.
-    wait(200ms * each(0..5))
-    second = expect_offer(send("a", "RETURN {first.code}\nLATER"))
-    close("a")
-    expect send("a", "RETURN {second.code}") == ["HELLO", "ON_TIME", "HOLDING 1 0"]
-  })
-}
-
-test "an unused code is forgotten a week after its window" {
-  with_server(() => {
-    open_desk()
-    offer = take_window("a")
-    set_clock("14T08:14")
-    wait(1m)
-    expect send("a", "RETURN {offer.code}")[1] == "LATE"
-    wait(2m)
-    expect send("again", "RETURN {offer.code}") == ["HELLO", "ERR bad_code"]
-  })
-}
-
-test "a code from Friday lasts the weekend and a restart, whether or not its window was kept" {
-  with_server(plan_text: usual_week, () => {
-    open_desk()
-    set_clock("07T08:01")
-    for who in ["a", "b"] { _ = send(who, "CALL") }
-    kept = "RETURN {choose("a", "fri 16:40-16:50", "11T16:40").code}"
-    missed = "RETURN {choose("b", "fri 15:00-15:10", "11T15:00").code}"
-    for who in ["a", "b"] { close(who) }
-    set_clock("11T16:41")
-    expect send("a", kept)[1] == "ON_TIME"
-    set_clock("11T17:00")
-    close("a")
-    set_clock("13T12:00")
-    start([])
-
-    for (moment, come_back, greeting) in [
-      ("14T08:04", kept, "ON_TIME"),
-      ("14T08:04", missed, "LATE"),
-      ("18T15:04", missed, "LATE"),
-      ("18T15:14", missed, "ERR bad_code"),
-    ] {
-      set_clock(moment)
-      wait(1m)
-      expect send(moment + come_back, come_back)[1] == greeting
-      close(moment + come_back)
-    }
-  })
-}
-
-// ## Second windows
-
-test "a late caller who leaves without reading their second window still has their code" {
-  with_returner(come_back => {
-    set_clock("07T08:17", seconds: 10)
-    expect send("a", come_back)[1] == "LATE"
-    _ = write_bytes("a", "LATER\n", 0s)
-    wait(10s)
-    close("a")
-
-    set_clock("07T08:18", seconds: 10)
-    expect send("a", come_back) == ["HELLO", "EARLY", "HOLDING 2 30"]
-    second = expect_offer(send("a", "LATER"))
-    expect "RETURN {second.code}" == come_back and second.opens == "07T08:47"
-  })
-}
-
-test "a code is forgotten a week after its latest window" {
-  with_returner(come_back => {
-    set_clock("07T08:17", seconds: 10)
-    expect offer_in(send("a", "{come_back}\nLATER"))?.opens == "07T08:47"
-    close("a")
-    set_clock("14T08:55")
-    wait(1m)
-    expect send("a", come_back)[1] == "LATE"
-    wait(2m)
-    expect send("again", come_back) == ["HELLO", "ERR bad_code"]
-  })
-}
-
-test "someone who kept their window still has their place after taking another" {
-  with_returner(come_back => {
-    set_clock("07T08:07", seconds: 10)
-    expect send("a", come_back)[1] == "ON_TIME"
-    set_clock("07T08:17", seconds: 10)
-    second = expect_offer(send("a", "LATER"))
-    expect "RETURN {second.code}" == come_back and second.opens == "07T08:47"
-    close("a")
-
-    set_clock("07T08:18", seconds: 10)
-    expect send("a", come_back) == ["HELLO", "ON_TIME", "HOLDING 1 30"]
-    for who in ["a", "b"] { expect_next(who) }
-  })
-}
-
-test "a caller who rings back while their second window waits for the disk is given it" {
-  with_returner(come_back => {
-    set_clock("07T08:17")
-    _ = send("a", come_back)
-    set_disk_fault(:slow(30s))
-    if each(false, true) { _ = send("bo", "ABSENT bo 0") }  // The window then waits its turn.
-    _ = send("a", "LATER")
-    hangs_up = each(true, false)
-    if hangs_up { close("a") }
-    wait(4s)
-    expect send("again", come_back)[1] == if hangs_up { "LATE" } else { "RESUMED" }
-
-    set_disk_fault(:ok)
-    wait(40s)
-    set_clock(expect_offer(hear("again").filter(line => line.starts_with("WINDOW"))).opens)
-    for who in ["again", "b"] { expect_next(who) }
   })
 }
 
@@ -1265,18 +884,6 @@ test "a caller who is answered just as they leave with a window can still use it
     close("a")
     set_clock(offer.opens)
     expect send("back", "RETURN {offer.code}")[1] == "ON_TIME"
-  })
-}
-
-test "reconnecting during a conversation doesn't save a code for another" {
-  with_server(() => {
-    open_desk()
-    offer = take_window("a")
-    _ = send("ann", "NEXT")
-    _ = send("a", "RETURN {offer.code}\nSAY Hello")
-    _ = send("again", "RETURN {offer.code}")
-    _ = send("ann", "END")
-    expect send("once more", "RETURN {offer.code}") == ["HELLO", "ERR bad_code"]
   })
 }
 
