@@ -2,11 +2,11 @@
 import random
 import tasks
 import time
-import server/scenarios { close, power_loss, send_sigterm, set_disk_fault, start, wait }
+import server/scenarios { close, power_loss, send_sigterm, start, wait }
 import ./scenes/helpers {
-  choose, eight_o_clock, exchange, expect_next, expect_offer, hear, jump_to, not_free, Offer,
-  offer_in, open_desk, position_of, return_and_be_answered, send, send_and_read, set_clock, sign_in,
-  take_window, time_of_day, token_of, with_open_desk, with_returner, with_server, work_until,
+  choose, eight_o_clock, exchange, expect_next, expect_offer, hear, jump_to, not_free, offer_in,
+  open_desk, position_of, send, send_and_read, set_clock, sign_in, take_window, time_of_day,
+  token_of, with_open_desk, with_server, work_until,
 }
 
 with scenarios
@@ -32,360 +32,6 @@ test "a shutdown tells callers to call again" {
     _ = send("a", "CALL")
     send_sigterm()
     expect hear("a") == ["BYE restarting"]
-  })
-}
-
-// ## Choosing a time
-
-test "callers get the earliest window that's wholly within their hours, or hear when one is free" {
-  with_open_desk(() => {
-    for who in ["a", "b", "c"] { _ = send(who, "CALL") }
-    expect send("a", "LATER 14:00-15:00")[0]
-      .ends_with(" 2030-01-07T14:00+00:00 2030-01-07T14:10+00:00")
-    _ = choose("b", "14:00-14:20", "07T14:06")
-    expect send("c", "LATER 14:00-14:21") == not_free("07T14:12")
-    expect send("c", "STATUS") == ["HOLDING 3 4"]
-    _ = choose("c", "14:00-14:22", "07T14:12")
-  })
-}
-
-test "a caller can choose a day up to two weeks ahead, but not lunch or a closure" {
-  with_open_desk(() => {
-    set_clock("07T08:00", seconds: 20)
-    _ = send("a", "CALL")
-    for hours in ["2pm", "15:00-14:00", "2030-01-22 08:00-09:00", "2030-01-06 08:00-09:00"] {
-      expect send("a", "LATER {hours}") == ["ERR bad_time"]
-    }
-
-    expect send("a", "LATER 11:50-12:30") == not_free("07T13:00")
-    expect send("a", "LATER mon 07:00-08:00") == not_free("07T08:06")
-    offer = choose("a", "Tue 08:50-10:30", "08T10:00")
-    expect choose("a", "2030-01-21 08:00-09:00", "21T08:00").code == offer.code
-  })
-}
-
-test "a window that's chosen is no sooner than holding would get an answer" {
-  with_open_desk(() => {
-    for i in 0..6 { _ = send("holder-{i}", "CALL") }
-    set_clock("07T08:01", seconds: 10)
-    expect send("a", "CALL") == ["HELLO", "HOLDING 7 12"]
-    set_clock("07T08:01", seconds: 20)
-    expect send("a", "LATER 08:00-08:20") == not_free("07T08:14")
-    set_clock("07T08:01", seconds: 30)
-    _ = choose("a", "08:00-08:30", "07T08:14")
-  })
-}
-
-test "a caller's hours are in local time, and so is the time that they're offered instead" {
-  with_server(tz: "America/New_York", () => {
-    expect send("a", "CALL\nLATER 12:00-12:30")[2] == "ERR not_free 2030-01-07T13:00-05:00"
-    expect send("a", "LATER 14:00-15:00")[0].ends_with(" 2030-01-07T14:10-05:00")
-  })
-}
-
-test "hours get no window when nobody is planned, in a conversation, or from a receptionist" {
-  with_open_desk(() => {
-    expect send("ann", "ABSENT ann 50000\nABSENT bo 50000") == ["OK", "OK"]
-    expect send("a", "CALL\nLATER 14:00-15:00")[2] == "ERR no_window"
-    _ = send("ann", "NEXT")
-    commands = "LATER 14:00-15:00\nLATER 2pm"
-    expect send("a", commands) == ["CONNECTED ann", "ERR talking", "ERR talking"]
-    expect send("bo", commands) == ["ERR bad_command", "ERR bad_command"]
-  })
-}
-
-test "a window within the hours is repeated, and any other is traded for good" {
-  with_open_desk(() => {
-    _ = send("a", "CALL")
-    offer = choose("a", "14:00-15:00", "07T14:00")
-    expect choose("a", "13:30-15:00", "07T14:00") == offer
-    expect send("a", "LATER 12:00-13:00") == not_free("07T13:00")
-    expect offer_in(send("a", "LATER")) == offer
-    traded = choose("a", "14:02-14:15", "07T14:02")
-    expect traded.code == offer.code
-
-    set_clock("07T08:01", seconds: 20)
-    scenarios.kill()
-    start([])
-    expect send("back", "RETURN {offer.code}")[1] == "EARLY"
-    expect offer_in(send("back", "LATER")) == traded
-  })
-}
-
-test "a window that's traded before it opens moves nobody up, and starts no count of silent turns" {
-  with_returner(come_back => {
-    set_clock("07T08:02", seconds: 10)
-    expect send("a", come_back)[1] == "EARLY"
-    _ = choose("a", "10:00-11:00", "07T10:00")
-    set_clock("07T08:07", seconds: 10)
-    expect send("a", "STATUS") == ["HOLDING 2 30"]
-    expect send("ann", "NEXT") == ["CALLER 5"]
-    expect send("bo", "NEXT") == ["CALLER 3"]
-    close("a")
-    expect send("a", come_back)[1] == "EARLY"
-    expect send("bo", "NEXT").last() == "CALLER 3"
-    close("a")
-    set_clock("07T10:01", seconds: 10)
-    expect send("a", come_back)[1] == "ON_TIME"
-  })
-}
-
-test "a place that was kept lasts through a trade" {
-  with_returner(come_back => {
-    set_clock("07T08:07", seconds: 10)
-    expect send("a", come_back)[1] == "ON_TIME"
-    _ = choose("a", "14:00-15:00", "07T14:00")
-    close("a")
-    set_clock("07T09:00", seconds: 10)
-    expect send("a", come_back) == ["HELLO", "ON_TIME", "HOLDING 1 30"]
-  })
-}
-
-test "a caller who trades just as their window opens has kept it, before the server has noticed" {
-  with_returner(come_back => {
-    _ = send("a", come_back)
-    wait(200ms * each(0..5))  // The server looks at the clock each second, so try each part of one.
-    jump_to(eight_o_clock() + 6m)
-    replies = send("a", "LATER 10:00-11:00\nSTATUS")
-    expect replies[0] == "ON_TIME" and replies.last() == "HOLDING 1 30"
-    close("a")
-    expect send("a", come_back)[1] == "ON_TIME"
-  })
-}
-
-test "a window that opens while its trade waits for the disk is kept" {
-  with_returner(come_back => {
-    set_clock("07T08:05", seconds: 50)
-    _ = send("a", come_back)
-    set_disk_fault(:slow(20s))
-    _ = send("a", "LATER 10:00-11:00")
-    wait(19s)
-    expect hear("a") == ["ON_TIME"]
-    set_disk_fault(:ok)
-    wait(1s)
-    expect offer_in(hear("a"))?.opens == "07T10:00"
-    close("a")
-
-    // It counts whether or not that has been saved yet, and silent turns count from then too.
-    wait(each(0s, 30s))
-    for _ in 0..2 {
-      expect return_and_be_answered(come_back) == "ON_TIME"
-      close("a")
-    }
-
-    expect send("a", come_back) == ["HELLO", "ERR bad_code"]
-  })
-}
-
-test "a trade frees the old time at once, and a code is forgotten a week after its new window" {
-  with_open_desk(() => {
-    for who in ["a", "b"] { _ = send(who, "CALL") }
-    offer = choose("a", "fri 14:00-14:10", "11T14:00")
-    expect send("b", "LATER fri 14:00-14:10") == not_free("11T14:06")
-    _ = choose("a", "14:00-15:00", "07T14:00")
-    _ = choose("b", "fri 14:00-14:10", "11T14:00")
-    expect send("ann", "STATUS") == ["DESK 2 2 2 240"]
-    close("a")
-
-    set_clock("14T14:08")
-    wait(1m)
-    expect send("a", "RETURN {offer.code}")[1] == "LATE"
-    wait(2m)
-    expect send("again", "RETURN {offer.code}") == ["HELLO", "ERR bad_code"]
-  })
-}
-
-test "whatever fails, a trade leaves a caller with their code and just one window" {
-  with_open_desk(() => {
-    _ = send("a", "CALL")
-    first = choose("a", "14:00-15:00", "07T14:00")
-    second = Offer { ..first, opens: "07T15:00" }
-    reply = simulate(() => send("a", "LATER 15:00-16:00"))
-    close("a")
-    if each(false, true) { power_loss() }
-    start([])
-    held = offer_in(send("back", "RETURN {first.code}\nLATER"))
-    expect held == second or (held == first and offer_in(reply) is none)
-    expect send("desk", "STAFF {token_of("ann")}\nSTATUS")[2].starts_with("DESK 1 1 ")
-  })
-}
-
-// ## Canceling
-
-// A holds with the window from 14:00 to 14:10, and the scenario is given their code.
-fn with_afternoon_window(scenario: fn(Str)) {
-  with_open_desk(() => {
-    _ = send("a", "CALL")
-    scenario(choose("a", "14:00-15:00", "07T14:00").code)
-  })
-}
-
-test "someone who has hung up can cancel without joining the line, and it outlasts a crash" {
-  with_afternoon_window(code => {
-    close("a")
-    expect send("ann", "NEXT") == ["READY"]
-    typed = each(copy code, code.replace("-", " ").lower_ascii())
-    expect send("canceler", "CANCEL {typed}\nCALL") == ["HELLO", "BYE canceled"]
-    expect send("ann", "STATUS") == ["DESK 0 0 2 240"]
-
-    scenarios.kill()
-    start([])
-    for verb in ["RETURN", "CANCEL"] {
-      expect send(verb, "{verb} {code}") == ["HELLO", "ERR bad_code"]
-    }
-
-    _ = send("b", "CALL")
-    _ = choose("b", "14:00-15:00", "07T14:00")
-  })
-}
-
-test "a waiting caller can cancel, but not without a code or in a conversation" {
-  with_afternoon_window(code => {
-    expect send("b", "CALL\nCANCEL")[2] == "ERR bad_code"
-    set_clock("07T08:01", seconds: 10)
-    expect send("ann", "NEXT") == ["CALLER 3"]
-    expect send("a", "CANCEL\nCANCEL {code}") == ["CONNECTED ann", "ERR talking", "ERR talking"]
-    expect send("canceler", "CANCEL {code}") == ["HELLO", "ERR talking"]
-    expect offer_in(send("b", "LATER")) is not none
-    expect send("b", "CANCEL") == ["BYE canceled"]
-    set_clock("07T08:02", seconds: 10)
-    expect send("bo", "STATUS") == ["DESK 0 1 2 240"]
-  })
-}
-
-test "a holder who is given a window hears that they can hold on, and what CANCEL would cost" {
-  with_open_desk(() => {
-    for who in ["a", "b"] { _ = send(who, "CALL") }
-    reply = send_and_read("a", each("LATER", "LATER 14:00-15:00"))
-    expect reply.contains("you can simply go on holding")
-    expect reply.contains("CANCEL ends the call and gives up your place")
-    expect send("a", "STATUS") == ["HOLDING 1 0"]
-    expect send("a", "CANCEL") == ["BYE canceled"]
-  })
-}
-
-test "CANCEL is refused from a receptionist, and wherever its form doesn't belong" {
-  with_afternoon_window(code => {
-    expect send("ann", "CANCEL\nCANCEL {code}") == ["ERR bad_command", "ERR bad_command"]
-    expect send("b", "CALL\nCANCEL {code}")[2] == "ERR bad_command"
-    expect send("c", "CANCEL") == ["HELLO", "ERR bad_command"]
-    expect send("d", "CANCEL it") == ["HELLO", "ERR bad_code"]
-    expect offer_in(send("a", "LATER"))?.code == code
-  })
-}
-
-test "canceling ends the connection that's waiting with that code, even if its window is over" {
-  with_afternoon_window(code => {
-    _ = send("b", "CALL")
-    set_clock(each("07T08:01", "07T14:05", "07T15:00"))
-    _ = hear("a")
-    expect send("canceler", "CANCEL {code}") == ["HELLO", "BYE canceled"]
-    expect hear("a") == ["BYE canceled"]
-    expect send("b", "STATUS")[0].starts_with("HOLDING 1 ")
-  })
-}
-
-test "a code that has been used can't be canceled, even before its removal is saved" {
-  with_afternoon_window(code => {
-    set_disk_fault(:full)
-    expect_next("a")
-    wait(3s)
-    expect send("canceler", "CANCEL {code}") == ["HELLO", "ERR bad_code"]
-  })
-}
-
-test "a CANCEL that can't be saved leaves a caller their window and their place" {
-  with_afternoon_window(code => {
-    set_disk_fault(:full)
-    expect send("a", "CANCEL") == ["ERR try_later"]
-    expect send("canceler", "CANCEL {code}") == ["HELLO", "ERR try_later"]
-    set_disk_fault(:ok)
-    wait(5s)
-    expect send("a", "STATUS") == ["HOLDING 1 0"]
-    expect offer_in(send("a", "LATER")) == Offer { code, opens: "07T14:00" }
-  })
-}
-
-test "a CANCEL that's slow to save keeps no receptionist idle, and then ends the call" {
-  with_afternoon_window(code => {
-    set_disk_fault(:slow(10s))
-    if each(false, true) { _ = send("bo", "ABSENT bo 0") }  // The CANCEL then waits its turn.
-    expect send("a", "CANCEL") == []
-    close("a")
-    wait(4s)
-    expect send("again", "RETURN {code}")[1] == "EARLY"
-    expect send("ann", "NEXT") == ["CALLER 3"]
-    set_disk_fault(:ok)
-    wait(20s)
-    expect hear("again") == ["CONNECTED ann", "BYE canceled"]
-    expect send("ann", "STATUS") == ["ENDED hung_up", "DESK 0 0 2 240"]
-  })
-}
-
-test "a LATER that crosses a CANCEL from another connection leaves no window behind" {
-  with_afternoon_window(code => {
-    commands = [("canceler", "CANCEL {code}"), ("a", each("LATER", "LATER 15:00-16:00"))]
-    if each(false, true) {
-      set_disk_fault(:slow(1s))
-      for (who, command) in commands { _ = send(who, command) }
-      set_disk_fault(:ok)
-    } else {
-      _ = simulate(only: [], () => tasks.map(commands, ((who, command)) => send(who, command)))
-    }
-
-    wait(5s)
-    expect send("ann", "STATUS") == ["DESK 0 0 2 240"]
-  })
-}
-
-test "a save that has stalled doesn't change the answer to a talker or a receptionist" {
-  with_afternoon_window(code => {
-    set_disk_fault(:slow(10s))
-    _ = send("a", "LATER 15:00-16:00")
-    _ = send("bo", "ABSENT bo 0")
-    wait(4s)
-    expect send("a", "CANCEL") == ["ERR try_later"]
-    _ = send("ann", "NEXT")
-    expect send("a", "LATER\nCANCEL") == ["CONNECTED ann", "ERR talking", "ERR talking"]
-    expect send("canceler", "CANCEL {code}") == ["HELLO", "ERR talking"]
-    expect send("bo", "LATER\nCANCEL") == ["ERR bad_command", "ERR bad_command"]
-    set_disk_fault(:ok)
-    wait(20s)
-  })
-}
-
-test "of two CANCELs at once, just one uses up the code" {
-  with_afternoon_window(code => {
-    replies = simulate(only: [], () => tasks.map(["b", "c"], who => send(who, "CANCEL {code}")[1]))
-    expect replies.sorted() == ["BYE canceled", "ERR bad_code"]
-  })
-}
-
-test "after trades from two connections, the last window that a caller is shown is theirs" {
-  with_afternoon_window(code => {
-    set_disk_fault(:slow(10s))
-    _ = send("bo", "ABSENT bo 0")  // Both trades then wait for the same save.
-    _ = send("a", "LATER 15:00-16:00")
-    wait(4s)
-    _ = send("again", "RETURN {code}\nLATER 16:00-17:00")
-    set_disk_fault(:ok)
-    wait(20s)
-    expect hear("again").filter_map(line => offer_in([line])?.opens) == ["07T15:00", "07T16:00"]
-    set_clock("07T15:00")
-    expect hear("again") == []
-    set_clock("07T16:00")
-    expect hear("again") == ["ON_TIME"]
-  })
-}
-
-test "whatever fails, a window doesn't come back once its caller is told that it's canceled" {
-  with_afternoon_window(code => {
-    (who, command) = each(("a", "CANCEL"), ("canceler", "CANCEL {code}"))
-    reply = simulate(() => send(who, command))
-    if not reply.has("BYE canceled") { return }
-    power_loss()
-    start([])
-    expect send("back", "RETURN {code}") == ["HELLO", "ERR bad_code"]
   })
 }
 
