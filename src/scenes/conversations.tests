@@ -1,7 +1,10 @@
 // Putting a caller through to a receptionist, and passing on what they say.
 import tasks
 import server/scenarios { close }
-import ./helpers { exchange, hear, open_desk, send, sign_in, token_of, with_server }
+import ./helpers {
+  exchange, hear, open_desk, send, set_clock, sign_in, token_of, usual_week, with_open_desk,
+  with_server,
+}
 
 with scenarios
 
@@ -101,5 +104,20 @@ test "someone who is partway through a line still hears their notices, however l
 
     // The end of a line that's too long isn't taken for a command.
     expect send("a", "QUIT\nSAY Sorry") == [if size == 5 { "OK" } else { "ERR too_long" }, "OK"]
+  })
+}
+
+test "a receptionist who has no shift can take a call, which counts against the planned shifts" {
+  with_open_desk(plan_text: usual_week, () => {
+    set_clock("07T13:30", seconds: 8)
+    expect send("ann", "PAUSE") == ["OK"]
+    _ = send("a", "CALL")
+    set_clock("07T13:30", seconds: 18)
+    expect send("bo", "NEXT") == ["CALLER 3"]
+    set_clock("07T13:30", seconds: 28)
+    expect send("b", "CALL") == ["HELLO", "HOLDING 1 4"]
+    expect send("ann", "STATUS") == ["DESK 1 0 1 240"]
+    expect send("ann", "NEXT") == ["CALLER 5"]
+    expect hear("b") == ["CONNECTED ann"]
   })
 }

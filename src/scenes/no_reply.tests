@@ -1,8 +1,8 @@
 // Calls in which the receptionist never speaks.
 import server/scenarios { close, move_clock, wait }
 import ./helpers {
-  hear, hear_news, position_of, read_in_full, return_and_be_answered, send, set_clock, token_of,
-  with_open_desk, with_returner,
+  hear, hear_news, position_of, read_in_full, return_and_be_answered, send, set_clock, take_window,
+  token_of, usual_week, with_open_desk, with_returner,
 }
 
 with scenarios
@@ -109,5 +109,42 @@ test "whatever else happens, a receptionist who never speaks holds a caller for 
       expect send("bo", "NEXT").last() == "CALLER 3"
       close("back")
     }
+  })
+}
+
+test "two callers who get no reply go back in their old order, whichever spoke first" {
+  with_open_desk(plan_text: usual_week, () => {
+    for who in ["a", "b", "c"] { _ = send(who, "CALL") }
+    for name in ["ann", "bo"] { _ = send(name, "NEXT") }
+    set_clock("07T08:01", seconds: 8)
+    expect send("b", "SAY Hello") == ["CONNECTED bo", "OK"]
+    set_clock("07T08:01", seconds: 13)
+    expect send("a", "SAY Hello") == ["CONNECTED ann", "OK"]
+
+    wait(127s)
+    for who in ["a", "b"] { expect hear_news(who) == ["DROPPED"] }
+    for name in ["ann", "bo"] { expect hear(name) == ["SAID Hello", "ENDED unanswered"] }
+    expect ["a", "b", "c"].map(who => send(who, "STATUS").last() else "")
+      == ["HOLDING 1 0", "HOLDING 2 0", "HOLDING 3 4"]
+  })
+}
+
+test "a caller who speaks, and hangs up before any reply, has used up their code" {
+  with_open_desk(plan_text: usual_week, () => {
+    set_clock("07T08:00", seconds: 28)
+    offer = take_window("a")
+    expect offer.opens == "07T08:06"
+    set_clock("07T08:06", seconds: 8)
+    expect send("a", "RETURN {offer.code}")[1] == "ON_TIME"
+    set_clock("07T08:06", seconds: 18)
+    expect send("ann", "NEXT") == ["CALLER 3"]
+    expect send("a", "SAY Hello") == ["CONNECTED ann", "OK"]
+
+    set_clock("07T08:07", seconds: 28)
+    close("a")
+    expect hear("ann") == ["SAID Hello", "ENDED hung_up"]
+    expect send("a", "RETURN {offer.code}") == ["HELLO", "ERR bad_code"]
+    set_clock("07T08:07", seconds: 48)
+    expect send("ann", "STATUS") == ["DESK 0 0 1 231"]
   })
 }

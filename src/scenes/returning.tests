@@ -1,9 +1,9 @@
 // Coming back with a code, whether early, on time or late.
 import tasks
-import server/scenarios { close, wait, write_bytes }
+import server/scenarios { close, start, wait, write_bytes }
 import ./helpers {
-  expect_next, expect_offer, hear, Offer, offer_in, open_desk, send, set_clock, sign_in,
-  take_window, with_server, work_until,
+  choose, expect_next, expect_offer, hear, Offer, offer_in, open_desk, send, set_clock, sign_in,
+  take_window, usual_week, with_open_desk, with_server, work_until,
 }
 
 with scenarios
@@ -161,5 +161,25 @@ test "whatever fails, a window that was given is honored" {
     expect send("back", "RETURN {offer.code}")[1] == "ON_TIME"
     sign_in("ann")
     expect_next("back")
+  })
+}
+
+test "a window stands when a later plan closes the desk, and its caller holds in their place" {
+  with_open_desk(plan_text: usual_week, () => {
+    _ = send("a", "CALL")
+    offer = choose("a", "14:00-15:00", "07T14:00")
+    close("a")
+    set_clock("07T09:00")
+    scenarios.write_file("plan", "{usual_week}\nclosed 2030-01-07 13:00-15:00")
+    start([])
+
+    set_clock("07T13:30", seconds: 8)
+    expect send("b", "CALL") == ["HELLO", "CLOSED 1 94"]
+    set_clock("07T14:01", seconds: 8)
+    expect send("a", "RETURN {offer.code}") == ["HELLO", "ON_TIME", "CLOSED 1 59"]
+    expect send("a", "LATER")
+      == ["WINDOW {offer.code} 2030-01-07T14:00+00:00 2030-01-07T14:10+00:00"]
+    set_clock("07T14:01", seconds: 28)
+    expect send("b", "STATUS") == ["CLOSED 2 63"]
   })
 }

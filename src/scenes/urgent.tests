@@ -3,7 +3,7 @@ import tasks
 import server/scenarios { close, power_loss, start }
 import ./helpers {
   choose, expect_next, expect_offer, hear, not_free, offer_in, send, send_and_read, set_clock,
-  sign_in, take_window, token_of, with_open_desk, work_until,
+  sign_in, take_window, token_of, usual_week, with_open_desk, work_until,
 }
 
 with scenarios
@@ -216,5 +216,26 @@ test "an urgent early returner is still urgent once their window opens" {
     work_until(offer.opens)
     expect send("a", "STATUS") == ["ON_TIME", "HOLDING 1 0"]
     expect send("ann", "NEXT") == ["CALLER 5 urgent"]
+  })
+}
+
+test "the forecast knows that an early returner will still be urgent when their window opens" {
+  with_open_desk(plan_text: usual_week, () => {
+    set_clock("07T08:00", seconds: 23)
+    missed = take_window("u")
+    expect missed.opens == "07T08:06"
+    set_clock("07T12:30", seconds: 13)
+    offer = take_window("a")
+    expect offer.opens == "07T13:00"
+
+    expect send("u", "RETURN {missed.code}")[1] == "LATE"
+    expect send("u", "URGENT") == ["CLOSED 1 30"]
+    expect send("a", "RETURN {offer.code}")[1] == "EARLY"
+    expect send("a", "URGENT") == ["CLOSED 2 30"]
+    expect send("u", "STATUS") == ["CLOSED 1 34"]
+
+    set_clock("07T13:00", seconds: 8)
+    expect send("ann", "NEXT") == ["CALLER 5 urgent"]
+    expect hear("a").last() == "CONNECTED ann"
   })
 }
