@@ -9,6 +9,7 @@ import ./codes { Code }
 import ./commands { AbsenceMinutes, Command }
 import ./diary { database }
 import ./line { Ticket }
+import ./locks
 import ./minutes { Span }
 import ./notices { Notice, Refusal }
 import ./outlook { Outlook }
@@ -16,7 +17,6 @@ import ./plan { Plan }
 import ./quotas { Quota }
 import ./stopwatch
 import ./switchboard { Live, Party, Session, Snapshot, Switchboard }
-import ./turns
 
 pub fn call(max_connections: Int) -> Session {
   shared_state.change(Live, (board, tx) => board.call(edit tx, max_connections))
@@ -238,7 +238,7 @@ fn give_window(staff_plan: Plan, quota: Quota, ticket: Ticket, typed_hours: Text
   now = Clock.now()
   hours = typed_hours.map(text => staff_plan.parse_free_time(text, now) else fail Refusal.bad_time)
 
-  _turn = turns.wait_for(ticket)
+  _lock = locks.wait_for(ticket)
   live = snapshot(staff_plan)
   if not live.line.waiting.any(caller => caller.ticket == ticket) { fail Refusal.talking }
   needs_window = database.state().current_booking(ticket, hours, minutes.of(Clock.now())) is none
@@ -304,7 +304,7 @@ fn cancel(ticket: Ticket, code: Code) {
   }
 
   if is_talking(ticket) { fail Refusal.talking }
-  _turn = turns.wait_for(ticket)
+  _lock = locks.wait_for(ticket)
   if shared_state.read(Live, board => board.cancel_refusal(ticket)) is some(refusal) {
     fail refusal
   }

@@ -20,7 +20,7 @@ pub fn run(staff_plan: Plan) {
   )
 }
 
-// A chore that fails is tried again at its next turn.
+// A chore that fails is tried again after its interval.
 fn repeat<E: Copy + Shown>(interval: Duration, chore: concurrent fn() fails E) {
   while tasks.sleep(interval) is :woke {
     tasks.isolated(chore) catch e { Log.line("a chore failed: {e}") }

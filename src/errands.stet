@@ -25,7 +25,7 @@ pub fn hand_over(session: Session, command: Command) -> Bool {
   true
 }
 
-// Carries out each errand in turn, until it's canceled.
+// Carries out errands one at a time, until it's canceled.
 pub fn run(session: Session, carry_out: fn(Command)) {
   while bell(session).wait_for_item(() => Errand.get()) is :ok(command) {
     carry_out(command)

@@ -104,7 +104,7 @@ fn Waiting.add(edit self, arrival: Arrival) {
   if arrival.is_on_time { @on_time.push(arrival, ranks_higher) }
 }
 
-// This goes in the order of the line's turns, but may return someone who has been answered already.
+// This goes in the line's order, but may return someone who has been answered already.
 fn Waiting.pop(edit self, answered: Map<Ticket, Moment>) -> Arrival? {
   while @urgent.peek() is some(first) and answered.has(first.ticket) { @urgent.pop(ranks_higher) }
   first = @urgent.peek() else return @all.pop(ranks_higher)

@@ -47,28 +47,28 @@ pub fn Caller.is_on_time(self, now: Minute) -> Bool {
   @has_kept_window or @is_due(now)
 }
 
-// The lowest turn is answered first. Turns are compared field by field.
-pub data Turn { is_ordinary: Bool, rank: Int, ticket: Ticket }
+// The caller with the lowest key is answered first. Keys are compared field by field.
+pub data SortKey { is_ordinary: Bool, rank: Int, ticket: Ticket }
 
-Turn is Ordered
+SortKey is Ordered
 
 // Urgent callers go first, but they can't pass someone who is on time and first called before them.
 // That caller goes just ahead of the first of them who would.
-fn Caller.turn(self, urgent: [Caller], now: Minute) -> Turn {
+fn Caller.sort_key(self, urgent: [Caller], now: Minute) -> SortKey {
   proved require every other in urgent { other.is_urgent }
-  claim @has_turn(result, urgent, now)
+  claim @has_key(result, urgent, now)
 
   if @is_urgent {
-    return Turn { is_ordinary: false, rank: @rank(now), ticket: @ticket }
+    return SortKey { is_ordinary: false, rank: @rank(now), ticket: @ticket }
   }
 
   if @is_on_time(now)
       and urgent.filter(other => @ticket < other.ticket).map(other => other.rank(now)).min()
         is some(rank) {
-    return Turn { is_ordinary: false, rank, ticket: @ticket }
+    return SortKey { is_ordinary: false, rank, ticket: @ticket }
   }
 
-  Turn { is_ordinary: true, rank: @rank(now), ticket: @ticket }
+  SortKey { is_ordinary: true, rank: @rank(now), ticket: @ticket }
 }
 
 // This caller can't be passed by `other`, who would like to.
@@ -76,32 +76,30 @@ spec fn Caller.blocks(self, other: Caller, now: Minute) -> Bool {
   other.is_urgent and not @is_urgent and @is_on_time(now) and @ticket < other.ticket
 }
 
-spec fn Caller.has_turn(self, turn: Turn, callers: [Caller], now: Minute) -> Bool {
-  turn.ticket == @ticket
+spec fn Caller.has_key(self, key: SortKey, callers: [Caller], now: Minute) -> Bool {
+  key.ticket == @ticket
     and (every other in callers {
-      if @blocks(other, now) { not turn.is_ordinary and turn.rank <= other.rank(now) }
+      if @blocks(other, now) { not key.is_ordinary and key.rank <= other.rank(now) }
     })
-    and if @is_urgent or turn.is_ordinary {
-      turn.is_ordinary != @is_urgent and turn.rank == @rank(now)
+    and if @is_urgent or key.is_ordinary {
+      key.is_ordinary != @is_urgent and key.rank == @rank(now)
     } else {
-      any other in callers { @blocks(other, now) and turn.rank == other.rank(now) }
+      any other in callers { @blocks(other, now) and key.rank == other.rank(now) }
     }
 }
 
 // Returns 1 for the caller who would be answered next.
-pub fn position(turns: [Turn], ticket: Ticket) -> Int? {
+pub fn position(keys: [SortKey], ticket: Ticket) -> Int? {
   claim match result {
-    some(number) => any turn in turns {
-      turn.ticket == ticket and number == 1 + ahead_of(turn, turns)
-    }
-    none => every turn in turns { turn.ticket != ticket }
+    some(number) => any key in keys { key.ticket == ticket and number == 1 + ahead_of(key, keys) }
+    none => every key in keys { key.ticket != ticket }
   }
 
-  turn = try turns.first_where(each => each.ticket == ticket)
-  1 + turns.count(other => other < turn)
+  key = try keys.first_where(each => each.ticket == ticket)
+  1 + keys.count(other => other < key)
 }
 
-spec fn ahead_of(turn: Turn, turns: [Turn]) -> Int { turns.count(other => other < turn) }
+spec fn ahead_of(key: SortKey, keys: [SortKey]) -> Int { keys.count(other => other < key) }
 
 spec fn Caller.is_owed_their_place(self, now: Minute) -> Bool {
   @place == @ticket or (@due is some(opens) and opens <= now)
@@ -164,7 +162,7 @@ pub type Line {
     @ready.count(each => each == name) + @calls.count(call => call.receptionist == name) <= 1
   }
 
-  // Nobody drops out of the line, or out of their turn for a caller, because of someone else.
+  // Nobody drops out of the line, or stops being ready for a caller, because of someone else.
   claim every method except [remove_receptionist] {
     every name in old @ready { @has_receptionist(name) }
   }
@@ -245,13 +243,13 @@ pub fn Line.remove_caller(edit self, ticket: Ticket) -> Call? {
   ended
 }
 
-// Returns the turn of each caller in `waiting`.
-pub fn Line.turns(self, now: Minute) -> List<Turn> {
+// Returns the sort key of each caller in `waiting`.
+pub fn Line.sort_keys(self, now: Minute) -> List<SortKey> {
   claim result.size == @waiting.size
-  claim every at, caller in @waiting { caller.has_turn(result[at], @waiting, now) }
+  claim every at, caller in @waiting { caller.has_key(result[at], @waiting, now) }
 
   urgent = @waiting.filter(caller => caller.is_urgent)
-  @waiting.map(caller => caller.turn(urgent, now))
+  @waiting.map(caller => caller.sort_key(urgent, now))
 }
 
 // Does nothing unless the caller is waiting.
@@ -404,9 +402,9 @@ pub fn Line.answer_next(edit self, name: Str, now: Moment) -> Call? {
 
   claim every other in @waiting { (old @waiting).has(other) }
 
-  // It's the caller with the lowest turn who leaves the line.
+  // It's the caller with the lowest key who leaves the line.
   claim if result is some(call) {
-    before = (old self).turns(minute)
+    before = (old self).sort_keys(minute)
     any next, caller in old @waiting {
       caller == call.caller
         and @waiting == (old @waiting)[..next] + (old @waiting)[next + 1..]
@@ -432,13 +430,13 @@ pub fn Line.answer_next(edit self, name: Str, now: Moment) -> Call? {
     }
   }
 
-  turns = @turns(minutes.of(now))
-  next = turns.find_min_by(turn => turn) else {
+  keys = @sort_keys(minutes.of(now))
+  next = keys.find_min_by(key => key) else {
     @ready.push(name)
     return none
   }
 
-  proof lowest_turn(@waiting, turns, next, minute)
+  proof lowest_key(@waiting, keys, next, minute)
   call = Call { caller: @waiting.remove(next), receptionist: name, began: now }
   @calls.push(call)
   call
@@ -514,32 +512,32 @@ pub fn Line.find_unanswered_call(self, now: Reading) -> Call? {
 
   unanswered = @calls.filter(call => call.is_unanswered(now))
   urgent = unanswered.map(call => call.caller).filter(caller => caller.is_urgent)
-  unanswered.min_by(call => call.caller.turn(urgent, minutes.of(now.date)))
+  unanswered.min_by(call => call.caller.sort_key(urgent, minutes.of(now.date)))
 }
 
 // ## Proofs
 
-spec fn are_turns(turns: [Turn], callers: [Caller], now: Minute) -> Bool {
-  turns.size == callers.size
-    and every at, caller in callers { caller.has_turn(turns[at], callers, now) }
+spec fn are_keys(keys: [SortKey], callers: [Caller], now: Minute) -> Bool {
+  keys.size == callers.size
+    and every at, caller in callers { caller.has_key(keys[at], callers, now) }
 }
 
-proof fn lowest_turn(callers: [Caller], turns: [Turn], next: Int, now: Minute) {
-  require are_turns(turns, callers, now), 0 <= next < turns.size
-  require every at in 0..turns.size { not (turns[at] < turns[next]) }
+proof fn lowest_key(callers: [Caller], keys: [SortKey], next: Int, now: Minute) {
+  require are_keys(keys, callers, now), 0 <= next < keys.size
+  require every at in 0..keys.size { not (keys[at] < keys[next]) }
 
   spec first = callers[next]
   claim every other in callers {
     if other.is_on_time(now) { first.ticket <= other.ticket }
   }
 
-  claim if any other in callers { other.is_urgent } { not turns[next].is_ordinary }
+  claim if any other in callers { other.is_urgent } { not keys[next].is_ordinary }
   claim every other in callers {
-    if other.is_urgent { turns[next].rank <= other.rank(now) }
+    if other.is_urgent { keys[next].rank <= other.rank(now) }
   }
 
   claim every other in callers {
-    if turns[next].is_ordinary { first.rank(now) <= other.rank(now) }
+    if keys[next].is_ordinary { first.rank(now) <= other.rank(now) }
   }
 }
 
@@ -549,8 +547,8 @@ pub fn urgent_is_no_worse(line: Line, ticket: Ticket, now: Minute) -> Bool {
 
   var marked = copy line
   marked.mark_urgent(ticket)
-  before = line.turns(now)
-  after = marked.turns(now)
+  before = line.sort_keys(now)
+  after = marked.sort_keys(now)
   at = line.waiting.find_where(caller => caller.ticket == ticket) else return true
   proof tickets_differ(line.waiting)
   proof nobody_overtakes(line.waiting, marked.waiting, before, after, at, now)
@@ -565,12 +563,12 @@ pub fn position_is_order(line: Line, ticket: Ticket, name: Str, now: Moment) -> 
   minute = minutes.of(now)
   var rest = copy line
   answered = rest.answer_next(name, now)?.caller.ticket
-  before = line.turns(minute)
-  after = rest.turns(minute)
+  before = line.sort_keys(minute)
+  after = rest.sort_keys(minute)
   proof tickets_differ(line.waiting)
   at = line.waiting.find_where(caller => caller.ticket == ticket) else return true
   next = line.waiting.find_where(caller => caller.ticket == answered) else return false
-  proof rest_keep_turns(line.waiting, before, after, next, minute)
+  proof rest_keep_keys(line.waiting, before, after, next, minute)
   proof one_fewer_ahead(before, next, at)
   was = position(before, ticket) else return false
   if answered == ticket { was == 1 } else { was > 1 and position(after, ticket) == was - 1 }
@@ -597,8 +595,8 @@ proof fn tickets_differ(callers: [Caller]) {
 proof fn nobody_overtakes(
   callers: [Caller],
   marked: [Caller],
-  before: [Turn],
-  after: [Turn],
+  before: [SortKey],
+  after: [SortKey],
   at: Int,
   now: Minute,
 ) {
@@ -607,23 +605,29 @@ proof fn nobody_overtakes(
     marked[i] == if i == at { Caller { ..was, is_urgent: true } } else { was }
   }
 
-  require are_turns(before, callers, now), are_turns(after, marked, now)
+  require are_keys(before, callers, now), are_keys(after, marked, now)
   claim every i in 0..callers.size {
     if after[i] < after[at] { before[i] < before[at] }
   }
 }
 
-proof fn rest_keep_turns(callers: [Caller], before: [Turn], after: [Turn], next: Int, now: Minute) {
-  require 0 <= next < callers.size, are_turns(before, callers, now)
-  require are_turns(after, callers[..next] + callers[next + 1..], now)
+proof fn rest_keep_keys(
+  callers: [Caller],
+  before: [SortKey],
+  after: [SortKey],
+  next: Int,
+  now: Minute,
+) {
+  require 0 <= next < callers.size, are_keys(before, callers, now)
+  require are_keys(after, callers[..next] + callers[next + 1..], now)
   require every at in 0..before.size { not (before[at] < before[next]) }
   claim after == before[..next] + before[next + 1..]
 }
 
-proof fn one_fewer_ahead(turns: [Turn], next: Int, at: Int) {
-  require 0 <= next < turns.size, 0 <= at < turns.size
-  claim ahead_of(turns[at], turns)
-    == ahead_of(turns[at], turns[..next] + turns[next + 1..]) + Int(turns[next] < turns[at])
+proof fn one_fewer_ahead(keys: [SortKey], next: Int, at: Int) {
+  require 0 <= next < keys.size, 0 <= at < keys.size
+  claim ahead_of(keys[at], keys)
+    == ahead_of(keys[at], keys[..next] + keys[next + 1..]) + Int(keys[next] < keys[at])
 }
 
 pub proof fn in_one_call(calls: [Call], call: Call) {

@@ -165,10 +165,10 @@ test "positions are the order of answering, and URGENT never makes its caller's 
   line = Line.from_sketches(sketches.first_items(12))
   var emptied = copy line
   for at, ticket in emptied.answer_all(minute) {
-    expect position(line.turns(minute), ticket) == at + 1
+    expect position(line.sort_keys(minute), ticket) == at + 1
     var marked = copy line
     marked.mark_urgent(ticket)
-    expect position(marked.turns(minute), ticket) is some(now_at) and now_at <= at + 1
+    expect position(marked.sort_keys(minute), ticket) is some(now_at) and now_at <= at + 1
   }
 }
 

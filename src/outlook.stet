@@ -3,7 +3,7 @@
 import ./codes { Code }
 import ./diary { Booking, Diary }
 import ./forecast { Arrival, Chances }
-import ./line { Line, Ticket, Turn }
+import ./line { Line, Ticket, SortKey }
 import ./minutes { Minute, Span }
 import ./notices { Notice, Refusal }
 import ./plan { Plan }
@@ -19,7 +19,7 @@ const unexplained_absence_minutes = 30
 pub type Outlook {
   now: Moment,
   pub readonly line: Line,
-  turns: List<Turn>,
+  sort_keys: List<SortKey>,
   staff: Rota,
   is_closed: Bool,
   answer_times: Map<Ticket, Moment>,
@@ -47,7 +47,7 @@ pub fn Outlook.new(staff_plan: Plan, saved: Diary, live: Snapshot, now: Moment) 
   Outlook {
     now,
     line: live.line,
-    turns: live.line.turns(minute),
+    sort_keys: live.line.sort_keys(minute),
     staff,
     is_closed: planned.names_on_duty(minute).is_empty(),
     answer_times: forecast.answer_times(desk, arrivals),
@@ -99,7 +99,7 @@ fn expected_arrivals(saved: Diary, line: Line, now: Moment) -> List<Arrival> {
 
 // Returns none unless the caller is waiting.
 pub fn Outlook.status_of(self, ticket: Ticket) -> Notice? {
-  position = try line.position(@turns, ticket)
+  position = try line.position(@sort_keys, ticket)
   wait_minutes = @answer_times.get(ticket).map(at => (at - @now).round_up(1m) / 1m)
   :holding(position, wait_minutes, @is_closed)
 }

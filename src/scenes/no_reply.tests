@@ -74,16 +74,16 @@ test "whatever else happens, a receptionist who never speaks holds a caller for 
 ) {
   with_greeting(come_back => {
     var caller = "a", receptionist = "ann"
-    for turn in 0..4 {
+    for step in 0..4 {
       wait(29s)
-      match distractions.get(turn) else :caller_speaks {
+      match distractions.get(step) else :caller_speaks {
         :caller_speaks => _ = send(caller, "SAY Hello?")
         :caller_reconnects => {
-          caller = "phone-{turn}"
+          caller = "phone-{step}"
           _ = send(caller, come_back)
         }
         :receptionist_reconnects => {
-          receptionist = "laptop-{turn}"
+          receptionist = "laptop-{step}"
           _ = send(receptionist, "STAFF {token_of("ann")}")
         }
         :receptionist_is_refused => _ = send(receptionist, "One moment\nSAY\nSAY \u{1b}[2J")
