@@ -265,24 +265,27 @@ pub fn Line.mark_urgent(edit self, ticket: Ticket) {
   })
 }
 
-// Returns the line as if this caller hadn't said URGENT or, given none, as if nobody had.
-pub fn Line.without_urgency(self, ticket: Ticket?) -> Line {
+// Returns the line as if this caller hadn't said URGENT.
+pub fn Line.without_urgency_of(self, ticket: Ticket) -> Line {
   claim result.waiting.size == @waiting.size and result.calls == @calls
   claim every at, was in @waiting {
     result.waiting[at]
-      == if ticket is none or ticket == was.ticket {
-        Caller { ..was, is_urgent: false }
-      } else {
-        was
-      }
+      == if was.ticket == ticket { Caller { ..was, is_urgent: false } } else { was }
   }
 
   waiting = @waiting.map(caller => Caller {
     ..caller,
-    is_urgent: caller.is_urgent and ticket is some(ordinary) and ordinary != caller.ticket,
+    is_urgent: caller.is_urgent and caller.ticket != ticket,
   })
 
   Line { ..self, waiting }
+}
+
+pub fn Line.with_nobody_urgent(self) -> Line {
+  claim result.waiting.size == @waiting.size and result.calls == @calls
+  claim every at, was in @waiting { result.waiting[at] == Caller { ..was, is_urgent: false } }
+
+  Line { ..self, waiting: @waiting.map(caller => Caller { ..caller, is_urgent: false }) }
 }
 
 // Records a window that a caller was given while on the line.

@@ -153,7 +153,12 @@ pub fn book_window(
   // **An answer.** If they hung up now and returned as it opened, the forecast would answer them.
   claim if succeeds and current is none {
     has_urgent = live.line.waiting.any(caller => caller.is_urgent and caller.ticket != ticket)
-    line = live.line.without_urgency(if has_urgent { some(ticket) } else { none })
+    line = if has_urgent {
+      live.line.without_urgency_of(ticket)
+    } else {
+      live.line.with_nobody_urgent()
+    }
+
     chances = Outlook(staff_plan, old saved, Snapshot { ..live, line }, now).chances_of(ticket)
     windows.is_answered(chances, result.slot.window.from)
   }
@@ -165,7 +170,7 @@ pub fn book_window(
 
   // Nor does it open before they'd have been answered if nobody had said it.
   claim if succeeds and current is none {
-    nobody_urgent = Snapshot { ..live, line: live.line.without_urgency(none) }
+    nobody_urgent = Snapshot { ..live, line: live.line.with_nobody_urgent() }
     Outlook(staff_plan, old saved, nobody_urgent, now).answer_times.get(ticket) is some(answered)
       and 60_000_000 * result.slot.window.from >= answered.micros()
   }
@@ -187,12 +192,12 @@ pub fn book_window(
 
   // Other people's urgency can put a window off. It can't bring one forward, though it can move a
   // returner up the line.
-  nobody_urgent = Snapshot { ..live, line: live.line.without_urgency(none) }
+  nobody_urgent = Snapshot { ..live, line: live.line.with_nobody_urgent() }
   var request = Outlook(staff_plan, saved, nobody_urgent, now).request_for(ticket, code, hours)
     else fail Refusal.no_window
   if live.line.waiting.any(caller => caller.is_urgent and caller.ticket != ticket) {
     soonest = saved.first_slot(request) else fail Refusal.no_window
-    others_urgent = Snapshot { ..live, line: live.line.without_urgency(ticket) }
+    others_urgent = Snapshot { ..live, line: live.line.without_urgency_of(ticket) }
     request = Outlook(staff_plan, saved, others_urgent, now).request_for(ticket, code, hours)
       else fail Refusal.no_window
     request.earliest = max(request.earliest, soonest.window.from)

@@ -56,8 +56,8 @@ fn Practice.plain_opening(self, line: Line, ticket: Ticket, hours: Span?, from: 
 
 fn Practice.ask_for_window(edit self, ticket: Ticket, hours: Span?) {
   if @saved.current_booking(ticket, hours, minutes.of(@now)) is not none { return }
-  nobody_urgent = @plain_opening(@line.without_urgency(none), ticket, hours, hours?.from else 0)
-  opens = @plain_opening(@line.without_urgency(ticket), ticket, hours, nobody_urgent)
+  nobody_urgent = @plain_opening(@line.with_nobody_urgent(), ticket, hours, hours?.from else 0)
+  opens = @plain_opening(@line.without_urgency_of(ticket), ticket, hours, nobody_urgent)
 
   live = Snapshot { line: @line, at_desk: @at_desk }
   booking = book_window(
