@@ -1,4 +1,7 @@
-// The waiting line: who is on the phone, and who is answered next.
+// The waiting line: who is on the phone, and how they join, are answered and leave. line/order.stet
+// says who goes first, and line/proofs.stet has the longer proofs.
+part line/order, line/proofs
+
 import ./minutes { Minute, Span }
 import ./stopwatch { Reading }
 
@@ -25,84 +28,6 @@ pub fn timing_of(window: Span, now: Minute) -> Timing {
   claim (result is :early) == (now < window.from)
 
   if now < window.from { :early } else if now < window.until { :on_time } else { :late }
-}
-
-// Unless someone is urgent, the lowest rank is answered first. An early returner's improves as soon
-// as their window opens.
-pub fn Caller.rank(self, now: Minute) -> Int {
-  claim result == if @is_owed_their_place(now) { @ticket } else { @place }
-
-  if @is_due(now) { @ticket } else { @place }
-}
-
-fn Caller.is_due(self, now: Minute) -> Bool {
-  claim result == (@due is some(opens) and opens <= now)
-
-  @due is some(opens) and opens <= now
-}
-
-pub fn Caller.is_on_time(self, now: Minute) -> Bool {
-  claim result == (@has_kept_window or (@due is some(opens) and opens <= now))
-
-  @has_kept_window or @is_due(now)
-}
-
-// The caller with the lowest key is answered first. Keys are compared field by field.
-pub data SortKey { is_ordinary: Bool, rank: Int, ticket: Ticket }
-
-SortKey is Ordered
-
-// Urgent callers go first, but they can't pass someone who is on time and first called before them.
-// That caller goes just ahead of the first of them who would.
-fn Caller.sort_key(self, urgent: [Caller], now: Minute) -> SortKey {
-  proved require every other in urgent { other.is_urgent }
-  claim @has_key(result, urgent, now)
-
-  if @is_urgent {
-    return SortKey { is_ordinary: false, rank: @rank(now), ticket: @ticket }
-  }
-
-  if @is_on_time(now)
-      and urgent.filter(other => @ticket < other.ticket).map(other => other.rank(now)).min()
-        is some(rank) {
-    return SortKey { is_ordinary: false, rank, ticket: @ticket }
-  }
-
-  SortKey { is_ordinary: true, rank: @rank(now), ticket: @ticket }
-}
-
-// This caller can't be passed by `other`, who would like to.
-spec fn Caller.blocks(self, other: Caller, now: Minute) -> Bool {
-  other.is_urgent and not @is_urgent and @is_on_time(now) and @ticket < other.ticket
-}
-
-spec fn Caller.has_key(self, key: SortKey, callers: [Caller], now: Minute) -> Bool {
-  key.ticket == @ticket
-    and (every other in callers {
-      if @blocks(other, now) { not key.is_ordinary and key.rank <= other.rank(now) }
-    })
-    and if @is_urgent or key.is_ordinary {
-      key.is_ordinary != @is_urgent and key.rank == @rank(now)
-    } else {
-      any other in callers { @blocks(other, now) and key.rank == other.rank(now) }
-    }
-}
-
-// Returns 1 for the caller who would be answered next.
-pub fn position(keys: [SortKey], ticket: Ticket) -> Int? {
-  claim match result {
-    some(number) => any key in keys { key.ticket == ticket and number == 1 + ahead_of(key, keys) }
-    none => every key in keys { key.ticket != ticket }
-  }
-
-  key = try keys.first_where(each => each.ticket == ticket)
-  1 + keys.count(other => other < key)
-}
-
-spec fn ahead_of(key: SortKey, keys: [SortKey]) -> Int { keys.count(other => other < key) }
-
-spec fn Caller.is_owed_their_place(self, now: Minute) -> Bool {
-  @place == @ticket or (@due is some(opens) and opens <= now)
 }
 
 pub fn Caller.returning(ticket: Ticket, timing: Timing, window: Span, back_of_line: Int) -> Caller {
@@ -241,15 +166,6 @@ pub fn Line.remove_caller(edit self, ticket: Ticket) -> Call? {
   ended = @call_of_caller(ticket)
   @calls.retain(call => call.caller.ticket != ticket)
   ended
-}
-
-// Returns the sort key of each caller in `waiting`.
-pub fn Line.sort_keys(self, now: Minute) -> List<SortKey> {
-  claim result.size == @waiting.size
-  claim every at, caller in @waiting { caller.has_key(result[at], @waiting, now) }
-
-  urgent = @waiting.filter(caller => caller.is_urgent)
-  @waiting.map(caller => caller.sort_key(urgent, now))
 }
 
 // Does nothing unless the caller is waiting.
@@ -445,15 +361,6 @@ pub fn Line.answer_next(edit self, name: Str, now: Moment) -> Call? {
   call
 }
 
-// This caller is on time, and first called before the first of the urgent callers did.
-spec fn Line.holds_up_urgent(self, caller: Caller, now: Minute) -> Bool {
-  caller.is_on_time(now) and any first in @waiting {
-    first.is_urgent
-      and caller.ticket < first.ticket
-      and every other in @waiting { not other.is_urgent or first.rank(now) <= other.rank(now) }
-  }
-}
-
 // Returns the call that this ended, if they were in one.
 pub fn Line.remove_receptionist(edit self, name: Str) -> Call? {
   claim not @has_receptionist(name)
@@ -516,129 +423,4 @@ pub fn Line.find_unanswered_call(self, now: Reading) -> Call? {
   unanswered = @calls.filter(call => call.is_unanswered(now))
   urgent = unanswered.map(call => call.caller).filter(caller => caller.is_urgent)
   unanswered.min_by(call => call.caller.sort_key(urgent, minutes.of(now.date)))
-}
-
-// ## Proofs
-
-spec fn are_keys(keys: [SortKey], callers: [Caller], now: Minute) -> Bool {
-  keys.size == callers.size
-    and every at, caller in callers { caller.has_key(keys[at], callers, now) }
-}
-
-proof fn lowest_key(callers: [Caller], keys: [SortKey], next: Int, now: Minute) {
-  require are_keys(keys, callers, now), 0 <= next < keys.size
-  require every at in 0..keys.size { not (keys[at] < keys[next]) }
-
-  spec first = callers[next]
-  claim every other in callers {
-    if other.is_on_time(now) { first.ticket <= other.ticket }
-  }
-
-  claim if any other in callers { other.is_urgent } { not keys[next].is_ordinary }
-  claim every other in callers {
-    if other.is_urgent { keys[next].rank <= other.rank(now) }
-  }
-
-  claim every other in callers {
-    if keys[next].is_ordinary { first.rank(now) <= other.rank(now) }
-  }
-}
-
-// **Saying URGENT** never puts a caller further back.
-pub fn urgent_is_no_worse(line: Line, ticket: Ticket, now: Minute) -> Bool {
-  claim result
-
-  var marked = copy line
-  marked.mark_urgent(ticket)
-  before = line.sort_keys(now)
-  after = marked.sort_keys(now)
-  at = line.waiting.find_where(caller => caller.ticket == ticket) else return true
-  proof tickets_differ(line.waiting)
-  proof nobody_overtakes(line.waiting, marked.waiting, before, after, at, now)
-  position(before, ticket) is some(was) and position(after, ticket) is some(moved) and moved <= was
-}
-
-// **Positions.** Number 1 is answered next, and everyone else then moves up by one.
-pub fn position_is_order(line: Line, ticket: Ticket, name: Str, now: Moment) -> Bool {
-  require not line.has_receptionist(name)
-  claim result
-
-  minute = minutes.of(now)
-  var rest = copy line
-  answered = rest.answer_next(name, now)?.caller.ticket
-  before = line.sort_keys(minute)
-  after = rest.sort_keys(minute)
-  proof tickets_differ(line.waiting)
-  at = line.waiting.find_where(caller => caller.ticket == ticket) else return true
-  next = line.waiting.find_where(caller => caller.ticket == answered) else return false
-  proof rest_keep_keys(line.waiting, before, after, next, minute)
-  proof one_fewer_ahead(before, next, at)
-  was = position(before, ticket) else return false
-  if answered == ticket { was == 1 } else { was > 1 and position(after, ticket) == was - 1 }
-}
-
-spec fn have_different_tickets(callers: [Caller]) -> Bool {
-  every i, one in callers {
-    every j, other in callers { i == j or one.ticket != other.ticket }
-  }
-}
-
-proof fn tickets_differ(callers: [Caller]) {
-  require every ticket: Ticket { callers.count(caller => caller.ticket == ticket) <= 1 }
-  claim have_different_tickets(callers)
-
-  prove every i in 0..callers.size {
-    every j in i + 1..callers.size { callers[i].ticket != callers[j].ticket }
-  } by {
-    spec ticket = callers[i].ticket
-    count_join(callers[..j], callers[j..], caller => caller.ticket == ticket)
-  }
-}
-
-proof fn nobody_overtakes(
-  callers: [Caller],
-  marked: [Caller],
-  before: [SortKey],
-  after: [SortKey],
-  at: Int,
-  now: Minute,
-) {
-  require 0 <= at < callers.size, have_different_tickets(callers), marked.size == callers.size
-  require every i, was in callers {
-    marked[i] == if i == at { Caller { ..was, is_urgent: true } } else { was }
-  }
-
-  require are_keys(before, callers, now), are_keys(after, marked, now)
-  claim every i in 0..callers.size {
-    if after[i] < after[at] { before[i] < before[at] }
-  }
-}
-
-proof fn rest_keep_keys(
-  callers: [Caller],
-  before: [SortKey],
-  after: [SortKey],
-  next: Int,
-  now: Minute,
-) {
-  require 0 <= next < callers.size, are_keys(before, callers, now)
-  require are_keys(after, callers[..next] + callers[next + 1..], now)
-  require every at in 0..before.size { not (before[at] < before[next]) }
-  claim after == before[..next] + before[next + 1..]
-}
-
-proof fn one_fewer_ahead(keys: [SortKey], next: Int, at: Int) {
-  require 0 <= next < keys.size, 0 <= at < keys.size
-  claim ahead_of(keys[at], keys)
-    == ahead_of(keys[at], keys[..next] + keys[next + 1..]) + Int(keys[next] < keys[at])
-}
-
-pub proof fn in_one_call(calls: [Call], call: Call) {
-  require calls.has(call), calls.count(each => each.caller.ticket == call.caller.ticket) <= 1
-  claim every other in calls { other == call or other.caller.ticket != call.caller.ticket }
-}
-
-pub proof fn takes_one_call(calls: [Call], call: Call) {
-  require calls.has(call), calls.count(each => each.receptionist == call.receptionist) <= 1
-  claim every other in calls { other == call or other.receptionist != call.receptionist }
 }
