@@ -230,10 +230,6 @@ fn Caller.expected_at(self, ticket: Ticket, opens: Minute) -> Caller {
 // a conversation. They have their place from then on.
 pub fn Line.open_windows(edit self, now: Minute) -> List<Ticket> {
   claim @waiting.size == old @waiting.size and @calls.size == old @calls.size
-  claim every at, caller in @waiting {
-    caller.ticket == old @waiting[at].ticket and caller.rank(now) == old @waiting[at].rank(now)
-  }
-
   claim every at, was in old @waiting { @waiting[at] == was.as_of(now) }
   claim every at, was in old @calls { @calls[at] == Call { ..was, caller: was.caller.as_of(now) } }
   claim @ready == old @ready

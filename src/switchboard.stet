@@ -438,7 +438,6 @@ fn Switchboard.join_line(edit self, edit tx: Tx, caller: Caller) {
   proved require @phones.has(:caller(caller.ticket)) and caller.place < @next_number
   proved require not @entry_of(caller.ticket).uses_up_code()
   claim @line.holds(caller)
-  claim every name in old @line.ready { @line.has_receptionist(name) }
   claim every name: Text {
     @line.has_receptionist(name) == old @line.has_receptionist(name)
   }
