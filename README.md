@@ -152,12 +152,11 @@ the rules:
     further back. That your `HOLDING` line shows this number is only tested.
 14. **An answer in your window.** A new window includes one of the minutes in which the forecast
     says that you could be answered. That it works those minutes out rightly is only tested.
-15. **No reply.** A call is overdue just when its receptionist has said nothing, two minutes after
-    your first message. Further messages, reconnecting and setting the clock back don't put that
-    off. A check ends one overdue call if there are any, and no other. You go back with the place,
-    window and urgency that you had, nothing is counted against your code or toward the average
-    call, and that receptionist isn't left ready. That the server checks each second, until no call
-    is overdue, is only tested.
+15. **No reply.** Each time that the server checks, it ends just the calls whose receptionists have
+    said nothing, two minutes after the caller's first message. Further messages, reconnecting and
+    setting the clock back don't put that off. You go back with the place, window and urgency that
+    you had, nothing is counted against your code or toward the average call, and that receptionist
+    isn't left ready. That the server checks each second is only tested.
 16. **Your screen.** Every message is checked for control characters and direction marks, and can't
     be passed on with any. Leaving out the marks, and turning tabs into spaces, are only tested.
 17. **The desk.** Signing in takes that receptionist's token, and a caller can't give NEXT, PAUSE,

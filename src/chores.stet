@@ -33,7 +33,7 @@ fn watch_clock() {
   shared_state.change(Live, (board, tx) => {
     board.open_windows(edit tx, minutes.of(now.date))
     board.end_silent_calls(edit tx, now.date, saved)
-    while board.end_unanswered_call(edit tx, now) {}
+    board.end_unanswered_calls(edit tx, now)
   })
 }
 

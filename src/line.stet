@@ -5,9 +5,6 @@ part line/order, line/proofs
 import ./minutes { Minute, Span }
 import ./stopwatch { Reading }
 
-// A receptionist who has said nothing this long after a caller's first message has walked away.
-const longest_wait_for_reply = 2m
-
 // Tickets are numbered in the order of first calls, and a caller is known by theirs.
 pub type Ticket = Int
 
@@ -56,17 +53,6 @@ pub data Call {
 }
 
 pub fn Call.has_caller_spoken(self) -> Bool { @first_message is not none }
-
-pub fn Call.is_unanswered(self, now: Reading) -> Bool {
-  claim result
-    == (not @has_receptionist_spoken
-      and @first_message is some(sent)
-      and (now.date - sent.date >= 2m or now.ticks - sent.ticks >= 2m))
-
-  not @has_receptionist_spoken
-    and @first_message is some(sent)
-    and now.since(sent) >= longest_wait_for_reply
-}
 
 // `ready` has the receptionists who have asked for a caller, with the longest wait first.
 pub type Line {
@@ -407,16 +393,4 @@ pub fn Line.hear_receptionist(edit self, name: Str) {
     ..call,
     has_receptionist_spoken: call.has_receptionist_spoken or call.receptionist == name,
   })
-}
-
-// If there are several, this is the one whose caller should have the next receptionist.
-pub fn Line.find_unanswered_call(self, now: Reading) -> Call? {
-  claim match result {
-    some(call) => @calls.has(call) and call.is_unanswered(now)
-    none => every call in @calls { not call.is_unanswered(now) }
-  }
-
-  unanswered = @calls.filter(call => call.is_unanswered(now))
-  urgent = unanswered.map(call => call.caller).filter(caller => caller.is_urgent)
-  unanswered.min_by(call => call.caller.sort_key(urgent, minutes.of(now.date)))
 }

@@ -2,7 +2,7 @@ import ./forecast
 
 const now = Moment.epoch()
 
-fn holder(ticket: Ticket) -> Caller { Caller { ticket, place: ticket } }
+pub fn holder(ticket: Ticket) -> Caller { Caller { ticket, place: ticket } }
 
 fn Line.with_waiting(callers: [Caller]) -> Line {
   var line = Line()
@@ -76,7 +76,7 @@ test "a window goes to the caller who asked for it, even if they have just been 
 
 // ## Urgent callers
 
-fn returner(ticket: Ticket, timing: Timing, back_of_line: Int = 99) -> Caller {
+pub fn returner(ticket: Ticket, timing: Timing, back_of_line: Int = 99) -> Caller {
   Caller.returning(ticket, timing, Span { from: 10, until: 20 }, back_of_line)
 }
 
@@ -121,27 +121,6 @@ test "a window's opening leaves its caller urgent, and makes them on time" {
     Line.with_urgent([holder(1), returner(2, :early), holder(3), returner(4, :early, 98)], [4])
   expect line.open_windows(10) == [2, 4]
   expect line.answer_all(minute: 30) == [2, 4, 1, 3]
-}
-
-test "of callers who have all had no reply, the first in line is put back first" {
-  var line = Line()
-  sent = Reading { date: now, ticks: Clock.monotonic() }
-  for caller in [
-    holder(1),
-    holder(4),
-    Caller { ..holder(3), is_urgent: true },
-    returner(2, :on_time),
-  ] {
-    _ = line.answer_next("desk-{caller.ticket}", now)
-    _ = line.join(caller, now)
-    line.hear_caller(caller.ticket, sent)
-  }
-
-  expect line.find_unanswered_call(Reading { ..sent, date: now + 119s }) is none
-  for ticket in [2, 3, 1, 4] {
-    expect line.find_unanswered_call(Reading { ..sent, date: now + 2m })?.caller.ticket == ticket
-    _ = line.remove_caller(ticket)
-  }
 }
 
 data Sketch { timing: Timing?, is_urgent: Bool, rejoined_after: u8 }

@@ -1,6 +1,8 @@
 // Everyone who is connected now, and what each has yet to be told. It's kept in memory, so calls go
 // on even if the disk fails. Only a connection's own task writes to its socket, so a slow reader
 // delays nobody else.
+part switchboard/time_limits
+
 import shared_state { SharedState, Table, Tx, Visitor }
 import tasks
 import ./codes { Code }
@@ -17,9 +19,6 @@ const max_unread_notices = 32
 
 // A receptionist who goes this long without a caller, and without asking for one, has stepped away.
 const longest_break = 5m
-
-// A caller who says nothing for this long after they're answered has walked away from the phone.
-const longest_silence = 2m
 
 const notice_added = tasks.Notify.new()
 
@@ -237,10 +236,7 @@ pub fn Switchboard.hang_up(
   if is_shutdown { return }
   match session.party {
     :caller(_) => @finish(edit tx, call, :hung_up, saved)
-    :receptionist(_) => {
-      @tell(edit tx, :caller(call.caller.ticket), :dropped)
-      @join_line(edit tx, call.caller)
-    }
+    :receptionist(_) => @put_back(edit tx, call.caller)
   }
 }
 
@@ -443,10 +439,32 @@ fn Switchboard.join_line(edit self, edit tx: Tx, caller: Caller) {
   }
 
   claim every call in old @line.calls { @line.calls.has(call) }
+  claim @new_calls_are_unspoken(old self)
   claim @has_same_sessions(old self) and identical(@unsaved, old @unsaved)
 
   // allow(slow-guard): one pass over the line is cheap beside a forecast
   if @line.join(caller, Clock.now()) is some(call) { @introduce(edit tx, call) }
+}
+
+// For a caller whose receptionist has left their call.
+fn Switchboard.put_back(edit self, edit tx: Tx, caller: Caller) {
+  proved require @phones.has(:caller(caller.ticket)) and caller.place < @next_number
+  proved require not @entry_of(caller.ticket).uses_up_code()
+  claim @line.holds(caller)
+  claim every name: Text {
+    @line.has_receptionist(name) == old @line.has_receptionist(name)
+  }
+
+  claim every call in old @line.calls { @line.calls.has(call) }
+  claim @new_calls_are_unspoken(old self)
+  claim @has_same_sessions(old self) and identical(@unsaved, old @unsaved)
+
+  @tell(edit tx, :caller(caller.ticket), :dropped)
+  @join_line(edit tx, caller)
+}
+
+spec fn Switchboard.new_calls_are_unspoken(self, before: Switchboard) -> Bool {
+  every call in @line.calls { before.line.calls.has(call) or not call.has_caller_spoken() }
 }
 
 fn Switchboard.introduce(edit self, edit tx: Tx, call: Call) {
@@ -595,91 +613,6 @@ pub fn Switchboard.end_call(edit self, edit tx: Tx, name: Str, saved: Diary) {
   @finish(edit tx, call, :done, saved)
 }
 
-// Returns false if there's no such call.
-pub fn Switchboard.end_unanswered_call(edit self, edit tx: Tx, now: Reading) -> Bool {
-  // **No reply.** The caller is back in line with the place, window and urgency that they had.
-  // Their receptionist isn't ready for another, and every other call goes on.
-  claim if result {
-    any call in old @line.calls {
-      call.is_unanswered(now)
-        and @line.holds(call.caller)
-        and not @line.has_receptionist(call.receptionist)
-        and every other in old @line.calls { other == call or @line.calls.has(other) }
-    }
-  } else {
-    identical(self, old self) and every call in @line.calls { not call.is_unanswered(now) }
-  }
-
-  // It costs nobody their code or a silent turn, and doesn't count toward the average call.
-  claim identical(@unsaved, old @unsaved)
-
-  call = @line.find_unanswered_call(now) else return false
-  proof line.takes_one_call(@line.calls, call)
-  _ = @line.remove_receptionist(call.receptionist)
-  prove every name in old @line.ready { @line.ready.has(name) }
-  @release_receptionist(edit tx, call, :unanswered)
-  @tell(edit tx, :caller(call.caller.ticket), :dropped)
-  @join_line(edit tx, call.caller)
-  prove every name in old @line.ready { @line.has_receptionist(name) }
-  prove every caller in old @line.waiting { @line.holds(caller) }
-  true
-}
-
-pub fn Switchboard.end_silent_calls(edit self, edit tx: Tx, now: Moment, saved: Diary) {
-  // A call is ended just when it began two minutes ago, and its caller has yet to speak.
-  claim every call: Call {
-    @line.calls.has(call) == ((old @line.calls).has(call) and not is_overdue(call, now))
-  }
-
-  // Each of those is a silent turn, and nobody else's code is touched.
-  claim @has_counted_ended_calls(old self, saved)
-
-  while @find_silent_call(now) is some(call) {
-    invariant @has_counted_ended_calls(old self, saved)
-    invariant every each in @line.calls { (old @line.calls).has(each) }
-
-    @end_silent_call(edit tx, call, saved)
-  }
-}
-
-fn Switchboard.find_silent_call(self, now: Moment) -> Call? {
-  claim match result {
-    some(call) => @line.calls.has(call) and is_overdue(call, now)
-    none => every call in @line.calls { not is_overdue(call, now) }
-  }
-
-  @line.calls.first_where(
-    call => not call.has_caller_spoken() and now - call.began >= longest_silence
-  )
-}
-
-fn Switchboard.end_silent_call(edit self, edit tx: Tx, call: Call, saved: Diary) {
-  proved require @line.calls.has(call) and not call.has_caller_spoken()
-  claim @has_counted(call, old self, saved)
-  claim every ticket: Ticket {
-    @line.has_caller(ticket) == (old @line.has_caller(ticket) and ticket != call.caller.ticket)
-  }
-
-  claim every ticket: Ticket {
-    ticket == call.caller.ticket or @entry_of(ticket) == (old self).entry_of(ticket)
-  }
-
-  claim every caller in old @line.waiting { @line.waiting.has(caller) }
-  claim every each: Call {
-    @line.calls.has(each) == ((old @line.calls).has(each) and each != call)
-  }
-
-  prove every caller in old @line.waiting { caller.ticket != call.caller.ticket }
-  proof line.in_one_call(@line.calls, call)
-  _ = @line.remove_caller(call.caller.ticket)
-  @tell(edit tx, :caller(call.caller.ticket), :goodbye(:silent))
-  @finish(edit tx, call, :silent, saved)
-}
-
-spec fn is_overdue(call: Call, now: Moment) -> Bool {
-  not call.has_caller_spoken() and now - call.began >= 2m
-}
-
 // Until their first window opens, a caller's silence costs them nothing. They may have been
 // answered just as they were leaving with their code.
 fn Switchboard.finish(edit self, edit tx: Tx, call: Call, ending: Ending, saved: Diary) {
@@ -743,17 +676,6 @@ spec fn is_entry_after(call: Call, was: Entry, entry: Entry, saved: Diary) -> Bo
 spec fn Switchboard.has_counted(self, call: Call, before: Switchboard, saved: Diary) -> Bool {
   ticket = call.caller.ticket
   is_entry_after(call, before.entry_of(ticket), @entry_of(ticket), saved)
-}
-
-spec fn Switchboard.has_counted_ended_calls(self, before: Switchboard, saved: Diary) -> Bool {
-  (every call in before.line.calls {
-    @line.calls.has(call)
-      or (not @line.has_caller(call.caller.ticket) and @has_counted(call, before, saved))
-  })
-    and every ticket: Ticket {
-      @entry_of(ticket) == before.entry_of(ticket)
-        or (before.line.has_caller(ticket) and not @line.has_caller(ticket))
-    }
 }
 
 pub fn Switchboard.unsaved_entries(self) -> List<(Ticket, Entry)> {

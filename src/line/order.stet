@@ -65,6 +65,17 @@ pub fn position(keys: [SortKey], ticket: Ticket) -> Int? {
   1 + keys.count(other => other < key)
 }
 
+// Returns the call whose caller would be answered first, if they were all waiting.
+pub fn first_in_order(calls: [Call], now: Minute) -> Call? {
+  claim match result {
+    some(call) => calls.has(call)
+    none => calls.is_empty()
+  }
+
+  urgent = calls.map(call => call.caller).filter(caller => caller.is_urgent)
+  calls.min_by(call => call.caller.sort_key(urgent, now))
+}
+
 // ## Terms for the claims
 
 spec fn Caller.is_owed_their_place(self, now: Minute) -> Bool {
