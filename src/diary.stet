@@ -1,4 +1,6 @@
 // What the desk saves to disk, and the rules that every change to it has to follow.
+part diary/booking
+
 import server/saved_state
 import server/store
 import ./codes { Code }
@@ -21,45 +23,12 @@ const first_guess_at_call_length = 4m
 // windows.
 const longest_call_counted = 1h
 
-// `was_kept` is set once the caller has been on the line during a window of theirs. They then have
-// their place for as long as their code is good.
-pub data Booking {
-  code: Code,
-  slot: Slot,  // their latest window
-  was_kept: Bool = false,
-  first_opened: Minute? = none,  // when their first window opened, if this is a later one
-  silent_turns: Int = 0,  // calls in which they never spoke, since their first window opened
-  trades: Int = 0,  // windows that they gave up for another before they were over
-  soonest_traded: Minute? = none,  // the soonest opening of those that had yet to open
-}
-
-// A window that was traded before it opened doesn't count as their first.
-pub fn Booking.first_opens(self) -> Minute { @first_opened else @slot.window.from }
-
-// A window stands until its trade is on disk. So it can open, and be kept, after the diary has
-// taken it for one that never will.
-pub fn Booking.can_be_kept_from(self) -> Minute {
-  min(@first_opens(), @soonest_traded else @first_opens())
-}
-
-fn Booking.with_slot(self, slot: Slot, now: Minute) -> Booking {
-  is_trade = now < @slot.window.until
-  never_opened = is_trade and now < @first_opens() and not @was_kept
-  Booking {
-    ..self,
-    slot,
-    first_opened: if never_opened { none } else { @first_opens() },
-    trades: if is_trade { @trades + 1 } else { @trades },
-    soonest_traded: if never_opened { @can_be_kept_from() } else { @soonest_traded },
-  }
-}
-
 pub data Absence { back: Minute }
 
 // What has happened to a caller on the line. `silent_turns` includes those that were saved before,
 // so none counts twice if a save is repeated.
 pub data Entry {
-  kept_window_at: Minute? = none,
+  kept_window_at: Minute? = none,  // diary/booking.stet explains this
   silent_turns: Int = 0,
   served_for: Duration? = none,
 }
@@ -133,10 +102,10 @@ pub Diary is saved_state.Stored {
     openings_stay = after.bookings.all_changes(
       before.bookings,
       (_, old_row, new_row) => match (old_row, new_row) {
-        (some(was), some(booking)) => booking.first_opens() == was.first_opens()
-          or (booking.trades > was.trades and now < was.first_opens() and not was.was_kept)
+        (some(was), some(booking)) => booking.first_window_start() == was.first_window_start()
+          or (booking.trades > was.trades and now < was.first_window_start() and not was.was_kept)
           or (booking.was_kept
-            and was.can_be_kept_from() <= booking.first_opens() < was.first_opens())
+            and was.can_be_kept_from() <= booking.first_window_start() < was.first_window_start())
         else => true
       },
     )
@@ -158,7 +127,7 @@ pub Diary is saved_state.Stored {
       before.bookings,
       (_, old_row, new_row) => match new_row {
         some(booking) =>
-          not booking.was_kept or now >= booking.first_opens() or old_row?.was_kept == true
+          not booking.was_kept or now >= booking.first_window_start() or old_row?.was_kept == true
         none => true
       },
     )
@@ -294,14 +263,14 @@ pub fn Diary.book(edit self, request: Request, now: Minute) -> Booking {
     match (old @bookings).row(request.ticket) {
       some(was) => {
         is_trade = now < was.slot.window.until
-        never_opened = is_trade and now < was.first_opens() and not was.was_kept
+        never_opened = is_trade and now < was.first_window_start() and not was.was_kept
         result.code == was.code
           and result.was_kept == was.was_kept
           and result.silent_turns == was.silent_turns
-          and result.can_be_kept_from() == min(was.can_be_kept_from(), result.first_opens())
+          and result.can_be_kept_from() == min(was.can_be_kept_from(), result.first_window_start())
           and result.trades == was.trades + (if is_trade { 1 } else { 0 })
-          and result.first_opens()
-            == if never_opened { result.slot.window.from } else { was.first_opens() }
+          and result.first_window_start()
+            == if never_opened { result.slot.window.from } else { was.first_window_start() }
       }
       none => result == Booking { code: request.code, slot: result.slot }
     }
@@ -409,7 +378,9 @@ spec fn Diary.accounts_for(self, old_row: Booking?, ticket: Ticket, now: Minute)
     }
       and ((booking.was_kept == was.was_kept and booking.first_opened == was.first_opened)
         or (booking.was_kept
-          and was.can_be_kept_from() <= booking.first_opens() <= min(now, was.first_opens())))
+          and was.can_be_kept_from()
+            <= booking.first_window_start()
+            <= min(now, was.first_window_start())))
       and booking.silent_turns >= was.silent_turns
     (some(was), none) => @just_used.has(was.code)
     (none, new_row) => new_row is none
@@ -424,7 +395,8 @@ fn Diary.record(edit self, ticket: Ticket, entry: Entry, now: Minute) {
       was_kept: was.was_kept
         or (entry.kept_window_at is some(at) and min(at, now) >= was.can_be_kept_from()),
       first_opened: match entry.kept_window_at {
-        some(at) if was.can_be_kept_from() <= min(at, now) < was.first_opens() => some(min(at, now))
+        some(at) if was.can_be_kept_from() <= min(at, now) < was.first_window_start() =>
+          some(min(at, now))
         else => was.first_opened
       },
       silent_turns: max(was.silent_turns, entry.silent_turns),
@@ -436,14 +408,11 @@ fn Diary.record(edit self, ticket: Ticket, entry: Entry, now: Minute) {
   claim if entry.served_for is none { @recent_calls == old @recent_calls }
 
   if not entry.uses_up_code() {
+    // Since the entry was made, the clock may have been set back.
+    kept_window_at = entry.kept_window_at.map(at => min(at, now))
     _ = @bookings.update(ticket, booking => {
+      booking = booking.with_kept_window(kept_window_at)
       booking.silent_turns = max(booking.silent_turns, entry.silent_turns)
-
-      // Since the entry was made, the clock may have been set back.
-      if entry.kept_window_at is some(at) and min(at, now) >= booking.can_be_kept_from() {
-        booking.was_kept = true
-        if min(at, now) < booking.first_opens() { booking.first_opened = min(at, now) }
-      }
     })
 
     return

@@ -60,8 +60,8 @@ test "a window can't be changed until it's over, except by a trade" {
 }
 
 test "a trade only puts off a caller's first window if that has yet to open" {
-  expect diary_after_trade(4).bookings.get(1)?.first_opens() == 20
-  expect diary_after_trade(each(5, 14, 15)).bookings.get(1)?.first_opens() == 5
+  expect diary_after_trade(4).bookings.get(1)?.first_window_start() == 20
+  expect diary_after_trade(each(5, 14, 15)).bookings.get(1)?.first_window_start() == 5
   expect not is_allowed(5, booking => {
     booking.trades += 1
     booking.slot.window = Span { from: 20, until: 30 }
@@ -115,7 +115,9 @@ test "news that a window was kept while its trade was being saved counts, even a
   news = [(1, Entry { kept_window_at: 5 })]
   expect diary.allows(7, after => after.record_all(news, 7))
   diary.record_all(news, 7)
-  expect diary.bookings.get(1) is some(booking) and booking.was_kept and booking.first_opens() == 5
+  expect diary.bookings.get(1) is some(booking)
+    and booking.was_kept
+    and booking.first_window_start() == 5
 }
 
 test "a silent turn counts once, however often it's saved, and can't be taken back" {

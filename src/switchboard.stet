@@ -300,8 +300,7 @@ pub fn Switchboard.come_back(
   entry = @unsaved.get(ticket) else Entry {}
   if entry.uses_up_code() { fail Refusal.bad_code }
   window = booking.slot.window
-  was_kept =
-    booking.was_kept or (entry.kept_window_at is some(at) and at >= booking.can_be_kept_from())
+  was_kept = booking.with_kept_window(entry.kept_window_at).was_kept
   timing: Timing = if was_kept { :on_time } else { timing_of(window, now) }
   if timing is :on_time { @unsaved.put(ticket, Entry { ..entry, kept_window_at: now }) }
 
@@ -630,7 +629,8 @@ fn Switchboard.finish(edit self, edit tx: Tx, call: Call, ending: Ending, saved:
   if call.has_caller_spoken() {
     @unsaved.put(call.caller.ticket, Entry { ..entry, served_for: Clock.now() - call.began })
   } else if saved.bookings.get(call.caller.ticket) is some(booking)
-      and has_opened(booking, entry, minutes.of(call.began)) {
+      and minutes.of(call.began)
+        >= booking.with_kept_window(entry.kept_window_at).first_window_start() {
     silent_turns = max(entry.silent_turns, booking.silent_turns) + 1
     @unsaved.put(call.caller.ticket, Entry { ..entry, silent_turns })
   }
@@ -643,12 +643,6 @@ fn Switchboard.release_receptionist(edit self, edit tx: Tx, call: Call, ending: 
 
   @phones.at_to_edit(:receptionist(call.receptionist)).last_worked = Clock.now()
   @tell(edit tx, :receptionist(call.receptionist), :ended(ending))
-}
-
-// If a window opened while its trade was being saved, the entry knows before the diary does.
-fn has_opened(booking: Booking, entry: Entry, minute: Minute) -> Bool {
-  minute >= booking.first_opens()
-    or (entry.kept_window_at is some(at) and booking.can_be_kept_from() <= at <= minute)
 }
 
 // ## The diary
@@ -664,7 +658,7 @@ spec fn is_entry_after(call: Call, was: Entry, entry: Entry, saved: Diary) -> Bo
 
   match saved.bookings.row(call.caller.ticket) {
     some(booking)
-      if call.began.seconds() >= 60 * booking.first_opens()
+      if call.began.seconds() >= 60 * booking.first_window_start()
         or (was.kept_window_at is some(at)
           and at >= booking.can_be_kept_from()
           and call.began.seconds() >= 60 * at) => entry
