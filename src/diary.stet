@@ -1,5 +1,5 @@
-// What the desk saves to disk, and the rules that every change to it has to follow.
-part diary/booking
+// What the desk saves to disk. diary/save_rules.stet has the rules that every change has to follow.
+part diary/booking, diary/save_rules
 
 import server/saved_state
 import server/store
@@ -59,83 +59,6 @@ pub type Diary {
 pub Diary is store.Tables
 
 pub const database = saved_state.Database<Diary>.new()
-
-pub Diary is saved_state.Stored {
-  // This runs after every change, and nothing is saved if the rule is broken.
-  fn rules(before: Diary, after: Diary, edit tx: saved_state.Tx) {
-    now = minutes.of(tx.now)
-    windows_stay = after.bookings.all_changes(
-      before.bookings,
-      (_, old_row, new_row) => match (old_row, new_row) {
-        (some(was), some(booking)) =>
-          booking.slot == was.slot or now >= was.slot.window.until or booking.trades > was.trades
-        else => true
-      },
-    )
-    kept_windows_stay =
-      tx.keeps_rule("only a trade changes a window before it's over", windows_stay)
-    proved require kept_windows_stay
-
-    codes_stay = after.bookings.all_changes(
-      before.bookings,
-      (_, old_row, new_row) => match (old_row, new_row) {
-        (some(was), some(booking)) => booking.code == was.code
-        (some(was), none) =>
-          after.just_used.has(was.code) or now >= was.slot.window.until + 7 * 24 * 60
-        else => true
-      },
-    )
-    kept_codes_stay =
-      tx.keeps_rule("a code stays until it's used, or a week after its latest window", codes_stay)
-    proved require kept_codes_stay
-
-    places_stay = after.bookings.all_changes(
-      before.bookings,
-      (_, old_row, new_row) => match (old_row, new_row) {
-        (some(was), some(booking)) => booking.was_kept or not was.was_kept
-        else => true
-      },
-    )
-    kept_places_stay = tx.keeps_rule("a place that was kept lasts as long as its code", places_stay)
-    proved require kept_places_stay
-
-    openings_stay = after.bookings.all_changes(
-      before.bookings,
-      (_, old_row, new_row) => match (old_row, new_row) {
-        (some(was), some(booking)) => booking.first_window_start() == was.first_window_start()
-          or (booking.trades > was.trades and now < was.first_window_start() and not was.was_kept)
-          or (booking.was_kept
-            and was.can_be_kept_from() <= booking.first_window_start() < was.first_window_start())
-        else => true
-      },
-    )
-    kept_openings_stay =
-      tx.keeps_rule("a first window opens, unless it's traded beforehand", openings_stay)
-    proved require kept_openings_stay
-
-    counts_stay = after.bookings.all_changes(
-      before.bookings,
-      (_, old_row, new_row) => match (old_row, new_row) {
-        (some(was), some(booking)) => booking.silent_turns >= was.silent_turns
-        else => true
-      },
-    )
-    kept_counts_stay = tx.keeps_rule("a silent turn counts for as long as its code", counts_stay)
-    proved require kept_counts_stay
-
-    none_kept_early = after.bookings.all_changes(
-      before.bookings,
-      (_, old_row, new_row) => match new_row {
-        some(booking) =>
-          not booking.was_kept or now >= booking.first_window_start() or old_row?.was_kept == true
-        none => true
-      },
-    )
-    kept_none_kept_early =
-      tx.keeps_rule("a place can't be kept before its first window opens", none_kept_early)
-    proved require kept_none_kept_early
-  }
-}
 
 // ## Windows
 
