@@ -1,8 +1,8 @@
 // What a missing receptionist does to the forecast and to new windows.
-import server/scenarios { close, power_loss, start }
+import server/scenarios { close, power_loss, set_disk_fault, start, wait }
 import ./helpers {
   expect_next, not_free, Offer, offer_in, open_desk, send, set_clock, sign_in, take_window,
-  usual_week, with_server, work_until,
+  usual_week, with_open_desk, with_server, work_until,
 }
 
 with scenarios
@@ -80,4 +80,18 @@ test "once a receptionist is lost, a new window waits for those that were given 
 
 test "a booked morning that has both its receptionists still has windows" {
   with_booked_morning(_ => { expect take_window("n").opens == "07T11:30" })
+}
+
+test "ABSENT is put off while a connection's last save has stalled, whoever says it" {
+  with_open_desk(() => {
+    _ = send("a", "CALL")
+    set_disk_fault(:slow(10s))
+    _ = send("a", "LATER")
+    _ = send("bo", "ABSENT bo 0")
+    wait(4s)
+    for who in ["a", "bo"] { expect send(who, "ABSENT ann 5") == ["ERR try_later"] }
+    set_disk_fault(:ok)
+    wait(20s)
+    expect send("a", "ABSENT ann 5").last() == "ERR bad_command"
+  })
 }

@@ -183,3 +183,22 @@ test "whatever fails, a window doesn't come back once its caller is told that it
     expect send("back", "RETURN {code}") == ["HELLO", "ERR bad_code"]
   })
 }
+
+test "a talker's CANCEL is refused for the conversation, even if they have no code" {
+  with_open_desk(() => {
+    _ = send("ann", "NEXT")
+    expect send("a", "CALL\nCANCEL") == ["HELLO", "CONNECTED ann", "ERR talking"]
+  })
+}
+
+test "a CANCEL is refused if its caller is answered while it waits for their last save" {
+  with_afternoon_window(code => {
+    set_disk_fault(:slow(10s))
+    _ = send("a", "LATER 15:00-16:00")
+    expect send("canceler", "CANCEL {code}") == ["HELLO"]
+    expect send("ann", "NEXT") == ["CALLER 3"]
+    set_disk_fault(:ok)
+    wait(20s)
+    expect hear("canceler") == ["ERR talking"]
+  })
+}
