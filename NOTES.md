@@ -1,7 +1,9 @@
 # Notes
 
 ## Open questions
-None.
+- While a connection's last save has stalled, a caller's ABSENT gets `ERR try_later`, though it's
+  never allowed. A receptionist's LATER or CANCEL gets `ERR bad_command` then, as usual. Should the
+  caller's ABSENT get that too?
 
 ## Rules that must always hold
 1. If I return within my window, nobody who first called after me is answered while I wait.

@@ -78,7 +78,8 @@ to send a message. NOTES.md has the finer rules.
 
 Replies come in the order of their commands, unless `LATER`, `CANCEL` or `ABSENT` waits over three
 seconds for the disk. The connection then carries on, and that reply comes when the disk is done.
-Until then, another of those gets `ERR try_later`, unless it isn't allowed anyway.
+Until then, another of those gets `ERR try_later`, unless it's a `LATER` or `CANCEL` from a
+receptionist or in a conversation, which is refused as usual.
 
 ## What's proved
 The first sixteen go with the rules in NOTES.md, and each says which part of its rule is proved.

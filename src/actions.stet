@@ -50,6 +50,7 @@ pub fn cancel_by_code(typed_code: Str) -> Notice {
 
   code = codes.parse(typed_code) else return :refused(:bad_code)
   (ticket, _) = database.state().find_code(code) else return :refused(:bad_code)
+  if refusal_of(:caller(ticket), :cancel) is some(refusal) { return :refused(refusal) }
   cancel(ticket, code) catch e {
     return :refused(match e {
       Refusal(refusal) => refusal
@@ -124,13 +125,20 @@ pub fn run(staff_plan: Plan, quota: Quota, party: Party, command: Command?) {
 
 // The reply to an errand whose connection's last one is still waiting for the disk.
 pub fn refusal_while_saving(party: Party, command: Command) -> Notice {
-  refusal: Refusal = match (party, command) {
-    (:caller(ticket), :later(_) | :cancel) if is_talking(ticket) => :talking
-    (:receptionist(_), :later(_) | :cancel) => :bad_command
-    else => :try_later
-  }
+  if command is :absent(_, _) { return :refused(:try_later) }  // even a caller's (see NOTES.md)
+  explain(party, refusal_of(party, command) else :try_later)
+}
 
-  explain(party, refusal)
+// This is the one place that says who may give each command. It doesn't wait, so a talker is
+// refused at once, whatever their hours or their code, and however slow the disk is.
+fn refusal_of(party: Party, command: Command) -> Refusal? {
+  match (party, command) {
+    (:caller(ticket), :later(_) | :cancel | :cancel_code(_)) if is_talking(ticket) => :talking
+    (_, :quit | :say(_) | :status) => none
+    (:caller(_), :urgent | :later(_) | :cancel) => none
+    (:receptionist(_), :next | :pause | :end | :absent(_, _)) => none
+    else => :bad_command
+  }
 }
 
 // In a conversation, a line that isn't a command was probably meant as a message.
@@ -145,9 +153,10 @@ fn report_failed_save(failure: error.Error) -> Refusal {
   :try_later
 }
 
-// This is the one place that says who may give each command.
-fn dispatch(staff_plan: Plan, quota: Quota, party: Party, command: Command?) {
-  match (party, command else fail Refusal.bad_command) {
+fn dispatch(staff_plan: Plan, quota: Quota, party: Party, given: Command?) {
+  command = given else fail Refusal.bad_command
+  if refusal_of(party, command) is some(refusal) { fail refusal }
+  match (party, command) {
     (_, :quit) => tell(party, :goodbye(:quit))
     (_, :say(message)) => {
       now = stopwatch.now()
@@ -161,7 +170,6 @@ fn dispatch(staff_plan: Plan, quota: Quota, party: Party, command: Command?) {
     }
     (:caller(ticket), :later(hours)) => give_window(staff_plan, quota, ticket, hours)
     (:caller(ticket), :cancel) => cancel_own(ticket)
-    (:caller(ticket), :cancel_code(_)) if is_talking(ticket) => fail Refusal.talking
     (:receptionist(name), :next) =>
       shared_state.change(Live, (board, tx) => board.answer_next(edit tx, name))
     (:receptionist(name), :pause) => {
@@ -178,7 +186,7 @@ fn dispatch(staff_plan: Plan, quota: Quota, party: Party, command: Command?) {
       report_absence(staff_plan, name, length)
       tell(party, :ok)
     }
-    else => fail Refusal.bad_command
+    else => panic("refusal_of allows no other command")
   }
 }
 
@@ -234,7 +242,6 @@ fn give_window(staff_plan: Plan, quota: Quota, ticket: Ticket, typed_hours: Text
     }
   }
 
-  if is_talking(ticket) { fail Refusal.talking }
   now = Clock.now()
   hours = typed_hours.map(text => staff_plan.parse_free_time(text, now) else fail Refusal.bad_time)
 
@@ -286,7 +293,6 @@ fn cancel_own(ticket: Ticket) {
       and any diary.Diary.code_of(_, owner) returned some(own) { owner == ticket and own == code }
   }
 
-  if is_talking(ticket) { fail Refusal.talking }
   cancel(ticket, database.state().code_of(ticket) else fail Refusal.bad_code)
 }
 
@@ -303,8 +309,9 @@ fn cancel(ticket: Ticket, code: Code) {
     (diary.Diary.cancel returned _) and (saved_state.Database.change returned _)
   }
 
-  if is_talking(ticket) { fail Refusal.talking }
   _lock = locks.wait_for(ticket)
+
+  // They weren't talking when they asked, but may have been answered during that wait.
   if shared_state.read(Live, board => board.cancel_refusal(ticket)) is some(refusal) {
     fail refusal
   }
