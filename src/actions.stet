@@ -7,7 +7,7 @@ import server/rules
 import server/saved_state
 import ./codes { Code }
 import ./commands { AbsenceMinutes, Command }
-import ./diary { database }
+import ./diary { Booking, database, Diary }
 import ./line { Ticket }
 import ./locks
 import ./minutes { Span }
@@ -25,7 +25,7 @@ pub fn call(max_connections: Int) -> Session {
 pub fn come_back(typed_code: Str) -> Session {
   // **Only my code claims my place.**
   claim before Switchboard.come_back(_, _, ticket, booking, _) {
-    any diary.Diary.find_code(_, code) returned some(found) {
+    any Diary.find_code(_, code) returned some(found) {
       codes.parse(typed_code) == code and found == (ticket, booking)
     }
   }
@@ -41,7 +41,7 @@ pub fn cancel_by_code(typed_code: Str) -> Notice {
   // **Only I can give up my window,** and I'm only told that it's canceled once it is.
   claim before cancel(ticket, canceled) {
     codes.parse(typed_code) == canceled
-      and any diary.Diary.find_code(_, code) returned some(found) {
+      and any Diary.find_code(_, code) returned some(found) {
         code == canceled and found.0 == ticket
       }
   }
@@ -51,13 +51,7 @@ pub fn cancel_by_code(typed_code: Str) -> Notice {
   code = codes.parse(typed_code) else return :refused(:bad_code)
   (ticket, _) = database.state().find_code(code) else return :refused(:bad_code)
   if refusal_of(:caller(ticket), :cancel) is some(refusal) { return :refused(refusal) }
-  cancel(ticket, code) catch e {
-    return :refused(match e {
-      Refusal(refusal) => refusal
-      error.Error(failure) => report_failed_save(failure)
-    })
-  }
-
+  cancel(ticket, code) catch refusal { return :refused(refusal) }
   :goodbye(:canceled)
 }
 
@@ -118,7 +112,6 @@ pub fn run(staff_plan: Plan, quota: Quota, party: Party, command: Command?) {
     match e {
       Refusal(refusal) => tell(party, explain(party, refusal))
       diary.NotFree(refusal) => tell(party, :not_free(refusal.opens))
-      error.Error(failure) => tell(party, :refused(report_failed_save(failure)))
     }
   }
 }
@@ -148,9 +141,12 @@ fn explain(party: Party, refusal: Refusal) -> Notice {
   if refusal is :bad_command and is_in_call(party) { :not_sent } else { :refused(refusal) }
 }
 
-fn report_failed_save(failure: error.Error) -> Refusal {
-  Log.line("can't save a change: {failure}")
-  :try_later
+// Changes the diary. If that can't be saved, whoever asked for it is told to try later.
+inline fn save<T: Copy + Owned, E: Copy + Owned>(change: saved_state.Edit<Diary, T, E>) -> T {
+  database.change(rules.no_caller(), change) catch error.Error(failure) {
+    Log.line("can't save a change: {failure}")
+    fail Refusal.try_later
+  }
 }
 
 fn dispatch(staff_plan: Plan, quota: Quota, party: Party, given: Command?) {
@@ -224,7 +220,7 @@ fn current_outlook(staff_plan: Plan) -> Outlook {
 // A new report replaces the last, so a length of 0 says that they're back.
 fn report_absence(staff_plan: Plan, name: Str, length: AbsenceMinutes) {
   if not staff_plan.receptionists.has(name) { fail Refusal.no_such_name }
-  database.change(rules.no_caller(), (saved, tx) => {
+  save((saved, tx) => {
     saved.absences.put(name, diary.Absence { back: minutes.of(tx.now) + length })
   })
 }
@@ -237,7 +233,7 @@ fn give_window(staff_plan: Plan, quota: Quota, ticket: Ticket, typed_hours: Text
   }
 
   claim before Switchboard.give_window(_, _, told, code, window) {
-    any saved_state.Database<diary.Diary>.change<diary.Booking>(_, _) returned saved {
+    any saved_state.Database<Diary>.change<Booking>(_, _) returned saved {
       told == ticket and code == saved.code and window == saved.slot.window
     }
   }
@@ -278,9 +274,9 @@ fn save_window(
   ticket: Ticket,
   hours: Span?,
   is_over_quota: Bool,
-) -> diary.Booking {
+) -> Booking {
   code = codes.draw()
-  database.change(rules.no_caller(), (saved, tx) => {
+  save((saved, tx) => {
     booking = outlook.book_window(staff_plan, edit saved, live, ticket, code, hours, tx.now)
     if is_over_quota { fail Refusal.too_many }
     booking
@@ -290,7 +286,7 @@ fn save_window(
 fn cancel_own(ticket: Ticket) {
   claim before cancel(canceled, code) {
     canceled == ticket
-      and any diary.Diary.code_of(_, owner) returned some(own) { owner == ticket and own == code }
+      and any Diary.code_of(_, owner) returned some(own) { owner == ticket and own == code }
   }
 
   cancel(ticket, database.state().code_of(ticket) else fail Refusal.bad_code)
@@ -298,15 +294,13 @@ fn cancel_own(ticket: Ticket) {
 
 // The caller stays in line until it's on disk, so they lose nothing if it can't be saved.
 fn cancel(ticket: Ticket, code: Code) {
-  claim before diary.Diary.cancel(_, canceled) { canceled == code }
+  claim before Diary.cancel(_, canceled) { canceled == code }
   claim before Switchboard.dismiss_canceler(_, _, dismissed, _) {
-    dismissed == ticket
-      and (diary.Diary.cancel returned _)
-      and (saved_state.Database.change returned _)
+    dismissed == ticket and (Diary.cancel returned _) and (saved_state.Database.change returned _)
   }
 
   claim if succeeds {
-    (diary.Diary.cancel returned _) and (saved_state.Database.change returned _)
+    (Diary.cancel returned _) and (saved_state.Database.change returned _)
   }
 
   _lock = locks.wait_for(ticket)
@@ -317,9 +311,7 @@ fn cancel(ticket: Ticket, code: Code) {
   }
 
   // Even if this connection goes, another may be waiting with the same code.
-  tasks.uncanceled(forever, () => {
-    database.change(rules.no_caller(), (saved, _) => saved.cancel(code))
-  })
+  tasks.uncanceled(forever, () => { save((saved, _) => saved.cancel(code)) })
 
   saved = database.state()
   shared_state.change(Live, (board, tx) => board.dismiss_canceler(edit tx, ticket, saved))
