@@ -18,6 +18,8 @@ import ./quotas { Quota }
 import ./stopwatch
 import ./switchboard { Live, Party, Session, Snapshot, Switchboard }
 
+// ## Coming and going
+
 pub fn call(max_connections: Int) -> Session {
   shared_state.change(Live, (board, tx) => board.call(edit tx, max_connections))
 }
@@ -34,25 +36,6 @@ pub fn come_back(typed_code: Str) -> Session {
   (ticket, booking) = database.state().find_code(code) else fail Refusal.bad_code
   now = minutes.of(Clock.now())
   shared_state.change(Live, (board, tx) => board.come_back(edit tx, ticket, booking, now))
-}
-
-// Returns the only reply to a first line of CANCEL, whose sender never joins the line.
-pub fn cancel_by_code(typed_code: Str) -> Notice {
-  // **Only I can give up my window,** and I'm only told that it's canceled once it is.
-  claim before cancel(ticket, canceled) {
-    codes.parse(typed_code) == canceled
-      and any Diary.find_code(_, code) returned some(found) {
-        code == canceled and found.0 == ticket
-      }
-  }
-
-  claim if result is not :refused(_) { cancel returned _ }
-
-  code = codes.parse(typed_code) else return :refused(:bad_code)
-  (ticket, _) = database.state().find_code(code) else return :refused(:bad_code)
-  if refusal_of(:caller(ticket), :cancel) is some(refusal) { return :refused(refusal) }
-  cancel(ticket, code) catch refusal { return :refused(refusal) }
-  :goodbye(:canceled)
 }
 
 pub fn sign_in(name: Str) -> Session {
@@ -85,6 +68,8 @@ pub fn update_holders(staff_plan: Plan) {
     }
   })
 }
+
+// ## Commands
 
 // `command` is none for a line that isn't one.
 pub fn run(staff_plan: Plan, quota: Quota, party: Party, command: Command?) {
@@ -225,6 +210,11 @@ fn report_absence(staff_plan: Plan, name: Str, length: AbsenceMinutes) {
   })
 }
 
+// ## LATER
+
+// A caller's LATER, with the line as it was once they had their lock.
+data Later { staff_plan: read Plan, live: read Snapshot, ticket: Ticket, hours: Span? }
+
 // The caller stays in line until they hang up, so they lose nothing by seeing the window first.
 // They only see it once it's on disk.
 fn give_window(staff_plan: Plan, quota: Quota, ticket: Ticket, typed_hours: Text?) {
@@ -238,29 +228,61 @@ fn give_window(staff_plan: Plan, quota: Quota, ticket: Ticket, typed_hours: Text
     }
   }
 
-  now = Clock.now()
-  hours = typed_hours.map(text => staff_plan.parse_free_time(text, now) else fail Refusal.bad_time)
-
+  hours = read_hours(staff_plan, typed_hours)
   _lock = locks.wait_for(ticket)
+
+  // They weren't talking when they asked, but may have been answered during that wait.
   live = snapshot(staff_plan)
   if not live.line.waiting.any(caller => caller.ticket == ticket) { fail Refusal.talking }
-  needs_window = database.state().current_booking(ticket, hours, minutes.of(Clock.now())) is none
-  var share = if needs_window { quota.take_share() } else { none }
+  show_window(ticket, settle_window(Later { staff_plan, live, ticket, hours }, quota))
+}
 
-  // It takes no quota to hear that some hours aren't free, so those are searched anyway.
-  is_over_quota = needs_window and share is none
-  if is_over_quota and hours is none { fail Refusal.too_many }
+fn read_hours(staff_plan: Plan, typed_hours: Text?) -> Span? {
+  typed_hours.map(text => staff_plan.parse_free_time(text, Clock.now()) else fail Refusal.bad_time)
+}
 
-  // Someone who has a code can be back on another connection before their next window is saved.
-  booking = (if needs_window and database.state().bookings.has(ticket) {
-    tasks.uncanceled(forever, () => save_window(staff_plan, live, ticket, hours, is_over_quota))
+// Repeats the window that a caller has, if it suits them, and otherwise books a new one.
+fn settle_window(later: Later, quota: Quota) -> Booking {
+  now = minutes.of(Clock.now())
+  if database.state().current_booking(later.ticket, later.hours, now) is not none {
+    save_window(later)
+  } else if database.state().bookings.has(later.ticket) {
+    // Someone who has a code can be back on another connection before their next window is saved.
+    tasks.uncanceled(forever, () => save_within_quota(later, quota))
   } else {
-    save_window(staff_plan, live, ticket, hours, is_over_quota)
-  }) catch diary.NotFree(refusal) {
-    if share.take() is some(unused) { unused.give_back() }
+    save_within_quota(later, quota)
+  }
+}
+
+fn save_within_quota(later: Later, quota: Quota) -> Booking {
+  share = quota.take_share() else return refuse_over_quota(later)
+  save_window(later) catch diary.NotFree(refusal) {
+    share.give_back()  // It takes no quota to hear that some hours aren't free.
     fail refusal
   }
+}
 
+fn save_window(later: Later) -> Booking {
+  code = codes.draw()
+  save((saved, tx) => later.book(edit saved, code, tx.now))
+}
+
+// This always fails. Hours that aren't free get `not_free` even over the quota, and only trying to
+// book them shows that. So it does try, and if that works it fails the change, which saves nothing.
+fn refuse_over_quota(later: Later) -> Booking {
+  if later.hours is none { fail Refusal.too_many }
+  code = codes.draw()
+  save((saved, tx) => {
+    _ = later.book(edit saved, code, tx.now)
+    fail Refusal.too_many
+  })
+}
+
+fn Later.book(self, edit saved: Diary, code: Code, now: Moment) -> Booking {
+  outlook.book_window(@staff_plan, edit saved, @live, @ticket, code, @hours, now)
+}
+
+fn show_window(ticket: Ticket, booking: Booking) {
   shared_state.change(Live, (board, tx) => {
     // Their old window may have opened since the last look at the clock.
     board.open_windows(edit tx, minutes.of(Clock.now()))
@@ -268,19 +290,25 @@ fn give_window(staff_plan: Plan, quota: Quota, ticket: Ticket, typed_hours: Text
   })
 }
 
-fn save_window(
-  staff_plan: Plan,
-  live: Snapshot,
-  ticket: Ticket,
-  hours: Span?,
-  is_over_quota: Bool,
-) -> Booking {
-  code = codes.draw()
-  save((saved, tx) => {
-    booking = outlook.book_window(staff_plan, edit saved, live, ticket, code, hours, tx.now)
-    if is_over_quota { fail Refusal.too_many }
-    booking
-  })
+// ## CANCEL
+
+// Returns the only reply to a first line of CANCEL, whose sender never joins the line.
+pub fn cancel_by_code(typed_code: Str) -> Notice {
+  // **Only I can give up my window,** and I'm only told that it's canceled once it is.
+  claim before cancel(ticket, canceled) {
+    codes.parse(typed_code) == canceled
+      and any Diary.find_code(_, code) returned some(found) {
+        code == canceled and found.0 == ticket
+      }
+  }
+
+  claim if result is not :refused(_) { cancel returned _ }
+
+  code = codes.parse(typed_code) else return :refused(:bad_code)
+  (ticket, _) = database.state().find_code(code) else return :refused(:bad_code)
+  if refusal_of(:caller(ticket), :cancel) is some(refusal) { return :refused(refusal) }
+  cancel(ticket, code) catch refusal { return :refused(refusal) }
+  :goodbye(:canceled)
 }
 
 fn cancel_own(ticket: Ticket) {
