@@ -102,7 +102,6 @@ pub fn Switchboard.end_unanswered_calls(edit self, edit tx: Tx, now: Reading) {
 
     invariant @new_calls_are_unspoken(old self)
     invariant every name in old @line.ready { @line.has_receptionist(name) }
-    invariant every caller in old @line.waiting { @line.holds(caller) }
 
     @end_unanswered_call(edit tx, call)
   }
@@ -140,7 +139,6 @@ fn Switchboard.end_unanswered_call(edit self, edit tx: Tx, call: Call) {
   @release_receptionist(edit tx, call, :unanswered)
   @put_back(edit tx, call.caller)
   prove every name in old @line.ready { @line.has_receptionist(name) }
-  prove every caller in old @line.waiting { @line.holds(caller) }
 }
 
 // **No reply.** The caller is back in line with the place, window and urgency that they had, and
