@@ -1,18 +1,87 @@
 # Hang Up, Keep Your Place
-A front desk's waiting line, served over TCP in lines of text. Callers can hold, or take a code and
-a ten-minute window in which to dial back. Windows are chosen from the staffing plan and recent call
-lengths, and a caller can say when they're free, trade their window or give it back. Someone who
-can't wait can go first. Each caller is put through to a receptionist for a text conversation.
+This server runs the waiting line of a busy front desk, such as a dental practice's on a Monday
+morning. A caller can hold, or can take a code and a ten-minute window in which to call back. If
+they come back within that window, they go ahead of everyone who first called after them. The server
+chooses windows from the staffing plan and from how long recent calls took, and it puts each caller
+through to a receptionist for a text conversation. Everyone connects over TCP and types lines.
 
-## Running it
+## Trying it
+This example takes about six minutes and three terminals, each in the project's folder. Its client is
+[dial](dial), a few lines of bash, but any program that sends lines will do, such as nc.
+
+In the first terminal, build the server and start it. This plan has Ann at the desk at all hours, so
+that the example works whenever you try it.
+
     stet build
-    export TOKENS=ann:$(openssl rand -hex 16),bo:$(openssl rand -hex 16)
-    TZ=Europe/London tmp/main --listen 127.0.0.1:7070 --plan plan.example
+    echo 'mon-sun 00:00-24:00 ann' > tmp/plan
+    export TOKENS=ann:$(openssl rand -hex 16)
+    echo $TOKENS
+    tmp/main --listen 127.0.0.1:7070 --plan tmp/plan --data tmp/data
 
-TOKENS has each receptionist's name and token. [plan.example](plan.example) shows a plan, which is
-read at startup. Codes, windows, absences and call lengths are saved in `--data` (./data by default).
-One address may ask for `--windows-per-hour` windows (30 by default), so raise that if callers come
-through a gateway. Nothing is encrypted, so put a TLS proxy in front for use over a network.
+This prints Ann's name and her token. The server notes that it has no data or backup yet, and then
+says that it's listening.
+
+    ann:5f0c9a7e41d2b8366e1f04c7d9a3b250
+    listening on 127.0.0.1:7070
+
+Below, you type what follows `>`, and the server sends what follows `<`. Your token, code and times
+will differ. Most of the server's lines go on with ` -- ` and a sentence, which is left out here.
+
+In the second terminal, sign in as Ann, with the token that followed `ann:`.
+
+    ./dial 127.0.0.1 7070
+    < HELLO
+    > STAFF 5f0c9a7e41d2b8366e1f04c7d9a3b250
+    < WELCOME ann
+
+In the third, call the desk, take a window and hang up.
+
+    ./dial 127.0.0.1 7070
+    < HELLO
+    > CALL
+    < HOLDING 1 0
+    > LATER
+    < WINDOW 7KQM-2XPD-9FHT 2027-01-11T08:13+00:00 2027-01-11T08:23+00:00
+    > QUIT
+    < BYE quit
+
+In Ann's terminal, ask for a caller. Nobody is waiting, so she'll get the next one.
+
+    > NEXT
+    < READY
+
+Wait until the first of the window's two times, and then call back from the third terminal with your
+code. If you can't wait, you'll hear `EARLY` in place of `ON_TIME`, and the rest is the same.
+
+    ./dial 127.0.0.1 7070
+    < HELLO
+    > RETURN 7KQM-2XPD-9FHT
+    < ON_TIME
+    < CONNECTED ann
+    > SAY My tooth hurts
+    < OK
+
+In Ann's terminal, answer within two minutes, and end the call.
+
+    < CALLER 2
+    < SAID My tooth hurts
+    > SAY Can you come in at three?
+    < OK
+    > END
+    < ENDED done
+
+The caller hears `SAID Can you come in at three?` and `BYE done`, and their code is used up. Press
+Ctrl-C in the first terminal to stop the server.
+
+## Running a real desk
+- TOKENS gives each receptionist's name and token, as in `ann:TOKEN,bo:TOKEN`.
+- `--plan` names the staffing plan, which is read at startup. [plan.example](plan.example) shows a
+  week's shifts and some closures. Its hours are in the time zone that TZ names.
+- `--data` names the folder where codes, windows, absences and call lengths are saved. It's ./data
+  by default.
+- `--windows-per-hour` says how many windows one address may ask for. It's 30 by default, so raise
+  it if callers come through a gateway.
+- Nothing is encrypted, so put a TLS proxy in front of the server to use it over a network.
 
 ## Limits
 - An unused code lasts for seven days after its latest window ends, and so does a kept place.
@@ -26,25 +95,6 @@ through a gateway. Nothing is encrypted, so put a TLS proxy in front for use ove
   cuts them short. A receptionist's two minutes to reply can be cut short too, but not stretched.
 
 ## The protocol
-Use any client that sends lines. The server's lines have a keyword and fields, and most go on with
-` -- ` and a sentence for a person, which is left out here.
-
-    < HELLO
-    > CALL
-    < HOLDING 7 12
-    > LATER
-    < WINDOW 7KQM-2XPD-9FHT 2027-01-11T08:13+00:00 2027-01-11T08:23+00:00
-      (hangs up, and calls back at 08:15)
-    < HELLO
-    > RETURN 7KQM-2XPD-9FHT
-    < ON_TIME
-    < HOLDING 1 2
-    < CONNECTED ann
-    > SAY My tooth hurts
-    < OK
-    < SAID Can you come in at three?
-    < BYE done
-
 The first line is `CALL`, `RETURN`, `CANCEL code` or `STAFF`, and if it's refused the connection is
 closed. Any refusal is `ERR reason`, and `BYE reason` is a connection's last line. src/notices.stet
 lists the reasons.
