@@ -8,25 +8,22 @@
 ## Rules that must always hold
 1. If I return within my window, nobody who first called after me is answered while I wait.
 2. A receptionist who is ready never waits while someone is on the line, whoever is due back.
-3. I'm never given a window that touches a closure, on any night of the year, or when the desk's
-   planned staff are all spoken for.
+3. I'm never given a new window that touches a closure on any night of the year, that strays outside
+   the hours that I asked for, for which the planned staff are all spoken for, or in which the desk
+   already expects that it couldn't answer me.
 4. Once I've been given a window, it never moves, and a restart doesn't lose it. Only I can give it
-   up, by a trade or by canceling.
-5. What I say reaches only the person that I'm talking to.
-6. Only my code claims my place, and it's good for one conversation.
-7. Taking another window never costs me my code, or a place that I have kept.
-8. Once their first window has opened, a caller who never speaks gets two silent turns at most from
-   their code, of two minutes each.
-9. A window that I ask for by hours lies wholly within them, and never breaks rule 3.
-10. Once I'm told that my window is canceled, no restart brings it back.
-11. A trade leaves me with exactly one window, the old or the new, and my code, even if the
-    connection or the server fails.
-12. Saying URGENT never puts me further back in line, and never ends anyone's conversation.
-13. The position that I'm told is the order in which I'd be answered, if nothing else changed.
-14. I'm never given a new window in which the desk already expects that it couldn't answer me.
-15. A receptionist who never speaks holds me for two minutes after my first message at most, and I
-    keep my place and my code.
-16. No message brings a control character or a direction mark to my screen.
+   up. A trade leaves me with exactly one window, the old or the new, even if the connection or the
+   server fails. Once I'm told that my window is canceled, no restart brings it back.
+5. Only my code claims my place, and it's good for one conversation. Taking another window never
+   costs me a place that I have kept, or my code, which lasts even if a trade fails partway.
+6. What I say reaches only the person that I'm talking to, and no message brings a control character
+   or a direction mark to my screen.
+7. Once their first window has opened, a caller who never speaks gets two silent turns at most from
+   their code, of two minutes each by the machine's clock.
+8. A receptionist who never speaks holds me for two minutes after my first message at most, and I
+   keep my place and my code.
+9. Saying URGENT never puts me further back in line, and never ends anyone's conversation.
+10. The position that I'm told is the order in which I'd be answered, if nothing else changed.
 
 ## Other rules
 These are the rules that neither SPEC.md nor README.md gives.

@@ -132,92 +132,88 @@ Until then, another of those gets `ERR try_later`, unless it's a `LATER` or `CAN
 receptionist or in a conversation, which is refused as usual.
 
 ## What's proved
-The first sixteen go with the rules in NOTES.md, and each says which part of its rule is proved.
-The proofs assume that the libraries work as their authors say, and they don't rule out a panic.
-
-They cover what each step does to the line and to the saved data. These are only tested, for all of
-the rules:
-- Reading a command, carrying out the right steps for it at the right time, and wording the reply.
-- Noticing that a caller has spoken, or that a connection has ended.
-- Saving that a window was kept, that a turn was silent or that a code was used. A crash can forget
-  these, if they happened in the last second or while the disk was failing.
-- Surviving a restart, a crash or a bad disk.
+The compiler proves these things for every input. The proofs assume that the libraries work as their
+authors say, and they don't rule out a panic. The first ten items match the rules in NOTES.md, and
+each ends with any part of its rule that's only tested.
 
 1. **Your place.** If you return within your window, nobody who first called after you is answered
    while you wait, even if they're urgent. If you return early, that's so once your window opens. If
-   you're late, you join at the back. If you hold, a later caller passes you only if they're urgent,
-   or have kept a window and moved up ahead of someone urgent. Nobody else's leaving takes you out
-   of the line. If your receptionist is cut off, you go back with the place, window and urgency that
-   you had. You have *kept* a window only if you were on the line once it had opened.
+   you're late, you join at the back. You have *kept* a window only if you were on the line once it
+   had opened, and you then get your first call's place whenever you return, for as long as your
+   code is good. If you hold, a later caller passes you only if they're urgent, or have kept a
+   window and moved up ahead of someone urgent. Nobody else's leaving takes you out of the line. If
+   your receptionist is cut off, you go back with the place, window and urgency that you had.
 2. **No idling.** The line never has both a ready receptionist and a waiting caller. A receptionist
    stays ready until they get a caller, pause, sign in again or hang up. Anyone who hangs up is
    taken out of the line.
-3. **Capacity and closures.** The plan has the desk open and staffed throughout a new window, which
-   opens at least five full minutes after it's chosen. It reserves at least one and a half average
-   calls, and the plan has a receptionist to spare for all of that time, after counting the other
-   windows. No closure in the plan is left out. Reading the plan, turning its hours into real times
-   (even when the clocks change), averaging the calls and allowing for absences are only tested.
-4. **Windows stay put.** You're shown a window only once it has been saved. Until it's over, only a
-   trade changes it, and only your own LATER with hours makes a trade. Your code stays until it's
-   used up, or until seven days after your latest window. Every save is also checked for a window
-   that has moved without a trade, or a code that has gone too soon.
-5. **What you say.** Nobody is in two calls at once. What you say is queued only for the person that
+3. **A new window.** The plan has the desk open and staffed throughout a new window, and none of the
+   plan's closures is left out. The window opens at least five full minutes after it's chosen, and
+   lies wholly within any hours that you gave. It reserves at least one and a half average calls,
+   and the plan has a receptionist to spare for all of that time, after counting the other windows.
+   It includes a minute in which the forecast says that you could be answered. The search takes the
+   earliest time that has room and includes such a minute, and so does the time in `not_free`.
+   Reading the plan, turning its hours into real times, averaging the calls, allowing for absences,
+   choosing where the search begins and the forecast itself are only tested.
+4. **Your window stays put.** You're shown a window only once it has been saved. Until it's over,
+   only a trade changes it, and only your own LATER with hours makes a trade. A trade replaces your
+   window in a single change, which leaves everyone else's alone, and a refusal changes no window. A
+   code is only canceled by its own caller's CANCEL, or by one that gives the code. That removes its
+   window and no other. Only once that's saved are you taken out of the line, or is `CANCEL code`
+   accepted. It's only tested that no restart, and no LATER at the same moment, brings a canceled
+   window back. So is what happens if a connection is lost, or the old window opens, while a trade
+   is being saved.
+5. **Your code.** A code holds 60 random bits, and a `WINDOW` line is queued only for its own
+   caller. A returner is only taken for the caller whose code they typed. Your code stays until it's
+   used up, or until seven days after your latest window, and no other window replaces it or takes
+   away a place that you have kept. Only three things use it up: a call in which you spoke and that
+   ends by END or your hanging up, your second silent turn, and CANCEL. After such a call, the code
+   is refused even before that has been saved. It's only tested that no other reply gives away a
+   code.
+6. **What you say.** Nobody is in two calls at once. What you say is queued only for the person that
    you're talking to, and only their current connection collects it. A message that's short enough,
    and has no control characters or direction marks, is refused only outside a call, or when its
-   reader is 32 lines behind. A connection acts only for its own caller or receptionist, and starts
-   no command once another has taken over. That no other reply gives away a message is only tested.
-6. **Your code.** A code holds 60 random bits, and a `WINDOW` line is queued only for its own
-   caller. A returner is only taken for the caller whose code they typed. Three things use up a
-   code, and nothing else does: a call in which you spoke and that ends by END or your hanging up,
-   your second silent turn, and CANCEL. After such a call, the code is refused even before that has
-   been saved. That no other reply gives away a code is only tested.
-7. **Another window.** No change to the saved data replaces your code, or takes away a place that
-   you have kept while that code lasts. If you have kept a window, you get your first call's place
-   whenever you return, for as long as your code is good.
-8. **Silent turns.** Each time that the server checks, it ends just the calls that began two minutes
-   ago or more, and whose callers haven't spoken. Reconnecting doesn't start the two minutes again.
-   A call that ends that way, or by END, CANCEL or your hanging up before you have spoken, is a
-   silent turn. It's counted just if it began once your first window had opened, and a saved count
-   never goes down. That the server checks each second, and counts on from the saved count, is only
-   tested.
-9. **Your hours.** A window that you ask for by hours lies wholly within them, and a new one keeps
-   rule 3. The search for any window takes the earliest time that has room and keeps rule 14, and so
-   does the time in `not_free`. Where the search begins, and which receptionists it counts on, are
-   only tested.
-10. **Canceling.** A code is only canceled by its own caller's CANCEL, or by one that gives the
-    code. That removes its window and no other. Only once that's saved are you taken out of the
-    line, or is `CANCEL code` accepted. That no restart, and no LATER at the same moment, brings the
-    window back is only tested.
-11. **Trading.** A trade replaces your window in a single change, which leaves everyone else's
-    alone, and keeps your code, your kept place and your silent turns. A refusal changes no window.
-    If no window of yours had opened, silent turns count from the new one. What happens when a
-    connection is lost, or the old window opens, while the trade is being saved is only tested.
-12. **URGENT.** Being marked urgent never makes your position worse, marks nobody else, and leaves
-    every call as it is. While urgent callers wait, the next to be answered is the first of them, or
-    someone who has kept a window and first called before that one. If you leave the line, you
-    aren't urgent when you return. Your window goes by a forecast in which you didn't say it, and
-    opens no sooner than the forecast would have you answered with nobody urgent. The forecast
-    itself, and allowing for other urgent callers in your window, are only tested.
-13. **Your position.** If nothing else changes, number 1 is answered next, and everyone else then
+   reader is 32 lines behind. One that has any can't be passed on, since every message is checked
+   for them. Leaving out the marks, turning tabs into spaces, and that no other reply gives away a
+   message are only tested.
+7. **Silent turns.** Each time that the server checks, it ends just the calls that began two minutes
+   ago or more by its clock, and whose callers haven't spoken. Reconnecting doesn't start the two
+   minutes again. A call that ends that way, or by END, CANCEL or your hanging up before you have
+   spoken, is a *silent turn*. It's counted just if it began once your first window had opened. If
+   you trade before any window of yours has opened, the new one becomes your first. A saved count
+   never goes down, even if you take another window. It's only tested that the server checks each
+   second, and that it counts on from the saved count.
+8. **No reply.** Each time that the server checks, it ends just the calls whose receptionists have
+   said nothing, two minutes after the caller's first message. Further messages, reconnecting and
+   setting the clock back don't put that off. You go back with the place, window and urgency that
+   you had, nothing is counted against your code or toward the average call, and that receptionist
+   isn't left ready. It's only tested that the server checks each second.
+9. **URGENT.** Being marked urgent never makes your position worse, marks nobody else, and leaves
+   every call as it is. While urgent callers wait, the next to be answered is the first of them, or
+   someone who has kept a window and first called before that one. If you leave the line, you aren't
+   urgent when you return. Your window goes by a forecast in which you didn't say it, and opens no
+   sooner than the forecast would have you answered with nobody urgent. It's only tested that your
+   window allows for other urgent callers, and is never earlier than if nobody had said URGENT.
+10. **Your position.** If nothing else changes, number 1 is answered next, and everyone else then
     moves up by one. A returner, a window's opening or someone else's URGENT can still put you
-    further back. That your `HOLDING` line shows this number is only tested.
-14. **An answer in your window.** A new window includes one of the minutes in which the forecast
-    says that you could be answered. That it works those minutes out rightly is only tested.
-15. **No reply.** Each time that the server checks, it ends just the calls whose receptionists have
-    said nothing, two minutes after the caller's first message. Further messages, reconnecting and
-    setting the clock back don't put that off. You go back with the place, window and urgency that
-    you had, nothing is counted against your code or toward the average call, and that receptionist
-    isn't left ready. That the server checks each second is only tested.
-16. **Your screen.** Every message is checked for control characters and direction marks, and can't
-    be passed on with any. Leaving out the marks, and turning tabs into spaces, are only tested.
-17. **The desk.** Signing in takes that receptionist's token, and a caller can't give NEXT, PAUSE,
-    END or ABSENT.
+    further back. It's only tested that your `HOLDING` line shows this number.
+11. **Who may act.** Signing in takes that receptionist's token, and a caller can't give NEXT,
+    PAUSE, END or ABSENT. A connection acts only for its own caller or receptionist, and starts no
+    command once another has taken over.
 
 ## What's only tested
-Besides what's named above, the forecast, the quota of windows and the protocol's replies are only
-tested. src/main.tests runs the real server on a simulated network, disk and clock. It has races and
-faults, compares random mornings with a plain model of the desk, and plays one scene with different
-codes and messages to see that nobody else is sent anything different. src/plan.tests compares
-random plans with a plain reading of them, and closures with what the clocks show as they change.
-src/outlook.tests compares the windows of random desks with a search that tries each minute in turn.
-test/load.py runs the built server with a full line and a full diary, and with few file descriptors.
+The proofs cover what each step does to the line and to the saved data. Besides what's named above,
+the tests alone check that the server:
+- reads a command, carries out the right steps for it at the right time, and words the reply.
+- notices that a caller has spoken, or that a connection has ended.
+- saves that a window was kept, that a turn was silent or that a code was used. A crash can forget
+  these, if they happened in the last second or while the disk was failing.
+- survives a restart, a crash or a bad disk.
+- forecasts each wait, and holds an address to its quota of windows.
+
+`stet prove` checks the proofs, and `stet test --scripts` runs the tests. Those in src/scenes/ run
+the real server on a simulated network, disk and clock, with races and faults. They also compare
+random mornings with a plain model of the desk, and play one scene with different codes and messages
+to see that nobody else is sent anything different. src/plan.tests compares random plans with a
+plain reading of them, and closures with what the clocks show as they change. src/outlook.tests
+compares the windows of random desks with a search that tries each minute in turn. test/load.py runs
+the built server with a full line and a full diary, and with few file descriptors.
