@@ -6,8 +6,8 @@ chooses windows from the staffing plan and from how long recent calls took, and 
 through to a receptionist for a text conversation. Everyone connects over TCP and types lines.
 
 ## Trying it
-This example takes about six minutes and three terminals, each in the project's folder. Its client is
-[dial](dial), a few lines of bash, but any program that sends lines will do, such as nc.
+This example takes about six minutes and three terminals, each in the project's folder. Its client
+is [dial](dial), a few lines of bash, but any program that sends lines will do, such as nc.
 
 In the first terminal, build the server and start it. This plan has Ann at the desk at all hours, so
 that the example works whenever you try it.
@@ -134,7 +134,8 @@ receptionist or in a conversation, which is refused as usual.
 ## What's proved
 The compiler proves these things for every input. The proofs assume that the libraries work as their
 authors say, and they don't rule out a panic. The first ten items match the rules in NOTES.md, and
-each ends with any part of its rule that's only tested.
+each ends with any part of its rule that's only tested. Every save is also checked as the server
+runs, for a window that has moved without a trade or a code that has gone too soon.
 
 1. **Your place.** If you return within your window, nobody who first called after you is answered
    while you wait, even if they're urgent. If you return early, that's so once your window opens. If
